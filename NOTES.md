@@ -1,0 +1,27 @@
+# Notes
+
+## Open questions for the owner
+- **Can a very small ballot stay secret?** The brief wants every date's cost shown, and nobody's choices seen. If only one member votes, the costs are that member's points, added up by recovery period. We show the costs, but never who voted or a single day's total, and we give the number of papers only when there are at least five.
+- **Do carried points keep?** The brief adds them to "the next ballot", so they lapse when that one is counted, even if the member didn't vote in it. Points that are spoiled again are carried again, with no cap.
+- **May a member put points on a day that every date would spoil?** They can't change the result, and are sure to be carried, so it's a way to save up. We allow it, since that day really is spoiled.
+- **May an open ballot be called off?** The brief doesn't say. Its dates can't be corrected, so we let it be withdrawn, in public and with a reason.
+
+## Rules that must always hold
+
+### Who may see and do what
+- A **visitor** can sign in or apply for an account, and sees nothing else.
+- An **applicant** sees nothing of the club until the secretary admits them, so nobody gets a second allowance by signing up twice.
+- A **member** reads ballots and notices, votes, and sees their own papers and points.
+- The **greenkeeper** reads ballots and notices, and drafts, opens and withdraws ballots. He doesn't vote.
+- The **secretary** is a member who also admits people, gives out roles, names the club, loads and clears the sample club, and can stand in for the greenkeeper.
+
+### The ballot
+- Nobody spends more points than they hold.
+- Only you can change your paper, and you can until closing, but never after.
+- Nobody sees a total before closing, not even how many have voted.
+- Nobody ever sees another person's choices, not even the greenkeeper or the secretary.
+- Once voting opens, the dates, the recovery time, the closing time and the tie rule are fixed.
+- Only one ballot is open at a time.
+- Each date is charged all the points in its recovery period, and the cheapest wins. The ballot's tie rule chooses between equals.
+- No ballot is counted before it closes, and a result never changes.
+- Spoiled points are credited exactly once, in the next ballot.
