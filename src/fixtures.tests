@@ -1,0 +1,20 @@
+// The ballot that most tests use. A scene starts on Monday 1 March 2027, just after 09:00 UTC.
+import time { Date }
+import ../share/terms { Terms }
+
+pub fn march(day: Int) -> Date { Date.of(2027, 3, day) else panic("not a day in March") }
+pub fn april(day: Int) -> Date { Date.of(2027, 4, day) else panic("not a day in April") }
+
+pub fn closing() -> Moment { march(1).start_of_day() + 10h }
+
+// Its recovery periods are 5 to 14, 12 to 21, and 26 April to 5 May, so the first two overlap.
+pub fn spring() -> Terms {
+  Terms {
+    title: "Spring aeration",
+    note: "",
+    starts: [april(5), april(12), april(26)],
+    recovery_days: 10,
+    closes_at: closing(),
+    tie_rule: :earliest,
+  }
+}
