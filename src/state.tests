@@ -16,10 +16,10 @@ fn is_allowed(before: State, role: Role, make_edit: fn(edit State)) -> Bool {
   tx.broken_rule is none
 }
 
-test "only staff can set someone else's name" {
+test "only the secretary can set someone else's name" {
   expect is_allowed(club(), :member, db => db.names.put("ann", "Ann"))
   expect not is_allowed(club(), :member, db => db.names.put("bo", "Bo"))
-  expect is_allowed(club(), :staff, db => db.names.put("bo", "Bo"))
+  expect is_allowed(club(), :secretary, db => db.names.put("bo", "Bo"))
 }
 
 test "a ballot's terms are fixed once voting opens" {
@@ -29,6 +29,6 @@ test "a ballot's terms are fixed once voting opens" {
     Terms { ..spring(), tie_rule: :latest },
     Terms { ..spring(), closes_at: closing() + 1h },
   )
-  expect not is_allowed(club(), :admin, db => db.ballots.put(1, Ballot { terms: changed }))
-  expect not is_allowed(club(), :admin, db => db.ballots.remove(1))
+  expect not is_allowed(club(), :secretary, db => db.ballots.put(1, Ballot { terms: changed }))
+  expect not is_allowed(club(), :secretary, db => db.ballots.remove(1))
 }

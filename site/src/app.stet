@@ -1,13 +1,14 @@
 // The page. Each screen is a view with an address. To add one, write it in a file of its own and
 // import that file here.
 import calls { CallError }
+import icons { Icon }
 import site
 import ./layout { Layout }
 import ./account_screen
 import ./ballot_screen
-import ./people_screen
+import ./club_screen
 import ./reset_screens
-import ./sign_in { SignInForm }
+import ./sign_in { Welcome }
 
 // The page's settings, which an ordinary app leaves as they are.
 const config = site.Config {}
@@ -17,8 +18,17 @@ const config = site.Config {}
 view ErrorPage(error: CallError) at else in Layout {
   // If a session has just ended, the layout is already offering a sign-in.
   if error.kind is :signed_out and not Server.session_ended {
-    <SignInForm/>
+    <Welcome/>
   } else {
-    <main class="flow narrow"><h1>{error.message}</h1><a href="/">"Back to the ballot"</a></main>
+    <main class="flow narrow">
+      <div class="empty">
+        <Icon name={icons.land_plot}/>
+        <h1>{error.message}</h1>
+        <div class="row">
+          <a class="button" href="/">"Go to the ballot"</a>
+          <button class="ghost" on.click={Server.sign_out("/")}>"Sign out"</button>
+        </div>
+      </div>
+    </main>
   }
 }

@@ -1,16 +1,23 @@
 // What the screens share.
 import avatar { Avatar }
 import icons { Icon }
+import router
+import widgets/dialog
+import widgets/toasts
 import ../../src/account
 import ./sign_in { SignInAgain }
 
 // Goes around every screen.
 pub view Layout(children: view()) {
+  task live { await Server.follow_changes() }
+
   <title>"Greens Aeration Ballot"</title>
   if Server.session_ended { <SignInAgain/> }
 
   // An invisible screen keeps its typing and its scroll position.
   <div class.signed-out={Server.session_ended}>children()</div>
+  <dialog.ConfirmDialog/>
+  <toasts.ToastList/>
 
   // The last title wins, and the screen's may be private.
   if Server.session_ended { <title>"Sign in again"</title> }
@@ -21,20 +28,32 @@ pub view Porch(children: view()) in Layout { <main class="flow narrow">children(
 
 // Goes around the screens that need an account.
 pub view Shell(children: view()) in Layout {
-  live name = await Server.account.my_name()
-
-  task live { await Server.follow_changes() }
+  live me = await Server.account.me()
 
   <div class="shell">
     <header>
       <a class="brand" href="/"><Icon name={icons.land_plot}/>"Greens Aeration Ballot"</a>
+      <nav>
+        <NavLink to="/" section=""><Icon name={icons.vote}/>"Ballot"</NavLink>
+        if @me.actions.has(:run_club) {
+          <NavLink to="/club" section="club"><Icon name={icons.users}/>"Club"</NavLink>
+        }
+      </nav>
       <div class="row">
-        <a href="/account" aria-label="Your account"><Avatar name={@name}/></a>
+        <a href="/account" aria-label="Your account"><Avatar name={@me.name}/></a>
         <button class="ghost small" on.click={Server.sign_out("/")}>"Sign out"</button>
       </div>
     </header>
     <main class="flow">children()</main>
   </div>
+}
+
+view NavLink(to: Href, section: Str, children: view()) {
+  live is_current = (router.segments().first() else "") == section
+
+  <a href={to} aria-current={if @is_current { "page" }}>
+    children()
+  </a>
 }
 
 // An input and its label. If what's typed is refused, Stet puts the reason after the label, inside
