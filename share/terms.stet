@@ -1,18 +1,13 @@
 // What the greenkeeper posts: the dates on offer, and how the ballot between them is run.
-import time { Date }
+import ./period { Period, RecoveryDays, StartDate }
 
 pub const max_starts = 6
-pub const max_recovery_days = 42
 
 // A form shows the message that follows each `where`.
 pub type Title = Text
   where not it.is_blank() and it.char_count() <= 80, "Enter a title of up to 80 characters."
 
 pub type Note = Text where it.char_count() <= 600, "Keep the note to 600 characters."
-
-pub type RecoveryDays = Int where 1 <= it <= max_recovery_days, "Allow from 1 to 42 days."
-
-pub type StartDate = Date where 2000 <= it.year <= 2999, "Check the year of this date."
 
 pub type StartDates = List<StartDate>
   where 2 <= it.size <= max_starts and are_different(it), "Offer from 2 to 6 different dates."
@@ -32,3 +27,5 @@ pub data Terms {
   closes_at: Moment,
   tie_rule: TieRule,
 }
+
+pub fn Terms.period(self, start: StartDate) -> Period { Period { start, days: @recovery_days } }

@@ -1,5 +1,6 @@
 // The ballot that most tests use. A scene starts on Monday 1 March 2027, just after 09:00 UTC.
 import time { Date }
+import ../share/paper { Mark, Paper }
 import ../share/terms { Terms }
 
 pub fn march(day: Int) -> Date { Date.of(2027, 3, day) else panic("not a day in March") }
@@ -17,4 +18,9 @@ pub fn spring() -> Terms {
     closes_at: closing(),
     tie_rule: :earliest,
   }
+}
+
+// Each pair is a day in April and its points.
+pub fn paper_of(marks: [(Int, Int)]) -> Paper {
+  marks.map(((day, points)) => Mark { day: april(day), points })
 }

@@ -1,0 +1,19 @@
+// A recovery period: the days on which the greens are bumpy. The day of the work is the first.
+import time { Date }
+
+pub type StartDate = Date where 2000 <= it.year <= 2999, "Check the year of this date."
+pub type RecoveryDays = Int where 1 <= it <= 42, "Allow from 1 to 42 days."
+
+pub data Period { start: StartDate, days: RecoveryDays }
+
+pub fn Period.covers(self, day: Date) -> Bool {
+  0 <= day.day_number() - @start.day_number() < @days
+}
+
+pub fn Period.last_day(self) -> Date { @after(@days - 1) }
+
+pub fn Period.first_smooth_day(self) -> Date { @after(@days) }
+
+fn Period.after(self, days: Int) -> Date {
+  @start.plus_days(days) else panic("a start date is far from the calendar's end")
+}

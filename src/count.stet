@@ -1,0 +1,48 @@
+// The count, which charges each date and picks the winner.
+import ../share/paper { Paper, points_within, spoiled }
+import ../share/period { StartDate }
+import ../share/terms { Terms, TieRule }
+
+pub data Charge { start: StartDate, cost: Int }
+
+// This is all that's kept of a count. It has no names, and no single day's total.
+pub data Count { charges: List<Charge>, winner: Charge, papers: Int }
+
+pub fn of(terms: Terms, papers: [Paper]) -> Count {
+  // Each date on offer is charged all the points that fall within its recovery period.
+  claim result.charges.map(charge => charge.start) == terms.starts
+  claim every charge in result.charges {
+    charge.cost == papers.sum(paper => points_within(paper, charge.start, terms.recovery_days))
+  }
+
+  // The winner is one of them, none is cheaper, and the tie rule chooses between equals.
+  claim result.charges.has(result.winner)
+  claim every other in result.charges { result.winner.cost <= other.cost }
+  claim every other in result.charges {
+    if other.cost == result.winner.cost {
+      match terms.tie_rule {
+        :earliest => result.winner.start.day_number() <= other.start.day_number()
+        :latest => result.winner.start.day_number() >= other.start.day_number()
+      }
+    }
+  }
+
+  charges = terms.starts.map(start => Charge {
+    start,
+    cost: papers.sum(paper => spoiled(paper, terms.period(start))),
+  })
+
+  Count { winner: cheapest(charges, terms.tie_rule), charges, papers: papers.size }
+}
+
+fn cheapest(charges: [Charge], tie_rule: TieRule) -> Charge {
+  charges.min_by(charge => (charge.cost, place_in_a_tie(charge.start, tie_rule)))
+    else panic("a ballot has at least two dates")
+}
+
+fn place_in_a_tie(start: StartDate, tie_rule: TieRule) -> Int {
+  match tie_rule {
+    :earliest => start.day_number()
+    :latest => -start.day_number()
+  }
+}
