@@ -1,4 +1,5 @@
 // What the greenkeeper posts: the dates on offer, and how the ballot between them is run.
+import time
 import ./period { Period, RecoveryDays, StartDate }
 
 pub const max_starts = 6
@@ -29,3 +30,19 @@ pub data Terms {
 }
 
 pub fn Terms.period(self, start: StartDate) -> Period { Period { start, days: @recovery_days } }
+
+pub type UtcOffset = time.Seconds where -14h <= it <= 14h
+
+// Says why voting can't open on these terms now, or none if it can.
+pub fn Terms.obstacle_to_opening(self, now: Moment, utc_offset: Duration) -> Text? {
+  if @closes_at <= now {
+    return "The closing time has already passed. Choose a later one."
+  }
+
+  closing_day = time.date(@closes_at + utc_offset)
+  if @starts.any(start => start <= closing_day) {
+    return "Voting has to close before the first start date."
+  }
+
+  none
+}

@@ -2,6 +2,7 @@
 // test the user themselves.
 import calls
 import server/backend { User }
+import ../share/terms { Terms }
 import ./roles { Action }
 import ./state { Ballot, State }
 
@@ -19,8 +20,40 @@ table refusal(action: Action) -> Str {
   :run_club    => "Only the secretary can do that."
 }
 
+// ## Ballots
+
 // Every ballot and its number, newest first.
 pub fn ballots(db: State, user: User) -> List<(Int, Ballot)> {
   permit(user, :read)
   db.ballots.all().reversed().to_list()
+}
+
+pub fn ballot(db: State, user: User, number: Int) -> Ballot {
+  permit(user, :read)
+  db.ballots.get(number) else fail calls.not_found("There's no such ballot.")
+}
+
+// Returns the ballot if the user may do `action`, and it isn't too late.
+pub fn open_ballot(db: State, user: User, number: Int, action: Action, now: Moment) -> Ballot {
+  permit(user, action)
+  found = ballot(db, user, number)
+  if found.stage is :withdrawn(_) { fail calls.invalid("This ballot has been withdrawn.") }
+  if found.stage is not :open or now >= found.terms.closes_at {
+    fail calls.invalid("Voting has closed, so nothing can be changed now.")
+  }
+
+  found
+}
+
+// ## Drafts
+
+pub fn drafts(db: State, user: User) -> List<(Text, Terms)> {
+  permit(user, :run_ballots)
+  db.drafts.all().map(row => (row.key(), row.value().terms))
+}
+
+pub fn draft(db: State, user: User, id: Str) -> Terms {
+  permit(user, :run_ballots)
+  db.drafts.get(id)?.terms
+    else fail calls.not_found("That draft has been opened for voting, or discarded.")
 }

@@ -12,7 +12,7 @@ test "each route keeps users apart" with scenarios {
   access_test.run(play, set_up_users, [
     :shared("/_calls/account/join"),
     :shared("/_calls/reset/*"),
-    :shared("/_calls/ballots/*"),
+    :shared("/_calls/ballots/list"),
   ])
 }
 
@@ -41,7 +41,7 @@ fn set_up_users(name: Str) -> Customer {
   Customer {
     people: [voter],
     staff: [copy office],
-    staff_only: ["/_calls/people/*"],
+    staff_only: ["/_calls/people/*", "/_calls/drafts/*", "/_calls/ballots/withdraw"],
     refused: [(signed_out, "/_calls/account/me"), (joined("new-{name}"), only_once_admitted)],
     leavers: [(leaver, office.new_call(Server.people.set_disabled(leaver_id, true)))],
   }

@@ -5,22 +5,36 @@ import server/saved_state
 import server/store
 import ../share/terms { Terms }
 import ./roles { Role }
+import ./rules
 
 // A form shows the message that follows each `where`.
 pub type UserName = Text
   where not it.is_blank() and it.char_count() <= 100, "Enter a name of up to 100 characters."
 
-pub data Ballot { terms: Terms }
+pub data SavedDraft { terms: Terms }
+
+pub type Reason = Text
+  where not it.is_blank() and it.char_count() <= 300, "Give a reason of up to 300 characters."
+
+pub type Stage = open | withdrawn(reason: Reason)
+
+pub data Ballot { terms: Terms, stage: Stage }
 
 pub type State {
   // By user id. Show these to others, and not email addresses.
   pub names: store.Table<Text, UserName> = store.Table(),
+
+  pub drafts: store.Table<Text, SavedDraft> = store.Table(),  // by id
 
   // Ballots are numbered from 1, in the order that they were opened.
   pub ballots: store.Table<Int, Ballot> = store.Table(),
 }
 
 pub State is store.Tables
+
+pub fn State.has_open_ballot(self) -> Bool {
+  @ballots.all().values().any(ballot => ballot.stage is :open)
+}
 
 pub const database = saved_state.Database<State>.new()
 
@@ -43,7 +57,7 @@ pub State is saved_state.Stored {
   // nothing is saved. To add a rule, copy one of these, and test it in state.tests.
   fn rules(before: State, after: State, edit tx: saved_state.Tx) {
     // A new table won't compile until it's listed here. Give it a rule, or write `name: _`.
-    State { names, ballots } = after
+    State { names, drafts: _, ballots: _ } = after
 
     only_own_name = names.all_changes(before.names, (member_id, _, _) => member_id == tx.user_id)
     tx.guard_rule(
@@ -51,11 +65,25 @@ pub State is saved_state.Stored {
       only_own_name or tx.role >= Role.secretary.rank(),
     )
 
-    terms_are_fixed = ballots.all_changes(before.ballots, (_, was, now) => {
-      was is none or was?.terms == now?.terms
-    })
+    role = roles.with_rank(tx.role)
+    kept_posting = tx.keeps_rule(
+      "only the greenkeeper or the secretary drafts, opens or withdraws a ballot",
+      roles.may(role, :run_ballots) or rules.posts_nothing(before, after),
+    )
+    proved require kept_posting
 
-    kept_terms = tx.keeps_rule("a ballot's terms are fixed once voting opens", terms_are_fixed)
+    kept_terms = tx.keeps_rule(
+      "a ballot's terms are fixed once voting opens",
+      rules.terms_are_fixed(before, after),
+    )
     proved require kept_terms
+
+    kept_turns =
+      tx.keeps_rule("one ballot is open at a time", rules.ballots_take_turns(before, after))
+    proved require kept_turns
+
+    kept_endings =
+      tx.keeps_rule("a ballot that has ended never changes", rules.endings_are_final(before, after))
+    proved require kept_endings
   }
 }

@@ -2,9 +2,9 @@
 // would notice if a rule were weakened or removed.
 import ./fixtures { april, closing, spring }
 
-fn club() -> State {
+fn club(stage: Stage = :open) -> State {
   var club = State {}
-  club.ballots.insert(1, Ballot { terms: spring() })
+  club.ballots.insert(1, Ballot { terms: spring(), stage })
   club
 }
 
@@ -29,6 +29,34 @@ test "a ballot's terms are fixed once voting opens" {
     Terms { ..spring(), tie_rule: :latest },
     Terms { ..spring(), closes_at: closing() + 1h },
   )
-  expect not is_allowed(club(), :secretary, db => db.ballots.put(1, Ballot { terms: changed }))
+  expect not is_allowed(club(), :secretary, db => db.ballots.put(1, Ballot {
+    terms: changed,
+    stage: :open,
+  }))
+
   expect not is_allowed(club(), :secretary, db => db.ballots.remove(1))
+}
+
+fn set_stage(edit db: State, number: Int, stage: Stage) {
+  db.ballots.put(number, Ballot { terms: spring(), stage })
+}
+
+test "only the greenkeeper or the secretary drafts, opens or withdraws a ballot" {
+  for role in Role.all {
+    may = role is :greenkeeper | :secretary
+    expect may == is_allowed(club(), role, db => db.drafts.put("a", SavedDraft { terms: spring() }))
+    expect may == is_allowed(State {}, role, db => set_stage(edit db, 1, :open))
+    expect may == is_allowed(club(), role, db => set_stage(edit db, 1, :withdrawn("Frost")))
+  }
+}
+
+test "one ballot is open at a time" {
+  ended = club(:withdrawn("Frost"))
+  expect is_allowed(ended, :greenkeeper, db => set_stage(edit db, 2, :open))
+  expect not is_allowed(ended, :greenkeeper, db => set_stage(edit db, each(0, 3), :open))
+  expect not is_allowed(club(), :greenkeeper, db => set_stage(edit db, 2, :open))
+}
+
+test "a ballot that has ended never changes" {
+  expect not is_allowed(club(:withdrawn("Frost")), :secretary, db => set_stage(edit db, 1, :open))
 }

@@ -1,0 +1,64 @@
+// The ballots that the greenkeeper is still preparing. Members see one only when he opens it.
+import calls { Edit, Seen }
+import server/backend { Tx, User }
+import ../share/terms { Terms, UtcOffset }
+import ./access
+import ./state { Ballot, SavedDraft, State }
+
+pub data DraftBallot { key id: Text, terms: Terms }
+
+export query list(user: User, db: State) -> List<DraftBallot> {
+  access.drafts(db, user).map(((id, terms)) => DraftBallot { id, terms })
+}
+
+export query one(user: User, db: State, id: Text) -> Terms { access.draft(db, user, id) }
+
+export mutation add(user: User, edit db: State, edit tx: Tx, terms: Terms) -> Text {
+  access.permit(user, :run_ballots)
+  id = tx.new_id()
+  db.drafts.insert(id, SavedDraft { terms })
+  id
+}
+
+export mutation change(user: User, edit db: State, id: Text, terms: Edit<Terms>) -> Terms {
+  changed = terms.over(access.draft(db, user, id))
+  db.drafts.put(id, SavedDraft { terms: changed })
+  changed
+}
+
+export mutation discard(user: User, edit db: State, seen: Seen<DraftBallot>) {
+  _ = terms_as_seen(db, user, seen)
+  db.drafts.remove(seen.value.id)
+}
+
+// Turns a draft into the club's next ballot, and returns its number. `utc_offset` is that of the
+// greenkeeper's clock at closing, which says what day that is at the club.
+export mutation open_voting(
+  user: User,
+  edit db: State,
+  edit tx: Tx,
+  seen: Seen<DraftBallot>,
+  utc_offset: UtcOffset,
+) -> Int {
+  terms = terms_as_seen(db, user, seen)
+  if db.has_open_ballot() {
+    fail calls.invalid("Another ballot is still open. Wait for its result, or withdraw it.")
+  }
+
+  if terms.obstacle_to_opening(tx.now, utc_offset) is some(obstacle) {
+    fail calls.invalid(obstacle)
+  }
+
+  number = db.ballots.size() + 1
+  db.ballots.insert(number, Ballot { terms, stage: :open })
+  db.drafts.remove(seen.value.id)
+  number
+}
+
+// Refuses if the draft has been edited since the person read it.
+fn terms_as_seen(db: State, user: User, seen: Seen<DraftBallot>) -> Terms {
+  id = seen.value.id
+  terms = access.draft(db, user, id)
+  seen.check_unchanged(DraftBallot { id, terms })
+  terms
+}

@@ -1,0 +1,104 @@
+import tasks
+import server/scenarios { TestClient, wait }
+import ./fixtures { april, spring }
+import ./main { play }
+import ./people { greenkeeper, member, secretary }
+import ./ballots
+
+with scenarios
+
+pub fn drafted(keeper: TestClient, terms: Terms) -> Seen<DraftBallot> {
+  Seen.of(DraftBallot { id: keeper.send(Server.drafts.add(terms)), terms })
+}
+
+pub fn open_ballot(keeper: TestClient, terms: Terms) {
+  _ = keeper.send(Server.drafts.open_voting(drafted(keeper, terms), 0s))
+}
+
+test "members see a ballot once it's open, and from then on it can't be edited" {
+  play(() => {
+    (keeper, ann) = (greenkeeper(), member("ann"))
+    draft = drafted(keeper, spring())
+    expect ann.send(Server.ballots.list()).is_empty()
+    expect keeper.send(Server.drafts.open_voting(draft, 0s)) == 1
+
+    late_edit = Edit.of(spring(), Terms { ..spring(), tie_rule: :latest })
+    expect keeper.send(Server.drafts.change(draft.value.id, late_edit)) fails e
+      and e.message == "That draft has been opened for voting, or discarded."
+    expect ann.send(Server.ballots.list()).map(ballot => ballot.terms) == [spring()]
+  })
+}
+
+test "a member can't read, write, open or withdraw anything of the greenkeeper's" {
+  play(() => {
+    (keeper, ann) = (greenkeeper(), member("ann"))
+    draft = drafted(keeper, spring())
+    id = draft.value.id
+    expect ann.send(Server.drafts.list()) fails e and e.kind is :forbidden
+    expect ann.send(Server.drafts.one(id)) fails e and e.kind is :forbidden
+    expect ann.send(Server.drafts.add(spring())) fails e and e.kind is :forbidden
+    expect ann.send(Server.drafts.change(id, Edit.of(spring(), spring()))) fails e
+      and e.kind is :forbidden
+    expect ann.send(Server.drafts.discard(draft)) fails e and e.kind is :forbidden
+    expect ann.send(Server.drafts.open_voting(draft, 0s)) fails e and e.kind is :forbidden
+    open_ballot(keeper, spring())
+    expect ann.send(Server.ballots.withdraw(1, "Frost")) fails e and e.kind is :forbidden
+  })
+}
+
+test "a draft that was edited meanwhile isn't opened or discarded unread" {
+  play(() => {
+    keeper = greenkeeper()
+    draft = drafted(keeper, spring())
+    longer = Edit.of(spring(), Terms { ..spring(), recovery_days: 20 })
+    _ = secretary().send(Server.drafts.change(draft.value.id, longer))
+    expect keeper.send(Server.drafts.open_voting(draft, 0s)) fails e
+      and e.code == "changed_elsewhere"
+    expect keeper.send(Server.drafts.discard(draft)) fails e and e.code == "changed_elsewhere"
+  })
+}
+
+test "a draft whose closing time has passed can't be opened" {
+  play(() => {
+    keeper = greenkeeper()
+    draft = drafted(keeper, spring())
+    wait(1h)
+    expect keeper.send(Server.drafts.open_voting(draft, 0s)) fails e
+      and e.message.contains("closing time has already passed")
+  })
+}
+
+test "voting has to close before the first start date, by the club's clock" {
+  play(() => {
+    keeper = greenkeeper()
+    draft = drafted(keeper, Terms { ..spring(), closes_at: april(5).start_of_day() })
+    expect keeper.send(Server.drafts.open_voting(draft, 0s)) fails e
+      and e.message.contains("before the first start date")
+    expect keeper.send(Server.drafts.open_voting(draft, -5h)) == 1
+  })
+}
+
+test "of two ballots that are opened at the same moment, one has to wait" {
+  play(() => {
+    officers = [greenkeeper(), secretary()]
+    drafts = officers.map(officer => drafted(officer, spring()))
+    simulate(only: [], () => {
+      replies =
+        tasks.map_index(2, i => officers[i].post_call(Server.drafts.open_voting(drafts[i], 0s)))
+      expect replies.count(reply => reply.status() == 200) == 1
+      expect replies.count(reply => reply.contains("Another ballot is still open")) == 1
+    })
+  })
+}
+
+test "a withdrawn ballot stays on record, and makes way for the next" {
+  play(() => {
+    keeper = greenkeeper()
+    open_ballot(keeper, spring())
+    keeper.send(Server.ballots.withdraw(1, "Frost"))
+    expect keeper.send(Server.ballots.withdraw(1, "Rain")) fails e
+      and e.message.contains("withdrawn")
+    open_ballot(keeper, spring())
+    expect keeper.send(Server.ballots.list()).map(it => it.stage) == [:open, :withdrawn("Frost")]
+  })
+}

@@ -1,0 +1,29 @@
+// The tests behind `State.rules`. Each compares the State before a change with the State after it.
+import ./state { State }
+
+pub fn terms_are_fixed(before: State, after: State) -> Bool {
+  after.ballots.all_changes(
+    before.ballots,
+    (_, was, now) => was is none or was?.terms == now?.terms,
+  )
+}
+
+// A new ballot takes the next number, and waits until no other is open.
+pub fn ballots_take_turns(before: State, after: State) -> Bool {
+  after.ballots.all_changes(before.ballots, (number, was, now) => {
+    was is not none
+      or (number == before.ballots.size() + 1
+        and now?.stage == :open
+        and not before.has_open_ballot())
+  })
+}
+
+pub fn endings_are_final(before: State, after: State) -> Bool {
+  after.ballots.all_old_rows(before.ballots, ballot => ballot.stage is :open)
+}
+
+// Whether the change leaves alone what only the greenkeeper may do.
+pub fn posts_nothing(before: State, after: State) -> Bool {
+  after.drafts.all_changes(before.drafts, (_, _, _) => false)
+    and after.ballots.all_changes(before.ballots, (_, _, _) => false)
+}
