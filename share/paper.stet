@@ -10,7 +10,15 @@ pub type Points = Int where 1 <= it <= 1_000_000, "Put at least one point on a d
 
 pub data Mark { day: Date, points: Points }
 
-pub type Paper = List<Mark>
+pub type Paper = List<Mark> where is_in_order(it), "List each day once, in order."
+
+fn is_in_order(marks: [Mark]) -> Bool {
+  for i in 1..marks.size {
+    if marks[i].day <= marks[i - 1].day { return false }
+  }
+
+  true
+}
 
 pub fn spent(paper: [Mark]) -> Int { paper.sum(mark => mark.points) }
 

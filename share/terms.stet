@@ -31,6 +31,11 @@ pub data Terms {
 
 pub fn Terms.period(self, start: StartDate) -> Period { Period { start, days: @recovery_days } }
 
+// Whether any of the dates on offer would spoil this day.
+pub fn Terms.puts_at_risk(self, day: time.Date) -> Bool {
+  @starts.any(start => @period(start).covers(day))
+}
+
 pub type UtcOffset = time.Seconds where -14h <= it <= 14h
 
 // Says why voting can't open on these terms now, or none if it can.

@@ -2,6 +2,8 @@
 // test the user themselves.
 import calls
 import server/backend { User }
+import server/private_rows { Reader }
+import ../share/paper { Paper }
 import ../share/terms { Terms }
 import ./roles { Action }
 import ./state { Ballot, State }
@@ -56,4 +58,18 @@ pub fn draft(db: State, user: User, id: Str) -> Terms {
   permit(user, :run_ballots)
   db.drafts.get(id)?.terms
     else fail calls.not_found("That draft has been opened for voting, or discarded.")
+}
+
+// ## Papers
+
+// This is the only way that a query or a mutation can look inside a paper.
+pub fn own_reader(user: User) -> Reader {
+  claim result.owner == user.id
+
+  private_rows.read_as(user.id)
+}
+
+pub fn own_paper(db: State, user: User, number: Int) -> Paper {
+  _ = ballot(db, user, number)
+  db.paper(number, own_reader(user))
 }

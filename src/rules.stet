@@ -1,4 +1,5 @@
 // The tests behind `State.rules`. Each compares the State before a change with the State after it.
+import ./roles { Role }
 import ./state { State }
 
 pub fn terms_are_fixed(before: State, after: State) -> Bool {
@@ -26,4 +27,18 @@ pub fn endings_are_final(before: State, after: State) -> Bool {
 pub fn posts_nothing(before: State, after: State) -> Bool {
   after.drafts.all_changes(before.drafts, (_, _, _) => false)
     and after.ballots.all_changes(before.ballots, (_, _, _) => false)
+}
+
+pub fn only_own_papers(before: State, after: State, user_id: Str, role: Role) -> Bool {
+  after.papers.all_changes(before.papers, ((_, member_id), _, now) => {
+    member_id == user_id and roles.may(role, :vote) and (now is none or now?.owner == user_id)
+  })
+}
+
+pub fn papers_are_in_time(before: State, after: State, now: Moment) -> Bool {
+  after.papers.all_changes(before.papers, ((number, _), _, _) => {
+    before.ballots.get(number) is some(ballot)
+      and ballot.stage is :open
+      and now < ballot.terms.closes_at
+  })
 }

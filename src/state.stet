@@ -1,8 +1,10 @@
 // What the server saves, and the rules that it follows. Rows are held in memory, and each change is
 // synced to a log on disk before the reply is sent.
 import server/members
+import server/private_rows { Private, Reader }
 import server/saved_state
 import server/store
+import ../share/paper { Paper, base_allowance, spent }
 import ../share/terms { Terms }
 import ./roles { Role }
 import ./rules
@@ -20,6 +22,8 @@ pub type Stage = open | withdrawn(reason: Reason)
 
 pub data Ballot { terms: Terms, stage: Stage }
 
+pub data SavedPaper { marks: Paper }
+
 pub type State {
   // By user id. Show these to others, and not email addresses.
   pub names: store.Table<Text, UserName> = store.Table(),
@@ -28,12 +32,22 @@ pub type State {
 
   // Ballots are numbered from 1, in the order that they were opened.
   pub ballots: store.Table<Int, Ballot> = store.Table(),
+
+  // By ballot and member. main.stet lists the only functions that can look inside one.
+  pub papers: store.Table<(Int, Text), Private<SavedPaper>> = store.Table(),
 }
 
 pub State is store.Tables
 
 pub fn State.has_open_ballot(self) -> Bool {
   @ballots.all().values().any(ballot => ballot.stage is :open)
+}
+
+// The paper of the member whom `reader` is for. It's empty if they haven't voted.
+pub fn State.paper(self, number: Int, reader: Reader) -> Paper {
+  stored = @papers.get((number, reader.owner)) else return []
+  saved = stored.read(reader) else panic("a paper is filed under its owner")
+  saved.marks
 }
 
 pub const database = saved_state.Database<State>.new()
@@ -57,7 +71,7 @@ pub State is saved_state.Stored {
   // nothing is saved. To add a rule, copy one of these, and test it in state.tests.
   fn rules(before: State, after: State, edit tx: saved_state.Tx) {
     // A new table won't compile until it's listed here. Give it a rule, or write `name: _`.
-    State { names, drafts: _, ballots: _ } = after
+    State { names, drafts: _, ballots: _, papers } = after
 
     only_own_name = names.all_changes(before.names, (member_id, _, _) => member_id == tx.user_id)
     tx.guard_rule(
@@ -85,5 +99,24 @@ pub State is saved_state.Stored {
     kept_endings =
       tx.keeps_rule("a ballot that has ended never changes", rules.endings_are_final(before, after))
     proved require kept_endings
+
+    kept_owners = tx.keeps_rule(
+      "only a member has a paper, and only they can change it",
+      rules.only_own_papers(before, after, tx.user_id, role),
+    )
+    proved require kept_owners
+
+    kept_deadline = tx.keeps_rule(
+      "no paper changes after closing",
+      rules.papers_are_in_time(before, after, tx.now),
+    )
+    proved require kept_deadline
+
+    within_allowance = papers.all_changes(before.papers, ((number, member_id), _, _) => {
+      spent(after.paper(number, private_rows.read_as(member_id))) <= base_allowance
+    })
+
+    kept_allowance = tx.keeps_rule("nobody spends more than they hold", within_allowance)
+    proved require kept_allowance
   }
 }

@@ -1,6 +1,6 @@
 // These tests break each rule in `State.rules` on purpose. The mutations never do, so nothing else
 // would notice if a rule were weakened or removed.
-import ./fixtures { april, closing, spring }
+import ./fixtures { april, closing, paper_of, spring }
 
 fn club(stage: Stage = :open) -> State {
   var club = State {}
@@ -9,8 +9,13 @@ fn club(stage: Stage = :open) -> State {
 }
 
 // Returns whether the rules let Ann, in this role, make this edit to `before`.
-fn is_allowed(before: State, role: Role, make_edit: fn(edit State)) -> Bool {
-  var after = copy before, tx = saved_state.fake_tx("ann", closing() - 1ms, role.rank())
+fn is_allowed(
+  before: State,
+  role: Role,
+  at: Moment = closing() - 1ms,
+  make_edit: fn(edit State),
+) -> Bool {
+  var after = copy before, tx = saved_state.fake_tx("ann", at, role.rank())
   make_edit(edit after)
   saved_state.run_rules(before, after, edit tx)
   tx.broken_rule is none
@@ -59,4 +64,40 @@ test "one ballot is open at a time" {
 
 test "a ballot that has ended never changes" {
   expect not is_allowed(club(:withdrawn("Frost")), :secretary, db => set_stage(edit db, 1, :open))
+}
+
+// Puts these points on 6 April, without any of the mutation's checks.
+fn mark(edit db: State, number: Int, member_id: Str, points: Int) {
+  db.papers.put((number, member_id), Private(member_id, SavedPaper {
+    marks: paper_of([(6, points)]),
+  }))
+}
+
+// Ann has put 30 points on 6 April, and Bo 20.
+fn club_with_papers(stage: Stage = :open) -> State {
+  var db = club(stage)
+  mark(edit db, 1, "ann", 30)
+  mark(edit db, 1, "bo", 20)
+  db
+}
+
+test "only a member has a paper, and only they can change it" {
+  voted = club_with_papers()
+  expect is_allowed(voted, :member, db => mark(edit db, 1, "ann", 5))
+  expect not is_allowed(voted, each(:applicant, :greenkeeper), db => mark(edit db, 1, "ann", 5))
+  expect not is_allowed(voted, :secretary, db => mark(edit db, 1, "bo", 5))
+  expect not is_allowed(voted, :secretary, db => db.papers.remove((1, "bo")))
+}
+
+test "no paper changes after closing" {
+  voted = club_with_papers()
+  expect not is_allowed(voted, :member, at: closing(), db => mark(edit db, 1, "ann", 5))
+  expect not is_allowed(voted, :member, at: closing(), db => db.papers.remove((1, "ann")))
+  expect not is_allowed(club(:withdrawn("Frost")), :member, db => mark(edit db, 1, "ann", 5))
+  expect not is_allowed(voted, :member, db => mark(edit db, 2, "ann", 5))
+}
+
+test "nobody spends more than they hold" {
+  expect is_allowed(club(), :member, db => mark(edit db, 1, "ann", 100))
+  expect not is_allowed(club(), :member, db => mark(edit db, 1, "ann", 101))
 }

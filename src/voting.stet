@@ -1,0 +1,49 @@
+// A member's own papers. Nothing here depends on anyone else's, so no reply can give one away.
+import calls { Edit }
+import server/backend { Tx, User }
+import server/private_rows { Private }
+import ../share/paper { Paper, base_allowance, spent }
+import ../share/terms { Terms }
+import ./access
+import ./state { SavedPaper, State }
+
+pub data OwnPaper { paper: Paper, allowance: Int }
+
+export query my_paper(user: User, db: State, number: Int) -> OwnPaper {
+  OwnPaper { paper: access.own_paper(db, user, number), allowance: base_allowance }
+}
+
+// Replaces the member's paper. An Edit can't overwrite one that was saved on another device.
+export mutation save(
+  user: User,
+  edit db: State,
+  edit tx: Tx,
+  number: Int,
+  change: Edit<Paper>,
+) -> Paper {
+  ballot = access.open_ballot(db, user, number, :vote, tx.now)
+  paper = change.over(access.own_paper(db, user, number))
+  check_paper(paper, ballot.terms, base_allowance)
+  if paper.is_empty() {
+    db.papers.remove((number, user.id))
+  } else {
+    db.papers.put((number, user.id), Private(user.id, SavedPaper { marks: paper }))
+  }
+
+  paper
+}
+
+fn check_paper(paper: Paper, terms: Terms, allowance: Int) {
+  // The rules would all hold if every paper were refused, so this says exactly when one is taken.
+  claim succeeds
+    == (paper.sum(mark => mark.points) <= allowance
+      and every mark in paper { terms.puts_at_risk(mark.day) })
+
+  if spent(paper) > allowance {
+    fail calls.invalid("That comes to {spent(paper)} points, and you hold {allowance}.")
+  }
+
+  if not paper.all(mark => terms.puts_at_risk(mark.day)) {
+    fail calls.invalid("Points can only go on days that one of the dates would spoil.")
+  }
+}
