@@ -2,16 +2,27 @@
 import server/backend { Tx, User }
 import ../share/terms { Terms }
 import ./access
+import ./count { Charge }
 import ./state { Ballot, State }
 
 pub type Reason = state.Reason
 
-pub type PostedStage = open | withdrawn(reason: Text)
+// A smaller turnout isn't given, since it would help to tell whose points the costs are.
+const least_turnout_shown = 5
+
+pub data Notice { charges: List<Charge>, winner: Charge, turnout: Int? }
+
+pub type PostedStage = open | counted(Notice) | withdrawn(reason: Text)
 pub data PostedBallot { key number: Int, terms: Terms, stage: PostedStage }
 
 fn posted(number: Int, ballot: Ballot) -> PostedBallot {
   stage: PostedStage = match ballot.stage {
     :open => :open
+    :counted(count) => :counted(Notice {
+      charges: count.charges.sorted_by(charge => charge.start),
+      winner: count.winner,
+      turnout: if count.papers >= least_turnout_shown { count.papers } else { none },
+    })
     :withdrawn(reason) => :withdrawn(reason)
   }
 
@@ -21,6 +32,10 @@ fn posted(number: Int, ballot: Ballot) -> PostedBallot {
 // Gives the newest first.
 export query list(user: User, db: State) -> List<PostedBallot> {
   access.ballots(db, user).map(((number, ballot)) => posted(number, ballot))
+}
+
+export query one(user: User, db: State, number: Int) -> PostedBallot {
+  posted(number, access.ballot(db, user, number))
 }
 
 // Calls off an open ballot. Its papers are never counted.

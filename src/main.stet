@@ -13,12 +13,17 @@ import server/http
 import server/private_rows
 import server/saved_state
 import ./access
+import ./closing
 import ./people
 import ./routes
 import ./state { database }
 
-// Only its owner, and the rules that check each change, can look inside a saved paper.
-claim never uses private_rows.read_as except [access.own_reader, state.State.rules]
+// Only its owner, the count, and the rules that check each change can look inside a saved paper.
+claim never uses private_rows.read_as except [
+  access.own_reader,
+  closing.count_ballot,
+  state.State.rules,
+]
 
 fn main() {
   system.private_file_modes()  // so that this machine's other users can't read what it saves

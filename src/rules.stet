@@ -23,10 +23,17 @@ pub fn endings_are_final(before: State, after: State) -> Bool {
   after.ballots.all_old_rows(before.ballots, ballot => ballot.stage is :open)
 }
 
-// Whether the change leaves alone what only the greenkeeper may do.
+pub fn endings_are_timely(before: State, after: State, now: Moment) -> Bool {
+  after.ballots.all_changes(before.ballots, (_, _, changed) => {
+    ballot = changed else return true
+    (ballot.stage is :counted(_)) == (now >= ballot.terms.closes_at)
+  })
+}
+
+// Whether the change leaves alone what only the greenkeeper may do. The server does the counting.
 pub fn posts_nothing(before: State, after: State) -> Bool {
   after.drafts.all_changes(before.drafts, (_, _, _) => false)
-    and after.ballots.all_changes(before.ballots, (_, _, _) => false)
+    and after.ballots.all_changes(before.ballots, (_, _, now) => now?.stage is some(:counted(_)))
 }
 
 pub fn only_own_papers(before: State, after: State, user_id: Str, role: Role) -> Bool {

@@ -6,6 +6,7 @@ import server/saved_state
 import server/store
 import ../share/paper { Paper, base_allowance, spent }
 import ../share/terms { Terms }
+import ./count { Count }
 import ./roles { Role }
 import ./rules
 
@@ -18,9 +19,17 @@ pub data SavedDraft { terms: Terms }
 pub type Reason = Text
   where not it.is_blank() and it.char_count() <= 300, "Give a reason of up to 300 characters."
 
-pub type Stage = open | withdrawn(reason: Reason)
+pub type Stage = open | counted(Count) | withdrawn(reason: Reason)
 
 pub data Ballot { terms: Terms, stage: Stage }
+
+pub data BallotIndexes { closes: store.Due }
+
+pub BallotIndexes is store.Indexes<Int, Ballot> {
+  fn add_keys(edit self, _number: Int, ballot: Ballot) {
+    if ballot.stage is :open { @closes.add(ballot.terms.closes_at) }
+  }
+}
 
 pub data SavedPaper { marks: Paper }
 
@@ -31,7 +40,7 @@ pub type State {
   pub drafts: store.Table<Text, SavedDraft> = store.Table(),  // by id
 
   // Ballots are numbered from 1, in the order that they were opened.
-  pub ballots: store.Table<Int, Ballot> = store.Table(),
+  pub ballots: store.Table<Int, Ballot, store.InMemory, BallotIndexes> = store.Table(),
 
   // By ballot and member. main.stet lists the only functions that can look inside one.
   pub papers: store.Table<(Int, Text), Private<SavedPaper>> = store.Table(),
@@ -41,6 +50,11 @@ pub State is store.Tables
 
 pub fn State.has_open_ballot(self) -> Bool {
   @ballots.all().values().any(ballot => ballot.stage is :open)
+}
+
+// Every paper in a ballot, for a caller that can make a Reader for anyone.
+pub fn State.papers_in(self, number: Int, reader_for: pure fn(Str) -> Reader) -> List<Paper> {
+  @papers.all().under(number).keys().map(((_, member_id)) => @paper(number, reader_for(member_id)))
 }
 
 // The paper of the member whom `reader` is for. It's empty if they haven't voted.
@@ -71,7 +85,7 @@ pub State is saved_state.Stored {
   // nothing is saved. To add a rule, copy one of these, and test it in state.tests.
   fn rules(before: State, after: State, edit tx: saved_state.Tx) {
     // A new table won't compile until it's listed here. Give it a rule, or write `name: _`.
-    State { names, drafts: _, ballots: _, papers } = after
+    State { names, drafts: _, ballots, papers } = after
 
     only_own_name = names.all_changes(before.names, (member_id, _, _) => member_id == tx.user_id)
     tx.guard_rule(
@@ -118,5 +132,19 @@ pub State is saved_state.Stored {
 
     kept_allowance = tx.keeps_rule("nobody spends more than they hold", within_allowance)
     proved require kept_allowance
+
+    kept_wait = tx.keeps_rule(
+      "no ballot is counted before it closes, or withdrawn after",
+      rules.endings_are_timely(before, after, tx.now),
+    )
+    proved require kept_wait
+
+    counts_are_true = ballots.all_changes(before.ballots, (number, _, now) => {
+      ballot = now else return true
+      :counted(saved) = ballot.stage else return true
+      saved == count.of(ballot.terms, before.papers_in(number, private_rows.read_as))
+    })
+
+    tx.guard_rule("a result is the count of the ballot's papers", counts_are_true)
   }
 }

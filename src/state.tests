@@ -101,3 +101,29 @@ test "nobody spends more than they hold" {
   expect is_allowed(club(), :member, db => mark(edit db, 1, "ann", 100))
   expect not is_allowed(club(), :member, db => mark(edit db, 1, "ann", 101))
 }
+
+fn true_count() -> Stage {
+  :counted(count.of(spring(), [paper_of([(6, 30)]), paper_of([(6, 20)])]))
+}
+
+test "no ballot is counted before it closes, or withdrawn after" {
+  voted = club_with_papers()
+  expect is_allowed(voted, :applicant, at: closing(), db => set_stage(edit db, 1, true_count()))
+  expect not is_allowed(voted, :secretary, db => set_stage(edit db, 1, true_count()))
+  expect not is_allowed(
+    voted,
+    :secretary,
+    at: closing(),
+    db => set_stage(edit db, 1, :withdrawn("Frost")),
+  )
+}
+
+test "a result is the count of the ballot's papers" {
+  without_bo = Stage.counted(count.of(spring(), [paper_of([(6, 30)])]))
+  expect not is_allowed(
+    club_with_papers(),
+    :secretary,
+    at: closing(),
+    db => set_stage(edit db, 1, without_bo),
+  )
+}

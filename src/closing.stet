@@ -1,0 +1,27 @@
+// Counts each ballot when its closing time comes, or as soon after as the server is running.
+import server/backend
+import server/jobs
+import server/private_rows
+import server/saved_state { Tx }
+import ./count
+import ./state { Ballot, database, State }
+
+pub fn add_job(edit router: backend.Router) {
+  router.background(() => {
+    jobs.when_due(database, db => db.ballots.times(it => it.closes), count_if_due)
+  })
+}
+
+fn count_if_due(edit db: State, edit tx: Tx, number: Int) {
+  ballot = db.ballots.get(number) else panic("a ballot that's due is there")
+  if tx.now >= ballot.terms.closes_at { count_ballot(edit db, number) }
+}
+
+// This reads everyone's paper, so it returns nothing, and saves only the totals.
+pub fn count_ballot(edit db: State, number: Int) {
+  ballot = db.ballots.get(number) else panic("the caller has found it")
+  if ballot.stage is not :open { return }
+
+  papers = db.papers_in(number, private_rows.read_as)
+  db.ballots.put(number, Ballot { ..ballot, stage: :counted(count.of(ballot.terms, papers)) })
+}
