@@ -5,6 +5,7 @@ import server/backend { User }
 import server/private_rows { Reader }
 import ../share/paper { Paper }
 import ../share/terms { Terms }
+import ./allowance
 import ./roles { Action }
 import ./state { Ballot, State }
 
@@ -72,4 +73,9 @@ pub fn own_reader(user: User) -> Reader {
 pub fn own_paper(db: State, user: User, number: Int) -> Paper {
   _ = ballot(db, user, number)
   db.paper(number, own_reader(user))
+}
+
+pub fn own_allowance(db: State, user: User, number: Int) -> Int {
+  _ = ballot(db, user, number)
+  allowance.held_in(db, number, own_reader(user))
 }

@@ -4,8 +4,9 @@ import server/members
 import server/private_rows { Private, Reader }
 import server/saved_state
 import server/store
-import ../share/paper { Paper, base_allowance, spent }
+import ../share/paper { Paper, spent }
 import ../share/terms { Terms }
+import ./allowance
 import ./count { Count }
 import ./roles { Role }
 import ./rules
@@ -127,7 +128,8 @@ pub State is saved_state.Stored {
     proved require kept_deadline
 
     within_allowance = papers.all_changes(before.papers, ((number, member_id), _, _) => {
-      spent(after.paper(number, private_rows.read_as(member_id))) <= base_allowance
+      reader = private_rows.read_as(member_id)
+      spent(after.paper(number, reader)) <= allowance.held_in(before, number, reader)
     })
 
     kept_allowance = tx.keeps_rule("nobody spends more than they hold", within_allowance)

@@ -127,3 +127,11 @@ test "a result is the count of the ballot's papers" {
     db => set_stage(edit db, 1, without_bo),
   )
 }
+
+test "what a member holds includes their own spoiled points, and nobody else's" {
+  winner = count.Charge { start: april(5), cost: 50 }
+  var next = club_with_papers(:counted(Count { charges: [], winner, papers: 2 }))
+  set_stage(edit next, 2, :open)
+  expect is_allowed(next, :member, db => mark(edit db, 2, "ann", 130))
+  expect not is_allowed(next, :member, db => mark(edit db, 2, "ann", 131))
+}

@@ -2,7 +2,7 @@
 import calls { Edit }
 import server/backend { Tx, User }
 import server/private_rows { Private }
-import ../share/paper { Paper, base_allowance, spent }
+import ../share/paper { Paper, spent }
 import ../share/terms { Terms }
 import ./access
 import ./state { SavedPaper, State }
@@ -10,7 +10,10 @@ import ./state { SavedPaper, State }
 pub data OwnPaper { paper: Paper, allowance: Int }
 
 export query my_paper(user: User, db: State, number: Int) -> OwnPaper {
-  OwnPaper { paper: access.own_paper(db, user, number), allowance: base_allowance }
+  OwnPaper {
+    paper: access.own_paper(db, user, number),
+    allowance: access.own_allowance(db, user, number),
+  }
 }
 
 // Replaces the member's paper. An Edit can't overwrite one that was saved on another device.
@@ -23,7 +26,7 @@ export mutation save(
 ) -> Paper {
   ballot = access.open_ballot(db, user, number, :vote, tx.now)
   paper = change.over(access.own_paper(db, user, number))
-  check_paper(paper, ballot.terms, base_allowance)
+  check_paper(paper, ballot.terms, access.own_allowance(db, user, number))
   if paper.is_empty() {
     db.papers.remove((number, user.id))
   } else {

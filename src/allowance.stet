@@ -1,0 +1,59 @@
+// How many points a member holds. No balance is saved: an allowance is worked out from the last
+// result and the member's paper in it, which never change. So no retry or restart can credit twice.
+import server/private_rows { Reader }
+import ../share/paper { base_allowance, points_within, spoiled }
+import ./state { State }
+
+// What the member holds in this ballot, which may be one that hasn't been opened yet.
+pub fn held_in(db: State, number: Int, reader: Reader) -> Int {
+  // The points that one ballot spoiled are all in the allowance for the next, and nothing from any
+  // earlier ballot is. So they're credited once, and not again.
+  claim every last in 1..number {
+    if is_counted(db, last) and none_counted_between(db, last, number) {
+      result == 100 + spoiled_in(db, last, reader)
+    }
+  }
+
+  // Nobody ever has less say than a newcomer, and nobody has more until a ballot has been counted.
+  claim result >= 100
+  claim if none_counted_between(db, 0, number) { result == 100 }
+
+  source = last_counted_before(db, number) else return base_allowance
+  base_allowance + spoiled_in(db, source, reader)
+}
+
+// The member's points that this ballot's winning date spoiled. That's 0 unless it was counted.
+pub fn spoiled_in(db: State, number: Int, reader: Reader) -> Int {
+  claim result >= 0
+  claim if db.ballots.get(number) is some(saved) and saved.stage is :counted(outcome) {
+    result
+      == points_within(db.paper(number, reader), outcome.winner.start, saved.terms.recovery_days)
+  }
+
+  ballot = db.ballots.get(number) else return 0
+  :counted(count) = ballot.stage else return 0
+  spoiled(db.paper(number, reader), ballot.terms.period(count.winner.start))
+}
+
+// This passes over withdrawn ballots, so that they cost nobody their credit.
+fn last_counted_before(db: State, number: Int) -> Int? {
+  claim if result is some(found) {
+    1 <= found < number and is_counted(db, found) and none_counted_between(db, found, number)
+  } else {
+    none_counted_between(db, 0, number)
+  }
+
+  for earlier in reverse 1..number {
+    if db.ballots.get(earlier)?.stage is some(:counted(_)) { return earlier }
+  }
+
+  none
+}
+
+spec fn is_counted(db: State, number: Int) -> Bool {
+  db.ballots.row(number) is some(ballot) and ballot.stage is :counted(_)
+}
+
+spec fn none_counted_between(db: State, first: Int, last: Int) -> Bool {
+  every number in first + 1..last { not is_counted(db, number) }
+}

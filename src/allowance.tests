@@ -1,0 +1,88 @@
+import server/scenarios { TestClient, kill, start, wait }
+import ./drafts { open_ballot }
+import ./fixtures { spring }
+import ./people { member, secretary }
+import ./voting { play_spring, vote }
+import ../share/terms { Terms }
+import ./ballots
+
+with scenarios
+
+// Opens a ballot on the same dates, which closes in an hour.
+pub fn open_another() {
+  open_ballot(secretary(), Terms { ..spring(), closes_at: Clock.now() + 1h })
+}
+
+fn held(voter: TestClient, number: Int) -> Int {
+  voter.send(Server.voting.my_paper(number)).allowance
+}
+
+// Returns Ann and Bo. 12 April will win, which spoils 25 of her points and none of his.
+pub fn ann_and_bo_vote() -> (TestClient, TestClient) {
+  (ann, bo) = (member("ann"), member("bo"))
+  vote(ann, 1, [(6, 30), (13, 25), (27, 35)])
+  vote(bo, 1, [(28, 15)])
+  (ann, bo)
+}
+
+test "spoiled points can be spent in the next ballot, but unspent ones can't" {
+  play_spring(() => {
+    (ann, bo) = ann_and_bo_vote()
+    wait(1h)
+    open_another()
+    expect held(ann, 1) == 100 and held(ann, 2) == 125 and held(bo, 2) == 100
+    vote(ann, 2, [(6, 125)])
+    expect vote(ann, 2, [(6, 126)]) fails e and e.message.contains("you hold 125")
+    expect vote(bo, 2, [(6, 101)]) fails e and e.message.contains("you hold 100")
+  })
+}
+
+test "a credit lasts for one ballot, whether or not it's spent" {
+  play_spring(() => {
+    (ann, _) = ann_and_bo_vote()
+    wait(1h)
+    open_another()
+    if each(true, false) { vote(ann, 2, [(6, 125)]) }
+    wait(61m)
+    open_another()
+    expect held(ann, 3) == 100
+  })
+}
+
+test "carried points that are spoiled again are carried again" {
+  play_spring(() => {
+    (ann, bo) = ann_and_bo_vote()
+    wait(1h)
+    open_another()
+    vote(ann, 2, [(13, 125)])
+    for rival in [bo, member("cy")] { vote(rival, 2, [(27, 100)]) }
+    wait(61m)
+    open_another()
+    expect held(ann, 3) == 225
+  })
+}
+
+test "a withdrawn ballot neither uses up a credit nor adds to it" {
+  play_spring(() => {
+    (ann, _) = ann_and_bo_vote()
+    wait(1h)
+    open_another()
+    vote(ann, 2, [(13, 125)])
+    secretary().send(Server.ballots.withdraw(2, "Frost"))
+    open_another()
+    expect held(ann, 3) == 125
+  })
+}
+
+test "points are credited once, even if the server crashes or its disk fails at closing" {
+  play_spring(() => {
+    (ann, _) = ann_and_bo_vote()
+    wait(fixtures.closing() - Clock.now() - 1s)
+    simulate(() => wait(2s))
+    kill()
+    start([])
+    wait(2m)
+    open_another()
+    expect held(ann, 2) == 125
+  })
+}
