@@ -37,7 +37,13 @@ pub fn ballot(db: State, user: User, number: Int) -> Ballot {
 }
 
 // Returns the ballot if the user may do `action`, and it isn't too late.
-pub fn open_ballot(db: State, user: User, number: Int, action: Action, now: Moment) -> Ballot {
+pub fn ballot_still_open(
+  db: State,
+  user: User,
+  number: Int,
+  action: Action,
+  now: Moment,
+) -> Ballot {
   permit(user, action)
   found = ballot(db, user, number)
   if found.stage is :withdrawn(_) { fail calls.invalid("This ballot has been withdrawn.") }

@@ -1,26 +1,82 @@
 import server/access_test { Customer }
-import server/scenarios { anonymous }
+import server/scenarios { anonymous, wait }
 import server/two_worlds
+import ../share/terms { Terms }
 import ./account { joined }
+import ./allowance { open_another }
+import ./drafts { drafted, open_ballot }
+import ./fixtures { spring }
 import ./main { play }
-import ./people { invited, member, secretary }
+import ./people { greenkeeper, invited, member, secretary }
+import ./voting { first_vote, play_spring, vote }
+import ./ballots
 
-// This fails if a user can see or change what's another's, or use what's only for staff. It finds
-// each export by itself. What the app is meant to share is listed here.
-test "each route keeps users apart" with scenarios {
+with scenarios
+
+// This fails if a member can see or change what's another's, or use what's only for officers. It
+// finds each export by itself. What the app is meant to share is listed here.
+test "each route keeps members apart" {
   set_time_limit(5m)
-  access_test.run(play, set_up_users, [
+  access_test.run(play_spring, set_up_users, [
     :shared("/_calls/account/join"),
     :shared("/_calls/reset/*"),
     :shared("/_calls/ballots/list"),
     :shared("/_calls/ballots/one"),
+
+    // A ballot's number belongs to the whole club.
+    :shared_input("POST /_calls/voting/*", "number"),
   ])
 }
 
-// The test above lets a `:shared` route send anything. This one plays a scene twice, changing only
-// a secret, and fails if any route then sends an outsider something different. Copy it for each
-// thing that your app hides, such as a private title or a bid.
-test "only the secretary can tell what a member's email address is" with scenarios {
+// Each of the next tests plays a scene twice, changing only a secret, and fails if any route then
+// sends an outsider something different.
+
+test "before closing, nobody else can tell that Ann has voted" {
+  set_time_limit(5m)
+  two_worlds.run(play_spring, worlds => {
+    (ann, bo, keeper, office) = (member("ann"), member("bo"), greenkeeper(), secretary())
+    _ = worlds.secretly(
+      owner: ann,
+      outsiders: [bo, keeper, office, anonymous()],
+      () => ann.post_call(first_vote([(6, 60), (27, 40)])),
+    )
+    for outsider in [bo, keeper, office] { _ = outsider.post_call(first_vote([(6, 10)])) }
+  })
+}
+
+// Both papers charge each date the same, since those costs are meant to be public.
+test "after closing, nobody else can tell which days Ann chose" {
+  set_time_limit(5m)
+  two_worlds.run(play_spring, worlds => {
+    (ann, bo) = (member("ann"), member("bo"))
+    _ = worlds.secretly_either(
+      owner: ann,
+      outsiders: [bo, greenkeeper(), secretary()],
+      () => ann.post_call(first_vote([(6, 50), (20, 10), (27, 40)])),
+      () => ann.post_call(first_vote([(7, 25), (8, 25), (17, 10), (30, 40)])),
+    )
+    vote(bo, 1, [(6, 10)])
+    wait(1h)
+    open_another()
+  })
+}
+
+test "after closing, nobody can tell whether it was Ann or Bo who voted and was credited" {
+  set_time_limit(5m)
+  two_worlds.run(play_spring, worlds => {
+    (ann, bo, voting) = (member("ann"), member("bo"), first_vote([(6, 50), (20, 10), (27, 40)]))
+    _ = worlds.secretly_either(
+      owner: ann,
+      outsiders: [member("cy"), greenkeeper(), secretary()],
+      () => ann.post_call(voting),
+      () => bo.post_call(voting),
+    )
+    wait(1h)
+    open_another()
+  })
+}
+
+test "only the secretary can tell what a member's email address is" {
   set_time_limit(5m)
   two_worlds.run(play, worlds => {
     (office, bo) = (secretary(), member("bo"))
@@ -33,21 +89,37 @@ test "only the secretary can tell what a member's email address is" with scenari
   })
 }
 
-// This is called for each of two users, on one server. If the test can't make an export work, it
-// prints a line to add here, and a release waits for that.
+// This is called for each of two members, on one server.
 fn set_up_users(name: Str) -> Customer {
   (voter, signed_out, office) = (member(name), joined("old-{name}"), secretary())
   expect signed_out.post("/_calls/sign_out", "").status() == 204
+  (keeper, _) = invited("keeper-{name}", :greenkeeper)
   (leaver, leaver_id) = invited("left-{name}", :secretary)
+  applicant = joined("new-{name}")
+
+  // The test copies these calls, which it couldn't make up.
+  _ = drafted(keeper, Terms { ..spring(), tie_rule: :latest })
+  number = keeper.send(Server.ballots.list()).size
+  keeper.send(Server.ballots.withdraw(number, "Frost"))
+  open_ballot(keeper, spring())
+  vote(voter, number + 1, [(6, 10)])
+
   Customer {
     people: [voter],
-    staff: [copy office],
+    staff: [copy office, copy keeper],
     staff_only: ["/_calls/people/*", "/_calls/drafts/*", "/_calls/ballots/withdraw"],
-    refused: [(signed_out, "/_calls/account/me"), (joined("new-{name}"), only_once_admitted)],
+    refused: [
+      (signed_out, "/_calls/account/me"),
+      (applicant, only_once_admitted),
+      (keeper, not_for_the_greenkeeper),
+    ],
     leavers: [(leaver, office.new_call(Server.people.set_disabled(leaver_id, true)))],
   }
 }
 
-// What an applicant may use follows `except`, so that a route that's added later is refused too.
+// What a role may use follows `except`, so that a route that's added later is refused too.
 const only_once_admitted =
   "/_calls/* except /_calls/account/* /_calls/reset/* /_calls/session /_calls/sign_out"
+
+const not_for_the_greenkeeper =
+  "{only_once_admitted} /_calls/ballots/* /_calls/drafts/* /_calls/voting/my_paper"

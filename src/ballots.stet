@@ -40,6 +40,6 @@ export query one(user: User, db: State, number: Int) -> PostedBallot {
 
 // Calls off an open ballot. Its papers are never counted.
 export mutation withdraw(user: User, edit db: State, edit tx: Tx, number: Int, reason: Reason) {
-  ballot = access.open_ballot(db, user, number, :run_ballots, tx.now)
+  ballot = access.ballot_still_open(db, user, number, :run_ballots, tx.now)
   db.ballots.put(number, Ballot { ..ballot, stage: :withdrawn(reason) })
 }

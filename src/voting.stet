@@ -24,7 +24,7 @@ export mutation save(
   number: Int,
   change: Edit<Paper>,
 ) -> Paper {
-  ballot = access.open_ballot(db, user, number, :vote, tx.now)
+  ballot = access.ballot_still_open(db, user, number, :vote, tx.now)
   paper = change.over(access.own_paper(db, user, number))
   check_paper(paper, ballot.terms, access.own_allowance(db, user, number))
   if paper.is_empty() {
