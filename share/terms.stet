@@ -31,6 +31,9 @@ pub data Terms {
 
 pub fn Terms.period(self, start: StartDate) -> Period { Period { start, days: @recovery_days } }
 
+// Gives the earliest first.
+pub fn Terms.periods(self) -> List<Period> { @starts.sorted().map(start => @period(start)) }
+
 // Whether any of the dates on offer would spoil this day.
 pub fn Terms.puts_at_risk(self, day: time.Date) -> Bool {
   @starts.any(start => @period(start).covers(day))

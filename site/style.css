@@ -21,3 +21,20 @@ h2 { font-size: 1.3rem }
 .empty h1 { font-size: 1.6rem; color: var(--foreground) }
 
 .signed-out { visibility: hidden }
+
+/* Each date on offer keeps its color wherever it's drawn. */
+.date-0 { --date: light-dark(#1d5c96, #8fc1ee) }
+.date-1 { --date: light-dark(#a0431c, #f0a483) }
+.date-2 { --date: light-dark(#6d3f9b, #c9a6ee) }
+.date-3 { --date: light-dark(#0d6a68, #74d0cb) }
+.date-4 { --date: light-dark(#a02a5c, #f09bbf) }
+.date-5 { --date: light-dark(#5c6410, #c6cf6e) }
+
+/* A calendar, and a narrower panel beside it. */
+.with-panel { display: grid; grid-template-columns: minmax(0, 1fr) 21rem; gap: 2rem; align-items: start }
+@media (width < 58rem) {
+  .with-panel { grid-template-columns: minmax(0, 1fr) }
+}
+
+.eyebrow { font-size: .78rem; font-weight: 600; letter-spacing: .09em; text-transform: uppercase; color: var(--brass) }
+h1, h2, blockquote { overflow-wrap: anywhere }

@@ -1,11 +1,35 @@
-import test_tabs
+import test_tabs { css }
 import server/scenarios { anonymous }
+import ./drafts { open_ballot }
+import ./fixtures { april, spring }
 import ./main { play }
-import ./people { member }
+import ./people { greenkeeper, member }
 
-test "a new club has no ballots, and a visitor can't ask" with scenarios, test_tabs {
+with scenarios, test_tabs
+
+test "a new club has no ballots, and a visitor can't ask" {
   play(() => {
     expect member("ann").open_tab("/").is_visible("No ballot has been posted yet")
     expect anonymous().send(Server.ballots.list()) fails e and e.kind is :signed_out
+  })
+}
+
+test "the calendar draws each recovery period under its own days, and skips a quiet week" {
+  play(() => {
+    keeper = greenkeeper()
+    open_ballot(keeper, Terms { ..spring(), starts: [april(28), april(9)], recovery_days: 4 })
+    tab = keeper.open_tab("/")
+    expect tab.texts(css(".at-risk"))
+      == ["9 Apr", "10 Apr", "11 Apr", "12 Apr", "28 Apr", "29 Apr", "30 Apr", "1 May"]
+    expect tab.texts(css(".bar")) == ["A 9 Apr – 12 Apr", "A", "B 28 Apr – 1 May"]
+    for bar in [".date-0.begins.from-5.to-7", ".date-0.ends.from-1.to-1", ".date-1.from-3.to-6"] {
+      expect tab.count(css(bar)) == 1
+    }
+
+    expect tab.texts(css(".gap")) == ["1 week of smooth greens, whichever date wins"]
+    expect tab.texts(css(".offer .start")) == ["Friday 9 April", "Wednesday 28 April"]
+    expect tab.texts(css(".offer small")) == ["Smooth again Tue 13 Apr", "Smooth again Sun 2 May"]
+    expect tab.texts(css(".terms dd"))
+      == ["Monday 1 March 2027 at 10:00 AM", "4 days", "The earliest date wins"]
   })
 }
