@@ -1,4 +1,5 @@
 import tasks
+import test_tabs { BrowserTab, css }
 import server/scenarios { TestClient, wait }
 import ./fixtures { april, spring }
 import ./main { play }
@@ -100,5 +101,76 @@ test "a withdrawn ballot stays on record, and makes way for the next" {
       and e.message.contains("withdrawn")
     open_ballot(keeper, spring())
     expect keeper.send(Server.ballots.list()).map(it => it.stage) == [:open, :withdrawn("Frost")]
+  })
+}
+
+// ## Through the page
+
+fn fill_in_draft(tab: BrowserTab) {
+  tab.click("Draft a ballot")
+  tab.type("Title", "Spring")
+  tab.type("Start date 1", "2027-04-12")
+  tab.type("Start date 2", "2027-04-05")
+  tab.type("Voting closes", "2027-03-20T18:00")
+}
+
+test "the greenkeeper drafts a ballot, edits it and opens it" with test_tabs {
+  play(() => {
+    tab = greenkeeper().open_tab("/")
+    tab.click("Desk")
+    fill_in_draft(tab)
+    expect tab.count(css(".at-risk")) == 17
+    tab.click("Save draft")
+    expect tab.texts(css(".offer .start")) == ["Monday 5 April", "Monday 12 April"]
+
+    tab.click("Edit Spring")
+    tab.click("Add a date")
+    tab.type("Start date 3", "2027-04-27")
+    tab.click("Remove start date 1")
+    tab.type("In a tie", "The latest date wins")
+    tab.click("Save draft")
+    tab.click("Open voting on Spring")
+    tab.click("Open voting")
+    expect tab.address() == "/"
+    expect tab.texts(css(".offer .start")) == ["Monday 5 April", "Tuesday 27 April"]
+    expect tab.texts(css(".terms dd"))
+      == ["Saturday 20 March 2027 at 6:00 PM", "10 days", "The latest date wins"]
+  })
+}
+
+test "a mistake in a draft is explained, and what was typed stays" with test_tabs {
+  play(() => {
+    tab = greenkeeper().open_tab("/desk")
+    fill_in_draft(tab)
+    (field, typed, message) = each(
+      ("Start date 2", "2027-04-12", "Offer from 2 to 6 different dates."),
+      ("Start date 2", "0027-04-05", "Enter the year in full."),
+      ("Start date 2", "3027-04-05", "Check the year of this date."),
+      ("Days to recover, counting the first", "0", "Allow from 1 to 42 days."),
+    )
+    tab.type(field, typed)
+    tab.click("Save draft")
+    expect tab.screen().contains(message) and tab.value("Title") == "Spring"
+  })
+}
+
+test "the greenkeeper discards a draft and withdraws a ballot, and members are told why"
+    with test_tabs {
+  play(() => {
+    keeper = greenkeeper()
+    open_ballot(keeper, spring())
+    _ = drafted(keeper, Terms { ..spring(), title: "Autumn" })
+    tab = keeper.open_tab("/desk")
+    expect tab.is_disabled("Open voting on Autumn")
+    tab.click("Discard Autumn")
+    tab.click("Discard")
+    expect keeper.send(Server.drafts.list()).is_empty()
+
+    tab.click("Withdraw…")
+    tab.type("Reason, for the members to read", "The corer has broken.")
+    tab.click("Withdraw the ballot")
+    anns = member("ann").open_tab("/")
+    expect anns.is_visible("This ballot was withdrawn: The corer has broken.")
+    expect not anns.is_visible("Desk")
   })
 }

@@ -7,6 +7,8 @@ import ./layout { Layout }
 import ./account_screen
 import ./ballot_screen
 import ./club_screen
+import ./desk_screen
+import ./draft_screens
 import ./reset_screens
 import ./sign_in { Welcome }
 

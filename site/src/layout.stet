@@ -35,6 +35,9 @@ pub view Shell(children: view()) in Layout {
       <a class="brand" href="/"><Icon name={icons.land_plot}/>"Greens Aeration Ballot"</a>
       <nav>
         <NavLink to="/" section=""><Icon name={icons.vote}/>"Ballot"</NavLink>
+        if @me.actions.has(:run_ballots) {
+          <NavLink to="/desk" section="desk"><Icon name={icons.shovel}/>"Desk"</NavLink>
+        }
         if @me.actions.has(:run_club) {
           <NavLink to="/club" section="club"><Icon name={icons.users}/>"Club"</NavLink>
         }
