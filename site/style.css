@@ -31,10 +31,17 @@ h2 { font-size: 1.3rem }
 .date-5 { --date: light-dark(#5c6410, #c6cf6e) }
 
 /* A calendar, and a narrower panel beside it. */
-.with-panel { display: grid; grid-template-columns: minmax(0, 1fr) 21rem; gap: 2rem; align-items: start }
+.with-panel { display: grid; grid-template-columns: minmax(0, 1fr) 21rem; gap: 2rem; align-items: start; max-width: none }
+.with-panel > .form-error { grid-column: 1 / -1 }
 @media (width < 58rem) {
   .with-panel { grid-template-columns: minmax(0, 1fr) }
 }
 
 .eyebrow { font-size: .78rem; font-weight: 600; letter-spacing: .09em; text-transform: uppercase; color: var(--brass) }
 h1, h2, blockquote { overflow-wrap: anywhere }
+.eyebrow svg { display: inline; vertical-align: -.15em }
+
+@media print {
+  .with-panel { display: block }
+  .screen-only, .shell > header { display: none }
+}

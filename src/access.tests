@@ -21,9 +21,9 @@ test "each route keeps members apart" {
     :shared("/_calls/account/join"),
     :shared("/_calls/reset/*"),
     :shared("/_calls/ballots/list"),
-    :shared("/_calls/ballots/one"),
 
-    // A ballot's number belongs to the whole club.
+    // A ballot's number belongs to the whole club. The next tests cover the rest of these replies.
+    :shared_reply("POST /_calls/voting/latest"),
     :shared_input("POST /_calls/voting/*", "number"),
   ])
 }
@@ -121,5 +121,4 @@ fn set_up_users(name: Str) -> Customer {
 const only_once_admitted =
   "/_calls/* except /_calls/account/* /_calls/reset/* /_calls/session /_calls/sign_out"
 
-const not_for_the_greenkeeper =
-  "{only_once_admitted} /_calls/ballots/* /_calls/drafts/* /_calls/voting/my_paper"
+const not_for_the_greenkeeper = "{only_once_admitted} /_calls/ballots/* /_calls/drafts/* /_calls/voting/latest /_calls/voting/numbered"

@@ -2,7 +2,7 @@ import server/scenarios { TestClient, kill, start, wait }
 import ./drafts { open_ballot }
 import ./fixtures { spring }
 import ./people { member, secretary }
-import ./voting { play_spring, vote }
+import ./voting { own, play_spring, vote }
 import ../share/terms { Terms }
 import ./ballots
 
@@ -13,9 +13,7 @@ pub fn open_another() {
   open_ballot(secretary(), Terms { ..spring(), closes_at: Clock.now() + 1h })
 }
 
-fn held(voter: TestClient, number: Int) -> Int {
-  voter.send(Server.voting.my_paper(number)).allowance
-}
+fn held(voter: TestClient, number: Int) -> Int { own(voter, number).allowance }
 
 // Returns Ann and Bo. 12 April will win, which spoils 25 of her points and none of his.
 pub fn ann_and_bo_vote() -> (TestClient, TestClient) {

@@ -15,7 +15,7 @@ pub data Notice { charges: List<Charge>, winner: Charge, turnout: Int? }
 pub type PostedStage = open | counted(Notice) | withdrawn(reason: Text)
 pub data PostedBallot { key number: Int, terms: Terms, stage: PostedStage }
 
-fn posted(number: Int, ballot: Ballot) -> PostedBallot {
+pub fn posted(number: Int, ballot: Ballot) -> PostedBallot {
   stage: PostedStage = match ballot.stage {
     :open => :open
     :counted(count) => :counted(Notice {
@@ -32,10 +32,6 @@ fn posted(number: Int, ballot: Ballot) -> PostedBallot {
 // Gives the newest first.
 export query list(user: User, db: State) -> List<PostedBallot> {
   access.ballots(db, user).map(((number, ballot)) => posted(number, ballot))
-}
-
-export query one(user: User, db: State, number: Int) -> PostedBallot {
-  posted(number, access.ballot(db, user, number))
 }
 
 // Calls off an open ballot. Its papers are never counted.

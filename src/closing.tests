@@ -1,14 +1,16 @@
 import tasks
+import test_tabs { css }
 import server/scenarios { TestClient, kill, start, wait }
+import ./allowance { ann_and_bo_vote }
 import ./ballots { Notice }
 import ./fixtures { april }
-import ./people { member, secretary }
+import ./people { greenkeeper, member, secretary }
 import ./voting { first_vote, play_spring, vote }
 
 with scenarios
 
 fn notice(reader: TestClient) -> Notice? {
-  :counted(found) = reader.send(Server.ballots.one(1)).stage else return none
+  :counted(found) = reader.send(Server.voting.numbered(1)).ballot.stage else return none
   found
 }
 
@@ -82,5 +84,59 @@ test "the number of papers is given only from five up, and a cleared paper isn't
     wait(1h)
     expect notice(voters[0]) is some(found)
       and found.turnout == if is_one_cleared { none } else { 5 }
+  })
+}
+
+// ## Through the page
+
+test "at closing, the paper on a member's screen gives way to the notice" with test_tabs {
+  play_spring(() => {
+    (ann, _) = ann_and_bo_vote()
+    wait(59m)
+    tab = ann.open_tab("/")
+    expect tab.is_visible("Save my paper")
+    wait(65s)
+    expect not tab.is_visible("Save my paper")
+    expect tab.texts(css(".chosen")) == ["Monday 12 April 2027"]
+    expect tab.has_text(css(".recovery"), "10 days")
+      and tab.has_text(css(".recovery"), "Thursday 22 April")
+    expect tab.has_text(css(".closing"), "closed on Monday 1 March 2027 at 10:00 AM. Each")
+    expect tab.texts(css(".notice td")).chunks(3).map(row => row.join(" | ")) == [
+      "Mon 5 Apr | 5 Apr – 14 Apr | 55",
+      "Mon 12 Apr chosen | 12 Apr – 21 Apr | 25",
+      "Mon 26 Apr | 26 Apr – 5 May | 50",
+    ]
+    expect tab.is_visible("Monday 12 April, being the least costly at 25 points, is duly chosen.")
+  })
+}
+
+test "beside the notice, each member sees what became of their own days" with test_tabs {
+  play_spring(() => {
+    (ann, bo) = ann_and_bo_vote()
+    wait(1h)
+    tab = ann.open_tab("/")
+    expect tab.is_visible("25 points credited")
+      and tab.has_text(css(".own-result"), "25 of the 90 points")
+    expect tab.texts(css(".own-result .badge")) == ["Smooth", "Spoiled", "Smooth"]
+    expect tab.texts(css(".own-result .number")) == ["30", "25", "35"]
+    expect bo.open_tab("/").is_visible("All your days are safe")
+    expect secretary().open_tab("/").is_visible("You didn't vote in this ballot")
+    expect greenkeeper().open_tab("/").count(css(".own-result")) == 0
+  })
+}
+
+test "the notice gives the turnout, and says when the tie rule has decided" with test_tabs {
+  play_spring(() => {
+    for name in ["ann", "bo", "cy", "di", "ed"] {
+      vote(member(name), 1, [(6, 9), (20, 2), (27, 2)])
+    }
+
+    wait(1h)
+    tab = secretary().open_tab("/")
+    expect tab.has_text(css(".closing"), "5 papers having been returned")
+    expect tab.has_text(
+      css(".verdict"),
+      "With 2 dates tied at 10 points, the earliest of them, Monday 12 April,",
+    )
   })
 }

@@ -5,15 +5,28 @@ import server/private_rows { Private }
 import ../share/paper { Paper, spent }
 import ../share/terms { Terms }
 import ./access
+import ./ballots { PostedBallot }
 import ./state { SavedPaper, State }
 
 pub data OwnPaper { paper: Paper, allowance: Int }
 
-export query my_paper(user: User, db: State, number: Int) -> OwnPaper {
-  OwnPaper {
-    paper: access.own_paper(db, user, number),
-    allowance: access.own_allowance(db, user, number),
+// `own` is none for someone who has no vote.
+pub data BallotWithPaper { ballot: PostedBallot, own: OwnPaper? }
+
+export query numbered(user: User, db: State, number: Int) -> BallotWithPaper {
+  ballot = ballots.posted(number, access.ballot(db, user, number))
+  if not access.may(user, :vote) { return BallotWithPaper { ballot, own: none } }
+
+  paper = access.own_paper(db, user, number)
+  BallotWithPaper {
+    ballot,
+    own: OwnPaper { paper, allowance: access.own_allowance(db, user, number) },
   }
+}
+
+export query latest(user: User, db: State) -> BallotWithPaper? {
+  (number, _) = try access.ballots(db, user).first()
+  numbered(user, db, number)
 }
 
 // Replaces the member's paper. An Edit can't overwrite one that was saved on another device.

@@ -1,6 +1,7 @@
 import calls { ExportCall }
 import tasks
-import server/scenarios { TestClient, anonymous, kill, start, wait }
+import test_tabs { css }
+import server/scenarios { TestClient, anonymous, becomes_true, kill, start, wait }
 import ./account { joined }
 import ./drafts { open_ballot }
 import ./fixtures { paper_of, spring }
@@ -9,9 +10,11 @@ import ./people { greenkeeper, member, secretary }
 
 with scenarios
 
-pub fn saved_paper(voter: TestClient, number: Int) -> Paper {
-  voter.send(Server.voting.my_paper(number)).paper
+pub fn own(voter: TestClient, number: Int) -> OwnPaper {
+  voter.send(Server.voting.numbered(number)).own else panic("they have no vote")
 }
+
+pub fn saved_paper(voter: TestClient, number: Int) -> Paper { own(voter, number).paper }
 
 // Each pair is a day in April and its points.
 pub fn vote(voter: TestClient, number: Int, marks: [(Int, Int)]) {
@@ -107,5 +110,106 @@ test "a paper outlasts a restart, and a repeat of its save doesn't undo a later 
     start([])
     _ = same_call.send(first_vote([(6, 10)]))
     expect saved_paper(ann, 1) == paper_of([(7, 30)])
+  })
+}
+
+// ## Through the page
+
+test "a member marks days, sees what each date would cost them, and saves" with test_tabs {
+  play_spring(() => {
+    ann = member("ann")
+    tab = ann.open_tab("/")
+    for _ in 0..3 { tab.click("Add points to Tuesday 13 April") }
+    tab.click("Take points from Tuesday 13 April")
+    tab.click("Add points to Tuesday 6 April")
+    tab.type("Points on Tuesday 6 April", "23")
+    tab.click("Add points to Friday 30 April")
+    expect tab.texts(css(".points")) == ["23", "10", "5"]
+    expect tab.texts(css(".own-cost")) == ["33", "10", "5"]
+    expect tab.is_visible("62 of 100 points left")
+      and tab.is_visible("Your changes aren't saved yet.")
+
+    tab.click("Clear Friday 30 April")
+    tab.click("Save my paper")
+    expect tab.is_visible("Saved. You can revise it until closing.")
+    expect saved_paper(ann, 1) == paper_of([(6, 23), (13, 10)])
+  })
+}
+
+test "a Tuesday regular spreads what's left, to the last point" with test_tabs {
+  play_spring(() => {
+    ann = member("ann")
+    vote(ann, 1, [(10, 3), (20, 5)])
+    tab = ann.open_tab("/")
+    tab.click("Spread over every Tuesday")
+    expect tab.is_visible("0 of 100 points left")
+      and tab.is_disabled("Add points to Monday 5 April")
+    tab.click("Save my paper")
+    expect saved_paper(ann, 1).map(mark => (mark.day.day, mark.points))
+      == [(6, 19), (10, 3), (13, 19), (20, 23), (27, 18), (4, 18)]
+  })
+}
+
+test "typing more than is left gives a day just what's left" with test_tabs {
+  play_spring(() => {
+    ann = member("ann")
+    vote(ann, 1, [(6, 30), (7, 5)])
+    tab = ann.open_tab("/")
+    tab.type("Points on Wednesday 7 April", "500")
+    tab.click("Save my paper")
+    expect tab.value("Points on Wednesday 7 April") == "70"
+    expect saved_paper(ann, 1) == paper_of([(6, 30), (7, 70)])
+  })
+}
+
+test "a paper is saved whatever the network does" with test_tabs {
+  play_spring(() => {
+    ann = member("ann")
+    tab = ann.open_tab("/")
+    tab.click("Add points to Tuesday 6 April")
+    tab.set_network(each(:lost_request(1), :lost_reply(1), :repeat(5s)))
+    tab.click("Save my paper")
+    wait(45s)
+    expect tab.is_visible("Saved. You can revise it until closing.")
+    expect saved_paper(ann, 1) == paper_of([(6, 5)])
+  })
+}
+
+test "leaving with unsaved points asks first" with test_tabs {
+  play_spring(() => {
+    tab = member("ann").open_tab("/")
+    tab.click("Add points to Tuesday 6 April")
+    tab.click("Your account")
+    expect tab.address() == "/" and tab.browser_messages().any(it => it.contains("won't count"))
+  })
+}
+
+test "a save that arrives after closing is refused, and the member is told" with test_tabs {
+  play_spring(() => {
+    ann = member("ann")
+    wait(fixtures.closing() - Clock.now() - 5s)
+    tab = ann.open_tab("/")
+    tab.click("Add points to Tuesday 6 April")
+    tab.set_network(:offline)
+    tab.click("Save my paper")
+    wait(10s)
+    tab.set_network(:ok)
+    expect becomes_true(20s, () => tab.screen().contains("Voting has closed"))
+    expect saved_paper(ann, 1).is_empty()
+  })
+}
+
+test "a paper from another device isn't overwritten until the member says so" with test_tabs {
+  play_spring(() => {
+    ann = member("ann")
+    tab = ann.open_tab("/")
+    tab.click("Add points to Tuesday 6 April")
+    vote(ann, 1, [(27, 100)])
+    wait(2s)
+    tab.click("Save my paper")
+    expect saved_paper(ann, 1) == paper_of([(27, 100)])
+    tab.click("Keep mine")
+    tab.click("Save my paper")
+    expect saved_paper(ann, 1) == paper_of([(6, 5)])
   })
 }

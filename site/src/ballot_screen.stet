@@ -1,16 +1,21 @@
 // A ballot, at whatever stage it has reached. The first screen has the club's latest.
 import icons { Icon }
 import widgets/relative_time { RelativeTime }
-import ../../src/ballots { PostedBallot }
+import ../../share/terms { Terms }
+import ../../src/ballots { Notice, PostedBallot }
+import ../../src/voting { OwnPaper }
 import ./calendar { Calendar }
 import ./layout { Shell }
+import ./notice { ResultNotice }
+import ./own_result { OwnResult }
+import ./paper_form { PaperForm }
 import ./terms_summary { DatesOnOffer, TermsSummary }
 
 view Home() at "/" in Shell {
-  live posted = await Server.ballots.list()
+  live latest = await Server.voting.latest()
 
-  if @posted.first() is some(ballot) {
-    <BallotView ballot={ballot} key={ballot.number}/>
+  if @latest is some(shown) {
+    <BallotView ballot={shown.ballot} own={shown.own} key={shown.ballot.number}/>
   } else {
     <div class="empty">
       <Icon name={icons.land_plot}/>
@@ -20,30 +25,59 @@ view Home() at "/" in Shell {
   }
 }
 
-view BallotView(ballot: PostedBallot) {
+view BallotView(ballot: PostedBallot, own: OwnPaper?) {
   <title>{ballot.terms.title}</title>
+  match ballot.stage {
+    :open => <OpenBallot ballot={ballot} own={own}/>
+    :counted(notice) => <CountedBallot ballot={ballot} notice={notice} own={own}/>
+    :withdrawn(reason) => <WithdrawnBallot ballot={ballot} reason={reason}/>
+  }
+}
+
+view OpenBallot(ballot: PostedBallot, own: OwnPaper?) {
   <hgroup>
     <p class="eyebrow">
-      "Ballot No. {ballot.number} · "
-      if ballot.stage is :open {
-        "Closes " <RelativeTime at={ballot.terms.closes_at}/>
-      } else {
-        "Over"
-      }
+      "Ballot No. {ballot.number} · Closes " <RelativeTime at={ballot.terms.closes_at}/>
     </p>
     <h1>{ballot.terms.title}</h1>
   </hgroup>
-  if ballot.stage is :withdrawn(reason) {
-    <div class="alert warning">
-      <p><b>"This ballot was withdrawn: "</b> {reason}</p>
-      <p>
-        "No papers were counted, and any points that you carried into it are kept for the next."
-      </p>
-    </div>
-  }
   <TermsSummary terms={ballot.terms}/>
+  if own is some(paper) {
+    <section><PaperForm number={ballot.number} terms={ballot.terms} own={paper}/></section>
+  } else {
+    <Overview terms={ballot.terms}/>
+  }
+}
+
+view CountedBallot(ballot: PostedBallot, notice: Notice, own: OwnPaper?) {
+  <div class="with-panel">
+    <ResultNotice number={ballot.number} terms={ballot.terms} notice={notice}/>
+    <div class="stack screen-only">
+      if own is some(mine) {
+        <OwnResult paper={mine.paper} bumpy={ballot.terms.period(notice.winner.start)}/>
+      }
+      <button on.click={Window.print()}><Icon name={icons.printer}/>"Print the notice"</button>
+    </div>
+  </div>
+}
+
+view WithdrawnBallot(ballot: PostedBallot, reason: Str) {
+  <hgroup>
+    <p class="eyebrow">"Ballot No. {ballot.number} · Withdrawn"</p>
+    <h1>{ballot.terms.title}</h1>
+  </hgroup>
+  <div class="alert warning">
+    <div>
+      <p><b>"This ballot was withdrawn: "</b> {reason}</p>
+      <p>"No papers were counted. Any points that were carried into it are kept for the next."</p>
+    </div>
+  </div>
+  <Overview terms={ballot.terms}/>
+}
+
+view Overview(terms: Terms) {
   <section class="with-panel">
-    <Calendar periods={ballot.terms.periods()}/>
-    <div class="card stack"><h2>"The dates on offer"</h2><DatesOnOffer terms={ballot.terms}/></div>
+    <Calendar periods={terms.periods()}/>
+    <div class="card stack"><h2>"The dates on offer"</h2><DatesOnOffer terms={terms}/></div>
   </section>
 }

@@ -52,14 +52,20 @@ view Week(monday: Date, periods: List<Period>, day: view(Date)) {
 
 view PlainDay(date: Date) { <span class="date">{words.day_and_month(date)}</span> }
 
+pub fn days_covered(periods: [Period]) -> List<Date> {
+  without_repeats(periods.flat_map(period => period.start.through(period.last_day())))
+}
+
 // Weeks that no period touches are left out, so dates that are months apart still fit on a page.
 fn mondays_of(periods: [Period]) -> List<Date> {
-  var mondays = List<Date>()
-  for period in periods {
-    for date in period.start.through(period.last_day()) {
-      if not mondays.has(date.monday()) { mondays.push(date.monday()) }
-    }
+  without_repeats(days_covered(periods).map(day => day.monday()))
+}
+
+fn without_repeats(dates: [Date]) -> List<Date> {
+  var kept = List<Date>()
+  for date in dates {
+    if not kept.has(date) { kept.push(date) }
   }
 
-  mondays
+  kept
 }

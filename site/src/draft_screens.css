@@ -1,4 +1,4 @@
-.editor { display: grid; grid-template-columns: 24rem minmax(0, 1fr); gap: 2rem; align-items: start }
+.editor { display: grid; grid-template-columns: 24rem minmax(0, 1fr); gap: 2rem; align-items: start; max-width: none }
 .start-date { display: flex; gap: .25rem }
 .start-date > div { flex: 1 }
 .start-date input { width: 100% }

@@ -1,0 +1,41 @@
+.notice {
+  display: grid;
+  grid-template-columns: minmax(0, 1fr);
+  gap: 1rem;
+  padding: clamp(1.5rem, 5vw, 3.5rem);
+  border: 1px solid #d9cfb2;
+  outline: 3px double #b79b55;
+  outline-offset: -12px;
+  font: 1.08rem/1.5 var(--font-heading);
+  color: #23271f;
+  background: #fffcf2;
+  box-shadow: 0 6px 24px #0000001a;
+}
+.notice > header { display: grid; justify-items: center; gap: .4rem; padding-bottom: 1.1rem; border-bottom: 1px solid #d9cfb2; text-align: center }
+.notice > footer { display: flex; flex-wrap: wrap; justify-content: space-between; gap: .25rem 1rem; padding-top: 1rem; border-top: 1px solid #d9cfb2 }
+
+.crest { display: grid; place-items: center; width: 3.4rem; height: 3.4rem; border: 3px double; border-radius: 50%; color: var(--baize) }
+.crest :global(svg) { width: 1.7rem; height: 1.7rem }
+.centered { text-align: center; text-wrap: balance }
+.chosen { font-size: clamp(1.45rem, 4vw, 2.1rem); font-weight: 700; line-height: 1.2; text-align: center; color: var(--baize) }
+
+.costs { --background: #fffcf2; --card: #fffcf2; --border: #d9cfb2 }
+.costs :global(table) { font-size: 1rem }
+.winner { font-weight: 700; color: var(--baize) }
+.winner small { font-variant: small-caps; color: var(--brass) }
+.cost { display: flex; align-items: center; justify-content: end; gap: .6rem }
+.figure { min-width: 2.5rem }
+.track { width: 11rem }
+.track > span { display: block; height: .55rem; background: #cdbb8b; print-color-adjust: exact }
+.winner .track > span { background: var(--baize) }
+
+@media (width < 40rem) {
+  .notice { font-size: 1rem }
+  .track { display: none }
+  .winner small { display: block }
+  .costs :global(table) { font-size: .85rem }
+}
+
+@media print {
+  .notice { box-shadow: none }
+}

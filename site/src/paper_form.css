@@ -1,0 +1,53 @@
+.add { display: grid; grid-template-rows: auto 1fr; width: 100%; min-height: 3.9rem; padding: .3rem .45rem; border-radius: inherit; text-align: start; touch-action: manipulation }
+.add:enabled:hover { box-shadow: 0 0 0 2px var(--primary) }
+.add:disabled { opacity: 1; color: inherit }
+.add.marked { color: var(--primary-foreground); background: var(--primary) }
+.date { font-size: .82rem; white-space: nowrap }
+.points { align-self: end; font-size: 1.35rem; font-weight: 700; line-height: 1.2 }
+
+.take {
+  position: absolute;
+  inset: auto .3rem .3rem auto;
+  display: grid;
+  place-items: center;
+  width: 1.6rem;
+  height: 1.6rem;
+  min-height: 0;
+  border-radius: 1rem;
+  color: var(--primary-foreground);
+  background: color-mix(in srgb, currentColor 20%, transparent);
+  touch-action: manipulation;
+}
+.take:hover { background: color-mix(in srgb, currentColor 40%, transparent) }
+
+.regulars { font-size: .9rem }
+.regulars .row { --gap: .25rem }
+
+.panel { display: grid; gap: 1rem; align-self: stretch; align-content: start }
+.panel .stack { --gap: .5rem }
+.purse { position: sticky; top: calc(var(--look-bars) + .5rem); z-index: 1; display: grid; gap: .7rem; border-top: 3px solid var(--primary) }
+.purse progress { display: block; width: 100% }
+.purse .status { font-size: .82rem; white-space: normal }
+.left b { font: 700 2.2rem/1.2 var(--font-heading) }
+.carried { display: block; margin-top: .4rem; color: var(--brass) }
+
+.marks { display: grid; gap: .35rem; padding: 0 }
+.marks li { display: grid; grid-template-columns: 1fr 5rem auto; gap: .4rem; align-items: center; margin: 0 }
+
+/* On a narrow screen the panel follows the calendar, so the purse stays in view at the foot. */
+@media (width < 58rem) {
+  form.with-panel { display: flex; flex-direction: column; align-items: stretch; gap: 1rem }
+  .panel { display: contents }
+  .purse { order: 1; top: auto; bottom: .5rem; grid-template-columns: 1fr auto; gap: .3rem 1rem; align-items: center; padding: .6rem .9rem; box-shadow: 0 2px 16px #0003 }
+  .purse .status { grid-column: 1 / -1 }
+  .left { font-size: .9rem }
+  .left b { font-size: 1.4rem }
+}
+
+@media (width < 40rem) {
+  .add { min-height: 4.6rem; padding-inline: 0; justify-items: center }
+  .date { font-size: .72rem }
+  .points { align-self: start; font-size: 1.1rem }
+  .take { inset: auto .2rem .2rem; width: auto; height: 1.5rem; border-radius: 4px }
+  .purse { bottom: 4.25rem }
+}

@@ -1,0 +1,196 @@
+// The member's ballot paper: a calendar to put points on, and a panel that adds them up.
+import editing { Draft }
+import icons { Icon }
+import locale
+import router
+import time { Date }
+import ../../share/paper { Mark, Paper, base_allowance, spent, spoiled }
+import ../../share/terms { Terms }
+import ../../src/voting { OwnPaper }
+import ./calendar { Calendar }
+import ./marking
+import ./terms_summary { DatesOnOffer }
+import ./words
+
+const points_per_press = 5
+
+pub view PaperForm(number: Int, terms: Terms, own: OwnPaper) {
+  var draft = Draft.of(own.paper)
+  live paper: Paper = @draft.value() else own.paper
+  live left = own.allowance - spent(@paper)
+  live is_saved = @paper == own.paper
+
+  task warn_of_unsaved_points {
+    run while not @is_saved
+
+    await router.ask_before_leaving("Your changes won't count unless you save them. Leave anyway?")
+  }
+
+  fn put(day: Date, points: Int) {
+    @draft.set(marking.with_points(@paper, day, points, own.allowance))
+  }
+
+  // The clubhouse's computer is shared, so nothing of a paper is kept on the device.
+  <form
+    class="with-panel"
+    data-never-store=""
+    edits={edit @draft}
+    key={number}
+    on.submit={await Server.voting.save(number, form)}
+  >
+    <div class="stack">
+      <hgroup>
+        <h2>"Which days do you most want smooth greens?"</h2>
+        <p>
+          "Press a day to put {points_per_press} points on it. The shaded days are safe, whichever date wins."
+        </p>
+      </hgroup>
+      <RegularDays
+        terms={terms}
+        left={@left}
+        on.spread={@draft.set(marking.spread_over(@paper, value, own.allowance))}
+      />
+      <Calendar periods={terms.periods()}>
+        view day(date) {
+          <DayButtons
+            date={date}
+            points={marking.points_on(@paper, date)}
+            left={@left}
+            on.put={put(date, value)}
+          />
+        }
+      </Calendar>
+    </div>
+    <div class="panel">
+      <div class="card purse">
+        <Purse left={@left} allowance={own.allowance}/>
+        <button class="primary" form-part={edit @draft}>"Save my paper"</button>
+        <SaveStatus is_saved={@is_saved} has_voted={not own.paper.is_empty()}/>
+      </div>
+      <div class="card stack">
+        <h3>"What each date would cost you"</h3>
+        <DatesOnOffer terms={terms}>
+          view extra(period) { <b class="own-cost number">"{spoiled(@paper, period)}"</b> }
+        </DatesOnOffer>
+        <small class="muted">
+          "Whatever the winning date costs you is added to your next allowance."
+        </small>
+      </div>
+      if not @paper.is_empty() {
+        <div class="card stack">
+          <div class="row">
+            <h3>"Your days"</h3>
+            <button type="button" class="link end" on.click={@draft.set([])}>"Clear all"</button>
+          </div>
+          <ul class="marks">
+            for mark in @paper key mark.day.day_number() {
+              <MarkRow mark={mark} on.put={put(mark.day, value)}/>
+            }
+          </ul>
+        </div>
+      }
+    </div>
+  </form>
+}
+
+view DayButtons(date: Date, points: Int, left: Int, on.put: Int) {
+  live name = words.long_date(date)
+
+  <button
+    type="button"
+    class="plain add"
+    class.marked={points > 0}
+    aria-label="Add points to {@name}"
+    aria-description="It has {words.points(points)}"
+    disabled={left == 0}
+    on.click={on.put(points + points_per_press)}
+  >
+    <span class="date">{words.day_and_month(date)}</span>
+    if points > 0 { <span class="points">"{points}"</span> }
+  </button>
+  if points > 0 {
+    <button
+      type="button"
+      class="plain take"
+      aria-label="Take points from {@name}"
+      on.click={on.put(points - points_per_press)}
+    >
+      <Icon name={icons.minus}/>
+    </button>
+  }
+}
+
+// A shortcut for those who play on the same day each week.
+view RegularDays(terms: Terms, left: Int, on.spread: List<Date>) {
+  live at_risk = calendar.days_covered(terms.periods())
+
+  <div class="row regulars">
+    <span class="muted">"Or spread what's left over every"</span>
+    <div class="row">
+      for weekday in 1..=7 {
+        days = @at_risk.filter(day => day.weekday() == weekday)
+        <button
+          type="button"
+          class="small"
+          aria-label="Spread over every {locale.weekday_name(weekday)}"
+          disabled={left == 0 or days.is_empty()}
+          on.click={on.spread(days)}
+        >
+          {locale.weekday_name(weekday, short: true)}
+        </button>
+      }
+    </div>
+  </div>
+}
+
+view Purse(left: Int, allowance: Int) {
+  <div>
+    <p class="left"><b>"{left}"</b> " of {allowance} points left"</p>
+    <progress aria-label="Points left" value={left} max={allowance}></progress>
+    if allowance > base_allowance {
+      <small class="carried">
+        "Includes {words.points(allowance - base_allowance)} spoiled last time"
+      </small>
+    }
+  </div>
+}
+
+view SaveStatus(is_saved: Bool, has_voted: Bool) {
+  <p
+    role="status"
+    class="status"
+    class.warning={not is_saved}
+    class.success={is_saved and has_voted}
+  >
+    if not is_saved {
+      "Your changes aren't saved yet."
+    } else if has_voted {
+      "Saved. You can revise it until closing."
+    } else {
+      "You haven't voted. Only you see your paper."
+    }
+  </p>
+}
+
+view MarkRow(mark: Mark, on.put: Int) {
+  live points: Int = mark.points
+
+  <li>
+    <span>{words.short_date(mark.day)}</span>
+    <input
+      type="number"
+      min="0"
+      aria-label="Points on {words.long_date(mark.day)}"
+      value={@points}
+      on.change={on.put(value)}
+    />
+    <button
+      type="button"
+      class="ghost icon small"
+      aria-label="Clear {words.long_date(mark.day)}"
+      on.click={on.put(0)}
+    >
+      <Icon name={icons.x}/>
+    </button>
+  </li>
+}
