@@ -24,6 +24,7 @@ test "each route keeps members apart" {
 
     // A ballot's number belongs to the whole club. The next tests cover the rest of these replies.
     :shared_reply("POST /_calls/voting/latest"),
+    :shared_reply("POST /_calls/points/statement"),
     :shared_input("POST /_calls/voting/*", "number"),
   ])
 }

@@ -5,6 +5,7 @@ import ./allowance { ann_and_bo_vote }
 import ./ballots { Notice }
 import ./fixtures { april }
 import ./people { greenkeeper, member, secretary }
+import ./points { rows }
 import ./voting { first_vote, play_spring, vote }
 
 with scenarios
@@ -101,7 +102,7 @@ test "at closing, the paper on a member's screen gives way to the notice" with t
     expect tab.has_text(css(".recovery"), "10 days")
       and tab.has_text(css(".recovery"), "Thursday 22 April")
     expect tab.has_text(css(".closing"), "closed on Monday 1 March 2027 at 10:00 AM. Each")
-    expect tab.texts(css(".notice td")).chunks(3).map(row => row.join(" | ")) == [
+    expect rows(tab, 3) == [
       "Mon 5 Apr | 5 Apr – 14 Apr | 55",
       "Mon 12 Apr chosen | 12 Apr – 21 Apr | 25",
       "Mon 26 Apr | 26 Apr – 5 May | 50",

@@ -49,7 +49,7 @@ export mutation open_voting(
     fail calls.invalid(obstacle)
   }
 
-  number = db.ballots.size() + 1
+  number = db.next_number()
   db.ballots.insert(number, Ballot { terms, stage: :open })
   db.drafts.remove(seen.value.id)
   number

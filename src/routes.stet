@@ -7,6 +7,7 @@ import ./ballots
 import ./closing
 import ./drafts
 import ./people
+import ./points
 import ./reset
 import ./state { database }
 import ./voting
@@ -24,6 +25,7 @@ pub fn add(edit router: backend.Router) {
   ballots.add_routes(edit router)
   drafts.add_routes(edit router)
   people.add_routes(edit router)
+  points.add_routes(edit router)
   reset.add_routes(edit router)
   voting.add_routes(edit router)
   backend.add_sign_out(edit router, database)

@@ -49,6 +49,8 @@ pub type State {
 
 pub State is store.Tables
 
+pub fn State.next_number(self) -> Int { @ballots.size() + 1 }
+
 pub fn State.has_open_ballot(self) -> Bool {
   @ballots.all().values().any(ballot => ballot.stage is :open)
 }

@@ -9,6 +9,8 @@ import ./ballot_screen
 import ./club_screen
 import ./desk_screen
 import ./draft_screens
+import ./noticeboard_screen
+import ./points_screen
 import ./reset_screens
 import ./sign_in { Welcome }
 

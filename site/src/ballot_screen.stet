@@ -25,6 +25,12 @@ view Home() at "/" in Shell {
   }
 }
 
+view NumberedBallot(number: Int) at "/ballots/{number}" in Shell {
+  live shown = await Server.voting.numbered(number)
+
+  <BallotView ballot={@shown.ballot} own={@shown.own}/>
+}
+
 view BallotView(ballot: PostedBallot, own: OwnPaper?) {
   <title>{ballot.terms.title}</title>
   match ballot.stage {

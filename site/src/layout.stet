@@ -35,6 +35,10 @@ pub view Shell(children: view()) in Layout {
       <a class="brand" href="/"><Icon name={icons.land_plot}/>"Greens Aeration Ballot"</a>
       <nav>
         <NavLink to="/" section=""><Icon name={icons.vote}/>"Ballot"</NavLink>
+        <NavLink to="/ballots" section="ballots"><Icon name={icons.scroll_text}/>"Notices"</NavLink>
+        if @me.actions.has(:vote) {
+          <NavLink to="/points" section="points"><Icon name={icons.coins}/>"My points"</NavLink>
+        }
         if @me.actions.has(:run_ballots) {
           <NavLink to="/desk" section="desk"><Icon name={icons.shovel}/>"Desk"</NavLink>
         }

@@ -1,0 +1,45 @@
+// A member's own account of points, ballot by ballot.
+import fields
+import server/backend { User }
+import ../share/paper { base_allowance, spent }
+import ./access
+import ./allowance
+import ./state { State }
+
+// `credited` is none unless the ballot has been counted.
+pub data Entry {
+  number: Int,
+  title: Text,
+  is_withdrawn: Bool,
+  held: Int,
+  placed: Int,
+  credited: Int?,
+}
+
+pub Entry is fields.Fields
+
+// `carried` is what they bring to the ballot that's open, or else to the next one.
+pub data Statement { carried: Int, is_voting_open: Bool, entries: List<Entry> }
+
+export query statement(user: User, db: State) -> Statement {
+  access.permit(user, :vote)
+  reader = access.own_reader(user)
+  entries = access.ballots(db, user).map(((number, ballot)) => Entry {
+    number,
+    title: ballot.terms.title,
+    is_withdrawn: ballot.stage is :withdrawn(_),
+    held: allowance.held_in(db, number, reader),
+    placed: spent(db.paper(number, reader)),
+    credited: if ballot.stage is :counted(_) {
+      allowance.spoiled_in(db, number, reader)
+    } else {
+      none
+    },
+  })
+
+  Statement {
+    carried: allowance.held_in(db, db.next_number(), reader) - base_allowance,
+    is_voting_open: db.has_open_ballot(),
+    entries,
+  }
+}

@@ -1,0 +1,75 @@
+import test_tabs { BrowserTab, css }
+import server/scenarios { TestClient, wait }
+import ./allowance { ann_and_bo_vote, open_another }
+import ./ballots
+import ./main { play }
+import ./people { greenkeeper, member, secretary }
+import ./voting { play_spring, vote }
+
+with scenarios, test_tabs
+
+// Returns Ann, once one ballot has been counted, one withdrawn, and a third opened.
+fn three_ballots() -> TestClient {
+  (ann, _) = ann_and_bo_vote()
+  wait(1h)
+  open_another()
+  vote(ann, 2, [(13, 7)])
+  secretary().send(Server.ballots.withdraw(2, "Frost"))
+  open_another()
+  vote(ann, 3, [(13, 110)])
+  ann
+}
+
+pub fn rows(tab: BrowserTab, columns: Int) -> List<Text> {
+  tab.texts(css("tbody td")).chunks(columns).map(row => row.join(" | "))
+}
+
+test "a member's statement follows their credit from ballot to ballot" {
+  play_spring(() => {
+    tab = three_ballots().open_tab("/")
+    expect tab.is_visible("15 of 125 points left")
+      and tab.is_visible("Includes 25 points spoiled last time")
+    tab.click("My points")
+    expect tab.texts(css(".stats dd")) == ["100", "+ 25", "125"]
+      and tab.is_visible("Yours in this ballot")
+    expect rows(tab, 5) == [
+      "Spring aeration | 3 | 125 | 110 | Still open",
+      "Spring aeration | 2 | 125 | 7 | Withdrawn",
+      "Spring aeration | 1 | 100 | 90 | 25",
+    ]
+  })
+}
+
+test "a credit shows as soon as its ballot is counted" {
+  play_spring(() => {
+    (ann, _) = ann_and_bo_vote()
+    wait(1h)
+    tab = ann.open_tab("/points")
+    expect tab.texts(css(".stats dd")) == ["100", "+ 25", "125"]
+      and tab.is_visible("Yours in the next ballot")
+  })
+}
+
+test "the noticeboard lists each ballot's outcome, and leads to its notice" {
+  play_spring(() => {
+    tab = three_ballots().open_tab("/ballots")
+    expect rows(tab, 4) == [
+      "Spring aeration | Voting is open | 1 Mar 2027 | 3",
+      "Spring aeration | Withdrawn | 1 Mar 2027 | 2",
+      "Spring aeration | Aeration on Monday 12 April 2027 | 1 Mar 2027 | 1",
+    ]
+    tab.click(css(`a[href="/ballots/1"]`))
+    expect tab.is_visible("25 points credited")
+    tab.visit("/ballots/4")
+    expect tab.is_visible("There's no such ballot.")
+  })
+}
+
+test "a new club's lists say that they're empty, and the greenkeeper has no points" {
+  play(() => {
+    ann = member("ann")
+    expect ann.open_tab("/points").is_visible("There hasn't been a ballot yet.")
+    expect ann.open_tab("/ballots").is_visible("Nothing has been posted yet.")
+    expect greenkeeper().open_tab("/points").is_visible("Only members have a vote.")
+  })
+}
