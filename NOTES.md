@@ -10,7 +10,7 @@
 
 ### Who may see and do what
 - A **visitor** can sign in or apply for an account, and sees nothing else.
-- An **applicant** sees nothing of the club until the secretary admits them, so nobody gets a second allowance by signing up twice.
+- An **applicant** sees no ballots and has no vote until the secretary admits them, so nobody gets a second allowance by signing up twice.
 - A **member** reads ballots and notices, votes, and sees their own papers and points.
 - The **greenkeeper** reads ballots and notices, and drafts, opens and withdraws ballots. He doesn't vote.
 - The **secretary** is a member who also admits people, gives out roles, names the club, loads and clears the sample club, and can stand in for the greenkeeper.
@@ -25,3 +25,4 @@
 - Each date is charged all the points in its recovery period, and the cheapest wins. The ballot's tie rule chooses between equals.
 - No ballot is counted before it closes, and a result never changes.
 - Spoiled points are credited exactly once, in the next ballot.
+- The sample club never mixes with real ballots. It can only be loaded before the first one. While it's loaded every ballot is practice, and can be counted early. Clearing it erases them all, with their papers and credits.

@@ -17,3 +17,13 @@ pub fn Period.first_smooth_day(self) -> Date { @after(@days) }
 fn Period.after(self, days: Int) -> Date {
   @start.plus_days(days) else panic("a start date is far from the calendar's end")
 }
+
+// Gives each day once, in order.
+pub fn days_covered(periods: [Period]) -> List<Date> {
+  var days = List<Date>()
+  for day in periods.flat_map(period => period.start.through(period.last_day())).sorted() {
+    if days.last() != day { days.push(day) }
+  }
+
+  days
+}

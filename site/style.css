@@ -20,6 +20,7 @@ h2 { font-size: 1.3rem }
 .row-buttons { display: flex; justify-content: end; gap: .25rem }
 .empty h1 { font-size: 1.6rem; color: var(--foreground) }
 
+.sample-banner { padding: .4rem .5rem .4rem 1rem; border-radius: var(--radius); font-size: .9rem; background: var(--sand) }
 .signed-out { visibility: hidden }
 
 /* Each date on offer keeps its color wherever it's drawn. */

@@ -21,6 +21,7 @@ test "each route keeps members apart" {
     :shared("/_calls/account/join"),
     :shared("/_calls/reset/*"),
     :shared("/_calls/ballots/list"),
+    :shared("/_calls/club/about"),
 
     // A ballot's number belongs to the whole club. The next tests cover the rest of these replies.
     :shared_reply("POST /_calls/voting/latest"),
@@ -108,7 +109,10 @@ fn set_up_users(name: Str) -> Customer {
   Customer {
     people: [voter],
     staff: [copy office, copy keeper],
-    staff_only: ["/_calls/people/*", "/_calls/drafts/*", "/_calls/ballots/withdraw"],
+    staff_only: [
+      "/_calls/people/*", "/_calls/drafts/*", "/_calls/ballots/withdraw",
+      "/_calls/club/load_sample", "/_calls/club/count_sample_now", "/_calls/club/clear_sample",
+    ],
     refused: [
       (signed_out, "/_calls/account/me"),
       (applicant, only_once_admitted),
@@ -119,7 +123,9 @@ fn set_up_users(name: Str) -> Customer {
 }
 
 // What a role may use follows `except`, so that a route that's added later is refused too.
-const only_once_admitted =
-  "/_calls/* except /_calls/account/* /_calls/reset/* /_calls/session /_calls/sign_out"
+const only_once_admitted = "/_calls/* except /_calls/account/* /_calls/reset/* /_calls/club/about /_calls/session /_calls/sign_out"
 
-const not_for_the_greenkeeper = "{only_once_admitted} /_calls/ballots/* /_calls/drafts/* /_calls/voting/latest /_calls/voting/numbered"
+const not_for_the_greenkeeper = """
+  {only_once_admitted} /_calls/ballots/* /_calls/drafts/* /_calls/voting/latest
+  /_calls/voting/numbered /_calls/club/count_sample_now
+  """

@@ -5,6 +5,7 @@ import ./account
 import ./account_mail
 import ./ballots
 import ./closing
+import ./club
 import ./drafts
 import ./people
 import ./points
@@ -23,6 +24,7 @@ pub fn config() -> http.Config {
 pub fn add(edit router: backend.Router) {
   account.add_routes(edit router)
   ballots.add_routes(edit router)
+  club.add_routes(edit router)
   drafts.add_routes(edit router)
   people.add_routes(edit router)
   points.add_routes(edit router)

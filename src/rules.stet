@@ -49,3 +49,9 @@ pub fn papers_are_in_time(before: State, after: State, now: Moment) -> Bool {
       and now < ballot.terms.closes_at
   })
 }
+
+// The sample is only loaded into a club with no ballots, and leaves none behind.
+pub fn sample_is_apart(before: State, after: State) -> Bool {
+  if after.is_sample { return before.ballots.size() == 0 }
+  after.ballots.size() == 0 and after.papers.size() == 0
+}

@@ -45,6 +45,9 @@ pub type State {
 
   // By ballot and member. main.stet lists the only functions that can look inside one.
   pub papers: store.Table<(Int, Text), Private<SavedPaper>> = store.Table(),
+
+  // While the sample club is loaded, every ballot is only practice.
+  pub is_sample: Bool = false,
 }
 
 pub State is store.Tables
@@ -85,10 +88,10 @@ pub State is saved_state.Stored {
   staff_role = Role.secretary.rank()  // The lowest rank for an export that takes `Staff`.
 
   // This runs after every change, whichever mutation, job or sign-up made it. If a rule is broken,
-  // nothing is saved. To add a rule, copy one of these, and test it in state.tests.
+  // nothing is saved. Each `proved require` is also proved for every mutation and job.
   fn rules(before: State, after: State, edit tx: saved_state.Tx) {
     // A new table won't compile until it's listed here. Give it a rule, or write `name: _`.
-    State { names, drafts: _, ballots, papers } = after
+    State { names, drafts: _, ballots, papers, is_sample } = after
 
     only_own_name = names.all_changes(before.names, (member_id, _, _) => member_id == tx.user_id)
     tx.guard_rule(
@@ -96,7 +99,17 @@ pub State is saved_state.Stored {
       only_own_name or tx.role >= Role.secretary.rank(),
     )
 
+    // The sample comes and goes with a whole history, so the rules below can't judge that change.
     role = roles.with_rank(tx.role)
+    if is_sample != before.is_sample {
+      kept_apart = tx.keeps_rule(
+        "the secretary's sample never mixes with real ballots",
+        role is :secretary and rules.sample_is_apart(before, after),
+      )
+      proved require kept_apart
+      return
+    }
+
     kept_posting = tx.keeps_rule(
       "only the greenkeeper or the secretary drafts, opens or withdraws a ballot",
       roles.may(role, :run_ballots) or rules.posts_nothing(before, after),
@@ -138,8 +151,8 @@ pub State is saved_state.Stored {
     proved require kept_allowance
 
     kept_wait = tx.keeps_rule(
-      "no ballot is counted before it closes, or withdrawn after",
-      rules.endings_are_timely(before, after, tx.now),
+      "no real ballot is counted before it closes, or withdrawn after",
+      is_sample or rules.endings_are_timely(before, after, tx.now),
     )
     proved require kept_wait
 

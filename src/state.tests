@@ -106,7 +106,7 @@ fn true_count() -> Stage {
   :counted(count.of(spring(), [paper_of([(6, 30)]), paper_of([(6, 20)])]))
 }
 
-test "no ballot is counted before it closes, or withdrawn after" {
+test "no real ballot is counted before it closes, or withdrawn after" {
   voted = club_with_papers()
   expect is_allowed(voted, :applicant, at: closing(), db => set_stage(edit db, 1, true_count()))
   expect not is_allowed(voted, :secretary, db => set_stage(edit db, 1, true_count()))
@@ -134,4 +134,21 @@ test "what a member holds includes their own spoiled points, and nobody else's" 
   set_stage(edit next, 2, :open)
   expect is_allowed(next, :member, db => mark(edit db, 2, "ann", 130))
   expect not is_allowed(next, :member, db => mark(edit db, 2, "ann", 131))
+}
+
+test "the secretary's sample never mixes with real ballots" {
+  expect is_allowed(State {}, :secretary, db => db.is_sample = true)
+  expect not is_allowed(State {}, :greenkeeper, db => db.is_sample = true)
+  expect not is_allowed(club(), :secretary, db => db.is_sample = true)
+
+  var sample = club_with_papers()
+  sample.is_sample = true
+  (clears_ballots, clears_papers) = (each(true, false), each(true, false))
+  may_end = is_allowed(sample, :secretary, db => {
+    db.is_sample = false
+    if clears_ballots { db.ballots.clear() }
+    if clears_papers { db.papers.clear() }
+  })
+
+  expect may_end == (clears_ballots and clears_papers)
 }

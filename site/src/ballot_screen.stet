@@ -2,6 +2,7 @@
 import icons { Icon }
 import widgets/relative_time { RelativeTime }
 import ../../share/terms { Terms }
+import ../../src/account
 import ../../src/ballots { Notice, PostedBallot }
 import ../../src/voting { OwnPaper }
 import ./calendar { Calendar }
@@ -9,10 +10,12 @@ import ./layout { Shell }
 import ./notice { ResultNotice }
 import ./own_result { OwnResult }
 import ./paper_form { PaperForm }
+import ./sample_controls { LoadSampleButton }
 import ./terms_summary { DatesOnOffer, TermsSummary }
 
 view Home() at "/" in Shell {
   live latest = await Server.voting.latest()
+  live me = await Server.account.me()
 
   if @latest is some(shown) {
     <BallotView ballot={shown.ballot} own={shown.own} key={shown.ballot.number}/>
@@ -21,6 +24,12 @@ view Home() at "/" in Shell {
       <Icon name={icons.land_plot}/>
       <h1>"No ballot has been posted yet"</h1>
       <p>"When the greens are next due for aerating, the dates on offer will be here."</p>
+      <div class="row">
+        if @me.actions.has(:run_ballots) {
+          <a class="button primary" href="/desk/new">"Draft a ballot"</a>
+        }
+        if @me.actions.has(:run_club) { <LoadSampleButton/> }
+      </div>
     </div>
   }
 }

@@ -1,7 +1,7 @@
 // The weeks that a ballot is about, with a bar under the days of each recovery period.
 import locale
 import time { Date }
-import ../../share/period { Period }
+import ../../share/period { Period, days_covered }
 import ./words
 
 // `periods` are earliest first, and `day` draws each day that one of them covers.
@@ -52,20 +52,12 @@ view Week(monday: Date, periods: List<Period>, day: view(Date)) {
 
 view PlainDay(date: Date) { <span class="date">{words.day_and_month(date)}</span> }
 
-pub fn days_covered(periods: [Period]) -> List<Date> {
-  without_repeats(periods.flat_map(period => period.start.through(period.last_day())))
-}
-
 // Weeks that no period touches are left out, so dates that are months apart still fit on a page.
 fn mondays_of(periods: [Period]) -> List<Date> {
-  without_repeats(days_covered(periods).map(day => day.monday()))
-}
-
-fn without_repeats(dates: [Date]) -> List<Date> {
-  var kept = List<Date>()
-  for date in dates {
-    if not kept.has(date) { kept.push(date) }
+  var mondays = List<Date>()
+  for day in days_covered(periods) {
+    if mondays.last() != day.monday() { mondays.push(day.monday()) }
   }
 
-  kept
+  mondays
 }

@@ -5,6 +5,8 @@ import router
 import widgets/dialog
 import widgets/toasts
 import ../../src/account
+import ../../src/club
+import ./sample_controls { SampleBanner }
 import ./sign_in { SignInAgain }
 
 // Goes around every screen.
@@ -29,6 +31,7 @@ pub view Porch(children: view()) in Layout { <main class="flow narrow">children(
 // Goes around the screens that need an account.
 pub view Shell(children: view()) in Layout {
   live me = await Server.account.me()
+  live about = await Server.club.about()
 
   <div class="shell">
     <header>
@@ -51,7 +54,10 @@ pub view Shell(children: view()) in Layout {
         <button class="ghost small" on.click={Server.sign_out("/")}>"Sign out"</button>
       </div>
     </header>
-    <main class="flow">children()</main>
+    <main class="flow">
+      if @about.is_sample { <SampleBanner me={@me}/> }
+      children()
+    </main>
   </div>
 }
 

@@ -5,6 +5,7 @@ import locale
 import router
 import time { Date }
 import ../../share/paper { Mark, Paper, base_allowance, spent, spoiled }
+import ../../share/period { days_covered }
 import ../../share/terms { Terms }
 import ../../src/voting { OwnPaper }
 import ./calendar { Calendar }
@@ -122,7 +123,7 @@ view DayButtons(date: Date, points: Int, left: Int, on.put: Int) {
 
 // A shortcut for those who play on the same day each week.
 view RegularDays(terms: Terms, left: Int, on.spread: List<Date>) {
-  live at_risk = calendar.days_covered(terms.periods())
+  live at_risk = days_covered(terms.periods())
 
   <div class="row regulars">
     <span class="muted">"Or spread what's left over every"</span>

@@ -1,0 +1,43 @@
+// The club as a whole, and the sample that its secretary can try the app on.
+import calls
+import time
+import server/backend { Tx, User }
+import ./access
+import ./closing
+import ./sample
+import ./state { State }
+
+pub data About { is_sample: Bool }
+
+// This goes around every screen, so an applicant may ask for it too.
+export query about(_user: User, db: State) -> About { About { is_sample: db.is_sample } }
+
+export mutation load_sample(user: User, edit db: State, edit tx: Tx) {
+  access.permit(user, :run_club)
+  if db.is_sample or db.ballots.size() > 0 {
+    fail calls.invalid("The sample can only be loaded while the club has no ballots.")
+  }
+
+  sample.add_to(edit db, user.id, time.date(tx.now))
+  db.is_sample = true
+}
+
+// Saves waiting for a practice ballot to close.
+export mutation count_sample_now(user: User, edit db: State, edit tx: Tx, number: Int) {
+  _ = access.ballot_still_open(db, user, number, :run_ballots, tx.now)
+  if not db.is_sample {
+    fail calls.invalid("A real ballot stays open until its closing time.")
+  }
+
+  closing.count_ballot(edit db, number)
+}
+
+// Erases every ballot and paper, and with them every credit. Accounts and drafts stay.
+export mutation clear_sample(user: User, edit db: State) {
+  access.permit(user, :run_club)
+  if not db.is_sample { fail calls.invalid("The sample has already been cleared.") }
+
+  db.ballots.clear()
+  db.papers.clear()
+  db.is_sample = false
+}

@@ -1,0 +1,59 @@
+import test_tabs { css }
+import server/scenarios { wait }
+import ./ballots
+import ./drafts { open_ballot }
+import ./fixtures { spring }
+import ./main { play }
+import ./people { greenkeeper, member, secretary }
+import ./voting { own, play_spring }
+
+with scenarios, test_tabs
+
+test "the secretary loads the sample, sees it counted, and clears it without a trace" {
+  play(() => {
+    office = secretary()
+    tab = office.open_tab("/")
+    tab.click("Load the sample club")
+    expect tab.is_visible("Hollow-coring of all 18 greens") and own(office, 3).allowance > 100
+    expect member("ann").open_tab("/").texts(css(".sample-banner"))
+      == ["This is the sample club. Until it's cleared, every ballot is only practice."]
+
+    wait(1s)
+    tab.click("Skip to closing")
+    expect tab.is_visible("Notice to members")
+    tab.click("Clear the sample…")
+    tab.click("Clear it")
+    expect tab.is_visible("No ballot has been posted yet") and tab.count(css(".sample-banner")) == 0
+
+    open_ballot(office, spring())
+    expect own(office, 1).allowance == 100 and own(office, 1).paper.is_empty()
+    wait(1h)
+    expect office.open_tab("/").texts(css(".figure")) == ["0", "0", "0"]
+  })
+}
+
+test "a real ballot can't be counted early, cleared, or mixed with the sample" {
+  play_spring(() => {
+    office = secretary()
+    expect office.send(Server.club.count_sample_now(1)) fails e and e.message.contains("stays open")
+    expect office.send(Server.club.clear_sample()) fails e and e.kind is :invalid
+    expect office.send(Server.club.load_sample()) fails e and e.message.contains("has no ballots")
+    expect office.send(Server.ballots.list()).map(ballot => ballot.stage) == [:open]
+  })
+}
+
+test "only the secretary loads or clears the sample, and a member can't hurry it" {
+  play(() => {
+    (ann, keeper) = (member("ann"), greenkeeper())
+    for other in [ann, keeper] {
+      expect other.send(Server.club.load_sample()) fails e and e.kind is :forbidden
+    }
+
+    secretary().send(Server.club.load_sample())
+    for other in [ann, keeper] {
+      expect other.send(Server.club.clear_sample()) fails e and e.kind is :forbidden
+    }
+
+    expect ann.send(Server.club.count_sample_now(3)) fails e and e.kind is :forbidden
+  })
+}
