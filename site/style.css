@@ -16,6 +16,8 @@
 h1 { font-size: clamp(1.6rem, 4vw, 2.2rem) }
 h2 { font-size: 1.3rem }
 .brand { font-family: var(--font-heading); font-size: 1.15rem }
+.brand { min-width: 0 }
+.brand span { max-width: min(18rem, 46vw); overflow: hidden; text-overflow: ellipsis; white-space: nowrap }
 .short-form { max-width: 28rem }
 .row-buttons { display: flex; justify-content: end; gap: .25rem }
 .empty h1 { font-size: 1.6rem; color: var(--foreground) }

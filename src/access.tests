@@ -111,7 +111,8 @@ fn set_up_users(name: Str) -> Customer {
     staff: [copy office, copy keeper],
     staff_only: [
       "/_calls/people/*", "/_calls/drafts/*", "/_calls/ballots/withdraw",
-      "/_calls/club/load_sample", "/_calls/club/count_sample_now", "/_calls/club/clear_sample",
+      "/_calls/club/rename", "/_calls/club/load_sample", "/_calls/club/count_sample_now",
+      "/_calls/club/clear_sample",
     ],
     refused: [
       (signed_out, "/_calls/account/me"),

@@ -1,5 +1,5 @@
 // The club as a whole, and the sample that its secretary can try the app on.
-import calls
+import calls { Edit }
 import time
 import server/backend { Tx, User }
 import ./access
@@ -7,10 +7,24 @@ import ./closing
 import ./sample
 import ./state { State }
 
-pub data About { is_sample: Bool }
+pub type ClubName = state.ClubName
+
+pub data About { name: ClubName, is_sample: Bool }
+
+pub fn name_of(db: State) -> ClubName {
+  db.club_name else if db.is_sample { sample.club_name } else { "The Golf Club" }
+}
 
 // This goes around every screen, so an applicant may ask for it too.
-export query about(_user: User, db: State) -> About { About { is_sample: db.is_sample } }
+export query about(_user: User, db: State) -> About {
+  About { name: name_of(db), is_sample: db.is_sample }
+}
+
+export mutation rename(user: User, edit db: State, name: Edit<ClubName>) -> ClubName {
+  access.permit(user, :run_club)
+  db.club_name = name.over(name_of(db))
+  name_of(db)
+}
 
 export mutation load_sample(user: User, edit db: State, edit tx: Tx) {
   access.permit(user, :run_club)

@@ -57,3 +57,18 @@ test "only the secretary loads or clears the sample, and a member can't hurry it
     expect ann.send(Server.club.count_sample_now(3)) fails e and e.kind is :forbidden
   })
 }
+
+test "the secretary names the club, and its notices are headed with that" {
+  play_spring(() => {
+    renaming = Server.club.rename(Edit.of("The Golf Club", "Mine"))
+    expect greenkeeper().send(renaming) fails e and e.kind is :forbidden
+
+    wait(1h)
+    tab = secretary().open_tab("/club")
+    tab.click("Rename the club")
+    tab.type("The club's name, as it heads each notice", "Sandy Links")
+    tab.click("Rename")
+    tab.click("Ballot")
+    expect tab.texts(css(".club-name")) == ["Sandy Links"]
+  })
+}

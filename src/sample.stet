@@ -8,6 +8,8 @@ import ../share/terms { Terms, TieRule }
 import ./closing
 import ./state { Ballot, SavedPaper, State }
 
+pub const club_name = "Larkhill Heath Golf Club"
+
 // The club's regulars, and the days of the week on which they play, from 1 for Monday.
 table Regulars      | members: Int | weekdays: [Int] {
   weekend_fourballs | 17           | [6, 7]

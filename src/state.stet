@@ -15,6 +15,9 @@ import ./rules
 pub type UserName = Text
   where not it.is_blank() and it.char_count() <= 100, "Enter a name of up to 100 characters."
 
+pub type ClubName = Text
+  where not it.is_blank() and it.char_count() <= 60, "Enter a name of up to 60 characters."
+
 pub data SavedDraft { terms: Terms }
 
 pub type Reason = Text
@@ -45,6 +48,8 @@ pub type State {
 
   // By ballot and member. main.stet lists the only functions that can look inside one.
   pub papers: store.Table<(Int, Text), Private<SavedPaper>> = store.Table(),
+
+  pub club_name: ClubName? = none,
 
   // While the sample club is loaded, every ballot is only practice.
   pub is_sample: Bool = false,
@@ -91,12 +96,17 @@ pub State is saved_state.Stored {
   // nothing is saved. Each `proved require` is also proved for every mutation and job.
   fn rules(before: State, after: State, edit tx: saved_state.Tx) {
     // A new table won't compile until it's listed here. Give it a rule, or write `name: _`.
-    State { names, drafts: _, ballots, papers, is_sample } = after
+    State { names, drafts: _, ballots, papers, club_name, is_sample } = after
 
     only_own_name = names.all_changes(before.names, (member_id, _, _) => member_id == tx.user_id)
     tx.guard_rule(
       "only the secretary can set someone else's name",
       only_own_name or tx.role >= Role.secretary.rank(),
+    )
+
+    tx.guard_rule(
+      "only the secretary names the club",
+      club_name == before.club_name or tx.role >= Role.secretary.rank(),
     )
 
     // The sample comes and goes with a whole history, so the rules below can't judge that change.

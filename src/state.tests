@@ -27,6 +27,11 @@ test "only the secretary can set someone else's name" {
   expect is_allowed(club(), :secretary, db => db.names.put("bo", "Bo"))
 }
 
+test "only the secretary names the club" {
+  expect is_allowed(club(), :secretary, db => db.club_name = "Sandy Links")
+  expect not is_allowed(club(), :greenkeeper, db => db.club_name = "Sandy Links")
+}
+
 test "a ballot's terms are fixed once voting opens" {
   changed = each(
     Terms { ..spring(), starts: [april(5), april(13)] },

@@ -1,9 +1,11 @@
-// The secretary's roll of accounts. For anyone else the query is refused.
+// The secretary's screen, with the club's name and its roll. For anyone else the query is refused.
+import editing { Draft }
 import icons { Icon }
 import extra/data_table { DataTable }
 import widgets/dialog
 import widgets/menus
 import widgets/toasts
+import ../../src/club { ClubName }
 import ../../src/people { Person }
 import ../../src/roles { Role }
 import ./layout { Field, Shell }
@@ -26,14 +28,17 @@ view ClubScreen() at "/club" in Shell {
     data_table.actions_column("Changes", width: 140),
   ]
   live table = data_table.table(@everyone, person => person.id, @columns, default_sort: "role,name")
+  live about = await Server.club.about()
   var is_inviting = false
+  var is_renaming = false
 
   <title>"The club"</title>
   <header>
     <hgroup>
-      <h1>"The club"</h1>
+      <h1>{@about.name}</h1>
       <p>"Each member gets an allowance, so admit each person only once."</p>
     </hgroup>
+    <button on.click={@is_renaming = true}>"Rename the club"</button>
     <button class="primary" on.click={@is_inviting = true}>"Invite someone"</button>
   </header>
   <DataTable table={@table} label="People">
@@ -45,6 +50,9 @@ view ClubScreen() at "/club" in Shell {
       }
     }
   </DataTable>
+  if @is_renaming {
+    <Renaming name={@about.name} on.close={@is_renaming = false}/>
+  }
   if @is_inviting { <Invitation on.close={@is_inviting = false}/> }
 }
 
@@ -108,6 +116,27 @@ view Invitation(on.close) {
       <footer>
         <button type="button" on.click={on.close()}>"Cancel"</button>
         <button class="primary">"Send invitation"</button>
+      </footer>
+    </form>
+  </dialog.Dialog>
+}
+
+view Renaming(name: ClubName, on.close) {
+  var draft = Draft.of(name)
+
+  <dialog.Dialog aria-label="Renaming" on.close={on.close()}>
+    <form
+      edits={edit @draft}
+      key={1}
+      on.submit={
+        await Server.club.rename(form)
+        on.close()
+      }
+    >
+      <Field label="The club's name, as it heads each notice" value={edit @draft} required/>
+      <footer>
+        <button type="button" on.click={on.close()}>"Cancel"</button>
+        <button class="primary">"Rename"</button>
       </footer>
     </form>
   </dialog.Dialog>

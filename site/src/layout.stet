@@ -35,7 +35,7 @@ pub view Shell(children: view()) in Layout {
 
   <div class="shell">
     <header>
-      <a class="brand" href="/"><Icon name={icons.land_plot}/>"Greens Aeration Ballot"</a>
+      <a class="brand" href="/"><Icon name={icons.land_plot}/><span>{@about.name}</span></a>
       <nav>
         <NavLink to="/" section=""><Icon name={icons.vote}/>"Ballot"</NavLink>
         <NavLink to="/ballots" section="ballots"><Icon name={icons.scroll_text}/>"Notices"</NavLink>

@@ -16,6 +16,7 @@
 
 .crest { display: grid; place-items: center; width: 3.4rem; height: 3.4rem; border: 3px double; border-radius: 50%; color: var(--baize) }
 .crest :global(svg) { width: 1.7rem; height: 1.7rem }
+.club-name { min-height: 1lh; font-size: 1.25rem; letter-spacing: .04em; color: var(--baize) }
 .centered { text-align: center; text-wrap: balance }
 .chosen { font-size: clamp(1.45rem, 4vw, 2.1rem); font-weight: 700; line-height: 1.2; text-align: center; color: var(--baize) }
 

@@ -4,14 +4,17 @@ import icons { Icon }
 import extra/data_table
 import ../../share/terms { Terms }
 import ../../src/ballots { Notice }
+import ../../src/club
 import ./words
 
 pub view ResultNotice(number: Int, terms: Terms, notice: Notice) {
   live period = terms.period(notice.winner.start)
+  live about = Server.club.about()
 
   <article class="notice light">
     <header>
       <span class="crest"><Icon name={icons.land_plot}/></span>
+      <p class="club-name">{@about?.name else ""}</p>
       <p class="eyebrow">"Notice to members"</p>
       <h1>{terms.title}</h1>
     </header>
