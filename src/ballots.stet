@@ -2,6 +2,7 @@
 import server/backend { Tx, User }
 import ../share/terms { Terms }
 import ./access
+import ./announcements
 import ./count { Charge }
 import ./state { Ballot, State }
 
@@ -38,4 +39,5 @@ export query list(user: User, db: State) -> List<PostedBallot> {
 export mutation withdraw(user: User, edit db: State, edit tx: Tx, number: Int, reason: Reason) {
   ballot = access.ballot_still_open(db, user, number, :run_ballots, tx.now)
   db.ballots.put(number, Ballot { ..ballot, stage: :withdrawn(reason) })
+  announcements.announce(db, edit tx, number)
 }

@@ -3,6 +3,7 @@ import server/backend
 import server/jobs
 import server/private_rows
 import server/saved_state { Tx }
+import ./announcements
 import ./count
 import ./state { Ballot, database, State }
 
@@ -14,7 +15,10 @@ pub fn add_job(edit router: backend.Router) {
 
 fn count_if_due(edit db: State, edit tx: Tx, number: Int) {
   ballot = db.ballots.get(number) else panic("a ballot that's due is there")
-  if tx.now >= ballot.terms.closes_at { count_ballot(edit db, number) }
+  if tx.now < ballot.terms.closes_at { return }
+
+  count_ballot(edit db, number)
+  announcements.announce(db, edit tx, number)
 }
 
 // This reads everyone's paper, so it returns nothing, and saves only the totals.

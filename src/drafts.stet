@@ -3,6 +3,7 @@ import calls { Edit, Seen }
 import server/backend { Tx, User }
 import ../share/terms { Terms, UtcOffset }
 import ./access
+import ./announcements
 import ./state { Ballot, SavedDraft, State }
 
 pub data DraftBallot { key id: Text, terms: Terms }
@@ -50,8 +51,9 @@ export mutation open_voting(
   }
 
   number = db.next_number()
-  db.ballots.insert(number, Ballot { terms, stage: :open })
+  db.ballots.insert(number, Ballot { terms, stage: :open, utc_offset })
   db.drafts.remove(seen.value.id)
+  announcements.announce(db, edit tx, number)
   number
 }
 

@@ -5,7 +5,7 @@ import server/private_rows { Private, Reader }
 import server/saved_state
 import server/store
 import ../share/paper { Paper, spent }
-import ../share/terms { Terms }
+import ../share/terms { Terms, UtcOffset }
 import ./allowance
 import ./count { Count }
 import ./roles { Role }
@@ -25,7 +25,8 @@ pub type Reason = Text
 
 pub type Stage = open | counted(Count) | withdrawn(reason: Reason)
 
-pub data Ballot { terms: Terms, stage: Stage }
+// `utc_offset` is that of the club's clock at closing.
+pub data Ballot { terms: Terms, stage: Stage, utc_offset: UtcOffset = 0s }
 
 pub data BallotIndexes { closes: store.Due }
 

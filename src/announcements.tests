@@ -1,0 +1,49 @@
+import server/scenarios { Checkpoint, checkpoint, wait }
+import ./account { joined }
+import ./ballots
+import ./drafts { drafted }
+import ./fixtures { spring }
+import ./main { play }
+import ./people { invited, member, secretary }
+import ./voting { play_spring, vote }
+
+with scenarios
+
+fn letters_to(name: Str, since: Checkpoint) -> List<Text> {
+  wait(20s)
+  since.outgoing_calls("MAIL {name}@example.com").map(call => call.body)
+}
+
+test "a member is told when voting closes, by the club's clock, and then the result" {
+  play(() => {
+    (ann, office) = (member("ann"), secretary())
+    since = checkpoint()
+    _ = office.send(Server.drafts.open_voting(drafted(office, spring()), 2h))
+    vote(ann, 1, [(6, 10)])
+    wait(1h)
+    [opening, result] = letters_to("ann", since) else panic("there should be two")
+    expect opening.contains("Monday 1 March at 12:00")
+      and opening.contains("https://app.example/ballots/1")
+    expect result.contains("Monday 12 April 2027")
+  })
+}
+
+test "members hear of a withdrawal, but not applicants or those who have left" {
+  play_spring(() => {
+    (_, _, (_, leaver_id)) = (member("ann"), joined("mal"), invited("bo"))
+    secretary().send(Server.people.set_disabled(leaver_id, true))
+    since = checkpoint()
+    secretary().send(Server.ballots.withdraw(1, "Frost"))
+    expect letters_to("ann", since) is [letter] and letter.contains("withdrawn: Frost")
+    expect letters_to("mal", since).is_empty() and letters_to("bo", since).is_empty()
+  })
+}
+
+test "nobody is mailed about a practice ballot" {
+  play(() => {
+    since = checkpoint()
+    secretary().send(Server.club.load_sample())
+    secretary().send(Server.ballots.withdraw(3, "Frost"))
+    expect letters_to("secretary", since).is_empty()
+  })
+}
