@@ -14,15 +14,25 @@
 }
 
 h1 { font-size: clamp(1.6rem, 4vw, 2.2rem) }
-h2 { font-size: 1.3rem }
+h2 { font-size: 1.4rem }
+h1, h2 { font-family: var(--font-heading); letter-spacing: -.01em }
+main.flow > section { margin-top: 0; padding-top: 1.25rem; border-top: 1px solid var(--border) }
 .brand { font-family: var(--font-heading); font-size: 1.15rem }
 .brand { min-width: 0 }
 .brand span { max-width: min(18rem, 46vw); overflow: hidden; text-overflow: ellipsis; white-space: nowrap }
+@media (width < 40rem) {
+  .brand { font-size: 1rem }
+}
+
 .short-form { max-width: 28rem }
 .row-buttons { display: flex; justify-content: end; gap: .25rem }
+.empty { gap: .75rem }
+main.flow > h1 { margin-top: 0 }
+.stats { margin-block: 1rem }
 .empty h1 { font-size: 1.6rem; color: var(--foreground) }
 
 .sample-banner { padding: .4rem .5rem .4rem 1rem; border-radius: var(--radius); font-size: .9rem; background: var(--sand) }
+.sample-banner button { background: var(--card) }
 .signed-out { visibility: hidden }
 
 /* Each date on offer keeps its color wherever it's drawn. */

@@ -121,7 +121,7 @@ test "the greenkeeper drafts a ballot, edits it and opens it" with test_tabs {
     fill_in_draft(tab)
     expect tab.count(css(".at-risk")) == 17
     tab.click("Save draft")
-    expect tab.texts(css(".offer .start")) == ["Monday 5 April", "Monday 12 April"]
+    expect tab.texts(css(".offer .start")) == ["Monday 5 April 2027", "Monday 12 April 2027"]
 
     tab.click("Edit Spring")
     tab.click("Add a date")
@@ -132,7 +132,7 @@ test "the greenkeeper drafts a ballot, edits it and opens it" with test_tabs {
     tab.click("Open voting on Spring")
     tab.click("Open voting")
     expect tab.address() == "/"
-    expect tab.texts(css(".offer .start")) == ["Monday 5 April", "Tuesday 27 April"]
+    expect tab.texts(css(".offer .start")) == ["Monday 5 April 2027", "Tuesday 27 April 2027"]
     expect tab.texts(css(".terms dd"))
       == ["Saturday 20 March 2027 at 6:00 PM", "10 days", "The latest date wins"]
   })

@@ -150,6 +150,16 @@ test "a Tuesday regular spreads what's left, to the last point" with test_tabs {
   })
 }
 
+test "a member is warned if their paper favors no date" with test_tabs {
+  play_spring(() => {
+    tab = member("ann").open_tab("/")
+    tab.click("Add points to Tuesday 13 April")
+    expect not tab.screen().contains("won't sway")
+    tab.click("Add points to Tuesday 27 April")
+    expect tab.screen().contains("won't sway")
+  })
+}
+
 test "typing more than is left gives a day just what's left" with test_tabs {
   play_spring(() => {
     ann = member("ann")

@@ -2,7 +2,7 @@
   display: grid;
   grid-template-columns: minmax(0, 1fr);
   gap: 1rem;
-  padding: clamp(1.5rem, 5vw, 3.5rem);
+  padding: clamp(1.75rem, 5vw, 3.5rem);
   border: 1px solid #d9cfb2;
   outline: 3px double #b79b55;
   outline-offset: -12px;
@@ -11,6 +11,7 @@
   background: #fffcf2;
   box-shadow: 0 6px 24px #0000001a;
 }
+.notice > *, .notice > header > * { margin: 0 }
 .notice > header { display: grid; justify-items: center; gap: .4rem; padding-bottom: 1.1rem; border-bottom: 1px solid #d9cfb2; text-align: center }
 .notice > footer { display: flex; flex-wrap: wrap; justify-content: space-between; gap: .25rem 1rem; padding-top: 1rem; border-top: 1px solid #d9cfb2 }
 
@@ -20,10 +21,11 @@
 .centered { text-align: center; text-wrap: balance }
 .chosen { font-size: clamp(1.45rem, 4vw, 2.1rem); font-weight: 700; line-height: 1.2; text-align: center; color: var(--baize) }
 
-.costs { --background: #fffcf2; --card: #fffcf2; --border: #d9cfb2 }
+.costs { --border: #d9cfb2 }
 .costs :global(table) { font-size: 1rem }
+.costs :global(:is(table, tr, th, td)) { background: none }
 .winner { font-weight: 700; color: var(--baize) }
-.winner small { font-variant: small-caps; color: var(--brass) }
+.winner small { display: inline; margin-inline-start: .3rem; font-size: 1em; font-variant: small-caps; color: var(--brass) }
 .cost { display: flex; align-items: center; justify-content: end; gap: .6rem }
 .figure { min-width: 2.5rem }
 .track { width: 11rem }
@@ -33,7 +35,7 @@
 @media (width < 40rem) {
   .notice { font-size: 1rem }
   .track { display: none }
-  .winner small { display: block }
+  .winner small { display: block; margin: 0 }
   .costs :global(table) { font-size: .85rem }
 }
 

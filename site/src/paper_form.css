@@ -1,4 +1,4 @@
-.add { display: grid; grid-template-rows: auto 1fr; width: 100%; min-height: 3.9rem; padding: .3rem .45rem; border-radius: inherit; text-align: start; touch-action: manipulation }
+.add { display: grid; grid-template: auto 1fr / 1fr; gap: 0; justify-items: start; width: 100%; min-height: 3.9rem; padding: .3rem .45rem; border-radius: inherit; text-align: start; touch-action: manipulation }
 .add:enabled:hover { box-shadow: 0 0 0 2px var(--primary) }
 .add:disabled { opacity: 1; color: inherit }
 .add.marked { color: var(--primary-foreground); background: var(--primary) }
@@ -23,13 +23,13 @@
 .regulars { font-size: .9rem }
 .regulars .row { --gap: .25rem }
 
-.panel { display: grid; gap: 1rem; align-self: stretch; align-content: start }
-.panel .stack { --gap: .5rem }
-.purse { position: sticky; top: calc(var(--look-bars) + .5rem); z-index: 1; display: grid; gap: .7rem; border-top: 3px solid var(--primary) }
+.panel { position: sticky; top: calc(var(--look-bars) + .5rem); display: grid; gap: 1rem }
+.panel .stack { --gap: .5rem; font-size: .94rem }
+.purse { display: grid; gap: .7rem; border-color: var(--primary) }
 .purse progress { display: block; width: 100% }
 .purse .status { font-size: .82rem; white-space: normal }
 .left b { font: 700 2.2rem/1.2 var(--font-heading) }
-.carried { display: block; margin-top: .4rem; color: var(--brass) }
+.carried { display: block; margin-top: .4rem; font-size: .82rem; color: var(--brass) }
 
 .marks { display: grid; gap: .35rem; padding: 0 }
 .marks li { display: grid; grid-template-columns: 1fr 5rem auto; gap: .4rem; align-items: center; margin: 0 }
@@ -38,7 +38,7 @@
 @media (width < 58rem) {
   form.with-panel { display: flex; flex-direction: column; align-items: stretch; gap: 1rem }
   .panel { display: contents }
-  .purse { order: 1; top: auto; bottom: .5rem; grid-template-columns: 1fr auto; gap: .3rem 1rem; align-items: center; padding: .6rem .9rem; box-shadow: 0 2px 16px #0003 }
+  .purse { position: sticky; order: 1; bottom: .5rem; grid-template-columns: 1fr auto; gap: .3rem 1rem; align-items: center; padding: .6rem .9rem; box-shadow: 0 2px 16px #0003 }
   .purse .status { grid-column: 1 / -1 }
   .left { font-size: .9rem }
   .left b { font-size: 1.4rem }
@@ -49,5 +49,8 @@
   .date { font-size: .72rem }
   .points { align-self: start; font-size: 1.1rem }
   .take { inset: auto .2rem .2rem; width: auto; height: 1.5rem; border-radius: 4px }
-  .purse { bottom: 4.25rem }
+  .regulars .row { display: grid; grid-template-columns: repeat(7, 1fr); gap: 2px; width: 100% }
+  .regulars button { padding-inline: 0 }
+  .purse { bottom: 4rem; column-gap: .5rem }
+  .carried { font-size: .72rem }
 }

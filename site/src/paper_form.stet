@@ -31,7 +31,7 @@ pub view PaperForm(number: Int, terms: Terms, own: OwnPaper) {
     @draft.set(marking.with_points(@paper, day, points, own.allowance))
   }
 
-  // The clubhouse's computer is shared, so nothing of a paper is kept on the device.
+  // The clubhouse's computer is shared, so the page mustn't store what's typed here.
   <form
     class="with-panel"
     data-never-store=""
@@ -43,7 +43,7 @@ pub view PaperForm(number: Int, terms: Terms, own: OwnPaper) {
       <hgroup>
         <h2>"Which days do you most want smooth greens?"</h2>
         <p>
-          "Press a day to put {points_per_press} points on it. The shaded days are safe, whichever date wins."
+          "Press a day to put {points_per_press} points on it. Each bar runs under the days that one start date would leave bumpy. Gray days are safe, whichever wins."
         </p>
       </hgroup>
       <RegularDays
@@ -68,30 +68,45 @@ pub view PaperForm(number: Int, terms: Terms, own: OwnPaper) {
         <button class="primary" form-part={edit @draft}>"Save my paper"</button>
         <SaveStatus is_saved={@is_saved} has_voted={not own.paper.is_empty()}/>
       </div>
-      <div class="card stack">
-        <h3>"What each date would cost you"</h3>
-        <DatesOnOffer terms={terms}>
-          view extra(period) { <b class="own-cost number">"{spoiled(@paper, period)}"</b> }
-        </DatesOnOffer>
-        <small class="muted">
-          "Whatever the winning date costs you is added to your next allowance."
-        </small>
-      </div>
+      <OwnCosts terms={terms} paper={@paper}/>
       if not @paper.is_empty() {
-        <div class="card stack">
-          <div class="row">
-            <h3>"Your days"</h3>
-            <button type="button" class="link end" on.click={@draft.set([])}>"Clear all"</button>
-          </div>
-          <ul class="marks">
-            for mark in @paper key mark.day.day_number() {
-              <MarkRow mark={mark} on.put={put(mark.day, value)}/>
-            }
-          </ul>
-        </div>
+        <MarkedDays paper={@paper} on.put={put(value.0, value.1)} on.clear={@draft.set([])}/>
       }
     </div>
   </form>
+}
+
+view OwnCosts(terms: Terms, paper: Paper) {
+  live costs = terms.periods().map(period => spoiled(paper, period))
+
+  <div class="card stack">
+    <h3>"What each date would cost you"</h3>
+    <DatesOnOffer terms={terms}>
+      view extra(period) { <b class="own-cost number">"{spoiled(paper, period)}"</b> }
+    </DatesOnOffer>
+    if not paper.is_empty() and @costs.min() == @costs.max() {
+      <small class="warning">
+        "Every date costs you the same, so this paper won't sway the result."
+      </small>
+    }
+    <small class="muted">
+      "Whatever the winning date costs you is added to your next allowance."
+    </small>
+  </div>
+}
+
+view MarkedDays(paper: Paper, on.put: (Date, Int), on.clear) {
+  <div class="card stack">
+    <div class="row">
+      <h3>"Your days"</h3>
+      <button type="button" class="link end" on.click={on.clear()}>"Clear all"</button>
+    </div>
+    <ul class="marks">
+      for mark in paper key mark.day.day_number() {
+        <MarkRow mark={mark} on.put={on.put((mark.day, value))}/>
+      }
+    </ul>
+  </div>
 }
 
 view DayButtons(date: Date, points: Int, left: Int, on.put: Int) {

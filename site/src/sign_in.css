@@ -11,9 +11,9 @@
   background: repeating-linear-gradient(115deg, #fff0 0 5rem, #ffffff0a 5rem 10rem) var(--baize);
 }
 .pitch :global(svg) { width: 3rem; height: 3rem; color: #dcbd72 }
-.pitch h1 { font-size: clamp(2rem, 4vw, 3.25rem); line-height: 1.05; color: inherit }
+.pitch h1 { margin: 0; font-size: clamp(2rem, 4vw, 3.25rem); line-height: 1.05; color: inherit }
 .pitch p { font: italic 1.3rem var(--font-heading) }
-.pitch ol { display: grid; gap: .6rem; max-width: 28rem; padding-inline-start: 1.25rem; list-style: decimal }
+.pitch ol { display: grid; gap: .6rem; max-width: 32rem; padding-inline-start: 1.25rem; list-style: decimal }
 .pitch ::marker { color: #dcbd72 }
 
 .sign-in { width: min(24rem, 100% - 2rem); margin: 1.5rem auto }

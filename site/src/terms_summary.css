@@ -1,4 +1,4 @@
-blockquote { max-width: 48rem; border-color: var(--brass); font: italic 1.1rem/1.45 var(--font-heading); white-space: pre-line; color: var(--foreground) }
+blockquote { padding-inline-start: .9rem; border-inline-start: 2px solid var(--brass); font: italic 1.1rem/1.45 var(--font-heading); white-space: pre-line; color: var(--foreground) }
 
 .terms { display: flex; flex-wrap: wrap; gap: .5rem 2.5rem }
 .terms > div { display: block }

@@ -19,7 +19,7 @@ pub view DatesOnOffer(terms: Terms, extra: view(Period)) {
       <li>
         <span class="letter date-{position}">{words.letter(position)}</span>
         <div>
-          <span class="start">{words.long_date(period.start)}</span>
+          <span class="start">{words.full_date(period.start)}</span>
           <small>"Smooth again {words.short_date(period.first_smooth_day())}"</small>
         </div>
         extra(period)
