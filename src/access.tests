@@ -1,4 +1,5 @@
 import server/access_test { Customer }
+import server/request_search
 import server/scenarios { anonymous, wait }
 import server/two_worlds
 import ../share/terms { Terms }
@@ -28,6 +29,11 @@ test "each route keeps members apart" {
     :shared_reply("POST /_calls/points/statement"),
     :shared_input("POST /_calls/voting/*", "number"),
   ])
+}
+
+test "no request breaks a rule or gets a 500" (seed: request_search.Seed) {
+  set_time_limit(5m)
+  request_search.run(play_spring, seed, set_up_users, requests: 100)
 }
 
 // Each of the next tests plays a scene twice, changing only a secret, and fails if any route then

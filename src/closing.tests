@@ -1,22 +1,22 @@
 import tasks
 import test_tabs { css }
 import server/scenarios { TestClient, kill, start, wait }
-import ./allowance { ann_and_bo_vote }
+import ./allowance { ann_and_bo_vote, open_another }
 import ./ballots { Notice }
 import ./fixtures { april }
-import ./people { greenkeeper, member, secretary }
+import ./people { greenkeeper, invited, member, secretary }
 import ./points { rows }
 import ./voting { first_vote, play_spring, vote }
 
 with scenarios
 
-fn notice(reader: TestClient) -> Notice? {
-  :counted(found) = reader.send(Server.voting.numbered(1)).ballot.stage else return none
+fn notice(reader: TestClient, number: Int = 1) -> Notice? {
+  :counted(found) = reader.send(Server.voting.numbered(number)).ballot.stage else return none
   found
 }
 
-fn costs(reader: TestClient) -> List<Int> {
-  (notice(reader) else panic("it isn't counted")).charges.map(charge => charge.cost)
+fn costs(reader: TestClient, number: Int = 1) -> List<Int> {
+  (notice(reader, number) else panic("it isn't counted")).charges.map(charge => charge.cost)
 }
 
 test "at closing, each member's last paper is counted" {
@@ -57,6 +57,27 @@ test "of the papers that race the closing time, just those that were accepted ar
       wait(5s)
       expect costs(voters[0]) == [accepted.sum(), 0, 0]
     })
+  })
+}
+
+test "disabling a member doesn't take their paper out of the count" {
+  play_spring(() => {
+    (ann, ann_id) = invited("ann")
+    vote(ann, 1, [(6, 40)])
+    secretary().send(Server.people.set_disabled(ann_id, true))
+    wait(1h)
+    expect costs(secretary()) == [40, 0, 0]
+  })
+}
+
+test "an earlier ballot's papers aren't counted again" {
+  play_spring(() => {
+    (ann, _) = ann_and_bo_vote()
+    wait(1h)
+    open_another()
+    vote(ann, 2, [(20, 7)])
+    wait(61m)
+    expect costs(ann, 2) == [0, 7, 0]
   })
 }
 

@@ -1,5 +1,6 @@
 import tasks
 import test_tabs { BrowserTab, css }
+import time
 import server/scenarios { TestClient, wait }
 import ./fixtures { april, spring }
 import ./main { play }
@@ -76,6 +77,16 @@ test "voting has to close before the first start date, by the club's clock" {
     expect keeper.send(Server.drafts.open_voting(draft, 0s)) fails e
       and e.message.contains("before the first start date")
     expect keeper.send(Server.drafts.open_voting(draft, -5h)) == 1
+  })
+}
+
+test "a closing time at the end of the calendar is refused like any other that's too late" {
+  play(() => {
+    keeper = greenkeeper()
+    closes_at = time.parse("9999-12-31T23:59:00Z") else panic("that's a time")
+    draft = drafted(keeper, Terms { ..spring(), closes_at })
+    expect keeper.send(Server.drafts.open_voting(draft, 14h)) fails e
+      and e.message.contains("before the first start date")
   })
 }
 

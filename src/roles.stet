@@ -29,3 +29,12 @@ pub table may(role: Role, action: Action) -> Bool {
   :secretary   | _                     => true
   _            | _                     => false
 }
+
+// The rules and the code both go by that table, so only these would notice a mistake in it.
+claim every role: Role { may(role, :vote) == (role is :member | :secretary) }
+
+claim every role: Role {
+  may(role, :run_ballots) == (role is :greenkeeper | :secretary)
+}
+
+claim every action: Action { not may(:applicant, action) }

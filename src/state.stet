@@ -61,6 +61,9 @@ pub State is store.Tables
 pub fn State.next_number(self) -> Int { @ballots.size() + 1 }
 
 pub fn State.has_open_ballot(self) -> Bool {
+  // A rule and the code both call this, so only this claim would notice a mistake in it.
+  claim result == any number: Int { @ballots.row(number) is some(found) and found.stage is :open }
+
   @ballots.all().values().any(ballot => ballot.stage is :open)
 }
 
