@@ -26,3 +26,14 @@
 - No ballot is counted before it closes, and a result never changes.
 - Spoiled points are credited exactly once, in the next ballot.
 - The sample club never mixes with real ballots. It can only be loaded before the first one. While it's loaded every ballot is practice, and can be counted early. Clearing it erases them all, with their papers and credits.
+
+## Other rules
+- A ballot offers 2 to 6 dates and 1 to 42 days of recovery. The day of the work is the first of those days.
+- The greenkeeper chooses the tie rule for each ballot: the earliest date wins, or the latest. It also decides a ballot in which nobody votes.
+- A ballot can only open if its closing time is still to come, and is before the day of its first start date, by the clock of whoever opens it. Mail gives the closing time by that clock, and the page by the reader's.
+- Points can only go on days that at least one date would spoil.
+- A paper counts once it's saved. Saving an empty one takes the vote back.
+- Points that aren't spent aren't carried.
+- A withdrawn ballot is never counted, and neither uses up a credit nor adds to one. A ballot can't be withdrawn after its closing time.
+- Someone who is admitted during a ballot can vote in it. A saved paper still counts if its member is then disabled or given another role, so the secretary can't strike out votes.
+- Everyone who has been admitted or invited, and isn't disabled, is mailed when a real ballot opens, is counted or is withdrawn.

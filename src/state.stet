@@ -39,9 +39,7 @@ pub BallotIndexes is store.Indexes<Int, Ballot> {
 pub data SavedPaper { marks: Paper }
 
 pub type State {
-  // By user id. Show these to others, and not email addresses.
-  pub names: store.Table<Text, UserName> = store.Table(),
-
+  pub names: store.Table<Text, UserName> = store.Table(),     // by user id
   pub drafts: store.Table<Text, SavedDraft> = store.Table(),  // by id
 
   // Ballots are numbered from 1, in the order that they were opened.
