@@ -128,6 +128,9 @@ test "at closing, the paper on a member's screen gives way to the notice" with t
       "Mon 12 Apr chosen | 12 Apr – 21 Apr | 25",
       "Mon 26 Apr | 26 Apr – 5 May | 50",
     ]
+    expect [1, 2, 3].map(
+      row => tab.attribute(css("tr:nth-child({row}) .track rect"), "width") else ""
+    ) == ["100", "45", "90"]
     expect tab.is_visible("Monday 12 April, being the least costly at 25 points, is duly chosen.")
   })
 }

@@ -1,7 +1,8 @@
 import tasks
-import test_tabs { BrowserTab, css }
+import test_tabs { BrowserTab, css, open_blank_tab }
 import time
 import server/scenarios { TestClient, wait }
+import ./account { sign_in_by_form }
 import ./fixtures { april, spring }
 import ./main { play }
 import ./people { greenkeeper, member, secretary }
@@ -146,6 +147,23 @@ test "the greenkeeper drafts a ballot, edits it and opens it" with test_tabs {
     expect tab.texts(css(".offer .start")) == ["Monday 5 April 2027", "Tuesday 27 April 2027"]
     expect tab.texts(css(".terms dd"))
       == ["Saturday 20 March 2027 at 6:00 PM", "10 days", "The latest date wins"]
+  })
+}
+
+test "a club far from UTC can close voting on the eve of the first date" with test_tabs {
+  play(() => {
+    keeper = greenkeeper()
+    tab = open_blank_tab()
+    tab.set_time_zone("America/Los_Angeles")
+    tab.visit("/desk")
+    sign_in_by_form(tab, "greenkeeper", "a-password")
+    fill_in_draft(tab)
+    tab.type("Voting closes", "2027-04-04T20:00")
+    tab.click("Save draft")
+    tab.click("Open voting on Spring")
+    tab.click("Open voting")
+    expect tab.address() == "/" and tab.is_visible("Sunday 4 April 2027 at 8:00 PM")
+    expect keeper.send(Server.ballots.list())[0].terms.closes_at == april(5).start_of_day() + 3h
   })
 }
 

@@ -40,6 +40,16 @@ test "a member's statement follows their credit from ballot to ballot" {
   })
 }
 
+test "carried points can be placed on the calendar" {
+  play_spring(() => {
+    tab = three_ballots().open_tab("/")
+    tab.click("Add points to Tuesday 6 April")
+    expect tab.is_visible("10 of 125 points left")
+    tab.click("Spread over every Sunday")
+    expect tab.texts(css(".points")) == ["5", "4", "110", "3", "3"]
+  })
+}
+
 test "a credit shows as soon as its ballot is counted" {
   play_spring(() => {
     (ann, _) = ann_and_bo_vote()

@@ -28,9 +28,8 @@
 .winner small { display: inline; margin-inline-start: .3rem; font-size: 1em; font-variant: small-caps; color: var(--brass) }
 .cost { display: flex; align-items: center; justify-content: end; gap: .6rem }
 .figure { min-width: 2.5rem }
-.track { width: 11rem }
-.track > span { display: block; height: .55rem; background: #cdbb8b; print-color-adjust: exact }
-.winner .track > span { background: var(--baize) }
+.track { width: 11rem; height: auto; fill: #cdbb8b }
+.winner .track { fill: var(--baize) }
 
 @media (width < 40rem) {
   .notice { font-size: 1rem }

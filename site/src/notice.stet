@@ -78,7 +78,9 @@ view Costs(terms: Terms, notice: Notice) {
         </span>
         "bumpy" => "{row.bumpy}"
         else => <span class="cost" class.winner={row.is_chosen}>
-          <span class="track"><span style.width="{row.cost * 100 / @dearest}%"></span></span>
+          <svg class="track" viewBox="0 0 100 5" aria-hidden="true">
+            <rect width={row.cost * 100 / @dearest} height="5"/>
+          </svg>
           <span class="figure">{row.cost.with_commas()}</span>
         </span>
       }
