@@ -11,16 +11,16 @@ NOTES.md has the rules. "Every change" below leaves out loading and clearing the
 
 | Rule | How we know |
 |-|-|
-| Nobody spends more than they hold | Proved for every change |
+| Nobody spends more than they hold | Proved for every change. Finding a member's paper is only tested |
 | Only you can change your paper, and never after closing | Proved for every change. That you can until then is only tested |
 | A ballot's dates, recovery time, closing time and tie rule are fixed once it opens | Proved for every change |
 | Only the greenkeeper or the secretary opens or withdraws a ballot, and none opens while another is open | Proved for every change |
 | No real ballot is counted early, and a result never changes | Proved for every change. That the count does happen, even after a crash, is only tested |
 | Each date is charged the points in its recovery period, the cheapest wins, and the tie rule chooses between equals | Proved for the count. That the saved result is that count is checked on every change. Gathering the papers for it is only tested |
-| Spoiled points are credited exactly once | Proved: an allowance is 100, plus just what the last counted ballot spoiled on your paper. Finding your paper is only tested |
+| Spoiled points are credited exactly once | Proved: an allowance is 100, plus just what the last counted ballot spoiled on the paper that was found for you |
 | Nobody sees another's choices, or a total before closing | The compiler checks that only a paper's owner, the count and the rules can open one. That no reply gives one away is only tested, by comparing replies with a paper and without it |
 
-The page, the mail and the accounts are only tested. Papers are secret from everyone who uses the app, but not from whoever can read the server's disk, and its log shows who has saved one.
+The page, the mail and the accounts are only tested. The app shows a paper only to its owner, but the published costs can give away a very small ballot (see NOTES.md). Whoever can read the server's disk can read the papers, and its log shows who has saved one.
 
 ## Finding your way
 - src/ is the server. Start at state.stet and rules.stet for the data and its rules, access.stet for who may see what, and count.stet and allowance.stet for the arithmetic.

@@ -23,7 +23,11 @@ main.flow > section { margin-top: 0; padding-top: 1.25rem; border-top: 1px solid
 @media (width < 40rem) {
   .brand { font-size: 1rem }
 }
+@media (48rem <= width < 64rem) {
+  .shell > header nav svg { display: none }
+}
 
+.row-link { font-weight: 600; color: var(--primary-text) }
 .short-form { max-width: 28rem }
 .row-buttons { display: flex; justify-content: end; gap: .25rem }
 .empty { gap: .75rem }
