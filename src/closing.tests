@@ -1,11 +1,13 @@
 import tasks
 import test_tabs { css }
+import server/private_rows { Private }
 import server/scenarios { TestClient, kill, start, wait }
 import ./allowance { ann_and_bo_vote, open_another }
 import ./ballots { Notice }
-import ./fixtures { april }
+import ./fixtures { april, paper_of, spring }
 import ./people { greenkeeper, invited, member, secretary }
 import ./points { rows }
+import ./state { SavedPaper }
 import ./voting { first_vote, play_spring, vote }
 
 with scenarios
@@ -30,6 +32,38 @@ test "at closing, each member's last paper is counted" {
     wait(1m)
     expect costs(bo) == [65, 35, 50] and notice(bo)?.winner.start == april(12)
   })
+}
+
+test "each of forty members' papers is counted once" {
+  set_time_limit(2m)
+  play_spring(() => {
+    // No two papers are alike, so one that's lost can't be made up for by one that's repeated.
+    for n in 1..=40 {
+      vote(member("golfer{n}"), 1, [(6, n), (13, 1), (20, 50 - n), (27, 25)])
+    }
+
+    wait(1h)
+    office = secretary()
+    expect costs(office) == [820 + 40, 40 + 1180, 1000]
+    expect notice(office) is some(found) and found.winner.start == april(5) and found.turnout == 40
+  })
+}
+
+test "a count finds thousands of papers, and none from the ballots on either side" {
+  set_time_limit(2m)
+  var db = State {}
+  for number in [1, 2, 3, 20] {
+    db.ballots.insert(number, Ballot { terms: spring(), stage: :open })
+    for n in 0..2500 {
+      marks = paper_of([(6, number), (27, 1 + n % 50)])
+      db.papers.insert((number, "golfer {n}"), Private("golfer {n}", SavedPaper { marks }))
+    }
+  }
+
+  count_ballot(edit db, 2)
+  expect db.ballots.get(2)?.stage is some(:counted(saved))
+    and saved.charges.map(charge => charge.cost) == [2 * 2500, 0, 50 * 1275]
+    and saved.papers == 2500
 }
 
 test "a ballot that closes while the server is down is counted when it starts" {

@@ -4,7 +4,7 @@ import server/members
 import server/private_rows { Private, Reader }
 import server/saved_state
 import server/store
-import ../share/paper { Paper, spent }
+import ../share/paper { Mark, Paper, spent }
 import ../share/terms { Terms, UtcOffset }
 import ./allowance
 import ./count { Count }
@@ -67,13 +67,33 @@ pub fn State.has_open_ballot(self) -> Bool {
 
 // Every paper in a ballot, for a caller that can make a Reader for anyone.
 pub fn State.papers_in(self, number: Int, reader_for: pure fn(Str) -> Reader) -> List<Paper> {
-  @papers.all().under(number).keys().map(((_, member_id)) => @paper(number, reader_for(member_id)))
+  proved require every id: Text { reader_for(id).owner == id }
+  claim result == @voters_in(number).map(id => @marks_of(number, id))
+
+  @voters_in(number).map(id => @paper(number, reader_for(id)))
+}
+
+fn State.voters_in(self, number: Int) -> List<Text> {
+  // Nobody's paper is left out of the count, or is in it twice, and no other ballot's is in it.
+  claim every id: Text { result.has(id) == (@papers.row((number, id)) is not none) }
+  claim result.all_distinct(id => id)
+
+  @papers.keys_in(:under(number)).map(((_, member_id)) => member_id)
 }
 
 // The paper of the member whom `reader` is for. It's empty if they haven't voted.
 pub fn State.paper(self, number: Int, reader: Reader) -> Paper {
+  claim result == @marks_of(number, reader.owner)
+
   stored = @papers.get((number, reader.owner)) else return []
   saved = stored.read(reader) else panic("a paper is filed under its owner")
+  saved.marks
+}
+
+// What's saved under this ballot and this member. Only claims can call it.
+pub spec fn State.marks_of(self, number: Int, member_id: Str) -> [Mark] {
+  stored = @papers.row((number, member_id)) else return []
+  saved = stored.read(private_rows.read_as(member_id)) else return []
   saved.marks
 }
 
