@@ -15,6 +15,8 @@ pub fn of(terms: Terms, papers: [Paper]) -> Count {
     charge.cost == papers.sum(paper => points_within(paper, charge.start, terms.recovery_days))
   }
 
+  claim result.papers == papers.size
+
   // The winner is one of them, none is cheaper, and the tie rule chooses between equals.
   claim result.charges.has(result.winner)
   claim every other in result.charges { result.winner.cost <= other.cost }

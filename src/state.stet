@@ -73,7 +73,7 @@ pub fn State.papers_in(self, number: Int, reader_for: pure fn(Str) -> Reader) ->
   @voters_in(number).map(id => @paper(number, reader_for(id)))
 }
 
-fn State.voters_in(self, number: Int) -> List<Text> {
+pub fn State.voters_in(self, number: Int) -> List<Text> {
   // Nobody's paper is left out of the count, or is in it twice, and no other ballot's is in it.
   claim every id: Text { result.has(id) == (@papers.row((number, id)) is not none) }
   claim result.all_distinct(id => id)
@@ -194,6 +194,7 @@ pub State is saved_state.Stored {
       saved == count.of(ballot.terms, before.papers_in(number, private_rows.read_as))
     })
 
-    tx.guard_rule("a result is the count of the ballot's papers", counts_are_true)
+    kept_counts = tx.keeps_rule("a result is the count of the ballot's papers", counts_are_true)
+    proved require kept_counts
   }
 }
