@@ -2,9 +2,12 @@ import tasks
 import test_tabs { css }
 import server/private_rows { Private }
 import server/scenarios { TestClient, kill, start, wait }
+import ../share/terms { Terms }
 import ./allowance { ann_and_bo_vote, open_another }
 import ./ballots { Notice }
+import ./drafts { open_ballot }
 import ./fixtures { april, paper_of, spring }
+import ./main { play }
 import ./people { greenkeeper, invited, member, secretary }
 import ./points { rows }
 import ./state { SavedPaper }
@@ -112,6 +115,24 @@ test "an earlier ballot's papers aren't counted again" {
     vote(ann, 2, [(20, 7)])
     wait(61m)
     expect costs(ann, 2) == [0, 7, 0]
+  })
+}
+
+test "a notice lists the dates in order, each with its own cost, however they were entered" {
+  play(() => {
+    office = secretary()
+    open_ballot(office, Terms {
+      ..spring(),
+      starts: [april(26), april(5), april(12)],
+      tie_rule: :latest,
+    })
+
+    vote(office, 1, [(6, 10), (20, 10), (27, 30)])
+    wait(1h)
+    found = notice(office) else panic("it isn't counted")
+    expect found.charges.map(charge => (charge.start.day, charge.cost))
+      == [(5, 10), (12, 10), (26, 30)]
+    expect found.winner.start == april(12)
   })
 }
 

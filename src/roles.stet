@@ -31,6 +31,8 @@ pub table may(role: Role, action: Action) -> Bool {
 }
 
 // The rules and the code both go by that table, so only these would notice a mistake in it.
+claim every role: Role { may(role, :read) == (role is not :applicant) }
+claim every role: Role { may(role, :run_club) == (role is :secretary) }
 claim every role: Role { may(role, :vote) == (role is :member | :secretary) }
 
 claim every role: Role {

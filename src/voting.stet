@@ -5,6 +5,7 @@ import server/private_rows { Private }
 import ../share/paper { Paper, spent }
 import ../share/terms { Terms }
 import ./access
+import ./allowance
 import ./ballots { PostedBallot }
 import ./state { SavedPaper, State }
 
@@ -14,6 +15,18 @@ pub data OwnPaper { paper: Paper, allowance: Int }
 pub data BallotWithPaper { ballot: PostedBallot, own: OwnPaper? }
 
 export query numbered(user: User, db: State, number: Int) -> BallotWithPaper {
+  // Anyone who has been admitted is sent the saved ballot, and a voter their own paper with it.
+  claim succeeds == (access.may(user, :read) and db.ballots.row(number) is not none)
+  claim if succeeds and db.ballots.row(number) is some(saved) {
+    result.ballot == ballots.posted(number, saved)
+  }
+
+  claim if succeeds and access.may(user, :vote) {
+    result.own is some(own)
+      and own.paper == db.marks_of(number, user.id)
+      and own.allowance == allowance.held_in(db, number, private_rows.read_as(user.id))
+  }
+
   ballot = ballots.posted(number, access.ballot(db, user, number))
   if not access.may(user, :vote) { return BallotWithPaper { ballot, own: none } }
 
@@ -25,6 +38,8 @@ export query numbered(user: User, db: State, number: Int) -> BallotWithPaper {
 }
 
 export query latest(user: User, db: State) -> BallotWithPaper? {
+  claim if succeeds and result is some(shown) { shown == numbered(user, db, shown.ballot.number) }
+
   (number, _) = try access.ballots(db, user).first()
   numbered(user, db, number)
 }
