@@ -36,7 +36,16 @@ pub fn Terms.periods(self) -> List<Period> { @starts.sorted().map(start => @peri
 
 // Whether any of the dates on offer would spoil this day.
 pub fn Terms.puts_at_risk(self, day: time.Date) -> Bool {
+  claim result == @has_in_a_recovery(day)
+
   @starts.any(start => @period(start).covers(day))
+}
+
+// The same rule, written without the helpers that the code uses.
+pub spec fn Terms.has_in_a_recovery(self, day: time.Date) -> Bool {
+  any start in @starts {
+    start.day_number() <= day.day_number() < start.day_number() + @recovery_days
+  }
 }
 
 pub type UtcOffset = time.Seconds where -14h <= it <= 14h

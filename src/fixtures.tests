@@ -5,6 +5,7 @@ import ../share/terms { Terms }
 
 pub fn march(day: Int) -> Date { Date.of(2027, 3, day) else panic("not a day in March") }
 pub fn april(day: Int) -> Date { Date.of(2027, 4, day) else panic("not a day in April") }
+pub fn may(day: Int) -> Date { Date.of(2027, 5, day) else panic("not a day in May") }
 
 pub fn closing() -> Moment { march(1).start_of_day() + 10h }
 

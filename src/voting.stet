@@ -2,12 +2,13 @@
 import calls { Edit }
 import server/backend { Tx, User }
 import server/private_rows { Private }
-import ../share/paper { Paper, spent }
+import ../share/paper { Mark, Paper, spent }
 import ../share/terms { Terms }
 import ./access
 import ./allowance
 import ./ballots { PostedBallot }
-import ./state { SavedPaper, State }
+import ./roles
+import ./state { Ballot, SavedPaper, State }
 
 pub data OwnPaper { paper: Paper, allowance: Int }
 
@@ -52,6 +53,22 @@ export mutation save(
   number: Int,
   change: Edit<Paper>,
 ) -> Paper {
+  // The rules would all hold if every paper were refused, or if a different one were saved. So this
+  // says exactly when a paper is taken, and that it's the one that was sent.
+  claim every seen: Paper, sent: Paper {
+    if identical(change, Edit.of(seen, sent)) {
+      is_up_to_date = seen == (old db).marks_of(number, user.id)
+      succeeds == (is_up_to_date and may_save(old db, user, (old tx).now, number, sent))
+        and if succeeds { db.marks_of(number, user.id) == sent and result == sent }
+    }
+  }
+
+  // No other paper is touched, and a vote that's taken back isn't left to swell the turnout.
+  claim if succeeds { db.papers.differs_only_at(old db.papers, (number, user.id)) }
+  claim if succeeds {
+    (db.papers.row((number, user.id)) is none) == result.is_empty()
+  }
+
   ballot = access.ballot_still_open(db, user, number, :vote, tx.now)
   paper = change.over(access.own_paper(db, user, number))
   check_paper(paper, ballot.terms, access.own_allowance(db, user, number))
@@ -64,14 +81,26 @@ export mutation save(
   paper
 }
 
-fn check_paper(paper: Paper, terms: Terms, allowance: Int) {
-  // The rules would all hold if every paper were refused, so this says exactly when one is taken.
-  claim succeeds
-    == (paper.sum(mark => mark.points) <= allowance
-      and every mark in paper { terms.puts_at_risk(mark.day) })
+// The rules in NOTES.md, written without access.stet.
+spec fn may_save(db: State, user: User, now: Moment, number: Int, paper: [Mark]) -> Bool {
+  ballot = db.ballots.row(number) else return false
+  held = allowance.held_in(db, number, private_rows.read_as(user.id))
+  (roles.with_rank(user.role) is :member | :secretary)
+    and ballot.stage is :open
+    and now < ballot.terms.closes_at
+    and is_valid(paper, ballot.terms, held)
+}
 
-  if spent(paper) > allowance {
-    fail calls.invalid("That comes to {spent(paper)} points, and you hold {allowance}.")
+spec fn is_valid(paper: [Mark], terms: Terms, held: Int) -> Bool {
+  paper.sum(mark => mark.points) <= held
+    and every mark in paper { terms.has_in_a_recovery(mark.day) }
+}
+
+fn check_paper(paper: Paper, terms: Terms, held: Int) {
+  claim succeeds == is_valid(paper, terms, held)
+
+  if spent(paper) > held {
+    fail calls.invalid("That comes to {spent(paper)} points, and you hold {held}.")
   }
 
   if not paper.all(mark => terms.puts_at_risk(mark.day)) {

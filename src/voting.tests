@@ -4,7 +4,7 @@ import test_tabs { css }
 import server/scenarios { TestClient, anonymous, becomes_true, kill, start, wait }
 import ./account { joined }
 import ./drafts { open_ballot }
-import ./fixtures { paper_of, spring }
+import ./fixtures { may, paper_of, spring }
 import ./main { play }
 import ./people { greenkeeper, member, secretary }
 
@@ -50,6 +50,20 @@ test "points can't go on a day that no date would spoil" {
     for day in [4, 22, 25] {
       expect vote(ann, 1, [(day, 5)]) fails e and e.message.contains("only go on days")
     }
+  })
+}
+
+test "points can go on the first and last days of each recovery period" {
+  play_spring(() => {
+    ann = member("ann")
+    edges: Paper =
+      paper_of([(5, 1), (12, 2), (14, 3), (21, 4), (26, 5)]) + [Mark { day: may(5), points: 85 }]
+    expect ann.send(Server.voting.save(1, Edit.of(paper_of([]), edges))) == edges
+
+    beyond: Paper = [Mark { day: may(6), points: 1 }]
+    expect ann.send(Server.voting.save(1, Edit.of(edges, beyond))) fails e
+      and e.message.contains("only go on days")
+    expect saved_paper(ann, 1) == edges
   })
 }
 
