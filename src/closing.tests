@@ -11,7 +11,7 @@ import ./main { play }
 import ./people { greenkeeper, invited, member, secretary }
 import ./points { rows }
 import ./state { SavedPaper }
-import ./voting { first_vote, play_spring, vote }
+import ./voting { first_vote, own, play_spring, vote }
 
 with scenarios
 
@@ -104,6 +104,20 @@ test "disabling a member doesn't take their paper out of the count" {
     secretary().send(Server.people.set_disabled(ann_id, true))
     wait(1h)
     expect costs(secretary()) == [40, 0, 0]
+  })
+}
+
+test "giving a member another role costs them neither their paper nor their credit" {
+  play_spring(() => {
+    ((ann, ann_id), office) = (invited("ann"), secretary())
+    vote(ann, 1, [(6, 40), (20, 15), (27, 30)])
+    office.send(Server.people.set_role(ann_id, each(:applicant, :greenkeeper, :secretary)))
+    wait(1h)
+    expect costs(office) == [40, 15, 30]
+
+    office.send(Server.people.set_role(ann_id, :member))
+    open_another()
+    expect own(ann, 2).allowance == 115
   })
 }
 

@@ -6,7 +6,7 @@ import ./account { joined }
 import ./drafts { open_ballot }
 import ./fixtures { may, paper_of, spring }
 import ./main { play }
-import ./people { greenkeeper, member, secretary }
+import ./people { greenkeeper, invited, member, secretary }
 
 with scenarios
 
@@ -88,6 +88,19 @@ test "the greenkeeper, an applicant and a visitor have no vote" {
     expect greenkeeper().send(voting) fails e and e.message == "Only members have a vote."
     expect joined("mal").send(voting) fails e and e.kind is :forbidden
     expect anonymous().send(voting) fails e and e.kind is :signed_out
+  })
+}
+
+test "someone who loses their vote can't change their paper until they're admitted again" {
+  play_spring(() => {
+    ((ann, ann_id), office) = (invited("ann"), secretary())
+    vote(ann, 1, [(6, 40)])
+    revising = Server.voting.save(1, Edit.of(paper_of([(6, 40)]), paper_of([(27, 100)])))
+    office.send(Server.people.set_role(ann_id, each(:applicant, :greenkeeper)))
+    expect ann.send(revising) fails e and e.kind is :forbidden
+
+    office.send(Server.people.set_role(ann_id, :member))
+    expect ann.send(revising) == paper_of([(27, 100)])
   })
 }
 
