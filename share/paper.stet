@@ -13,6 +13,10 @@ pub data Mark { day: Date, points: Points }
 pub type Paper = List<Mark> where is_in_order(it), "List each day once, in order."
 
 fn is_in_order(marks: [Mark]) -> Bool {
+  claim result == every j in 0..marks.size {
+    every i in 0..j { marks[i].day < marks[j].day }
+  }
+
   for i in 1..marks.size {
     if marks[i].day <= marks[i - 1].day { return false }
   }
