@@ -16,7 +16,7 @@ import ./access
 import ./closing
 import ./people
 import ./routes
-import ./secrecy
+import ./secrecy  // so that its proofs are part of the program
 import ./state { database }
 
 // Only its owner, the count, and the rules that check each change can look inside a saved paper.

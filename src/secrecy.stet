@@ -1,14 +1,17 @@
 // Proves that nobody learns anything about someone else's paper, even that there is one. Nothing
-// calls this code. Add a case for each new export that takes the State.
-import server/backend { User }
+// calls this code. Each export has its own function, since one for them all is too slow to prove,
+// so add one for each new export. README.md lists those that are left to access.tests.
+import calls { Edit, Seen }
+import server/backend { Tx, User }
 import server/private_rows { Private }
 import ../share/paper { Paper }
+import ../share/terms { Terms, UtcOffset }
 import ./account
 import ./ballots
 import ./club
-import ./drafts
+import ./drafts { DraftBallot }
 import ./points
-import ./state { SavedPaper, State }
+import ./state { ClubName, Reason, SavedPaper, State }
 import ./voting
 
 // A member casts or revises their paper in some ballot, or takes it back if `paper` is none.
@@ -102,4 +105,158 @@ pub fn statement_tells_nothing(db: State, vote: Vote, user: User) -> ProofOnly<B
   claim result
 
   same_answer(db, vote, user, it => points.statement(user, it))
+}
+
+// ## Mutations
+
+// Whether the user's change has the same answer after someone else's vote as before it, and saves
+// the same things. So it can't copy the secret to a row that a query would show.
+fn same_effect<T, E>(
+  db: State,
+  tx: Tx,
+  vote: Vote,
+  user: User,
+  act: fn(edit State, edit Tx) -> T fails E,
+) -> ProofOnly<Bool> {
+  if user.id == vote.member_id { return proof_only(true) }
+
+  (before, one) = dry_run(copy db, copy tx, act)
+  (after, other) = dry_run(with_vote(db, vote), copy tx, act)
+  proof_only(identical(before, after) and differ_only_by(one, other, vote))
+}
+
+fn dry_run<T, E>(
+  take db: State,
+  take tx: Tx,
+  act: fn(edit State, edit Tx) -> T fails E,
+) -> (Outcome<T, E>, State) {
+  // allow(lost-edit): the mail that the change queues isn't compared
+  answer = outcome(() => act(edit db, edit tx))
+  (answer, db)
+}
+
+spec fn differ_only_by(one: State, other: State, vote: Vote) -> Bool {
+  // A new table won't compile until it's listed here.
+  State { names, drafts: saved_drafts, ballots: saved_ballots, papers, club_name, is_sample } = one
+  identical(names.contents(), other.names.contents())
+    and identical(saved_drafts.contents(), other.drafts.contents())
+    and identical(saved_ballots.contents(), other.ballots.contents())
+    and club_name == other.club_name
+    and is_sample == other.is_sample
+    and every key: (Int, Text) {
+      key == (vote.number, vote.member_id) or identical(papers.row(key), other.papers.row(key))
+    }
+}
+
+pub fn save_tells_nothing(
+  db: State,
+  tx: Tx,
+  vote: Vote,
+  user: User,
+  number: Int,
+  change: Edit<Paper>,
+) -> ProofOnly<Bool> fails nothing {
+  claim result
+
+  same_effect(
+    db,
+    tx,
+    vote,
+    user,
+    (it, its_tx) => voting.save(user, edit it, edit its_tx, number, change),
+  )
+}
+
+pub fn withdraw_tells_nothing(
+  db: State,
+  tx: Tx,
+  vote: Vote,
+  user: User,
+  number: Int,
+  reason: Reason,
+) -> ProofOnly<Bool> fails nothing {
+  claim result
+
+  same_effect(
+    db,
+    tx,
+    vote,
+    user,
+    (it, its_tx) => ballots.withdraw(user, edit it, edit its_tx, number, reason),
+  )
+}
+
+pub fn add_draft_tells_nothing(
+  db: State,
+  tx: Tx,
+  vote: Vote,
+  user: User,
+  terms: Terms,
+) -> ProofOnly<Bool> fails nothing {
+  claim result
+
+  same_effect(db, tx, vote, user, (it, its_tx) => drafts.add(user, edit it, edit its_tx, terms))
+}
+
+pub fn change_draft_tells_nothing(
+  db: State,
+  tx: Tx,
+  vote: Vote,
+  user: User,
+  id: Text,
+  terms: Edit<Terms>,
+) -> ProofOnly<Bool> fails nothing {
+  claim result
+
+  same_effect(db, tx, vote, user, (it, _) => drafts.change(user, edit it, id, terms))
+}
+
+pub fn discard_draft_tells_nothing(
+  db: State,
+  tx: Tx,
+  vote: Vote,
+  user: User,
+  seen: Seen<DraftBallot>,
+) -> ProofOnly<Bool> fails nothing {
+  claim result
+
+  same_effect(db, tx, vote, user, (it, _) => drafts.discard(user, edit it, seen))
+}
+
+pub fn open_voting_tells_nothing(
+  db: State,
+  tx: Tx,
+  vote: Vote,
+  user: User,
+  seen: Seen<DraftBallot>,
+  utc_offset: UtcOffset,
+) -> ProofOnly<Bool> fails nothing {
+  claim result
+
+  same_effect(
+    db,
+    tx,
+    vote,
+    user,
+    (it, its_tx) => drafts.open_voting(user, edit it, edit its_tx, seen, utc_offset),
+  )
+}
+
+pub fn rename_tells_nothing(
+  db: State,
+  tx: Tx,
+  vote: Vote,
+  user: User,
+  name: Edit<ClubName>,
+) -> ProofOnly<Bool> fails nothing {
+  claim result
+
+  same_effect(db, tx, vote, user, (it, _) => club.rename(user, edit it, name))
+}
+
+pub fn clear_sample_tells_nothing(db: State, tx: Tx, vote: Vote, user: User) -> ProofOnly<Bool>
+    fails nothing {
+  claim result
+
+  same_effect(db, tx, vote, user, (it, _) => club.clear_sample(user, edit it))
 }
