@@ -1,16 +1,18 @@
+import calls { Edit, Seen }
 import server/access_test { Customer }
 import server/request_search
-import server/scenarios { anonymous, wait }
+import server/scenarios { TestClient, anonymous, wait }
 import server/two_worlds
 import ../share/terms { Terms }
 import ./account { joined }
 import ./allowance { open_another }
-import ./drafts { drafted, open_ballot }
-import ./fixtures { spring }
+import ./drafts { DraftBallot, drafted, open_ballot }
+import ./fixtures { paper_of, spring }
 import ./main { play }
 import ./people { greenkeeper, invited, member, secretary }
 import ./voting { first_vote, play_spring, vote }
 import ./ballots
+import ./club
 
 with scenarios
 
@@ -49,6 +51,40 @@ test "before closing, nobody else can tell that Ann has voted" {
       () => ann.post_call(first_vote([(6, 60), (27, 40)])),
     )
     for outsider in [bo, keeper, office] { _ = outsider.post_call(first_vote([(6, 10)])) }
+    try_the_desk([bo, keeper, office])
+  })
+}
+
+test "before closing, nobody else can tell that Ann has revised her paper or taken it back" {
+  set_time_limit(5m)
+  (first, second) = (paper_of([(6, 60), (27, 40)]), each(paper_of([(20, 5)]), paper_of([])))
+  two_worlds.run(play_spring, worlds => {
+    (ann, outsiders) = (member("ann"), [member("bo"), greenkeeper(), secretary()])
+    _ = ann.send(Server.voting.save(1, Edit.of(paper_of([]), first)))
+    _ = worlds.secretly(
+      owner: ann,
+      outsiders,
+      () => ann.post_call(Server.voting.save(1, Edit.of(first, second))),
+    )
+    try_the_desk(outsiders)
+  })
+}
+
+test "nobody else can ever tell that Ann voted in a ballot that was withdrawn" {
+  set_time_limit(5m)
+  is_followed = each(false, true)
+  two_worlds.run(play_spring, worlds => {
+    (ann, bo, keeper, office) = (member("ann"), member("bo"), greenkeeper(), secretary())
+    _ = worlds.secretly(
+      owner: ann,
+      outsiders: [bo, keeper, office],
+      () => ann.post_call(first_vote([(6, 50), (20, 10), (27, 40)])),
+    )
+    vote(bo, 1, [(6, 10)])
+    keeper.send(Server.ballots.withdraw(1, "Frost"))
+    if is_followed { open_another() }
+    wait(61m)
+    try_the_desk([bo, keeper, office])
   })
 }
 
@@ -57,15 +93,17 @@ test "after closing, nobody else can tell which days Ann chose" {
   set_time_limit(5m)
   two_worlds.run(play_spring, worlds => {
     (ann, bo) = (member("ann"), member("bo"))
+    outsiders = [bo, greenkeeper(), secretary()]
     _ = worlds.secretly_either(
       owner: ann,
-      outsiders: [bo, greenkeeper(), secretary()],
+      outsiders,
       () => ann.post_call(first_vote([(6, 50), (20, 10), (27, 40)])),
       () => ann.post_call(first_vote([(7, 25), (8, 25), (17, 10), (30, 40)])),
     )
     vote(bo, 1, [(6, 10)])
     wait(1h)
     open_another()
+    try_the_desk(outsiders)
   })
 }
 
@@ -73,15 +111,75 @@ test "after closing, nobody can tell whether it was Ann or Bo who voted and was 
   set_time_limit(5m)
   two_worlds.run(play_spring, worlds => {
     (ann, bo, voting) = (member("ann"), member("bo"), first_vote([(6, 50), (20, 10), (27, 40)]))
+    outsiders = [member("cy"), greenkeeper(), secretary()]
     _ = worlds.secretly_either(
       owner: ann,
-      outsiders: [member("cy"), greenkeeper(), secretary()],
+      outsiders,
       () => ann.post_call(voting),
       () => bo.post_call(voting),
     )
     wait(1h)
     open_another()
+    try_the_desk(outsiders)
   })
+}
+
+// Five papers are left in both worlds, so the notice gives the turnout.
+test "after closing, there's no trace of a paper that was revised or taken back" {
+  set_time_limit(5m)
+  two_worlds.run(play_spring, worlds => {
+    (ann, bo) = (member("ann"), member("bo"))
+    others = ["cy", "di", "ed", "flo"].map(name => member(name))
+    for other in others { vote(other, 1, [(13, 10)]) }
+    outsiders = [others[0], greenkeeper(), secretary()]
+    _ = worlds.secretly_either(
+      owner: ann,
+      outsiders,
+      () => {
+        vote(bo, 1, [(20, 100)])
+        vote(bo, 1, [])
+        vote(ann, 1, [(27, 100)])
+        ann.post_call(Server.voting.save(1, Edit.of(paper_of([(27, 100)]), paper_of([(6, 30)]))))
+      },
+      () => ann.post_call(first_vote([(7, 30)])),
+    )
+    wait(1h)
+    try_the_desk(outsiders)
+  })
+}
+
+test "counting a practice ballot early, and clearing it, don't tell which days Ann chose" {
+  set_time_limit(5m)
+  two_worlds.run(play, worlds => {
+    (ann, keeper, office) = (member("ann"), greenkeeper(), secretary())
+    office.send(Server.club.load_sample())
+    keeper.send(Server.club.count_sample_now(3))
+    open_ballot(keeper, spring())
+    _ = worlds.secretly_either(
+      owner: ann,
+      outsiders: [keeper, office],
+      () => ann.post_call(Server.voting.save(4, Edit.of(paper_of([]), paper_of([(6, 30)])))),
+      () => ann.post_call(Server.voting.save(4, Edit.of(paper_of([]), paper_of([(7, 30)])))),
+    )
+    keeper.send(Server.club.count_sample_now(4))
+    for reader in [ann, keeper, office] { _ = reader.send(Server.voting.numbered(4)) }
+    office.send(Server.club.clear_sample())
+    office.send(Server.club.load_sample())
+    try_the_desk([keeper, office])
+  })
+}
+
+// two_worlds can't make up these calls. A refusal is compared like any other reply.
+fn try_the_desk(outsiders: [TestClient]) {
+  (office, longer) = (secretary(), Terms { ..spring(), recovery_days: 20 })
+  for outsider in outsiders {
+    id = office.send(Server.drafts.add(spring()))
+    _ = outsider.post_call(Server.drafts.change(id, Edit.of(spring(), longer)))
+    _ = outsider.post_call(Server.drafts.discard(Seen.of(DraftBallot { id, terms: longer })))
+    _ = outsider.post_call(Server.club.load_sample())
+    _ = outsider.post_call(Server.club.count_sample_now(1))
+    _ = outsider.post_call(Server.club.clear_sample())
+  }
 }
 
 test "only the secretary can tell what a member's email address is" {

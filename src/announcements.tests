@@ -4,7 +4,7 @@ import ./ballots
 import ./drafts { drafted }
 import ./fixtures { spring }
 import ./main { play }
-import ./people { invited, member, secretary }
+import ./people { greenkeeper, invited, member, secretary }
 import ./voting { play_spring, vote }
 
 with scenarios
@@ -25,6 +25,28 @@ test "a member is told when voting closes, by the club's clock, and then the res
     expect opening.contains("Monday 1 March at 12:00")
       and opening.contains("https://app.example/ballots/1")
     expect result.contains("Monday 12 April 2027")
+  })
+}
+
+// The leak tests in access.tests don't compare mail.
+test "everyone gets the same letter, whether or not they voted or were credited" {
+  play_spring(() => {
+    (ann, _, _) = (member("ann"), member("bo"), greenkeeper())
+    vote(ann, 1, [(6, 50), (20, 10), (27, 40)])
+    (since, is_withdrawn) = (checkpoint(), each(false, true))
+    if is_withdrawn { secretary().send(Server.ballots.withdraw(1, "Frost")) }
+    wait(1h)
+    news = if is_withdrawn {
+      "This ballot has been withdrawn: Frost"
+    } else {
+      "By ballot of the members, the greens will be aerated on Monday 12 April 2027."
+    }
+
+    for name in ["ann", "bo", "greenkeeper"] {
+      [letter] = letters_to(name, since) else panic("there should be one")
+      expect letter.lines().filter(line => not line.is_blank()).join(" | ")
+        == "Spring aeration | {news} | https://app.example/ballots/1 | The Golf Club"
+    }
   })
 }
 
