@@ -69,6 +69,15 @@ test "one ballot is open at a time" {
 
 test "a ballot that has ended never changes" {
   expect not is_allowed(club(:withdrawn("Frost")), :secretary, db => set_stage(edit db, 1, :open))
+
+  // The new result is the true one, so no other rule would refuse it.
+  miscounted = club_with_papers(:counted(count.of(spring(), [])))
+  expect not is_allowed(
+    miscounted,
+    :secretary,
+    at: closing(),
+    db => set_stage(edit db, 1, true_count()),
+  )
 }
 
 // Puts these points on 6 April, without any of the mutation's checks.
@@ -92,6 +101,13 @@ test "only a member has a paper, and only they can change it" {
   expect not is_allowed(voted, each(:applicant, :greenkeeper), db => mark(edit db, 1, "ann", 5))
   expect not is_allowed(voted, :secretary, db => mark(edit db, 1, "bo", 5))
   expect not is_allowed(voted, :secretary, db => db.papers.remove((1, "bo")))
+}
+
+test "a paper is filed under its owner, since the count couldn't open it otherwise" {
+  before = club()
+  var after = copy before
+  after.papers.put((1, "ann"), Private("bo", SavedPaper { marks: paper_of([(6, 5)]) }))
+  expect not rules.only_own_papers(before, after, "ann", :member)
 }
 
 test "no paper changes after closing" {
