@@ -41,6 +41,14 @@ export mutation open_voting(
   seen: Seen<DraftBallot>,
   utc_offset: UtcOffset,
 ) -> Int {
+  // The terms are fixed from here on, so they have to be the ones that were on the screen.
+  claim if succeeds {
+    db.ballots.row(result) is some(opened)
+      and opened.stage is :open
+      and opened.terms == seen.value.terms
+      and opened.terms.obstacle_to_opening((old tx).now, utc_offset) is none
+  }
+
   terms = terms_as_seen(db, user, seen)
   if db.has_open_ballot() {
     fail calls.invalid("Another ballot is still open. Wait for its result, or withdraw it.")
