@@ -1,0 +1,90 @@
+// Plays generated seasons on the real server, beside a plain model of the brief. The claims each
+// cover one call, so this is what checks that the routes, the closing job and restarts fit
+// together.
+import server/scenarios { kill, start, wait }
+import ../share/terms { Terms, TieRule }
+import ./drafts { open_ballot }
+import ./fixtures { spring }
+import ./main { play }
+import ./people { member, secretary }
+import ./voting { vote }
+
+with scenarios
+
+type Golfer = ann | bo | cy
+
+// Days in April, and the spring ballot's start dates. It allows 10 days for recovery.
+const playing_days = [5, 14, 21, 26]
+const start_days = [5, 12, 26]
+
+// Points go in fifteens, so that dates often tie and papers often come near the allowance.
+type Lots = Int where 0 <= it <= 4
+type Step = send(Golfer, lots: [Lots; 4]) | take_back(Golfer) | restart
+type Steps = List<Step> where it.size <= 8
+data Season { tie_rule: TieRule, steps: Steps, is_withdrawn: Bool }
+type Seasons = List<Season> where 2 <= it.size <= 4
+
+fn cost(marks: [(Int, Int)], start_day: Int) -> Int {
+  marks.sum(((day, points)) => if start_day <= day <= start_day + 9 { points } else { 0 })
+}
+
+test "season after season, the server agrees with a plain model" (seasons: Seasons) {
+  set_time_limit(2m)
+  play(() => {
+    (office, golfers) = (secretary(), Golfer.all.map(golfer => member(golfer.name)))
+    var carried = [0, 0, 0]
+    for index, season in seasons {
+      number = index + 1
+      open_ballot(office, Terms {
+        ..spring(),
+        closes_at: Clock.now() + 10m,
+        tie_rule: season.tie_rule,
+      })
+
+      var papers = List.filled(3, List<(Int, Int)>())
+      for step in season.steps {
+        match step {
+          :send(golfer, lots) => {
+            who = Int(golfer)
+            marks =
+              List.filled_by(4, i => (playing_days[i], 15 * lots[i])).filter(mark => mark.1 > 0)
+            if marks.sum(mark => mark.1) <= 100 + carried[who] {
+              vote(golfers[who], number, marks)
+              papers[who] = marks
+            } else {
+              expect vote(golfers[who], number, marks) fails e
+                and e.message.ends_with("you hold {100 + carried[who]}.")
+            }
+          }
+          :take_back(golfer) => {
+            vote(golfers[Int(golfer)], number, [])
+            papers[Int(golfer)].clear()
+          }
+          :restart => {
+            kill()
+            start([])
+          }
+        }
+      }
+
+      if season.is_withdrawn { office.send(Server.ballots.withdraw(number, "Frost")) }
+      wait(11m)
+      shown = office.send(Server.voting.latest()) else panic("there's a ballot")
+      if season.is_withdrawn {
+        expect shown.ballot.stage == :withdrawn("Frost")
+      } else {
+        costs = start_days.map(day => (day, papers.sum(marks => cost(marks, day))))
+        tied = costs.filter(one => costs.all(other => one.1 <= other.1))
+        (winner, _) = tied[if season.tie_rule is :earliest { 0 } else { tied.size - 1 }]
+        expect shown.ballot.stage is :counted(notice)
+          and notice.charges.map(charge => (Int(charge.start.day), charge.cost)) == costs
+          and notice.winner.start.day == winner
+        for who in 0..3 { carried[who] = cost(papers[who], winner) }
+      }
+
+      for who in 0..3 {
+        expect golfers[who].send(Server.points.statement()).carried == carried[who]
+      }
+    }
+  })
+}
