@@ -7,25 +7,38 @@ A golf club's web app for choosing when to aerate its greens. The head greenkeep
 Open http://127.0.0.1:8081 and sign in with those details, as the club's secretary. Press **Load the sample club** to try a ballot, and **Skip to closing** to see its notice. Under **Club**, name your own, invite the greenkeeper and admit members. Mail is printed until you set up a relay. It needs Node 22.15 or later, and `stet test` and `stet prove` check it.
 
 ## What's proved, and what's tested
-NOTES.md has the rules. "Every change" below leaves out loading and clearing the sample, for which it's proved only that the secretary does it, into a club with no ballots or leaving none behind.
+NOTES.md has the rules. "Every change" below leaves out loading and clearing the sample, for which it's proved only that the secretary does it, into a club with no ballots or leaving none behind. That the sample's own ballots and papers keep the rules is tested.
 
-| Rule | How we know |
-|-|-|
-| Nobody spends more than they hold | Proved for every change. Finding a member's paper is only tested |
-| Only you can change your paper, and never after closing | Proved for every change. That you can until then is only tested |
-| A ballot's dates, recovery time, closing time and tie rule are fixed once it opens | Proved for every change |
-| Only the greenkeeper or the secretary opens or withdraws a ballot, and none opens while another is open | Proved for every change |
-| No real ballot is counted early, and a result never changes | Proved for every change. That the count does happen, even after a crash, is only tested |
-| Each date is charged the points in its recovery period, the cheapest wins, and the tie rule chooses between equals | Proved for the count. That the saved result is that count is checked on every change. Gathering the papers for it is only tested |
-| Spoiled points are credited exactly once | Proved: an allowance is 100, plus just what the last counted ballot spoiled on the paper that was found for you |
-| Nobody sees another's choices, or a total before closing | The compiler checks that only a paper's owner, the count and the rules can open one. That no reply gives one away is only tested, by comparing replies with a paper and without it |
+| Rule | What's proved | What's only tested |
+|-|-|-|
+| Nobody spends more than they hold | It holds for every change | |
+| Only you can change your paper, and never after closing | It holds for every change, so disabling you or changing your role can't touch it | |
+| You may revise until closing | A member's paper is accepted exactly when the ballot is open, its closing time is still to come, the points are within their allowance and on days that a date would spoil, and the paper that it replaces is the one they saw. The paper that's saved is the one that was sent | That the page sends what it shows, and that a paper outlasts a restart |
+| Marking the calendar keeps to your allowance | A day gets as near to the points wanted as the allowance permits, and no other day changes. Spreading places all that's left, evenly, on just the days given | Which days and numbers each button passes, and that the paper stays in date order, which is also checked at run time |
+| A ballot's dates, recovery time, closing time and tie rule are fixed once it opens | It holds for every change. It opens on the terms that its opener saw, and closes before its first date | |
+| Only the greenkeeper or the secretary opens or withdraws a ballot, and none opens while another is open | It holds for every change | That they can |
+| No real ballot is counted early, and a result never changes | It holds for every change. When the closing job is given a ballot that's due, it counts it | That the job runs at closing, even after a crash |
+| Each date is charged the points in its recovery period, the cheapest wins, and the tie rule chooses between equals | Every change that saves a result saves that count, over each of the ballot's papers once, and no others | |
+| The notice shows the cost of every date | The server sends the saved winner and all the saved costs, and the turnout just when it's five or more | How the page and the mail set them out, and that the first screen has the newest ballot |
+| Spoiled points are credited exactly once | An allowance is 100, plus just what the last counted ballot spoiled on your saved paper | The figures under My points |
+| Nobody sees another's choices, or a total before closing | See Secrecy, below | See Secrecy, below |
 
-The page, the mail and the accounts are only tested. The app shows a paper only to its owner, but the published costs can give away a very small ballot (see NOTES.md). Whoever can read the server's disk can read the papers, and its log shows who has saved one.
+That only the secretary names the club, or sets someone else's name, is checked at run time on every change. The rest of the page, the mail and the accounts are only tested. The proofs are about calls that return, so they don't rule out a panic, and they trust Stet's store and its sign-in.
+
+### Secrecy
+The compiler checks that only a paper's owner, the count and the rules can open one. src/secrecy.stet proves that casting, revising or taking back any paper makes no difference to what anyone else is told or refused, at any stage of a ballot, by these calls:
+- every query but the secretary's roll of members;
+- saving a paper, adding, editing, discarding and opening a draft, withdrawing a ballot, renaming the club and clearing the sample. Nor does it change what these save.
+
+That proof leaves out the count, which is meant to publish the costs, and so "Skip to closing" and loading the sample too. It also leaves out the mail, the roll and the other account routes, and any export that's added without a proof of its own. For routes, src/access.tests plays scenes twice, changing only a secret, and compares the replies. Its scenes have open, counted, withdrawn and practice ballots, and papers that were revised or taken back. Another test shows that voters and others get the same mail. Nothing checks how long a reply takes.
+
+The published costs can give away a very small ballot (see NOTES.md). Whoever can read the server's disk can read the papers, and its log shows who has saved one.
 
 ## Finding your way
 - src/ is the server. Start at state.stet and rules.stet for the data and its rules, access.stet for who may see what, and count.stet and allowance.stet for the arithmetic.
 - site/src/ is the page, and share/ has what both sides use.
-- The .tests files play scenes in which several people use the real page and server.
+- The .tests files play scenes in which several people use the real page and server. src/routes.tests compares generated seasons with a plain model.
+- proofs/found/ keeps the proofs that took a long search. `stet prove` writes it, and it belongs in git.
 
 The page uses Stet's look, icons, avatars, data tables, dialogs, menus and toasts. It leaves out tabs, since each screen has its own address, tooltips, since many members will be on phones, and the combobox, since no list of choices is longer than three. The calendar is our own, as Stet has no part for one.
 

@@ -52,7 +52,8 @@ pub type UtcOffset = time.Seconds where -14h <= it <= 14h
 
 // Says why voting can't open on these terms now, or none if it can.
 pub fn Terms.obstacle_to_opening(self, now: Moment, utc_offset: Duration) -> Text? {
-  claim (result is none) == (now < @closes_at and every start in @starts { time.date(@closes_at + utc_offset) < start })
+  claim (result is none)
+    == (now < @closes_at and every start in @starts { time.date(@closes_at + utc_offset) < start })
 
   if @closes_at <= now {
     return "The closing time has already passed. Choose a later one."

@@ -1,4 +1,4 @@
-// Proves that nobody learns anything about someone else's paper, even that there is one. Nothing
+// Proves that these exports tell nobody about someone else's paper, even that there is one. Nothing
 // calls this code. Each export has its own function, since one for them all is too slow to prove,
 // so add one for each new export. README.md lists those that are left to access.tests.
 import calls { Edit, Seen }
