@@ -1,8 +1,9 @@
 import test_tabs { css }
-import server/scenarios { wait }
-import ./ballots
+import server/scenarios { TestClient, wait }
+import ../share/paper { Mark, Paper }
+import ./ballots { Notice }
 import ./drafts { open_ballot }
-import ./fixtures { spring }
+import ./fixtures { paper_of, spring }
 import ./main { play }
 import ./people { greenkeeper, member, secretary }
 import ./voting { own, play_spring }
@@ -55,6 +56,31 @@ test "only the secretary loads or clears the sample, and a member can't hurry it
     }
 
     expect ann.send(Server.club.count_sample_now(3)) fails e and e.kind is :forbidden
+  })
+}
+
+// Loads the sample, lets people vote in its open ballot, skips to closing, and clears it again.
+fn practice_notice(office: TestClient, voting: fn()) -> Notice {
+  office.send(Server.club.load_sample())
+  voting()
+  office.send(Server.club.count_sample_now(3))
+  :counted(notice) = office.send(Server.ballots.list())[0].stage else panic("it isn't counted")
+  office.send(Server.club.clear_sample())
+  notice
+}
+
+test "the secretary can't work out a practice paper by taking away the sample's own costs" {
+  play(() => {
+    (ann, office) = (member("ann"), secretary())
+    rehearsal = practice_notice(office, () => {})
+    with_ann = practice_notice(office, () => {
+      starts = ann.send(Server.ballots.list())[0].terms.starts
+      paper: Paper = [Mark { day: starts[0], points: 37 }, Mark { day: starts[2], points: 11 }]
+      _ = ann.send(Server.voting.save(3, Edit.of(paper_of([]), paper)))
+    })
+
+    expect List.filled_by(4, i => with_ann.charges[i].cost - rehearsal.charges[i].cost)
+      != [37, 0, 11, 0]
   })
 }
 
