@@ -1,5 +1,5 @@
 import test_tabs { css }
-import server/scenarios { TestClient, wait }
+import server/scenarios { TestClient, kill, start, wait }
 import ../share/paper { Mark, Paper }
 import ./ballots { Notice }
 import ./drafts { open_ballot }
@@ -81,6 +81,34 @@ test "the secretary can't work out a practice paper by taking away the sample's 
 
     expect List.filled_by(4, i => with_ann.charges[i].cost - rehearsal.charges[i].cost)
       != [37, 0, 11, 0]
+  })
+}
+
+type Pause = no_pause | a_day | restart
+
+// A figure that the made-up members always came to would show just what real members had added.
+test "no figure on the sample's notice can be learned by rehearsing it" (pauses: [Pause; 12]) {
+  set_time_limit(2m)
+  play(() => {
+    office = secretary()
+    var notices = List<Notice>()
+    for pause in pauses {
+      match pause {
+        :no_pause => {}
+        :a_day => wait(24h)
+        :restart => {
+          kill()
+          start([])
+        }
+      }
+
+      notices.push(practice_notice(office, () => {}))
+    }
+
+    costs = notices.map(notice => notice.charges.map(charge => charge.cost))
+    expect Set.of(costs).size == costs.size
+    for date in 0..4 { expect costs.any(other => other[date] != costs[0][date]) }
+    expect notices.any(other => other.turnout != notices[0].turnout)
   })
 }
 
