@@ -1,7 +1,7 @@
 // The club as a whole, and the sample that its secretary can try the app on.
 import calls { Edit }
 import time
-import server/backend { Tx, User }
+import server/backend { After, Tx, User }
 import ./access
 import ./closing
 import ./sample
@@ -26,14 +26,23 @@ export mutation rename(user: User, edit db: State, name: Edit<ClubName>) -> Club
   name_of(db)
 }
 
-export mutation load_sample(user: User, edit db: State, edit tx: Tx) {
-  access.permit(user, :run_club)
-  if db.is_sample or db.ballots.size() > 0 {
-    fail calls.invalid("The sample can only be loaded while the club has no ballots.")
-  }
+// A transaction can't draw a random number, so this returns `After`, and `save` is the transaction.
+export mutation load_sample(_user: User) -> After<Loading, ()> {
+  After(Loading { seed: Random.below(Int.max_value()) })
+}
 
-  sample.add_to(edit db, user.id, time.date(tx.now))
-  db.is_sample = true
+data Loading { seed: Int }
+
+Loading is backend.Change {
+  fn save(self, user: User, edit db: State, edit tx: Tx) {
+    access.permit(user, :run_club)
+    if db.is_sample or db.ballots.size() > 0 {
+      fail calls.invalid("The sample can only be loaded while the club has no ballots.")
+    }
+
+    sample.add_to(edit db, user.id, time.date(tx.now), @seed)
+    db.is_sample = true
+  }
 }
 
 // Saves waiting for a practice ballot to close.

@@ -29,13 +29,14 @@ table Season | weeks: Int | starts: [Int]  | recovery_days: Int | tie_rule: TieR
 const note = "The thatch has built up again, worst on the 4th and 12th. These are the dates on which I can have the machine and a full crew."
 
 // The secretary is given a paper in the past ballots, so that they can see how a credit works.
-pub fn add_to(edit db: State, secretary_id: Str, today: Date) {
-  var rng = random.new(1894)
+// Whoever knew `seed` could take the made-up papers from a notice, and be left with the real ones.
+pub fn add_to(edit db: State, secretary_id: Str, today: Date, seed: Int) {
+  var rng = random.new(seed)
   for season in Season.all {
     (number, terms) = (db.next_number(), terms_for(season, today))
     db.ballots.insert(number, Ballot { terms, stage: :open })
     for group in Regulars.all {
-      for i in 0..group.members {
+      for i in 0..rng.between(group.members / 2, group.members) {
         days = days_at_risk(terms, group.weekdays).filter(_ => rng.below(3) > 0)
         cast(edit db, number, "sample {group.name} {i}", days)
       }

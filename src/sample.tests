@@ -5,10 +5,13 @@ import ./allowance
 // From 2020 to 2099.
 type DayNumber = Int where 18_262 <= it < 47_482
 
-test "whenever it's loaded, the sample is a history that a real club could have" (day: DayNumber) {
+test "whenever it's loaded, the sample is a history that a real club could have" (
+  day: DayNumber,
+  seed: Int,
+) {
   today = Date.from_day_number(day)
   var db = State {}
-  add_to(edit db, "secretary", today)
+  add_to(edit db, "secretary", today, seed)
 
   expect db.ballots.all().keys() == [1, 2, 3]
   for (number, ballot) in db.ballots.all().to_list() {
