@@ -3,7 +3,7 @@ import test_tabs { BrowserTab, css, open_blank_tab }
 import time
 import server/scenarios { TestClient, wait }
 import ./account { sign_in_by_form }
-import ./fixtures { april, spring }
+import ./fixtures { april, may, spring }
 import ./main { play }
 import ./people { greenkeeper, member, secretary }
 import ./ballots
@@ -147,6 +147,27 @@ test "the greenkeeper drafts a ballot, edits it and opens it" with test_tabs {
     expect tab.texts(css(".offer .start")) == ["Monday 5 April 2027", "Tuesday 27 April 2027"]
     expect tab.texts(css(".terms dd"))
       == ["Saturday 20 March 2027 at 6:00 PM", "10 days", "The latest date wins"]
+  })
+}
+
+// Opens a new draft whose start dates are the first `count` days of May.
+fn draft_with_dates(count: Int) -> BrowserTab {
+  tab = greenkeeper().open_tab("/desk/new")
+  for _ in 2..count { tab.click("Add a date") }
+
+  for day in 1..=count { tab.type("Start date {day}", "{may(day)}") }
+  tab
+}
+
+fn dates_entered(tab: BrowserTab) -> List<Text> {
+  List.filled_by(tab.count(css(".start-date")), i => tab.value("Start date {i + 1}"))
+}
+
+test "a double click on Remove takes away just that start date" with test_tabs {
+  play(() => {
+    tab = draft_with_dates(5)
+    tab.double_click("Remove start date 2")
+    expect dates_entered(tab) == ["2027-05-01", "2027-05-03", "2027-05-04", "2027-05-05"]
   })
 }
 
