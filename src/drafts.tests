@@ -171,6 +171,37 @@ test "a double click on Remove takes away just that start date" with test_tabs {
   })
 }
 
+pub type Press = click | double_click | double_tap | enter
+
+// Presses a button, and then pauses as someone would before they meant to press another.
+pub fn press(tab: BrowserTab, button: Str, how: Press) {
+  match how {
+    :click => tab.click(button)
+    :double_click => tab.double_click(button)
+    :double_tap => {
+      tab.tap(button)
+      if tab.is_visible(button) { tab.tap(button) }
+    }
+    :enter => tab.press_in(button, "enter")
+  }
+
+  wait(1s)
+}
+
+test "each press of Remove takes away its own start date, and no other" with test_tabs {
+  set_time_limit(2m)
+  how = each(Press.click, :double_click, :double_tap, :enter)
+  play(() => {
+    tab = draft_with_dates(6)
+    var kept = dates_entered(tab)
+    for row in [2, 4, 0, 1] {
+      press(tab, "Remove start date {row + 1}", how)
+      _ = kept.remove(row)
+      expect dates_entered(tab) == kept
+    }
+  })
+}
+
 test "a club far from UTC can close voting on the eve of the first date" with test_tabs {
   play(() => {
     keeper = greenkeeper()

@@ -3,7 +3,7 @@ import tasks
 import test_tabs { css }
 import server/scenarios { TestClient, anonymous, becomes_true, kill, start, wait }
 import ./account { joined }
-import ./drafts { open_ballot }
+import ./drafts { Press, open_ballot, press }
 import ./fixtures { may, paper_of, spring }
 import ./main { play }
 import ./people { greenkeeper, invited, member, secretary }
@@ -196,6 +196,21 @@ test "typing more than is left gives a day just what's left" with test_tabs {
     tab.click("Save my paper")
     expect tab.value("Points on Wednesday 7 April") == "70"
     expect saved_paper(ann, 1) == paper_of([(6, 30), (7, 70)])
+  })
+}
+
+test "each press of Clear takes away its own day, and no other" with test_tabs {
+  set_time_limit(2m)
+  how = each(Press.click, :double_click, :double_tap, :enter)
+  play_spring(() => {
+    ann = member("ann")
+    var kept: List<Int> = [6, 13, 20, 27]
+    vote(ann, 1, kept.map(day => (day, day)))
+    tab = ann.open_tab("/")
+    for row in [1, 2, 0, 0] {
+      press(tab, "Clear Tuesday {kept.remove(row)} April", how)
+      expect tab.texts(css(".points")) == kept.map(points => "{points}")
+    }
   })
 }
 
