@@ -81,7 +81,7 @@ view TermsFields(edit draft: Draft<Terms>) {
 }
 
 view StartDateFields(edit draft: Draft<Terms>) {
-  <fieldset form-part={edit @draft.starts}>
+  <fieldset form-part={edit @draft.starts} tabindex="-1">
     <legend>"Start dates that the crew can manage"</legend>
     for i, _ in @draft.starts key i {
       <div class="start-date">
@@ -94,7 +94,10 @@ view StartDateFields(edit draft: Draft<Terms>) {
           />
         </div>
         if @draft.starts.size > 2 {
+          // The key makes this a new button when another date moves into the row, so that the page
+          // drops the rest of a double click.
           <button
+            key={@draft.starts.size}
             type="button"
             class="ghost icon"
             aria-label="Remove start date {i + 1}"
