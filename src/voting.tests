@@ -199,6 +199,19 @@ test "typing more than is left gives a day just what's left" with test_tabs {
   })
 }
 
+test "deleting a day's number takes its points off the paper" with test_tabs {
+  play_spring(() => {
+    ann = member("ann")
+    vote(ann, 1, [(6, 20), (7, 30)])
+    tab = ann.open_tab("/")
+    tab.type("Points on Tuesday 6 April", "")
+    tab.click("Add points to Monday 5 April")
+    tab.click("Save my paper")
+    expect tab.is_visible("Saved. You can revise it until closing.")
+    expect saved_paper(ann, 1) == paper_of([(5, 5), (7, 30)])
+  })
+}
+
 test "each press of Clear takes away its own day, and no other" with test_tabs {
   set_time_limit(2m)
   how = each(Press.click, :double_click, :double_tap, :enter)
