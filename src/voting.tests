@@ -212,6 +212,41 @@ test "deleting a day's number takes its points off the paper" with test_tabs {
   })
 }
 
+test "whatever is typed for a day is saved, refused with a reason, or visibly put back"
+    with test_tabs {
+  set_time_limit(2m)
+
+  // `meant` is none where what's typed isn't a whole number of points.
+  (typed, meant): (Str, Int?) = each(
+    ("", some(0)),
+    ("0", some(0)),
+    ("-4", some(0)),
+    ("007", some(7)),
+    ("2.5", none),
+    ("1e1", none),
+    ("99999999999999999999", none),
+  )
+  marks_another = each(false, true)
+  play_spring(() => {
+    ann = member("ann")
+    vote(ann, 1, [(6, 20), (7, 30)])
+    tab = ann.open_tab("/")
+    tab.type("Points on Tuesday 6 April", typed)
+    if marks_another { tab.click("Add points to Wednesday 7 April") }
+    tab.click("Save my paper")
+    if meant is some(points) {
+      marks = [(6, points), (7, if marks_another { 35 } else { 30 })]
+      expect saved_paper(ann, 1) == paper_of(marks.filter(mark => mark.1 > 0))
+    } else if marks_another {
+      expect tab.value("Points on Tuesday 6 April") == "20"
+      expect saved_paper(ann, 1) == paper_of([(6, 20), (7, 35)])
+    } else {
+      expect tab.count(css(".field-error")) == 1
+      expect saved_paper(ann, 1) == paper_of([(6, 20), (7, 30)])
+    }
+  })
+}
+
 test "each press of Clear takes away its own day, and no other" with test_tabs {
   set_time_limit(2m)
   how = each(Press.click, :double_click, :double_tap, :enter)
