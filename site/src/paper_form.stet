@@ -189,7 +189,7 @@ view SaveStatus(is_saved: Bool, has_voted: Bool) {
 }
 
 view MarkRow(mark: Mark, on.put: Int) {
-  live points: Int = mark.points
+  live points: Int? = mark.points  // optional, so that emptying the field is a change too
 
   <li>
     <span>{words.short_date(mark.day)}</span>
@@ -198,7 +198,7 @@ view MarkRow(mark: Mark, on.put: Int) {
       min="0"
       aria-label="Points on {words.long_date(mark.day)}"
       value={@points}
-      on.change={on.put(value)}
+      on.change={on.put(value else 0)}
     />
     <button
       type="button"
