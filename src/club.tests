@@ -1,6 +1,7 @@
 import test_tabs { css }
 import server/scenarios { TestClient, kill, start, wait }
 import ../share/paper { Mark, Paper }
+import ./account { joined }
 import ./ballots { Notice }
 import ./drafts { open_ballot }
 import ./fixtures { paper_of, spring }
@@ -56,6 +57,15 @@ test "only the secretary loads or clears the sample, and a member can't hurry it
     }
 
     expect ann.send(Server.club.count_sample_now(3)) fails e and e.kind is :forbidden
+  })
+}
+
+test "the sample's banner doesn't show an applicant an error" {
+  play(() => {
+    secretary().send(Server.club.load_sample())
+    tab = joined("ann").open_tab("/account")
+    expect tab.is_visible("Change password") and tab.count(css(".sample-banner")) == 1
+    expect not tab.screen().contains("hasn't admitted you")
   })
 }
 
