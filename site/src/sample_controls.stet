@@ -10,8 +10,6 @@ pub view LoadSampleButton() {
 
 // This is on every screen, so that nobody takes a practice ballot for a real one.
 pub view SampleBanner(me: Me) {
-  live posted = Server.ballots.list()
-
   fn clear() {
     detail = "Every ballot, paper and credit will be erased. Accounts and drafts will stay."
     if await dialog.confirm(
@@ -27,16 +25,20 @@ pub view SampleBanner(me: Me) {
   <aside class="sample-banner row">
     <p><b>"This is the sample club."</b> " Until it's cleared, every ballot is only practice."</p>
     <div class="row end screen-only">
-      if me.actions.has(:run_ballots)
-          and @posted?.first() is some(ballot)
-          and ballot.stage is :open {
-        <button class="small" on.click={await Server.club.count_sample_now(ballot.number)}>
-          "Skip to closing"
-        </button>
-      }
+      if me.actions.has(:run_ballots) { <SkipToClosingButton/> }
       if me.actions.has(:run_club) {
         <button class="small" on.click={await clear()}>"Clear the sample…"</button>
       }
     </div>
   </aside>
+}
+
+view SkipToClosingButton() {
+  live posted = Server.ballots.list()
+
+  if @posted?.first() is some(ballot) and ballot.stage is :open {
+    <button class="small" on.click={await Server.club.count_sample_now(ballot.number)}>
+      "Skip to closing"
+    </button>
+  }
 }
