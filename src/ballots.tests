@@ -33,3 +33,15 @@ test "the calendar draws each recovery period under its own days, and skips a qu
       == ["Monday 1 March 2027 at 10:00 AM", "4 days", "The earliest date wins"]
   })
 }
+
+test "a withdrawal's reason fits a phone, even if it has a link" {
+  play(() => {
+    keeper = greenkeeper()
+    open_ballot(keeper, spring())
+    reason = "See https://weather.example/forecasts/larkhill_heath/2027/april/ground_frost.html"
+    keeper.send(Server.ballots.withdraw(1, reason))
+    tab = keeper.open_tab("/")
+    tab.resize(360, 740)
+    expect not tab.overflows_horizontally(css("html"))
+  })
+}
