@@ -1,10 +1,15 @@
+import calls { Edit }
 import test_tabs { css }
-import server/scenarios
+import server/scenarios { anonymous, checkpoint, wait }
+import ../share/terms { Terms }
+import ./account { mailed_code, signed_in }
+import ./ballots
 import ./club
-import ./drafts { open_ballot }
+import ./drafts { drafted, open_ballot }
 import ./fixtures { spring }
 import ./main { play }
 import ./people { invited, secretary }
+import ./reset
 
 with scenarios, test_tabs
 
@@ -32,6 +37,31 @@ test "each role's screens open without a refusal, in every kind of club" {
       tab = ann.open_tab(screen)
       expect tab.count(css(".shell")) == 1 and not tab.is_visible("Dismiss")
       tab.close()
+    }
+  })
+}
+
+test "every screen fits a phone, with each text that people write as one word of its full length" {
+  set_time_limit(2m)
+  play(() => {
+    office = secretary()
+    _ = office.send(Server.club.rename(Edit.of("The Golf Club", "W".repeat(60))))
+    terms = Terms { ..spring(), title: "W".repeat(80), note: "W".repeat(600) }
+    open_ballot(office, terms)
+    office.send(Server.ballots.withdraw(1, "W".repeat(300)))
+    open_ballot(office, terms)
+    wait(1h)
+    open_ballot(office, Terms { ..terms, closes_at: Clock.now() + 1h })
+    _ = drafted(office, terms)
+
+    since = checkpoint()
+    office.send(Server.people.invite("W".repeat(100), "ann@example.com", :secretary))
+    anonymous().send(Server.reset.set_password(mailed_code("ann", since), "a-password"))
+    tab = signed_in("ann").open_tab("/")
+    tab.resize(360, 740)
+    for screen in screens_for(:secretary) + ["/ballots/1", "/ballots/2"] {
+      tab.visit(screen)
+      expect not tab.overflows_horizontally(css("html"))
     }
   })
 }
