@@ -55,7 +55,7 @@ main.flow > h1 { margin-top: 0 }
 }
 
 .eyebrow { font-size: .78rem; font-weight: 600; letter-spacing: .09em; text-transform: uppercase; color: var(--brass) }
-h1, h2, blockquote { overflow-wrap: anywhere }
+h1, h2, p, blockquote { overflow-wrap: anywhere }
 .eyebrow svg { display: inline; vertical-align: -.15em }
 
 @media print {
