@@ -1,10 +1,11 @@
 // A member's own account of points, ballot by ballot.
 import fields
 import server/backend { User }
+import server/private_rows { Reader }
 import ../share/paper { base_allowance, spent }
 import ./access
 import ./allowance
-import ./state { State }
+import ./state { Ballot, State }
 
 // `credited` is none unless the ballot has been counted.
 pub data Entry {
@@ -23,8 +24,11 @@ pub data Statement { carried: Int, is_voting_open: Bool, entries: List<Entry> }
 
 export query statement(user: User, db: State) -> Statement {
   access.permit(user, :vote)
-  reader = access.own_reader(user)
-  entries = access.ballots(db, user).map(((number, ballot)) => Entry {
+  statement_of(db, access.ballots(db, user), access.own_reader(user))
+}
+
+fn statement_of(db: State, ballots: [(Int, Ballot)], reader: Reader) -> Statement {
+  entries = ballots.map(((number, ballot)) => Entry {
     number,
     title: ballot.terms.title,
     is_withdrawn: ballot.stage is :withdrawn(_),

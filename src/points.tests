@@ -2,6 +2,7 @@ import test_tabs { BrowserTab, css }
 import server/scenarios { TestClient, wait }
 import ./allowance { ann_and_bo_vote, open_another }
 import ./ballots
+import ./fixtures { spring }
 import ./main { play }
 import ./people { greenkeeper, member, secretary }
 import ./voting { play_spring, vote }
@@ -82,4 +83,18 @@ test "a new club's lists say that they're empty, and the greenkeeper has no poin
     expect ann.open_tab("/ballots").is_visible("Nothing has been posted yet.")
     expect greenkeeper().open_tab("/points").is_visible("Only members have a vote.")
   })
+}
+
+fn anns_statement(db: State) -> Statement {
+  statement_of(db, db.ballots.all().to_list(), private_rows.read_as("ann"))
+}
+
+test "a member's statement still comes after thousands of withdrawals" {
+  set_time_limit(30s)
+  var db = State {}
+  for number in 1..=50_000 {
+    db.ballots.insert(number, Ballot { terms: spring(), stage: :withdrawn("Frost") })
+  }
+
+  expect anns_statement(db).entries.count(entry => entry.held == 100) == 50_000
 }
