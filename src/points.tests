@@ -1,10 +1,13 @@
 import test_tabs { BrowserTab, css }
+import server/private_rows { Private }
 import server/scenarios { TestClient, wait }
 import ./allowance { ann_and_bo_vote, open_another }
 import ./ballots
-import ./fixtures { spring }
+import ./closing
+import ./fixtures { paper_of, spring }
 import ./main { play }
 import ./people { greenkeeper, member, secretary }
+import ./state { SavedPaper }
 import ./voting { play_spring, vote }
 
 with scenarios, test_tabs
@@ -97,4 +100,27 @@ test "a member's statement still comes after thousands of withdrawals" {
   }
 
   expect anns_statement(db).entries.count(entry => entry.held == 100) == 50_000
+}
+
+test "a long history's statement is right and soon ready, however seldom ballots are counted" {
+  set_time_limit(30s)
+  counted_one_in = each(1, 3, 500, 30_000)
+  var db = State {}, held = 100, expected = List<(Int, Int, Int?)>()
+  for number in 1..=50_000 {
+    // Every date would spoil `points` of Ann's.
+    points = 1 + number % 47
+    marks = paper_of([(13, points), (27, points)])
+    db.papers.insert((number, "ann"), Private("ann", SavedPaper { marks }))
+    if number % counted_one_in == 0 {
+      db.ballots.insert(number, Ballot { terms: spring(), stage: :open })
+      closing.count_ballot(edit db, number)
+      expected.push((held, 2 * points, points))
+      held = 100 + points
+    } else {
+      db.ballots.insert(number, Ballot { terms: spring(), stage: :withdrawn("Frost") })
+      expected.push((held, 2 * points, none))
+    }
+  }
+
+  expect anns_statement(db).entries.map(it => (it.held, it.placed, it.credited)) == expected
 }
