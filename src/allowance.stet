@@ -22,6 +22,21 @@ pub fn held_in(db: State, number: Int, reader: Reader) -> Int {
   base_allowance + spoiled_in(db, source, reader)
 }
 
+// What the member holds in each ballot from 1 to `last`. Asking `held_in` about every one would
+// look back over the same withdrawn ballots again and again.
+pub fn held_in_each(db: State, last: Size, reader: Reader) -> List<Int> {
+  claim result.size == last
+  claim every i in 0..last { result[i] == held_in(db, i + 1, reader) }
+
+  var allowances = List<Int>(), held = base_allowance
+  for number in 1..=last {
+    allowances.push(held)
+    if db.ballots.get(number)?.stage is some(:counted(_)) { held = held_in(db, number + 1, reader) }
+  }
+
+  allowances
+}
+
 // The member's points that this ballot's winning date spoiled. That's 0 unless it was counted.
 pub fn spoiled_in(db: State, number: Int, reader: Reader) -> Int {
   claim result >= 0

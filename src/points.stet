@@ -28,11 +28,15 @@ export query statement(user: User, db: State) -> Statement {
 }
 
 fn statement_of(db: State, ballots: [(Int, Ballot)], reader: Reader) -> Statement {
+  // A member is shown the allowance that their paper was held to.
+  claim every entry in result.entries { entry.held == allowance.held_in(db, entry.number, reader) }
+
+  allowances = allowance.held_in_each(db, db.ballots.size(), reader)
   entries = ballots.map(((number, ballot)) => Entry {
     number,
     title: ballot.terms.title,
     is_withdrawn: ballot.stage is :withdrawn(_),
-    held: allowance.held_in(db, number, reader),
+    held: allowances[number - 1],
     placed: spent(db.paper(number, reader)),
     credited: if ballot.stage is :counted(_) {
       allowance.spoiled_in(db, number, reader)
