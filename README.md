@@ -7,7 +7,7 @@ A golf club's web app for choosing when to aerate its greens. The head greenkeep
 Open http://127.0.0.1:8081 and sign in with those details, as the club's secretary. Press **Load the sample club** to try a ballot, and **Skip to closing** to see its notice. Under **Club**, name your own, invite the greenkeeper and admit members. Mail is printed until you set up a relay. It needs Node 22.15 or later, and `stet test` and `stet prove` check it.
 
 ## What's proved, and what's tested
-NOTES.md has the rules. "Every change" below leaves out loading and clearing the sample, for which it's proved only that the secretary does it, into a club with no ballots or leaving none behind. That the sample's own ballots and papers keep the rules is tested.
+NOTES.md has the rules. "Every change" below leaves out loading and clearing the sample, for which it's proved only that the secretary does it, into a club with no ballots or leaving none behind, and that clearing it keeps the drafts. That the sample's own ballots and papers keep the rules is tested.
 
 | Rule | What's proved | What's only tested |
 |-|-|-|
@@ -19,11 +19,11 @@ NOTES.md has the rules. "Every change" below leaves out loading and clearing the
 | Only the greenkeeper or the secretary opens or withdraws a ballot, and none opens while another is open | It holds for every change | That they can |
 | No real ballot is counted early, and a result never changes | It holds for every change. When the closing job is given a ballot that's due, it counts it | That the job runs at closing, even after a crash |
 | Each date is charged the points in its recovery period, the cheapest wins, and the tie rule chooses between equals | Every change that saves a result saves that count, over each of the ballot's papers once, and no others | |
-| The notice shows the cost of every date | The server sends the saved winner and all the saved costs, and the turnout just when it's five or more | How the page and the mail set them out, and that the first screen has the newest ballot |
-| Spoiled points are credited exactly once | An allowance is 100, plus just what the last counted ballot spoiled on your saved paper | The figures under My points |
+| The notice shows the cost of every date | The server sends the saved winner and all the saved costs, and the turnout just when it's five or more. The first screen is sent the newest ballot | How the page sets them out, and that the mail names the winner |
+| Spoiled points are credited exactly once | An allowance is 100, plus just what the last counted ballot spoiled on your saved paper. Each row of My points has that allowance | The other figures under My points |
 | Nobody sees another's choices, or a total before closing | See Secrecy, below | See Secrecy, below |
 
-That only the secretary names the club, or sets someone else's name, is checked at run time on every change. The rest of the page, the mail and the accounts are only tested. The proofs are about calls that return, so they don't rule out a panic, and they trust Stet's store and its sign-in.
+That only the secretary names the club, or sets someone else's name, is proved for every change. The rest of the page, the mail and the accounts are only tested. The proofs are about calls that return, so they don't rule out a panic, and they trust Stet's store and its sign-in.
 
 ### Secrecy
 The compiler checks that only a paper's owner, the count and the rules can open one. src/secrecy.stet proves that casting, revising or taking back any paper makes no difference to what anyone else is told or refused, at any stage of a ballot, by these calls:

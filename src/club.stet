@@ -57,6 +57,9 @@ export mutation count_sample_now(user: User, edit db: State, edit tx: Tx, number
 
 // Erases every ballot and paper, and with them every credit. Accounts and drafts stay.
 export mutation clear_sample(user: User, edit db: State) {
+  // `State.rules` lets this change off, so it would allow the greenkeeper's drafts to go too.
+  claim identical(db.drafts.contents(), (old db).drafts.contents())
+
   access.permit(user, :run_club)
   if not db.is_sample { fail calls.invalid("The sample has already been cleared.") }
 

@@ -121,15 +121,17 @@ pub State is saved_state.Stored {
     State { names, drafts: _, ballots, papers, club_name, is_sample } = after
 
     only_own_name = names.all_changes(before.names, (member_id, _, _) => member_id == tx.user_id)
-    tx.guard_rule(
+    kept_names = tx.keeps_rule(
       "only the secretary can set someone else's name",
       only_own_name or tx.role >= Role.secretary.rank(),
     )
+    proved require kept_names
 
-    tx.guard_rule(
+    kept_club_name = tx.keeps_rule(
       "only the secretary names the club",
       club_name == before.club_name or tx.role >= Role.secretary.rank(),
     )
+    proved require kept_club_name
 
     // The sample comes and goes with a whole history, so the rules below can't judge that change.
     role = roles.with_rank(tx.role)

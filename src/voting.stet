@@ -41,6 +41,13 @@ export query numbered(user: User, db: State, number: Int) -> BallotWithPaper {
 export query latest(user: User, db: State) -> BallotWithPaper? {
   claim if succeeds and result is some(shown) { shown == numbered(user, db, shown.ballot.number) }
 
+  // A member is never shown an old notice, or nothing, in place of a newer ballot.
+  claim if succeeds {
+    every number: Int {
+      db.ballots.row(number) is none or (result is some(shown) and number <= shown.ballot.number)
+    }
+  }
+
   (number, _) = try access.ballots(db, user).first()
   numbered(user, db, number)
 }
