@@ -69,6 +69,28 @@ test "only the secretary sees the roll, invites people or gives out roles" with 
   })
 }
 
+test "withdrawing an invitation ends its link" with scenarios {
+  play(() => {
+    (office, since) = (secretary(), checkpoint())
+    office.send(Server.people.invite("ann", "ann@example.com", each(:member, :secretary)))
+    code = mailed_code("ann", since)
+    office.send(Server.people.withdraw(id_of(office, "ann")))
+    expect anonymous().send(Server.reset.set_password(code, "a-password")) fails _
+    expect office.send(Server.people.list()).map(it => it.email) == ["secretary@example.com"]
+  })
+}
+
+// Otherwise the secretary could give the same address a second allowance.
+test "a member who has accepted can't be removed or invited afresh" with scenarios {
+  play(() => {
+    ((ann, ann_id), office) = (invited("ann"), secretary())
+    expect office.send(Server.people.withdraw(ann_id)) fails e and e.code == "in_use"
+    expect office.send(Server.people.invite("amy", "Ann@example.com", :member)) fails e
+      and e.code == "taken"
+    expect ann.send(Server.account.me()).name == "ann"
+  })
+}
+
 test "a secretary can disable another, even the first, but not themselves" with scenarios {
   play(() => {
     ((ann, ann_id), first) = (invited("ann", :secretary), secretary())
