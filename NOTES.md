@@ -1,9 +1,11 @@
 # Notes
 
 ## Open questions for the owner
-- **Can a very small ballot stay secret?** The brief wants every date's cost shown, and nobody's choices seen. If only one member votes, the costs are that member's points, added up by recovery period. We show the costs, but never who voted or a single day's total, and we give the number of papers only when there are at least five.
-- **Do carried points keep?** The brief adds them to "the next ballot", so they lapse when that one is counted, even if the member didn't vote in it. Points that are spoiled again are carried again, with no cap.
-- **May a member put points on a day that every date would spoil?** They can't change the result, and are sure to be carried, so it's a way to save up. We allow it, since that day really is spoiled.
+Please settle the first four before a real ballot, since each lets a member be harmed within today's rules.
+- **Can a very small ballot stay secret?** The brief wants every date's cost shown, and nobody's choices seen. If only one member votes, the costs are that member's points, added up by recovery period, and if two do, each can work out the other's. With one day of recovery, each cost is a single day's total. We show the costs, but never who voted, and we give the number of papers only when there are at least five. The alternative is to name only the winner of a ballot with fewer than five.
+- **Is the secretary trusted with the roll while voting is open?** They can take away others' votes by demoting or disabling them before they've voted, and admit accounts of their own. That can swing a result, or leave one real paper among their own, which the costs then give away though the notice says five papers. Members aren't told of such changes. We trust the secretary. The alternative is to fix the roll when voting opens, and show it to the members.
+- **Do carried points keep?** The brief adds them to "the next ballot", so they lapse when that one is counted, even if the member didn't vote in it. So the greenkeeper can wipe out everyone's credit, by mistake or not, with a ballot that closes a minute after it opens. The alternatives are a shortest time for voting, or keeping a credit until its member next votes.
+- **May a member put points on a day that every date would spoil?** They can't change the result, and are sure to be carried. Points that are spoiled again are carried again, with no cap, so someone who does this three times holds 400 in the fourth ballot. We allow it, since that day really is spoiled. The alternative is to carry at most 100.
 - **May an open ballot be called off?** The brief doesn't say. Its dates can't be corrected, so we let it be withdrawn, in public and with a reason.
 
 ## Rules that must always hold
@@ -33,7 +35,9 @@
 - A ballot can only open if its closing time is still to come, and is before the day of its first start date, by the clock of whoever opens it. Mail gives the closing time by that clock, and the page by the reader's.
 - Points can only go on days that at least one date would spoil.
 - A paper counts once it's saved. Saving an empty one takes the vote back.
+- Emptying a day's number takes its points off the paper.
 - Points that aren't spent aren't carried.
+- The sample's made-up papers are different each time that it's loaded, so that nobody can take them from its notice and be left with a real member's.
 - A withdrawn ballot is never counted, and neither uses up a credit nor adds to one. A ballot can't be withdrawn after its closing time.
 - Someone who is admitted during a ballot can vote in it. A saved paper still counts if its member is then disabled or given another role, so the secretary can't strike out votes.
 - Everyone who has been admitted or invited, and isn't disabled, is mailed when a real ballot opens, is counted or is withdrawn.

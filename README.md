@@ -4,7 +4,7 @@ A golf club's web app for choosing when to aerate its greens. The head greenkeep
 
     ADMIN_EMAIL=you@example.com ADMIN_PASSWORD=a-long-password stet run --watch
 
-Open http://127.0.0.1:8081 and sign in with those details, as the club's secretary. Press **Load the sample club** to try a ballot, and **Skip to closing** to see its notice. Under **Club**, name your own, invite the greenkeeper and admit members. Mail is printed until you set up a relay. It needs Node 22.15 or later, and `stet test` and `stet prove` check it.
+Open http://127.0.0.1:8081 and sign in with those details, as the club's secretary. Press **Load the sample club** to try a ballot, and **Skip to closing** to see its notice. Under **Club**, name your own, invite the greenkeeper and admit members. Mail is printed until you set up a relay. It needs Node 22.15 or later, and `stet test` and `stet prove` check it. Some of the tests need Chromium.
 
 ## What's proved, and what's tested
 NOTES.md has the rules. "Every change" below leaves out loading and clearing the sample, for which it's proved only that the secretary does it, into a club with no ballots or leaving none behind, and that clearing it keeps the drafts. That the sample's own ballots and papers keep the rules is tested.
@@ -15,7 +15,7 @@ NOTES.md has the rules. "Every change" below leaves out loading and clearing the
 | Only you can change your paper, and never after closing | It holds for every change, so disabling you or changing your role can't touch it | |
 | You may revise until closing | A member's paper is accepted exactly when the ballot is open, its closing time is still to come, the points are within their allowance and on days that a date would spoil, and the paper that it replaces is the one they saw. The paper that's saved is the one that was sent | That the page sends what it shows, and that a paper outlasts a restart |
 | Marking the calendar keeps to your allowance | A day gets as near to the points wanted as the allowance permits, and no other day changes. Spreading places all that's left, evenly, on just the days given | Which days and numbers each button passes, and that the paper stays in date order, which is also checked at run time |
-| A ballot's dates, recovery time, closing time and tie rule are fixed once it opens | It holds for every change. It opens on the terms that its opener saw, and closes before its first date | |
+| A ballot's dates, recovery time, closing time and tie rule are fixed once it opens | It holds for every change. It opens on the terms that its opener saw, and closes before its first date by the time zone that the opener's browser sends | |
 | Only the greenkeeper or the secretary opens or withdraws a ballot, and none opens while another is open | It holds for every change | That they can |
 | No real ballot is counted early, and a result never changes | It holds for every change. When the closing job is given a ballot that's due, it counts it | That the job runs at closing, even after a crash |
 | Each date is charged the points in its recovery period, the cheapest wins, and the tie rule chooses between equals | Every change that saves a result saves that count, over each of the ballot's papers once, and no others | |
@@ -26,13 +26,13 @@ NOTES.md has the rules. "Every change" below leaves out loading and clearing the
 That only the secretary names the club, or sets someone else's name, is proved for every change. The rest of the page, the mail and the accounts are only tested. The proofs are about calls that return, so they don't rule out a panic, and they trust Stet's store and its sign-in.
 
 ### Secrecy
-The compiler checks that only a paper's owner, the count and the rules can open one. src/secrecy.stet proves that casting, revising or taking back any paper makes no difference to what anyone else is told or refused, at any stage of a ballot, by these calls:
+The compiler checks that only a paper's owner, the count and the rules can open one. That check doesn't hide who has voted, or stop code from running the count early. src/secrecy.stet proves that casting, revising or taking back any paper makes no difference to what anyone else is told or refused, at any stage of a ballot, by these calls:
 - every query but the secretary's roll of members;
 - saving a paper, adding, editing, discarding and opening a draft, withdrawing a ballot, renaming the club and clearing the sample. Nor does it change what these save.
 
 That proof leaves out the count, which is meant to publish the costs, and so "Skip to closing" and loading the sample too. It also leaves out the mail, the roll and the other account routes, and any export that's added without a proof of its own. For routes, src/access.tests plays scenes twice, changing only a secret, and compares the replies. Its scenes have open, counted, withdrawn and practice ballots, and papers that were revised or taken back. Another test shows that voters and others get the same mail. Nothing checks how long a reply takes.
 
-The published costs can give away a very small ballot (see NOTES.md). Whoever can read the server's disk can read the papers, and its log shows who has saved one.
+The published costs can give away a very small ballot (see NOTES.md). Whoever can read the server's disk can read the papers, even some that were revised or taken back, and its log shows who has saved one.
 
 ## Finding your way
 - src/ is the server. Start at state.stet and rules.stet for the data and its rules, access.stet for who may see what, and count.stet and allowance.stet for the arithmetic.

@@ -5,7 +5,7 @@ import ../share/terms { Terms, TieRule }
 
 pub data Charge { start: StartDate, cost: Int }
 
-// This is all that's kept of a count. It has no names, and no single day's total.
+// This is all that's kept of a count. It has no names, and only totals by recovery period.
 pub data Count { charges: List<Charge>, winner: Charge, papers: Int }
 
 pub fn of(terms: Terms, papers: [Paper]) -> Count {
