@@ -6,6 +6,7 @@ Please settle the first four before a real ballot, since each lets a member be h
 - **Is the secretary trusted with the roll while voting is open?** They can take away others' votes by demoting or disabling them before they've voted, and admit accounts of their own. That can swing a result, or leave one real paper among their own, which the costs then give away though the notice says five papers. Members aren't told of such changes. We trust the secretary. The alternative is to fix the roll when voting opens, and show it to the members.
 - **Do carried points keep?** The brief adds them to "the next ballot", so they lapse when that one is counted, even if the member didn't vote in it. So the greenkeeper can wipe out everyone's credit, by mistake or not, with a ballot that closes a minute after it opens. The alternatives are a shortest time for voting, or keeping a credit until its member next votes.
 - **May a member put points on a day that every date would spoil?** They can't change the result, and are sure to be carried. Points that are spoiled again are carried again, with no cap, so someone who does this three times holds 400 in the fourth ballot. We allow it, since that day really is spoiled. The alternative is to carry at most 100.
+- **Who will run the server?** Its disk has the papers, and its log shows who has voted, even before closing. So it shouldn't be the greenkeeper, or anyone else with a stake in the result.
 - **May an open ballot be called off?** The brief doesn't say. Its dates can't be corrected, so we let it be withdrawn, in public and with a reason.
 
 ## Rules that must always hold
