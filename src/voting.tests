@@ -187,6 +187,19 @@ test "a member is warned if their paper favors no date" with test_tabs {
   })
 }
 
+test "on a phone, Save works when the number just typed brings up that warning" with test_tabs {
+  set_time_limit(2m)
+  play_spring(() => {
+    ann = member("ann")
+    vote(ann, 1, [(13, 20), (27, 30)])
+    tab = ann.open_tab("/")
+    tab.resize(390, 800)
+    tab.type("Points on Tuesday 13 April", "30")
+    tab.tap("Save my paper")
+    expect saved_paper(ann, 1) == paper_of([(13, 30), (27, 30)])
+  })
+}
+
 test "typing more than is left gives a day just what's left" with test_tabs {
   play_spring(() => {
     ann = member("ann")
