@@ -200,6 +200,22 @@ test "on a phone, Save works when the number just typed brings up that warning" 
   })
 }
 
+test "one tap saves a typed number, whatever that changes on the screen" with test_tabs {
+  set_time_limit(2m)
+
+  // These bring up the warning, end it, remove a row, do two of those, and do none.
+  ((was, typed), width) = (each((20, 30), (30, 20), (20, 0), (30, 0), (20, 25)), each(390, 1280))
+  play_spring(() => {
+    ann = member("ann")
+    vote(ann, 1, [(13, was), (27, 30)])
+    tab = ann.open_tab("/")
+    tab.resize(width, 800)
+    tab.type("Points on Tuesday 13 April", "{typed}")
+    tab.tap("Save my paper")
+    expect saved_paper(ann, 1) == paper_of([(13, typed), (27, 30)].filter(mark => mark.1 > 0))
+  })
+}
+
 test "typing more than is left gives a day just what's left" with test_tabs {
   play_spring(() => {
     ann = member("ann")
