@@ -31,6 +31,11 @@
 .left b { font: 700 2.2rem/1.2 var(--font-heading) }
 .carried { display: block; margin-top: .4rem; font-size: .82rem; color: var(--brass) }
 
+/* These share one space, so that a warning can't move Save from under a finger. */
+.one-of { display: grid }
+.one-of > * { grid-area: 1 / 1 }
+.unseen { visibility: hidden }
+
 .marks { display: grid; gap: .35rem; padding: 0 }
 .marks li { display: grid; grid-template-columns: 1fr 5rem auto; gap: .4rem; align-items: center; margin: 0 }
 

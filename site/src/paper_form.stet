@@ -78,20 +78,21 @@ pub view PaperForm(number: Int, terms: Terms, own: OwnPaper) {
 
 view OwnCosts(terms: Terms, paper: Paper) {
   live costs = terms.periods().map(period => spoiled(paper, period))
+  live favors_none = not paper.is_empty() and @costs.min() == @costs.max()
 
   <div class="card stack">
     <h3>"What each date would cost you"</h3>
     <DatesOnOffer terms={terms}>
       view extra(period) { <b class="own-cost number">"{spoiled(paper, period)}"</b> }
     </DatesOnOffer>
-    if not paper.is_empty() and @costs.min() == @costs.max() {
-      <small class="warning">
+    <div class="one-of">
+      <small class="warning" class.unseen={not @favors_none}>
         "Every date costs you the same, so this paper won't sway the result."
       </small>
-    }
-    <small class="muted">
-      "Whatever the winning date costs you is added to your next allowance."
-    </small>
+      <small class="muted" class.unseen={@favors_none}>
+        "Whatever the winning date costs you is added to your next allowance."
+      </small>
+    </div>
   </div>
 }
 
