@@ -7,7 +7,7 @@ import ../share/terms { Terms }
 import ./account { joined }
 import ./allowance { open_another }
 import ./drafts { DraftBallot, drafted, open_ballot }
-import ./fixtures { paper_of, spring }
+import ./fixtures { paper_of, spring, voting_time }
 import ./main { play }
 import ./people { greenkeeper, invited, member, secretary }
 import ./voting { first_vote, play_spring, vote }
@@ -83,7 +83,7 @@ test "nobody else can ever tell that Ann voted in a ballot that was withdrawn" {
     vote(bo, 1, [(6, 10)])
     keeper.send(Server.ballots.withdraw(1, "Frost"))
     if is_followed { open_another() }
-    wait(61m)
+    wait(voting_time + 1m)
     try_the_desk([bo, keeper, office])
   })
 }
@@ -101,7 +101,7 @@ test "after closing, nobody else can tell which days Ann chose" {
       () => ann.post_call(first_vote([(7, 25), (8, 25), (17, 10), (30, 40)])),
     )
     vote(bo, 1, [(6, 10)])
-    wait(1h)
+    wait(voting_time)
     open_another()
     try_the_desk(outsiders)
   })
@@ -118,7 +118,7 @@ test "after closing, nobody can tell whether it was Ann or Bo who voted and was 
       () => ann.post_call(voting),
       () => bo.post_call(voting),
     )
-    wait(1h)
+    wait(voting_time)
     open_another()
     try_the_desk(outsiders)
   })
@@ -143,7 +143,7 @@ test "after closing, there's no trace of a paper that was revised or taken back"
       },
       () => ann.post_call(first_vote([(7, 30)])),
     )
-    wait(1h)
+    wait(voting_time)
     try_the_desk(outsiders)
   })
 }

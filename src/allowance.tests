@@ -1,6 +1,6 @@
 import server/scenarios { TestClient, kill, start, wait }
 import ./drafts { open_ballot }
-import ./fixtures { spring }
+import ./fixtures { spring, voting_time }
 import ./people { member, secretary }
 import ./voting { own, play_spring, vote }
 import ../share/terms { Terms }
@@ -10,7 +10,7 @@ with scenarios
 
 // Opens a ballot on the same dates, which closes in an hour.
 pub fn open_another() {
-  open_ballot(secretary(), Terms { ..spring(), closes_at: Clock.now() + 1h })
+  open_ballot(secretary(), Terms { ..spring(), closes_at: Clock.now() + voting_time })
 }
 
 fn held(voter: TestClient, number: Int) -> Int { own(voter, number).allowance }
@@ -26,7 +26,7 @@ pub fn ann_and_bo_vote() -> (TestClient, TestClient) {
 test "spoiled points can be spent in the next ballot, but unspent ones can't" {
   play_spring(() => {
     (ann, bo) = ann_and_bo_vote()
-    wait(1h)
+    wait(voting_time)
     open_another()
     expect held(ann, 1) == 100 and held(ann, 2) == 125 and held(bo, 2) == 100
     vote(ann, 2, [(6, 125)])
@@ -38,10 +38,10 @@ test "spoiled points can be spent in the next ballot, but unspent ones can't" {
 test "a credit lasts for one ballot, whether or not it's spent" {
   play_spring(() => {
     (ann, _) = ann_and_bo_vote()
-    wait(1h)
+    wait(voting_time)
     open_another()
     if each(true, false) { vote(ann, 2, [(6, 125)]) }
-    wait(61m)
+    wait(voting_time + 1m)
     open_another()
     expect held(ann, 3) == 100
   })
@@ -50,11 +50,11 @@ test "a credit lasts for one ballot, whether or not it's spent" {
 test "carried points that are spoiled again are carried again" {
   play_spring(() => {
     (ann, bo) = ann_and_bo_vote()
-    wait(1h)
+    wait(voting_time)
     open_another()
     vote(ann, 2, [(13, 125)])
     for rival in [bo, member("cy")] { vote(rival, 2, [(27, 100)]) }
-    wait(61m)
+    wait(voting_time + 1m)
     open_another()
     expect held(ann, 3) == 225
   })
@@ -63,7 +63,7 @@ test "carried points that are spoiled again are carried again" {
 test "a withdrawn ballot neither uses up a credit nor adds to it" {
   play_spring(() => {
     (ann, _) = ann_and_bo_vote()
-    wait(1h)
+    wait(voting_time)
     open_another()
     vote(ann, 2, [(13, 125)])
     secretary().send(Server.ballots.withdraw(2, "Frost"))

@@ -2,7 +2,7 @@ import server/scenarios { Checkpoint, checkpoint, wait }
 import ./account { joined }
 import ./ballots
 import ./drafts { drafted }
-import ./fixtures { spring }
+import ./fixtures { spring, voting_time }
 import ./main { play }
 import ./people { greenkeeper, invited, member, secretary }
 import ./voting { play_spring, vote }
@@ -20,9 +20,9 @@ test "a member is told when voting closes, by the club's clock, and then the res
     since = checkpoint()
     _ = office.send(Server.drafts.open_voting(drafted(office, spring()), 2h))
     vote(ann, 1, [(6, 10)])
-    wait(1h)
+    wait(voting_time)
     [opening, result] = letters_to("ann", since) else panic("there should be two")
-    expect opening.contains("Monday 1 March at 12:00")
+    expect opening.contains("Wednesday 3 March at 12:00")
       and opening.contains("https://app.example/ballots/1")
     expect result.contains("Monday 12 April 2027")
   })
@@ -35,7 +35,7 @@ test "everyone gets the same letter, whether or not they voted or were credited"
     vote(ann, 1, [(6, 50), (20, 10), (27, 40)])
     (since, is_withdrawn) = (checkpoint(), each(false, true))
     if is_withdrawn { secretary().send(Server.ballots.withdraw(1, "Frost")) }
-    wait(1h)
+    wait(voting_time)
     news = if is_withdrawn {
       "This ballot has been withdrawn: Frost"
     } else {

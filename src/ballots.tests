@@ -30,7 +30,7 @@ test "the calendar draws each recovery period under its own days, and skips a qu
     expect tab.texts(css(".offer .start")) == ["Friday 9 April 2027", "Wednesday 28 April 2027"]
     expect tab.texts(css(".offer small")) == ["Smooth again Tue 13 Apr", "Smooth again Sun 2 May"]
     expect tab.texts(css(".terms dd"))
-      == ["Monday 1 March 2027 at 10:00 AM", "4 days", "The earliest date wins"]
+      == ["Wednesday 3 March 2027 at 10:00 AM", "4 days", "The earliest date wins"]
   })
 }
 

@@ -6,7 +6,7 @@ import ../share/terms { Terms }
 import ./allowance { ann_and_bo_vote, open_another }
 import ./ballots { Notice }
 import ./drafts { open_ballot }
-import ./fixtures { april, paper_of, spring }
+import ./fixtures { april, paper_of, spring, voting_time }
 import ./main { play }
 import ./people { greenkeeper, invited, member, secretary }
 import ./points { rows }
@@ -30,7 +30,7 @@ test "at closing, each member's last paper is counted" {
     vote(ann, 1, [(20, 100)])
     vote(ann, 1, [(6, 40), (13, 25), (27, 35)])
     vote(bo, 1, [(20, 10), (28, 15)])
-    wait(59m)
+    wait(voting_time - 1m)
     expect notice(secretary()) is none
     wait(1m)
     expect costs(bo) == [65, 35, 50] and notice(bo)?.winner.start == april(12)
@@ -45,7 +45,7 @@ test "each of forty members' papers is counted once" {
       vote(member("golfer{n}"), 1, [(6, n), (13, 1), (20, 50 - n), (27, 25)])
     }
 
-    wait(1h)
+    wait(voting_time)
     office = secretary()
     expect costs(office) == [820 + 40, 40 + 1180, 1000]
     expect notice(office) is some(found) and found.winner.start == april(5) and found.turnout == 40
@@ -74,7 +74,7 @@ test "a ballot that closes while the server is down is counted when it starts" {
     ann = member("ann")
     vote(ann, 1, [(6, 40)])
     kill()
-    wait(3h)
+    wait(voting_time + 2h)
     start([])
     wait(1s)
     expect costs(ann) == [40, 0, 0]
@@ -102,7 +102,7 @@ test "disabling a member doesn't take their paper out of the count" {
     (ann, ann_id) = invited("ann")
     vote(ann, 1, [(6, 40)])
     secretary().send(Server.people.set_disabled(ann_id, true))
-    wait(1h)
+    wait(voting_time)
     expect costs(secretary()) == [40, 0, 0]
   })
 }
@@ -112,7 +112,7 @@ test "giving a member another role costs them neither their paper nor their cred
     ((ann, ann_id), office) = (invited("ann"), secretary())
     vote(ann, 1, [(6, 40), (20, 15), (27, 30)])
     office.send(Server.people.set_role(ann_id, each(:applicant, :greenkeeper, :secretary)))
-    wait(1h)
+    wait(voting_time)
     expect costs(office) == [40, 15, 30]
 
     office.send(Server.people.set_role(ann_id, :member))
@@ -124,10 +124,10 @@ test "giving a member another role costs them neither their paper nor their cred
 test "an earlier ballot's papers aren't counted again" {
   play_spring(() => {
     (ann, _) = ann_and_bo_vote()
-    wait(1h)
+    wait(voting_time)
     open_another()
     vote(ann, 2, [(20, 7)])
-    wait(61m)
+    wait(voting_time + 1m)
     expect costs(ann, 2) == [0, 7, 0]
   })
 }
@@ -142,7 +142,7 @@ test "a notice lists the dates in order, each with its own cost, however they we
     })
 
     vote(office, 1, [(6, 10), (20, 10), (27, 30)])
-    wait(1h)
+    wait(voting_time)
     found = notice(office) else panic("it isn't counted")
     expect found.charges.map(charge => (charge.start.day, charge.cost))
       == [(5, 10), (12, 10), (26, 30)]
@@ -153,14 +153,14 @@ test "a notice lists the dates in order, each with its own cost, however they we
 test "a withdrawn ballot is never counted" {
   play_spring(() => {
     secretary().send(Server.ballots.withdraw(1, "Frost"))
-    wait(2h)
+    wait(voting_time + 1h)
     expect notice(secretary()) is none
   })
 }
 
 test "a ballot can't be withdrawn once it has closed" {
   play_spring(() => {
-    wait(1h)
+    wait(voting_time)
     expect secretary().send(Server.ballots.withdraw(1, "I don't like it")) fails e
       and e.message.contains("Voting has closed")
   })
@@ -172,7 +172,7 @@ test "the number of papers is given only from five up, and a cleared paper isn't
     for voter in voters { vote(voter, 1, [(6, 1)]) }
     is_one_cleared = each(false, true)
     if is_one_cleared { vote(voters[0], 1, []) }
-    wait(1h)
+    wait(voting_time)
     expect notice(voters[0]) is some(found)
       and found.turnout == if is_one_cleared { none } else { 5 }
   })
@@ -183,7 +183,7 @@ test "the number of papers is given only from five up, and a cleared paper isn't
 test "at closing, the paper on a member's screen gives way to the notice" with test_tabs {
   play_spring(() => {
     (ann, _) = ann_and_bo_vote()
-    wait(59m)
+    wait(voting_time - 1m)
     tab = ann.open_tab("/")
     expect tab.is_visible("Save my paper")
     wait(65s)
@@ -191,7 +191,7 @@ test "at closing, the paper on a member's screen gives way to the notice" with t
     expect tab.texts(css(".chosen")) == ["Monday 12 April 2027"]
     expect tab.has_text(css(".recovery"), "10 days")
       and tab.has_text(css(".recovery"), "Thursday 22 April")
-    expect tab.has_text(css(".closing"), "closed on Monday 1 March 2027 at 10:00 AM. Each")
+    expect tab.has_text(css(".closing"), "closed on Wednesday 3 March 2027 at 10:00 AM. Each")
     expect rows(tab, 3) == [
       "Mon 5 Apr | 5 Apr – 14 Apr | 55",
       "Mon 12 Apr chosen | 12 Apr – 21 Apr | 25",
@@ -207,7 +207,7 @@ test "at closing, the paper on a member's screen gives way to the notice" with t
 test "beside the notice, each member sees what became of their own days" with test_tabs {
   play_spring(() => {
     (ann, bo) = ann_and_bo_vote()
-    wait(1h)
+    wait(voting_time)
     tab = ann.open_tab("/")
     expect tab.is_visible("25 points credited")
       and tab.has_text(css(".own-result"), "25 of the 90 points")
@@ -225,7 +225,7 @@ test "the notice gives the turnout, and says when the tie rule has decided" with
       vote(member(name), 1, [(6, 9), (20, 2), (27, 2)])
     }
 
-    wait(1h)
+    wait(voting_time)
     tab = secretary().open_tab("/")
     expect tab.has_text(css(".closing"), "5 papers having been returned")
     expect tab.has_text(

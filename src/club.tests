@@ -4,7 +4,7 @@ import ../share/paper { Mark, Paper }
 import ./account { joined }
 import ./ballots { Notice }
 import ./drafts { open_ballot }
-import ./fixtures { paper_of, spring }
+import ./fixtures { paper_of, spring, voting_time }
 import ./main { play }
 import ./people { greenkeeper, member, secretary }
 import ./voting { own, play_spring }
@@ -17,7 +17,8 @@ test "the secretary loads the sample, sees it counted, and clears it without a t
     tab = office.open_tab("/")
     tab.click("Load the sample club")
     expect tab.is_visible("Hollow-coring of all 18 greens") and own(office, 3).allowance > 100
-    expect member("ann").open_tab("/").texts(css(".sample-banner"))
+    anns = member("ann").open_tab("/")
+    expect anns.texts(css(".sample-banner"))
       == ["This is the sample club. Until it's cleared, every ballot is only practice."]
 
     wait(1s)
@@ -26,10 +27,11 @@ test "the secretary loads the sample, sees it counted, and clears it without a t
     tab.click("Clear the sample…")
     tab.click("Clear it")
     expect tab.is_visible("No ballot has been posted yet") and tab.count(css(".sample-banner")) == 0
+    for it in [tab, anns] { it.close() }
 
     open_ballot(office, spring())
     expect own(office, 1).allowance == 100 and own(office, 1).paper.is_empty()
-    wait(1h)
+    wait(voting_time)
     expect office.open_tab("/").texts(css(".figure")) == ["0", "0", "0"]
   })
 }
@@ -127,7 +129,7 @@ test "the secretary names the club, and its notices are headed with that" {
     renaming = Server.club.rename(Edit.of("The Golf Club", "Mine"))
     expect greenkeeper().send(renaming) fails e and e.kind is :forbidden
 
-    wait(1h)
+    wait(voting_time)
     tab = secretary().open_tab("/club")
     tab.click("Rename the club")
     tab.type("The club's name, as it heads each notice", "Sandy Links")

@@ -3,7 +3,7 @@ import test_tabs { BrowserTab, css, open_blank_tab }
 import time
 import server/scenarios { TestClient, wait }
 import ./account { sign_in_by_form }
-import ./fixtures { april, may, spring }
+import ./fixtures { april, may, spring, voting_time }
 import ./main { play }
 import ./people { greenkeeper, member, secretary }
 import ./ballots
@@ -65,7 +65,7 @@ test "a draft whose closing time has passed can't be opened" {
   play(() => {
     keeper = greenkeeper()
     draft = drafted(keeper, spring())
-    wait(1h)
+    wait(voting_time)
     expect keeper.send(Server.drafts.open_voting(draft, 0s)) fails e
       and e.message.contains("closing time has already passed")
   })

@@ -7,7 +7,10 @@ pub fn march(day: Int) -> Date { Date.of(2027, 3, day) else panic("not a day in 
 pub fn april(day: Int) -> Date { Date.of(2027, 4, day) else panic("not a day in April") }
 pub fn may(day: Int) -> Date { Date.of(2027, 5, day) else panic("not a day in May") }
 
-pub fn closing() -> Moment { march(1).start_of_day() + 10h }
+pub const voting_time = 49h
+
+// That's 10:00 on Wednesday 3 March.
+pub fn closing() -> Moment { march(1).start_of_day() + 9h + voting_time }
 
 // Its recovery periods are 5 to 14, 12 to 21, and 26 April to 5 May, so the first two overlap.
 pub fn spring() -> Terms {

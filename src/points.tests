@@ -4,7 +4,7 @@ import server/scenarios { TestClient, wait }
 import ./allowance { ann_and_bo_vote, open_another }
 import ./ballots
 import ./closing
-import ./fixtures { paper_of, spring }
+import ./fixtures { paper_of, spring, voting_time }
 import ./main { play }
 import ./people { greenkeeper, member, secretary }
 import ./state { SavedPaper }
@@ -15,7 +15,7 @@ with scenarios, test_tabs
 // Returns Ann, once one ballot has been counted, one withdrawn, and a third opened.
 fn three_ballots() -> TestClient {
   (ann, _) = ann_and_bo_vote()
-  wait(1h)
+  wait(voting_time)
   open_another()
   vote(ann, 2, [(13, 7)])
   secretary().send(Server.ballots.withdraw(2, "Frost"))
@@ -57,7 +57,7 @@ test "carried points can be placed on the calendar" {
 test "a credit shows as soon as its ballot is counted" {
   play_spring(() => {
     (ann, _) = ann_and_bo_vote()
-    wait(1h)
+    wait(voting_time)
     tab = ann.open_tab("/points")
     expect tab.texts(css(".stats dd")) == ["100", "+ 25", "125"]
       and tab.is_visible("Yours in the next ballot")
@@ -68,9 +68,9 @@ test "the noticeboard lists each ballot's outcome, and leads to its notice" {
   play_spring(() => {
     tab = three_ballots().open_tab("/ballots")
     expect rows(tab, 4) == [
-      "Spring aeration | Voting is open | 1 Mar 2027 | 3",
-      "Spring aeration | Withdrawn | 1 Mar 2027 | 2",
-      "Spring aeration | Aeration on Monday 12 April 2027 | 1 Mar 2027 | 1",
+      "Spring aeration | Voting is open | 5 Mar 2027 | 3",
+      "Spring aeration | Withdrawn | 5 Mar 2027 | 2",
+      "Spring aeration | Aeration on Monday 12 April 2027 | 3 Mar 2027 | 1",
     ]
     tab.click(css(`a[href="/ballots/1"]`))
     expect tab.is_visible("25 points credited")

@@ -6,7 +6,7 @@ import ./account { mailed_code, signed_in }
 import ./ballots
 import ./club
 import ./drafts { drafted, open_ballot }
-import ./fixtures { spring }
+import ./fixtures { spring, voting_time }
 import ./main { play }
 import ./people { invited, secretary }
 import ./reset
@@ -50,8 +50,8 @@ test "every screen fits a phone, with each text that people write as one word of
     open_ballot(office, terms)
     office.send(Server.ballots.withdraw(1, "W".repeat(300)))
     open_ballot(office, terms)
-    wait(1h)
-    open_ballot(office, Terms { ..terms, closes_at: Clock.now() + 1h })
+    wait(voting_time)
+    open_ballot(office, Terms { ..terms, closes_at: Clock.now() + voting_time })
     _ = drafted(office, terms)
 
     since = checkpoint()

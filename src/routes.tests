@@ -4,7 +4,7 @@
 import server/scenarios { kill, start, wait }
 import ../share/terms { Terms, TieRule }
 import ./drafts { open_ballot }
-import ./fixtures { spring }
+import ./fixtures { spring, voting_time }
 import ./main { play }
 import ./people { member, secretary }
 import ./voting { vote }
@@ -37,7 +37,7 @@ test "season after season, the server agrees with a plain model" (seasons: Seaso
       number = index + 1
       open_ballot(office, Terms {
         ..spring(),
-        closes_at: Clock.now() + 10m,
+        closes_at: Clock.now() + voting_time,
         tie_rule: season.tie_rule,
       })
 
@@ -68,7 +68,7 @@ test "season after season, the server agrees with a plain model" (seasons: Seaso
       }
 
       if season.is_withdrawn { office.send(Server.ballots.withdraw(number, "Frost")) }
-      wait(11m)
+      wait(voting_time + 1m)
       shown = office.send(Server.voting.latest()) else panic("there's a ballot")
       if season.is_withdrawn {
         expect shown.ballot.stage == :withdrawn("Frost")

@@ -4,7 +4,7 @@ import test_tabs { css }
 import server/scenarios { TestClient, anonymous, becomes_true, kill, start, wait }
 import ./account { joined }
 import ./drafts { Press, open_ballot, press }
-import ./fixtures { may, paper_of, spring }
+import ./fixtures { may, paper_of, spring, voting_time }
 import ./main { play }
 import ./people { greenkeeper, invited, member, secretary }
 
@@ -107,7 +107,7 @@ test "someone who loses their vote can't change their paper until they're admitt
 test "a paper can be revised until closing, and not after" {
   play_spring(() => {
     ann = member("ann")
-    wait(59m)
+    wait(voting_time - 1m)
     vote(ann, 1, [(6, 10)])
     wait(1m)
     expect vote(ann, 1, [(6, 20)]) fails e and e.message.contains("Voting has closed")
