@@ -6,12 +6,12 @@ import ../share/terms { Terms }
 import ./allowance { ann_and_bo_vote, open_another }
 import ./ballots { Notice }
 import ./drafts { open_ballot }
-import ./fixtures { april, paper_of, spring, voting_time }
+import ./fixtures { april, in_september, light_tining, paper_of, spring, voting_time }
 import ./main { play }
 import ./people { greenkeeper, invited, member, secretary }
 import ./points { rows }
 import ./state { SavedPaper }
-import ./voting { first_vote, own, play_spring, vote }
+import ./voting { cast, first_vote, own, play_spring, vote }
 
 with scenarios
 
@@ -232,5 +232,18 @@ test "the notice gives the turnout, and says when the tie rule has decided" with
       css(".verdict"),
       "With 2 dates tied at 10 points, the earliest of them, Monday 12 April,",
     )
+  })
+}
+
+test "the notice doesn't show the greenkeeper the only voter's points" with test_tabs {
+  play(() => {
+    keeper = greenkeeper()
+    open_ballot(keeper, light_tining())
+    cast(member("ann"), 1, in_september([(6, 70), (20, 30)]))
+    wait(voting_time)
+    tab = keeper.open_tab("/")
+    expect tab.texts(css(".chosen")) == ["Monday 13 September 2027"]
+    expect tab.texts(css(".figure")) == [] and tab.count(css(".verdict")) == 0
+    expect tab.is_visible("The costs are withheld because fewer than five papers were returned.")
   })
 }

@@ -1,4 +1,4 @@
-// The ballot that most tests use. A scene starts on Monday 1 March 2027, just after 09:00 UTC.
+// The ballots that the tests use. A scene starts on Monday 1 March 2027, just after 09:00 UTC.
 import time { Date }
 import ../share/paper { Mark, Paper }
 import ../share/terms { Terms }
@@ -6,6 +6,7 @@ import ../share/terms { Terms }
 pub fn march(day: Int) -> Date { Date.of(2027, 3, day) else panic("not a day in March") }
 pub fn april(day: Int) -> Date { Date.of(2027, 4, day) else panic("not a day in April") }
 pub fn may(day: Int) -> Date { Date.of(2027, 5, day) else panic("not a day in May") }
+pub fn september(day: Int) -> Date { Date.of(2027, 9, day) else panic("not a day in September") }
 
 pub const voting_time = 49h
 
@@ -24,7 +25,21 @@ pub fn spring() -> Terms {
   }
 }
 
+// Each of its dates spoils just that day.
+pub fn light_tining() -> Terms {
+  Terms {
+    ..spring(),
+    title: "Light tining",
+    starts: [september(6), september(13), september(20)],
+    recovery_days: 1,
+  }
+}
+
 // Each pair is a day in April and its points.
 pub fn paper_of(marks: [(Int, Int)]) -> Paper {
   marks.map(((day, points)) => Mark { day: april(day), points })
+}
+
+pub fn in_september(marks: [(Int, Int)]) -> Paper {
+  marks.map(((day, points)) => Mark { day: september(day), points })
 }

@@ -16,9 +16,13 @@ pub fn own(voter: TestClient, number: Int) -> OwnPaper {
 
 pub fn saved_paper(voter: TestClient, number: Int) -> Paper { own(voter, number).paper }
 
+pub fn cast(voter: TestClient, number: Int, paper: Paper) {
+  _ = voter.send(Server.voting.save(number, Edit.of(saved_paper(voter, number), paper)))
+}
+
 // Each pair is a day in April and its points.
 pub fn vote(voter: TestClient, number: Int, marks: [(Int, Int)]) {
-  _ = voter.send(Server.voting.save(number, Edit.of(saved_paper(voter, number), paper_of(marks))))
+  cast(voter, number, paper_of(marks))
 }
 
 pub fn first_vote(marks: [(Int, Int)]) -> ExportCall<Paper> {
