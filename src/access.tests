@@ -7,10 +7,10 @@ import ../share/terms { Terms }
 import ./account { joined }
 import ./allowance { open_another }
 import ./drafts { DraftBallot, drafted, open_ballot }
-import ./fixtures { paper_of, spring, voting_time }
+import ./fixtures { in_september, light_tining, paper_of, spring, voting_time }
 import ./main { play }
 import ./people { greenkeeper, invited, member, secretary }
-import ./voting { first_vote, play_spring, vote }
+import ./voting { cast, first_vote, play_spring, vote }
 import ./ballots
 import ./club
 
@@ -85,6 +85,28 @@ test "nobody else can ever tell that Ann voted in a ballot that was withdrawn" {
     if is_followed { open_another() }
     wait(voting_time + 1m)
     try_the_desk([bo, keeper, office])
+  })
+}
+
+// 13 September wins in both worlds, but the costs and the turnout differ, and only one has a tie.
+test "a ballot with fewer than five papers tells others only which date won" {
+  set_time_limit(5m)
+  (alone, tying) = (in_september([(6, 70), (20, 30)]), in_september([(6, 10)]))
+  two_worlds.run(play, worlds => {
+    (ann, others) = (member("ann"), ["bo", "cy", "di"].map(name => member(name)))
+    outsiders = [member("ed"), greenkeeper(), secretary()]
+    open_ballot(secretary(), light_tining())
+    _ = worlds.secretly_either(
+      owner: ann,
+      outsiders,
+      () => ann.post_call(Server.voting.save(1, Edit.of(paper_of([]), alone))),
+      () => {
+        for other in others { cast(other, 1, tying) }
+        ann.post_call(Server.voting.save(1, Edit.of(paper_of([]), tying)))
+      },
+    )
+    wait(voting_time)
+    try_the_desk(outsiders)
   })
 }
 

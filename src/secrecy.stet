@@ -9,9 +9,10 @@ import ../share/terms { Terms, UtcOffset }
 import ./account
 import ./ballots
 import ./club
+import ./count
 import ./drafts { DraftBallot }
 import ./points
-import ./state { ClubName, Reason, SavedPaper, State }
+import ./state { Ballot, ClubName, Reason, SavedPaper, State }
 import ./voting
 
 // A member casts or revises their paper in some ballot, or takes it back if `paper` is none.
@@ -105,6 +106,25 @@ pub fn statement_tells_nothing(db: State, vote: Vote, user: User) -> ProofOnly<B
   claim result
 
   same_answer(db, vote, user, it => points.statement(user, it))
+}
+
+// ## Small ballots
+
+// Any two sets of fewer than five papers that choose the same date are posted just alike.
+pub fn small_ballot_tells_only_its_winner(
+  number: Int,
+  ballot: Ballot,
+  papers: [Paper],
+  other_papers: [Paper],
+) -> Bool fails nothing {
+  claim result
+
+  if papers.size >= 5 or other_papers.size >= 5 { return true }
+
+  (one, other) = (count.of(ballot.terms, papers), count.of(ballot.terms, other_papers))
+  one.winner.start != other.winner.start
+    or ballots.posted(number, Ballot { ..ballot, stage: :counted(one) })
+      == ballots.posted(number, Ballot { ..ballot, stage: :counted(other) })
 }
 
 // ## Mutations
