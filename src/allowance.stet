@@ -42,12 +42,12 @@ pub fn spoiled_in(db: State, number: Int, reader: Reader) -> Int {
   claim result >= 0
   claim if db.ballots.get(number) is some(saved) and saved.stage is :counted(outcome) {
     result
-      == points_within(db.paper(number, reader), outcome.winner.start, saved.terms.recovery_days)
+      == points_within(db.paper(number, reader), outcome.winning_date(), saved.terms.recovery_days)
   }
 
   ballot = db.ballots.get(number) else return 0
   :counted(count) = ballot.stage else return 0
-  spoiled(db.paper(number, reader), ballot.terms.period(count.winner.start))
+  spoiled(db.paper(number, reader), ballot.terms.period(count.winning_date()))
 }
 
 // This passes over withdrawn ballots, so that they cost nobody their credit.

@@ -77,7 +77,7 @@ fn wording(ballot: Ballot) -> (Text, Text) {
     )
     :counted(count) => (
       "the result",
-      "By ballot of the members, the greens will be aerated on {in_full(count.winner.start)}.",
+      "By ballot of the members, the greens will be aerated on {in_full(count.winning_date())}.",
     )
     :withdrawn(reason) => ("ballot withdrawn", "This ballot has been withdrawn: {reason}")
   }

@@ -1,17 +1,16 @@
 // The ballots that have been posted, as the whole club may read them.
 import server/backend { Tx, User }
+import ../share/period { StartDate }
 import ../share/terms { Terms }
 import ./access
 import ./announcements
-import ./count { Charge }
+import ./count { Totals }
 import ./state { Ballot, State }
 
 pub type Reason = state.Reason
 
-// A smaller turnout isn't given, since it would help to tell whose points the costs are.
-const least_turnout_shown = 5
-
-pub data Notice { charges: List<Charge>, winner: Charge, turnout: Int? }
+// `totals` is none if there were fewer than five papers.
+pub data Notice { winner: StartDate, totals: Totals? }
 
 pub type PostedStage = open | counted(Notice) | withdrawn(reason: Text)
 pub data PostedBallot { key number: Int, terms: Terms, stage: PostedStage }
@@ -20,25 +19,13 @@ pub fn posted(number: Int, ballot: Ballot) -> PostedBallot {
   claim result.number == number and result.terms == ballot.terms
   claim (result.stage is :open) == (ballot.stage is :open)
   claim if ballot.stage is :withdrawn(reason) { result.stage == :withdrawn(reason) }
-
-  // A notice has the saved winner and every saved cost, by date. It never gives a turnout under 5.
   claim if ballot.stage is :counted(saved) {
-    result.stage is :counted(notice)
-      and notice.winner == saved.winner
-      and is_permutation(notice.charges, saved.charges)
-      and (every i in 1..notice.charges.size {
-        notice.charges[i - 1].start <= notice.charges[i].start
-      })
-      and if saved.papers < 5 { notice.turnout is none } else { notice.turnout == saved.papers }
+    result.stage == :counted(Notice { winner: saved.winning_date(), totals: saved.totals() })
   }
 
   stage: PostedStage = match ballot.stage {
     :open => :open
-    :counted(count) => :counted(Notice {
-      charges: count.charges.sorted_by(charge => charge.start),
-      winner: count.winner,
-      turnout: if count.papers >= least_turnout_shown { count.papers } else { none },
-    })
+    :counted(count) => :counted(Notice { winner: count.winning_date(), totals: count.totals() })
     :withdrawn(reason) => :withdrawn(reason)
   }
 

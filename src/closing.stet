@@ -34,9 +34,9 @@ pub fn count_ballot(edit db: State, number: Int) {
   // The costs that are saved add up the papers that were saved.
   claim if (old db).ballots.row(number) is some(was) and was.stage is :open {
     voters = (old db).voters_in(number)
-    db.ballots.row(number)?.stage is some(:counted(saved))
-      and saved.papers == voters.size
-      and every charge in saved.charges {
+    db.ballots.row(number)?.stage is some(:counted(outcome))
+      and outcome.saved_papers() == voters.size
+      and every charge in outcome.saved_charges() {
         charge.cost == voters.sum(
           id => points_within((old db).marks_of(number, id), charge.start, was.terms.recovery_days)
         )

@@ -1,17 +1,19 @@
 import tasks
 import test_tabs { css }
 import server/private_rows { Private }
-import server/scenarios { TestClient, kill, start, wait }
+import server/scenarios { Reply, TestClient, kill, start, stored_rows, wait }
 import ../share/terms { Terms }
 import ./allowance { ann_and_bo_vote, open_another }
 import ./ballots { Notice }
+import ./count { Totals }
 import ./drafts { open_ballot }
-import ./fixtures { april, in_september, light_tining, paper_of, spring, voting_time }
+import ./fixtures { april, in_september, light_tining, paper_of, september, spring, voting_time }
 import ./main { play }
 import ./people { greenkeeper, invited, member, secretary }
 import ./points { rows }
 import ./state { SavedPaper }
 import ./voting { cast, first_vote, own, play_spring, vote }
+import ./club
 
 with scenarios
 
@@ -20,9 +22,17 @@ fn notice(reader: TestClient, number: Int = 1) -> Notice? {
   found
 }
 
-fn costs(reader: TestClient, number: Int = 1) -> List<Int> {
-  (notice(reader, number) else panic("it isn't counted")).charges.map(charge => charge.cost)
+fn totals(reader: TestClient) -> Totals { notice(reader)?.totals else panic("none are shown") }
+
+// Reads each date's cost from the server's disk, since a small ballot's are never sent.
+pub fn saved_costs(number: Int = 1) -> List<Int> {
+  row = stored_rows("ballots").first_where(it => it.key == "{number}") else panic("it isn't saved")
+  saved = Reply { end: :status(200), body: row.value }
+  charges = "stage.counted.charges"
+  List.filled_by(saved.int_at("{charges}.size"), i => saved.int_at("{charges}.{i}.cost"))
 }
+
+fn five_members() -> List<TestClient> { ["ann", "bo", "cy", "di", "ed"].map(name => member(name)) }
 
 test "at closing, each member's last paper is counted" {
   play_spring(() => {
@@ -33,7 +43,7 @@ test "at closing, each member's last paper is counted" {
     wait(voting_time - 1m)
     expect notice(secretary()) is none
     wait(1m)
-    expect costs(bo) == [65, 35, 50] and notice(bo)?.winner.start == april(12)
+    expect saved_costs() == [65, 35, 50] and notice(bo)?.winner == april(12)
   })
 }
 
@@ -47,8 +57,8 @@ test "each of forty members' papers is counted once" {
 
     wait(voting_time)
     office = secretary()
-    expect costs(office) == [820 + 40, 40 + 1180, 1000]
-    expect notice(office) is some(found) and found.winner.start == april(5) and found.turnout == 40
+    expect totals(office).charges.map(charge => charge.cost) == [820 + 40, 40 + 1180, 1000]
+    expect notice(office)?.winner == april(5) and totals(office).papers == 40
   })
 }
 
@@ -64,7 +74,8 @@ test "a count finds thousands of papers, and none from the ballots on either sid
   }
 
   count_ballot(edit db, 2)
-  expect db.ballots.get(2)?.stage is some(:counted(saved))
+  expect db.ballots.get(2)?.stage is some(:counted(outcome))
+    and outcome.totals() is some(saved)
     and saved.charges.map(charge => charge.cost) == [2 * 2500, 0, 50 * 1275]
     and saved.papers == 2500
 }
@@ -77,7 +88,7 @@ test "a ballot that closes while the server is down is counted when it starts" {
     wait(voting_time + 2h)
     start([])
     wait(1s)
-    expect costs(ann) == [40, 0, 0]
+    expect saved_costs() == [40, 0, 0]
   })
 }
 
@@ -92,7 +103,7 @@ test "of the papers that race the closing time, just those that were accepted ar
       })
 
       wait(5s)
-      expect costs(voters[0]) == [accepted.sum(), 0, 0]
+      expect saved_costs() == [accepted.sum(), 0, 0]
     })
   })
 }
@@ -103,7 +114,7 @@ test "disabling a member doesn't take their paper out of the count" {
     vote(ann, 1, [(6, 40)])
     secretary().send(Server.people.set_disabled(ann_id, true))
     wait(voting_time)
-    expect costs(secretary()) == [40, 0, 0]
+    expect saved_costs() == [40, 0, 0]
   })
 }
 
@@ -113,7 +124,7 @@ test "giving a member another role costs them neither their paper nor their cred
     vote(ann, 1, [(6, 40), (20, 15), (27, 30)])
     office.send(Server.people.set_role(ann_id, each(:applicant, :greenkeeper, :secretary)))
     wait(voting_time)
-    expect costs(office) == [40, 15, 30]
+    expect saved_costs() == [40, 15, 30]
 
     office.send(Server.people.set_role(ann_id, :member))
     open_another()
@@ -128,7 +139,7 @@ test "an earlier ballot's papers aren't counted again" {
     open_another()
     vote(ann, 2, [(20, 7)])
     wait(voting_time + 1m)
-    expect costs(ann, 2) == [0, 7, 0]
+    expect saved_costs(2) == [0, 7, 0]
   })
 }
 
@@ -141,12 +152,11 @@ test "a notice lists the dates in order, each with its own cost, however they we
       tie_rule: :latest,
     })
 
-    vote(office, 1, [(6, 10), (20, 10), (27, 30)])
+    for voter in five_members() { vote(voter, 1, [(6, 2), (20, 2), (27, 6)]) }
     wait(voting_time)
-    found = notice(office) else panic("it isn't counted")
-    expect found.charges.map(charge => (charge.start.day, charge.cost))
+    expect totals(office).charges.map(charge => (charge.start.day, charge.cost))
       == [(5, 10), (12, 10), (26, 30)]
-    expect found.winner.start == april(12)
+    expect notice(office)?.winner == april(12)
   })
 }
 
@@ -166,15 +176,45 @@ test "a ballot can't be withdrawn once it has closed" {
   })
 }
 
-test "the number of papers is given only from five up, and a cleared paper isn't one" {
-  play_spring(() => {
-    voters = ["ann", "bo", "cy", "di", "ed"].map(name => member(name))
-    for voter in voters { vote(voter, 1, [(6, 1)]) }
+test "the totals are given only from five papers up, and a cleared paper isn't one" {
+  play(() => {
+    (office, voters) = (secretary(), five_members())
+    open_ballot(office, light_tining())
+    for voter in voters { cast(voter, 1, in_september([(6, 70), (20, 30)])) }
     is_one_cleared = each(false, true)
-    if is_one_cleared { vote(voters[0], 1, []) }
+    if is_one_cleared { cast(voters[0], 1, []) }
     wait(voting_time)
-    expect notice(voters[0]) is some(found)
-      and found.turnout == if is_one_cleared { none } else { 5 }
+    if is_one_cleared {
+      expect notice(office) == Notice { winner: september(13), totals: none }
+    } else {
+      expect notice(office)?.winner == september(13) and totals(office).papers == 5
+      expect totals(office).charges.map(charge => charge.cost) == [350, 0, 150]
+    }
+  })
+}
+
+test "a small ballot's notice has only its winner, whether it's real or practice" {
+  (turnout, paper, winner) = each(
+    (1, in_september([(6, 70), (20, 30)]), 13),
+    (1, in_september([(6, 10)]), 13),
+    (4, in_september([(6, 70), (20, 30)]), 13),
+    (0, in_september([]), 6),
+  )
+  is_practice = each(false, true)
+  play(() => {
+    (keeper, office, voters) = (greenkeeper(), secretary(), five_members())
+    if is_practice {
+      office.send(Server.club.load_sample())
+      office.send(Server.club.count_sample_now(3))
+    }
+
+    open_ballot(keeper, light_tining())
+    number = if is_practice { 4 } else { 1 }
+    for voter in voters[..turnout] { cast(voter, number, paper) }
+    if is_practice { keeper.send(Server.club.count_sample_now(number)) } else { wait(voting_time) }
+    for reader in [keeper, office, voters[4]] {
+      expect notice(reader, number) == Notice { winner: september(winner), totals: none }
+    }
   })
 }
 
@@ -182,16 +222,17 @@ test "the number of papers is given only from five up, and a cleared paper isn't
 
 test "at closing, the paper on a member's screen gives way to the notice" with test_tabs {
   play_spring(() => {
-    (ann, _) = ann_and_bo_vote()
+    voters = five_members()
+    for voter in voters { vote(voter, 1, [(6, 6), (13, 5), (27, 10)]) }
     wait(voting_time - 1m)
-    tab = ann.open_tab("/")
+    tab = voters[0].open_tab("/")
     expect tab.is_visible("Save my paper")
     wait(65s)
     expect not tab.is_visible("Save my paper")
     expect tab.texts(css(".chosen")) == ["Monday 12 April 2027"]
     expect tab.has_text(css(".recovery"), "10 days")
       and tab.has_text(css(".recovery"), "Thursday 22 April")
-    expect tab.has_text(css(".closing"), "closed on Wednesday 3 March 2027 at 10:00 AM. Each")
+    expect tab.has_text(css(".closing"), "closed on Wednesday 3 March 2027 at 10:00 AM, 5 papers")
     expect rows(tab, 3) == [
       "Mon 5 Apr | 5 Apr – 14 Apr | 55",
       "Mon 12 Apr chosen | 12 Apr – 21 Apr | 25",
@@ -221,10 +262,7 @@ test "beside the notice, each member sees what became of their own days" with te
 
 test "the notice gives the turnout, and says when the tie rule has decided" with test_tabs {
   play_spring(() => {
-    for name in ["ann", "bo", "cy", "di", "ed"] {
-      vote(member(name), 1, [(6, 9), (20, 2), (27, 2)])
-    }
-
+    for voter in five_members() { vote(voter, 1, [(6, 9), (20, 2), (27, 2)]) }
     wait(voting_time)
     tab = secretary().open_tab("/")
     expect tab.has_text(css(".closing"), "5 papers having been returned")
@@ -243,6 +281,7 @@ test "the notice doesn't show the greenkeeper the only voter's points" with test
     wait(voting_time)
     tab = keeper.open_tab("/")
     expect tab.texts(css(".chosen")) == ["Monday 13 September 2027"]
+    expect tab.has_text(css(".closing"), "closed on Wednesday 3 March 2027 at 10:00 AM. Each")
     expect tab.texts(css(".figure")) == [] and tab.count(css(".verdict")) == 0
     expect tab.is_visible("The costs are withheld because fewer than five papers were returned.")
   })

@@ -2,7 +2,9 @@ import test_tabs { css }
 import server/scenarios { TestClient, kill, start, wait }
 import ../share/paper { Mark, Paper }
 import ./account { joined }
-import ./ballots { Notice }
+import ./ballots
+import ./count { Totals }
+import ./closing { saved_costs }
 import ./drafts { open_ballot }
 import ./fixtures { paper_of, spring, voting_time }
 import ./main { play }
@@ -32,7 +34,7 @@ test "the secretary loads the sample, sees it counted, and clears it without a t
     open_ballot(office, spring())
     expect own(office, 1).allowance == 100 and own(office, 1).paper.is_empty()
     wait(voting_time)
-    expect office.open_tab("/").texts(css(".figure")) == ["0", "0", "0"]
+    expect saved_costs() == [0, 0, 0]
   })
 }
 
@@ -72,13 +74,13 @@ test "the sample's banner doesn't show an applicant an error" {
 }
 
 // Loads the sample, lets people vote in its open ballot, skips to closing, and clears it again.
-fn practice_notice(office: TestClient, voting: fn()) -> Notice {
+fn practice_notice(office: TestClient, voting: fn()) -> Totals {
   office.send(Server.club.load_sample())
   voting()
   office.send(Server.club.count_sample_now(3))
   :counted(notice) = office.send(Server.ballots.list())[0].stage else panic("it isn't counted")
   office.send(Server.club.clear_sample())
-  notice
+  notice.totals else panic("the sample has plenty of papers")
 }
 
 test "the secretary can't work out a practice paper by taking away the sample's own costs" {
@@ -103,7 +105,7 @@ test "no figure on the sample's notice can be learned by rehearsing it" (pauses:
   set_time_limit(2m)
   play(() => {
     office = secretary()
-    var notices = List<Notice>()
+    var notices = List<Totals>()
     for pause in pauses {
       match pause {
         :no_pause => {}
@@ -120,7 +122,7 @@ test "no figure on the sample's notice can be learned by rehearsing it" (pauses:
     costs = notices.map(notice => notice.charges.map(charge => charge.cost))
     expect Set.of(costs).size == costs.size
     for date in 0..4 { expect costs.any(other => other[date] != costs[0][date]) }
-    expect notices.any(other => other.turnout != notices[0].turnout)
+    expect notices.any(other => other.papers != notices[0].papers)
   })
 }
 

@@ -1,12 +1,50 @@
 // The count, which charges each date and picks the winner.
+import server/store
 import ../share/paper { Paper, points_within, spoiled }
 import ../share/period { StartDate }
 import ../share/terms { Terms, TieRule }
 
 pub data Charge { start: StartDate, cost: Int }
 
-// This is all that's kept of a count. It has no names, and only totals by recovery period.
-pub data Count { charges: List<Charge>, winner: Charge, papers: Int }
+// This is all that's kept of a count. It has no names, and only totals by recovery period. Its
+// fields are private, so that no other module can read a small ballot's figures.
+pub type Count { charges: List<Charge>, winner: Charge, papers: Int }
+
+pub Count is store.Row
+
+// `charges` are earliest first.
+pub data Totals { charges: List<Charge>, winning_cost: Int, papers: Int }
+
+// With fewer papers, the totals would say too much about each one.
+const least_papers_for_totals = 5
+
+pub fn Count.winning_date(self) -> StartDate {
+  claim result == @winner.start
+
+  @winner.start
+}
+
+pub fn Count.totals(self) -> Totals? {
+  claim (result is none) == (@papers < 5)
+  claim if result is some(shown) {
+    shown.papers == @papers
+      and shown.winning_cost == @winner.cost
+      and is_permutation(shown.charges, @charges)
+      and every i in 1..shown.charges.size { shown.charges[i - 1].start <= shown.charges[i].start }
+  }
+
+  if @papers < least_papers_for_totals { return none }
+
+  Totals {
+    charges: @charges.sorted_by(charge => charge.start),
+    winning_cost: @winner.cost,
+    papers: @papers,
+  }
+}
+
+// What's saved, however few the papers were. Only claims can call these.
+pub spec fn Count.saved_charges(self) -> [Charge] { @charges }
+pub spec fn Count.saved_papers(self) -> Int { @papers }
 
 pub fn of(terms: Terms, papers: [Paper]) -> Count {
   // Each date on offer is charged all the points that fall within its recovery period.

@@ -3,6 +3,7 @@
 // together.
 import server/scenarios { kill, start, wait }
 import ../share/terms { Terms, TieRule }
+import ./closing { saved_costs }
 import ./drafts { open_ballot }
 import ./fixtures { spring, voting_time }
 import ./main { play }
@@ -21,7 +22,12 @@ const start_days = [5, 12, 26]
 type Lots = Int where 0 <= it <= 4
 type Step = send(Golfer, lots: [Lots; 4]) | take_back(Golfer) | restart
 type Steps = List<Step> where it.size <= 8
-data Season { tie_rule: TieRule, steps: Steps, is_withdrawn: Bool }
+
+// How many other members vote, so that the turnout falls on both sides of five. Their papers cost
+// each date the same.
+type Others = Int where 0 <= it <= 4
+
+data Season { tie_rule: TieRule, steps: Steps, others: Others, is_withdrawn: Bool }
 type Seasons = List<Season> where 2 <= it.size <= 4
 
 fn cost(marks: [(Int, Int)], start_day: Int) -> Int {
@@ -32,6 +38,7 @@ test "season after season, the server agrees with a plain model" (seasons: Seaso
   set_time_limit(2m)
   play(() => {
     (office, golfers) = (secretary(), Golfer.all.map(golfer => member(golfer.name)))
+    others = ["di", "ed", "flo", "gus"].map(name => member(name))
     var carried = [0, 0, 0]
     for index, season in seasons {
       number = index + 1
@@ -42,6 +49,11 @@ test "season after season, the server agrees with a plain model" (seasons: Seaso
       })
 
       var papers = List.filled(3, List<(Int, Int)>())
+      for other in others[..season.others] {
+        vote(other, number, [(14, 1), (26, 1)])
+        papers.push([(14, 1), (26, 1)])
+      }
+
       for step in season.steps {
         match step {
           :send(golfer, lots) => {
@@ -76,9 +88,17 @@ test "season after season, the server agrees with a plain model" (seasons: Seaso
         costs = start_days.map(day => (day, papers.sum(marks => cost(marks, day))))
         tied = costs.filter(one => costs.all(other => one.1 <= other.1))
         (winner, _) = tied[if season.tie_rule is :earliest { 0 } else { tied.size - 1 }]
-        expect shown.ballot.stage is :counted(notice)
-          and notice.charges.map(charge => (Int(charge.start.day), charge.cost)) == costs
-          and notice.winner.start.day == winner
+        :counted(notice) = shown.ballot.stage else panic("it isn't counted")
+        expect notice.winner.day == winner and saved_costs(number) == costs.map(it => it.1)
+        turnout = papers.count(marks => not marks.is_empty())
+        if turnout < 5 {
+          expect notice.totals is none
+        } else {
+          expect notice.totals is some(totals)
+            and totals.charges.map(charge => (Int(charge.start.day), charge.cost)) == costs
+            and totals.papers == turnout
+        }
+
         for who in 0..3 { carried[who] = cost(papers[who], winner) }
       }
 

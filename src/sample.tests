@@ -20,7 +20,8 @@ test "whenever it's loaded, the sample is a history that a real club could have"
     if number == 3 {
       expect ballot.stage is :open and closing_day > today
     } else {
-      expect ballot.stage is :counted(count) and count.papers == db.papers.count_under(number)
+      expect ballot.stage is :counted(count)
+        and count.totals()?.papers == db.papers.count_under(number)
       expect closing_day < today
     }
   }

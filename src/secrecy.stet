@@ -122,7 +122,7 @@ pub fn small_ballot_tells_only_its_winner(
   if papers.size >= 5 or other_papers.size >= 5 { return true }
 
   (one, other) = (count.of(ballot.terms, papers), count.of(ballot.terms, other_papers))
-  one.winner.start != other.winner.start
+  one.winning_date() != other.winning_date()
     or ballots.posted(number, Ballot { ..ballot, stage: :counted(one) })
       == ballots.posted(number, Ballot { ..ballot, stage: :counted(other) })
 }

@@ -150,8 +150,8 @@ test "a result is the count of the ballot's papers" {
 }
 
 test "what a member holds includes their own spoiled points, and nobody else's" {
-  winner = count.Charge { start: april(5), cost: 50 }
-  var next = club_with_papers(:counted(Count { charges: [], winner, papers: 2 }))
+  won_by_5_april = count.of(spring(), [])
+  var next = club_with_papers(:counted(won_by_5_april))
   set_stage(edit next, 2, :open)
   expect is_allowed(next, :member, db => mark(edit db, 2, "ann", 130))
   expect not is_allowed(next, :member, db => mark(edit db, 2, "ann", 131))

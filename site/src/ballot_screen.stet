@@ -69,7 +69,7 @@ view CountedBallot(ballot: PostedBallot, notice: Notice, own: OwnPaper?) {
     <ResultNotice number={ballot.number} terms={ballot.terms} notice={notice}/>
     <div class="stack screen-only">
       if own is some(mine) {
-        <OwnResult paper={mine.paper} bumpy={ballot.terms.period(notice.winner.start)}/>
+        <OwnResult paper={mine.paper} bumpy={ballot.terms.period(notice.winner)}/>
       }
       <button on.click={Window.print()}><Icon name={icons.printer}/>"Print the notice"</button>
     </div>

@@ -1,14 +1,17 @@
 // A ballot's result, set out to be pinned up in the clubhouse.
 import fields
 import icons { Icon }
+import time { Date }
 import extra/data_table
 import ../../share/terms { Terms }
 import ../../src/ballots { Notice }
 import ../../src/club
+import ../../src/count { Charge, Totals }
 import ./words
 
 pub view ResultNotice(number: Int, terms: Terms, notice: Notice) {
-  live period = terms.period(notice.winner.start)
+  live period = terms.period(notice.winner)
+  live closed = "The ballot closed on {words.moment(terms.closes_at)}"
   live about = Server.club.about()
 
   <article class="notice light">
@@ -25,13 +28,18 @@ pub view ResultNotice(number: Int, terms: Terms, notice: Notice) {
     <p class="recovery">
       "The Head Greenkeeper has allowed {words.days(@period.days)} for their recovery, and expects them to be running true again on {words.long_date(@period.first_smooth_day())}."
     </p>
-    <p class="closing">
-      "The ballot closed on {words.moment(terms.closes_at)}"
-      if notice.turnout is some(papers) { ", {papers.with_commas()} papers having been returned" }
-      ". Each date was charged all the points that fell within its recovery period, as follows."
-    </p>
-    <Costs terms={terms} notice={notice}/>
-    <p class="verdict">{verdict(terms, notice)}</p>
+    if notice.totals is some(totals) {
+      <p class="closing">
+        "{@closed}, {totals.papers.with_commas()} papers having been returned. Each date was charged all the points that fell within its recovery period, as follows."
+      </p>
+      <Costs terms={terms} winner={notice.winner} charges={totals.charges}/>
+      <p class="verdict">{verdict(terms, notice.winner, totals)}</p>
+    } else {
+      <p class="closing">
+        "{@closed}. Each date was charged all the points that fell within its recovery period."
+      </p>
+      <p>"The costs are withheld because fewer than five papers were returned."</p>
+    }
     <p>
       "Points on the days that will be spoiled have been added to those members' allowances for the next ballot."
     </p>
@@ -39,9 +47,9 @@ pub view ResultNotice(number: Int, terms: Terms, notice: Notice) {
   </article>
 }
 
-fn verdict(terms: Terms, notice: Notice) -> Text {
-  (date, cost) = (words.long_date(notice.winner.start), notice.winner.cost)
-  cheapest = notice.charges.count(charge => charge.cost == cost)
+fn verdict(terms: Terms, winner: Date, totals: Totals) -> Text {
+  (date, cost) = (words.long_date(winner), totals.winning_cost)
+  cheapest = totals.charges.count(charge => charge.cost == cost)
   if cheapest == 1 {
     return "{date}, being the least costly at {words.points(cost)}, is duly chosen."
   }
@@ -53,13 +61,13 @@ data CostRow { id: Text, start: Text, bumpy: Text, cost: Int, is_chosen: Bool }
 
 CostRow is fields.Fields
 
-view Costs(terms: Terms, notice: Notice) {
-  live rows = notice.charges.map(charge => CostRow {
+view Costs(terms: Terms, winner: Date, charges: List<Charge>) {
+  live rows = charges.map(charge => CostRow {
     id: "{charge.start}",
     start: words.short_date(charge.start),
     bumpy: words.span(terms.period(charge.start)),
     cost: charge.cost,
-    is_chosen: charge.start == notice.winner.start,
+    is_chosen: charge.start == winner,
   })
 
   live columns = [
@@ -68,7 +76,7 @@ view Costs(terms: Terms, notice: Notice) {
     data_table.column("cost", "Points", sortable: false),
   ]
   live table = data_table.table(@rows, row => row.id, @columns)
-  live dearest = max(1, notice.charges.map(charge => charge.cost).max() else 1)
+  live dearest = max(1, charges.map(charge => charge.cost).max() else 1)
 
   <data_table.Table table={@table} label="The cost of each date" cards={false} class="costs">
     view cell(row, field) {

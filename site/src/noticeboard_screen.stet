@@ -17,7 +17,7 @@ fn row_of(ballot: PostedBallot) -> Row {
     closing_day: words.day_of(ballot.terms.closes_at),
     outcome: match ballot.stage {
       :open => "Voting is open"
-      :counted(notice) => "Aeration on {words.full_date(notice.winner.start)}"
+      :counted(notice) => "Aeration on {words.full_date(notice.winner)}"
       :withdrawn(_) => "Withdrawn"
     },
   }
