@@ -1,7 +1,8 @@
 import server/scenarios { TestClient, kill, start, wait }
-import ./drafts { open_ballot }
+import ./drafts { drafted, open_ballot }
 import ./fixtures { spring, voting_time }
 import ./people { member, secretary }
+import ./points
 import ./voting { own, play_spring, vote }
 import ../share/terms { Terms }
 import ./ballots
@@ -69,6 +70,17 @@ test "a withdrawn ballot neither uses up a credit nor adds to it" {
     secretary().send(Server.ballots.withdraw(2, "Frost"))
     open_another()
     expect held(ann, 3) == 125
+  })
+}
+
+test "a ballot that would close in three seconds can't wipe out a credit" {
+  play_spring(() => {
+    (ann, _) = ann_and_bo_vote()
+    wait(voting_time)
+    brief = drafted(secretary(), Terms { ..spring(), closes_at: Clock.now() + 3s })
+    _ = secretary().post_call(Server.drafts.open_voting(brief, 0s))
+    wait(10s)
+    expect ann.send(Server.points.statement()).carried == 25
   })
 }
 
