@@ -19,6 +19,13 @@ pub fn ballots_take_turns(before: State, after: State) -> Bool {
   })
 }
 
+pub fn openings_leave_48_hours(before: State, after: State, now: Moment) -> Bool {
+  after.ballots.all_changes(before.ballots, (_, was, changed) => {
+    ballot = changed else return true
+    was is not none or ballot.stage is not :open or ballot.terms.closes_at - now >= 48h
+  })
+}
+
 pub fn endings_are_final(before: State, after: State) -> Bool {
   after.ballots.all_old_rows(before.ballots, ballot => ballot.stage is :open)
 }

@@ -10,6 +10,7 @@ test "whenever it's loaded, the sample is a history that a real club could have"
   seed: Int,
 ) {
   today = Date.from_day_number(day)
+  end_of_today = today.start_of_day() + 24h
   var db = State {}
   add_to(edit db, "secretary", today, seed)
 
@@ -18,7 +19,7 @@ test "whenever it's loaded, the sample is a history that a real club could have"
     closing_day = time.date(ballot.terms.closes_at)
     expect ballot.terms.starts.all(start => closing_day < start)
     if number == 3 {
-      expect ballot.stage is :open and closing_day > today
+      expect ballot.stage is :open and ballot.terms.closes_at >= end_of_today + 48h
     } else {
       expect ballot.stage is :counted(count)
         and count.totals()?.papers == db.papers.count_under(number)

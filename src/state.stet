@@ -133,6 +133,12 @@ pub State is saved_state.Stored {
     )
     proved require kept_club_name
 
+    kept_time_to_vote = tx.keeps_rule(
+      "a ballot opens at least 48 hours before it closes",
+      rules.openings_leave_48_hours(before, after, tx.now),
+    )
+    proved require kept_time_to_vote
+
     // The sample comes and goes with a whole history, so the rules below can't judge that change.
     role = roles.with_rank(tx.role)
     if is_sample != before.is_sample {

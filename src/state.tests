@@ -51,20 +51,36 @@ fn set_stage(edit db: State, number: Int, stage: Stage) {
   db.ballots.put(number, Ballot { terms: spring(), stage })
 }
 
+fn opening() -> Moment { closing() - 48h }
+
+test "a ballot opens at least 48 hours before it closes, even in the sample" {
+  (was_sample, is_sample) = each((false, false), (true, true), (false, true))
+  (at, may) = each((opening(), true), (opening() + 1ms, false), (closing() - 3s, false))
+  expect may == is_allowed(State { is_sample: was_sample }, :secretary, at: at, db => {
+    db.is_sample = is_sample
+    set_stage(edit db, 1, :open)
+  })
+}
+
 test "only the greenkeeper or the secretary drafts, opens or withdraws a ballot" {
   for role in Role.all {
     may = role is :greenkeeper | :secretary
     expect may == is_allowed(club(), role, db => db.drafts.put("a", SavedDraft { terms: spring() }))
-    expect may == is_allowed(State {}, role, db => set_stage(edit db, 1, :open))
+    expect may == is_allowed(State {}, role, at: opening(), db => set_stage(edit db, 1, :open))
     expect may == is_allowed(club(), role, db => set_stage(edit db, 1, :withdrawn("Frost")))
   }
 }
 
 test "one ballot is open at a time" {
   ended = club(:withdrawn("Frost"))
-  expect is_allowed(ended, :greenkeeper, db => set_stage(edit db, 2, :open))
-  expect not is_allowed(ended, :greenkeeper, db => set_stage(edit db, each(0, 3), :open))
-  expect not is_allowed(club(), :greenkeeper, db => set_stage(edit db, 2, :open))
+  expect is_allowed(ended, :greenkeeper, at: opening(), db => set_stage(edit db, 2, :open))
+  expect not is_allowed(
+    ended,
+    :greenkeeper,
+    at: opening(),
+    db => set_stage(edit db, each(0, 3), :open),
+  )
+  expect not is_allowed(club(), :greenkeeper, at: opening(), db => set_stage(edit db, 2, :open))
 }
 
 test "a ballot that has ended never changes" {
