@@ -4,6 +4,9 @@ import ./period { Period, RecoveryDays, StartDate }
 
 pub const max_starts = 6
 
+// A credit lapses when the next ballot is counted, so members need time to spend it.
+pub const least_voting_hours = 48
+
 // A form shows the message that follows each `where`.
 pub type Title = Text
   where not it.is_blank() and it.char_count() <= 80, "Enter a title of up to 80 characters."
@@ -53,10 +56,10 @@ pub type UtcOffset = time.Seconds where -14h <= it <= 14h
 // Says why voting can't open on these terms now, or none if it can.
 pub fn Terms.obstacle_to_opening(self, now: Moment, utc_offset: Duration) -> Text? {
   claim (result is none)
-    == (now < @closes_at and every start in @starts { time.date(@closes_at + utc_offset) < start })
+    == (@closes_at - now >= 48h and every start in @starts { time.date(@closes_at + utc_offset) < start })
 
-  if @closes_at <= now {
-    return "The closing time has already passed. Choose a later one."
+  if @closes_at - now < 1h * least_voting_hours {
+    return "Voting can only open if its closing time is at least {least_voting_hours} hours away. Choose a later one."
   }
 
   closing_day = time.date(@closes_at + utc_offset)

@@ -1,12 +1,14 @@
 import tasks
 import test_tabs { BrowserTab, css, open_blank_tab }
 import time
-import server/scenarios { TestClient, wait }
+import server/scenarios { TestClient, checkpoint, wait }
 import ./account { sign_in_by_form }
-import ./fixtures { april, may, spring, voting_time }
+import ./fixtures { april, closing, march, may, spring, voting_time }
 import ./main { play }
 import ./people { greenkeeper, member, secretary }
 import ./ballots
+import ./club
+import ./points
 
 with scenarios
 
@@ -67,7 +69,41 @@ test "a draft whose closing time has passed can't be opened" {
     draft = drafted(keeper, spring())
     wait(voting_time)
     expect keeper.send(Server.drafts.open_voting(draft, 0s)) fails e
-      and e.message.contains("closing time has already passed")
+      and e.message.contains("at least 48 hours away")
+  })
+}
+
+test "a draft that closes a minute too soon stays a draft, and nothing else happens" {
+  play(() => {
+    (keeper, ann) = (greenkeeper(), member("ann"))
+    if each(false, true) {
+      secretary().send(Server.club.load_sample())
+      keeper.send(Server.club.count_sample_now(3))
+    }
+
+    draft = drafted(keeper, Terms { ..spring(), closes_at: march(3).start_of_day() + 8h + 59m })
+    (since, statement) = (checkpoint(), ann.send(Server.points.statement()))
+    expect keeper.send(Server.drafts.open_voting(draft, 0s)) fails e
+      and e.message.contains("at least 48 hours away")
+    wait(voting_time)
+    expect keeper.send(Server.drafts.list()) == [draft.value]
+    expect since.outgoing_calls("MAIL").is_empty()
+    expect ann.send(Server.points.statement()) == statement
+  })
+}
+
+test "exactly 48 hours is enough, by any club's clock" (utc_offset: UtcOffset) {
+  expect spring().obstacle_to_opening(closing() - 48h, utc_offset) is none
+  expect spring().obstacle_to_opening(closing() - 48h + 1ms, utc_offset) is not none
+}
+
+test "a draft can be opened until 48 hours before it closes" {
+  play(() => {
+    keeper = greenkeeper()
+    draft = drafted(keeper, spring())
+    (to_spare, status) = each((50ms, 200), (-1ms, 400))
+    wait(closing() - 48h - to_spare - Clock.now())
+    expect keeper.post_call(Server.drafts.open_voting(draft, 0s)).status() == status
   })
 }
 
@@ -147,6 +183,20 @@ test "the greenkeeper drafts a ballot, edits it and opens it" with test_tabs {
     expect tab.texts(css(".offer .start")) == ["Monday 5 April 2027", "Tuesday 27 April 2027"]
     expect tab.texts(css(".terms dd"))
       == ["Saturday 20 March 2027 at 6:00 PM", "10 days", "The latest date wins"]
+  })
+}
+
+test "the draft form gives the 48-hour rule, and the desk says when it's broken" with test_tabs {
+  play(() => {
+    tab = greenkeeper().open_tab("/desk")
+    fill_in_draft(tab)
+    expect tab.is_visible("This has to be at least 48 hours after you open voting.")
+    tab.type("Voting closes", "2027-03-03T08:59")
+    tab.click("Save draft")
+    tab.click("Open voting on Spring")
+    tab.click("Open voting")
+    expect tab.address() == "/desk" and tab.screen().contains("at least 48 hours away")
+    expect tab.is_visible("Edit Spring")
   })
 }
 

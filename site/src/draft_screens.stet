@@ -3,7 +3,7 @@ import editing { Draft }
 import icons { Icon }
 import router
 import ../../share/period { Period }
-import ../../share/terms { Terms, TieRule, max_starts }
+import ../../share/terms { Terms, TieRule, least_voting_hours, max_starts }
 import ../../src/drafts
 import ./calendar { Calendar }
 import ./layout { Field, Shell }
@@ -63,7 +63,18 @@ view TermsFields(edit draft: Draft<Terms>) {
       value={edit @draft.recovery_days}
       required
     />
-    <Field label="Voting closes" type="datetime-local" value={edit @draft.closes_at} required/>
+    <div>
+      <Field
+        label="Voting closes"
+        type="datetime-local"
+        aria-describedby="closing-rule"
+        value={edit @draft.closes_at}
+        required
+      />
+      <small id="closing-rule" class="muted">
+        "This has to be at least {least_voting_hours} hours after you open voting."
+      </small>
+    </div>
     <label>
       "In a tie"
       <select value={edit @draft.tie_rule}>
