@@ -35,6 +35,11 @@ pub fn light_tining() -> Terms {
   }
 }
 
+// Its recovery periods are 6 to 15 and 13 to 22 September, so both dates spoil the 13th to the 15th.
+pub fn autumn() -> Terms {
+  Terms { ..spring(), title: "Autumn aeration", starts: [september(6), september(13)] }
+}
+
 // Each pair is a day in April and its points.
 pub fn paper_of(marks: [(Int, Int)]) -> Paper {
   marks.map(((day, points)) => Mark { day: april(day), points })

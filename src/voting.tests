@@ -4,7 +4,7 @@ import test_tabs { css }
 import server/scenarios { TestClient, anonymous, becomes_true, kill, start, wait }
 import ./account { joined }
 import ./drafts { Press, open_ballot, press }
-import ./fixtures { may, paper_of, spring, voting_time }
+import ./fixtures { autumn, in_september, may, paper_of, spring, voting_time }
 import ./main { play }
 import ./people { greenkeeper, invited, member, secretary }
 
@@ -37,6 +37,13 @@ pub fn play_spring(scene: fn()) {
   })
 }
 
+pub fn play_autumn(scene: fn()) {
+  play(() => {
+    open_ballot(secretary(), autumn())
+    scene()
+  })
+}
+
 test "a member may revise their paper, and spend all that they hold but no more" {
   play_spring(() => {
     ann = member("ann")
@@ -53,6 +60,17 @@ test "points can't go on a day that no date would spoil" {
     ann = member("ann")
     for day in [4, 22, 25] {
       expect vote(ann, 1, [(day, 5)]) fails e and e.message.contains("only go on days")
+    }
+  })
+}
+
+test "a paper with points on a day that every date spoils is refused whole" {
+  play_autumn(() => {
+    ann = member("ann")
+    cast(ann, 1, in_september([(7, 20)]))
+    for paper in [in_september([(12, 50), (13, 50)]), in_september([(15, 1)])] {
+      expect cast(ann, 1, paper) fails e and e.message.contains("bumpy whichever date wins")
+      expect saved_paper(ann, 1) == in_september([(7, 20)])
     }
   })
 }
