@@ -190,6 +190,15 @@ pub State is saved_state.Stored {
     kept_allowance = tx.keeps_rule("nobody spends more than they hold", within_allowance)
     proved require kept_allowance
 
+    none_are_banked = papers.all_changes(before.papers, ((number, member_id), _, _) => {
+      terms = before.ballots.get(number)?.terms else return false
+      paper = after.paper(number, private_rows.read_as(member_id))
+      paper.all(mark => terms.starts.any(start => not terms.period(start).covers(mark.day)))
+    })
+
+    kept_stakes = tx.keeps_rule("no points go on a day that every date spoils", none_are_banked)
+    proved require kept_stakes
+
     kept_wait = tx.keeps_rule(
       "no real ballot is counted before it closes, or withdrawn after",
       is_sample or rules.endings_are_timely(before, after, tx.now),

@@ -1,6 +1,6 @@
 // These tests break each rule in `State.rules` on purpose. The mutations never do, so nothing else
 // would notice if a rule were weakened or removed.
-import ./fixtures { april, closing, paper_of, spring }
+import ./fixtures { april, autumn, closing, in_september, paper_of, spring }
 
 fn club(stage: Stage = :open) -> State {
   var club = State {}
@@ -137,6 +137,16 @@ test "no paper changes after closing" {
 test "nobody spends more than they hold" {
   expect is_allowed(club(), :member, db => mark(edit db, 1, "ann", 100))
   expect not is_allowed(club(), :member, db => mark(edit db, 1, "ann", 101))
+}
+
+test "no points go on a day that every date spoils" {
+  var before = State {}
+  before.ballots.insert(1, Ballot { terms: autumn(), stage: :open })
+  for day in 7..=22 {
+    paper = Private("ann", SavedPaper { marks: in_september([(6, 1), (day, 1)]) })
+    expect is_allowed(before, :member, db => db.papers.put((1, "ann"), paper))
+      == (day < 13 or day > 15)
+  }
 }
 
 fn true_count() -> Stage {

@@ -2,7 +2,7 @@
 import calls { Edit }
 import server/backend { Tx, User }
 import server/private_rows { Private }
-import ../share/paper { Mark, Paper, spent }
+import ../share/paper { Mark, Paper, points_within, spent }
 import ../share/terms { Terms }
 import ./access
 import ./allowance
@@ -105,6 +105,13 @@ spec fn is_valid(paper: [Mark], terms: Terms, held: Int) -> Bool {
 
 fn check_paper(paper: Paper, terms: Terms, held: Int) {
   claim succeeds == is_valid(paper, terms, held)
+
+  // Nobody can be sure of getting more than half their points back, so they can't pile them up.
+  claim if succeeds {
+    any start in terms.starts {
+      2 * points_within(paper, start, terms.recovery_days) <= paper.sum(mark => mark.points)
+    }
+  }
 
   if spent(paper) > held {
     fail calls.invalid("That comes to {spent(paper)} points, and you hold {held}.")
