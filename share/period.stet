@@ -18,6 +18,19 @@ fn Period.after(self, days: Int) -> Date {
   @start.plus_days(days) else panic("a start date is far from the calendar's end")
 }
 
+// Whether a day is spoiled by none of the dates on offer, by only some, or by all of them.
+pub type Outlook = safe | at_risk | bumpy
+
+pub fn outlook(periods: [Period], day: Date) -> Outlook {
+  if not periods.any(period => period.covers(day)) { return :safe }
+  if periods.all(period => period.covers(day)) { :bumpy } else { :at_risk }
+}
+
+// The days that points can go on, in order.
+pub fn days_at_risk(periods: [Period]) -> List<Date> {
+  days_covered(periods).filter(day => outlook(periods, day) is :at_risk)
+}
+
 // Gives each day once, in order.
 pub fn days_covered(periods: [Period]) -> List<Date> {
   var days = List<Date>()

@@ -1,6 +1,6 @@
 // What the greenkeeper posts: the dates on offer, and how the ballot between them is run.
 import time
-import ./period { Period, RecoveryDays, StartDate }
+import ./period { Outlook, Period, RecoveryDays, StartDate, outlook }
 
 pub const max_starts = 6
 
@@ -37,16 +37,22 @@ pub fn Terms.period(self, start: StartDate) -> Period { Period { start, days: @r
 // Gives the earliest first.
 pub fn Terms.periods(self) -> List<Period> { @starts.sorted().map(start => @period(start)) }
 
-// Whether any of the dates on offer would spoil this day.
-pub fn Terms.puts_at_risk(self, day: time.Date) -> Bool {
-  claim result == @has_in_a_recovery(day)
+pub fn Terms.outlook(self, day: time.Date) -> Outlook {
+  claim (result is :safe) == not @has_in_a_recovery(day)
+  claim (result is :bumpy) == @has_in_every_recovery(day)
 
-  @starts.any(start => @period(start).covers(day))
+  outlook(@starts.map(start => @period(start)), day)
 }
 
-// The same rule, written without the helpers that the code uses.
+// The same rules, written without the helpers that the code uses.
 pub spec fn Terms.has_in_a_recovery(self, day: time.Date) -> Bool {
   any start in @starts {
+    start.day_number() <= day.day_number() < start.day_number() + @recovery_days
+  }
+}
+
+pub spec fn Terms.has_in_every_recovery(self, day: time.Date) -> Bool {
+  every start in @starts {
     start.day_number() <= day.day_number() < start.day_number() + @recovery_days
   }
 }

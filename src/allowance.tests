@@ -1,11 +1,11 @@
 import server/scenarios { TestClient, kill, start, wait }
 import ./drafts { drafted, open_ballot }
-import ./fixtures { spring, voting_time }
+import ./fixtures { in_september, september, spring, voting_time }
 import ./people { member, secretary }
 import ./points
-import ./voting { own, play_spring, vote }
+import ./voting { cast, own, play_autumn, play_spring, vote }
 import ../share/terms { Terms }
-import ./ballots
+import ./ballots { Notice }
 
 with scenarios
 
@@ -58,6 +58,19 @@ test "carried points that are spoiled again are carried again" {
     wait(voting_time + 1m)
     open_another()
     expect held(ann, 3) == 225
+  })
+}
+
+test "the only paper is credited, though the costs are withheld" {
+  play_autumn(() => {
+    ann = member("ann")
+    cast(ann, 1, in_september([(12, 60), (16, 40)]))
+    wait(voting_time)
+    expect ann.send(Server.ballots.list())[0].stage
+      == :counted(Notice { winner: september(13), totals: none })
+    expect ann.send(Server.points.statement()).entries[0].credited == 40
+    open_another()
+    expect held(ann, 2) == 140
   })
 }
 

@@ -167,7 +167,7 @@ test "the greenkeeper drafts a ballot, edits it and opens it" with test_tabs {
     tab = greenkeeper().open_tab("/")
     tab.click("Desk")
     fill_in_draft(tab)
-    expect tab.count(css(".at-risk")) == 17
+    expect tab.count(css(".at-risk")) == 14 and tab.count(css(".bumpy")) == 3
     tab.click("Save draft")
     expect tab.texts(css(".offer .start")) == ["Monday 5 April 2027", "Monday 12 April 2027"]
 

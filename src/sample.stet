@@ -62,7 +62,7 @@ fn terms_for(season: Season, today: Date) -> Terms {
 }
 
 fn days_at_risk(terms: Terms, weekdays: [Int]) -> List<Date> {
-  period.days_covered(terms.periods()).filter(day => weekdays.has(day.weekday()))
+  period.days_at_risk(terms.periods()).filter(day => weekdays.has(day.weekday()))
 }
 
 // Shares an ordinary allowance evenly between the days.

@@ -35,6 +35,6 @@ test "whenever it's loaded, the sample is a history that a real club could have"
     marks = db.paper(number, reader)
     expect 0 < spent(marks) <= allowance.held_in(db, number, reader)
     expect db.ballots.get(number) is some(ballot)
-      and marks.all(mark => ballot.terms.puts_at_risk(mark.day))
+      and marks.all(mark => ballot.terms.outlook(mark.day) is :at_risk)
   }
 }

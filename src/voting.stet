@@ -70,6 +70,13 @@ export mutation save(
     }
   }
 
+  // What's saved has no points on a day that every date spoils.
+  claim if succeeds and (old db).ballots.row(number) is some(voted_in) {
+    every mark in db.marks_of(number, user.id) {
+      not voted_in.terms.has_in_every_recovery(mark.day)
+    }
+  }
+
   // No other paper is touched, and a vote that's taken back isn't left to swell the turnout.
   claim if succeeds { db.papers.differs_only_at(old db.papers, (number, user.id)) }
   claim if succeeds {
@@ -99,8 +106,9 @@ spec fn may_save(db: State, user: User, now: Moment, number: Int, paper: [Mark])
 }
 
 spec fn is_valid(paper: [Mark], terms: Terms, held: Int) -> Bool {
-  paper.sum(mark => mark.points) <= held
-    and every mark in paper { terms.has_in_a_recovery(mark.day) }
+  paper.sum(mark => mark.points) <= held and every mark in paper {
+    terms.has_in_a_recovery(mark.day) and not terms.has_in_every_recovery(mark.day)
+  }
 }
 
 fn check_paper(paper: Paper, terms: Terms, held: Int) {
@@ -117,7 +125,30 @@ fn check_paper(paper: Paper, terms: Terms, held: Int) {
     fail calls.invalid("That comes to {spent(paper)} points, and you hold {held}.")
   }
 
-  if not paper.all(mark => terms.puts_at_risk(mark.day)) {
+  if paper.any(mark => terms.outlook(mark.day) is :safe) {
     fail calls.invalid("Points can only go on days that one of the dates would spoil.")
   }
+
+  if paper.any(mark => terms.outlook(mark.day) is :bumpy) {
+    fail calls.invalid(
+      "Points can't go on a day that will be bumpy whichever date wins. Take them off, and save again."
+    )
+  }
+
+  proof some_date_spoils_at_most_half(paper, terms)
+}
+
+// A day that the first and the last date both spoil is spoiled by those between too. So those two
+// never spoil the same points.
+proof fn some_date_spoils_at_most_half(paper: [Mark], terms: Terms) {
+  require every mark in paper { not terms.has_in_every_recovery(mark.day) }
+  claim any start in terms.starts {
+    2 * points_within(paper, start, terms.recovery_days) <= paper.sum(mark => mark.points)
+  }
+
+  first = terms.starts.min_by(start => start.day_number()) else return
+  last = terms.starts.max_by(start => start.day_number()) else return
+  days = terms.recovery_days
+  prove points_within(paper, first, days) + points_within(paper, last, days)
+    <= paper.sum(mark => mark.points)
 }

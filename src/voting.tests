@@ -4,7 +4,7 @@ import test_tabs { css }
 import server/scenarios { TestClient, anonymous, becomes_true, kill, start, wait }
 import ./account { joined }
 import ./drafts { Press, open_ballot, press }
-import ./fixtures { autumn, in_september, may, paper_of, spring, voting_time }
+import ./fixtures { autumn, in_september, may, paper_of, september, spring, voting_time }
 import ./main { play }
 import ./people { greenkeeper, invited, member, secretary }
 
@@ -196,6 +196,31 @@ test "a Tuesday regular spreads what's left, to the last point" with test_tabs {
     tab.click("Save my paper")
     expect saved_paper(ann, 1).map(mark => (mark.day.day, mark.points))
       == [(6, 19), (10, 3), (13, 19), (20, 23), (27, 18), (4, 18)]
+  })
+}
+
+test "a day that every date spoils is shown as bumpy, and gets no points" with test_tabs {
+  play_autumn(() => {
+    ann = member("ann")
+    tab = ann.open_tab("/")
+    for it in [tab, greenkeeper().open_tab("/")] {
+      expect it.texts(css(".bumpy .date")) == ["13 Sep", "14 Sep", "15 Sep"]
+      expect it.texts(css(".bumpy small")) == List.filled(3, Text("Bumpy whichever wins"))
+      expect it.texts(css(".safe")) == ["23 Sep", "24 Sep", "25 Sep", "26 Sep"]
+      expect it.count(css(".bumpy button")) == 0 and it.count(css(".alert")) == 0
+    }
+
+    tab.click("Spread over every Tuesday")
+    tab.click("Save my paper")
+    expect saved_paper(ann, 1) == in_september([(7, 50), (21, 50)])
+  })
+}
+
+test "a weekday can't be chosen if every date spoils all of its days" with test_tabs {
+  play(() => {
+    open_ballot(secretary(), Terms { ..autumn(), starts: [september(6), september(7)] })
+    tab = member("ann").open_tab("/")
+    expect tab.texts(css(".regulars button:not([disabled])")) == ["Mon", "Thu"]
   })
 }
 

@@ -5,6 +5,10 @@
 .day { position: relative; display: grid; border: 1px solid transparent; border-radius: var(--radius) }
 .at-risk { border-color: var(--border); background: var(--card) }
 .safe { color: var(--muted-foreground); background: var(--muted) }
+.bumpy, .key::before { border: 1px solid var(--brass); background: repeating-linear-gradient(135deg, var(--sand) 0 5px, color-mix(in srgb, var(--brass) 16%, var(--sand)) 5px 10px) }
+.bumpy small { align-self: end; padding: 0 .45rem .3rem; font-size: .68rem; line-height: 1.15; color: inherit }
+.key { display: flex; gap: .5rem; align-items: center; font-size: .82rem }
+.key::before { content: ""; flex: none; width: 1.5rem; height: 1.5rem; border-radius: 4px }
 .date { padding: .3rem .45rem; font-size: .82rem; white-space: nowrap }
 
 .bar {
@@ -31,4 +35,5 @@
 @media (width < 40rem) {
   .week { gap: 2px }
   .date { padding-inline: 0; font-size: .72rem; text-align: center }
+  .bumpy small { padding-inline: 0; text-align: center }
 }

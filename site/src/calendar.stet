@@ -1,14 +1,23 @@
 // The weeks that a ballot is about, with a bar under the days of each recovery period.
 import locale
 import time { Date }
-import ../../share/period { Period, days_covered }
+import ../../share/period { Period, days_covered, outlook }
 import ./words
 
-// `periods` are earliest first, and `day` draws each day that one of them covers.
-pub view Calendar(periods: List<Period>, day: view(Date) = PlainDay) {
+// `periods` are earliest first. `day` draws each day that only some of them cover, and `bumpy_day`
+// each that they all do.
+pub view Calendar(
+  periods: List<Period>,
+  day: view(Date) = PlainDay,
+  bumpy_day: view(Date) = PlainDay,
+) {
   live mondays = mondays_of(periods)
+  live has_bumpy_days = days_covered(periods).any(date => outlook(periods, date) is :bumpy)
 
   <div class="calendar">
+    if @has_bumpy_days {
+      <p class="key">"Striped days are bumpy whichever date wins, so points can't go on them."</p>
+    }
     <div class="week names" aria-hidden="true">
       for weekday in 1..=7 { <span>{locale.weekday_name(weekday, short: true)}</span> }
     </div>
@@ -19,20 +28,23 @@ pub view Calendar(periods: List<Period>, day: view(Date) = PlainDay) {
           "{skipped.with_noun("week", "weeks")} of smooth greens, whichever date wins"
         </p>
       }
-      <Week monday={monday} periods={periods} day={day}/>
+      <Week monday={monday} periods={periods} day={day} bumpy_day={bumpy_day}/>
     }
   </div>
 }
 
-view Week(monday: Date, periods: List<Period>, day: view(Date)) {
+view Week(monday: Date, periods: List<Period>, day: view(Date), bumpy_day: view(Date)) {
   live dates = List.filled_by(7, i => Date.from_day_number(monday.day_number() + i))
 
   <div class="week">
     for date in @dates key date.day_number() {
-      if periods.any(period => period.covers(date)) {
-        <div class="day at-risk">day(date)</div>
-      } else {
-        <div class="day safe"><PlainDay date={date}/></div>
+      match outlook(periods, date) {
+        :safe => <div class="day safe"><PlainDay date={date}/></div>
+        :at_risk => <div class="day at-risk">day(date)</div>
+        :bumpy => <div class="day bumpy">
+          bumpy_day(date)
+          <small>"Bumpy" <span class="wide-only">" whichever wins"</span></small>
+        </div>
       }
     }
     for position, period in periods key position {

@@ -2,6 +2,7 @@
 .add:enabled:hover { box-shadow: 0 0 0 2px var(--primary) }
 .add:disabled { opacity: 1; color: inherit }
 .add.marked { color: var(--primary-foreground); background: var(--primary) }
+.closed-day { display: grid; align-content: start; padding: .3rem .45rem 0 }
 .date { font-size: .82rem; white-space: nowrap }
 .points { align-self: end; font-size: 1.35rem; font-weight: 700; line-height: 1.2 }
 
@@ -45,12 +46,14 @@
   .panel { display: contents }
   .purse { position: sticky; order: 1; bottom: .5rem; grid-template-columns: 1fr auto; gap: .3rem 1rem; align-items: center; padding: .6rem .9rem; box-shadow: 0 2px 16px #0003 }
   .purse .status { grid-column: 1 / -1 }
+  form > :global(.form-error) { scroll-margin-bottom: 12rem }
   .left { font-size: .9rem }
   .left b { font-size: 1.4rem }
 }
 
 @media (width < 40rem) {
   .add { min-height: 4.6rem; padding-inline: 0; justify-items: center }
+  .closed-day { padding-inline: 0; justify-items: center }
   .date { font-size: .72rem }
   .points { align-self: start; font-size: 1.1rem }
   .take { inset: auto .2rem .2rem; width: auto; height: 1.5rem; border-radius: 4px }

@@ -5,7 +5,7 @@ import locale
 import router
 import time { Date }
 import ../../share/paper { Mark, Paper, base_allowance, spent, spoiled }
-import ../../share/period { days_covered }
+import ../../share/period { days_at_risk }
 import ../../share/terms { Terms }
 import ../../src/voting { OwnPaper }
 import ./calendar { Calendar }
@@ -46,6 +46,7 @@ pub view PaperForm(number: Int, terms: Terms, own: OwnPaper) {
           "Press a day to put {points_per_press} points on it. Each bar runs under the days that one start date would leave bumpy. Gray days are safe, whichever wins."
         </p>
       </hgroup>
+      <BumpyPoints terms={terms} saved={own.paper}/>
       <RegularDays
         terms={terms}
         left={@left}
@@ -59,6 +60,9 @@ pub view PaperForm(number: Int, terms: Terms, own: OwnPaper) {
             left={@left}
             on.put={put(date, value)}
           />
+        }
+        view bumpy_day(date) {
+          <div class="closed-day"><DayFace date={date} points={marking.points_on(@paper, date)}/></div>
         }
       </Calendar>
     </div>
@@ -74,6 +78,19 @@ pub view PaperForm(number: Int, terms: Terms, own: OwnPaper) {
       }
     </div>
   </form>
+}
+
+// An earlier release accepted such points. This goes by the saved paper, so that taking them off
+// doesn't move Save from under a finger.
+view BumpyPoints(terms: Terms, saved: Paper) {
+  live marks = saved.filter(mark => terms.outlook(mark.day) is :bumpy)
+
+  if not @marks.is_empty() {
+    days = @marks.map(mark => words.short_date(mark.day)).join(", ")
+    <p class="alert warning">
+      "Your saved paper has {words.points(spent(@marks))} on {days}, which will be bumpy whichever date wins. It still counts as it is. To save it again, first take those points off under “Your days”."
+    </p>
+  }
 }
 
 view OwnCosts(terms: Terms, paper: Paper) {
@@ -122,8 +139,7 @@ view DayButtons(date: Date, points: Int, left: Int, on.put: Int) {
     disabled={left == 0}
     on.click={on.put(points + points_per_press)}
   >
-    <span class="date">{words.day_and_month(date)}</span>
-    if points > 0 { <span class="points">"{points}"</span> }
+    <DayFace date={date} points={points}/>
   </button>
   if points > 0 {
     <button
@@ -137,9 +153,14 @@ view DayButtons(date: Date, points: Int, left: Int, on.put: Int) {
   }
 }
 
+view DayFace(date: Date, points: Int) {
+  <span class="date">{words.day_and_month(date)}</span>
+  if points > 0 { <span class="points">"{points}"</span> }
+}
+
 // A shortcut for those who play on the same day each week.
 view RegularDays(terms: Terms, left: Int, on.spread: List<Date>) {
-  live at_risk = days_covered(terms.periods())
+  live at_risk = days_at_risk(terms.periods())
 
   <div class="row regulars">
     <span class="muted">"Or spread what's left over every"</span>

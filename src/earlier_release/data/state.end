@@ -1,0 +1,2 @@
+
+382354029 19311 35 2 4785

@@ -1,0 +1,68 @@
+// Starts the server on data that today's rules would refuse. The release that's recorded in
+// saved/0001 wrote earlier_release/ in a scene. Ann and Bo are members, and only she has voted, in:
+// 1. `light_tining`, which is counted. She put 70 points on 6 September and 30 on the 20th.
+// 2. `autumn`, which closes in an hour. She has 20 on the 7th, and 80 on the 14th, a bumpy day.
+import test_tabs { css }
+import server/scenarios { wait }
+import ./account { signed_in }
+import ./ballots { Notice }
+import ./closing { saved_costs }
+import ./fixtures { in_september, september }
+import ./main { play_on }
+import ./people { secretary }
+import ./points
+import ./voting { cast, saved_paper }
+
+with scenarios, test_tabs
+
+const earlier_data = embed "earlier_release/"
+
+test "a small ballot that was already counted has its costs withheld" {
+  play_on(earlier_data, () => {
+    expect saved_costs(1) == [70, 0, 30]
+    expect secretary().send(Server.voting.numbered(1)).ballot.stage
+      == :counted(Notice { winner: september(13), totals: none })
+  })
+}
+
+test "an earlier ballot closes on time, and its paper is counted and credited" {
+  play_on(earlier_data, () => {
+    ann = signed_in("ann")
+    if each(false, true) { cast(signed_in("bo"), 2, in_september([(8, 5)])) }
+    wait(1h + 1s)
+    expect ann.send(Server.ballots.list())[0].stage
+      == :counted(Notice { winner: september(13), totals: none })
+    expect ann.send(Server.points.statement()).carried == 80
+    expect ann.open_tab("/").is_visible("80 points credited")
+  })
+}
+
+test "a member sees their points on a bumpy day, and has to take them off to save again" {
+  play_on(earlier_data, () => {
+    ann = signed_in("ann")
+    tab = ann.open_tab("/")
+    expect tab.texts(css(".bumpy .points")) == ["80"] and tab.is_visible("0 of 100 points left")
+    expect tab.has_text(css(".alert"), "80 points on Tue 14 Sep")
+
+    tab.type("Points on Tuesday 7 September", "10")
+    tab.click("Save my paper")
+    expect tab.has_text(css(".form-error"), "bumpy whichever date wins")
+    expect saved_paper(ann, 2) == in_september([(7, 20), (14, 80)])
+
+    tab.click("Clear Tuesday 14 September")
+    tab.click("Save my paper")
+    expect saved_paper(ann, 2) == in_september([(7, 10)]) and tab.count(css(".alert")) == 0
+  })
+}
+
+test "on a phone, that refusal isn't hidden behind Save" {
+  set_time_limit(2m)
+  play_on(earlier_data, () => {
+    tab = signed_in("ann").open_tab("/")
+    tab.resize(390, 800)
+    tab.tap("Save my paper")
+    wait(1s)
+    reason = tab.bounding_box(css(".form-error"))
+    expect 0 < reason.y and reason.y + reason.height <= tab.bounding_box(css(".purse")).y
+  })
+}
