@@ -323,6 +323,25 @@ test "whatever is typed for a day is saved, refused with a reason, or visibly pu
   })
 }
 
+test "Enter saves a day's number when it's 0 or emptied" with test_tabs {
+  set_time_limit(2m)
+  typed = each("0", "")
+  play_autumn(() => {
+    ann = member("ann")
+    cast(ann, 1, in_september([(7, 20), (8, 30)]))
+    tab = ann.open_tab("/")
+    tab.type("Points on Tuesday 7 September", typed)
+    tab.press("enter")
+    expect saved_paper(ann, 1) == in_september([(8, 30)])
+    expect tab.is_visible("Saved. You can revise it until closing.")
+
+    tab.type("Points on Wednesday 8 September", typed)
+    tab.press("enter")
+    expect saved_paper(ann, 1).is_empty()
+    expect tab.is_visible("You haven't voted. Only you see your paper.")
+  })
+}
+
 test "each press of Clear takes away its own day, and no other" with test_tabs {
   set_time_limit(2m)
   how = each(Press.click, :double_click, :double_tap, :enter)
