@@ -342,6 +342,25 @@ test "Enter saves a day's number when it's 0 or emptied" with test_tabs {
   })
 }
 
+test "whatever is typed for a day, Enter does just what Save would" with test_tabs {
+  set_time_limit(2m)
+  typed = each("5", "20", "500", "0", "", "-4", "2.5", "1e", "99999999999999999999")
+  marks: List<(Int, Int)> = if each(false, true) { [(6, 20)] } else { [(6, 20), (7, 30)] }
+  play_spring(() => {
+    outcomes = ["ann", "bo"].map(name => {
+      voter = member(name)
+      vote(voter, 1, marks)
+      tab = voter.open_tab("/")
+      if marks.size > 1 { tab.click("Add points to Wednesday 7 April") }
+      tab.type("Points on Tuesday 6 April", typed)
+      if name == "ann" { tab.press("enter") } else { tab.click("Save my paper") }
+      (saved_paper(voter, 1), tab.texts(css(".points, .status, .field-error")))
+    })
+
+    expect outcomes[0] == outcomes[1]
+  })
+}
+
 test "each press of Clear takes away its own day, and no other" with test_tabs {
   set_time_limit(2m)
   how = each(Press.click, :double_click, :double_tap, :enter)
