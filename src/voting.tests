@@ -427,3 +427,16 @@ test "a paper from another device isn't overwritten until the member says so" wi
     expect saved_paper(ann, 1) == paper_of([(6, 5)])
   })
 }
+
+test "Enter doesn't overwrite a paper from another device either" with test_tabs {
+  play_spring(() => {
+    ann = member("ann")
+    tab = ann.open_tab("/")
+    for day in [6, 13] { tab.click("Add points to Tuesday {day} April") }
+    vote(ann, 1, [(27, 100)])
+    wait(2s)
+    tab.type("Points on Tuesday 6 April", each("0", "7"))
+    tab.press("enter")
+    expect saved_paper(ann, 1) == paper_of([(27, 100)]) and tab.is_visible("Keep mine")
+  })
+}

@@ -37,6 +37,9 @@
 .one-of > * { grid-area: 1 / 1 }
 .unseen { visibility: hidden }
 
+/* The form gets the focus when the row that had it goes. */
+form:focus { outline: none }
+
 .marks { display: grid; gap: .35rem; padding: 0 }
 .marks li { display: grid; grid-template-columns: 1fr 5rem auto; gap: .4rem; align-items: center; margin: 0 }
 

@@ -38,6 +38,15 @@ pub view PaperForm(number: Int, terms: Terms, own: OwnPaper) {
     edits={edit @draft}
     key={number}
     on.submit={await Server.voting.save(number, form)}
+    on.keydown.enter={
+      // The field has just reported its number. At 0 its row goes, and the browser wouldn't then
+      // send the form.
+      if event.in_text_field {
+        event.prevent_default()
+        await next_draw()
+        form.submit()
+      }
+    }
   >
     <div class="stack">
       <hgroup>
@@ -216,11 +225,13 @@ view MarkRow(mark: Mark, on.put: Int) {
   <li>
     <span>{words.short_date(mark.day)}</span>
     <input
+      id="points-{mark.day}"
       type="number"
       min="0"
       aria-label="Points on {words.long_date(mark.day)}"
       value={@points}
       on.change={on.put(value else 0)}
+      on.keydown.enter={Window.report_change("points-{mark.day}")}
     />
     <button
       type="button"
