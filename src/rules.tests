@@ -66,3 +66,17 @@ test "on a phone, that refusal isn't hidden behind Save" {
     expect 0 < reason.y and reason.y + reason.height <= tab.bounding_box(css(".purse")).y
   })
 }
+
+test "on a phone, after that refusal, typing 0 and one tap on Save are enough" {
+  set_time_limit(2m)
+  play_on(earlier_data, () => {
+    ann = signed_in("ann")
+    tab = ann.open_tab("/")
+    tab.resize(390, 800)
+    tab.tap("Save my paper")
+    wait(1s)
+    tab.type("Points on Tuesday 14 September", "0")
+    tab.tap("Save my paper")
+    expect saved_paper(ann, 2) == in_september([(7, 20)])
+  })
+}
