@@ -263,6 +263,26 @@ test "one tap saves a typed number, whatever that changes on the screen" with te
   })
 }
 
+test "Save stays still when a row goes, however near its end a narrow page is scrolled"
+    with test_tabs {
+  set_time_limit(2m)
+  width = each(390, 700, 850)
+  play_spring(() => {
+    ann = member("ann")
+    vote(ann, 1, [(5, 1), (6, 1), (13, 1), (20, 1), (27, 1)])
+    tab = ann.open_tab("/")
+    tab.resize(width, 800)
+    for (day, short_by) in [(6, 0.0), (13, 16.0), (20, 32.0), (27, 60.0)] {
+      tab.type("Points on Tuesday {day} April", "0")
+      for distance in [2000.0, -short_by] { tab.scroll_by(css("html"), 0, distance) }
+      was = tab.bounding_box("Save my paper").y
+      tab.fire_event("Points on Tuesday {day} April", "change")
+      expect not tab.is_visible("Points on Tuesday {day} April")
+      expect (tab.bounding_box("Save my paper").y - was).abs() < 2
+    }
+  })
+}
+
 test "typing more than is left gives a day just what's left" with test_tabs {
   play_spring(() => {
     ann = member("ann")
