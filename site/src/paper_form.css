@@ -43,15 +43,21 @@ form:focus { outline: none }
 .marks { display: grid; gap: .35rem; padding: 0 }
 .marks li { display: grid; grid-template-columns: 1fr 5rem auto; gap: .4rem; align-items: center; margin: 0 }
 
-/* On a narrow screen the panel follows the calendar, so the purse stays in view at the foot. */
+/* On a narrow screen the panel follows the calendar, so the purse stays in view at the foot. The
+   form's margin has it end the page at that same height, so that it can't jump when a row goes. */
 @media (width < 58rem) {
-  form.with-panel { display: flex; flex-direction: column; align-items: stretch; gap: 1rem }
+  form.with-panel { display: flex; flex-direction: column; align-items: stretch; gap: 1rem; margin-bottom: -2.5rem }
   .panel { display: contents }
   .purse { position: sticky; order: 1; bottom: .5rem; grid-template-columns: 1fr auto; gap: .3rem 1rem; align-items: center; padding: .6rem .9rem; box-shadow: 0 2px 16px #0003 }
   .purse .status { grid-column: 1 / -1 }
   form > :global(.form-error) { scroll-margin-bottom: 12rem }
   .left { font-size: .9rem }
   .left b { font-size: 1.4rem }
+}
+
+/* The navigation is at the foot too. */
+@media (width < 48rem) {
+  .purse { bottom: 4rem }
 }
 
 @media (width < 40rem) {
@@ -62,6 +68,6 @@ form:focus { outline: none }
   .take { inset: auto .2rem .2rem; width: auto; height: 1.5rem; border-radius: 4px }
   .regulars .row { display: grid; grid-template-columns: repeat(7, 1fr); gap: 2px; width: 100% }
   .regulars button { padding-inline: 0 }
-  .purse { bottom: 4rem; column-gap: .5rem }
+  .purse { column-gap: .5rem }
   .carried { font-size: .72rem }
 }
