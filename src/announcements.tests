@@ -1,11 +1,11 @@
-import server/scenarios { Checkpoint, checkpoint, wait }
+import server/scenarios { Checkpoint, checkpoint, set_peer, wait }
 import ./account { joined }
 import ./ballots
-import ./drafts { drafted }
-import ./fixtures { spring, voting_time }
+import ./drafts { drafted, open_ballot }
+import ./fixtures { in_september, light_tining, spring, voting_time }
 import ./main { play }
 import ./people { greenkeeper, invited, member, secretary }
-import ./voting { play_spring, vote }
+import ./voting { cast, play_spring, vote }
 
 with scenarios
 
@@ -46,6 +46,33 @@ test "everyone gets the same letter, whether or not they voted or were credited"
       [letter] = letters_to(name, since) else panic("there should be one")
       expect letter.lines().filter(line => not line.is_blank()).join(" | ")
         == "Spring aeration | {news} | https://app.example/ballots/1 | The Golf Club"
+    }
+  })
+}
+
+test "a letter that waits for the relay is the same, however many have voted meanwhile" {
+  turnout = each(0, 3)
+  play(() => {
+    (keeper, voters) = (greenkeeper(), ["ann", "bo", "cy"].map(name => member(name)))
+    set_peer("smtp", :down)
+    since = checkpoint()
+    open_ballot(keeper, light_tining())
+    for voter in voters[..turnout] { cast(voter, 1, in_september([(6, 70), (20, 30)])) }
+    wait(24h)
+    expect since.outgoing_calls("MAIL").is_empty()
+
+    set_peer("smtp", :ok)
+    wait(1h)
+    expect since.outgoing_calls("MAIL").size == 5
+    for name in ["ann", "bo", "cy", "greenkeeper", "secretary"] {
+      [letter] = since.outgoing_calls("MAIL {name}@example.com") else panic("there should be one")
+      expect letter.header("subject") == "Greens aeration: voting is open"
+      expect letter.body.lines().filter(line => not line.is_blank()) == [
+        "Light tining",
+        "Put your points on the days that you most want smooth greens. Voting closes on Wednesday 3 March at 10:00.",
+        "https://app.example/ballots/1",
+        "The Golf Club",
+      ]
     }
   })
 }
