@@ -62,7 +62,8 @@ pub type UtcOffset = time.Seconds where -14h <= it <= 14h
 // Says why voting can't open on these terms now, or none if it can.
 pub fn Terms.obstacle_to_opening(self, now: Moment, utc_offset: Duration) -> Text? {
   claim (result is none)
-    == (@closes_at - now >= 48h and every start in @starts { time.date(@closes_at + utc_offset) < start })
+    == (@closes_at - now >= 48h
+      and every start in @starts { time.date(@closes_at + utc_offset) < start })
 
   if @closes_at - now < 1h * least_voting_hours {
     return "Voting can only open if its closing time is at least {least_voting_hours} hours away. Choose a later one."

@@ -1,5 +1,5 @@
-// Mails the club when a ballot opens, is counted or is withdrawn. Everyone gets the same letter, so
-// none says anything about a paper.
+// Mails the club when a ballot opens, is counted or is withdrawn. No letter depends on the papers,
+// beyond naming the winner.
 import error
 import json { Json }
 import smtp
@@ -29,9 +29,24 @@ Letters is jobs.Queue {
 
 // Call this in the change that moves the ballot to a new stage.
 pub fn announce(db: State, edit tx: Tx, number: Int) {
+  claim never uses jobs.Queue.add except [queue_letters]
+
   if db.is_sample { return }
 
-  is_opening = db.ballots.get(number)?.stage == :open
+  queue_letters(edit tx, number, db.ballots.get(number)?.stage == :open)
+}
+
+// Each caller of `announce` claims this, so that the papers can't decide whether mail goes out.
+pub spec fn was_announced(number: Int, is_opening: Bool, is_practice: Bool) -> Bool {
+  if is_practice {
+    queue_letters never called
+  } else {
+    queue_letters.calls.size == 1 and queue_letters(_, number, is_opening) called
+  }
+}
+
+// This isn't given the State, so that the papers can't decide who is mailed.
+fn queue_letters(edit tx: Tx, number: Int, is_opening: Bool) {
   for member in tx.members.list().items.filter(is_on_the_mailing_list) {
     Letters {}.add(edit tx, "club", Letter { number, member_id: member.id, is_opening })
   }
@@ -42,30 +57,59 @@ fn is_on_the_mailing_list(member: Member) -> Bool {
 }
 
 pub fn add_job(edit router: backend.Router) {
+  // A letter is written as it's sent, maybe days into the voting. So this job can only read the
+  // roll and a Bulletin, which secrecy.stet proves to tell just the winner.
+  claim never uses saved_state.Store except [
+    current_bulletin,
+    saved_state.Database.members,
+    jobs.Queue.run_calls,
+  ]
+
   router.background(() => Letters {}.run_calls(database, :one_peer, send))
 }
 
 fn send(job: jobs.Job<Letter>) fails error.Error {
   Letter { number, member_id, is_opening } = job.value
   member = database.members().get(member_id) else return
-  ballot = database.state().ballots.get(number) else return
+  news = current_bulletin(number) else return
 
   // A letter may have waited days for the relay.
-  if not is_on_the_mailing_list(member) or is_opening != (ballot.stage is :open) { return }
+  if not is_on_the_mailing_list(member) or is_opening != news.is_opening { return }
 
   mailer = mail_settings.mailer()
   address =
     smtp.Address.parse_international(member.name) else fail jobs.give_up(error.other("bad address"))
   link: Href = "{mail_settings.site_url()}/ballots/{number}"
-  (heading, news) = wording(ballot)
   message = smtp.Mail {
     sender: smtp.Mailbox { name: "", address: mailer.sender },
     to: [smtp.Mailbox { name: "", address }],
-    subject: "Greens aeration: {heading}",
-    text: "{ballot.terms.title}\n\n{news}\n\n{link}\n\n{club.name_of(database.state())}\n",
+    subject: "Greens aeration: {news.heading}",
+    text: "{news.title}\n\n{news.text}\n\n{link}\n\n{news.club_name}\n",
   }
 
   jobs.require_sent(mail.try_send_smtp(mailer.relay, job.idempotency_key, message))
+}
+
+// All that a letter says about a ballot.
+pub data Bulletin { is_opening: Bool, heading: Text, title: Text, text: Text, club_name: Text }
+
+fn current_bulletin(number: Int) -> Bulletin? {
+  // This function is let off the claim above, so it mustn't add anything.
+  claim any saved_state.Database<State>.state(_) returned db { result == bulletin(db, number) }
+
+  bulletin(database.state(), number)
+}
+
+pub fn bulletin(db: State, number: Int) -> Bulletin? {
+  ballot = try db.ballots.get(number)
+  (heading, text) = wording(ballot)
+  Bulletin {
+    is_opening: ballot.stage is :open,
+    heading,
+    title: ballot.terms.title,
+    text,
+    club_name: club.name_of(db),
+  }
 }
 
 fn wording(ballot: Ballot) -> (Text, Text) {

@@ -46,6 +46,8 @@ export query list(user: User, db: State) -> List<PostedBallot> {
 
 // Calls off an open ballot. Its papers are never counted.
 export mutation withdraw(user: User, edit db: State, edit tx: Tx, number: Int, reason: Reason) {
+  claim if succeeds { announcements.was_announced(number, false, db.is_sample) }
+
   ballot = access.ballot_still_open(db, user, number, :run_ballots, tx.now)
   db.ballots.put(number, Ballot { ..ballot, stage: :withdrawn(reason) })
   announcements.announce(db, edit tx, number)

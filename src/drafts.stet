@@ -49,6 +49,8 @@ export mutation open_voting(
       and opened.terms.obstacle_to_opening((old tx).now, utc_offset) is none
   }
 
+  claim if succeeds { announcements.was_announced(result, true, db.is_sample) }
+
   terms = terms_as_seen(db, user, seen)
   if db.has_open_ballot() {
     fail calls.invalid("Another ballot is still open. Wait for its result, or withdraw it.")

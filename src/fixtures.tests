@@ -35,7 +35,8 @@ pub fn light_tining() -> Terms {
   }
 }
 
-// Its recovery periods are 6 to 15 and 13 to 22 September, so both dates spoil the 13th to the 15th.
+// Its recovery periods are 6 to 15 and 13 to 22 September, so both dates spoil the 13th to the
+// 15th.
 pub fn autumn() -> Terms {
   Terms { ..spring(), title: "Autumn aeration", starts: [september(6), september(13)] }
 }

@@ -13,7 +13,11 @@ import server/http
 import server/private_rows
 import server/saved_state
 import ./access
+import ./account_mail
+import ./announcements
+import ./ballots
 import ./closing
+import ./drafts
 import ./people
 import ./routes
 import ./secrecy  // so that its proofs are part of the program
@@ -24,6 +28,20 @@ claim never uses private_rows.read_as except [
   access.own_reader,
   closing.count_ballot,
   state.State.rules,
+]
+
+// Only these queue letters to the club, and each claims just when it does.
+claim never uses announcements.queue_letters except [
+  drafts.open_voting,
+  ballots.withdraw,
+  closing.count_if_due,
+]
+
+// Only these send mail, and a claim in each one's module keeps it from the papers.
+claim never uses Net.connect except [
+  announcements.add_job,
+  account_mail.send_codes,
+  account_mail.send_links,
 ]
 
 fn main() {

@@ -7,9 +7,10 @@ import server/private_rows { Private }
 import ../share/paper { Paper }
 import ../share/terms { Terms, UtcOffset }
 import ./account
+import ./announcements
 import ./ballots
 import ./club
-import ./count
+import ./count { Count }
 import ./drafts { DraftBallot }
 import ./points
 import ./state { Ballot, ClubName, Reason, SavedPaper, State }
@@ -279,4 +280,27 @@ pub fn clear_sample_tells_nothing(db: State, tx: Tx, vote: Vote, user: User) -> 
   claim result
 
   same_effect(db, tx, vote, user, (it, _) => club.clear_sample(user, edit it))
+}
+
+// ## Mail
+
+// A ballot's count is replaced by any other that has the same winner.
+pub data Recount { number: Int, figures: Count }
+
+fn with_recount(take db: State, recount: Recount) -> State {
+  if db.ballots.get(recount.number) is some(ballot)
+      and ballot.stage is :counted(saved)
+      and saved.winning_date() == recount.figures.winning_date() {
+    db.ballots.put(recount.number, Ballot { ..ballot, stage: :counted(recount.figures) })
+  }
+
+  db
+}
+
+pub fn bulletin_tells_only_the_winner(db: State, vote: Vote, recount: Recount, number: Int) -> Bool
+    fails nothing {
+  claim result
+
+  other = with_recount(with_vote(db, vote), recount)
+  announcements.bulletin(db, number) == announcements.bulletin(other, number)
 }

@@ -83,6 +83,9 @@ export mutation save(
     (db.papers.row((number, user.id)) is none) == result.is_empty()
   }
 
+  // Voting neither queues a letter nor cancels one.
+  claim identical(tx, old tx)
+
   ballot = access.ballot_still_open(db, user, number, :vote, tx.now)
   paper = change.over(access.own_paper(db, user, number))
   check_paper(paper, ballot.terms, access.own_allowance(db, user, number))

@@ -71,7 +71,9 @@ pub view PaperForm(number: Int, terms: Terms, own: OwnPaper) {
           />
         }
         view bumpy_day(date) {
-          <div class="closed-day"><DayFace date={date} points={marking.points_on(@paper, date)}/></div>
+          <div class="closed-day">
+            <DayFace date={date} points={marking.points_on(@paper, date)}/>
+          </div>
         }
       </Calendar>
     </div>
