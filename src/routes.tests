@@ -14,7 +14,8 @@ with scenarios
 
 type Golfer = ann | bo | cy
 
-// Days in April, and the spring ballot's start dates. It allows 10 days for recovery.
+// Days in April, and the spring ballot's start dates. Recovery takes 10 days, or 22 in a slow
+// season, when every date spoils the 26th.
 const playing_days = [5, 14, 21, 26]
 const start_days = [5, 12, 26]
 
@@ -23,15 +24,18 @@ type Lots = Int where 0 <= it <= 4
 type Step = send(Golfer, lots: [Lots; 4]) | take_back(Golfer) | restart
 type Steps = List<Step> where it.size <= 8
 
-// How many other members vote, so that the turnout falls on both sides of five. Their papers cost
-// each date the same.
+// How many other members vote, so that the turnout falls on both sides of five.
 type Others = Int where 0 <= it <= 4
 
-data Season { tie_rule: TieRule, steps: Steps, others: Others, is_withdrawn: Bool }
+data Season { tie_rule: TieRule, steps: Steps, others: Others, is_slow: Bool, is_withdrawn: Bool }
 type Seasons = List<Season> where 2 <= it.size <= 4
 
-fn cost(marks: [(Int, Int)], start_day: Int) -> Int {
-  marks.sum(((day, points)) => if start_day <= day <= start_day + 9 { points } else { 0 })
+fn cost(marks: [(Int, Int)], start_day: Int, recovery_days: Int) -> Int {
+  marks.sum(((day, points)) => if start_day <= day < start_day + recovery_days {
+    points
+  } else {
+    0
+  })
 }
 
 test "season after season, the server agrees with a plain model" (seasons: Seasons) {
@@ -41,17 +45,18 @@ test "season after season, the server agrees with a plain model" (seasons: Seaso
     others = ["di", "ed", "flo", "gus"].map(name => member(name))
     var carried = [0, 0, 0]
     for index, season in seasons {
-      number = index + 1
+      (number, recovery_days) = (index + 1, if season.is_slow { 22 } else { 10 })
       open_ballot(office, Terms {
         ..spring(),
+        recovery_days,
         closes_at: Clock.now() + voting_time,
         tie_rule: season.tie_rule,
       })
 
       var papers = List.filled(3, List<(Int, Int)>())
       for other in others[..season.others] {
-        vote(other, number, [(14, 1), (26, 1)])
-        papers.push([(14, 1), (26, 1)])
+        vote(other, number, [(14, 1), (27, 1)])
+        papers.push([(14, 1), (27, 1)])
       }
 
       for step in season.steps {
@@ -60,12 +65,17 @@ test "season after season, the server agrees with a plain model" (seasons: Seaso
             who = Int(golfer)
             marks =
               List.filled_by(4, i => (playing_days[i], 15 * lots[i])).filter(mark => mark.1 > 0)
-            if marks.sum(mark => mark.1) <= 100 + carried[who] {
-              vote(golfers[who], number, marks)
-              papers[who] = marks
-            } else {
+            banks_points =
+              marks.any(mark => start_days.all(day => cost([mark], day, recovery_days) > 0))
+            if marks.sum(mark => mark.1) > 100 + carried[who] {
               expect vote(golfers[who], number, marks) fails e
                 and e.message.ends_with("you hold {100 + carried[who]}.")
+            } else if banks_points {
+              expect vote(golfers[who], number, marks) fails e
+                and e.message.contains("bumpy whichever date wins")
+            } else {
+              vote(golfers[who], number, marks)
+              papers[who] = marks
             }
           }
           :take_back(golfer) => {
@@ -85,7 +95,7 @@ test "season after season, the server agrees with a plain model" (seasons: Seaso
       if season.is_withdrawn {
         expect shown.ballot.stage == :withdrawn("Frost")
       } else {
-        costs = start_days.map(day => (day, papers.sum(marks => cost(marks, day))))
+        costs = start_days.map(day => (day, papers.sum(marks => cost(marks, day, recovery_days))))
         tied = costs.filter(one => costs.all(other => one.1 <= other.1))
         (winner, _) = tied[if season.tie_rule is :earliest { 0 } else { tied.size - 1 }]
         :counted(notice) = shown.ballot.stage else panic("it isn't counted")
@@ -99,7 +109,7 @@ test "season after season, the server agrees with a plain model" (seasons: Seaso
             and totals.papers == turnout
         }
 
-        for who in 0..3 { carried[who] = cost(papers[who], winner) }
+        for who in 0..3 { carried[who] = cost(papers[who], winner, recovery_days) }
       }
 
       for who in 0..3 {
