@@ -1,43 +1,52 @@
 # Greens Aeration Ballot
 
-A golf club's web app for choosing when to aerate its greens. The head greenkeeper posts the start dates that his crew can manage. Each member puts 100 points, in secret, on the days that they most want to play. At closing, the date that spoils the fewest points wins, and the result is posted as a club notice. Members get their spoiled points back in the next ballot.
+A golf club's web app for choosing when to aerate its greens. The head greenkeeper posts the start dates that his crew can manage. Each member puts 100 points, in secret, on the days that they most want to play. At closing, the date that spoils the fewest points wins, and the result is posted as a club notice. That gives each date's cost, unless fewer than five papers were returned. Members get their spoiled points back in the next ballot.
 
     ADMIN_EMAIL=you@example.com ADMIN_PASSWORD=a-long-password stet run --watch
 
 Open http://127.0.0.1:8081 and sign in with those details, as the club's secretary. Press **Load the sample club** to try a ballot, and **Skip to closing** to see its notice. Under **Club**, name your own, invite the greenkeeper and admit members. Mail is printed until you set up a relay. It needs Node 22.15 or later, and `stet test` and `stet prove` check it. Some of the tests need Chromium.
 
 ## What's proved, and what's tested
-NOTES.md has the rules. "Every change" below leaves out loading and clearing the sample, for which it's proved only that the secretary does it, into a club with no ballots or leaving none behind, and that clearing it keeps the drafts. That the sample's own ballots and papers keep the rules is tested.
+NOTES.md has the rules. "Every change" below leaves out loading and clearing the sample, for which it's proved only that the secretary does it, into a club with no ballots or leaving none behind, that its open ballot has 48 hours to run, and that clearing it keeps the drafts. That the sample's own ballots and papers keep the rules is tested.
 
 | Rule | What's proved | What's only tested |
 |-|-|-|
 | Nobody spends more than they hold | It holds for every change | |
 | Only you can change your paper, and never after closing | It holds for every change, so disabling you or changing your role can't touch it | |
-| You may revise until closing | A member's paper is accepted exactly when the ballot is open, its closing time is still to come, the points are within their allowance and on days that a date would spoil, and the paper that it replaces is the one they saw. The paper that's saved is the one that was sent | That the page sends what it shows, and that a paper outlasts a restart |
+| You may revise until closing | A member's paper is accepted exactly when the ballot is open, its closing time is still to come, the points are within their allowance and on days that one date spoils and another spares, and the paper that it replaces is the one they saw. The paper that's saved is the one that was sent | That the page sends what it shows, by Save or by Enter, and that a paper outlasts a restart |
+| Points can't be banked | No change saves a paper with points on a day that every date spoils. For any paper that's accepted, some date would spoil at most half of it | How the calendar shows such days, and what a member sees whose earlier paper has points on one |
 | Marking the calendar keeps to your allowance | A day gets as near to the points wanted as the allowance permits, and no other day changes. Spreading places all that's left, evenly, on just the days given | Which days and numbers each button passes, and that the paper stays in date order, which is also checked at run time |
 | A ballot's dates, recovery time, closing time and tie rule are fixed once it opens | It holds for every change. It opens on the terms that its opener saw, and closes before its first date by the time zone that the opener's browser sends | |
+| A ballot opens at least 48 hours before it closes | It holds for every change | That exactly 48 hours is enough, and that the draft form gives the rule |
 | Only the greenkeeper or the secretary opens or withdraws a ballot, and none opens while another is open | It holds for every change | That they can |
 | No real ballot is counted early, and a result never changes | It holds for every change. When the closing job is given a ballot that's due, it counts it | That the job runs at closing, even after a crash |
 | Each date is charged the points in its recovery period, the cheapest wins, and the tie rule chooses between equals | Every change that saves a result saves that count, over each of the ballot's papers once, and no others | |
-| The notice shows the cost of every date | The server sends the saved winner and all the saved costs, and the turnout just when it's five or more. The first screen is sent the newest ballot | How the page sets them out, and that the mail names the winner |
+| From five papers up, the notice shows the cost of every date | The server sends the saved winner, and sends all the saved costs and the turnout just when there are five papers or more. The first screen is sent the newest ballot | How the page sets them out, and that the mail names the winner |
 | Spoiled points are credited exactly once | An allowance is 100, plus just what the last counted ballot spoiled on your saved paper. Each row of My points has that allowance | The other figures under My points |
 | Nobody sees another's choices, or a total before closing | See Secrecy, below | See Secrecy, below |
 
-That only the secretary names the club, or sets someone else's name, is proved for every change. The rest of the page, the mail and the accounts are only tested. The proofs are about calls that return, so they don't rule out a panic, and they trust Stet's store and its sign-in.
+That only the secretary names the club, or sets someone else's name, is proved for every change. Apart from their secrecy, the mail and the accounts are only tested, as is the rest of the page. The proofs are about calls that return, so they don't rule out a panic, and they trust Stet's store and its sign-in.
 
 ### Secrecy
 The compiler checks that only a paper's owner, the count and the rules can open one. That check doesn't hide who has voted, or stop code from running the count early. src/secrecy.stet proves that casting, revising or taking back any paper makes no difference to what anyone else is told or refused, at any stage of a ballot, by these calls:
 - every query but the secretary's roll of members;
 - saving a paper, adding, editing, discarding and opening a draft, withdrawing a ballot, renaming the club and clearing the sample. Nor does it change what these save.
 
-That proof leaves out the count, which is meant to publish the costs, and so "Skip to closing" and loading the sample too. It also leaves out the mail, the roll and the other account routes, and any export that's added without a proof of its own. For routes, src/access.tests plays scenes twice, changing only a secret, and compares the replies. Its scenes have open, counted, withdrawn and practice ballots, and papers that were revised or taken back. Another test shows that voters and others get the same mail. Nothing checks how long a reply takes.
+It also proves that any two sets of fewer than five papers give the same notice if they choose the same date. The server still saves such a ballot's costs, but only src/count.stet can read them.
 
-The published costs can give away a very small ballot (see NOTES.md). Whoever can read the server's disk can read the papers, even some that were revised or taken back, and its log shows who has saved one.
+Those proofs leave out the changes that count a ballot, which are closing, "Skip to closing" and loading the sample. They also leave out the roll and the other account routes, and any export that's added without a proof of its own. For routes, src/access.tests plays scenes twice, changing only a secret, and compares the replies. Its scenes have open, counted, small, withdrawn and practice ballots, and papers that were revised or taken back. Nothing checks how long a reply or a letter takes.
+
+For mail, it's proved that what a letter says about a ballot is the same whatever the papers and the totals are, given the winner. It's also proved that opening, withdrawing or counting a real ballot always queues just one mailing, and that voting queues or cancels none. The compiler checks that nothing else queues one, and that the code that addresses and sends any mail has no other way to the papers.
+
+### Whom you have to trust
+- **The server must be run by someone with no stake in the result.** Whoever can read its disk can read the papers, even some that were revised or taken back, and its log shows who has saved one.
+- **The secretary is trusted with the roll, even during voting.** A dishonest one could swing a result, by taking away votes or admitting accounts of their own. They could also expose a paper, by adding accounts until a ballot has five papers, and taking their own from the costs.
 
 ## Finding your way
 - src/ is the server. Start at state.stet and rules.stet for the data and its rules, access.stet for who may see what, and count.stet and allowance.stet for the arithmetic.
 - site/src/ is the page, and share/ has what both sides use.
 - The .tests files play scenes in which several people use the real page and server. src/routes.tests compares generated seasons with a plain model.
+- src/earlier_release/ is a small club's data from before the rules on brief ballots and bumpy days. src/rules.tests starts the server on it.
 - proofs/found/ keeps the proofs that took a long search. `stet prove` writes it, and it belongs in git.
 
 The page uses Stet's look, icons, avatars, data tables, dialogs, menus and toasts. It leaves out tabs, since each screen has its own address, tooltips, since many members will be on phones, and the combobox, since no list of choices is longer than three. The calendar is our own, as Stet has no part for one.
