@@ -25,7 +25,7 @@ type Step = send(Golfer, lots: [Lots; 4]) | take_back(Golfer) | restart
 type Steps = List<Step> where it.size <= 8
 
 // How many other members vote, so that the turnout falls on both sides of five.
-type Others = Int where 0 <= it <= 4
+type Others = Int where 0 <= it <= 5
 
 data Season { tie_rule: TieRule, steps: Steps, others: Others, is_slow: Bool, is_withdrawn: Bool }
 type Seasons = List<Season> where 2 <= it.size <= 4
@@ -42,7 +42,7 @@ test "season after season, the server agrees with a plain model" (seasons: Seaso
   set_time_limit(2m)
   play(() => {
     (office, golfers) = (secretary(), Golfer.all.map(golfer => member(golfer.name)))
-    others = ["di", "ed", "flo", "gus"].map(name => member(name))
+    others = ["di", "ed", "flo", "gus", "hal"].map(name => member(name))
     var carried = [0, 0, 0]
     for index, season in seasons {
       (number, recovery_days) = (index + 1, if season.is_slow { 22 } else { 10 })
