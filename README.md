@@ -36,7 +36,7 @@ It also proves that any two sets of fewer than five papers give the same notice 
 
 Those proofs leave out the changes that count a ballot, which are closing, "Skip to closing" and loading the sample. They also leave out the roll and the other account routes, and any export that's added without a proof of its own. For routes, src/access.tests plays scenes twice, changing only a secret, and compares the replies. Its scenes have open, counted, small, withdrawn and practice ballots, and papers that were revised or taken back. Nothing checks how long a reply or a letter takes.
 
-For mail, it's proved that what a letter says about a ballot is the same whatever the papers and the totals are, given the winner. It's also proved that opening, withdrawing or counting a real ballot always queues just one mailing, and that voting queues or cancels none. The compiler checks that nothing else queues one, and that the code that addresses and sends any mail has no other way to the papers.
+For mail, it's proved that what a letter says about a ballot is the same whatever the papers and the totals are, given the winner. It's also proved that opening, withdrawing or counting a real ballot always queues just one mailing, and that voting queues or cancels none. The compiler checks that nothing else starts such a mailing, and that the code that addresses and sends any mail has no other way to the papers. That doesn't cover when an account's mail is queued, and a new way to queue letters would need a claim of its own.
 
 ### Whom you have to trust
 - **The server must be run by someone with no stake in the result.** Whoever can read its disk can read the papers, even some that were revised or taken back, and its log shows who has saved one.
