@@ -6,7 +6,7 @@
 - A **visitor** can sign in or apply for an account, and sees nothing else.
 - An **applicant** sees no ballots and has no vote until the secretary admits them, so nobody gets a second allowance by signing up twice.
 - A **member** reads ballots and notices, votes, and sees their own papers and points.
-- The **greenkeeper** reads ballots and notices, and drafts, opens and withdraws ballots. He doesn't vote.
+- The **greenkeeper** reads ballots and notices, and drafts, opens, withdraws and amends ballots. He doesn't vote.
 - The **secretary** is a member who also admits people, gives out roles, names the club, loads and clears the sample club, and can stand in for the greenkeeper. They're trusted with the roll, even during voting.
 
 ### The ballot
@@ -22,8 +22,14 @@
 - Only one ballot is open at a time.
 - Each date is charged all the points in its recovery period, and the cheapest wins. The ballot's tie rule chooses between equals.
 - No ballot is counted before it closes, and a result never changes.
-- Spoiled points are credited exactly once, in the next ballot.
-- The sample club never mixes with real ballots. It can only be loaded before the first one. While it's loaded every ballot is practice, and can be counted early. Clearing it erases them all, with their papers and credits.
+- Spoiled points are credited exactly once, in the next ballot. However often a ballot is amended, it gives each member one credit: their points in the period that stood when the next ballot opened.
+- What a member holds in a ballot never changes once it has opened.
+- The sample club never mixes with real ballots. It can only be loaded before the first one. While it's loaded every ballot is practice, and can be counted early. Clearing it erases them all, with their papers, amendments and credits.
+
+### Amendments
+- Only a counted ballot can be amended, and the latest amendment stands. None is ever edited or removed, except by clearing the sample.
+- An amendment changes no paper and no count, and tells nobody anything about another's paper.
+- Nobody is shown or sent a total for an amended period.
 
 ## Other rules
 - A ballot offers 2 to 6 dates and 1 to 42 days of recovery. The day of the work is the first of those days.
@@ -41,4 +47,14 @@
 - The sample's made-up papers are different each time that it's loaded, so that nobody can take them from its notice and be left with a real member's.
 - An open ballot may be withdrawn, in public and with a reason, until its closing time. It's then never counted, and neither uses up a credit nor adds to one.
 - Someone who is admitted during a ballot can vote in it. A saved paper still counts if its member is then disabled or given another role, so the secretary can't strike out votes.
-- Everyone who has been admitted or invited, and isn't disabled, is mailed when a real ballot opens, is counted or is withdrawn.
+- Everyone who has been admitted or invited, and isn't disabled, is mailed when a real ballot opens, is counted, is withdrawn or is amended.
+- Every letter that gives the date of the work also says when the greens will be smooth again. A result or an amendment isn't sent if its ballot is amended while the letter waits for the relay.
+- An amendment gives a start date and 1 to 42 days of recovery, or calls the work off, with a public reason of up to 300 characters. The date can be any after the ballot's closing day, by the clock of whoever opened it, even one that's past.
+- An amendment is refused, with the reason, if it changes nothing, or if another was posted while it was being written. A repeated request posts only once.
+- The amendment's form draws the new recovery period, and says whether credits will move. If a later ballot opens while it's being written, it's stopped once, so that nobody confirms it on a promise that no longer holds.
+- An amendment makes each member's credit their points in its period, and work that's called off credits nothing. Once any later ballot has opened, even one since withdrawn, it moves no credit, and says so.
+- An amended notice leads with what now stands, lists every amendment with its reason and its day of posting by the reader's clock, and ends with the result as it was declared. The noticeboard gives what stands, marked as amended.
+- My points and the panel beside a notice show the credit really given. The panel marks each day as spoiled or smooth by what now stands.
+- A member can choose several weekdays and spread what's left over them together. The earliest days get any odd points.
+- From two days before closing upward, a ballot's heading gives the whole days that are left, rounded down.
+- On a phone, the first week of the sample's calendar is on the first screen.
