@@ -55,7 +55,7 @@ export mutation count_sample_now(user: User, edit db: State, edit tx: Tx, number
   closing.count_ballot(edit db, number)
 }
 
-// Erases every ballot and paper, and with them every credit. Accounts and drafts stay.
+// Erases every ballot, paper and amendment, and with them every credit. Accounts and drafts stay.
 export mutation clear_sample(user: User, edit db: State) {
   // `State.rules` lets this change off, so it would allow the greenkeeper's drafts to go too.
   claim identical(db.drafts.contents(), (old db).drafts.contents())
@@ -65,5 +65,6 @@ export mutation clear_sample(user: User, edit db: State) {
 
   db.ballots.clear()
   db.papers.clear()
+  db.amendments.clear()
   db.is_sample = false
 }

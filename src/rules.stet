@@ -1,4 +1,5 @@
 // The tests behind `State.rules`. Each compares the State before a change with the State after it.
+import time
 import ./roles { Role }
 import ./state { State }
 
@@ -40,6 +41,7 @@ pub fn endings_are_timely(before: State, after: State, now: Moment) -> Bool {
 // Whether the change leaves alone what only the greenkeeper may do. The server does the counting.
 pub fn posts_nothing(before: State, after: State) -> Bool {
   after.drafts.all_changes(before.drafts, (_, _, _) => false)
+    and after.amendments.all_changes(before.amendments, (_, _, _) => false)
     and after.ballots.all_changes(before.ballots, (_, _, now) => now?.stage is some(:counted(_)))
 }
 
@@ -57,8 +59,27 @@ pub fn papers_are_in_time(before: State, after: State, now: Moment) -> Bool {
   })
 }
 
+pub fn amendments_follow_on(before: State, after: State, now: Moment) -> Bool {
+  after.amendments.all_changes(before.amendments, ((number, position), _, changed) => {
+    amendment = changed else return true
+    ballot = before.ballots.get(number) else return false
+    closing_day = time.date(ballot.terms.closes_at + ballot.utc_offset)
+    ballot.stage is :counted(_)
+      and position == before.amendments.count_under(number) + 1
+      and amendment.posted_at == now
+      and not (amendment.plan is :aerate(period) and period.start <= closing_day)
+  })
+}
+
+pub fn credits_settle_at_opening(before: State, after: State) -> Bool {
+  after.amendments.all_changes(before.amendments, ((number, _), _, changed) => {
+    amendment = changed else return true
+    amendment.moves_credit != before.has_ballot_after(number)
+  })
+}
+
 // The sample is only loaded into a club with no ballots, and leaves none behind.
 pub fn sample_is_apart(before: State, after: State) -> Bool {
   if after.is_sample { return before.ballots.size() == 0 }
-  after.ballots.size() == 0 and after.papers.size() == 0
+  after.ballots.size() == 0 and after.papers.size() == 0 and after.amendments.size() == 0
 }

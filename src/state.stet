@@ -5,6 +5,7 @@ import server/private_rows { Private, Reader }
 import server/saved_state
 import server/store
 import ../share/paper { Mark, Paper, spent }
+import ../share/plan { Plan }
 import ../share/terms { Terms, UtcOffset }
 import ./allowance
 import ./count { Count }
@@ -38,6 +39,9 @@ pub BallotIndexes is store.Indexes<Int, Ballot> {
 
 pub data SavedPaper { marks: Paper }
 
+// `moves_credit` is false if a later ballot had already opened, which settles the credits.
+pub data Amendment { plan: Plan, reason: Reason, posted_at: Moment, moves_credit: Bool }
+
 pub type State {
   pub names: store.Table<Text, UserName> = store.Table(),     // by user id
   pub drafts: store.Table<Text, SavedDraft> = store.Table(),  // by id
@@ -47,6 +51,9 @@ pub type State {
 
   // By ballot and member. main.stet lists the only functions that can look inside one.
   pub papers: store.Table<(Int, Text), Private<SavedPaper>> = store.Table(),
+
+  // By ballot and position. Each ballot's are numbered from 1, in the order that they were posted.
+  pub amendments: store.Table<(Int, Int), Amendment> = store.Table(),
 
   pub club_name: ClubName? = none,
 
@@ -63,6 +70,12 @@ pub fn State.has_open_ballot(self) -> Bool {
   claim result == any number: Int { @ballots.row(number) is some(found) and found.stage is :open }
 
   @ballots.all().values().any(ballot => ballot.stage is :open)
+}
+
+pub fn State.has_ballot_after(self, number: Int) -> Bool {
+  claim result == any later: Int { later > number and @ballots.row(later) is not none }
+
+  @ballots.all().keys().any(later => later > number)
 }
 
 // Every paper in a ballot, for a caller that can make a Reader for anyone.
@@ -118,7 +131,7 @@ pub State is saved_state.Stored {
   // nothing is saved. Each `proved require` is also proved for every mutation and job.
   fn rules(before: State, after: State, edit tx: saved_state.Tx) {
     // A new table won't compile until it's listed here. Give it a rule, or write `name: _`.
-    State { names, drafts: _, ballots, papers, club_name, is_sample } = after
+    State { names, drafts: _, ballots, papers, amendments, club_name, is_sample } = after
 
     only_own_name = names.all_changes(before.names, (member_id, _, _) => member_id == tx.user_id)
     kept_names = tx.keeps_rule(
@@ -139,6 +152,12 @@ pub State is saved_state.Stored {
     )
     proved require kept_time_to_vote
 
+    kept_record = tx.keeps_rule(
+      "an amendment is never edited or removed, except by clearing the sample",
+      amendments.all_old_rows(before.amendments, _ => before.is_sample and not is_sample),
+    )
+    proved require kept_record
+
     // The sample comes and goes with a whole history, so the rules below can't judge that change.
     role = roles.with_rank(tx.role)
     if is_sample != before.is_sample {
@@ -151,7 +170,7 @@ pub State is saved_state.Stored {
     }
 
     kept_posting = tx.keeps_rule(
-      "only the greenkeeper or the secretary drafts, opens or withdraws a ballot",
+      "only the greenkeeper or the secretary drafts, opens, withdraws or amends a ballot",
       roles.may(role, :run_ballots) or rules.posts_nothing(before, after),
     )
     proved require kept_posting
@@ -213,5 +232,17 @@ pub State is saved_state.Stored {
 
     kept_counts = tx.keeps_rule("a result is the count of the ballot's papers", counts_are_true)
     proved require kept_counts
+
+    kept_order = tx.keeps_rule(
+      "an amendment comes after its ballot's count, its closing day and its other amendments",
+      rules.amendments_follow_on(before, after, tx.now),
+    )
+    proved require kept_order
+
+    kept_settlement = tx.keeps_rule(
+      "an amendment moves credit just until a later ballot opens",
+      rules.credits_settle_at_opening(before, after),
+    )
+    proved require kept_settlement
   }
 }

@@ -1,6 +1,7 @@
 // These tests break each rule in `State.rules` on purpose. The mutations never do, so nothing else
 // would notice if a rule were weakened or removed.
-import ./fixtures { april, autumn, closing, in_september, paper_of, spring }
+import ../share/period { Period }
+import ./fixtures { april, autumn, closing, in_september, march, paper_of, spring }
 
 fn club(stage: Stage = :open) -> State {
   var club = State {}
@@ -62,12 +63,13 @@ test "a ballot opens at least 48 hours before it closes, even in the sample" {
   })
 }
 
-test "only the greenkeeper or the secretary drafts, opens or withdraws a ballot" {
+test "only the greenkeeper or the secretary drafts, opens, withdraws or amends a ballot" {
   for role in Role.all {
     may = role is :greenkeeper | :secretary
     expect may == is_allowed(club(), role, db => db.drafts.put("a", SavedDraft { terms: spring() }))
     expect may == is_allowed(State {}, role, at: opening(), db => set_stage(edit db, 1, :open))
     expect may == is_allowed(club(), role, db => set_stage(edit db, 1, :withdrawn("Frost")))
+    expect may == is_allowed(counted_club(), role, db => db.amendments.put((1, 1), calling_off()))
   }
 }
 
@@ -183,6 +185,61 @@ test "what a member holds includes their own spoiled points, and nobody else's" 
   expect not is_allowed(next, :member, db => mark(edit db, 2, "ann", 131))
 }
 
+fn counted_club() -> State { club_with_papers(true_count()) }
+
+// It's dated when `is_allowed` makes its change.
+fn calling_off() -> Amendment {
+  Amendment { plan: :called_off, reason: "Rain", posted_at: closing() - 1ms, moves_credit: true }
+}
+
+test "an amendment is never edited or removed, except by clearing the sample" {
+  var amended = counted_club()
+  amended.is_sample = each(false, true)
+  amended.amendments.put((1, 1), calling_off())
+  reworded = Amendment { ..calling_off(), reason: "Snow" }
+  expect not is_allowed(amended, :secretary, db => db.amendments.put((1, 1), reworded))
+  expect not is_allowed(amended, :secretary, db => db.amendments.remove((1, 1)))
+}
+
+test "only a counted ballot is amended" {
+  stage = each(Stage.open, :withdrawn("Frost"))
+  expect not is_allowed(club(stage), :secretary, db => db.amendments.put((1, 1), calling_off()))
+  expect not is_allowed(counted_club(), :secretary, db => db.amendments.put((2, 1), calling_off()))
+}
+
+test "an amendment takes the next position, and is dated when it's posted" {
+  var amended = counted_club()
+  amended.amendments.put((1, 1), calling_off())
+  for position in [0, 2, 3] {
+    expect is_allowed(amended, :secretary, db => db.amendments.put((1, position), calling_off()))
+      == (position == 2)
+  }
+
+  backdated = Amendment { ..calling_off(), posted_at: opening() }
+  expect not is_allowed(amended, :secretary, db => db.amendments.put((1, 2), backdated))
+}
+
+test "amended work starts after the closing day, by the club's clock" {
+  (utc_offset, closing_day): (UtcOffset, Int) = each((0s, 3), (14h, 4), (-11h, 2))
+  var before = State {}
+  before.ballots.insert(1, Ballot { terms: spring(), stage: true_count(), utc_offset })
+  for day in 1..=5 {
+    moving = Amendment { ..calling_off(), plan: :aerate(Period { start: march(day), days: 10 }) }
+    expect is_allowed(before, :secretary, db => db.amendments.put((1, 1), moving))
+      == (day > closing_day)
+  }
+}
+
+test "an amendment moves credit just until a later ballot opens" {
+  (next, moves_credit) =
+    (each(none, some(Stage.open), some(:withdrawn("Frost"))), each(true, false))
+  var before = counted_club()
+  if next is some(stage) { set_stage(edit before, 2, stage) }
+  amendment = Amendment { ..calling_off(), moves_credit }
+  expect is_allowed(before, :secretary, db => db.amendments.put((1, 1), amendment))
+    == (moves_credit == (next is none))
+}
+
 test "the secretary's sample never mixes with real ballots" {
   expect is_allowed(State {}, :secretary, db => db.is_sample = true)
   expect not is_allowed(State {}, :greenkeeper, db => db.is_sample = true)
@@ -190,12 +247,15 @@ test "the secretary's sample never mixes with real ballots" {
 
   var sample = club_with_papers()
   sample.is_sample = true
+  sample.amendments.put((1, 1), calling_off())
   (clears_ballots, clears_papers) = (each(true, false), each(true, false))
+  clears_amendments = each(true, false)
   may_end = is_allowed(sample, :secretary, db => {
     db.is_sample = false
     if clears_ballots { db.ballots.clear() }
     if clears_papers { db.papers.clear() }
+    if clears_amendments { db.amendments.clear() }
   })
 
-  expect may_end == (clears_ballots and clears_papers)
+  expect may_end == (clears_ballots and clears_papers and clears_amendments)
 }
