@@ -4,6 +4,7 @@ import calls
 import server/backend { User }
 import server/private_rows { Reader }
 import ../share/paper { Paper }
+import ../share/period { Period }
 import ../share/terms { Terms }
 import ./allowance
 import ./roles { Action }
@@ -52,6 +53,15 @@ pub fn ballot_still_open(
   }
 
   found
+}
+
+// Returns the ballot, and the period that its count chose.
+pub fn ballot_to_amend(db: State, user: User, number: Int) -> (Ballot, Period) {
+  permit(user, :run_ballots)
+  found = ballot(db, user, number)
+  :counted(count) = found.stage
+    else fail calls.invalid("Only a ballot that has been counted can be amended.")
+  (found, found.terms.period(count.winning_date()))
 }
 
 // ## Drafts

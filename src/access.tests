@@ -236,7 +236,7 @@ fn set_up_users(name: Str) -> Customer {
     people: [voter],
     staff: [copy office, copy keeper],
     staff_only: [
-      "/_calls/people/*", "/_calls/drafts/*", "/_calls/ballots/withdraw",
+      "/_calls/people/*", "/_calls/drafts/*", "/_calls/amendments/*", "/_calls/ballots/withdraw",
       "/_calls/club/rename", "/_calls/club/load_sample", "/_calls/club/count_sample_now",
       "/_calls/club/clear_sample",
     ],
@@ -254,5 +254,5 @@ const only_once_admitted = "/_calls/* except /_calls/account/* /_calls/reset/* /
 
 const not_for_the_greenkeeper = """
   {only_once_admitted} /_calls/ballots/* /_calls/drafts/* /_calls/voting/latest
-  /_calls/voting/numbered /_calls/club/count_sample_now
+  /_calls/voting/numbered /_calls/club/count_sample_now /_calls/amendments/*
   """

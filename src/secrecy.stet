@@ -13,7 +13,7 @@ import ./club
 import ./count { Count }
 import ./drafts { DraftBallot }
 import ./points
-import ./state { Ballot, ClubName, Reason, SavedPaper, State }
+import ./state { Amendment, Ballot, ClubName, Reason, SavedPaper, State }
 import ./voting
 
 // A member casts or revises their paper in some ballot, or takes it back if `paper` is none.
@@ -115,6 +115,7 @@ pub fn statement_tells_nothing(db: State, vote: Vote, user: User) -> ProofOnly<B
 pub fn small_ballot_tells_only_its_winner(
   number: Int,
   ballot: Ballot,
+  amended: [Amendment],
   papers: [Paper],
   other_papers: [Paper],
 ) -> Bool fails nothing {
@@ -124,8 +125,8 @@ pub fn small_ballot_tells_only_its_winner(
 
   (one, other) = (count.of(ballot.terms, papers), count.of(ballot.terms, other_papers))
   one.winning_date() != other.winning_date()
-    or ballots.posted(number, Ballot { ..ballot, stage: :counted(one) })
-      == ballots.posted(number, Ballot { ..ballot, stage: :counted(other) })
+    or ballots.posted(number, Ballot { ..ballot, stage: :counted(one) }, amended)
+      == ballots.posted(number, Ballot { ..ballot, stage: :counted(other) }, amended)
 }
 
 // ## Mutations

@@ -78,6 +78,13 @@ pub fn State.has_ballot_after(self, number: Int) -> Bool {
   @ballots.all().keys().any(later => later > number)
 }
 
+// Gives the oldest first.
+pub fn State.amendments_to(self, number: Int) -> List<Amendment> {
+  List.filled_by(@amendments.count_under(number), i => {
+    @amendments.get((number, i + 1)) else panic("amendments are numbered without a gap")
+  })
+}
+
 // Every paper in a ballot, for a caller that can make a Reader for anyone.
 pub fn State.papers_in(self, number: Int, reader_for: pure fn(Str) -> Reader) -> List<Paper> {
   proved require every id: Text { reader_for(id).owner == id }

@@ -19,7 +19,7 @@ export query numbered(user: User, db: State, number: Int) -> BallotWithPaper {
   // Anyone who has been admitted is sent the saved ballot, and a voter their own paper with it.
   claim succeeds == (access.may(user, :read) and db.ballots.row(number) is not none)
   claim if succeeds and db.ballots.row(number) is some(saved) {
-    result.ballot == ballots.posted(number, saved)
+    result.ballot == ballots.posted(number, saved, db.amendments_to(number))
   }
 
   claim if succeeds and access.may(user, :vote) {
@@ -28,7 +28,7 @@ export query numbered(user: User, db: State, number: Int) -> BallotWithPaper {
       and own.allowance == allowance.held_in(db, number, private_rows.read_as(user.id))
   }
 
-  ballot = ballots.posted(number, access.ballot(db, user, number))
+  ballot = ballots.posted(number, access.ballot(db, user, number), db.amendments_to(number))
   if not access.may(user, :vote) { return BallotWithPaper { ballot, own: none } }
 
   paper = access.own_paper(db, user, number)
