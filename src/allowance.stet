@@ -1,7 +1,9 @@
 // How many points a member holds. No balance is saved: an allowance is worked out from the last
-// result and the member's paper in it, which never change. So no retry or restart can credit twice.
+// result, its amendments and the member's paper in it. So no retry, restart or amendment can credit
+// twice.
 import server/private_rows { Reader }
-import ../share/paper { base_allowance, points_within, spoiled }
+import ../share/paper { Mark, base_allowance, points_within, spoiled }
+import ../share/plan { Plan }
 import ./state { State }
 
 // What the member holds in this ballot, which may be one that hasn't been opened yet.
@@ -10,7 +12,7 @@ pub fn held_in(db: State, number: Int, reader: Reader) -> Int {
   // earlier ballot is. So they're credited once, and not again.
   claim every last in 1..number {
     if is_counted(db, last) and none_counted_between(db, last, number) {
-      result == 100 + spoiled_in(db, last, reader)
+      result == 100 + credit_from(db, last, reader)
     }
   }
 
@@ -19,7 +21,7 @@ pub fn held_in(db: State, number: Int, reader: Reader) -> Int {
   claim if none_counted_between(db, 0, number) { result == 100 }
 
   source = last_counted_before(db, number) else return base_allowance
-  base_allowance + spoiled_in(db, source, reader)
+  base_allowance + credit_from(db, source, reader)
 }
 
 // What the member holds in each ballot from 1 to `last`. Asking `held_in` about every one would
@@ -37,17 +39,31 @@ pub fn held_in_each(db: State, last: Size, reader: Reader) -> List<Int> {
   allowances
 }
 
-// The member's points that this ballot's winning date spoiled. That's 0 unless it was counted.
-pub fn spoiled_in(db: State, number: Int, reader: Reader) -> Int {
+// The member's points that this ballot's work spoils, by the plan that stood when the next ballot
+// opened, or by the latest if none has. That's 0 unless it was counted.
+pub fn credit_from(db: State, number: Int, reader: Reader) -> Int {
   claim result >= 0
   claim if db.ballots.get(number) is some(saved) and saved.stage is :counted(outcome) {
-    result
-      == points_within(db.paper(number, reader), outcome.winning_date(), saved.terms.recovery_days)
+    paper = db.paper(number, reader)
+    if db.amendments_to(number).last_where(it => it.moves_credit) is some(amendment) {
+      result == points_lost(paper, amendment.plan)
+    } else {
+      result == points_within(paper, outcome.winning_date(), saved.terms.recovery_days)
+    }
   }
 
   ballot = db.ballots.get(number) else return 0
   :counted(count) = ballot.stage else return 0
-  spoiled(db.paper(number, reader), ballot.terms.period(count.winning_date()))
+  amended = db.amendments_to(number).last_where(amendment => amendment.moves_credit)
+  match amended?.plan else :aerate(ballot.terms.period(count.winning_date())) {
+    :aerate(period) => spoiled(db.paper(number, reader), period)
+    :called_off => 0
+  }
+}
+
+pub spec fn points_lost(paper: [Mark], plan: Plan) -> Int {
+  :aerate(period) = plan else return 0
+  points_within(paper, period.start, period.days)
 }
 
 // This passes over withdrawn ballots, so that they cost nobody their credit.

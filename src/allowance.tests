@@ -1,6 +1,9 @@
+import tasks
 import server/scenarios { TestClient, kill, start, wait }
+import ./amendments { Proposal, amend, as_it_stands, play_counted, starting }
+import ./closing { saved_costs }
 import ./drafts { drafted, open_ballot }
-import ./fixtures { in_september, september, spring, voting_time }
+import ./fixtures { in_september, march, september, spring, voting_time }
 import ./people { member, secretary }
 import ./points
 import ./voting { cast, own, play_autumn, play_spring, vote }
@@ -107,5 +110,86 @@ test "points are credited once, even if the server crashes or its disk fails at 
     wait(2m)
     open_another()
     expect held(ann, 2) == 125
+  })
+}
+
+// ## Amendments
+
+fn credits(voters: [TestClient], number: Int = 1) -> List<Int> {
+  voters.map(voter => {
+    entries = voter.send(Server.points.statement()).entries
+    entries.first_where(entry => entry.number == number)?.credited else panic("it isn't counted")
+  })
+}
+
+test "each amendment replaces the credits, and only the last reaches the next ballot" {
+  play_counted((keeper, voters) => {
+    expect credits(voters) == [60, 30, 0, 50, 20]
+    for (plan, expected) in [
+      (starting(september(8)), [0, 30, 100, 50, 10]),
+      (starting(september(8), days: 14), [40, 100, 100, 50, 10]),
+      (Plan.called_off, [0, 0, 0, 0, 0]),
+      (starting(march(4)), [0, 0, 0, 0, 0]),
+      (starting(september(6)), [60, 30, 0, 50, 20]),
+    ] {
+      amend(keeper, plan)
+      expect credits(voters) == expected
+    }
+
+    open_another()
+    expect voters.map(voter => held(voter, 2)) == [160, 130, 100, 150, 120]
+    wait(voting_time + 1m)
+    open_another()
+    expect voters.all(voter => held(voter, 3) == 100)
+  })
+}
+
+test "once the next ballot has opened, an amendment moves no credit, and a paper counts in full" {
+  play_counted((keeper, voters) => {
+    amend(keeper, starting(september(8)))
+    open_another()
+    vote(voters[2], 2, [(6, 200)])
+    amend(keeper, each(Plan.called_off, starting(september(20))))
+    expect credits(voters) == [0, 30, 100, 50, 10]
+    expect voters.map(voter => held(voter, 2)) == [100, 130, 200, 150, 110]
+    wait(voting_time + 1m)
+    expect saved_costs(2) == [200, 0, 0]
+  })
+}
+
+test "a ballot settles the credits even if it's withdrawn" {
+  play_counted((keeper, voters) => {
+    is_moved_first = each(true, false)
+    if is_moved_first { amend(keeper, starting(september(8))) }
+    open_another()
+    keeper.send(Server.ballots.withdraw(2, "Frost"))
+    amend(keeper, :called_off)
+    open_another()
+    expect voters.map(voter => held(voter, 3))
+      == if is_moved_first { [100, 130, 200, 150, 110] } else { [160, 130, 100, 150, 120] }
+  })
+}
+
+test "an amendment that races the next ballot's opening moves every credit or none" {
+  play_counted((keeper, voters) => {
+    (office, next) = (secretary(), Terms { ..spring(), closes_at: Clock.now() + voting_time })
+    opening = Server.drafts.open_voting(drafted(office, next), 0s)
+    calling_off = Proposal { plan: :called_off, reason: "Rain" }
+    amending = Server.amendments.post(as_it_stands(keeper), calling_off)
+    lead = each(-1ms, 0ms, 1ms)
+    simulate(only: [], () => {
+      replies = tasks.map_index(2, i => {
+        wait(1ms + lead * i)
+        if i == 0 { office.post_call(opening) } else { keeper.post_call(amending) }
+      })
+
+      expect replies[0].status() == 200
+      expect voters.map(voter => held(voter, 2))
+        == if replies[1].status() == 200 {
+          [100, 100, 100, 100, 100]
+        } else {
+          [160, 130, 100, 150, 120]
+        }
+    })
   })
 }

@@ -39,7 +39,7 @@ fn statement_of(db: State, ballots: [(Int, Ballot)], reader: Reader) -> Statemen
     held: allowances[number - 1],
     placed: spent(db.paper(number, reader)),
     credited: if ballot.stage is :counted(_) {
-      allowance.spoiled_in(db, number, reader)
+      allowance.credit_from(db, number, reader)
     } else {
       none
     },

@@ -5,6 +5,7 @@
 import test_tabs { css }
 import server/scenarios { wait }
 import ./account { signed_in }
+import ./amendments { amend, as_it_stands, starting }
 import ./ballots { Notice }
 import ./closing { saved_costs }
 import ./fixtures { in_september, september }
@@ -34,6 +35,23 @@ test "an earlier ballot closes on time, and its paper is counted and credited" {
       == :counted(Notice { winner: september(13), totals: none })
     expect ann.send(Server.points.statement()).carried == 80
     expect ann.open_tab("/").is_visible("80 points credited")
+  })
+}
+
+test "a ballot that an earlier release counted can be amended" {
+  play_on(earlier_data, () => {
+    ann = signed_in("ann")
+    wait(1h + 1s)
+    for (number, day) in [(1, 6), (2, 7)] {
+      // Every scene makes up the same keys, and this data remembers those of the one that wrote it.
+      office = secretary().with_header("idempotency-key", "amending-{number}")
+      amend(office, starting(september(day), days: 1), number: number)
+      expect as_it_stands(office, number: number).value.plan == starting(september(day), days: 1)
+    }
+
+    // The first one's credits were settled when the second opened.
+    expect ann.send(Server.points.statement()).entries.map(entry => entry.credited else -1)
+      == [20, 0]
   })
 }
 
