@@ -59,8 +59,8 @@ pub fn ballot_still_open(
 pub fn ballot_to_amend(db: State, user: User, number: Int) -> (Ballot, Period) {
   permit(user, :run_ballots)
   found = ballot(db, user, number)
-  :counted(count) = found.stage
-    else fail calls.invalid("Only a ballot that has been counted can be amended.")
+  :counted(count) =
+    found.stage else fail calls.invalid("Only a ballot that has been counted can be amended.")
   (found, found.terms.period(count.winning_date()))
 }
 

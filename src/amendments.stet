@@ -4,6 +4,7 @@ import time { Date }
 import server/backend { Tx, User }
 import ../share/plan { Plan }
 import ./access
+import ./announcements
 import ./ballots { PostedAmendment, Reason }
 import ./state { Amendment, State }
 
@@ -39,6 +40,8 @@ export mutation post(
   seen: Seen<Standing>,
   proposal: Proposal,
 ) {
+  claim if succeeds { announcements.was_announced(db, seen.value.number, false) }
+
   number = seen.value.number
   current = standing(user, db, number)
   seen.check_unchanged(current)
@@ -50,6 +53,8 @@ export mutation post(
     posted_at: tx.now,
     moves_credit: current.moves_credit,
   })
+
+  announcements.announce(db, edit tx, number)
 }
 
 fn check_plan(plan: Plan, current: Standing) {

@@ -1,5 +1,5 @@
-// Mails the club when a ballot opens, is counted or is withdrawn. No letter depends on the papers,
-// beyond naming the winner.
+// Mails the club when a ballot opens, is counted, is withdrawn or is amended. No letter depends on
+// the papers, beyond naming the winner.
 import error
 import json { Json }
 import smtp
@@ -10,13 +10,16 @@ import server/jobs
 import server/mail
 import server/members { Member }
 import server/saved_state { Tx }
+import ../share/period { Period }
+import ../share/plan { effect_on_credits }
 import ./club
 import ./mail_settings
 import ./roles
-import ./state { Ballot, database, State }
+import ./state { Amendment, Ballot, database, State }
 
-// `is_opening` tells the call to vote from the news of how the ballot ended.
-data Letter { number: Int, member_id: Text, is_opening: Bool }
+// `is_opening` tells the call to vote from the news of how the ballot ended. `amendments` is how
+// many the ballot had when the letter was queued.
+data Letter { number: Int, member_id: Text, is_opening: Bool, amendments: Int = 0 }
 
 Letter is Json { is_saved = true }
 
@@ -27,28 +30,30 @@ Letters is jobs.Queue {
   Value = Letter
 }
 
-// Call this in the change that moves the ballot to a new stage.
+// Call this in the change that moves the ballot to a new stage, or amends it.
 pub fn announce(db: State, edit tx: Tx, number: Int) {
   claim never uses jobs.Queue.add except [queue_letters]
 
   if db.is_sample { return }
 
-  queue_letters(edit tx, number, db.ballots.get(number)?.stage == :open)
+  is_opening = db.ballots.get(number)?.stage == :open
+  queue_letters(edit tx, number, is_opening, db.amendments.count_under(number))
 }
 
 // Each caller of `announce` claims this, so that the papers can't decide whether mail goes out.
-pub spec fn was_announced(number: Int, is_opening: Bool, is_practice: Bool) -> Bool {
-  if is_practice {
+pub spec fn was_announced(db: State, number: Int, is_opening: Bool) -> Bool {
+  if db.is_sample {
     queue_letters never called
   } else {
-    queue_letters.calls.size == 1 and queue_letters(_, number, is_opening) called
+    queue_letters.calls.size == 1
+      and queue_letters(_, number, is_opening, db.amendments.count_under(number)) called
   }
 }
 
 // This isn't given the State, so that the papers can't decide who is mailed.
-fn queue_letters(edit tx: Tx, number: Int, is_opening: Bool) {
+fn queue_letters(edit tx: Tx, number: Int, is_opening: Bool, amendments: Int) {
   for member in tx.members.list().items.filter(is_on_the_mailing_list) {
-    Letters {}.add(edit tx, "club", Letter { number, member_id: member.id, is_opening })
+    Letters {}.add(edit tx, "club", Letter { number, member_id: member.id, is_opening, amendments })
   }
 }
 
@@ -69,12 +74,13 @@ pub fn add_job(edit router: backend.Router) {
 }
 
 fn send(job: jobs.Job<Letter>) fails error.Error {
-  Letter { number, member_id, is_opening } = job.value
+  Letter { number, member_id, is_opening, amendments } = job.value
   member = database.members().get(member_id) else return
   news = current_bulletin(number) else return
 
   // A letter may have waited days for the relay.
-  if not is_on_the_mailing_list(member) or is_opening != news.is_opening { return }
+  is_overtaken = is_opening != news.is_opening or amendments != news.amendments
+  if not is_on_the_mailing_list(member) or is_overtaken { return }
 
   mailer = mail_settings.mailer()
   address =
@@ -91,7 +97,14 @@ fn send(job: jobs.Job<Letter>) fails error.Error {
 }
 
 // All that a letter says about a ballot.
-pub data Bulletin { is_opening: Bool, heading: Text, title: Text, text: Text, club_name: Text }
+pub data Bulletin {
+  is_opening: Bool,
+  amendments: Int,
+  heading: Text,
+  title: Text,
+  text: Text,
+  club_name: Text,
+}
 
 fn current_bulletin(number: Int) -> Bulletin? {
   // This function is let off the claim above, so it mustn't add anything.
@@ -102,9 +115,16 @@ fn current_bulletin(number: Int) -> Bulletin? {
 
 pub fn bulletin(db: State, number: Int) -> Bulletin? {
   ballot = try db.ballots.get(number)
-  (heading, text) = wording(ballot)
+  amendments = db.amendments_to(number)
+  (heading, text) = if amendments.last() is some(latest) {
+    amended_wording(latest)
+  } else {
+    wording(ballot)
+  }
+
   Bulletin {
     is_opening: ballot.stage is :open,
+    amendments: amendments.size,
     heading,
     title: ballot.terms.title,
     text,
@@ -121,10 +141,25 @@ fn wording(ballot: Ballot) -> (Text, Text) {
     )
     :counted(count) => (
       "the result",
-      "By ballot of the members, the greens will be aerated on {in_full(count.winning_date())}.",
+      "By ballot of the members, the greens will be aerated on {dates_of(ballot.terms.period(count.winning_date()))}.",
     )
     :withdrawn(reason) => ("ballot withdrawn", "This ballot has been withdrawn: {reason}")
   }
+}
+
+// The work may be in the past, so this doesn't say that it "will be" done.
+fn amended_wording(amendment: Amendment) -> (Text, Text) {
+  news: Text = match amendment.plan {
+    :aerate(period) => "The date of the work now stands as {dates_of(period)}."
+    :called_off => "The work has been called off."
+  }
+
+  credits = effect_on_credits(amendment.plan, amendment.moves_credit)
+  ("notice amended", "{news}\n\nReason: {amendment.reason}\n\n{credits}")
+}
+
+fn dates_of(period: Period) -> Text {
+  "{in_full(period.start)}, with smooth greens again on {in_full(period.first_smooth_day())}"
 }
 
 fn in_full(day: Date) -> Text { zone.format("%A %-d %B %Y", day.start_of_day()) }

@@ -1,11 +1,14 @@
 import server/scenarios { Checkpoint, checkpoint, set_peer, wait }
+import ../share/plan { Plan }
 import ./account { joined }
+import ./allowance { open_another }
+import ./amendments { amend, five_names, play_counted, starting }
 import ./ballots
 import ./drafts { drafted, open_ballot }
-import ./fixtures { in_september, light_tining, spring, voting_time }
+import ./fixtures { in_september, light_tining, september, spring, voting_time }
 import ./main { play }
 import ./people { greenkeeper, invited, member, secretary }
-import ./voting { cast, play_spring, vote }
+import ./voting { cast, play_autumn, play_spring, vote }
 
 with scenarios
 
@@ -39,7 +42,7 @@ test "everyone gets the same letter, whether or not they voted or were credited"
     news = if is_withdrawn {
       "This ballot has been withdrawn: Frost"
     } else {
-      "By ballot of the members, the greens will be aerated on Monday 12 April 2027."
+      "By ballot of the members, the greens will be aerated on Monday 12 April 2027, with smooth greens again on Thursday 22 April 2027."
     }
 
     for name in ["ann", "bo", "greenkeeper"] {
@@ -92,7 +95,81 @@ test "nobody is mailed about a practice ballot" {
   play(() => {
     since = checkpoint()
     secretary().send(Server.club.load_sample())
+    amend(secretary(), :called_off, number: 2)
     secretary().send(Server.ballots.withdraw(3, "Frost"))
     expect letters_to("secretary", since).is_empty()
+  })
+}
+
+// Checks that the club got one letter each, all alike, and returns its subject and its paragraphs.
+pub fn only_letter(since: Checkpoint, members: [Str] = five_names) -> List<Text> {
+  wait(20s)
+  letters = (members + ["greenkeeper", "secretary"]).map(name => {
+    [letter] = since.outgoing_calls("MAIL {name}@example.com") else panic("there should be one")
+    paragraphs = letter.body.lines().filter(line => not line.is_blank())
+    [letter.header("subject")] + paragraphs.map(line => Text(line))
+  })
+
+  expect since.outgoing_calls("MAIL").size == letters.size
+  expect letters.all(letter => letter == letters[0])
+  letters[0]
+}
+
+test "an amendment is mailed to the same people as a result, with what stands and the reason" {
+  play_counted((keeper, _) => {
+    (_, (_, leaver_id)) = (joined("mal"), invited("flo"))
+    secretary().send(Server.people.set_disabled(leaver_id, true))
+    since = checkpoint()
+    expect amend(keeper, starting(september(6))) fails _
+    amend(keeper, starting(september(8)), reason: "Waterlogged greens")
+    expect only_letter(since) == [
+      "Greens aeration: notice amended",
+      "Autumn aeration",
+      "The date of the work now stands as Wednesday 8 September 2027, with smooth greens again on Saturday 18 September 2027.",
+      "Reason: Waterlogged greens",
+      "Each member is credited with their points in this recovery period, in place of their earlier credit.",
+      "https://app.example/ballots/1",
+      "The Golf Club",
+    ]
+  })
+}
+
+test "a letter that calls the work off says whether the credits have moved" {
+  (is_settled, credits) = each(
+    (false, "With the work called off, this ballot credits no points."),
+    (true, "The credits stay as they were, because a later ballot had already opened."),
+  )
+  play_counted((keeper, _) => {
+    if is_settled { open_another() }
+    wait(1m)
+    since = checkpoint()
+    amend(keeper, :called_off)
+    expect only_letter(since)[2..5] == ["The work has been called off.", "Reason: Rain", credits]
+  })
+}
+
+test "of the letters that wait for the relay, only the one that still stands is sent" {
+  (plans, news): (List<Plan>, Str) = each(
+    (
+      [],
+      "By ballot of the members, the greens will be aerated on Monday 6 September 2027, with smooth greens again on Thursday 16 September 2027.",
+    ),
+    (
+      [starting(september(8)), starting(september(8), days: 14)],
+      "The date of the work now stands as Wednesday 8 September 2027, with smooth greens again on Wednesday 22 September 2027.",
+    ),
+    ([:called_off, starting(september(6)), :called_off], "The work has been called off."),
+  )
+  play_autumn(() => {
+    (keeper, _) = (greenkeeper(), member("ann"))
+    wait(voting_time - 1h)
+    set_peer("smtp", :down)
+    since = checkpoint()
+    wait(2h)
+    for plan in plans { amend(keeper, plan) }
+    wait(24h)
+    set_peer("smtp", :ok)
+    wait(1h)
+    expect only_letter(since, members: ["ann"])[2] == news
   })
 }

@@ -36,12 +36,20 @@ pub fn posted(number: Int, ballot: Ballot, amendments: [Amendment]) -> PostedBal
   claim (result.stage is :open) == (ballot.stage is :open)
   claim if ballot.stage is :withdrawn(reason) { result.stage == :withdrawn(reason) }
   claim if ballot.stage is :counted(saved) {
-    result.stage == :counted(Notice { winner: saved.winning_date(), totals: saved.totals(), amendments: posted_amendments(amendments) })
+    result.stage == :counted(Notice {
+      winner: saved.winning_date(),
+      totals: saved.totals(),
+      amendments: posted_amendments(amendments),
+    })
   }
 
   stage: PostedStage = match ballot.stage {
     :open => :open
-    :counted(count) => :counted(Notice { winner: count.winning_date(), totals: count.totals(), amendments: posted_amendments(amendments) })
+    :counted(count) => :counted(Notice {
+      winner: count.winning_date(),
+      totals: count.totals(),
+      amendments: posted_amendments(amendments),
+    })
     :withdrawn(reason) => :withdrawn(reason)
   }
 
@@ -53,16 +61,18 @@ export query list(user: User, db: State) -> List<PostedBallot> {
   claim succeeds == access.may(user, :read)
   claim if succeeds {
     result.size == db.ballots.size() and every shown in result {
-      db.ballots.row(shown.number) is some(saved) and shown == posted(shown.number, saved, db.amendments_to(shown.number))
+      db.ballots.row(shown.number) is some(saved)
+        and shown == posted(shown.number, saved, db.amendments_to(shown.number))
     }
   }
 
-  access.ballots(db, user).map(((number, ballot)) => posted(number, ballot, db.amendments_to(number)))
+  access.ballots(db, user)
+    .map(((number, ballot)) => posted(number, ballot, db.amendments_to(number)))
 }
 
 // Calls off an open ballot. Its papers are never counted.
 export mutation withdraw(user: User, edit db: State, edit tx: Tx, number: Int, reason: Reason) {
-  claim if succeeds { announcements.was_announced(number, false, db.is_sample) }
+  claim if succeeds { announcements.was_announced(db, number, false) }
 
   ballot = access.ballot_still_open(db, user, number, :run_ballots, tx.now)
   db.ballots.put(number, Ballot { ..ballot, stage: :withdrawn(reason) })

@@ -14,6 +14,7 @@ import server/private_rows
 import server/saved_state
 import ./access
 import ./account_mail
+import ./amendments
 import ./announcements
 import ./ballots
 import ./closing
@@ -35,6 +36,7 @@ claim never uses announcements.queue_letters except [
   drafts.open_voting,
   ballots.withdraw,
   closing.count_if_due,
+  amendments.post,
 ]
 
 // Only these send mail, and a claim in each one's module keeps it from the papers.

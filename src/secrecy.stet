@@ -159,7 +159,16 @@ fn dry_run<T, E>(
 
 spec fn differ_only_by(one: State, other: State, vote: Vote) -> Bool {
   // A new table won't compile until it's listed here.
-  State { names, drafts: saved_drafts, ballots: saved_ballots, papers, amendments: saved_amendments, club_name, is_sample } = one
+  State {
+    names,
+    drafts: saved_drafts,
+    ballots: saved_ballots,
+    papers,
+    amendments: saved_amendments,
+    club_name,
+    is_sample,
+  } = one
+
   identical(names.contents(), other.names.contents())
     and identical(saved_drafts.contents(), other.drafts.contents())
     and identical(saved_ballots.contents(), other.ballots.contents())
