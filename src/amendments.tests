@@ -1,17 +1,19 @@
 import tasks
+import test_tabs { css }
 import server/scenarios { TestClient, anonymous, kill, start, stored_rows, wait }
 import ../share/period { Period, RecoveryDays }
-import ./account { joined }
+import ./account { joined, signed_in }
 import ./allowance { open_another }
 import ./closing { saved_costs }
 import ./drafts { drafted }
 import ./fixtures { autumn, in_september, march, september, voting_time }
 import ./main { play }
 import ./people { greenkeeper, member, secretary }
+import ./points { rows }
 import ./voting { cast, play_autumn, saved_paper }
 import ./club
 
-with scenarios
+with scenarios, test_tabs
 
 pub fn starting(day: Date, days: RecoveryDays = 10) -> Plan { :aerate(Period { start: day, days }) }
 
@@ -179,5 +181,80 @@ test "clearing the sample leaves no amendment behind" {
     expect listed(office, number: 2).size == 1
     office.send(Server.club.clear_sample())
     expect stored_rows("amendments").is_empty()
+  })
+}
+
+// ## The notice
+
+test "an amended notice leads with what stands, on screen and in print, and keeps the result" {
+  set_time_limit(2m)
+  is_printing = each(false, true)
+  play_counted((keeper, voters) => {
+    amend(keeper, starting(september(8)), reason: "Waterlogged greens")
+    tab = voters[0].open_tab("/")
+    if is_printing { tab.set_printing(true) }
+    expect tab.is_visible("Amended notice to members")
+    expect tab.texts(css(".chosen")) == ["Wednesday 8 September 2027"]
+    expect tab.has_text(css(".recovery"), "true again on Saturday 18 September")
+    expect tab.texts(css(".amendments p")) == [
+      "Posted on Wednesday 3 March 2027",
+      "Aeration on Wednesday 8 September 2027, with 10 days of recovery",
+      "Reason: Waterlogged greens",
+      "Each member is credited with their points in this recovery period, in place of their earlier credit.",
+    ]
+    expect tab.has_text(css(".declared .won"), "won by Monday 6 September 2027, with 10 days")
+    expect rows(tab, 3)
+      == ["Mon 6 Sep won | 6 Sep – 15 Sep | 160", "Mon 13 Sep | 13 Sep – 22 Sep | 270"]
+    expect tab.texts(css(".declared .verdict"))
+      == ["Monday 6 September, being the least costly at 160 points, was duly chosen."]
+
+    // That's the total for the new period.
+    expect not tab.screen().contains("190")
+    for reader in [keeper, secretary(), voters[0]] {
+      expect not reader.post_call(Server.voting.numbered(1)).contains("190")
+    }
+
+    tab.visit("/ballots")
+    expect rows(tab, 4)[0].contains("| Aeration on Wednesday 8 September 2027 (amended) |")
+  })
+}
+
+test "the notice lists every amendment, with its day of posting" {
+  play_counted((keeper, _) => {
+    amend(keeper, starting(september(8)), reason: "Waterlogged greens")
+    wait(september(20).start_of_day() + 12h - Clock.now())
+    officer = signed_in("greenkeeper")
+    amend(officer, starting(september(8), days: 14), reason: "Slow to heal")
+    amend(officer, :called_off, reason: "The machine broke")
+    tab = officer.open_tab("/")
+    expect tab.texts(css(".chosen")) == ["Called off"] and tab.count(css(".recovery")) == 0
+    expect tab.texts(css(".credits"))
+      == ["With the work called off, this ballot credits no points."]
+    tab.visit("/ballots")
+    expect rows(tab, 4)[0].contains("| Aeration called off (amended) |")
+
+    amend(officer, starting(september(6)), reason: "It's mended")
+    kill()
+    start([])
+    tab.visit("/ballots/1")
+    expect tab.texts(css(".chosen")) == ["Monday 6 September 2027"]
+    expect tab.texts(css(".posted, .plan, .reason")).chunks(3).map(it => it.join(" | ")) == [
+      "Posted on Wednesday 3 March 2027 | Aeration on Wednesday 8 September 2027, with 10 days of recovery | Reason: Waterlogged greens",
+      "Posted on Monday 20 September 2027 | Aeration on Wednesday 8 September 2027, with 14 days of recovery | Reason: Slow to heal",
+      "Posted on Monday 20 September 2027 | The work is called off | Reason: The machine broke",
+      "Posted on Monday 20 September 2027 | Aeration on Monday 6 September 2027, with 10 days of recovery | Reason: It's mended",
+    ]
+  })
+}
+
+test "a small ballot's amended notice still names its winner, and says that the credits are settled" {
+  play_autumn(() => {
+    wait(voting_time)
+    open_another()
+    amend(secretary(), :called_off)
+    tab = secretary().open_tab("/ballots/1")
+    expect tab.has_text(css(".won"), "Monday 6 September 2027") and tab.count(css(".figure")) == 0
+    expect tab.texts(css(".credits"))
+      == ["The credits stay as they were, because a later ballot had already opened."]
   })
 }

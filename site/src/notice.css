@@ -21,6 +21,19 @@
 .centered { text-align: center; text-wrap: balance }
 .chosen { font-size: clamp(1.45rem, 4vw, 2.1rem); font-weight: 700; line-height: 1.2; text-align: center; color: var(--baize) }
 
+.amendments, .declared { display: grid; grid-template-columns: minmax(0, 1fr); gap: .6rem; padding-top: 1rem; border-top: 1px solid #d9cfb2 }
+.notice h2 { font-size: 1.1rem; font-variant: small-caps; letter-spacing: .04em; color: var(--brass); break-after: avoid }
+.amendments ol { margin: 0 }
+.amendments li { margin: 0; break-inside: avoid }
+.amendments li + li { margin-top: .6rem }
+.amendments li:last-child .plan { font-weight: 700 }
+.amendments p, .declared > * { margin: 0 }
+.posted, .credits { font-size: .9em }
+.reason { font-style: italic; white-space: pre-line }
+
+/* The old result is smaller, and has none of the green that marks what stands. */
+.declared { --baize: #55594f; font-size: .92em; color: #55594f }
+
 .costs { --border: #d9cfb2 }
 .costs :global(table) { font-size: 1rem }
 .costs :global(:is(table, tr, th, td)) { background: none }

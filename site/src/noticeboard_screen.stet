@@ -4,6 +4,7 @@ import time { Date }
 import extra/data_table
 import ../../src/ballots { PostedBallot }
 import ./layout { Shell }
+import ./notice { standing_plan }
 import ./words
 
 data Row { number: Int, title: Text, closing_day: Date, outcome: Text }
@@ -17,7 +18,13 @@ fn row_of(ballot: PostedBallot) -> Row {
     closing_day: words.day_of(ballot.terms.closes_at),
     outcome: match ballot.stage {
       :open => "Voting is open"
-      :counted(notice) => "Aeration on {words.full_date(notice.winner)}"
+      :counted(notice) => {
+        mark = if notice.amendments.is_empty() { "" } else { " (amended)" }
+        match standing_plan(ballot.terms, notice) {
+          :aerate(period) => "Aeration on {words.full_date(period.start)}{mark}"
+          :called_off => "Aeration called off{mark}"
+        }
+      }
       :withdrawn(_) => "Withdrawn"
     },
   }

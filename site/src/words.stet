@@ -2,6 +2,7 @@
 import locale
 import time { Date }
 import ../../share/period { Period }
+import ../../share/plan { Plan }
 import ../../share/terms { TieRule }
 
 // As in "Monday 5 April 2027".
@@ -24,6 +25,16 @@ pub fn day_and_month(day: Date) -> Text { "{day.day} {locale.month_name(day.mont
 pub fn span(period: Period) -> Text {
   if period.days == 1 { return day_and_month(period.start) }
   "{day_and_month(period.start)} – {day_and_month(period.last_day())}"
+}
+
+// As in "Monday 5 April 2027, with 10 days of recovery".
+pub fn start_and_length(period: Period) -> Text {
+  "{full_date(period.start)}, with {days(period.days)} of recovery"
+}
+
+pub fn plan_in_full(plan: Plan) -> Text {
+  :aerate(period) = plan else return "The work is called off"
+  "Aeration on {start_and_length(period)}"
 }
 
 // The day on the reader's own clock.
