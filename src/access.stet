@@ -95,3 +95,8 @@ pub fn own_allowance(db: State, user: User, number: Int) -> Int {
   _ = ballot(db, user, number)
   allowance.held_in(db, number, own_reader(user))
 }
+
+pub fn own_credit(db: State, user: User, number: Int) -> Int {
+  _ = ballot(db, user, number)
+  allowance.credit_from(db, number, own_reader(user))
+}

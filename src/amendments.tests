@@ -258,3 +258,32 @@ test "a small ballot's amended notice still names its winner, and says that the 
       == ["The credits stay as they were, because a later ballot had already opened."]
   })
 }
+
+// Returns the heading of the member's panel beside the notice, and then the mark on each day.
+fn panel(voter: TestClient) -> List<Text> {
+  voter.open_tab("/ballots/1").texts(css(".own-result h2, .own-result .badge"))
+}
+
+test "a member's panel follows an amendment" {
+  play_counted((keeper, voters) => {
+    amend(keeper, starting(september(8)))
+    expect panel(voters[0]) == ["All your days are safe", "Smooth", "Smooth"]
+    expect panel(voters[4]) == ["10 points credited", "Smooth", "Spoiled"]
+    amend(keeper, :called_off)
+    expect panel(voters[4]) == ["All your days are safe", "Smooth", "Smooth"]
+  })
+}
+
+test "once it's settled, a member is shown the credit that was given, and their days as they stand" {
+  play_counted((keeper, voters) => {
+    amend(keeper, starting(september(8)))
+    open_another()
+    amend(keeper, :called_off)
+    expect panel(voters[2]) == ["100 points credited", "Smooth"]
+    expect rows(voters[2].open_tab("/points"), 5)[1] == "Autumn aeration | 1 | 100 | 100 | 100"
+
+    amend(keeper, starting(september(6)))
+    expect panel(voters[0]) == ["0 points credited", "Spoiled", "Smooth"]
+    expect voters[0].open_tab("/ballots/1").has_text(css(".own-result"), "settled")
+  })
+}

@@ -10,7 +10,8 @@ import ./ballots { PostedBallot }
 import ./roles
 import ./state { Ballot, SavedPaper, State }
 
-pub data OwnPaper { paper: Paper, allowance: Int }
+// `credit` is what this ballot gives them for the next, which is 0 until it's counted.
+pub data OwnPaper { paper: Paper, allowance: Int, credit: Int }
 
 // `own` is none for someone who has no vote.
 pub data BallotWithPaper { ballot: PostedBallot, own: OwnPaper? }
@@ -26,6 +27,7 @@ export query numbered(user: User, db: State, number: Int) -> BallotWithPaper {
     result.own is some(own)
       and own.paper == db.marks_of(number, user.id)
       and own.allowance == allowance.held_in(db, number, private_rows.read_as(user.id))
+      and own.credit == allowance.credit_from(db, number, private_rows.read_as(user.id))
   }
 
   ballot = ballots.posted(number, access.ballot(db, user, number), db.amendments_to(number))
@@ -34,7 +36,11 @@ export query numbered(user: User, db: State, number: Int) -> BallotWithPaper {
   paper = access.own_paper(db, user, number)
   BallotWithPaper {
     ballot,
-    own: OwnPaper { paper, allowance: access.own_allowance(db, user, number) },
+    own: OwnPaper {
+      paper,
+      allowance: access.own_allowance(db, user, number),
+      credit: access.own_credit(db, user, number),
+    },
   }
 }
 

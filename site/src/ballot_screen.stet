@@ -7,7 +7,7 @@ import ../../src/ballots { Notice, PostedBallot }
 import ../../src/voting { OwnPaper }
 import ./calendar { Calendar }
 import ./layout { Shell }
-import ./notice { ResultNotice }
+import ./notice { ResultNotice, standing_plan }
 import ./own_result { OwnResult }
 import ./paper_form { PaperForm }
 import ./sample_controls { LoadSampleButton }
@@ -69,7 +69,12 @@ view CountedBallot(ballot: PostedBallot, notice: Notice, own: OwnPaper?) {
     <ResultNotice number={ballot.number} terms={ballot.terms} notice={notice}/>
     <div class="stack screen-only">
       if own is some(mine) {
-        <OwnResult paper={mine.paper} bumpy={ballot.terms.period(notice.winner)}/>
+        <OwnResult
+          paper={mine.paper}
+          credit={mine.credit}
+          plan={standing_plan(ballot.terms, notice)}
+          is_credit_older={notice.amendments.last()?.moves_credit == false}
+        />
       }
       <button on.click={Window.print()}><Icon name={icons.printer}/>"Print the notice"</button>
     </div>

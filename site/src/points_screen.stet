@@ -24,7 +24,7 @@ view PointsScreen() at "/points" in Shell {
   <hgroup>
     <h1>"My points"</h1>
     <p>
-      "Spoiled points are added to your allowance for the next ballot, and that one only. Nobody else can see this page."
+      "Spoiled points are added to your allowance for the next ballot, and that one only. An amendment can change them until that ballot opens. Nobody else can see this page."
     </p>
   </hgroup>
   <dl class="stats">
