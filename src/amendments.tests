@@ -1,9 +1,10 @@
 import tasks
-import test_tabs { css }
-import server/scenarios { TestClient, anonymous, kill, start, stored_rows, wait }
+import test_tabs { BrowserTab, css }
+import server/scenarios { TestClient, anonymous, checkpoint, kill, start, stored_rows, wait }
 import ../share/period { Period, RecoveryDays }
 import ./account { joined, signed_in }
 import ./allowance { open_another }
+import ./announcements { only_letter }
 import ./closing { saved_costs }
 import ./drafts { drafted }
 import ./fixtures { autumn, in_september, march, september, voting_time }
@@ -285,5 +286,135 @@ test "once it's settled, a member is shown the credit that was given, and their 
     amend(keeper, starting(september(6)))
     expect panel(voters[0]) == ["0 points credited", "Spoiled", "Smooth"]
     expect voters[0].open_tab("/ballots/1").has_text(css(".own-result"), "settled")
+  })
+}
+
+// ## The form
+
+// Opens the form, and fills it in with a move to this day in September.
+pub fn form_for(officer: TestClient, day: Int, reason: Str) -> BrowserTab {
+  tab = officer.open_tab("/ballots/1")
+  tab.click("Amend the notice")
+  tab.type("Start date", "{september(day)}")
+  tab.type("Reason, for the members to read", reason)
+  tab
+}
+
+test "the greenkeeper sees the new period and what it does to the credits, and then posts it" {
+  play_counted((keeper, _) => {
+    tab = form_for(keeper, 8, "Waterlogged greens")
+    expect tab.texts(css(".bumpy .date")) == List.filled_by(10, i => "{8 + i} Sep")
+    expect tab.is_visible("Smooth again on Saturday 18 September 2027.")
+    expect tab.has_text(css(".alert"), "Credits will move")
+    expect tab.has_text(css(".standing"), "Monday 6 September 2027, with 10 days")
+    tab.type("Days to recover, counting the first", "14")
+    expect tab.count(css(".bumpy")) == 14 and listed(keeper).is_empty()
+
+    tab.click("Post the amendment")
+    expect tab.address() == "/ballots/1"
+    expect listed(keeper) == [(starting(september(8), days: 14), "Waterlogged greens")]
+  })
+}
+
+test "he calls the work off and puts it back, and is told that the credits are settled" {
+  play_counted((keeper, _) => {
+    open_another()
+    tab = form_for(keeper, 8, "The machine broke")
+    tab.click("Call it off")
+    expect tab.count(css(".bumpy")) == 0 and tab.has_text(css(".alert"), "No credits will move")
+    tab.click("Post the amendment")
+    expect tab.texts(css(".chosen")) == ["Called off"]
+
+    wait(1s)
+    tab.click("Amend the notice")
+    expect tab.value("Reason, for the members to read") == ""
+    tab.click("Set its date")
+    tab.type("Start date", "2027-09-06")
+    tab.type("Days to recover, counting the first", "10")
+    tab.type("Reason, for the members to read", "It's mended")
+    tab.click("Post the amendment")
+    expect listed(keeper).map(it => it.0) == [:called_off, starting(september(6))]
+  })
+}
+
+test "the form says why it's refused, and nothing is posted or mailed" {
+  (field, typed, why) = each(
+    ("Reason, for the members to read", Text(" "), "Give a reason of up to 300 characters."),
+    ("Reason, for the members to read", "W".repeat(301), "Give a reason of up to 300 characters."),
+    ("Days to recover, counting the first", Text("0"), "Allow from 1 to 42 days."),
+    ("Days to recover, counting the first", Text("43"), "Allow from 1 to 42 days."),
+    ("Start date", Text("2027-03-03"), "The work has to start after the ballot's closing day."),
+    ("Start date", Text("2027-09-06"), "nothing would change"),
+  )
+  play_counted((keeper, _) => {
+    (tab, since) = (form_for(keeper, 8, "Rain"), checkpoint())
+    tab.type(field, typed)
+    tab.click("Post the amendment")
+    expect tab.has_text(css(".field-error, .form-error"), why)
+    wait(20s)
+    expect listed(keeper).is_empty() and since.outgoing_calls("MAIL").is_empty()
+  })
+}
+
+test "a member isn't offered the form" {
+  play_counted((_, voters) => {
+    tab = voters[0].open_tab("/ballots/1")
+    expect tab.is_visible("Print the notice") and not tab.is_visible("Amend the notice")
+    tab.visit("/ballots/1/amend")
+    expect tab.is_visible("Only the greenkeeper or the secretary can do that.")
+  })
+}
+
+test "a lost reply posts only once, and the secretary's older form is refused and shown why" {
+  set_time_limit(2m)
+  has_heard = each(true, false)
+  play_counted((keeper, _) => {
+    (his, hers) = (form_for(keeper, 8, "Waterlogged greens"), form_for(secretary(), 13, "Frost"))
+    if not has_heard { hers.set_network(:offline) }
+    since = checkpoint()
+    his.set_network(:lost_reply(1))
+    his.click("Post the amendment")
+    wait(20m)
+    expect his.texts(css(".chosen")) == ["Wednesday 8 September 2027"]
+
+    hers.click("Post the amendment")
+    hers.set_network(:ok)
+    wait(20s)
+    expect hers.count(css(".form-error")) == 1
+    expect hers.has_text(css(".standing"), "Wednesday 8 September 2027")
+      and hers.has_text(css(".standing"), "Waterlogged greens")
+    expect listed(keeper).size == 1 and only_letter(since)[3] == "Reason: Waterlogged greens"
+
+    // Having seen his, she can still overrule it.
+    hers.click("Post the amendment")
+    expect listed(keeper).map(it => it.0) == [starting(september(8)), starting(september(13))]
+  })
+}
+
+test "on a phone, the refusal and the other amendment are in view, even after a double tap" {
+  set_time_limit(2m)
+  play_counted((keeper, _) => {
+    tab = form_for(secretary(), 13, "Frost")
+    tab.resize(390, 740)
+    amend(keeper, starting(september(8)))
+    wait(2s)
+    tab.double_click("Post the amendment")
+    wait(1s)
+    (refusal, his) = (tab.bounding_box(css(".form-error")), tab.bounding_box(css(".standing")))
+    expect listed(keeper).size == 1
+    expect 0 < his.y and refusal.y + refusal.height <= tab.bounding_box(css("nav")).y
+  })
+}
+
+test "a form that promised to move credit is stopped once if the next ballot opens" {
+  play_counted((keeper, _) => {
+    tab = form_for(keeper, 8, "Rain")
+    open_another()
+    wait(2s)
+    tab.click("Post the amendment")
+    expect listed(keeper).is_empty() and tab.has_text(css(".alert"), "No credits will move")
+    wait(2s)
+    tab.click("Post the amendment")
+    expect listed(keeper).size == 1
   })
 }

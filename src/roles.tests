@@ -3,10 +3,11 @@ import test_tabs { css }
 import server/scenarios { anonymous, checkpoint, wait }
 import ../share/terms { Terms }
 import ./account { mailed_code, signed_in }
+import ./amendments { amend, starting }
 import ./ballots
 import ./club
 import ./drafts { drafted, open_ballot }
-import ./fixtures { spring, voting_time }
+import ./fixtures { september, spring, voting_time }
 import ./main { play }
 import ./people { invited, secretary }
 import ./reset
@@ -51,6 +52,7 @@ test "every screen fits a phone, with each text that people write as one word of
     office.send(Server.ballots.withdraw(1, "W".repeat(300)))
     open_ballot(office, terms)
     wait(voting_time)
+    amend(office, starting(september(22), days: 42), reason: "W".repeat(300), number: 2)
     open_ballot(office, Terms { ..terms, closes_at: Clock.now() + voting_time })
     _ = drafted(office, terms)
 
@@ -59,7 +61,7 @@ test "every screen fits a phone, with each text that people write as one word of
     anonymous().send(Server.reset.set_password(mailed_code("ann", since), "a-password"))
     tab = signed_in("ann").open_tab("/")
     tab.resize(360, 740)
-    for screen in screens_for(:secretary) + ["/ballots/1", "/ballots/2"] {
+    for screen in screens_for(:secretary) + ["/ballots/1", "/ballots/2", "/ballots/2/amend"] {
       tab.visit(screen)
       expect not tab.overflows_horizontally(css("html"))
     }

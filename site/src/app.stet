@@ -5,6 +5,7 @@ import icons { Icon }
 import site
 import ./layout { Layout }
 import ./account_screen
+import ./amendment_screen
 import ./ballot_screen
 import ./club_screen
 import ./desk_screen

@@ -65,6 +65,8 @@ view OpenBallot(ballot: PostedBallot, own: OwnPaper?) {
 }
 
 view CountedBallot(ballot: PostedBallot, notice: Notice, own: OwnPaper?) {
+  live me = Server.account.me()
+
   <div class="with-panel">
     <ResultNotice number={ballot.number} terms={ballot.terms} notice={notice}/>
     <div class="stack screen-only">
@@ -77,6 +79,11 @@ view CountedBallot(ballot: PostedBallot, notice: Notice, own: OwnPaper?) {
         />
       }
       <button on.click={Window.print()}><Icon name={icons.printer}/>"Print the notice"</button>
+      if @me is some(reader) and reader.actions.has(:run_ballots) {
+        <a class="button" href="/ballots/{ballot.number}/amend">
+          <Icon name={icons.cloud_rain}/>"Amend the notice"
+        </a>
+      }
     </div>
   </div>
 }

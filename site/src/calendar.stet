@@ -18,9 +18,7 @@ pub view Calendar(
     if @has_bumpy_days {
       <p class="key">"Striped days are bumpy whichever date wins, so points can't go on them."</p>
     }
-    <div class="week names" aria-hidden="true">
-      for weekday in 1..=7 { <span>{locale.weekday_name(weekday, short: true)}</span> }
-    </div>
+    <WeekdayNames/>
     for i, monday in @mondays key monday.day_number() {
       skipped = if i == 0 { 0 } else { time.days_between(@mondays[i - 1], monday) / 7 - 1 }
       if skipped > 0 {
@@ -33,8 +31,32 @@ pub view Calendar(
   </div>
 }
 
+// One period by itself, with no rival dates.
+pub view RecoveryCalendar(period: Period) {
+  <div class="calendar">
+    <WeekdayNames/>
+    for monday in mondays_of([period]) key monday.day_number() {
+      <div class="week">
+        for date in week_from(monday) key date.day_number() {
+          if period.covers(date) {
+            <div class="day bumpy"><PlainDay date={date}/><small>"Bumpy"</small></div>
+          } else {
+            <div class="day safe"><PlainDay date={date}/></div>
+          }
+        }
+      </div>
+    }
+  </div>
+}
+
+view WeekdayNames() {
+  <div class="week names" aria-hidden="true">
+    for weekday in 1..=7 { <span>{locale.weekday_name(weekday, short: true)}</span> }
+  </div>
+}
+
 view Week(monday: Date, periods: List<Period>, day: view(Date), bumpy_day: view(Date)) {
-  live dates = List.filled_by(7, i => Date.from_day_number(monday.day_number() + i))
+  live dates = week_from(monday)
 
   <div class="week">
     for date in @dates key date.day_number() {
@@ -63,6 +85,10 @@ view Week(monday: Date, periods: List<Period>, day: view(Date), bumpy_day: view(
 }
 
 view PlainDay(date: Date) { <span class="date">{words.day_and_month(date)}</span> }
+
+fn week_from(monday: Date) -> List<Date> {
+  List.filled_by(7, i => Date.from_day_number(monday.day_number() + i))
+}
 
 // Weeks that no period touches are left out, so dates that are months apart still fit on a page.
 fn mondays_of(periods: [Period]) -> List<Date> {
