@@ -8,7 +8,7 @@ import ./fixtures { paper_of, spring, voting_time }
 import ./main { play }
 import ./people { greenkeeper, member, secretary }
 import ./state { SavedPaper }
-import ./voting { play_spring, vote }
+import ./voting { play_spring, spread, vote }
 
 with scenarios, test_tabs
 
@@ -49,7 +49,7 @@ test "carried points can be placed on the calendar" {
     tab = three_ballots().open_tab("/")
     tab.click("Add points to Tuesday 6 April")
     expect tab.is_visible("10 of 125 points left")
-    tab.click("Spread over every Sunday")
+    spread(tab, ["Sunday"])
     expect tab.texts(css(".points")) == ["5", "4", "110", "3", "3"]
   })
 }

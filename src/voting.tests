@@ -1,6 +1,6 @@
 import calls { ExportCall }
 import tasks
-import test_tabs { css }
+import test_tabs { BrowserTab, css }
 import server/scenarios { TestClient, anonymous, becomes_true, kill, start, wait }
 import ./account { joined }
 import ./drafts { Press, open_ballot, press }
@@ -185,12 +185,47 @@ test "a member marks days, sees what each date would cost them, and saves" with 
   })
 }
 
+pub fn spread(tab: BrowserTab, weekdays: [Str]) {
+  for weekday in weekdays { tab.click("Every {weekday}") }
+  tab.click("Spread")
+}
+
+test "several weekdays share what's left, and the earliest days get the odd points" with test_tabs {
+  (weekdays, marks): (List<Str>, List<(Int, Int)>) = each(
+    (["Saturday", "Sunday"], [(11, 25), (12, 25), (18, 25), (19, 25)]),
+    (
+      ["Thursday", "Tuesday", "Wednesday"],
+      [(7, 17), (8, 17), (9, 17), (16, 17), (21, 16), (22, 16)],
+    ),
+  )
+  play_autumn(() => {
+    ann = member("ann")
+    tab = ann.open_tab("/")
+    spread(tab, weekdays)
+    tab.click("Save my paper")
+    expect saved_paper(ann, 1) == in_september(marks)
+  })
+}
+
+test "choosing a weekday places no points, and it can be unchosen" with test_tabs {
+  play_autumn(() => {
+    tab = member("ann").open_tab("/")
+    expect tab.is_disabled("Spread")
+    for weekday in ["Monday", "Saturday", "Monday"] { tab.click("Every {weekday}") }
+    expect tab.texts(css(`[aria-pressed="true"]`)) == ["Sat"]
+    expect tab.is_visible("100 of 100 points left")
+    tab.click("Spread")
+    expect tab.texts(css(".points")) == ["50", "50"]
+      and tab.count(css(`[aria-pressed="true"]`)) == 0
+  })
+}
+
 test "a Tuesday regular spreads what's left, to the last point" with test_tabs {
   play_spring(() => {
     ann = member("ann")
     vote(ann, 1, [(10, 3), (20, 5)])
     tab = ann.open_tab("/")
-    tab.click("Spread over every Tuesday")
+    spread(tab, ["Tuesday"])
     expect tab.is_visible("0 of 100 points left")
       and tab.is_disabled("Add points to Monday 5 April")
     tab.click("Save my paper")
@@ -210,7 +245,7 @@ test "a day that every date spoils is shown as bumpy, and gets no points" with t
       expect it.count(css(".bumpy button")) == 0 and it.count(css(".alert")) == 0
     }
 
-    tab.click("Spread over every Tuesday")
+    spread(tab, ["Tuesday"])
     tab.click("Save my paper")
     expect saved_paper(ann, 1) == in_september([(7, 50), (21, 50)])
   })
@@ -220,7 +255,7 @@ test "a weekday can't be chosen if every date spoils all of its days" with test_
   play(() => {
     open_ballot(secretary(), Terms { ..autumn(), starts: [september(6), september(7)] })
     tab = member("ann").open_tab("/")
-    expect tab.texts(css(".regulars button:not([disabled])")) == ["Mon", "Thu"]
+    expect tab.texts(css(".weekdays button:not([disabled])")) == ["Mon", "Thu"]
   })
 }
 

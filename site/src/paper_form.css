@@ -22,7 +22,8 @@
 .take:hover { background: color-mix(in srgb, currentColor 40%, transparent) }
 
 .regulars { font-size: .9rem }
-.regulars .row { --gap: .25rem }
+.weekdays { --gap: .25rem }
+.weekdays [aria-pressed="true"] { color: var(--primary-foreground); background: var(--primary) }
 
 .panel { position: sticky; top: calc(var(--look-bars) + .5rem); display: grid; gap: 1rem }
 .panel .stack { --gap: .5rem; font-size: .94rem }
@@ -66,8 +67,8 @@ form:focus { outline: none }
   .date { font-size: .72rem }
   .points { align-self: start; font-size: 1.1rem }
   .take { inset: auto .2rem .2rem; width: auto; height: 1.5rem; border-radius: 4px }
-  .regulars .row { display: grid; grid-template-columns: repeat(7, 1fr); gap: 2px; width: 100% }
-  .regulars button { padding-inline: 0 }
+  .weekdays { display: grid; grid-template-columns: repeat(7, 1fr); gap: 2px; width: 100% }
+  .weekdays button { padding-inline: 0 }
   .purse { column-gap: .5rem }
   .carried { font-size: .72rem }
 }

@@ -169,26 +169,49 @@ view DayFace(date: Date, points: Int) {
   if points > 0 { <span class="points">"{points}"</span> }
 }
 
-// A shortcut for those who play on the same day each week.
+// A shortcut for those who play on the same days each week.
 view RegularDays(terms: Terms, left: Int, on.spread: List<Date>) {
+  var chosen = List<Int>()
   live at_risk = days_at_risk(terms.periods())
+
+  fn toggle(weekday: Int) {
+    if @chosen.has(weekday) {
+      @chosen.retain(other => other != weekday)
+    } else {
+      @chosen.push(weekday)
+    }
+  }
+
+  // The days go in date order, whichever weekday was chosen first.
+  fn spread() {
+    on.spread(@at_risk.filter(day => @chosen.has(day.weekday())))
+    @chosen.clear()
+  }
 
   <div class="row regulars">
     <span class="muted">"Or spread what's left over every"</span>
-    <div class="row">
+    <div class="row weekdays">
       for weekday in 1..=7 {
-        days = @at_risk.filter(day => day.weekday() == weekday)
         <button
           type="button"
           class="small"
-          aria-label="Spread over every {locale.weekday_name(weekday)}"
-          disabled={left == 0 or days.is_empty()}
-          on.click={on.spread(days)}
+          aria-label="Every {locale.weekday_name(weekday)}"
+          aria-pressed={@chosen.has(weekday)}
+          disabled={left == 0 or not @at_risk.any(day => day.weekday() == weekday)}
+          on.click={toggle(weekday)}
         >
           {locale.weekday_name(weekday, short: true)}
         </button>
       }
     </div>
+    <button
+      type="button"
+      class="small"
+      disabled={left == 0 or @chosen.is_empty()}
+      on.click={spread()}
+    >
+      "Spread"
+    </button>
   </div>
 }
 
