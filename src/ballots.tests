@@ -1,7 +1,7 @@
 import test_tabs { css }
-import server/scenarios { anonymous }
+import server/scenarios { anonymous, wait }
 import ./drafts { open_ballot }
-import ./fixtures { april, spring }
+import ./fixtures { april, september, spring }
 import ./main { play }
 import ./people { greenkeeper, member }
 
@@ -31,6 +31,24 @@ test "the calendar draws each recovery period under its own days, and skips a qu
     expect tab.texts(css(".offer small")) == ["Smooth again Tue 13 Apr", "Smooth again Sun 2 May"]
     expect tab.texts(css(".terms dd"))
       == ["Wednesday 3 March 2027 at 10:00 AM", "4 days", "The earliest date wins"]
+  })
+}
+
+test "from two days up, the heading gives the whole days that are left, and keeps up" {
+  (days, at_first, later) = each(
+    (100, "in 100 days", "in 99 days"),
+    (14, "in 14 days", "in 13 days"),
+    (7, "in 7 days", "in 6 days"),
+    (2, "in 2 days", "in 1 day"),
+  )
+  play(() => {
+    keeper = greenkeeper()
+    closes_at = Clock.now() + 24h * days + 30s
+    open_ballot(keeper, Terms { ..spring(), starts: [september(6), september(13)], closes_at })
+    tab = keeper.open_tab("/")
+    expect tab.texts(css("hgroup .eyebrow")) == ["Ballot No. 1 · Closes {at_first}"]
+    wait(65s)
+    expect tab.texts(css("hgroup .eyebrow")) == ["Ballot No. 1 · Closes {later}"]
   })
 }
 

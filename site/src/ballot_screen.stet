@@ -1,5 +1,6 @@
 // A ballot, at whatever stage it has reached. The first screen has the club's latest.
 import icons { Icon }
+import locale
 import widgets/relative_time { RelativeTime }
 import ../../share/terms { Terms }
 import ../../src/account
@@ -12,6 +13,7 @@ import ./own_result { OwnResult }
 import ./paper_form { PaperForm }
 import ./sample_controls { LoadSampleButton }
 import ./terms_summary { DatesOnOffer, TermsSummary }
+import ./words
 
 view Home() at "/" in Shell {
   live latest = await Server.voting.latest()
@@ -52,7 +54,7 @@ view BallotView(ballot: PostedBallot, own: OwnPaper?) {
 view OpenBallot(ballot: PostedBallot, own: OwnPaper?) {
   <hgroup>
     <p class="eyebrow">
-      "Ballot No. {ballot.number} · Closes " <RelativeTime at={ballot.terms.closes_at}/>
+      "Ballot No. {ballot.number} · Closes " <TimeLeft until={ballot.terms.closes_at}/>
     </p>
     <h1>{ballot.terms.title}</h1>
   </hgroup>
@@ -61,6 +63,25 @@ view OpenBallot(ballot: PostedBallot, own: OwnPaper?) {
     <section><PaperForm number={ballot.number} terms={ballot.terms} own={paper}/></section>
   } else {
     <Overview terms={ballot.terms}/>
+  }
+}
+
+// RelativeTime would call 13 days "1 week".
+view TimeLeft(until: Moment) {
+  var now = Clock.now()
+  live days = (until - @now).ms() / 24h.ms()
+
+  task keep_time {
+    loop {
+      await sleep(1m)
+      @now = Clock.now()
+    }
+  }
+
+  if @days >= 2 {
+    <time datetime="{until}" title={locale.date_time(until)}>"in {words.days(@days)}"</time>
+  } else {
+    <RelativeTime at={until}/>
   }
 }
 
