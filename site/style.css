@@ -28,6 +28,7 @@ main.flow > section { margin-top: 0; padding-top: 1.25rem; border-top: 1px solid
 }
 
 .row-link { font-weight: 600; color: var(--primary-text) }
+.table-sort small { display: none }  /* a heading's place in a sort by several columns */
 .short-form { max-width: 28rem }
 .row-buttons { display: flex; justify-content: end; gap: .25rem }
 .empty { gap: .75rem }

@@ -1,4 +1,4 @@
-import test_tabs { open_tab }
+import test_tabs { css, open_tab }
 import server/scenarios { TestClient, anonymous, becomes_true, checkpoint, wait }
 import ./account { join_by_form, mailed_code, signed_in }
 import ./main { play }
@@ -44,6 +44,16 @@ test "the secretary invites a greenkeeper, makes him a member, and disables him"
     office.click("Change al@example.com")
     office.click("Disable")
     expect al.send(Server.account.me()) fails e and e.kind is :signed_out
+  })
+}
+
+test "the roll is in order of role and name, and its headings have no sort numbers"
+    with scenarios, test_tabs {
+  play(() => {
+    for name in ["cy", "ann", "bo"] { _ = member(name) }
+    tab = secretary().open_tab("/club")
+    expect tab.texts(css("th")) == ["Name", "Email", "Role", "Changes"]
+    expect tab.texts(css("td:first-child")) == ["ann", "bo", "cy", "Club Secretary"]
   })
 }
 
