@@ -57,4 +57,4 @@
 - My points and the panel beside a notice show the credit really given. The panel marks each day as spoiled or smooth by what now stands.
 - A member can choose several weekdays and spread what's left over them together. The earliest days get any odd points.
 - From two days before closing upward, a ballot's heading gives the whole days that are left, rounded down.
-- On a phone, the first week of the sample's calendar is on the first screen.
+- On a phone, the first week of the sample's calendar is on the first screen. To make room, an open ballot's note and terms are folded away until they're asked for, and the weekday buttons follow the calendar.

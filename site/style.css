@@ -22,6 +22,7 @@ main.flow > section { margin-top: 0; padding-top: 1.25rem; border-top: 1px solid
 .brand span { max-width: min(18rem, 46vw); overflow: hidden; text-overflow: ellipsis; white-space: nowrap }
 @media (width < 40rem) {
   .brand { font-size: 1rem }
+  main.flow > section { padding-top: .5rem }
 }
 @media (48rem <= width < 64rem) {
   .shell > header nav svg { display: none }

@@ -38,6 +38,28 @@ test "the secretary loads the sample, sees it counted, and clears it without a t
   })
 }
 
+test "on a phone, the sample's first week is on the first screen, clear of Save" {
+  set_time_limit(2m)
+  play(() => {
+    office = secretary()
+    office.send(Server.club.load_sample())
+    for reader in [office, member("ann"), greenkeeper()] {
+      tab = reader.open_tab("/")
+      for (width, height) in [(360, 740), (375, 667), (390, 844)] {
+        tab.resize(width, height)
+        first_day = tab.bounding_boxes(css(".day"))[0]
+        covered_from = tab.bounding_boxes(css(".purse, nav")).map(box => box.y).sorted()[0]
+        expect 0 < first_day.y and first_day.y + first_day.height <= covered_from
+      }
+
+      expect not tab.is_visible("The earliest date wins")
+      tab.click("The greenkeeper's note, and the terms")
+      expect tab.is_visible("The earliest date wins") and tab.screen().contains("The thatch")
+      tab.close()
+    }
+  })
+}
+
 test "a real ballot can't be counted early, cleared, or mixed with the sample" {
   play_spring(() => {
     office = secretary()

@@ -52,13 +52,25 @@ view BallotView(ballot: PostedBallot, own: OwnPaper?) {
 }
 
 view OpenBallot(ballot: PostedBallot, own: OwnPaper?) {
+  var shows_terms = false
+
   <hgroup>
     <p class="eyebrow">
       "Ballot No. {ballot.number} · Closes " <TimeLeft until={ballot.terms.closes_at}/>
     </p>
     <h1>{ballot.terms.title}</h1>
   </hgroup>
-  <TermsSummary terms={ballot.terms}/>
+
+  // A phone folds these away, so that the calendar begins on the first screen.
+  <button
+    class="link terms-toggle"
+    aria-expanded={@shows_terms}
+    on.click={@shows_terms = not @shows_terms}
+  >
+    if ballot.terms.note.is_blank() { "The terms" } else { "The greenkeeper's note, and the terms" }
+    <Icon name={if @shows_terms { icons.chevron_up } else { icons.chevron_down }}/>
+  </button>
+  <div class="stack" class.folded={not @shows_terms}><TermsSummary terms={ballot.terms}/></div>
   if own is some(paper) {
     <section><PaperForm number={ballot.number} terms={ballot.terms} own={paper}/></section>
   } else {

@@ -22,6 +22,7 @@
 .take:hover { background: color-mix(in srgb, currentColor 40%, transparent) }
 
 .regulars { font-size: .9rem }
+.regulars > button { border: 1px solid; font-weight: 600; color: var(--primary-text); background: var(--card) }
 .weekdays { --gap: .25rem }
 .weekdays [aria-pressed="true"] { color: var(--primary-foreground); background: var(--primary) }
 
@@ -62,6 +63,12 @@ form:focus { outline: none }
 }
 
 @media (width < 40rem) {
+  /* What isn't needed for the first press follows the calendar, so that its first week is in view. */
+  .question { display: contents }
+  .question > * { margin: 0 }
+  .question h2 { margin-bottom: -.9rem; font-size: 1.05rem }
+  .legend, .regulars { order: 1 }
+
   .add { min-height: 4.6rem; padding-inline: 0; justify-items: center }
   .closed-day { padding-inline: 0; justify-items: center }
   .date { font-size: .72rem }

@@ -49,10 +49,11 @@ pub view PaperForm(number: Int, terms: Terms, own: OwnPaper) {
     }
   >
     <div class="stack">
-      <hgroup>
+      <hgroup class="question">
         <h2>"Which days do you most want smooth greens?"</h2>
-        <p>
-          "Press a day to put {points_per_press} points on it. Each bar runs under the days that one start date would leave bumpy. Gray days are safe, whichever wins."
+        <p>"Press a day to put {points_per_press} points on it."</p>
+        <p class="legend">
+          "Each bar runs under the days that one start date would leave bumpy. Gray days are safe, whichever wins."
         </p>
       </hgroup>
       <BumpyPoints terms={terms} saved={own.paper}/>
