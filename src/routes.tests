@@ -1,11 +1,13 @@
 // Plays generated seasons on the real server, beside a plain model of the brief. The claims each
 // cover one call, so this is what checks that the routes, the closing job and restarts fit
 // together.
-import server/scenarios { kill, start, wait }
+import server/scenarios { TestClient, kill, start, wait }
+import ../share/plan { Plan }
 import ../share/terms { Terms, TieRule }
+import ./amendments { amend, starting }
 import ./closing { saved_costs }
 import ./drafts { open_ballot }
-import ./fixtures { spring, voting_time }
+import ./fixtures { april, spring, voting_time }
 import ./main { play }
 import ./people { member, secretary }
 import ./voting { vote }
@@ -27,7 +29,25 @@ type Steps = List<Step> where it.size <= 8
 // How many other members vote, so that the turnout falls on both sides of five.
 type Others = Int where 0 <= it <= 5
 
-data Season { tie_rule: TieRule, steps: Steps, others: Others, is_slow: Bool, is_withdrawn: Bool }
+// The work on a ballot, as its first day in April and its days of recovery, or none if it's off.
+const works: [(Int, Int)?] = [none, some((5, 10)), some((12, 10)), some((15, 1)), some((14, 42))]
+
+type Work = Int where 0 <= it < 5
+type Lag = Int where 0 <= it <= 1
+
+// `lag` is how many ballots back it goes, from the newest that has ended.
+data Amending { lag: Lag, work: Work }
+
+data Season {
+  tie_rule: TieRule,
+  steps: Steps,
+  others: Others,
+  is_slow: Bool,
+  is_withdrawn: Bool,
+  amended_while_open: [Amending; 2],
+  amended_afterward: [Amending; 3],
+}
+
 type Seasons = List<Season> where 2 <= it.size <= 4
 
 fn cost(marks: [(Int, Int)], start_day: Int, recovery_days: Int) -> Int {
@@ -38,12 +58,51 @@ fn cost(marks: [(Int, Int)], start_day: Int, recovery_days: Int) -> Int {
   })
 }
 
+// What the model keeps of a ballot that has ended. `credits` is saved, where the server works it
+// out.
+data Ended {
+  is_counted: Bool,
+  papers: List<List<(Int, Int)>>,
+  work: (Int, Int)?,
+  credits: List<Int>,
+}
+
+// These are for the three golfers and the first of the others, who often has the only paper.
+fn credits_for(papers: [List<(Int, Int)>], work: (Int, Int)?) -> List<Int> {
+  (day, days) = work else return [0, 0, 0, 0]
+  List.filled_by(4, who => if who < papers.size { cost(papers[who], day, days) } else { 0 })
+}
+
+// `opened` is how many ballots have opened so far.
+fn try_amending(office: TestClient, edit history: List<Ended>, opened: Int, amending: Amending) {
+  (number, work) = (history.size - amending.lag, works[amending.work])
+  if number < 1 { return }
+
+  edit ended = history[number - 1]
+  plan: Plan = if work is some((day, days)) {
+    starting(april(day), days: days)
+  } else {
+    :called_off
+  }
+
+  if not ended.is_counted {
+    expect amend(office, plan, number: number) fails e and e.message.contains("has been counted")
+  } else if work == ended.work {
+    expect amend(office, plan, number: number) fails e
+      and e.message.contains("nothing would change")
+  } else {
+    amend(office, plan, number: number)
+    ended.work = work
+    if number == opened { ended.credits = credits_for(ended.papers, work) }
+  }
+}
+
 test "season after season, the server agrees with a plain model" (seasons: Seasons) {
   set_time_limit(2m)
   play(() => {
     (office, golfers) = (secretary(), Golfer.all.map(golfer => member(golfer.name)))
     others = ["di", "ed", "flo", "gus", "hal"].map(name => member(name))
-    var carried = [0, 0, 0]
+    var carried: List<Int> = [0, 0, 0, 0], history = List<Ended>()
     for index, season in seasons {
       (number, recovery_days) = (index + 1, if season.is_slow { 22 } else { 10 })
       open_ballot(office, Terms {
@@ -52,6 +111,10 @@ test "season after season, the server agrees with a plain model" (seasons: Seaso
         closes_at: Clock.now() + voting_time,
         tie_rule: season.tie_rule,
       })
+
+      for amending in season.amended_while_open {
+        try_amending(office, edit history, number, amending)
+      }
 
       var papers = List.filled(3, List<(Int, Int)>())
       for other in others[..season.others] {
@@ -94,6 +157,7 @@ test "season after season, the server agrees with a plain model" (seasons: Seaso
       shown = office.send(Server.voting.latest()) else panic("there's a ballot")
       if season.is_withdrawn {
         expect shown.ballot.stage == :withdrawn("Frost")
+        history.push(Ended { is_counted: false, papers, work: none, credits: [] })
       } else {
         costs = start_days.map(day => (day, papers.sum(marks => cost(marks, day, recovery_days))))
         tied = costs.filter(one => costs.all(other => one.1 <= other.1))
@@ -109,11 +173,21 @@ test "season after season, the server agrees with a plain model" (seasons: Seaso
             and totals.papers == turnout
         }
 
-        for who in 0..3 { carried[who] = cost(papers[who], winner, recovery_days) }
+        work = some((winner, recovery_days))
+        history.push(Ended { is_counted: true, papers, work, credits: credits_for(papers, work) })
       }
 
-      for who in 0..3 {
-        expect golfers[who].send(Server.points.statement()).carried == carried[who]
+      for amending in season.amended_afterward {
+        try_amending(office, edit history, number, amending)
+      }
+
+      if not season.is_withdrawn { carried = history[index].credits }
+
+      for who, voter in golfers + others[..1] {
+        statement = voter.send(Server.points.statement())
+        expect statement.carried == carried[who]
+        expect statement.entries.reversed().map(entry => entry.credited)
+          == history.map(ended => if ended.is_counted { some(ended.credits[who]) } else { none })
       }
     }
   })
