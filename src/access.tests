@@ -6,11 +6,12 @@ import server/two_worlds
 import ../share/terms { Terms }
 import ./account { joined }
 import ./allowance { open_another }
+import ./amendments { amend, starting }
 import ./drafts { DraftBallot, drafted, open_ballot }
-import ./fixtures { in_september, light_tining, paper_of, spring, voting_time }
+import ./fixtures { in_september, light_tining, paper_of, september, spring, voting_time }
 import ./main { play }
 import ./people { greenkeeper, invited, member, secretary }
-import ./voting { cast, first_vote, play_spring, vote }
+import ./voting { cast, first_vote, play_autumn, play_spring, vote }
 import ./ballots
 import ./club
 
@@ -20,7 +21,7 @@ with scenarios
 // finds each export by itself. What the app is meant to share is listed here.
 test "each route keeps members apart" {
   set_time_limit(5m)
-  access_test.run(play_spring, set_up_users, [
+  access_test.run(play_second_ballot, set_up_users, [
     :shared("/_calls/account/join"),
     :shared("/_calls/reset/*"),
     :shared("/_calls/ballots/list"),
@@ -107,6 +108,50 @@ test "a ballot with fewer than five papers tells others only which date won" {
     )
     wait(voting_time)
     try_the_desk(outsiders)
+  })
+}
+
+// 6 September wins in both worlds, and the amendment then credits 100 to Cy or 30 to Bo.
+test "amending a small ballot tells nobody whose paper it credits, or by how much" {
+  set_time_limit(5m)
+  (cys, bos) = (in_september([(16, 100)]), in_september([(11, 30), (18, 70)]))
+  is_followed = each(false, true)
+  two_worlds.run(play_autumn, worlds => {
+    (bo, cy, keeper, office) = (member("bo"), member("cy"), greenkeeper(), secretary())
+    _ = worlds.secretly_either(
+      owner: cy,
+      outsiders: [member("ann"), member("di"), member("ed"), keeper, office],
+      () => cy.post_call(Server.voting.save(1, Edit.of(paper_of([]), cys))),
+      () => bo.post_call(Server.voting.save(1, Edit.of(paper_of([]), bos))),
+    )
+    wait(voting_time)
+    amend(keeper, starting(september(8)), reason: "Waterlogged greens")
+    if is_followed {
+      open_another()
+      amend(office, :called_off)
+    }
+
+    try_the_desk([keeper, office])
+  })
+}
+
+// The costs are 50 and 0 in both worlds, but the amended period holds 50 points or only 40.
+test "with five papers, an amendment tells nobody the total for its period" {
+  set_time_limit(5m)
+  (seventh, eighth) = (in_september([(7, 10)]), in_september([(8, 10)]))
+  two_worlds.run(play_autumn, worlds => {
+    (ann, keeper) = (member("ann"), greenkeeper())
+    others = ["bo", "cy", "di", "ed"].map(name => member(name))
+    for other in others { cast(other, 1, eighth) }
+    _ = worlds.secretly_either(
+      owner: ann,
+      outsiders: [others[0], keeper, secretary()],
+      () => ann.post_call(Server.voting.save(1, Edit.of(paper_of([]), eighth))),
+      () => ann.post_call(Server.voting.save(1, Edit.of(paper_of([]), seventh))),
+    )
+    wait(voting_time)
+    amend(keeper, starting(september(8)))
+    try_the_desk([keeper, secretary()])
   })
 }
 
@@ -217,6 +262,17 @@ test "only the secretary can tell what a member's email address is" {
   })
 }
 
+// Ballot 2 is open. Ballot 1 has been amended once, so that each later amendment has the same
+// shape.
+fn play_second_ballot(scene: fn()) {
+  play_spring(() => {
+    wait(voting_time)
+    amend(secretary(), starting(september(30)))
+    open_another()
+    scene()
+  })
+}
+
 // This is called for each of two members, on one server.
 fn set_up_users(name: Str) -> Customer {
   (voter, signed_out, office) = (member(name), joined("old-{name}"), secretary())
@@ -224,12 +280,18 @@ fn set_up_users(name: Str) -> Customer {
   (keeper, _) = invited("keeper-{name}", :greenkeeper)
   (leaver, leaver_id) = invited("left-{name}", :secretary)
   applicant = joined("new-{name}")
+  office.send(Server.people.invite("asked-{name}", "asked-{name}@example.com", :member))
 
   // The test copies these calls, which it couldn't make up.
-  _ = drafted(keeper, Terms { ..spring(), tie_rule: :latest })
-  number = keeper.send(Server.ballots.list()).size
+  posted = keeper.send(Server.ballots.list())
+  (number, terms) = (posted.size, posted[0].terms)
+  if posted.any(ballot => ballot.stage is :counted(_)) {
+    amend(keeper, starting(september(number)))
+  }
+
+  _ = drafted(keeper, Terms { ..terms, tie_rule: :latest })
   keeper.send(Server.ballots.withdraw(number, "Frost"))
-  open_ballot(keeper, spring())
+  open_ballot(keeper, terms)
   vote(voter, number + 1, [(6, 10)])
 
   Customer {

@@ -11,7 +11,7 @@ import ./fixtures { autumn, in_september, march, september, voting_time }
 import ./main { play }
 import ./people { greenkeeper, member, secretary }
 import ./points { rows }
-import ./voting { cast, play_autumn, saved_paper }
+import ./voting { cast, own, play_autumn, saved_paper }
 import ./club
 
 with scenarios, test_tabs
@@ -417,4 +417,30 @@ test "a form that promised to move credit is stopped once if the next ballot ope
     tab.click("Post the amendment")
     expect listed(keeper).size == 1
   })
+}
+
+// access.tests compares every route in these two worlds, but not the page or the mail.
+test "whoever cast the only paper, the others are shown and mailed the same" {
+  set_time_limit(2m)
+  var worlds = List<List<Text>>()
+  for (voter, held) in [(2, 200), (1, 130)] {
+    play_autumn(() => {
+      (keeper, voters) = (greenkeeper(), five_names.map(name => member(name)))
+      cast(voters[voter], 1, in_september(five_papers[voter]))
+      wait(voting_time + 1m)
+      (tab, since) = (form_for(keeper, 8, "Waterlogged greens"), checkpoint())
+      var shown: List<Text> = [tab.screen()]
+      tab.click("Post the amendment")
+      expect tab.is_visible("The costs are withheld because fewer than five papers were returned.")
+      for other in [keeper, secretary(), voters[0], voters[3], voters[4]] {
+        shown.push(other.open_tab("/").screen())
+      }
+
+      worlds.push(shown + only_letter(since))
+      open_another()
+      expect own(voters[voter], 2).allowance == held
+    })
+  }
+
+  expect worlds[0] == worlds[1]
 }
