@@ -4,7 +4,7 @@
 import server/private_rows { Reader }
 import ../share/paper { Mark, base_allowance, points_within, spoiled }
 import ../share/plan { Plan }
-import ./state { State }
+import ./state { Amendment, State }
 
 // What the member holds in this ballot, which may be one that hasn't been opened yet.
 pub fn held_in(db: State, number: Int, reader: Reader) -> Int {
@@ -45,7 +45,7 @@ pub fn credit_from(db: State, number: Int, reader: Reader) -> Int {
   claim result >= 0
   claim if db.ballots.get(number) is some(saved) and saved.stage is :counted(outcome) {
     paper = db.paper(number, reader)
-    if db.amendments_to(number).last_where(it => it.moves_credit) is some(amendment) {
+    if last_to_move_credit(db, number) is some((_, amendment)) {
       result == points_lost(paper, amendment.plan)
     } else {
       result == points_within(paper, outcome.winning_date(), saved.terms.recovery_days)
@@ -54,11 +54,25 @@ pub fn credit_from(db: State, number: Int, reader: Reader) -> Int {
 
   ballot = db.ballots.get(number) else return 0
   :counted(count) = ballot.stage else return 0
-  amended = db.amendments_to(number).last_where(amendment => amendment.moves_credit)
-  match amended?.plan else :aerate(ballot.terms.period(count.winning_date())) {
+  match last_to_move_credit(db, number)?.1.plan
+      else :aerate(ballot.terms.period(count.winning_date())) {
     :aerate(period) => spoiled(db.paper(number, reader), period)
     :called_off => 0
   }
+}
+
+pub fn last_to_move_credit(db: State, number: Int) -> (Int, Amendment)? {
+  claim if result is some((position, amendment)) {
+    db.amendments.row((number, position)) == amendment and amendment.moves_credit
+  }
+
+  claim every other: Int {
+    if db.amendments.row((number, other))?.moves_credit == true {
+      result is some((position, _)) and other <= position
+    }
+  }
+
+  db.amendments_to(number).last_where(((_, amendment)) => amendment.moves_credit)
 }
 
 pub spec fn points_lost(paper: [Mark], plan: Plan) -> Int {
@@ -67,7 +81,7 @@ pub spec fn points_lost(paper: [Mark], plan: Plan) -> Int {
 }
 
 // This passes over withdrawn ballots, so that they cost nobody their credit.
-fn last_counted_before(db: State, number: Int) -> Int? {
+pub fn last_counted_before(db: State, number: Int) -> Int? {
   claim if result is some(found) {
     1 <= found < number and is_counted(db, found) and none_counted_between(db, found, number)
   } else {

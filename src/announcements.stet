@@ -116,7 +116,7 @@ fn current_bulletin(number: Int) -> Bulletin? {
 pub fn bulletin(db: State, number: Int) -> Bulletin? {
   ballot = try db.ballots.get(number)
   amendments = db.amendments_to(number)
-  (heading, text) = if amendments.last() is some(latest) {
+  (heading, text) = if amendments.last() is some((_, latest)) {
     amended_wording(latest)
   } else {
     wording(ballot)

@@ -24,14 +24,20 @@ pub data Notice { winner: StartDate, totals: Totals?, amendments: List<PostedAme
 pub type PostedStage = open | counted(Notice) | withdrawn(reason: Text)
 pub data PostedBallot { key number: Int, terms: Terms, stage: PostedStage }
 
-pub fn posted_amendments(saved: [Amendment]) -> List<PostedAmendment> {
-  List.filled_by(saved.size, i => {
-    Amendment { plan, reason, posted_at, moves_credit } = saved[i]
-    PostedAmendment { position: i + 1, plan, reason, posted_at, moves_credit }
+pub fn posted_amendments(saved: [(Int, Amendment)]) -> List<PostedAmendment> {
+  claim result.size == saved.size
+  claim every i in 0..saved.size {
+    PostedAmendment { position, plan, reason, posted_at, moves_credit } = result[i]
+    saved[i] == (position, Amendment { plan, reason, posted_at, moves_credit })
+  }
+
+  saved.map(((position, amendment)) => {
+    Amendment { plan, reason, posted_at, moves_credit } = amendment
+    PostedAmendment { position, plan, reason, posted_at, moves_credit }
   })
 }
 
-pub fn posted(number: Int, ballot: Ballot, amendments: [Amendment]) -> PostedBallot {
+pub fn posted(number: Int, ballot: Ballot, amendments: [(Int, Amendment)]) -> PostedBallot {
   claim result.number == number and result.terms == ballot.terms
   claim (result.stage is :open) == (ballot.stage is :open)
   claim if ballot.stage is :withdrawn(reason) { result.stage == :withdrawn(reason) }

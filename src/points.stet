@@ -31,6 +31,11 @@ fn statement_of(db: State, ballots: [(Int, Ballot)], reader: Reader) -> Statemen
   // A member is shown the allowance that their paper was held to.
   claim every entry in result.entries { entry.held == allowance.held_in(db, entry.number, reader) }
 
+  // They're shown the credit that's really given.
+  claim every entry in result.entries {
+    if entry.credited is some(credit) { credit == allowance.credit_from(db, entry.number, reader) }
+  }
+
   allowances = allowance.held_in_each(db, db.ballots.size(), reader)
   entries = ballots.map(((number, ballot)) => Entry {
     number,

@@ -65,7 +65,7 @@ pub fn amendments_follow_on(before: State, after: State, now: Moment) -> Bool {
     ballot = before.ballots.get(number) else return false
     closing_day = time.date(ballot.terms.closes_at + ballot.utc_offset)
     ballot.stage is :counted(_)
-      and position == before.amendments.count_under(number) + 1
+      and position == before.next_position(number)
       and amendment.posted_at == now
       and not (amendment.plan is :aerate(period) and period.start <= closing_day)
   })

@@ -7,6 +7,7 @@ import server/private_rows { Private }
 import ../share/paper { Paper }
 import ../share/terms { Terms, UtcOffset }
 import ./account
+import ./amendments { Proposal, Standing }
 import ./announcements
 import ./ballots
 import ./club
@@ -109,13 +110,20 @@ pub fn statement_tells_nothing(db: State, vote: Vote, user: User) -> ProofOnly<B
   same_answer(db, vote, user, it => points.statement(user, it))
 }
 
+pub fn standing_tells_nothing(db: State, vote: Vote, user: User, number: Int) -> ProofOnly<Bool>
+    fails nothing {
+  claim result
+
+  same_answer(db, vote, user, it => amendments.standing(user, it, number))
+}
+
 // ## Small ballots
 
 // Any two sets of fewer than five papers that choose the same date are posted just alike.
 pub fn small_ballot_tells_only_its_winner(
   number: Int,
   ballot: Ballot,
-  amended: [Amendment],
+  amended: [(Int, Amendment)],
   papers: [Paper],
   other_papers: [Paper],
 ) -> Bool fails nothing {
@@ -218,6 +226,25 @@ pub fn withdraw_tells_nothing(
   )
 }
 
+pub fn amend_tells_nothing(
+  db: State,
+  tx: Tx,
+  vote: Vote,
+  user: User,
+  seen: Seen<Standing>,
+  proposal: Proposal,
+) -> ProofOnly<Bool> fails nothing {
+  claim result
+
+  same_effect(
+    db,
+    tx,
+    vote,
+    user,
+    (it, its_tx) => amendments.post(user, edit it, edit its_tx, seen, proposal),
+  )
+}
+
 pub fn add_draft_tells_nothing(
   db: State,
   tx: Tx,
@@ -293,7 +320,7 @@ pub fn clear_sample_tells_nothing(db: State, tx: Tx, vote: Vote, user: User) -> 
   same_effect(db, tx, vote, user, (it, _) => club.clear_sample(user, edit it))
 }
 
-// ## Mail
+// ## Mail, and the form for an amendment
 
 // A ballot's count is replaced by any other that has the same winner.
 pub data Recount { number: Int, figures: Count }
@@ -314,4 +341,19 @@ pub fn bulletin_tells_only_the_winner(db: State, vote: Vote, recount: Recount, n
 
   other = with_recount(with_vote(db, vote), recount)
   announcements.bulletin(db, number) == announcements.bulletin(other, number)
+}
+
+// The form is given the count's winner, and none of its figures.
+pub fn standing_tells_only_the_winner(
+  db: State,
+  recount: Recount,
+  user: User,
+  number: Int,
+) -> ProofOnly<Bool> fails nothing {
+  claim result
+
+  other = with_recount(copy db, recount)
+  before = outcome(() => amendments.standing(user, db, number))
+  after = outcome(() => amendments.standing(user, other, number))
+  proof_only(identical(before, after))
 }

@@ -11,6 +11,7 @@ import ./allowance
 import ./count { Count }
 import ./roles { Role }
 import ./rules
+import ./settlement
 
 // A form shows the message that follows each `where`.
 pub type UserName = Text
@@ -78,11 +79,33 @@ pub fn State.has_ballot_after(self, number: Int) -> Bool {
   @ballots.all().keys().any(later => later > number)
 }
 
-// Gives the oldest first.
-pub fn State.amendments_to(self, number: Int) -> List<Amendment> {
-  List.filled_by(@amendments.count_under(number), i => {
-    @amendments.get((number, i + 1)) else panic("amendments are numbered without a gap")
-  })
+// A ballot's amendments and their positions, oldest first.
+pub fn State.amendments_to(self, number: Int) -> List<(Int, Amendment)> {
+  // Each is there once, in order, and no other ballot's is.
+  claim every entry in result { @amendments.row((number, entry.0)) == entry.1 }
+  claim every position: Int {
+    @amendments.row((number, position)) is none or result.any(entry => entry.0 == position)
+  }
+
+  claim every j in 0..result.size {
+    every i in 0..j { result[i].0 < result[j].0 }
+  }
+
+  rows = @amendments.all().under(number).to_list()
+  prove every i in 0..rows.size { rows[i].0.0 == number }
+  prove every j in 0..rows.size {
+    every i in 0..j { rows[i].0.1 < rows[j].0.1 }
+  }
+
+  rows.map((((_, position), amendment)) => (position, amendment))
+}
+
+pub fn State.next_position(self, number: Int) -> Int {
+  claim every position: Int {
+    @amendments.row((number, position)) is none or position < result
+  }
+
+  (@amendments_to(number).last()?.0 else 0) + 1
 }
 
 // Every paper in a ballot, for a caller that can make a Reader for anyone.
@@ -251,5 +274,10 @@ pub State is saved_state.Stored {
       rules.credits_settle_at_opening(before, after),
     )
     proved require kept_settlement
+
+    // Between them, the rules keep a member's points from changing once a ballot has opened.
+    if not tx.skips_proof {
+      proved require settlement.leaves_settled_ballots_alone(before, after)
+    }
   }
 }
