@@ -2,12 +2,14 @@
 
 A golf club's web app for choosing when to aerate its greens. The head greenkeeper posts the start dates that his crew can manage. Each member puts 100 points, in secret, on the days that they most want to play. At closing, the date that spoils the fewest points wins, and the result is posted as a club notice. That gives each date's cost, unless fewer than five papers were returned. Members get their spoiled points back in the next ballot.
 
+If rain or a broken machine moves the work, the greenkeeper or the secretary presses **Amend the notice**, and gives a new date or calls it off. The club is mailed, and the credits follow the amendment until the next ballot opens. An amended period can cover days that couldn't take points in the ballot, and those earn none.
+
     ADMIN_EMAIL=you@example.com ADMIN_PASSWORD=a-long-password stet run --watch
 
 Open http://127.0.0.1:8081 and sign in with those details, as the club's secretary. Press **Load the sample club** to try a ballot, and **Skip to closing** to see its notice. Under **Club**, name your own, invite the greenkeeper and admit members. Mail is printed until you set up a relay. It needs Node 22.15 or later, and `stet test` and `stet prove` check it. Some of the tests need Chromium.
 
 ## What's proved, and what's tested
-NOTES.md has the rules. "Every change" below leaves out loading and clearing the sample, for which it's proved only that the secretary does it, into a club with no ballots or leaving none behind, that its open ballot has 48 hours to run, and that clearing it keeps the drafts. That the sample's own ballots and papers keep the rules is tested.
+NOTES.md has the rules. "Every change" below leaves out loading and clearing the sample, for which it's proved only that the secretary does it, into a club with no ballots or leaving none behind, that its open ballot has 48 hours to run, that loading it edits or removes no amendment, and that clearing it keeps the drafts and leaves no amendment. That the sample's own ballots and papers keep the rules is tested.
 
 | Rule | What's proved | What's only tested |
 |-|-|-|
@@ -15,14 +17,18 @@ NOTES.md has the rules. "Every change" below leaves out loading and clearing the
 | Only you can change your paper, and never after closing | It holds for every change, so disabling you or changing your role can't touch it | |
 | You may revise until closing | A member's paper is accepted exactly when the ballot is open, its closing time is still to come, the points are within their allowance and on days that one date spoils and another spares, and the paper that it replaces is the one they saw. The paper that's saved is the one that was sent | That the page sends what it shows, by Save or by Enter, and that a paper outlasts a restart |
 | Points can't be banked | No change saves a paper with points on a day that every date spoils. For any paper that's accepted, some date would spoil at most half of it | How the calendar shows such days, and what a member sees whose earlier paper has points on one |
-| Marking the calendar keeps to your allowance | A day gets as near to the points wanted as the allowance permits, and no other day changes. Spreading places all that's left, evenly, on just the days given | Which days and numbers each button passes, and that the paper stays in date order, which is also checked at run time |
+| Marking the calendar keeps to your allowance | A day gets as near to the points wanted as the allowance permits, and no other day changes. Spreading places all that's left, evenly, on just the days given | Which days and numbers each button passes, that several weekdays are passed in date order, and that the paper stays in date order, which is also checked at run time |
 | A ballot's dates, recovery time, closing time and tie rule are fixed once it opens | It holds for every change. It opens on the terms that its opener saw, and closes before its first date by the time zone that the opener's browser sends | |
 | A ballot opens at least 48 hours before it closes | It holds for every change | That exactly 48 hours is enough, and that the draft form gives the rule |
 | Only the greenkeeper or the secretary opens or withdraws a ballot, and none opens while another is open | It holds for every change | That they can |
 | No real ballot is counted early, and a result never changes | It holds for every change. When the closing job is given a ballot that's due, it counts it | That the job runs at closing, even after a crash |
 | Each date is charged the points in its recovery period, the cheapest wins, and the tie rule chooses between equals | Every change that saves a result saves that count, over each of the ballot's papers once, and no others | |
 | From five papers up, the notice shows the cost of every date | The server sends the saved winner, and sends all the saved costs and the turnout just when there are five papers or more. The first screen is sent the newest ballot | How the page sets them out, and that the mail names the winner |
-| Spoiled points are credited exactly once | An allowance is 100, plus just what the last counted ballot spoiled on your saved paper. Each row of My points has that allowance | The other figures under My points |
+| Spoiled points are credited exactly once | An allowance is 100, plus just your credit from the last counted ballot. That's the points on your saved paper that fall in the period of its last amendment to move credit, or in the winner's if there's none. Work that's called off credits nothing. My points and the panel beside the notice are sent that allowance and that credit | The other figures under My points, and how the panel marks each day |
+| A credit follows each amendment until the next ballot opens | For every change, an amendment is saved as moving credit just when no later ballot has opened. Posting such a one makes each credit that member's points in the new period. Once a later ballot has opened, no change alters a credit | That the form, the notice and the letter say which it is |
+| What you hold in a ballot never changes once it has opened | It holds for every change, given that the ballots before that one have all ended. That's how they open, by the rule that none opens while another is open | |
+| Only the greenkeeper or the secretary amends, and only a counted ballot | It holds for every change. An amendment is accepted exactly when, besides that, any date in it is after the closing day, it changes what stands, and nothing that its form was sent has changed since, such as the latest amendment. The one that's saved is the one that was sent | The limits on its reason and its days, which their types check on every call. That a repeated request posts once, and that the page stops a press after someone else's amendment has come in |
+| An amendment changes no paper and no count, and is never edited or removed | Posting adds one amendment, after all the others, and changes no other row. No change edits or removes one. The server sends each notice all of its amendments, in order | That the notice, the noticeboard and the letter give the latest as what stands, and that an overtaken letter isn't sent |
 | Nobody sees another's choices, or a total before closing | See Secrecy, below | See Secrecy, below |
 
 That only the secretary names the club, or sets someone else's name, is proved for every change. Apart from their secrecy, the mail and the accounts are only tested, as is the rest of the page. The proofs are about calls that return, so they don't rule out a panic, and they trust Stet's store and its sign-in.
@@ -30,20 +36,21 @@ That only the secretary names the club, or sets someone else's name, is proved f
 ### Secrecy
 The compiler checks that only a paper's owner, the count and the rules can open one. That check doesn't hide who has voted, or stop code from running the count early. src/secrecy.stet proves that casting, revising or taking back any paper makes no difference to what anyone else is told or refused, at any stage of a ballot, by these calls:
 - every query but the secretary's roll of members;
-- saving a paper, adding, editing, discarding and opening a draft, withdrawing a ballot, renaming the club and clearing the sample. Nor does it change what these save.
+- saving a paper, adding, editing, discarding and opening a draft, withdrawing a ballot, amending one, renaming the club and clearing the sample. Nor does it change what these save.
 
-It also proves that any two sets of fewer than five papers give the same notice if they choose the same date. The server still saves such a ballot's costs, but only src/count.stet can read them.
+It also proves that any two sets of fewer than five papers give the same notice if they choose the same date. The server still saves such a ballot's costs, but only src/count.stet can read them. No total is ever worked out for an amended period, and the form for an amendment is proved to be sent the same for any count with that winner. A credit that a member spends does count in the next ballot's costs, like any other points.
 
-Those proofs leave out the changes that count a ballot, which are closing, "Skip to closing" and loading the sample. They also leave out the roll and the other account routes, and any export that's added without a proof of its own. For routes, src/access.tests plays scenes twice, changing only a secret, and compares the replies. Its scenes have open, counted, small, withdrawn and practice ballots, and papers that were revised or taken back. Nothing checks how long a reply or a letter takes.
+Those proofs leave out the changes that count a ballot, which are closing, "Skip to closing" and loading the sample. They also leave out the roll and the other account routes, and any export that's added without a proof of its own. For routes, src/access.tests plays scenes twice, changing only a secret, and compares the replies. Its scenes have open, counted, small, amended, withdrawn and practice ballots, and papers that were revised or taken back. Nothing checks how long a reply or a letter takes.
 
-For mail, it's proved that what a letter says about a ballot is the same whatever the papers and the totals are, given the winner. It's also proved that opening, withdrawing or counting a real ballot always queues just one mailing, and that voting queues or cancels none. The compiler checks that nothing else starts such a mailing, and that the code that addresses and sends any mail has no other way to the papers. That doesn't cover when an account's mail is queued, and a new way to queue letters would need a claim of its own.
+For mail, it's proved that what a letter says about a ballot is the same whatever the papers and the totals are, given the winner and the amendments. It's also proved that opening, withdrawing, counting or amending a real ballot always queues just one mailing, and that voting queues or cancels none. The compiler checks that nothing else starts such a mailing, and that the code that addresses and sends any mail has no other way to the papers. That doesn't cover when an account's mail is queued, and a new way to queue letters would need a claim of its own.
 
 ### Whom you have to trust
 - **The server must be run by someone with no stake in the result.** Whoever can read its disk can read the papers, even some that were revised or taken back, and its log shows who has saved one.
 - **The secretary is trusted with the roll, even during voting.** A dishonest one could swing a result, by taking away votes or admitting accounts of their own. They could also expose a paper, by adding accounts until a ballot has five papers, and taking their own from the costs.
+- **Whoever can amend can overrule the ballot and move credit, though only in public.** That's the greenkeeper and the secretary, who has a paper too. Every amendment stays on the notice with its reason, above the ballot's own result.
 
 ## Finding your way
-- src/ is the server. Start at state.stet and rules.stet for the data and its rules, access.stet for who may see what, and count.stet and allowance.stet for the arithmetic.
+- src/ is the server. Start at state.stet and rules.stet for the data and its rules, access.stet for who may see what, and count.stet and allowance.stet for the arithmetic. secrecy.stet and settlement.stet hold only proofs.
 - site/src/ is the page, and share/ has what both sides use.
 - The .tests files play scenes in which several people use the real page and server. src/routes.tests compares generated seasons with a plain model.
 - src/earlier_release/ is a small club's data from before the rules on brief ballots and bumpy days. src/rules.tests starts the server on it.

@@ -11,7 +11,8 @@ pub view LoadSampleButton() {
 // This is on every screen, so that nobody takes a practice ballot for a real one.
 pub view SampleBanner(me: Me) {
   fn clear() {
-    detail = "Every ballot, paper and credit will be erased. Accounts and drafts will stay."
+    detail =
+      "Every ballot, paper, amendment and credit will be erased. Accounts and drafts will stay."
     if await dialog.confirm(
       "Clear the sample?",
       detail: detail,
