@@ -24,11 +24,11 @@ NOTES.md has the rules. "Every change" below leaves out loading and clearing the
 | No real ballot is counted early, and a result never changes | It holds for every change. When the closing job is given a ballot that's due, it counts it | That the job runs at closing, even after a crash |
 | Each date is charged the points in its recovery period, the cheapest wins, and the tie rule chooses between equals | Every change that saves a result saves that count, over each of the ballot's papers once, and no others | |
 | From five papers up, the notice shows the cost of every date | The server sends the saved winner, and sends all the saved costs and the turnout just when there are five papers or more. The first screen is sent the newest ballot | How the page sets them out, and that the mail names the winner |
-| Spoiled points are credited exactly once | An allowance is 100, plus just your credit from the last counted ballot. That's the points on your saved paper that fall in the period of its last amendment to move credit, or in the winner's if there's none. Work that's called off credits nothing. My points and the panel beside the notice are sent that allowance and that credit | The other figures under My points, and how the panel marks each day |
+| Spoiled points are credited exactly once | An allowance is 100, plus just your credit from the last counted ballot. That's the points on your saved paper that fall in the period of its last amendment to move credit, or in the winner's if there's none. Work that's called off credits nothing. Any allowance or credit that My points or the panel beside the notice is sent is that one | The other figures under My points, and how the panel marks each day |
 | A credit follows each amendment until the next ballot opens | For every change, an amendment is saved as moving credit just when no later ballot has opened. Posting such a one makes each credit that member's points in the new period. Once a later ballot has opened, no change alters a credit | That the form, the notice and the letter say which it is |
 | What you hold in a ballot never changes once it has opened | It holds for every change, given that the ballots before that one have all ended. That's how they open, by the rule that none opens while another is open | |
 | Only the greenkeeper or the secretary amends, and only a counted ballot | It holds for every change. An amendment is accepted exactly when, besides that, any date in it is after the closing day, it changes what stands, and nothing that its form was sent has changed since, such as the latest amendment. The one that's saved is the one that was sent | The limits on its reason and its days, which their types check on every call. That a repeated request posts once, and that the page stops a press after someone else's amendment has come in |
-| An amendment changes no paper and no count, and is never edited or removed | Posting adds one amendment, after all the others, and changes no other row. No change edits or removes one. The server sends each notice all of its amendments, in order | That the notice, the noticeboard and the letter give the latest as what stands, and that an overtaken letter isn't sent |
+| An amendment changes no paper and no count, and is never edited or removed | Posting adds one amendment, after all the others, and changes no other row. Only clearing the sample removes one, and no change edits one. The server sends each notice all of its amendments, in order | That the notice, the noticeboard and the letter give the latest as what stands, and that an overtaken letter isn't sent |
 | Nobody sees another's choices, or a total before closing | See Secrecy, below | See Secrecy, below |
 
 That only the secretary names the club, or sets someone else's name, is proved for every change. Apart from their secrecy, the mail and the accounts are only tested, as is the rest of the page. The proofs are about calls that return, so they don't rule out a panic, and they trust Stet's store and its sign-in.
@@ -56,7 +56,7 @@ For mail, it's proved that what a letter says about a ballot is the same whateve
 - src/earlier_release/ is a small club's data from before the rules on brief ballots and bumpy days. src/rules.tests starts the server on it.
 - proofs/found/ keeps the proofs that took a long search. `stet prove` writes it, and it belongs in git.
 
-The page uses Stet's look, icons, avatars, data tables, dialogs, menus and toasts. It leaves out tabs, since each screen has its own address, tooltips, since many members will be on phones, and the combobox, since no list of choices is longer than three. The calendar is our own, as Stet has no part for one.
+The page uses Stet's look, icons, avatars, data tables, dialogs, menus and toasts. It leaves out tabs, since each screen has its own address, tooltips, since many members will be on phones, and the combobox, since the longest list of choices is the seven weekdays, which are quicker to press than to type. The calendar is our own, as Stet has no part for one.
 
 ## Putting it online
 For a hosting service, run `stet release --verify --target x86_64-linux-gnu` and then `stet deploy docker`, which adds a Dockerfile and out/backup. Ship everything in out/, and give it these settings. `stet doc DEPLOY BACKUPS` has the rest.
