@@ -1,5 +1,8 @@
 # Notes
 
+## Open questions
+- **Should a member who has already voted be spared the reminder?** The ticket asks for it to go to those who haven't. But no letter may depend on the papers: whoever can see the club's outgoing mail, or only count it, would learn who has voted, and how many, before closing. So everyone with a vote gets the same reminder, and it tells those who have voted that their paper counts. Sparing them means giving up that rule, which is for the owner to decide.
+
 ## Rules that must always hold
 
 ### Who may see and do what
@@ -31,6 +34,11 @@
 - An amendment changes no paper and no count, and tells nobody anything about another's paper.
 - Nobody is shown or sent a total for an amended period.
 
+### Reminders
+- Nobody gets more than one reminder for a ballot.
+- No reminder is sent once its ballot has been withdrawn, or its closing time has come.
+- A reminder changes no paper, no allowance and no closing time.
+
 ## Other rules
 - A ballot offers 2 to 6 dates and 1 to 42 days of recovery. The day of the work is the first of those days.
 - The greenkeeper chooses the tie rule for each ballot: the earliest date wins, or the latest. It also decides a ballot in which nobody votes.
@@ -48,6 +56,9 @@
 - An open ballot may be withdrawn, in public and with a reason, until its closing time. It's then never counted, and neither uses up a credit nor adds to one.
 - Someone who is admitted during a ballot can vote in it. A saved paper still counts if its member is then disabled or given another role, so the secretary can't strike out votes.
 - Everyone who has been admitted or invited, and isn't disabled, is mailed when a real ballot opens, is counted, is withdrawn or is amended.
+- 24 hours before a real ballot closes, everyone who then has a vote is mailed a reminder, whether or not they've used it. That's the members and the secretary, even if they're only invited, unless they're disabled. It gives the title, the closing time and the link, and warns that carried points are lost unless they're used.
+- A reminder that's held up by the server or the relay goes once they're back, if voting is still open and its member still has a vote. A ballot that's already in its last 24 hours when this release starts has its reminders sent at once.
+- If the server or the relay fails just as a reminder is handed over, so that nobody can tell whether it went, it isn't sent again. That's logged.
 - Every letter that gives the date of the work also says when the greens will be smooth again. A result or an amendment isn't sent if its ballot is amended while the letter waits for the relay.
 - An amendment gives a start date and 1 to 42 days of recovery, or calls the work off, with a public reason of up to 300 characters. The date can be any after the ballot's closing day, by the clock of whoever opened it, even one that's past.
 - An amendment is refused, with the reason, if it changes nothing, or if another was posted while it was being written. A repeated request posts only once.
@@ -58,3 +69,4 @@
 - A member can choose several weekdays and spread what's left over them together. The earliest days get any odd points.
 - From two days before closing upward, a ballot's heading gives the whole days that are left, rounded down.
 - On a phone, the first week of the sample's calendar is on the first screen. To make room, an open ballot's note and terms are folded away until they're asked for, and the weekday buttons follow the calendar.
+- Beside a notice, the buttons to print it and to amend it are the same width.
