@@ -365,6 +365,19 @@ test "a member isn't offered the form" {
   })
 }
 
+test "the buttons beside a notice are the same width" {
+  set_time_limit(2m)
+  play_counted((keeper, _) => {
+    tab = keeper.open_tab("/ballots/1")
+    for width in [1280, 390] {
+      tab.resize(width, 900)
+      (print, amending) =
+        (tab.bounding_box("Print the notice"), tab.bounding_box("Amend the notice"))
+      expect (print.x, print.width, print.height) == (amending.x, amending.width, amending.height)
+    }
+  })
+}
+
 test "a lost reply posts only once, and the secretary's older form is refused and shown why" {
   set_time_limit(2m)
   has_heard = each(true, false)

@@ -102,7 +102,7 @@ view CountedBallot(ballot: PostedBallot, notice: Notice, own: OwnPaper?) {
 
   <div class="with-panel">
     <ResultNotice number={ballot.number} terms={ballot.terms} notice={notice}/>
-    <div class="stack screen-only">
+    <div class="stack screen-only beside-notice">
       if own is some(mine) {
         <OwnResult
           paper={mine.paper}
