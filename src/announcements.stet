@@ -83,17 +83,20 @@ fn send(job: jobs.Job<Letter>) fails error.Error {
   if not is_on_the_mailing_list(member) or is_overtaken { return }
 
   mailer = mail_settings.mailer()
+  message = write_to(member, mailer.sender, number, news)
+  jobs.require_sent(mail.try_send_smtp(mailer.relay, job.idempotency_key, message))
+}
+
+pub fn write_to(member: Member, sender: smtp.Address, number: Int, news: Bulletin) -> smtp.Mail {
   address =
     smtp.Address.parse_international(member.name) else fail jobs.give_up(error.other("bad address"))
   link: Href = "{mail_settings.site_url()}/ballots/{number}"
-  message = smtp.Mail {
-    sender: smtp.Mailbox { name: "", address: mailer.sender },
+  smtp.Mail {
+    sender: smtp.Mailbox { name: "", address: sender },
     to: [smtp.Mailbox { name: "", address }],
     subject: "Greens aeration: {news.heading}",
     text: "{news.title}\n\n{news.text}\n\n{link}\n\n{news.club_name}\n",
   }
-
-  jobs.require_sent(mail.try_send_smtp(mailer.relay, job.idempotency_key, message))
 }
 
 // All that a letter says about a ballot.
@@ -132,12 +135,16 @@ pub fn bulletin(db: State, number: Int) -> Bulletin? {
   }
 }
 
+// By the club's clock.
+pub fn closing_time(ballot: Ballot) -> Text {
+  zone.format("%A %-d %B at %H:%M", ballot.terms.closes_at + ballot.utc_offset)
+}
+
 fn wording(ballot: Ballot) -> (Text, Text) {
-  closing = zone.format("%A %-d %B at %H:%M", ballot.terms.closes_at + ballot.utc_offset)
   match ballot.stage {
     :open => (
       "voting is open",
-      "Put your points on the days that you most want smooth greens. Voting closes on {closing}.",
+      "Put your points on the days that you most want smooth greens. Voting closes on {closing_time(ballot)}.",
     )
     :counted(count) => (
       "the result",

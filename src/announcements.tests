@@ -8,6 +8,7 @@ import ./drafts { drafted, open_ballot }
 import ./fixtures { in_september, light_tining, september, spring, voting_time }
 import ./main { play }
 import ./people { greenkeeper, invited, member, secretary }
+import ./reminders { expect_reminded, is_reminder }
 import ./voting { cast, play_autumn, play_spring, vote }
 
 with scenarios
@@ -24,9 +25,10 @@ test "a member is told when voting closes, by the club's clock, and then the res
     _ = office.send(Server.drafts.open_voting(drafted(office, spring()), 2h))
     vote(ann, 1, [(6, 10)])
     wait(voting_time)
-    [opening, result] = letters_to("ann", since) else panic("there should be two")
+    [opening, reminder, result] = letters_to("ann", since) else panic("there should be three")
     expect opening.contains("Wednesday 3 March at 12:00")
       and opening.contains("https://app.example/ballots/1")
+    expect reminder.contains("Wednesday 3 March at 12:00")
     expect result.contains("Monday 12 April 2027")
   })
 }
@@ -36,6 +38,7 @@ test "everyone gets the same letter, whether or not they voted or were credited"
   play_spring(() => {
     (ann, _, _) = (member("ann"), member("bo"), greenkeeper())
     vote(ann, 1, [(6, 50), (20, 10), (27, 40)])
+    wait(26h)  // until the reminders have gone, which reminders.tests compares
     (since, is_withdrawn) = (checkpoint(), each(false, true))
     if is_withdrawn { secretary().send(Server.ballots.withdraw(1, "Frost")) }
     wait(voting_time)
@@ -66,9 +69,11 @@ test "a letter that waits for the relay is the same, however many have voted mea
 
     set_peer("smtp", :ok)
     wait(1h)
-    expect since.outgoing_calls("MAIL").size == 5
+    expect since.outgoing_calls("MAIL").size == 5 + 4
+    expect_reminded(since, ["ann", "bo", "cy", "secretary"])
     for name in ["ann", "bo", "cy", "greenkeeper", "secretary"] {
-      [letter] = since.outgoing_calls("MAIL {name}@example.com") else panic("there should be one")
+      others = since.outgoing_calls("MAIL {name}@example.com").filter(it => not is_reminder(it))
+      [letter] = others else panic("there should be one")
       expect letter.header("subject") == "Greens aeration: voting is open"
       expect letter.body.lines().filter(line => not line.is_blank()) == [
         "Light tining",

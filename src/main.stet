@@ -20,6 +20,7 @@ import ./ballots
 import ./closing
 import ./drafts
 import ./people
+import ./reminders
 import ./routes
 import ./secrecy  // so that its proofs are part of the program
 import ./state { database }
@@ -39,9 +40,12 @@ claim never uses announcements.queue_letters except [
   amendments.post,
 ]
 
+claim never uses reminders.queue_reminders except [reminders.remind_if_due]
+
 // Only these send mail, and a claim in each one's module keeps it from the papers.
 claim never uses Net.connect except [
   announcements.add_job,
+  reminders.add_job,
   account_mail.send_codes,
   account_mail.send_links,
 ]

@@ -18,7 +18,7 @@ pub fn secretary() -> TestClient { signed_in("secretary") }
 pub fn greenkeeper() -> TestClient { invited("greenkeeper", :greenkeeper).0 }
 pub fn member(name: Str) -> TestClient { invited(name).0 }
 
-fn id_of(staff: TestClient, name: Str) -> Text {
+pub fn id_of(staff: TestClient, name: Str) -> Text {
   everyone = staff.send(Server.people.list())
   copy (everyone.first_where(it => it.email == "{name}@example.com") else panic("not listed")).id
 }

@@ -11,6 +11,7 @@ import ./club
 import ./drafts
 import ./people
 import ./points
+import ./reminders
 import ./reset
 import ./state { database }
 import ./voting
@@ -36,6 +37,8 @@ pub fn add(edit router: backend.Router) {
   backend.add_sign_out(edit router, database)
   announcements.add_job(edit router)
   closing.add_job(edit router)
+  reminders.add_schedule(edit router)
+  reminders.add_job(edit router)
   router.background(() => account_mail.send_codes(database))
   router.background(() => account_mail.send_links(database))
 }

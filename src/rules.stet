@@ -1,7 +1,7 @@
 // The tests behind `State.rules`. Each compares the State before a change with the State after it.
 import time
 import ./roles { Role }
-import ./state { State }
+import ./state { Ballot, State }
 
 pub fn terms_are_fixed(before: State, after: State) -> Bool {
   after.ballots.all_changes(
@@ -32,17 +32,32 @@ pub fn endings_are_final(before: State, after: State) -> Bool {
 }
 
 pub fn endings_are_timely(before: State, after: State, now: Moment) -> Bool {
-  after.ballots.all_changes(before.ballots, (_, _, changed) => {
+  after.ballots.all_changes(before.ballots, (_, was, changed) => {
     ballot = changed else return true
-    (ballot.stage is :counted(_)) == (now >= ballot.terms.closes_at)
+    only_reminds(was, changed) or (ballot.stage is :counted(_)) == (now >= ballot.terms.closes_at)
   })
 }
 
-// Whether the change leaves alone what only the greenkeeper may do. The server does the counting.
+// Whether the change leaves alone what only the greenkeeper may do. The server does the counting
+// and the reminding.
 pub fn posts_nothing(before: State, after: State) -> Bool {
   after.drafts.all_changes(before.drafts, (_, _, _) => false)
     and after.amendments.all_changes(before.amendments, (_, _, _) => false)
-    and after.ballots.all_changes(before.ballots, (_, _, now) => now?.stage is some(:counted(_)))
+    and after.ballots.all_changes(before.ballots, (_, was, now) => {
+      now?.stage is some(:counted(_)) or only_reminds(was, now)
+    })
+}
+
+fn only_reminds(was: Ballot?, now: Ballot?) -> Bool {
+  was is some(ballot) and not ballot.is_reminded and now == Ballot { ..ballot, is_reminded: true }
+}
+
+pub fn reminders_come_due_once(before: State, after: State, now: Moment) -> Bool {
+  after.ballots.all_changes(before.ballots, (_, was, changed) => {
+    ballot = changed else return true
+    ballot.is_reminded == (was?.is_reminded else false)
+      or (only_reminds(was, changed) and ballot.terms.closes_at - now <= 24h)
+  })
 }
 
 pub fn only_own_papers(before: State, after: State, user_id: Str, role: Role) -> Bool {

@@ -3,7 +3,7 @@
 // 1. `light_tining`, which is counted. She put 70 points on 6 September and 30 on the 20th.
 // 2. `autumn`, which closes in an hour. She has 20 on the 7th, and 80 on the 14th, a bumpy day.
 import test_tabs { css }
-import server/scenarios { wait }
+import server/scenarios { Checkpoint, start, wait }
 import ./account { signed_in }
 import ./amendments { amend, as_it_stands, starting }
 import ./ballots { Notice }
@@ -12,6 +12,7 @@ import ./fixtures { in_september, september }
 import ./main { play_on }
 import ./people { secretary }
 import ./points
+import ./reminders { expect_reminded }
 import ./voting { cast, saved_paper }
 
 with scenarios, test_tabs
@@ -35,6 +36,16 @@ test "an earlier ballot closes on time, and its paper is counted and credited" {
       == :counted(Notice { winner: september(13), totals: none })
     expect ann.send(Server.points.statement()).carried == 80
     expect ann.open_tab("/").is_visible("80 points credited")
+  })
+}
+
+test "a ballot that an earlier release opened has its reminders, once" {
+  play_on(earlier_data, () => {
+    wait(1m)
+    expect_reminded(Checkpoint {}, ["ann", "bo", "secretary"])
+    start([])
+    wait(2h)
+    expect_reminded(Checkpoint {}, ["ann", "bo", "secretary"])
   })
 }
 

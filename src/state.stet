@@ -27,14 +27,28 @@ pub type Reason = Text
 
 pub type Stage = open | counted(Count) | withdrawn(reason: Reason)
 
-// `utc_offset` is that of the club's clock at closing.
-pub data Ballot { terms: Terms, stage: Stage, utc_offset: UtcOffset = 0s }
+// `utc_offset` is that of the club's clock at closing. `is_reminded` is set when the time for its
+// reminders comes, even if there's nobody to send one to.
+pub data Ballot {
+  terms: Terms,
+  stage: Stage,
+  utc_offset: UtcOffset = 0s,
+  is_reminded: Bool = false,
+}
 
-pub data BallotIndexes { closes: store.Due }
+// Returns none if the ballot has ended, or has had its reminders.
+pub fn Ballot.reminder_time(self) -> Moment? {
+  if @stage is not :open or @is_reminded { return none }
+  @terms.closes_at - 24h
+}
+
+pub data Reminding {}
+pub data BallotIndexes { closes: store.Due, reminds: store.Due<Reminding> }
 
 pub BallotIndexes is store.Indexes<Int, Ballot> {
   fn add_keys(edit self, _number: Int, ballot: Ballot) {
     if ballot.stage is :open { @closes.add(ballot.terms.closes_at) }
+    @reminds.add(ballot.reminder_time())
   }
 }
 
@@ -71,6 +85,11 @@ pub fn State.has_open_ballot(self) -> Bool {
   claim result == any number: Int { @ballots.row(number) is some(found) and found.stage is :open }
 
   @ballots.all().values().any(ballot => ballot.stage is :open)
+}
+
+pub fn State.is_taking_real_votes(self, number: Int, now: Moment) -> Bool {
+  ballot = @ballots.get(number) else return false
+  not @is_sample and ballot.stage is :open and now < ballot.terms.closes_at
 }
 
 pub fn State.has_ballot_after(self, number: Int) -> Bool {
@@ -274,6 +293,12 @@ pub State is saved_state.Stored {
       rules.credits_settle_at_opening(before, after),
     )
     proved require kept_settlement
+
+    kept_reminding = tx.keeps_rule(
+      "a ballot's reminders come due once, and no sooner than 24 hours before it closes",
+      rules.reminders_come_due_once(before, after, tx.now),
+    )
+    proved require kept_reminding
 
     // Between them, the rules keep a member's points from changing once a ballot has opened.
     if not tx.skips_proof {

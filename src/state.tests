@@ -240,6 +240,29 @@ test "an amendment moves credit just until a later ballot opens" {
     == (moves_credit == (next is none))
 }
 
+fn reminded() -> Ballot { Ballot { terms: spring(), stage: :open, is_reminded: true } }
+
+test "a ballot's reminders come due once, and no sooner than 24 hours before it closes" {
+  for (at, may) in [(closing() - 24h - 1ms, false), (closing() - 24h, true), (closing(), true)] {
+    expect may == is_allowed(club(), :applicant, at: at, db => db.ballots.put(1, reminded()))
+  }
+
+  var before = State {}
+  expect not is_allowed(before, :secretary, at: opening(), db => db.ballots.put(1, reminded()))
+  before.ballots.insert(1, reminded())
+  expect not is_allowed(before, :secretary, db => set_stage(edit db, 1, :open))
+}
+
+test "a change that reminds the club can't alter anything else in the ballot" {
+  changed = each(
+    Ballot { ..reminded(), terms: Terms { ..spring(), closes_at: closing() + 1h } },
+    Ballot { ..reminded(), stage: :withdrawn("Frost") },
+    Ballot { ..reminded(), utc_offset: 2h },
+  )
+  (role, at) = (each(Role.applicant, :secretary), each(closing() - 1h, closing()))
+  expect not is_allowed(club(), role, at: at, db => db.ballots.put(1, changed))
+}
+
 test "the secretary's sample never mixes with real ballots" {
   expect is_allowed(State {}, :secretary, db => db.is_sample = true)
   expect not is_allowed(State {}, :greenkeeper, db => db.is_sample = true)

@@ -1,0 +1,105 @@
+// Mails a reminder 24 hours before a ballot closes. Those who have voted get it too, since the mail
+// would otherwise show who they are, and how many.
+import error
+import json { Json }
+import server/backend
+import server/jobs
+import server/mail
+import server/members { Member }
+import server/saved_state { Tx }
+import ./announcements { Bulletin }
+import ./mail_settings
+import ./roles
+import ./state { Ballot, database, State }
+
+data Reminder { number: Int, member_id: Text }
+
+Reminder is Json { is_saved = true }
+
+data Reminders {}
+
+Reminders is jobs.Queue {
+  name = "reminders"
+  Value = Reminder
+}
+
+// ## Who is reminded, and when
+
+pub fn add_schedule(edit router: backend.Router) {
+  router.background(() => {
+    jobs.when_due(database, db => db.ballots.times(it => it.reminds), remind_if_due)
+  })
+}
+
+pub fn remind_if_due(edit db: State, edit tx: Tx, number: Int) {
+  claim never uses jobs.Queue.add except [queue_reminders]
+
+  ballot = db.ballots.get(number) else panic("a ballot that's due is there")
+  due_at = ballot.reminder_time() else return
+  if tx.now < due_at { return }
+
+  db.ballots.put(number, Ballot { ..ballot, is_reminded: true })
+  if db.is_taking_real_votes(number, tx.now) { queue_reminders(edit tx, number) }
+}
+
+// This isn't given the State, so that the papers can't decide who is mailed.
+fn queue_reminders(edit tx: Tx, number: Int) {
+  for member in tx.members.list().items.filter(has_a_vote) {
+    Reminders {}.add(edit tx, "club", Reminder { number, member_id: member.id })
+  }
+}
+
+fn has_a_vote(member: Member) -> Bool {
+  roles.may(roles.with_rank(member.role), :vote) and not member.disabled
+}
+
+// ## Sending
+
+pub fn add_job(edit router: backend.Router) {
+  // This job can only read the roll and a Bulletin, which secrecy.stet proves to tell nothing.
+  claim never uses saved_state.Store except [
+    current_bulletin,
+    saved_state.Database.members,
+    jobs.Queue.run_calls,
+  ]
+
+  // A reminder is only of use until closing, and ends itself then. So it's tried often until that.
+  router.background(() => {
+    options = jobs.Options { waits: jobs.doubling(1s, 1m), give_up: :not_ever }
+    Reminders {}.run_calls(database, :one_peer, send, options: options)
+  })
+}
+
+fn send(job: jobs.Job<Reminder>) fails error.Error {
+  Reminder { number, member_id } = job.value
+  member = database.members().get(member_id) else return
+  news = current_bulletin(number, Clock.now()) else return
+  if not has_a_vote(member) { return }
+
+  mailer = mail_settings.mailer()
+  message = announcements.write_to(member, mailer.sender, number, news)
+  jobs.require_sent(mail.try_send_smtp(mailer.relay, job.idempotency_key, message))
+}
+
+fn current_bulletin(number: Int, now: Moment) -> Bulletin? {
+  // This function is let off the claim above, so it mustn't add anything.
+  claim any saved_state.Database<State>.state(_) returned db { result == bulletin(db, number, now) }
+
+  bulletin(database.state(), number, now)
+}
+
+// Returns none once it's too late for a reminder.
+pub fn bulletin(db: State, number: Int, now: Moment) -> Bulletin? {
+  if not db.is_taking_real_votes(number, now) { return none }
+
+  closing = announcements.closing_time(try db.ballots.get(number))
+  Bulletin {
+    ..try announcements.bulletin(db, number),
+    heading: "voting closes soon",
+    text: "Voting closes on {closing}. {warning}\n\n{reassurance}",
+  }
+}
+
+const warning = "Any points carried from the last ballot are lost unless they're used in this one."
+
+const reassurance = "Who has voted is secret, so everyone with a vote gets this reminder. If you've already saved your paper, it counts, and you can change it until closing."

@@ -1,0 +1,216 @@
+import server/scenarios { Checkpoint, OutgoingCall, checkpoint, kill, set_peer, start, wait }
+import ../share/terms { Terms, UtcOffset }
+import ./account { joined, signed_in }
+import ./drafts { drafted, open_ballot }
+import ./fixtures { autumn, in_september, march }
+import ./main { play }
+import ./people { greenkeeper, id_of, member, secretary }
+import ./voting { cast }
+import ./ballots
+import ./club
+
+with scenarios
+
+const voters: List<Text> = ["ann", "bo", "secretary"]
+const everyone: List<Text> = ["ann", "bo", "greenkeeper", "secretary"]
+
+// Waits for this time in March, by UTC.
+fn wait_until(day: Int, time: Duration) { wait(march(day).start_of_day() + time - Clock.now()) }
+
+// The autumn ballot closes at 10:00 on 3 March. The scene is given a point after its opening
+// letters.
+fn play_open(utc_offset: UtcOffset = 0s, scene: fn(Checkpoint)) {
+  play(() => {
+    (_, _, keeper) = (member("ann"), member("bo"), greenkeeper())
+    _ = keeper.send(Server.drafts.open_voting(drafted(keeper, autumn()), utc_offset))
+    wait(1m)
+    scene(checkpoint())
+  })
+}
+
+pub fn is_reminder(letter: OutgoingCall) -> Bool {
+  letter.header("subject") == "Greens aeration: voting closes soon"
+}
+
+// Checks that the only reminders since then were one to each of these people.
+pub fn expect_reminded(since: Checkpoint, names: [Text]) {
+  for name in names {
+    expect since.outgoing_calls("MAIL {name}@example.com").count(is_reminder) == 1
+  }
+
+  expect since.outgoing_calls("MAIL").count(is_reminder) == names.size
+}
+
+// Checks that the only mail since then was one letter to each person, with this subject.
+fn expect_only(since: Checkpoint, subject: Str) {
+  for name in everyone {
+    expect since.outgoing_calls("MAIL {name}@example.com").map(it => it.header("subject"))
+      == ["Greens aeration: {subject}"]
+  }
+
+  expect since.outgoing_calls("MAIL").size == everyone.size
+}
+
+fn paragraphs(letter: OutgoingCall) -> List<Text> {
+  letter.body.lines().filter(line => not line.is_blank()).map(line => Text(line))
+}
+
+fn wording(closing: Str, number: Int = 1) -> List<Text> {
+  [
+    "Autumn aeration",
+    "Voting closes on {closing}. Any points carried from the last ballot are lost unless they're used in this one.",
+    "Who has voted is secret, so everyone with a vote gets this reminder. If you've already saved your paper, it counts, and you can change it until closing.",
+    "https://app.example/ballots/{number}",
+    "The Golf Club",
+  ]
+}
+
+test "those with a vote are reminded 24 hours before closing, and given that by the club's clock" {
+  (utc_offset, closing): (UtcOffset, Str) =
+    each((0s, "Wednesday 3 March at 10:00"), (2h, "Wednesday 3 March at 12:00"))
+  play_open(utc_offset: utc_offset, since => {
+    wait_until(2, 9h + 59m + 59s)
+    expect since.outgoing_calls("MAIL").is_empty()
+    wait_until(2, 10h + 1m)
+    expect_reminded(since, voters)
+    for letter in since.outgoing_calls("MAIL") { expect paragraphs(letter) == wording(closing) }
+
+    reminded = checkpoint()
+    wait_until(3, 10h + 5m)
+    expect_only(reminded, "the result")
+  })
+}
+
+// The leak tests in access.tests don't compare mail.
+test "the same reminders go to the same people, whoever has voted" {
+  turnout = each(1, 3)
+  play_open(since => {
+    for name in voters[..turnout] { cast(signed_in(name), 1, in_september([(7, 20)])) }
+    wait_until(2, 10h + 5m)
+    expect_reminded(since, voters)
+    for letter in since.outgoing_calls("MAIL") {
+      expect paragraphs(letter) == wording("Wednesday 3 March at 10:00")
+    }
+  })
+}
+
+test "reminders go by the roll as it stands when they're due, even if they wait for the relay" {
+  is_held_up = each(false, true)
+  play_open(since => {
+    for name in ["cy", "di", "ed"] { _ = joined(name) }
+    wait_until(2, 9h)
+    office = secretary()
+    office.send(Server.people.set_role(id_of(office, "cy"), :member))
+    office.send(Server.people.set_disabled(id_of(office, "bo"), true))
+    if is_held_up { set_peer("smtp", :down) }
+    wait_until(2, 11h)
+    office.send(Server.people.set_role(id_of(office, "di"), :member))
+    set_peer("smtp", :ok, optional: true)
+    wait_until(3, 11h)
+    expect_reminded(since, ["ann", "cy", "secretary"])
+  })
+}
+
+test "a member who was invited after the opening is reminded, without having accepted" {
+  play_open(since => {
+    secretary().send(Server.people.invite("Cy", "cy@example.com", :member))
+    secretary().send(Server.people.invite("Di", "di@example.com", :greenkeeper))
+    wait_until(2, 10h + 5m)
+    expect_reminded(since, voters + ["cy"])
+  })
+}
+
+test "someone who loses their vote while the relay is down isn't reminded" {
+  play_open(since => {
+    set_peer("smtp", :down)
+    wait_until(2, 11h)
+    office = secretary()
+    office.send(Server.people.set_disabled(id_of(office, "ann"), true))
+    office.send(Server.people.set_role(id_of(office, "bo"), each(:greenkeeper, :applicant)))
+    set_peer("smtp", :ok)
+    wait_until(3, 11h)
+    expect_reminded(since, ["secretary"])
+  })
+}
+
+test "reminders go when the server is back, and a restart sends no more" {
+  play_open(since => {
+    wait_until(2, 9h)
+    kill()
+    wait_until(2, 15h)
+    start([])
+    wait(1m)
+    expect_reminded(since, voters)
+    wait_until(2, 16h)
+    start([])
+    wait_until(3, 11h)
+    expect_reminded(since, voters)
+  })
+}
+
+test "if the server is down until after closing, there's just the result" {
+  play_open(since => {
+    wait_until(2, 9h)
+    kill()
+    wait_until(3, 11h)
+    simulate(only: [], () => {
+      start([])
+      wait(20s)
+    })
+
+    expect_only(since, "the result")
+  })
+}
+
+test "reminders go when the relay is back, even in the last minutes" {
+  (day, back_at) = each((2, 12h), (3, 9h + 57m))
+  play_open(since => {
+    wait_until(2, 9h)
+    set_peer("smtp", :down)
+    wait_until(day, back_at)
+    expect since.outgoing_calls("MAIL").is_empty()
+    set_peer("smtp", :ok)
+    wait(2m)
+    expect_reminded(since, voters)
+  })
+}
+
+test "if the ballot ends while the relay is down, there's just the letter that says how" {
+  is_withdrawn = each(true, false)
+  play_open(since => {
+    wait_until(2, 9h)
+    set_peer("smtp", :down)
+    wait_until(2, 11h)
+    if is_withdrawn { secretary().send(Server.ballots.withdraw(1, "Frost")) }
+    wait_until(if is_withdrawn { 2 } else { 3 }, 12h)
+    set_peer("smtp", :ok)
+    wait_until(4, 12h)
+    expect_only(since, if is_withdrawn { "ballot withdrawn" } else { "the result" })
+  })
+}
+
+test "a withdrawn ballot has no reminder, and the next has its own" {
+  play_open(since => {
+    wait_until(2, 9h)
+    secretary().send(Server.ballots.withdraw(1, "Frost"))
+    open_ballot(secretary(), Terms { ..autumn(), closes_at: march(5).start_of_day() + 18h })
+    wait_until(4, 17h + 59m)
+    expect_reminded(since, [])
+    wait_until(4, 18h + 1m)
+    expect_reminded(since, voters)
+    for letter in since.outgoing_calls("MAIL").filter(is_reminder) {
+      expect paragraphs(letter) == wording("Friday 5 March at 18:00", number: 2)
+    }
+  })
+}
+
+test "a practice ballot's last day passes with no mail" {
+  play(() => {
+    (_, office) = (member("ann"), secretary())
+    since = checkpoint()
+    office.send(Server.club.load_sample())
+    wait(office.send(Server.voting.numbered(3)).ballot.terms.closes_at + 1h - Clock.now())
+    expect office.send(Server.voting.numbered(3)).ballot.stage is :counted(_)
+    expect since.outgoing_calls("MAIL").is_empty()
+  })
+}
