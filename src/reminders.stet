@@ -2,19 +2,21 @@
 // would otherwise show who they are, and how many.
 import error
 import json { Json }
+import logging
 import server/backend
 import server/jobs
 import server/mail
 import server/members { Member }
+import server/rules
 import server/saved_state { Tx }
 import ./announcements { Bulletin }
 import ./mail_settings
 import ./roles
 import ./state { Ballot, database, State }
 
-data Reminder { number: Int, member_id: Text }
+pub data Reminder { number: Int, member_id: Text }
 
-Reminder is Json { is_saved = true }
+pub Reminder is Json { is_saved = true }
 
 data Reminders {}
 
@@ -56,9 +58,13 @@ fn has_a_vote(member: Member) -> Bool {
 // ## Sending
 
 pub fn add_job(edit router: backend.Router) {
-  // This job can only read the roll and a Bulletin, which secrecy.stet proves to tell nothing.
+  // This job can only reach the roll, a Bulletin and its own marks, and none of them depends on the
+  // papers (secrecy.stet).
   claim never uses saved_state.Store except [
     current_bulletin,
+    was_sent,
+    save_mark,
+    remove_mark,
     saved_state.Database.members,
     jobs.Queue.run_calls,
   ]
@@ -70,15 +76,60 @@ pub fn add_job(edit router: backend.Router) {
   })
 }
 
+// A queue tries a job again if it hears no answer, though the relay may have the letter. So each
+// reminder is marked as sent just before its last line goes, and one that's marked never goes
+// again.
 fn send(job: jobs.Job<Reminder>) fails error.Error {
-  Reminder { number, member_id } = job.value
-  member = database.members().get(member_id) else return
-  news = current_bulletin(number, Clock.now()) else return
-  if not has_a_vote(member) { return }
+  reminder = job.value
+  (member, news) = still_wanted(reminder) else return
+  if was_sent(reminder) {
+    logging.warn("a reminder to {reminder.member_id} may have been lost, and won't be sent again")
+    return
+  }
 
   mailer = mail_settings.mailer()
-  message = announcements.write_to(member, mailer.sender, number, news)
-  jobs.require_sent(mail.try_send_smtp(mailer.relay, job.idempotency_key, message))
+  message = announcements.write_to(member, mailer.sender, reminder.number, news)
+  var is_marked = false
+  verdict = mail.try_send_smtp_if(mailer.relay, job.idempotency_key, message, confirm: () => {
+    is_marked = save_mark(reminder)
+
+    // The relay or the disk may have been slow.
+    is_marked and still_wanted(reminder) is not none
+  })
+
+  // With one recipient, each of these means that the relay hasn't taken the letter.
+  if is_marked and (verdict is :retry(_) | :busy(_) | :give_up(_, _)) { remove_mark(reminder) }
+  jobs.require_sent(verdict)
+}
+
+fn still_wanted(reminder: Reminder) -> (Member, Bulletin)? {
+  member = try database.members().get(reminder.member_id)
+  if not has_a_vote(member) { return none }
+  (member, try current_bulletin(reminder.number, Clock.now()))
+}
+
+fn was_sent(reminder: Reminder) -> Bool {
+  database.state().sent_reminders.has((reminder.number, reminder.member_id))
+}
+
+fn save_mark(reminder: Reminder) -> Bool {
+  database.change(rules.no_caller(), (db, tx) => mark_as_sent(edit db, reminder, tx.now))
+}
+
+// Returns false if the reminder mustn't go.
+pub fn mark_as_sent(edit db: State, reminder: Reminder, now: Moment) -> Bool {
+  key = (reminder.number, reminder.member_id)
+  if db.sent_reminders.has(key) or not db.is_taking_real_votes(reminder.number, now) {
+    return false
+  }
+
+  db.sent_reminders.insert(key, now)
+  true
+}
+
+fn remove_mark(reminder: Reminder) {
+  key = (reminder.number, reminder.member_id)
+  database.change(rules.no_caller(), (db, _) => { db.sent_reminders.remove(key) })
 }
 
 fn current_bulletin(number: Int, now: Moment) -> Bulletin? {

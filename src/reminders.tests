@@ -1,11 +1,14 @@
-import server/scenarios { Checkpoint, OutgoingCall, checkpoint, kill, set_peer, start, wait }
+import server/scenarios {
+  Checkpoint, OutgoingCall, PeerResponse, checkpoint, kill, listen_at, set_disk_fault, set_peer,
+  start, wait, write_bytes, write_bytes_until,
+}
 import ../share/terms { Terms, UtcOffset }
 import ./account { joined, signed_in }
 import ./drafts { drafted, open_ballot }
 import ./fixtures { autumn, in_september, march }
 import ./main { play }
 import ./people { greenkeeper, id_of, member, secretary }
-import ./voting { cast }
+import ./voting { cast, play_autumn }
 import ./ballots
 import ./club
 
@@ -212,5 +215,118 @@ test "a practice ballot's last day passes with no mail" {
     wait(office.send(Server.voting.numbered(3)).ballot.terms.closes_at + 1h - Clock.now())
     expect office.send(Server.voting.numbered(3)).ballot.stage is :counted(_)
     expect since.outgoing_calls("MAIL").is_empty()
+  })
+}
+
+// ## Failures while a reminder is on its way
+
+test "a reminder that the relay takes, and never confirms, isn't sent again" {
+  (response, restarts) = (each(PeerResponse.drop, :stall), each(false, true))
+  play_open(since => {
+    set_peer("smtp", response)
+    wait_until(2, 10h + 5m)
+    if restarts {
+      kill()
+      start([])
+    }
+
+    set_peer("smtp", :ok)
+    wait_until(3, 11h)
+    expect_reminded(since, voters)
+    expect since.was_logged("may have been lost")
+  })
+}
+
+test "a reminder that the relay refuses is tried again" {
+  status = each(421, 451, 550)
+  play_open(since => {
+    set_peer("smtp", :status(status))
+    wait_until(2, 12h)
+    set_peer("smtp", :ok)
+    wait(10m)
+    expect_reminded(since, voters)
+  })
+}
+
+test "whatever fails as the reminders go, nobody gets two, or loses one unless that's logged" {
+  set_time_limit(5m)
+  play_open(since => {
+    wait_until(2, 10h - 1s)
+    simulate(() => wait(3s))
+    wait(1h)
+    for name in voters {
+      expect since.outgoing_calls("MAIL {name}@example.com").count(is_reminder) <= 1
+    }
+
+    sent = since.outgoing_calls("MAIL").count(is_reminder)
+    expect sent == voters.size or since.was_logged("may have been lost")
+  })
+}
+
+test "a deploy as the reminders go loses none" {
+  delay = 1ms * each(0..20)
+  play_open(since => {
+    wait_until(2, 10h - 1s)
+    set_disk_fault(:slow(3ms))
+    wait_until(2, 10h + delay)
+    start([])
+    wait(5m)
+    expect_reminded(since, voters)
+  })
+}
+
+// Plays a scene from this time in March, when the server comes back with one reminder to send. It
+// connects to a relay that the scene plays, and waits to be greeted.
+fn play_relay(day: Int, time: Duration, scene: fn()) {
+  play_autumn(() => {
+    wait(1m)
+    kill()
+    wait_until(day, time)
+    listen_at("relay", 2525)
+    start(["SMTP=127.0.0.1:2525"])
+    scene()
+  })
+}
+
+// Answers the server's commands, and returns all that it then sends of the letter.
+fn take_letter() -> Text {
+  for (answer, command) in [("220", "EHLO"), ("250", "MAIL"), ("250", "RCPT"), ("250", "DATA")] {
+    expect write_bytes("relay", "{answer} ok\r\n", 2m).body.starts_with(command)
+  }
+
+  write_bytes_until("relay", "354 go on\r\n", 1m, reply => is_complete(reply.body)).body
+}
+
+// A relay discards a letter that lacks its last line.
+fn is_complete(letter: Str) -> Bool { letter.ends_with("\r\n.\r\n") }
+
+test "a reminder that's refused after its last line is sent again" {
+  refusal = each("421 closing", "451 try later", "554 not today")
+  play_relay(2, 11h, () => {
+    expect is_complete(take_letter())
+    _ = write_bytes("relay", "{refusal}\r\n", 1s)
+    listen_at("relay", 2525)
+    expect is_complete(take_letter())
+  })
+}
+
+type Meanwhile = nothing | withdrawal | closing
+
+test "a reminder isn't completed if its ballot ends while the relay is slow to start" {
+  meanwhile = each(Meanwhile.nothing, :withdrawal, :closing)
+  play_relay(3, 10h - 20s, () => {
+    wait(if meanwhile is :closing { 25s } else { 5s })
+    if meanwhile is :withdrawal { secretary().send(Server.ballots.withdraw(1, "Frost")) }
+    letter = take_letter()
+    expect not letter.contains("Subject: Greens aeration: the result")
+    expect is_complete(letter) == (meanwhile is :nothing)
+  })
+}
+
+test "a reminder isn't completed if closing comes while the disk is slow to mark it" {
+  play_relay(3, 10h - 5s, () => {
+    wait(1s)
+    set_disk_fault(:slow(6s))
+    expect not is_complete(take_letter())
   })
 }

@@ -173,6 +173,7 @@ spec fn differ_only_by(one: State, other: State, vote: Vote) -> Bool {
     ballots: saved_ballots,
     papers,
     amendments: saved_amendments,
+    sent_reminders,
     club_name,
     is_sample,
   } = one
@@ -181,6 +182,7 @@ spec fn differ_only_by(one: State, other: State, vote: Vote) -> Bool {
     and identical(saved_drafts.contents(), other.drafts.contents())
     and identical(saved_ballots.contents(), other.ballots.contents())
     and identical(saved_amendments.contents(), other.amendments.contents())
+    and identical(sent_reminders.contents(), other.sent_reminders.contents())
     and club_name == other.club_name
     and is_sample == other.is_sample
     and every key: (Int, Text) {

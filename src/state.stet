@@ -70,6 +70,9 @@ pub type State {
   // By ballot and position. Each ballot's are numbered from 1, in the order that they were posted.
   pub amendments: store.Table<(Int, Int), Amendment> = store.Table(),
 
+  // When each reminder was handed to the relay, by ballot and member. It may not have arrived.
+  pub sent_reminders: store.Table<(Int, Text), Moment> = store.Table(),
+
   pub club_name: ClubName? = none,
 
   // While the sample club is loaded, every ballot is only practice.
@@ -180,7 +183,8 @@ pub State is saved_state.Stored {
   // nothing is saved. Each `proved require` is also proved for every mutation and job.
   fn rules(before: State, after: State, edit tx: saved_state.Tx) {
     // A new table won't compile until it's listed here. Give it a rule, or write `name: _`.
-    State { names, drafts: _, ballots, papers, amendments, club_name, is_sample } = after
+    State { names, drafts: _, ballots, papers, amendments, sent_reminders, club_name, is_sample } =
+      after
 
     only_own_name = names.all_changes(before.names, (member_id, _, _) => member_id == tx.user_id)
     kept_names = tx.keeps_rule(
@@ -299,6 +303,16 @@ pub State is saved_state.Stored {
       rules.reminders_come_due_once(before, after, tx.now),
     )
     proved require kept_reminding
+
+    are_in_time = sent_reminders.all_changes(before.sent_reminders, ((number, _), was, now) => {
+      now is none or (was is none and before.is_taking_real_votes(number, tx.now))
+    })
+
+    kept_reminders = tx.keeps_rule(
+      "a reminder isn't sent over an earlier one, or once its ballot has ended",
+      are_in_time,
+    )
+    proved require kept_reminders
 
     // Between them, the rules keep a member's points from changing once a ballot has opened.
     if not tx.skips_proof {

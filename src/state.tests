@@ -263,6 +263,20 @@ test "a change that reminds the club can't alter anything else in the ballot" {
   expect not is_allowed(club(), role, at: at, db => db.ballots.put(1, changed))
 }
 
+test "a reminder isn't sent over an earlier one, or once its ballot has ended" {
+  key = (1, Text("ann"))
+  at = closing() - 1ms
+  expect is_allowed(club(), :applicant, db => db.sent_reminders.put(key, at))
+  expect not is_allowed(club(), :applicant, at: closing(), db => db.sent_reminders.put(key, at))
+
+  var (sent, practice) = (club(), club())
+  sent.sent_reminders.put(key, at - 1h)
+  practice.is_sample = true
+  for before in [sent, practice, club(:withdrawn("Frost")), counted_club(), State {}] {
+    expect not is_allowed(before, :applicant, db => db.sent_reminders.put(key, at))
+  }
+}
+
 test "the secretary's sample never mixes with real ballots" {
   expect is_allowed(State {}, :secretary, db => db.is_sample = true)
   expect not is_allowed(State {}, :greenkeeper, db => db.is_sample = true)
