@@ -1,7 +1,7 @@
 // Plays generated seasons on the real server, beside a plain model of the brief. The claims each
 // cover one call, so this is what checks that the routes, the closing job and restarts fit
 // together.
-import server/scenarios { TestClient, kill, start, wait }
+import server/scenarios { TestClient, checkpoint, kill, start, wait }
 import ../share/plan { Plan }
 import ../share/terms { Terms, TieRule }
 import ./amendments { amend, starting }
@@ -10,6 +10,7 @@ import ./drafts { open_ballot }
 import ./fixtures { april, spring, voting_time }
 import ./main { play }
 import ./people { member, secretary }
+import ./reminders { expect_reminded }
 import ./voting { vote }
 
 with scenarios
@@ -29,6 +30,8 @@ type Steps = List<Step> where it.size <= 8
 // How many other members vote, so that the turnout falls on both sides of five.
 type Others = Int where 0 <= it <= 5
 
+const other_names: List<Text> = ["di", "ed", "flo", "gus", "hal"]
+
 // The work on a ballot, as its first day in April and its days of recovery, or none if it's off.
 const works: [(Int, Int)?] = [none, some((5, 10)), some((12, 10)), some((15, 1)), some((14, 42))]
 
@@ -44,6 +47,7 @@ data Season {
   others: Others,
   is_slow: Bool,
   is_withdrawn: Bool,
+  steps_are_on_last_day: Bool,
   amended_while_open: [Amending; 2],
   amended_afterward: [Amending; 3],
 }
@@ -101,10 +105,11 @@ test "season after season, the server agrees with a plain model" (seasons: Seaso
   set_time_limit(2m)
   play(() => {
     (office, golfers) = (secretary(), Golfer.all.map(golfer => member(golfer.name)))
-    others = ["di", "ed", "flo", "gus", "hal"].map(name => member(name))
+    others = other_names.map(name => member(name))
     var carried: List<Int> = [0, 0, 0, 0], history = List<Ended>()
     for index, season in seasons {
       (number, recovery_days) = (index + 1, if season.is_slow { 22 } else { 10 })
+      since = checkpoint()
       open_ballot(office, Terms {
         ..spring(),
         recovery_days,
@@ -122,6 +127,7 @@ test "season after season, the server agrees with a plain model" (seasons: Seaso
         papers.push([(14, 1), (27, 1)])
       }
 
+      if season.steps_are_on_last_day { wait(voting_time - 23h) }
       for step in season.steps {
         match step {
           :send(golfer, lots) => {
@@ -154,6 +160,12 @@ test "season after season, the server agrees with a plain model" (seasons: Seaso
 
       if season.is_withdrawn { office.send(Server.ballots.withdraw(number, "Frost")) }
       wait(voting_time + 1m)
+      is_reminded = season.steps_are_on_last_day or not season.is_withdrawn
+      expect_reminded(
+        since,
+        if is_reminded { other_names + ["ann", "bo", "cy", "secretary"] } else { [] },
+      )
+
       shown = office.send(Server.voting.latest()) else panic("there's a ballot")
       if season.is_withdrawn {
         expect shown.ballot.stage == :withdrawn("Frost")
