@@ -14,9 +14,9 @@ import ./mail_settings
 import ./roles
 import ./state { Ballot, database, State }
 
-pub data Reminder { number: Int, member_id: Text }
+data Reminder { number: Int, member_id: Text }
 
-pub Reminder is Json { is_saved = true }
+Reminder is Json { is_saved = true }
 
 data Reminders {}
 
@@ -33,8 +33,23 @@ pub fn add_schedule(edit router: backend.Router) {
   })
 }
 
-pub fn remind_if_due(edit db: State, edit tx: Tx, number: Int) {
+fn remind_if_due(edit db: State, edit tx: Tx, number: Int) {
   claim never uses jobs.Queue.add except [queue_reminders]
+
+  // The rules would all hold if nobody were ever reminded. This says exactly when they are, and
+  // that has nothing to do with the papers.
+  claim if (old db).ballots.row(number) is some(was) {
+    left = was.terms.closes_at - (old tx).now
+    is_due = was.stage is :open and not was.is_reminded and left <= 24h
+    db.ballots.row(number) == Ballot { ..was, is_reminded: was.is_reminded or is_due }
+      and if is_due and left > 0s and not (old db).is_sample {
+        queue_reminders.calls.size == 1 and queue_reminders(_, number) called
+      } else {
+        queue_reminders never called
+      }
+  }
+
+  claim leaves_the_voting_alone(old db, db)
 
   ballot = db.ballots.get(number) else panic("a ballot that's due is there")
   due_at = ballot.reminder_time() else return
@@ -42,6 +57,16 @@ pub fn remind_if_due(edit db: State, edit tx: Tx, number: Int) {
 
   db.ballots.put(number, Ballot { ..ballot, is_reminded: true })
   if db.is_taking_real_votes(number, tx.now) { queue_reminders(edit tx, number) }
+}
+
+// No paper, allowance or closing time has changed.
+spec fn leaves_the_voting_alone(before: State, after: State) -> Bool {
+  identical(after.papers, before.papers)
+    and identical(after.amendments, before.amendments)
+    and every number: Int {
+      (was, now) = (before.ballots.row(number), after.ballots.row(number))
+      now?.terms == was?.terms and now?.stage == was?.stage
+    }
 }
 
 // This isn't given the State, so that the papers can't decide who is mailed.
@@ -52,14 +77,16 @@ fn queue_reminders(edit tx: Tx, number: Int) {
 }
 
 fn has_a_vote(member: Member) -> Bool {
+  claim result == ((roles.with_rank(member.role) is :member | :secretary) and not member.disabled)
+
   roles.may(roles.with_rank(member.role), :vote) and not member.disabled
 }
 
 // ## Sending
 
 pub fn add_job(edit router: backend.Router) {
-  // This job can only reach the roll, a Bulletin and its own marks, and none of them depends on the
-  // papers (secrecy.stet).
+  // This job can only reach the roll, its own marks, and a Bulletin, which secrecy.stet proves not
+  // to depend on the papers.
   claim never uses saved_state.Store except [
     current_bulletin,
     was_sent,
@@ -80,6 +107,15 @@ pub fn add_job(edit router: backend.Router) {
 // reminder is marked as sent just before its last line goes, and one that's marked never goes
 // again.
 fn send(job: jobs.Job<Reminder>) fails error.Error {
+  claim never uses Net.connect except [mail.try_send_smtp_if]
+
+  // A mark is only taken back by the try that made it, and never if the relay may have the letter.
+  claim before remove_mark(unsent) {
+    save_mark(unsent) returned true
+      and last mail.try_send_smtp_if(_, _, _) returned answer
+      and not (answer is :done(_) | :outcome_unknown(_))
+  }
+
   reminder = job.value
   (member, news) = still_wanted(reminder) else return
   if was_sent(reminder) {
@@ -91,6 +127,10 @@ fn send(job: jobs.Job<Reminder>) fails error.Error {
   message = announcements.write_to(member, mailer.sender, reminder.number, news)
   var is_marked = false
   verdict = mail.try_send_smtp_if(mailer.relay, job.idempotency_key, message, confirm: () => {
+    claim if succeeds and result {
+      save_mark(reminder) returned true and last still_wanted(reminder) returned some(_)
+    }
+
     is_marked = save_mark(reminder)
 
     // The relay or the disk may have been slow.
@@ -103,21 +143,44 @@ fn send(job: jobs.Job<Reminder>) fails error.Error {
 }
 
 fn still_wanted(reminder: Reminder) -> (Member, Bulletin)? {
+  claim if result is some((found, _)) {
+    has_a_vote(found)
+      and last Clock.now returned now
+      and current_bulletin(reminder.number, now) returned some(_)
+  }
+
   member = try database.members().get(reminder.member_id)
   if not has_a_vote(member) { return none }
   (member, try current_bulletin(reminder.number, Clock.now()))
 }
 
 fn was_sent(reminder: Reminder) -> Bool {
+  claim any saved_state.Database<State>.state(_) returned db {
+    result == (db.sent_reminders.row((reminder.number, reminder.member_id)) is not none)
+  }
+
   database.state().sent_reminders.has((reminder.number, reminder.member_id))
 }
 
 fn save_mark(reminder: Reminder) -> Bool {
+  claim if succeeds {
+    any mark_as_sent(_, marked, _) returned is_new { marked == reminder and result == is_new }
+  }
+
   database.change(rules.no_caller(), (db, tx) => mark_as_sent(edit db, reminder, tx.now))
 }
 
 // Returns false if the reminder mustn't go.
-pub fn mark_as_sent(edit db: State, reminder: Reminder, now: Moment) -> Bool {
+fn mark_as_sent(edit db: State, reminder: Reminder, now: Moment) -> Bool {
+  spec slot = (reminder.number, reminder.member_id)
+  claim result
+    == ((old db).sent_reminders.row(slot) is none and is_in_time(old db, reminder.number, now))
+  claim if result { db.sent_reminders.row(slot) == now }
+  claim identical(db, State { ..old db, sent_reminders: db.sent_reminders })
+  claim every other: (Int, Text) {
+    (result and other == slot) or db.sent_reminders.row(other) == (old db).sent_reminders.row(other)
+  }
+
   key = (reminder.number, reminder.member_id)
   if db.sent_reminders.has(key) or not db.is_taking_real_votes(reminder.number, now) {
     return false
@@ -127,9 +190,26 @@ pub fn mark_as_sent(edit db: State, reminder: Reminder, now: Moment) -> Bool {
   true
 }
 
+// The rule in NOTES.md, written without the helper that the code and `State.rules` share.
+spec fn is_in_time(db: State, number: Int, now: Moment) -> Bool {
+  db.ballots.row(number) is some(ballot)
+    and ballot.stage is :open
+    and now < ballot.terms.closes_at
+    and not db.is_sample
+}
+
 fn remove_mark(reminder: Reminder) {
-  key = (reminder.number, reminder.member_id)
-  database.change(rules.no_caller(), (db, _) => { db.sent_reminders.remove(key) })
+  database.change(rules.no_caller(), (db, _) => mark_as_unsent(edit db, reminder))
+}
+
+fn mark_as_unsent(edit db: State, reminder: Reminder) {
+  claim identical(db, State { ..old db, sent_reminders: db.sent_reminders })
+  claim db.sent_reminders.differs_only_at(
+    old db.sent_reminders,
+    (reminder.number, reminder.member_id),
+  )
+
+  db.sent_reminders.remove((reminder.number, reminder.member_id))
 }
 
 fn current_bulletin(number: Int, now: Moment) -> Bulletin? {
@@ -141,6 +221,8 @@ fn current_bulletin(number: Int, now: Moment) -> Bulletin? {
 
 // Returns none once it's too late for a reminder.
 pub fn bulletin(db: State, number: Int, now: Moment) -> Bulletin? {
+  claim (result is not none) == is_in_time(db, number, now)
+
   if not db.is_taking_real_votes(number, now) { return none }
 
   closing = announcements.closing_time(try db.ballots.get(number))

@@ -14,6 +14,7 @@ import ./club
 import ./count { Count }
 import ./drafts { DraftBallot }
 import ./points
+import ./reminders
 import ./state { Amendment, Ballot, ClubName, Reason, SavedPaper, State }
 import ./voting
 
@@ -343,6 +344,19 @@ pub fn bulletin_tells_only_the_winner(db: State, vote: Vote, recount: Recount, n
 
   other = with_recount(with_vote(db, vote), recount)
   announcements.bulletin(db, number) == announcements.bulletin(other, number)
+}
+
+pub fn reminder_tells_nothing(
+  db: State,
+  vote: Vote,
+  recount: Recount,
+  number: Int,
+  now: Moment,
+) -> Bool fails nothing {
+  claim result
+
+  other = with_recount(with_vote(db, vote), recount)
+  reminders.bulletin(db, number, now) == reminders.bulletin(other, number, now)
 }
 
 // The form is given the count's winner, and none of its figures.
