@@ -144,9 +144,7 @@ fn send(job: jobs.Job<Reminder>) fails error.Error {
 
 fn still_wanted(reminder: Reminder) -> (Member, Bulletin)? {
   claim if result is some((found, _)) {
-    has_a_vote(found)
-      and last Clock.now returned now
-      and current_bulletin(reminder.number, now) returned some(_)
+    has_a_vote(found) and current_bulletin(reminder.number, _) returned some(_)
   }
 
   member = try database.members().get(reminder.member_id)
