@@ -2,6 +2,8 @@
 
 A golf club's web app for choosing when to aerate its greens. The head greenkeeper posts the start dates that his crew can manage. Each member puts 100 points, in secret, on the days that they most want to play. At closing, the date that spoils the fewest points wins, and the result is posted as a club notice. That gives each date's cost, unless fewer than five papers were returned. Members get their spoiled points back in the next ballot.
 
+A day before closing, everyone with a vote is mailed a reminder. Those who have voted get it too, so that the mail doesn't show who they are.
+
 If rain or a broken machine moves the work, the greenkeeper or the secretary presses **Amend the notice**, and gives a new date or calls it off. The club is mailed, and the credits follow the amendment until the next ballot opens. An amended period can cover days that couldn't take points in the ballot, and those earn none.
 
     ADMIN_EMAIL=you@example.com ADMIN_PASSWORD=a-long-password stet run --watch
@@ -29,9 +31,13 @@ NOTES.md has the rules. "Every change" below leaves out loading and clearing the
 | What you hold in a ballot never changes once it has opened | It holds for every change, given that the ballots before that one have all ended. That's how they open, by the rule that none opens while another is open | |
 | Only the greenkeeper or the secretary amends, and only a counted ballot | It holds for every change. An amendment is accepted exactly when, besides that, any date in it is after the closing day, it changes what stands, and nothing that its form was sent has changed since, such as the latest amendment. The one that's saved is the one that was sent | The limits on its reason and its days, which their types check on every call. That a repeated request posts once, and that the page stops a press after someone else's amendment has come in |
 | An amendment changes no paper and no count, and is never edited or removed | Posting adds one amendment, after all the others, and changes no other row. Only clearing the sample removes one, and no change edits one. The server sends each notice all of its amendments, in order | That the notice, the noticeboard and the letter give the latest as what stands, and that an overtaken letter isn't sent |
+| A real ballot's reminders go 24 hours before it closes | For every change, a ballot's reminders come due only once, and no sooner than that. When the job is given a ballot, it queues them exactly if that's due, real, open and short of its closing time | That the job runs on time, after an outage and on an earlier release's data. Who is mailed, what the letter says, and that it's tried again until the relay takes it |
+| Nobody gets more than one reminder for a ballot | The relay is only told to finish a reminder once it has been marked as sent, and one that's marked can't be marked again. The sender only takes back a mark that it has just made, and never if the relay took the letter or may have. This trusts Stet's mail library to report that | That the letter goes to the member who is marked, and that it all holds through crashes and lost answers. Those can lose a reminder, which is logged |
+| No reminder is sent after a withdrawal, or once the closing time has come | For every change, a reminder is only marked while its ballot is real, open and short of its closing time. The ballot is looked at once more before the letter's last line goes | That this last look uses the present time. A letter that the relay already has can't be called back |
+| A reminder changes no paper, allowance or closing time | Queueing, marking and unmarking one change no paper, no amendment, and no ballot's terms or stage, which are all that an allowance is worked out from | |
 | Nobody sees another's choices, or a total before closing | See Secrecy, below | See Secrecy, below |
 
-That only the secretary names the club, or sets someone else's name, is proved for every change. Apart from their secrecy, the mail and the accounts are only tested, as is the rest of the page. The proofs are about calls that return, so they don't rule out a panic, and they trust Stet's store and its sign-in.
+That only the secretary names the club, or sets someone else's name, is proved for every change. Apart from their secrecy and the rows on reminders, the mail and the accounts are only tested, as is the rest of the page. The proofs are about calls that return, so they don't rule out a panic, and they trust Stet's store and its sign-in.
 
 ### Secrecy
 The compiler checks that only a paper's owner, the count and the rules can open one. That check doesn't hide who has voted, or stop code from running the count early. src/secrecy.stet proves that casting, revising or taking back any paper makes no difference to what anyone else is told or refused, at any stage of a ballot, by these calls:
@@ -42,7 +48,7 @@ It also proves that any two sets of fewer than five papers give the same notice 
 
 Those proofs leave out the changes that count a ballot, which are closing, "Skip to closing" and loading the sample. They also leave out the roll and the other account routes, and any export that's added without a proof of its own. For routes, src/access.tests plays scenes twice, changing only a secret, and compares the replies. Its scenes have open, counted, small, amended, withdrawn and practice ballots, and papers that were revised or taken back. Nothing checks how long a reply or a letter takes.
 
-For mail, it's proved that what a letter says about a ballot is the same whatever the papers and the totals are, given the winner and the amendments. It's also proved that opening, withdrawing, counting or amending a real ballot always queues just one mailing, and that voting queues or cancels none. The compiler checks that nothing else starts such a mailing, and that the code that addresses and sends any mail has no other way to the papers. That doesn't cover when an account's mail is queued, and a new way to queue letters would need a claim of its own.
+For mail, it's proved that what a letter says about a ballot is the same whatever the papers and the totals are, given the winner and the amendments. It's also proved that opening, withdrawing, counting or amending a real ballot always queues just one mailing, and that voting queues or cancels none. What a reminder says, and whether it's queued or marked as sent, are proved not to depend on the papers either. The compiler checks that nothing else starts such a mailing, and that the code that addresses and sends any mail has no other way to the papers, apart from the two small changes that save and remove a reminder's mark. That members get the same reminder whether or not they've voted is tested. That doesn't cover when an account's mail is queued, and a new way to queue letters would need a claim of its own.
 
 ### Whom you have to trust
 - **The server must be run by someone with no stake in the result.** Whoever can read its disk can read the papers, even some that were revised or taken back, and its log shows who has saved one.

@@ -96,7 +96,8 @@ pub fn add_job(edit router: backend.Router) {
     jobs.Queue.run_calls,
   ]
 
-  // A reminder is only of use until closing, and ends itself then. So it's tried often until that.
+  // A reminder is only of use until closing, so it's tried every minute. `send` drops it after
+  // that.
   router.background(() => {
     options = jobs.Options { waits: jobs.doubling(1s, 1m), give_up: :not_ever }
     Reminders {}.run_calls(database, :one_peer, send, options: options)
