@@ -11,14 +11,16 @@ If rain or a broken machine moves the work, the greenkeeper or the secretary pre
 Open http://127.0.0.1:8081 and sign in with those details, as the club's secretary. Press **Load the sample club** to try a ballot, and **Skip to closing** to see its notice. Under **Club**, name your own, invite the greenkeeper and admit members. Mail is printed until you set up a relay. It needs Node 22.15 or later, and `stet test` and `stet prove` check it. Some of the tests need Chromium.
 
 ## What's proved, and what's tested
-NOTES.md has the rules. "Every change" below leaves out loading and clearing the sample, for which it's proved only that the secretary does it, into a club with no ballots or leaving none behind, that its open ballot has 48 hours to run, that loading it edits or removes no amendment, and that clearing it keeps the drafts and leaves no amendment. That the sample's own ballots and papers keep the rules is tested.
+NOTES.md has the rules, and REVIEWS.md has the known bugs. A *change* below is anything that the server saves, other than loading or clearing the sample club.
+
+Less is proved about those two. Only the secretary can do either. The sample only loads into a club with no ballots, edits or removes no amendment, and gives its open ballot at least 48 hours. Clearing it keeps the drafts, and leaves no ballot, paper or amendment. That the sample's own ballots and papers keep the rules is only tested.
 
 | Rule | What's proved | What's only tested |
 |-|-|-|
 | Nobody spends more than they hold | It holds for every change | |
 | Only you can change your paper, and never after closing | It holds for every change, so disabling you or changing your role can't touch it | |
-| You may revise until closing | A member's paper is accepted exactly when the ballot is open, its closing time is still to come, the points are within their allowance and on days that one date spoils and another spares, and the paper that it replaces is the one they saw. The paper that's saved is the one that was sent | That the page sends what it shows, by Save or by Enter, and that a paper outlasts a restart |
-| Points can't be banked | No change saves a paper with points on a day that every date spoils. For any paper that's accepted, some date would spoil at most half of it | How the calendar shows such days, and what a member sees whose earlier paper has points on one |
+| You may revise until closing | A member's paper is accepted exactly when the ballot is open, its closing time is still to come, the points are within their allowance and on days that one date spoils and another spares, and the paper that it replaces is the one they saw. The paper that's saved is the one that was sent | That the page sends what it shows, by Save or by Enter, that it warns of unsaved points, and that a paper outlasts a restart |
+| Points can't be banked on a day that's sure to be spoiled | No change saves a paper with points on a day that every date spoils. For any paper that's accepted, some date would spoil at most half of it. A member who guesses the winner can still get all their points back | How the calendar shows such days, and what a member sees whose earlier paper has points on one |
 | Marking the calendar keeps to your allowance | A day gets as near to the points wanted as the allowance permits, and no other day changes. Spreading places all that's left, evenly, on just the days given | Which days and numbers each button passes, that several weekdays are passed in date order, and that the paper stays in date order, which is also checked at run time |
 | A ballot's dates, recovery time, closing time and tie rule are fixed once it opens | It holds for every change. It opens on the terms that its opener saw, and closes before its first date by the time zone that the opener's browser sends | |
 | A ballot opens at least 48 hours before it closes | It holds for every change | That exactly 48 hours is enough, and that the draft form gives the rule |
@@ -26,15 +28,15 @@ NOTES.md has the rules. "Every change" below leaves out loading and clearing the
 | No real ballot is counted early, and a result never changes | It holds for every change. When the closing job is given a ballot that's due, it counts it | That the job runs at closing, even after a crash |
 | Each date is charged the points in its recovery period, the cheapest wins, and the tie rule chooses between equals | Every change that saves a result saves that count, over each of the ballot's papers once, and no others | |
 | From five papers up, the notice shows the cost of every date | The server sends the saved winner, and sends all the saved costs and the turnout just when there are five papers or more. The first screen is sent the newest ballot | How the page sets them out, and that the mail names the winner |
-| Spoiled points are credited exactly once | An allowance is 100, plus just your credit from the last counted ballot. That's the points on your saved paper that fall in the period of its last amendment to move credit, or in the winner's if there's none. Work that's called off credits nothing. Any allowance or credit that My points or the panel beside the notice is sent is that one | The other figures under My points, and how the panel marks each day |
-| A credit follows each amendment until the next ballot opens | For every change, an amendment is saved as moving credit just when no later ballot has opened. Posting such a one makes each credit that member's points in the new period. Once a later ballot has opened, no change alters a credit | That the form, the notice and the letter say which it is |
-| What you hold in a ballot never changes once it has opened | It holds for every change, given that the ballots before that one have all ended. That's how they open, by the rule that none opens while another is open | |
-| Only the greenkeeper or the secretary amends, and only a counted ballot | It holds for every change. An amendment is accepted exactly when, besides that, any date in it is after the closing day, it changes what stands, and nothing that its form was sent has changed since, such as the latest amendment. The one that's saved is the one that was sent | The limits on its reason and its days, which their types check on every call. That a repeated request posts once, and that the page stops a press after someone else's amendment has come in |
+| Spoiled points are credited exactly once | An allowance is 100, plus just your credit from the last counted ballot. That credit is your points in the winner's recovery period, or in the amended one if an amendment has moved credit. Work that's called off credits nothing. The server sends these same figures for your paper, the panel beside a notice, and each row of My points | The totals at the top of My points, its "You placed" column, and how the panel marks each day |
+| A credit follows each amendment until the next ballot opens | Until a later ballot opens, an amendment makes each member's credit their points in the new period. After that, no change alters a credit | That the form, the notice and the letter say whether credits move |
+| What you hold in a ballot never changes once it has opened | It holds for every change. This relies on the rule that no ballot opens while another is open | |
+| Only the greenkeeper or the secretary amends, and only a counted ballot | It holds for every change. Their amendment is accepted exactly when it changes what stands, any date in it is after the closing day, and their form is up to date. The one that's saved is the one that was sent | The limits on its reason and its days, which their types check on every call. That a repeated request posts once, and that the page stops a press after someone else's amendment has come in |
 | An amendment changes no paper and no count, and is never edited or removed | Posting adds one amendment, after all the others, and changes no other row. Only clearing the sample removes one, and no change edits one. The server sends each notice all of its amendments, in order | That the notice, the noticeboard and the letter give the latest as what stands, and that an overtaken letter isn't sent |
-| A real ballot's reminders go 24 hours before it closes | For every change, a ballot's reminders come due only once, and no sooner than that. When the job is given a ballot, it queues them exactly if that's due, real, open and short of its closing time | That the job runs on time, after an outage and on an earlier release's data. Who is mailed, what the letter says, and that it's tried again until the relay takes it |
-| Nobody gets more than one reminder for a ballot | The relay is only told to finish a reminder once it has been marked as sent, and one that's marked can't be marked again. The sender only takes back a mark that it has just made, and never if the relay took the letter or may have. This trusts Stet's mail library to report that | That the letter goes to the member who is marked, and that it all holds through crashes and lost answers. Those can lose a reminder, which is logged |
-| No reminder is sent after a withdrawal, or once the closing time has come | For every change, a reminder is only marked while its ballot is real, open and short of its closing time. The ballot is looked at once more before the letter's last line goes | That this last look uses the present time. A letter that the relay already has can't be called back |
-| A reminder changes no paper, allowance or closing time | Queueing, marking and unmarking one change no paper, no amendment, and no ballot's terms or stage, which are all that an allowance is worked out from | |
+| A real ballot's reminders go 24 hours before it closes | For every change, a ballot's reminders come due only once, and no sooner than that. When the reminder job runs, it starts the mailing exactly if they're due and the ballot is real and still taking votes | That the job runs on time, after an outage and on an earlier release's data. That the mailing has one letter for each voter, what the letter says, and that it's tried again until the relay takes it |
+| Nobody gets more than one reminder for a ballot | A reminder is recorded as sent before the relay gets its last line, and can't be recorded twice. The code that sends it only erases that record if Stet's mail library says that the relay didn't take the letter. No proof stops other code from erasing one, though none does | That the letter goes to the member in the record, and that the rule holds through crashes and lost answers. Those can lose a reminder, which is logged. Restoring a backup can repeat one |
+| No reminder is sent after a withdrawal, or once the closing time has come | For every change, a reminder is only recorded as sent while its ballot is real and still taking votes. The ballot is looked at once more before the letter's last line goes | That this last look uses the present time. A letter that the relay already has can't be called back |
+| A reminder changes no paper, allowance or closing time | Queueing one, recording it as sent and erasing that record leave alone every paper, amendment, result and closing time, and so every allowance | |
 | Nobody sees another's choices, or a total before closing | See Secrecy, below | See Secrecy, below |
 
 That only the secretary names the club, or sets someone else's name, is proved for every change. Apart from their secrecy and the rows on reminders, the mail and the accounts are only tested, as is the rest of the page. The proofs are about calls that return, so they don't rule out a panic, and they trust Stet's store and its sign-in.
@@ -44,11 +46,19 @@ The compiler checks that only a paper's owner, the count and the rules can open 
 - every query but the secretary's roll of members;
 - saving a paper, adding, editing, discarding and opening a draft, withdrawing a ballot, amending one, renaming the club and clearing the sample. Nor does it change what these save.
 
-It also proves that any two sets of fewer than five papers give the same notice if they choose the same date. The server still saves such a ballot's costs, but only src/count.stet can read them. No total is ever worked out for an amended period, and the form for an amendment is proved to be sent the same for any count with that winner. A credit that a member spends does count in the next ballot's costs, like any other points.
+It also proves that any two sets of fewer than five papers give the same notice if they choose the same date. The server still saves such a ballot's costs, but only src/count.stet can read them. The form for an amendment is proved to learn only the winner from a count. That nobody is sent a total for an amended period is tested.
+
+From five papers up, nothing is proved about what the published costs give away. If all the voters but one compare their papers, they can work out how many points that one put in each recovery period. A credit that a member spends counts in those costs, like any other points.
 
 Those proofs leave out the changes that count a ballot, which are closing, "Skip to closing" and loading the sample. They also leave out the roll and the other account routes, and any export that's added without a proof of its own. For routes, src/access.tests plays scenes twice, changing only a secret, and compares the replies. Its scenes have open, counted, small, amended, withdrawn and practice ballots, and papers that were revised or taken back. Nothing checks how long a reply or a letter takes.
 
-For mail, it's proved that what a letter says about a ballot is the same whatever the papers and the totals are, given the winner and the amendments. It's also proved that opening, withdrawing, counting or amending a real ballot always queues just one mailing, and that voting queues or cancels none. What a reminder says, and whether it's queued or marked as sent, are proved not to depend on the papers either. The compiler checks that nothing else starts such a mailing, and that the code that addresses and sends any mail has no other way to the papers, apart from the two small changes that save and remove a reminder's mark. That members get the same reminder whether or not they've voted is tested. That doesn't cover when an account's mail is queued, and a new way to queue letters would need a claim of its own.
+For mail, this is proved:
+- What a letter says about a ballot depends on no paper and no total, beyond naming the winner.
+- Opening, withdrawing, counting or amending a real ballot always starts just one mailing, and nothing else starts such a mailing. Voting starts or cancels none.
+- The papers don't decide whether the reminders are queued, or recorded as sent.
+- The code that addresses and sends mail has no other way to the papers, apart from two small functions that save and erase a reminder's record.
+
+That members get the same letters whether or not they've voted is tested. No proof covers when an account's mail is queued, and a new way to queue letters would need a claim of its own.
 
 ### Whom you have to trust
 - **The server must be run by someone with no stake in the result.** Whoever can read its disk can read the papers, even some that were revised or taken back, and its log shows who has saved one.
