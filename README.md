@@ -33,7 +33,7 @@ Less is proved about those two. Only the secretary can do either. The sample onl
 | What you hold in a ballot never changes once it has opened | It holds for every change. This relies on the rule that no ballot opens while another is open | |
 | Only the greenkeeper or the secretary amends, and only a counted ballot | It holds for every change. Their amendment is accepted exactly when it changes what stands, any date in it is after the closing day, and their form is up to date. The one that's saved is the one that was sent | The limits on its reason and its days, which their types check on every call. That a repeated request posts once, and that the page stops a press after someone else's amendment has come in |
 | An amendment changes no paper and no count, and is never edited or removed | Posting adds one amendment, after all the others, and changes no other row. Only clearing the sample removes one, and no change edits one. The server sends each notice all of its amendments, in order | That the notice, the noticeboard and the letter give the latest as what stands, and that an overtaken letter isn't sent |
-| A real ballot's reminders go 24 hours before it closes | For every change, a ballot's reminders come due only once, and no sooner than that. When the reminder job runs, it starts the mailing exactly if they're due and the ballot is real and still taking votes | That the job runs on time, after an outage and on an earlier release's data. That the mailing has one letter for each voter, what the letter says, and that it's tried again until the relay takes it |
+| A real ballot's reminders go 24 hours before it closes | For every change, a ballot's reminders come due only once, and no sooner than that. When the reminder job runs, it starts the mailing exactly if they're due and the ballot is real and still taking votes | That the job runs on time, after an outage and on an earlier release's data. That everyone with a vote is in the mailing, what the letter says, and that it's tried again until the relay takes it |
 | Nobody gets more than one reminder for a ballot | A reminder is recorded as sent before the relay gets its last line, and can't be recorded twice. The code that sends it only erases that record if Stet's mail library says that the relay didn't take the letter. No proof stops other code from erasing one, though none does | That the letter goes to the member in the record, and that the rule holds through crashes and lost answers. Those can lose a reminder, which is logged. Restoring a backup can repeat one |
 | No reminder is sent after a withdrawal, or once the closing time has come | For every change, a reminder is only recorded as sent while its ballot is real and still taking votes. The ballot is looked at once more before the letter's last line goes | That this last look uses the present time. A letter that the relay already has can't be called back |
 | A reminder changes no paper, allowance or closing time | Queueing one, recording it as sent and erasing that record leave alone every paper, amendment, result and closing time, and so every allowance | |
