@@ -1,5 +1,39 @@
 # Reviews
 
+## 2027-01-08, at fa865b4
+A second review of the same code, which looked where the one below didn't. That one's bugs and points are all still open. This found three more small bugs, and again nothing wrong in the count, the allowances or the credits.
+
+### Bugs
+**1. After a relay outage, "ballot withdrawn" is mailed after the replacement's "voting is open".**
+- **Input:** the relay is down. "Autumn aeration" is withdrawn with the reason "The dates were wrong". Thirty seconds later it's opened again, with the same title and new dates. The relay is back 30 seconds after that.
+- **Right answer:** a member's last letter mustn't tell them that the ballot is off while it's open. One who believes that doesn't vote, and loses their carried points, unless the reminder brings them back on the last day.
+- **What it did:** 37 of 40 people got "voting is open", and then "Autumn aeration. This ballot has been withdrawn: The dates were wrong". Only the number in the link shows that these are two ballots. With the relay back after 10 or 90 seconds it was 27 and 33 of 40, and with no outage, none.
+
+**2. A ballot that's started as practice can open as a real one.**
+- **Input:** the sample is loaded, and its last ballot has been counted. Under the banner "every ballot is only practice", the greenkeeper presses "Open voting…" on a draft called "Just a test". While its question is on his screen, the secretary clears the sample. He then confirms.
+- **Right answer:** he's stopped once and told that it would now be real, as he is if the draft has changed meanwhile. A real ballot is mailed to everyone, and can never be erased.
+- **What it did:** "Just a test" opened as the club's real Ballot No. 1, and all 103 people were mailed. Loading the sample was refused from then on.
+
+**3. On a phone, a badge on the roll covers the end of the role.**
+- **Input:** the secretary opens Club in Chromium, 390 pixels wide, with one member invited and one disabled.
+- **Right answer:** "Member", and then the badge.
+- **What it did:** both rows read "Membe", with "Invited" or "Disabled" drawn over the last letter.
+
+### For the owner to decide
+Each of these was tried.
+1. **Closing the browser doesn't sign a member out.** Ann saved 37 points and quit Chromium. When it was started again, the first screen was her paper, ready to be read or changed. A sign-in lasts 30 days, and there's no choice of a shorter one for the clubhouse's shared computer.
+2. **Someone whose invitation has lapsed is called to vote, and can't.** An invitation lasts a week. In a two-week ballot, Ann got the reminder, but her link was refused and "Forgot your password?" sent nothing. She has under a day to be invited again, and the roll still says just "Invited". Disabling and enabling an invitee ends their link in the same way.
+3. **A disabled secretary's invitations still work.** One invited a second address as secretary, and was then disabled. The link still set that account's password, and it kept its role. The roll lists the account, but doesn't say who invited it.
+4. **An invitation doesn't say what it's for.** Its subject is "You're invited", and its text is a link and "To choose a password…". It names neither the club nor the ballot, and tells anyone who didn't expect it to ignore it.
+
+### What was tried
+All of this was on the committed code, with the built server and Chromium, or in scenes where days had to pass.
+- **Accounts.** Inviting twice, inviting a member or an applicant, applying while invited, and changing an invitee's role. A double click on Admit. Roles that change under an open paper. A session that ends over unsaved points, followed by the same member or another. Signing out with unsaved points.
+- **Secrecy.** The screens that the server draws, and its live updates, as a visitor, an applicant, a member and the greenkeeper. Ids and headers, for a count of saves. After a sign-out, a search of the browser's profile and its autofill found no paper. The greenkeeper's queries took the same time with 0 papers and with 99, to within the noise of about 0.2 ms.
+- **Drafts and the paper.** Reload and Back in a draft, two people editing one, and a draft that's changed or opened under the other's screen. Two devices on one paper, going offline over closing, six browser languages, and plain HTTP under a local network's name. On a slow first load, presses are dropped until the script has come, but the buttons are dimmed until then.
+- **Size.** With 5,002 people, a ballot opened in 34 ms and each was mailed once. Spreading points over six dates of 42 days took under 0.2 s.
+- **The data folder.** A second server on it, a damaged log and a missing one were all refused, and a link to it worked. A log that was cut short after a kill lost its last change, and the server's log said that it had been cut.
+
 ## 2027-01-08, at f1060ff
 Two small bugs. Nothing was found wrong in the count, the allowances, the credits or who can see a paper.
 
