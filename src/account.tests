@@ -1,10 +1,15 @@
 // Scenes get their users from `joined`, `signed_in` and `join_by_form`, and from people.tests.
-import test_tabs { BrowserTab, open_tab }
+import calls { Edit }
+import test_tabs { BrowserTab, css, open_tab, role }
 import server/scenarios {
-  Checkpoint, Reply, TestClient, anonymous, as_user, becomes_true, checkpoint, last_as_reply,
+  Checkpoint, Reply, TestClient, anonymous, as_user, becomes_true, checkpoint, last_as_reply, wait,
 }
+import ./closing { saved_costs }
+import ./fixtures { in_september, voting_time }
 import ./main { play }
-import ./people { invited }
+import ./people { invited, member, secretary }
+import ./voting { cast, play_autumn, saved_paper }
+import ./club
 
 // `Server.FILE.NAME(…)` makes the call that the page would. A client's `send` sends it and returns
 // the result, or fails as it would on the page. `post_call` returns the whole reply.
@@ -78,5 +83,75 @@ test "nobody joins without the code that was mailed to their address" with scena
     refusal = if anyone_may_join { "That code is wrong" } else { "You need an invitation" }
     expect post_join("bo", code).contains(refusal)
     expect anonymous().send(Server.account.sign_in("bo@example.com", "a-password")) fails _
+  })
+}
+
+// ## How long a sign-in lasts
+
+fn shows_paper(tab: BrowserTab) -> Bool { tab.screen().contains("Points on Tuesday 7 September") }
+
+test "a page that's left open hides her paper after 30 minutes, and the paper still counts"
+    with scenarios, test_tabs {
+  set_time_limit(2m)
+  is_renamed = each(false, true)
+  play_autumn(() => {
+    ann = member("ann")
+    tab = ann.open_tab("/")
+    tab.click("Add points to Tuesday 7 September")
+    tab.type("Points on Tuesday 7 September", "37")
+    tab.click("Save my paper")
+    wait(20m)
+    if is_renamed {
+      _ = secretary().send(Server.club.rename(Edit.of("The Golf Club", "Links")))
+    }
+
+    wait(9m)
+    expect tab.texts(css(".points")) == ["37"] and shows_paper(tab)
+
+    wait(2m)
+    expect tab.is_visible("Sign in") and not tab.screen().contains("37")
+    new_tab = ann.open_tab("/")
+    expect new_tab.is_visible("Sign in") and not new_tab.screen().contains("37")
+
+    for it in [tab, new_tab] { it.close() }
+    wait(voting_time)
+    expect saved_costs() == [37, 0]
+  })
+}
+
+test "unsaved points are kept for the same member's next sign-in, and for nobody else's"
+    with scenarios, test_tabs {
+  set_time_limit(2m)
+  (next, is_typed) = (each("ann", "bo"), each(false, true))
+  play_autumn(() => {
+    (ann, _) = (member("ann"), member("bo"))
+    cast(ann, 1, in_september([(7, 37)]))
+    tab = ann.open_tab("/")
+    tab.click("Add points to Monday 6 September")
+    if is_typed { tab.type("Points on Monday 6 September", "8") }
+    wait(40m)
+    expect not shows_paper(tab)
+
+    sign_in_by_form(tab, next, "a-password")
+    if next == "ann" {
+      tab.click("Save my paper")
+      expect saved_paper(signed_in("ann"), 1)
+        == in_september([(6, if is_typed { 8 } else { 5 }), (7, 37)])
+    } else {
+      expect tab.is_visible("100 of 100 points left") and not tab.screen().contains("37")
+      expect saved_paper(signed_in("ann"), 1) == in_september([(7, 37)])
+    }
+  })
+}
+
+test "someone who opens a screen every 20 minutes is never signed out" with scenarios, test_tabs {
+  set_time_limit(2m)
+  play_autumn(() => {
+    tab = member("ann").open_tab("/")
+    for link in ["Notices", "Your account", "My points", "Ballot", "Ballot", "Notices", "Ballot"] {
+      wait(20m)
+      tab.click(role(:link, link))
+      expect tab.is_visible("Sign out") and not tab.is_visible("Sign in")
+    }
   })
 }
