@@ -2,7 +2,8 @@
 import calls { Edit }
 import test_tabs { BrowserTab, css, open_tab, role }
 import server/scenarios {
-  Checkpoint, Reply, TestClient, anonymous, as_user, becomes_true, checkpoint, last_as_reply, wait,
+  Checkpoint, Reply, TestClient, anonymous, as_user, becomes_true, checkpoint, consistently, kill,
+  last_as_reply, start, wait,
 }
 import ./closing { saved_costs }
 import ./fixtures { in_september, voting_time }
@@ -153,5 +154,107 @@ test "someone who opens a screen every 20 minutes is never signed out" with scen
       tab.click(role(:link, link))
       expect tab.is_visible("Sign out") and not tab.is_visible("Sign in")
     }
+  })
+}
+
+// Only the first three are Ann opening a screen or saving.
+type Happening =
+  | follows_link
+  | reloads
+  | saves
+  | presses_a_day
+  | tab_is_covered
+  | club_is_renamed
+  | server_restarts
+  | network_drops
+
+type Gap = Int where 1 <= it <= 28
+type Happenings = List<(Gap, Happening)> where it.size <= 4
+
+test "whatever else happens, a sign-in lasts just 30 minutes from her last screen or save" (
+  happenings: Happenings,
+) with scenarios, test_tabs {
+  set_time_limit(5m)
+  play_autumn(() => {
+    ann = member("ann")
+    cast(ann, 1, in_september([(7, 37)]))
+    tab = ann.open_tab("/")
+    tab.set_allowed(:dialogs, true)
+    var used_at = Clock.now()
+    for i, (minutes, happening) in happenings {
+      if Clock.now() + 1m * minutes - used_at > 29m { break }
+      wait(1m * minutes)
+      match happening {
+        :follows_link => {
+          for link in ["Notices", "Ballot"] { tab.click(role(:link, link)) }
+        }
+        :reloads => tab.reload()
+        :saves => {
+          tab.click("Add points to Monday 6 September")
+          tab.click("Save my paper")
+        }
+        :presses_a_day => tab.click("Add points to Wednesday 8 September")
+        :tab_is_covered => {
+          tab.hide()
+          wait(5s)
+          tab.show()
+        }
+        :club_is_renamed => {
+          office = secretary()
+          was = office.send(Server.club.about()).name
+          _ = office.send(Server.club.rename(Edit.of(was, "Links {i}")))
+        }
+        :server_restarts => start([])
+        :network_drops => {
+          tab.set_network(:offline)
+          wait(5s)
+          tab.set_network(:ok)
+        }
+      }
+
+      if happening is :follows_link | :reloads | :saves { used_at = Clock.now() }
+    }
+
+    wait(used_at + 29m + 45s - Clock.now())
+    expect shows_paper(tab)
+    wait(75s)
+    expect not shows_paper(tab)
+    expect ann.send(Server.voting.latest()) fails e and e.kind is :signed_out
+  })
+}
+
+type CutOff = covered | offline | server_down
+
+test "a page that can't hear from the server hides itself too, and keeps her unsaved points"
+    with scenarios, test_tabs {
+  set_time_limit(2m)
+  how = each(CutOff.covered, :offline, :server_down)
+  play_autumn(() => {
+    ann = member("ann")
+    cast(ann, 1, in_september([(7, 37)]))
+    tab = ann.open_tab("/")
+    tab.click("Add points to Monday 6 September")
+    wait(20m)
+    match how {
+      :covered => tab.hide()
+      :offline => tab.set_network(:offline)
+      :server_down => kill()
+    }
+
+    wait(9m)
+    expect shows_paper(tab)
+    wait(2m)
+    expect not shows_paper(tab)
+
+    match how {
+      :covered => tab.show()
+      :offline => tab.set_network(:ok)
+      :server_down => start([])
+    }
+
+    expect consistently(1m, () => not shows_paper(tab))
+    sign_in_by_form(tab, "ann", "a-password")
+    tab.click("Save my paper")
+    expect saved_paper(signed_in("ann"), 1) == in_september([(6, 5), (7, 37)])
   })
 }
