@@ -1,7 +1,7 @@
 import calls { Edit, Seen }
 import server/access_test { Customer }
 import server/request_search
-import server/scenarios { TestClient, anonymous, wait }
+import server/scenarios { TestClient, anonymous, move_clock, wait }
 import server/two_worlds
 import ../share/terms { Terms }
 import ./account { joined }
@@ -84,7 +84,7 @@ test "nobody else can ever tell that Ann voted in a ballot that was withdrawn" {
     vote(bo, 1, [(6, 10)])
     keeper.send(Server.ballots.withdraw(1, "Frost"))
     if is_followed { open_another() }
-    wait(voting_time + 1m)
+    skip_the_voting([ann, bo, keeper, office])
     try_the_desk([bo, keeper, office])
   })
 }
@@ -106,7 +106,7 @@ test "a ballot with fewer than five papers tells others only which date won" {
         ann.post_call(Server.voting.save(1, Edit.of(paper_of([]), tying)))
       },
     )
-    wait(voting_time)
+    skip_the_voting(outsiders + [ann])
     try_the_desk(outsiders)
   })
 }
@@ -118,13 +118,14 @@ test "amending a small ballot tells nobody whose paper it credits, or by how muc
   is_followed = each(false, true)
   two_worlds.run(play_autumn, worlds => {
     (bo, cy, keeper, office) = (member("bo"), member("cy"), greenkeeper(), secretary())
+    outsiders = [member("ann"), member("di"), member("ed"), keeper, office]
     _ = worlds.secretly_either(
       owner: cy,
-      outsiders: [member("ann"), member("di"), member("ed"), keeper, office],
+      outsiders,
       () => cy.post_call(Server.voting.save(1, Edit.of(paper_of([]), cys))),
       () => bo.post_call(Server.voting.save(1, Edit.of(paper_of([]), bos))),
     )
-    wait(voting_time)
+    skip_the_voting(outsiders + [cy])
     amend(keeper, starting(september(8)), reason: "Waterlogged greens")
     if is_followed {
       open_another()
@@ -140,18 +141,18 @@ test "with five papers, an amendment tells nobody the total for its period" {
   set_time_limit(5m)
   (seventh, eighth) = (in_september([(7, 10)]), in_september([(8, 10)]))
   two_worlds.run(play_autumn, worlds => {
-    (ann, keeper) = (member("ann"), greenkeeper())
+    (ann, keeper, office) = (member("ann"), greenkeeper(), secretary())
     others = ["bo", "cy", "di", "ed"].map(name => member(name))
     for other in others { cast(other, 1, eighth) }
     _ = worlds.secretly_either(
       owner: ann,
-      outsiders: [others[0], keeper, secretary()],
+      outsiders: [others[0], keeper, office],
       () => ann.post_call(Server.voting.save(1, Edit.of(paper_of([]), eighth))),
       () => ann.post_call(Server.voting.save(1, Edit.of(paper_of([]), seventh))),
     )
-    wait(voting_time)
+    skip_the_voting([ann, others[0], keeper, office])
     amend(keeper, starting(september(8)))
-    try_the_desk([keeper, secretary()])
+    try_the_desk([keeper, office])
   })
 }
 
@@ -168,7 +169,7 @@ test "after closing, nobody else can tell which days Ann chose" {
       () => ann.post_call(first_vote([(7, 25), (8, 25), (17, 10), (30, 40)])),
     )
     vote(bo, 1, [(6, 10)])
-    wait(voting_time)
+    skip_the_voting(outsiders + [ann])
     open_another()
     try_the_desk(outsiders)
   })
@@ -185,7 +186,7 @@ test "after closing, nobody can tell whether it was Ann or Bo who voted and was 
       () => ann.post_call(voting),
       () => bo.post_call(voting),
     )
-    wait(voting_time)
+    skip_the_voting(outsiders + [ann])
     open_another()
     try_the_desk(outsiders)
   })
@@ -210,7 +211,7 @@ test "after closing, there's no trace of a paper that was revised or taken back"
       },
       () => ann.post_call(first_vote([(7, 30)])),
     )
-    wait(voting_time)
+    skip_the_voting(outsiders + [ann])
     try_the_desk(outsiders)
   })
 }
@@ -234,6 +235,19 @@ test "counting a practice ballot early, and clearing it, don't tell which days A
     office.send(Server.club.load_sample())
     try_the_desk([keeper, office])
   })
+}
+
+// Goes on until a ballot that has just opened is over, and keeps these people signed in, since an
+// outsider whose sign-in had ended would be refused alike in both worlds. `wait_signed_in` is too
+// slow for so many runs.
+fn skip_the_voting(people: [TestClient]) {
+  for _ in 0..voting_time.ms() / 29m.ms() {
+    move_clock(29m)
+    for person in people { _ = person.send(Server.account.me()) }
+  }
+
+  wait(20m)
+  expect secretary().send(Server.ballots.list()).all(ballot => ballot.stage is not :open)
 }
 
 // two_worlds can't make up these calls. A refusal is compared like any other reply.

@@ -40,6 +40,15 @@ pub fn signed_in(name: Str) -> TestClient {
   as_user(name).with_login(anonymous().post_call(signing_in))
 }
 
+// Lets time pass, while these people open a screen often enough to stay signed in.
+pub fn wait_signed_in(time: Duration, people: [TestClient]) {
+  end = Clock.now() + time
+  while Clock.now() < end {
+    for person in people { _ = person.send(Server.account.me()) }
+    wait(min(end - Clock.now(), 29m), jumps: 1)
+  }
+}
+
 pub fn join_by_form(tab: BrowserTab, name: Str) {
   if not anyone_may_join {
     _ = invited(name)

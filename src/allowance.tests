@@ -1,5 +1,6 @@
 import tasks
 import server/scenarios { TestClient, kill, start, wait }
+import ./account { signed_in, wait_signed_in }
 import ./amendments { Proposal, amend, as_it_stands, play_counted, starting }
 import ./closing { saved_costs }
 import ./drafts { drafted, open_ballot }
@@ -30,7 +31,7 @@ pub fn ann_and_bo_vote() -> (TestClient, TestClient) {
 test "spoiled points can be spent in the next ballot, but unspent ones can't" {
   play_spring(() => {
     (ann, bo) = ann_and_bo_vote()
-    wait(voting_time)
+    wait_signed_in(voting_time, [ann, bo])
     open_another()
     expect held(ann, 1) == 100 and held(ann, 2) == 125 and held(bo, 2) == 100
     vote(ann, 2, [(6, 125)])
@@ -42,10 +43,10 @@ test "spoiled points can be spent in the next ballot, but unspent ones can't" {
 test "a credit lasts for one ballot, whether or not it's spent" {
   play_spring(() => {
     (ann, _) = ann_and_bo_vote()
-    wait(voting_time)
+    wait_signed_in(voting_time, [ann])
     open_another()
     if each(true, false) { vote(ann, 2, [(6, 125)]) }
-    wait(voting_time + 1m)
+    wait_signed_in(voting_time + 1m, [ann])
     open_another()
     expect held(ann, 3) == 100
   })
@@ -54,11 +55,11 @@ test "a credit lasts for one ballot, whether or not it's spent" {
 test "carried points that are spoiled again are carried again" {
   play_spring(() => {
     (ann, bo) = ann_and_bo_vote()
-    wait(voting_time)
+    wait_signed_in(voting_time, [ann, bo])
     open_another()
     vote(ann, 2, [(13, 125)])
     for rival in [bo, member("cy")] { vote(rival, 2, [(27, 100)]) }
-    wait(voting_time + 1m)
+    wait_signed_in(voting_time + 1m, [ann])
     open_another()
     expect held(ann, 3) == 225
   })
@@ -68,7 +69,7 @@ test "the only paper is credited, though the costs are withheld" {
   play_autumn(() => {
     ann = member("ann")
     cast(ann, 1, in_september([(12, 60), (16, 40)]))
-    wait(voting_time)
+    wait_signed_in(voting_time, [ann])
     expect ann.send(Server.ballots.list())[0].stage
       == :counted(Notice { winner: september(13), totals: none })
     expect ann.send(Server.points.statement()).entries[0].credited == 40
@@ -80,7 +81,7 @@ test "the only paper is credited, though the costs are withheld" {
 test "a withdrawn ballot neither uses up a credit nor adds to it" {
   play_spring(() => {
     (ann, _) = ann_and_bo_vote()
-    wait(voting_time)
+    wait_signed_in(voting_time, [ann])
     open_another()
     vote(ann, 2, [(13, 125)])
     secretary().send(Server.ballots.withdraw(2, "Frost"))
@@ -92,7 +93,7 @@ test "a withdrawn ballot neither uses up a credit nor adds to it" {
 test "a ballot that would close in three seconds can't wipe out a credit" {
   play_spring(() => {
     (ann, _) = ann_and_bo_vote()
-    wait(voting_time)
+    wait_signed_in(voting_time, [ann])
     brief = drafted(secretary(), Terms { ..spring(), closes_at: Clock.now() + 3s })
     _ = secretary().post_call(Server.drafts.open_voting(brief, 0s))
     wait(10s)
@@ -102,14 +103,14 @@ test "a ballot that would close in three seconds can't wipe out a credit" {
 
 test "points are credited once, even if the server crashes or its disk fails at closing" {
   play_spring(() => {
-    (ann, _) = ann_and_bo_vote()
+    _ = ann_and_bo_vote()
     wait(fixtures.closing() - Clock.now() - 1s)
     simulate(() => wait(2s))
     kill()
     start([])
     wait(2m)
     open_another()
-    expect held(ann, 2) == 125
+    expect held(signed_in("ann"), 2) == 125
   })
 }
 
@@ -138,7 +139,7 @@ test "each amendment replaces the credits, and only the last reaches the next ba
 
     open_another()
     expect voters.map(voter => held(voter, 2)) == [160, 130, 100, 150, 120]
-    wait(voting_time + 1m)
+    wait_signed_in(voting_time + 1m, voters)
     open_another()
     expect voters.all(voter => held(voter, 3) == 100)
   })

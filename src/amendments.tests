@@ -2,7 +2,7 @@ import tasks
 import test_tabs { BrowserTab, css }
 import server/scenarios { TestClient, anonymous, checkpoint, kill, start, stored_rows, wait }
 import ../share/period { Period, RecoveryDays }
-import ./account { joined, signed_in }
+import ./account { joined, signed_in, wait_signed_in }
 import ./allowance { open_another }
 import ./announcements { only_letter }
 import ./closing { saved_costs }
@@ -41,10 +41,10 @@ pub const five_names: [Str] = ["ann", "bo", "cy", "di", "ed"]
 // the five members.
 pub fn play_counted(scene: fn(TestClient, [TestClient])) {
   play_autumn(() => {
-    (keeper, voters) = (greenkeeper(), five_names.map(name => member(name)))
-    for i, voter in voters { cast(voter, 1, in_september(five_papers[i])) }
+    _ = greenkeeper()
+    for i, name in five_names { cast(member(name), 1, in_september(five_papers[i])) }
     wait(voting_time + 1m)
-    scene(keeper, voters)
+    scene(signed_in("greenkeeper"), five_names.map(name => signed_in(name)))
   })
 }
 
@@ -124,9 +124,10 @@ test "a reason has 1 to 300 characters, and recovery takes 1 to 42 days" {
 test "the work can start on any day after closing, by the club's clock, even one that's past" {
   (utc_offset, closing_day): (Duration, Int) = each((0s, 3), (14h, 4), (-11h, 2))
   play(() => {
-    keeper = greenkeeper()
+    var keeper = greenkeeper()
     _ = keeper.send(Server.drafts.open_voting(drafted(keeper, autumn()), utc_offset))
     wait(240h)
+    keeper = signed_in("greenkeeper")
     expect amend(keeper, starting(march(closing_day))) fails e
       and e.message == "The work has to start after the ballot's closing day."
     amend(keeper, starting(march(closing_day + 1)))
@@ -440,7 +441,7 @@ test "whoever cast the only paper, the others are shown and mailed the same" {
     play_autumn(() => {
       (keeper, voters) = (greenkeeper(), five_names.map(name => member(name)))
       cast(voters[voter], 1, in_september(five_papers[voter]))
-      wait(voting_time + 1m)
+      wait_signed_in(voting_time + 1m, voters + [keeper])
       (tab, since) = (form_for(keeper, 8, "Waterlogged greens"), checkpoint())
       var shown: List<Text> = [tab.screen()]
       tab.click("Post the amendment")

@@ -1,6 +1,6 @@
 import server/scenarios { Checkpoint, checkpoint, set_peer, wait }
 import ../share/plan { Plan }
-import ./account { joined }
+import ./account { joined, wait_signed_in }
 import ./allowance { open_another }
 import ./amendments { amend, five_names, play_counted, starting }
 import ./ballots
@@ -167,10 +167,10 @@ test "of the letters that wait for the relay, only the one that still stands is 
   )
   play_autumn(() => {
     (keeper, _) = (greenkeeper(), member("ann"))
-    wait(voting_time - 1h)
+    wait_signed_in(voting_time - 1h, [keeper])
     set_peer("smtp", :down)
     since = checkpoint()
-    wait(2h)
+    wait_signed_in(2h, [keeper])
     for plan in plans { amend(keeper, plan) }
     wait(24h)
     set_peer("smtp", :ok)

@@ -3,6 +3,7 @@ import test_tabs { css }
 import server/private_rows { Private }
 import server/scenarios { Reply, TestClient, kill, start, stored_rows, wait }
 import ../share/terms { Terms }
+import ./account { wait_signed_in }
 import ./allowance { ann_and_bo_vote, open_another }
 import ./ballots { Notice }
 import ./count { Totals }
@@ -40,7 +41,7 @@ test "at closing, each member's last paper is counted" {
     vote(ann, 1, [(20, 100)])
     vote(ann, 1, [(6, 40), (13, 25), (27, 35)])
     vote(bo, 1, [(20, 10), (28, 15)])
-    wait(voting_time - 1m)
+    wait_signed_in(voting_time - 1m, [bo])
     expect notice(secretary()) is none
     wait(1m)
     expect saved_costs() == [65, 35, 50] and notice(bo)?.winner == april(12)
@@ -94,6 +95,7 @@ test "a ballot that closes while the server is down is counted when it starts" {
 
 test "of the papers that race the closing time, just those that were accepted are counted" {
   play_spring(() => {
+    wait(voting_time - 5m)
     voters = ["ann", "bo", "cy", "di"].map(name => member(name))
     wait(fixtures.closing() - Clock.now() - 3ms)
     simulate(only: [], () => {
@@ -123,7 +125,7 @@ test "giving a member another role costs them neither their paper nor their cred
     ((ann, ann_id), office) = (invited("ann"), secretary())
     vote(ann, 1, [(6, 40), (20, 15), (27, 30)])
     office.send(Server.people.set_role(ann_id, each(:applicant, :greenkeeper, :secretary)))
-    wait(voting_time)
+    wait_signed_in(voting_time, [ann, office])
     expect saved_costs() == [40, 15, 30]
 
     office.send(Server.people.set_role(ann_id, :member))
@@ -135,7 +137,7 @@ test "giving a member another role costs them neither their paper nor their cred
 test "an earlier ballot's papers aren't counted again" {
   play_spring(() => {
     (ann, _) = ann_and_bo_vote()
-    wait(voting_time)
+    wait_signed_in(voting_time, [ann])
     open_another()
     vote(ann, 2, [(20, 7)])
     wait(voting_time + 1m)
@@ -153,7 +155,7 @@ test "a notice lists the dates in order, each with its own cost, however they we
     })
 
     for voter in five_members() { vote(voter, 1, [(6, 2), (20, 2), (27, 6)]) }
-    wait(voting_time)
+    wait_signed_in(voting_time, [office])
     expect totals(office).charges.map(charge => (charge.start.day, charge.cost))
       == [(5, 10), (12, 10), (26, 30)]
     expect notice(office)?.winner == april(12)
@@ -183,7 +185,7 @@ test "the totals are given only from five papers up, and a cleared paper isn't o
     for voter in voters { cast(voter, 1, in_september([(6, 70), (20, 30)])) }
     is_one_cleared = each(false, true)
     if is_one_cleared { cast(voters[0], 1, []) }
-    wait(voting_time)
+    wait_signed_in(voting_time, [office])
     if is_one_cleared {
       expect notice(office) == Notice { winner: september(13), totals: none }
     } else {
@@ -211,7 +213,12 @@ test "a small ballot's notice has only its winner, whether it's real or practice
     open_ballot(keeper, light_tining())
     number = if is_practice { 4 } else { 1 }
     for voter in voters[..turnout] { cast(voter, number, paper) }
-    if is_practice { keeper.send(Server.club.count_sample_now(number)) } else { wait(voting_time) }
+    if is_practice {
+      keeper.send(Server.club.count_sample_now(number))
+    } else {
+      wait_signed_in(voting_time, [keeper, office, voters[4]])
+    }
+
     for reader in [keeper, office, voters[4]] {
       expect notice(reader, number) == Notice { winner: september(winner), totals: none }
     }
@@ -224,7 +231,7 @@ test "at closing, the paper on a member's screen gives way to the notice" with t
   play_spring(() => {
     voters = five_members()
     for voter in voters { vote(voter, 1, [(6, 6), (13, 5), (27, 10)]) }
-    wait(voting_time - 1m)
+    wait_signed_in(voting_time - 1m, voters[..1])
     tab = voters[0].open_tab("/")
     expect tab.is_visible("Save my paper")
     wait(65s)
@@ -248,7 +255,7 @@ test "at closing, the paper on a member's screen gives way to the notice" with t
 test "beside the notice, each member sees what became of their own days" with test_tabs {
   play_spring(() => {
     (ann, bo) = ann_and_bo_vote()
-    wait(voting_time)
+    wait_signed_in(voting_time, [ann, bo])
     tab = ann.open_tab("/")
     expect tab.is_visible("25 points credited")
       and tab.has_text(css(".own-result"), "25 of the 90 points")
@@ -278,7 +285,7 @@ test "the notice doesn't show the greenkeeper the only voter's points" with test
     keeper = greenkeeper()
     open_ballot(keeper, light_tining())
     cast(member("ann"), 1, in_september([(6, 70), (20, 30)]))
-    wait(voting_time)
+    wait_signed_in(voting_time, [keeper])
     tab = keeper.open_tab("/")
     expect tab.texts(css(".chosen")) == ["Monday 13 September 2027"]
     expect tab.has_text(css(".closing"), "closed on Wednesday 3 March 2027 at 10:00 AM. Each")

@@ -126,7 +126,6 @@ type Pause = no_pause | a_day | restart
 test "no figure on the sample's notice can be learned by rehearsing it" (pauses: [Pause; 12]) {
   set_time_limit(2m)
   play(() => {
-    office = secretary()
     var notices = List<Totals>()
     for pause in pauses {
       match pause {
@@ -138,7 +137,7 @@ test "no figure on the sample's notice can be learned by rehearsing it" (pauses:
         }
       }
 
-      notices.push(practice_notice(office, () => {}))
+      notices.push(practice_notice(secretary(), () => {}))
     }
 
     costs = notices.map(notice => notice.charges.map(charge => charge.cost))

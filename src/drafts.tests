@@ -2,7 +2,7 @@ import tasks
 import test_tabs { BrowserTab, css, open_blank_tab }
 import time
 import server/scenarios { TestClient, checkpoint, wait }
-import ./account { sign_in_by_form }
+import ./account { sign_in_by_form, wait_signed_in }
 import ./fixtures { april, closing, march, may, spring, voting_time }
 import ./main { play }
 import ./people { greenkeeper, member, secretary }
@@ -67,7 +67,7 @@ test "a draft whose closing time has passed can't be opened" {
   play(() => {
     keeper = greenkeeper()
     draft = drafted(keeper, spring())
-    wait(voting_time)
+    wait_signed_in(voting_time, [keeper])
     expect keeper.send(Server.drafts.open_voting(draft, 0s)) fails e
       and e.message.contains("at least 48 hours away")
   })
@@ -85,7 +85,7 @@ test "a draft that closes a minute too soon stays a draft, and nothing else happ
     (since, statement) = (checkpoint(), ann.send(Server.points.statement()))
     expect keeper.send(Server.drafts.open_voting(draft, 0s)) fails e
       and e.message.contains("at least 48 hours away")
-    wait(voting_time)
+    wait_signed_in(voting_time, [keeper, ann])
     expect keeper.send(Server.drafts.list()) == [draft.value]
     expect since.outgoing_calls("MAIL").is_empty()
     expect ann.send(Server.points.statement()) == statement
@@ -102,7 +102,7 @@ test "a draft can be opened until 48 hours before it closes" {
     keeper = greenkeeper()
     draft = drafted(keeper, spring())
     (to_spare, status) = each((50ms, 200), (-1ms, 400))
-    wait(closing() - 48h - to_spare - Clock.now())
+    wait_signed_in(closing() - 48h - to_spare - Clock.now(), [keeper])
     expect keeper.post_call(Server.drafts.open_voting(draft, 0s)).status() == status
   })
 }

@@ -1,6 +1,7 @@
 import test_tabs { BrowserTab, css }
 import server/private_rows { Private }
 import server/scenarios { TestClient, wait }
+import ./account { wait_signed_in }
 import ./allowance { ann_and_bo_vote, open_another }
 import ./ballots
 import ./closing
@@ -15,7 +16,7 @@ with scenarios, test_tabs
 // Returns Ann, once one ballot has been counted, one withdrawn, and a third opened.
 fn three_ballots() -> TestClient {
   (ann, _) = ann_and_bo_vote()
-  wait(voting_time)
+  wait_signed_in(voting_time, [ann])
   open_another()
   vote(ann, 2, [(13, 7)])
   secretary().send(Server.ballots.withdraw(2, "Frost"))
@@ -57,7 +58,7 @@ test "carried points can be placed on the calendar" {
 test "a credit shows as soon as its ballot is counted" {
   play_spring(() => {
     (ann, _) = ann_and_bo_vote()
-    wait(voting_time)
+    wait_signed_in(voting_time, [ann])
     tab = ann.open_tab("/points")
     expect tab.texts(css(".stats dd")) == ["100", "+ 25", "125"]
       and tab.is_visible("Yours in the next ballot")

@@ -107,7 +107,7 @@ test "reminders go by the roll as it stands when they're due, even if they wait 
     office.send(Server.people.set_disabled(id_of(office, "bo"), true))
     if is_held_up { set_peer("smtp", :down) }
     wait_until(2, 11h)
-    office.send(Server.people.set_role(id_of(office, "di"), :member))
+    secretary().send(Server.people.set_role(id_of(secretary(), "di"), :member))
     set_peer("smtp", :ok, optional: true)
     wait_until(3, 11h)
     expect_reminded(since, ["ann", "cy", "secretary"])
@@ -213,7 +213,7 @@ test "a practice ballot's last day passes with no mail" {
     since = checkpoint()
     office.send(Server.club.load_sample())
     wait(office.send(Server.voting.numbered(3)).ballot.terms.closes_at + 1h - Clock.now())
-    expect office.send(Server.voting.numbered(3)).ballot.stage is :counted(_)
+    expect secretary().send(Server.voting.numbered(3)).ballot.stage is :counted(_)
     expect since.outgoing_calls("MAIL").is_empty()
   })
 }

@@ -2,7 +2,7 @@ import calls { Edit }
 import test_tabs { css }
 import server/scenarios { anonymous, checkpoint, wait }
 import ../share/terms { Terms }
-import ./account { mailed_code, signed_in }
+import ./account { mailed_code, signed_in, wait_signed_in }
 import ./amendments { amend, starting }
 import ./ballots
 import ./club
@@ -51,7 +51,7 @@ test "every screen fits a phone, with each text that people write as one word of
     open_ballot(office, terms)
     office.send(Server.ballots.withdraw(1, "W".repeat(300)))
     open_ballot(office, terms)
-    wait(voting_time)
+    wait_signed_in(voting_time, [office])
     amend(office, starting(september(22), days: 42), reason: "W".repeat(300), number: 2)
     open_ballot(office, Terms { ..terms, closes_at: Clock.now() + voting_time })
     _ = drafted(office, terms)

@@ -4,6 +4,7 @@
 import server/scenarios { TestClient, checkpoint, kill, start, wait }
 import ../share/plan { Plan }
 import ../share/terms { Terms, TieRule }
+import ./account { signed_in }
 import ./amendments { amend, starting }
 import ./closing { saved_costs }
 import ./drafts { open_ballot }
@@ -104,8 +105,8 @@ fn try_amending(office: TestClient, edit history: List<Ended>, opened: Int, amen
 test "season after season, the server agrees with a plain model" (seasons: Seasons) {
   set_time_limit(2m)
   play(() => {
-    (office, golfers) = (secretary(), Golfer.all.map(golfer => member(golfer.name)))
-    others = other_names.map(name => member(name))
+    var office = secretary(), golfers = Golfer.all.map(golfer => member(golfer.name))
+    for name in other_names { _ = member(name) }
     var carried: List<Int> = [0, 0, 0, 0], history = List<Ended>()
     for index, season in seasons {
       (number, recovery_days) = (index + 1, if season.is_slow { 22 } else { 10 })
@@ -122,12 +123,13 @@ test "season after season, the server agrees with a plain model" (seasons: Seaso
       }
 
       var papers = List.filled(3, List<(Int, Int)>())
-      for other in others[..season.others] {
-        vote(other, number, [(14, 1), (27, 1)])
+      for name in other_names[..season.others] {
+        vote(signed_in(name), number, [(14, 1), (27, 1)])
         papers.push([(14, 1), (27, 1)])
       }
 
       if season.steps_are_on_last_day { wait(voting_time - 23h) }
+      golfers = Golfer.all.map(golfer => signed_in(golfer.name))
       for step in season.steps {
         match step {
           :send(golfer, lots) => {
@@ -158,8 +160,10 @@ test "season after season, the server agrees with a plain model" (seasons: Seaso
         }
       }
 
-      if season.is_withdrawn { office.send(Server.ballots.withdraw(number, "Frost")) }
+      if season.is_withdrawn { secretary().send(Server.ballots.withdraw(number, "Frost")) }
       wait(voting_time + 1m)
+      office = secretary()
+      golfers = Golfer.all.map(golfer => signed_in(golfer.name))
       is_reminded = season.steps_are_on_last_day or not season.is_withdrawn
       expect_reminded(
         since,
@@ -195,7 +199,7 @@ test "season after season, the server agrees with a plain model" (seasons: Seaso
 
       if not season.is_withdrawn { carried = history[index].credits }
 
-      for who, voter in golfers + others[..1] {
+      for who, voter in golfers + [signed_in(other_names[0])] {
         statement = voter.send(Server.points.statement())
         expect statement.carried == carried[who]
         expect statement.entries.reversed().map(entry => entry.credited)

@@ -4,7 +4,7 @@
 // 2. `autumn`, which closes in an hour. She has 20 on the 7th, and 80 on the 14th, a bumpy day.
 import test_tabs { css }
 import server/scenarios { Checkpoint, start, wait }
-import ./account { signed_in }
+import ./account { signed_in, wait_signed_in }
 import ./amendments { amend, as_it_stands, starting }
 import ./ballots { Notice }
 import ./closing { saved_costs }
@@ -31,7 +31,7 @@ test "an earlier ballot closes on time, and its paper is counted and credited" {
   play_on(earlier_data, () => {
     ann = signed_in("ann")
     if each(false, true) { cast(signed_in("bo"), 2, in_september([(8, 5)])) }
-    wait(1h + 1s)
+    wait_signed_in(1h + 1s, [ann])
     expect ann.send(Server.ballots.list())[0].stage
       == :counted(Notice { winner: september(13), totals: none })
     expect ann.send(Server.points.statement()).carried == 80
@@ -52,7 +52,7 @@ test "a ballot that an earlier release opened has its reminders, once" {
 test "a ballot that an earlier release counted can be amended" {
   play_on(earlier_data, () => {
     ann = signed_in("ann")
-    wait(1h + 1s)
+    wait_signed_in(1h + 1s, [ann])
     for (number, day) in [(1, 6), (2, 7)] {
       // Every scene makes up the same keys, and this data remembers those of the one that wrote it.
       office = secretary().with_header("idempotency-key", "amending-{number}")

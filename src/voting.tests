@@ -2,7 +2,7 @@ import calls { ExportCall }
 import tasks
 import test_tabs { BrowserTab, css }
 import server/scenarios { TestClient, anonymous, becomes_true, kill, start, wait }
-import ./account { joined }
+import ./account { joined, wait_signed_in }
 import ./drafts { Press, open_ballot, press }
 import ./fixtures { autumn, in_september, may, paper_of, september, spring, voting_time }
 import ./main { play }
@@ -129,7 +129,7 @@ test "someone who loses their vote can't change their paper until they're admitt
 test "a paper can be revised until closing, and not after" {
   play_spring(() => {
     ann = member("ann")
-    wait(voting_time - 1m)
+    wait_signed_in(voting_time - 1m, [ann])
     vote(ann, 1, [(6, 10)])
     wait(1m)
     expect vote(ann, 1, [(6, 20)]) fails e and e.message.contains("Voting has closed")
@@ -456,7 +456,7 @@ test "leaving with unsaved points asks first" with test_tabs {
 test "a save that arrives after closing is refused, and the member is told" with test_tabs {
   play_spring(() => {
     ann = member("ann")
-    wait(fixtures.closing() - Clock.now() - 5s)
+    wait_signed_in(fixtures.closing() - Clock.now() - 5s, [ann])
     tab = ann.open_tab("/")
     tab.click("Add points to Tuesday 6 April")
     tab.set_network(:offline)
