@@ -11,6 +11,7 @@
 - A **member** reads ballots and notices, votes, and sees their own papers and points.
 - The **greenkeeper** reads ballots and notices, and drafts, opens, withdraws and amends ballots. He doesn't vote.
 - The **secretary** is a member who also admits people, gives out roles, names the club, loads and clears the sample club, and can stand in for the greenkeeper. They're trusted with the roll, even during voting.
+- A sign-in ends 30 minutes after its person last opened a screen or saved anything, on every computer. Nothing that anyone else does prolongs it.
 
 ### The ballot
 - Nobody spends more points than they hold.
@@ -40,6 +41,8 @@
 - A reminder changes no paper, no allowance and no closing time.
 
 ## Other rules
+- When a sign-in ends, a page that was left open hides itself and asks for another. It keeps any unsaved points for the same member, and for nobody else. The sign-in form says to sign out on a shared computer.
+- A page that can't reach the server hides itself once its screen has been open for 30 minutes, until it can.
 - A ballot offers 2 to 6 dates and 1 to 42 days of recovery. The day of the work is the first of those days.
 - The greenkeeper chooses the tie rule for each ballot: the earliest date wins, or the latest. It also decides a ballot in which nobody votes.
 - A ballot can only open if its closing time is before the day of its first start date, by the clock of whoever opens it. Mail gives the closing time by that clock, and the page by the reader's.

@@ -6,6 +6,8 @@ A day before closing, everyone with a vote is mailed a reminder. Those who have 
 
 If rain or a broken machine moves the work, the greenkeeper or the secretary presses **Amend the notice**, and gives a new date or calls it off. The club is mailed, and the credits follow the amendment until the next ballot opens. An amended period can cover days that couldn't take points in the ballot, and those earn none.
 
+A sign-in ends 30 minutes after its person last opened a screen or saved anything. Until then, the next person at that computer can read and change their paper, so sign out on a shared one.
+
     ADMIN_EMAIL=you@example.com ADMIN_PASSWORD=a-long-password stet run --watch
 
 Open http://127.0.0.1:8081 and sign in with those details, as the club's secretary. Press **Load the sample club** to try a ballot, and **Skip to closing** to see its notice. Under **Club**, name your own, invite the greenkeeper and admit members. Mail is printed until you set up a relay. It needs Node 22.15 or later, and `stet test` and `stet prove` check it. Some of the tests need Chromium.

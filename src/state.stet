@@ -6,6 +6,7 @@ import server/saved_state
 import server/store
 import ../share/paper { Mark, Paper, spent }
 import ../share/plan { Plan }
+import ../share/signing_in { idle_limit }
 import ../share/terms { Terms, UtcOffset }
 import ./allowance
 import ./count { Count }
@@ -169,6 +170,7 @@ pub const store_options: saved_state.Options = saved_state.Options {
   members: members.Options {
     token_transport: :cookie,
     names: :confirmed_emails,
+    idle_timeout: idle_limit,
     // So that a secretary who leaves can be removed by another.
     top_role: Role.secretary.rank(),
   },

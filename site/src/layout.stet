@@ -7,7 +7,7 @@ import widgets/toasts
 import ../../src/account
 import ../../src/club
 import ./sample_controls { SampleBanner }
-import ./sign_in { SignInAgain }
+import ./sign_in { CutOff, SignInAgain, sign_in_check }
 
 // Goes around every screen.
 pub view Layout(children: view()) {
@@ -32,8 +32,10 @@ pub view Porch(children: view()) in Layout { <main class="flow narrow">children(
 pub view Shell(children: view()) in Layout {
   live me = await Server.account.me()
   live about = await Server.club.about()
+  live check = sign_in_check()
 
-  <div class="shell">
+  if @check.is_unanswered { <CutOff/> }
+  <div class="shell" class.signed-out={@check.is_unanswered}>
     <header>
       <a class="brand" href="/"><Icon name={icons.land_plot}/><span>{@about.name}</span></a>
       <nav>

@@ -1,7 +1,9 @@
 // Signing in and joining. Either one loads the page afresh, at the same address.
 import calls
 import icons { Icon }
+import router
 import ../../share/joining { anyone_may_join }
+import ../../share/signing_in { idle_limit }
 import ../../src/account
 import ./layout { Field }
 
@@ -52,6 +54,9 @@ view SignInForm() {
         if @is_joining { "Back" } else { "Create an account" }
       </button>
     }
+    <small class="muted">
+      "On a shared computer, sign out when you've finished. Otherwise you stay signed in until {idle_limit.ms() / 1m.ms()} minutes after you last open a screen or save."
+    </small>
   </div>
 }
 
@@ -106,5 +111,52 @@ pub view SignInAgain() {
       <p>"Your session has ended."</p>
       <button class="end" on.click={Nav.reload()}>"Continue as a visitor"</button>
     </div>
+  </dialog>
+}
+
+// A tab that's covered, or cut off from the server, isn't told when its sign-in ends. So once a
+// screen has been open for long enough, this keeps asking, which doesn't prolong the sign-in.
+pub helper sign_in_check() {
+  var had_no_answer = false
+  pub live is_unanswered = @had_no_answer
+
+  task keep_asking {
+    restart on router.url, Server.session_ended
+
+    if Server.session_ended {
+      @had_no_answer = false
+      return
+    }
+
+    // This goes by the clock, since a sleep stops while the computer does.
+    may_end_at = Clock.now() + idle_limit
+    loop {
+      if @had_no_answer or Clock.now() >= may_end_at {
+        @had_no_answer = not await is_still_signed_in()
+      }
+
+      await sleep(15s)
+    }
+  }
+}
+
+fn is_still_signed_in() -> Bool {
+  await race(
+    () => {
+      _ = await Server.account.me() catch _ { return false }
+      true
+    },
+    () => {
+      await sleep(15s)
+      false
+    },
+  )
+}
+
+pub view CutOff() {
+  <dialog aria-label="No connection" class="sign-in-again" on.cancel={}>
+    <p>
+      "This page is hidden until it can reach the server, as your sign-in may have ended. Leave it open to keep anything that you haven't saved."
+    </p>
   </dialog>
 }
