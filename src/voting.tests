@@ -1,6 +1,6 @@
 import calls { ExportCall }
 import tasks
-import test_tabs { BrowserTab, css }
+import test_tabs { BrowserTab, css, role }
 import server/scenarios { TestClient, anonymous, becomes_true, kill, start, wait }
 import ./account { joined, wait_signed_in }
 import ./drafts { Press, open_ballot, press }
@@ -493,5 +493,47 @@ test "Enter doesn't overwrite a paper from another device either" with test_tabs
     tab.type("Points on Tuesday 6 April", each("0", "7"))
     tab.press("enter")
     expect saved_paper(ann, 1) == paper_of([(27, 100)]) and tab.is_visible("Keep mine")
+  })
+}
+
+// ## Whether the paper is called saved
+
+const saved_line = "Saved. You can revise it until closing."
+const unsaved_line = "Your changes aren't saved yet."
+const seventh = "Points on Tuesday 7 September"
+
+// Ann has saved 5 points on 7 September, and has come to her paper from the noticeboard.
+fn play_saved(scene: fn(TestClient, BrowserTab)) {
+  play_autumn(() => {
+    ann = member("ann")
+    cast(ann, 1, in_september([(7, 5)]))
+    tab = ann.open_tab("/ballots")
+    tab.click(role(:link, "Ballot"))
+    scene(ann, tab)
+  })
+}
+
+test "a number that's still being typed isn't called saved, and leaving asks first" with test_tabs {
+  (typed, goes_back) = (each("40", ""), each(false, true))
+  play_saved((_, tab) => {
+    tab.type(seventh, typed)
+    expect tab.texts(css(".status")) == [unsaved_line]
+    expect tab.is_focused(seventh) and tab.value(seventh) == typed
+    if goes_back { tab.back() } else { tab.reload() }
+    expect tab.browser_messages().size == 1 and tab.address() == "/"
+  })
+}
+
+test "typing the saved number back makes it saved again, and leaving asks nothing" with test_tabs {
+  (has_left_the_field, goes_back) = (each(false, true), each(false, true))
+  play_saved((_, tab) => {
+    tab.type(seventh, "40")
+    if has_left_the_field { tab.press("tab") }
+    tab.type(seventh, "")
+    expect tab.texts(css(".status")) == [unsaved_line] and tab.is_focused(seventh)
+    tab.type(seventh, "5")
+    expect tab.texts(css(".status")) == [saved_line]
+    if goes_back { tab.back() } else { tab.reload() }
+    expect tab.browser_messages().is_empty()
   })
 }
