@@ -537,3 +537,68 @@ test "typing the saved number back makes it saved again, and leaving asks nothin
     expect tab.browser_messages().is_empty()
   })
 }
+
+table Typed  | text: Str {
+  five       | "5"
+  padded     | "05"
+  forty      | "40"
+  too_many   | "500"
+  zero       | "0"
+  nothing    | ""
+  fraction   | "5.5"
+  unreadable | "5e"
+}
+
+type Row = Int where 0 <= it <= 1
+
+type Touch =
+  | types(Row, Typed)
+  | leaves_the_field
+  | presses_enter
+  | presses_save
+  | adds_points
+  | chooses_a_weekday
+  | saves_elsewhere(Row)
+
+type Touches = List<Touch> where it.size <= 8
+
+test "whatever she does, the paper is called saved just while all of it is what the server holds" (
+  touches: Touches,
+) with test_tabs {
+  set_time_limit(2m)
+  play_saved((ann, tab) => {
+    cast(ann, 1, in_september([(7, 5), (8, 40)]))
+    wait(2s)
+    for touch in touches {
+      rows = tab.count(css(".marks input"))
+      match touch {
+        :types(row, typed) => if row < rows { tab.type(field_in(row), typed.text) }
+        :leaves_the_field => tab.focus("Save my paper")
+        :presses_enter => if rows > 0 { tab.press_in(field_in(0), "enter") }
+        :presses_save => tab.click("Save my paper")
+        :adds_points => if tab.is_enabled(add_to_seventh) { tab.click(add_to_seventh) }
+        :chooses_a_weekday => if tab.is_enabled("Every Friday") { tab.click("Every Friday") }
+        :saves_elsewhere(row) => cast(ann, 1, in_september([(7, 5), (8 + row, 30)]))
+      }
+
+      wait(2s)
+      held = saved_paper(ann, 1)
+      fields = List.filled_by(tab.count(css(".marks input")), row => tab.value(field_in(row)))
+      is_saved = fields.map(text => text.to_int() else 0) == held.map(mark => Int(mark.points))
+        and tab.texts(css(".marked")) == held.map(mark => "{mark.day.day} Sep {mark.points}")
+      expect tab.texts(css(".status")) == [
+        if not is_saved {
+          unsaved_line
+        } else if held.is_empty() {
+          "You haven't voted. Only you see your paper."
+        } else {
+          saved_line
+        },
+      ]
+    }
+  })
+}
+
+const add_to_seventh = "Add points to Tuesday 7 September"
+
+fn field_in(row: Int) -> Text { css(".marks li:nth-child({row + 1}) input") }
