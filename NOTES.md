@@ -16,6 +16,7 @@
 ### The ballot
 - Nobody spends more points than they hold.
 - Only you can change your paper, and you can until closing, but never after.
+- A paper is called saved only while everything on it is what the server holds.
 - Nobody sees a total before closing, not even how many have voted.
 - Nobody ever sees another person's choices, not even the greenkeeper or the secretary.
 - From a ballot with fewer than five papers, others learn only that there were so few, and which date won. Nobody is shown or sent any cost, the exact turnout, or whether there was a tie. That goes for a practice ballot too, and however long ago it was counted.
@@ -52,7 +53,8 @@
 - Every calendar shows a day that every date spoils as bumpy whichever wins. It can't be pressed, and the weekday buttons skip it.
 - A paper that's already saved with points on such a day still counts and is credited. Its member sees those points, and has to take them off before saving again.
 - A paper counts once it's saved. Saving an empty one takes the vote back.
-- Emptying a day's number takes its points off the paper. Enter in that field saves just what Save would.
+- As soon as a day's field differs from the saved paper, the page says that the changes aren't saved, and asks before it's left.
+- Emptying a day's number takes its points off the paper, once the field is left. Enter in that field saves just what Save would.
 - Points that aren't spent aren't carried.
 - Carried points have no cap. They lapse when the next ballot is counted, whether or not their member voted.
 - The sample's made-up papers are different each time that it's loaded, so that nobody can take them from its notice and be left with a real member's.

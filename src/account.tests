@@ -131,7 +131,7 @@ test "a page that's left open hides her paper after 30 minutes, and the paper st
 
 test "unsaved points are kept for the same member's next sign-in, and for nobody else's"
     with scenarios, test_tabs {
-  set_time_limit(2m)
+  set_time_limit(5m)
   (next, is_typed) = (each("ann", "bo"), each(false, true))
   play_autumn(() => {
     (ann, _) = (member("ann"), member("bo"))

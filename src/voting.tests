@@ -355,6 +355,7 @@ test "whatever is typed for a day is saved, refused with a reason, or visibly pu
     ("007", some(7)),
     ("2.5", none),
     ("1e1", none),
+    ("1e", none),
     ("99999999999999999999", none),
   )
   marks_another = each(false, true)
@@ -532,9 +533,22 @@ test "typing the saved number back makes it saved again, and leaving asks nothin
     tab.type(seventh, "")
     expect tab.texts(css(".status")) == [unsaved_line] and tab.is_focused(seventh)
     tab.type(seventh, "5")
+
+    // Once she has left the field, the calendar has 40 until she leaves it again.
+    if has_left_the_field { tab.press("tab") }
     expect tab.texts(css(".status")) == [saved_line]
     if goes_back { tab.back() } else { tab.reload() }
     expect tab.browser_messages().is_empty()
+  })
+}
+
+test "a field that keeps her number, while another device changes it, isn't called saved"
+    with test_tabs {
+  play_saved((ann, tab) => {
+    tab.type(seventh, "5")
+    cast(ann, 1, in_september([(7, 30)]))
+    wait(2s)
+    expect tab.value(seventh) == "5" and tab.texts(css(".status")) == [unsaved_line]
   })
 }
 
@@ -568,6 +582,7 @@ test "whatever she does, the paper is called saved just while all of it is what 
   set_time_limit(2m)
   play_saved((ann, tab) => {
     cast(ann, 1, in_september([(7, 5), (8, 40)]))
+    tab.resize(1280, 1600)
     wait(2s)
     for touch in touches {
       rows = tab.count(css(".marks input"))
