@@ -1,7 +1,12 @@
-import test_tabs { open_tab }
-import server/scenarios { anonymous, checkpoint }
-import ./account { joined, mailed_code, sign_in_by_form }
+import test_tabs { css, open_tab }
+import server/scenarios { anonymous, checkpoint, wait }
+import ../share/terms { Terms }
+import ./account { join_by_form, joined, mailed_code, sign_in_by_form, signed_in }
+import ./drafts { open_ballot }
+import ./fixtures { autumn, in_september, march }
 import ./main { play }
+import ./people { id_of, secretary }
+import ./voting { cast }
 
 test "a mailed link replaces a forgotten password, and works once" with scenarios, test_tabs {
   play(() => {
@@ -19,5 +24,92 @@ test "a mailed link replaces a forgotten password, and works once" with scenario
     expect tab.is_visible("Sign out")
     expect old_session.send(Server.account.me()) fails e and e.kind is :signed_out
     expect anonymous().send(Server.reset.set_password(code, "a-third-password")) fails _
+  })
+}
+
+// ## Someone who has been invited
+
+// Returns what the screen says once a link has been asked for.
+fn ask_for_link(email: Str) -> List<Text> {
+  tab = open_tab("/forgot-password")
+  tab.type("Email", email)
+  tab.click("Send a link")
+  said = tab.texts(css("[role=status], .form-error, .field-error"))
+  tab.close()
+  said
+}
+
+fn set_disabled(name: Str, is_disabled: Bool) {
+  office = secretary()
+  office.send(Server.people.set_disabled(id_of(office, name), is_disabled))
+}
+
+// Bo is invited, and then a ballot opens that closes on 15 March. The scene is given the code in
+// her invitation, on 2 March.
+fn play_invited(scene: fn(Text)) {
+  play(() => {
+    since = checkpoint()
+    secretary().send(Server.people.invite("Bo", "bo@example.com", :member))
+    code = mailed_code("bo", since)
+    open_ballot(secretary(), Terms { ..autumn(), closes_at: march(15).start_of_day() + 10h })
+    wait(24h)
+    scene(code)
+  })
+}
+
+fn wait_for_last_day() { wait(march(14).start_of_day() + 11h - Clock.now()) }
+
+test "someone whose invitation has lapsed gets a new link, and votes" with scenarios, test_tabs {
+  was_disabled = each(false, true)
+  play_invited(_ => {
+    if was_disabled {
+      for is_disabled in [true, false] { set_disabled("bo", is_disabled) }
+    }
+
+    wait_for_last_day()
+    since = checkpoint()
+    _ = ask_for_link("bo@example.com")
+    tab = open_tab("/reset#{mailed_code("bo", since)}")
+    tab.type("Password", "a-password")
+    tab.click("Set password")
+    tab.click("Sign in with it")
+    sign_in_by_form(tab, "bo", "a-password")
+    expect tab.is_visible("100 of 100 points left")
+    cast(signed_in("bo"), 1, in_september([(7, 100)]))
+  })
+}
+
+test "someone who is disabled, or no longer invited, is treated as an unknown address"
+    with scenarios, test_tabs {
+  is_withdrawn = each(false, true)
+  play_invited(first_code => {
+    asked = checkpoint()
+    _ = ask_for_link("bo@example.com")
+    second_code = mailed_code("bo", asked)
+    if is_withdrawn {
+      secretary().send(Server.people.withdraw(id_of(secretary(), "bo")))
+    } else {
+      set_disabled("bo", true)
+    }
+
+    for code in [first_code, second_code] {
+      expect anonymous().send(Server.reset.set_password(code, "a-password")) fails _
+    }
+
+    wait_for_last_day()
+    since = checkpoint()
+    expect ask_for_link("bo@example.com") == ask_for_link("nobody@example.com")
+    wait(1m)
+    expect since.outgoing_calls("MAIL").is_empty()
+  })
+}
+
+test "an invitee who tries to create an account is told how to get a link"
+    with scenarios, test_tabs {
+  play_invited(_ => {
+    wait_for_last_day()
+    tab = open_tab("/")
+    join_by_form(tab, "bo")
+    expect tab.has_text(css(".form-error, .field-error"), "Forgot your password?")
   })
 }
