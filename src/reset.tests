@@ -1,5 +1,6 @@
+import tasks
 import test_tabs { css, open_tab }
-import server/scenarios { anonymous, checkpoint, wait }
+import server/scenarios { anonymous, checkpoint, start, wait }
 import ../share/terms { Terms }
 import ./account { join_by_form, joined, mailed_code, sign_in_by_form, signed_in }
 import ./drafts { open_ballot }
@@ -111,5 +112,62 @@ test "an invitee who tries to create an account is told how to get a link"
     tab = open_tab("/")
     join_by_form(tab, "bo")
     expect tab.has_text(css(".form-error, .field-error"), "Forgot your password?")
+  })
+}
+
+type Event = asks | minutes_pass | days_pass | is_disabled_and_enabled | is_invited_again | restart
+type Events = List<Event> where it.size <= 6
+
+// The letter promises a week, and the screen one link every ten minutes.
+test "whatever has become of her invitation, asking leaves her a link that works" (
+  events: Events,
+  uses_it_late: Bool,
+) with scenarios {
+  set_time_limit(2m)
+  play(() => {
+    inviting = Server.people.invite("Bo", "bo@example.com", :member)
+    since = checkpoint()
+    secretary().send(inviting)
+    var live_link_sent_at: Moment? = Clock.now()
+    for event in events + [:asks] {
+      wait(20s)
+      match event {
+        :asks => {
+          is_too_soon = live_link_sent_at is some(sent_at) and Clock.now() - sent_at < 10m
+          if not is_too_soon { live_link_sent_at = Clock.now() }
+          asked = checkpoint()
+          anonymous().send(Server.reset.send_link("Bo@Example.com"))
+          wait(20s)
+          expect asked.outgoing_calls("MAIL").size == if is_too_soon { 0 } else { 1 }
+        }
+        :minutes_pass => wait(6m + 5s)
+        :days_pass => wait(100h)
+        :is_disabled_and_enabled => {
+          for is_disabled in [true, false] { set_disabled("bo", is_disabled) }
+          live_link_sent_at = none
+        }
+        :is_invited_again => {
+          secretary().send(inviting)
+          live_link_sent_at = Clock.now()
+        }
+        :restart => start([])
+      }
+    }
+
+    if uses_it_late { wait(167h) }
+    anonymous().send(Server.reset.set_password(mailed_code("bo", since), "a-password"))
+    expect signed_in("bo").send(Server.account.me()).role is :member
+  })
+}
+
+test "of several requests at once, an invitee is sent one link" with scenarios {
+  play_invited(_ => {
+    wait_for_last_day()
+    since = checkpoint()
+    simulate(only: [], () => {
+      _ = tasks.map_index(3, _ => anonymous().post_call(Server.reset.send_link("bo@example.com")))
+      wait(20s)
+      expect since.outgoing_calls("MAIL").size == 1
+    })
   })
 }
