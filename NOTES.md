@@ -44,6 +44,8 @@
 ## Other rules
 - When a sign-in ends, a page that was left open hides itself and asks for another. It keeps any unsaved points for the same member, and for nobody else. The sign-in form says to sign out on a shared computer.
 - A page that can't reach the server hides itself once its screen has been open for 30 minutes, until it can.
+- Anyone who's on the roll as invited, and isn't disabled, gets a new link from "Forgot your password?", however old the invitation. It lasts a week, and ends their earlier link, as disabling them does. They're sent at most one every ten minutes, unless the last has been ended by disabling.
+- "Forgot your password?" says the same for every address. It sends nothing to someone who is disabled, or whose invitation was withdrawn. "Create an account" sends an invitee there.
 - A ballot offers 2 to 6 dates and 1 to 42 days of recovery. The day of the work is the first of those days.
 - The greenkeeper chooses the tie rule for each ballot: the earliest date wins, or the latest. It also decides a ballot in which nobody votes.
 - A ballot can only open if its closing time is before the day of its first start date, by the clock of whoever opens it. Mail gives the closing time by that clock, and the page by the reader's.

@@ -37,8 +37,15 @@ export mutation join(
   account_mail.check_can_send()
   backend.sign_up_with_code(edit session, email, password, code, database, (draft, user) => {
     draft.state.names.insert(user.id, name)
-  })
+  }) catch calls.CallError(refusal) {
+    // The library's own words send an invitee to a link that may have lapsed.
+    if refusal.code != "invited" { fail refusal }
+    fail calls.CallError { ..refusal, message: already_invited }
+  }
 }
+
+const already_invited =
+  "You've already been invited. For a new link, go back and press “Forgot your password?”."
 
 export mutation sign_in(edit session: Session, email: Text, password: Password) by anyone {
   safe to repeat

@@ -55,7 +55,7 @@ pub fn send_links<D: members.Database>(database: D) {
       database,
       code => link_text(site_url, code, "an hour"),
       subject: "Reset your password",
-      invitation_text: code => link_text(site_url, code, "a week of being invited"),
+      invitation_text: code => invitation_text(site_url, code),
       invitation_subject: "You're invited",
     )
   }
@@ -65,6 +65,12 @@ pub fn send_links<D: members.Database>(database: D) {
 fn link_text(site_url: Href, code: Str, limit: Str) -> Text {
   link: Href = "{site_url}/reset#{code}"
   "{link}\n\nTo choose a password, open that link within {limit}. {closing}"
+}
+
+fn invitation_text(site_url: Href, code: Str) -> Text {
+  renewal: Href = "{site_url}/forgot-password"
+  link_text(site_url, code, "a week of being invited or asking for it")
+    + "\nOnly your newest link works. You can ask for another at {renewal}\n"
 }
 
 const closing = "If you didn't expect this email, ignore it.\n"

@@ -71,6 +71,8 @@ test "someone whose invitation has lapsed gets a new link, and votes" with scena
     since = checkpoint()
     _ = ask_for_link("bo@example.com")
     tab = open_tab("/reset#{mailed_code("bo", since)}")
+    expect since.outgoing_calls("MAIL")[0]
+      .contains("another at https://app.example/forgot-password")
     tab.type("Password", "a-password")
     tab.click("Set password")
     tab.click("Sign in with it")
@@ -136,7 +138,7 @@ test "whatever has become of her invitation, asking leaves her a link that works
           is_too_soon = live_link_sent_at is some(sent_at) and Clock.now() - sent_at < 10m
           if not is_too_soon { live_link_sent_at = Clock.now() }
           asked = checkpoint()
-          anonymous().send(Server.reset.send_link("Bo@Example.com"))
+          anonymous().send(Server.reset.send_link(" Bo@Example.com "))
           wait(20s)
           expect asked.outgoing_calls("MAIL").size == if is_too_soon { 0 } else { 1 }
         }
@@ -161,8 +163,9 @@ test "whatever has become of her invitation, asking leaves her a link that works
 }
 
 test "of several requests at once, an invitee is sent one link" with scenarios {
-  play_invited(_ => {
-    wait_for_last_day()
+  play(() => {
+    secretary().send(Server.people.invite("Bo", "bo@example.com", :member))
+    wait(11m)
     since = checkpoint()
     simulate(only: [], () => {
       _ = tasks.map_index(3, _ => anonymous().post_call(Server.reset.send_link("bo@example.com")))

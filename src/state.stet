@@ -74,6 +74,9 @@ pub type State {
   // When each reminder was handed to the relay, by ballot and member. It may not have arrived.
   pub sent_reminders: store.Table<(Int, Text), Moment> = store.Table(),
 
+  // When each invitee was last sent a link, by user id, so that a stranger can't fill their inbox.
+  pub invitations: store.Table<Text, Moment> = store.Table(),
+
   pub club_name: ClubName? = none,
 
   // While the sample club is loaded, every ballot is only practice.
@@ -185,8 +188,17 @@ pub State is saved_state.Stored {
   // nothing is saved. Each `proved require` is also proved for every mutation and job.
   fn rules(before: State, after: State, edit tx: saved_state.Tx) {
     // A new table won't compile until it's listed here. Give it a rule, or write `name: _`.
-    State { names, drafts: _, ballots, papers, amendments, sent_reminders, club_name, is_sample } =
-      after
+    State {
+      names,
+      drafts: _,
+      ballots,
+      papers,
+      amendments,
+      sent_reminders,
+      invitations: _,
+      club_name,
+      is_sample,
+    } = after
 
     only_own_name = names.all_changes(before.names, (member_id, _, _) => member_id == tx.user_id)
     kept_names = tx.keeps_rule(

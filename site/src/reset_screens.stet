@@ -20,7 +20,7 @@ view ForgotPassword() at "/forgot-password" in Porch {
     <button class="primary">"Send a link"</button>
     <p role="status">
       if @is_sent {
-        "If that address has an account, a link is on its way. We send at most one every ten minutes. If your invitation has expired, ask to be invited again."
+        "If that address has an account, a link is on its way. That includes an invitation, however old. We send at most one every ten minutes, and only the newest works."
       }
     </p>
     <a href="/">"Back"</a>
