@@ -1,11 +1,13 @@
-import server/scenarios { Checkpoint, checkpoint, set_peer, wait }
+import server/scenarios {
+  Behavior, Checkpoint, checkpoint, kill, set_peer, set_peer_behavior, start, wait,
+}
 import ../share/plan { Plan }
 import ./account { joined, wait_signed_in }
 import ./allowance { open_another }
 import ./amendments { amend, five_names, play_counted, starting }
 import ./ballots
 import ./drafts { drafted, open_ballot }
-import ./fixtures { in_september, light_tining, september, spring, voting_time }
+import ./fixtures { autumn, in_september, light_tining, september, spring, voting_time }
 import ./main { play }
 import ./people { greenkeeper, invited, member, secretary }
 import ./reminders { expect_reminded, is_reminder }
@@ -176,5 +178,91 @@ test "of the letters that wait for the relay, only the one that still stands is 
     set_peer("smtp", :ok)
     wait(1h)
     expect only_letter(since, members: ["ann"])[2] == news
+  })
+}
+
+// ## The order of letters
+
+const withdrawn = "Greens aeration: ballot withdrawn"
+const opened = "Greens aeration: voting is open"
+
+fn subjects(name: Str, since: Checkpoint) -> List<Text> {
+  since.outgoing_calls("MAIL {name}@example.com").map(letter => letter.header("subject"))
+}
+
+// The autumn ballot is open and its letters have gone. The scene is given everyone on the roll.
+fn play_mailed(people: Int, scene: fn([Text])) {
+  play(() => {
+    (office, invitees) = (secretary(), List.filled_by(people - 1, i => "golfer{i}"))
+    for name in invitees {
+      office.send(Server.people.invite(name, "{name}@example.com", :member))
+    }
+
+    open_ballot(office, autumn())
+    wait(1m)
+    scene(invitees + ["secretary"])
+  })
+}
+
+fn withdraw_and_reopen(after: Duration) {
+  office = secretary()
+  office.send(Server.ballots.withdraw(1, "The dates were wrong"))
+  wait(after)
+  open_ballot(office, autumn())
+}
+
+test "after an outage, everyone hears of a withdrawal before the opening that followed it" {
+  set_time_limit(2m)
+  (back_after, restarts) = (each(10s, 30s, 90s), each(false, true))
+  play_mailed(40, everyone => {
+    set_peer("smtp", :down)
+    since = checkpoint()
+    withdraw_and_reopen(30s)
+    if restarts {
+      kill()
+      start([])
+    }
+
+    wait(back_after)
+    set_peer("smtp", :ok)
+    wait(10m)
+    for name in everyone { expect subjects(name, since) == [withdrawn, opened] }
+  })
+}
+
+test "an address that the relay keeps refusing holds up nobody else's letters" {
+  set_time_limit(2m)
+  status = each(451, 550)
+  play_mailed(40, everyone => {
+    set_peer("smtp", :down)
+    since = checkpoint()
+    withdraw_and_reopen(30s)
+    wait(30s)
+    set_peer("smtp", :ok)
+    set_peer_behavior("smtp", Behavior { response: :status(status), path: "golfer0@example.com" })
+    wait(10m)
+    expect subjects("golfer0", since).is_empty()
+    for name in everyone[1..] { expect subjects(name, since) == [withdrawn, opened] }
+  })
+}
+
+test "nobody is called to a vote that closed while the server and the relay were down" {
+  play(() => {
+    for name in ["ann", "bo"] { _ = member(name) }
+    set_peer("smtp", :down)
+    since = checkpoint()
+    open_ballot(secretary(), autumn())
+    wait(1m)
+    kill()
+    wait(voting_time + 2h)
+    set_peer("smtp", :ok)
+    simulate(only: [], () => {
+      start([])
+      wait(20s)
+    })
+
+    for name in ["ann", "bo", "secretary"] {
+      expect subjects(name, since) == ["Greens aeration: the result"]
+    }
   })
 }
