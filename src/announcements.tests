@@ -1,7 +1,9 @@
 import server/scenarios {
-  Behavior, Checkpoint, checkpoint, kill, set_peer, set_peer_behavior, start, wait,
+  Behavior, Checkpoint, OutgoingCall, checkpoint, kill, listen_at, move_clock, set_peer,
+  set_peer_behavior, start, wait,
 }
 import ../share/plan { Plan }
+import ../share/terms { Terms }
 import ./account { joined, wait_signed_in }
 import ./allowance { open_another }
 import ./amendments { amend, five_names, play_counted, starting }
@@ -10,7 +12,7 @@ import ./drafts { drafted, open_ballot }
 import ./fixtures { autumn, in_september, light_tining, september, spring, voting_time }
 import ./main { play }
 import ./people { greenkeeper, invited, member, secretary }
-import ./reminders { expect_reminded, is_reminder }
+import ./reminders { Meanwhile, expect_reminded, is_complete, is_reminder, take_letter }
 import ./voting { cast, play_autumn, play_spring, vote }
 
 with scenarios
@@ -263,6 +265,135 @@ test "nobody is called to a vote that closed while the server and the relay were
 
     for name in ["ann", "bo", "secretary"] {
       expect subjects(name, since) == ["Greens aeration: the result"]
+    }
+  })
+}
+
+// `next_step` opens a ballot, or withdraws the one that's open.
+type Event = next_step | relay_fails | relay_is_flaky | relay_recovers | restart | day_passes
+type Pause = Int where 0 <= it <= 90
+type Events = List<(Event, Pause)> where it.size <= 10
+
+// When each ballot stopped taking votes, and whether that was by a withdrawal.
+data Ending { at: Moment, is_withdrawal: Bool = false }
+
+// No outage lasts three days, after which a letter would be given up.
+fn play_out(events: Events) -> List<Ending> {
+  var endings = List<Ending>(), days = 0
+  for (event, seconds) in events {
+    match event {
+      :next_step => if endings.last() is some(last) and Clock.now() < last.at {
+        secretary().send(Server.ballots.withdraw(endings.size, "Frost"))
+        endings[endings.size - 1] = Ending { at: Clock.now(), is_withdrawal: true }
+      } else {
+        closes_at = Clock.now() + voting_time
+        open_ballot(secretary(), Terms { ..autumn(), closes_at })
+        endings.push(Ending { at: closes_at })
+      }
+      :relay_fails => set_peer("smtp", :down, optional: true)
+      :relay_is_flaky => set_peer("smtp", :flaky(50), optional: true)
+      :relay_recovers => set_peer("smtp", :ok, optional: true)
+      :restart => {
+        kill()
+        start([])
+      }
+      :day_passes => if days < 2 {
+        wait(25h)
+        days += 1
+      }
+    }
+
+    wait(1s * seconds)
+  }
+
+  set_peer("smtp", :ok, optional: true)
+  wait(1h)
+  endings
+}
+
+fn ballot_of(letter: OutgoingCall) -> Int {
+  link = letter.body.lines().first_where(line => line.contains("/ballots/")) else panic("no link")
+  link.cut_last('/').1?.to_int() else panic("no number")
+}
+
+test "however letters are held up, none calls to a vote that's over, and no withdrawal is late or lost" (
+  events: Events,
+) {
+  set_time_limit(2m)
+  play(() => {
+    for name in ["ann", "bo"] { _ = member(name) }
+    since = checkpoint()
+    endings = play_out([(Event.next_step, 5), (:relay_fails, 0)] + events)
+    for name in ["ann", "bo", "secretary"] {
+      letters = since.outgoing_calls("MAIL {name}@example.com")
+      for i, letter in letters {
+        (subject, number) = (letter.header("subject"), ballot_of(letter))
+        if subject == opened or is_reminder(letter) {
+          expect letter.at <= endings[number - 1].at.ms()
+        }
+
+        if subject == withdrawn {
+          expect letters[..i].all(
+            earlier => ballot_of(earlier) <= number or earlier.header("subject") == withdrawn
+          )
+        }
+      }
+
+      for i, ending in endings {
+        expect ending.is_withdrawal == letters.any(
+          letter => ballot_of(letter) == i + 1 and letter.header("subject") == withdrawn
+        )
+      }
+    }
+  })
+}
+
+test "whatever fails as a withdrawal and an opening go, the opening comes last" {
+  set_time_limit(5m)
+  play_mailed(2, everyone => {
+    set_peer("smtp", :down)
+    since = checkpoint()
+    withdraw_and_reopen(0s)
+    set_peer("smtp", :ok)
+    simulate(() => wait(5s))
+    wait(1h)
+    for name in everyone {
+      got = subjects(name, since)
+      expect got.first() == withdrawn and got.last() == opened and got == got.sorted()
+    }
+  })
+}
+
+test "an opening isn't completed if its ballot ends while the relay is slow to start" {
+  meanwhile = each(Meanwhile.nothing, :withdrawal, :closing)
+  play(() => {
+    listen_at("relay", 2525)
+    start(["SMTP=127.0.0.1:2525"])
+    open_ballot(secretary(), autumn())
+    wait(1s)
+    if meanwhile is :withdrawal { secretary().send(Server.ballots.withdraw(1, "Frost")) }
+    if meanwhile is :closing { move_clock(voting_time) }
+    letter = take_letter()
+    expect letter.contains("Subject: {opened}") or letter.is_empty()
+    expect is_complete(letter) == (meanwhile is :nothing)
+  })
+}
+
+test "a letter is given up after three days of relay failure, and then holds up no other" {
+  (outage, expected): (Duration, List<Text>) = each((71h, [withdrawn, opened]), (73h, []))
+  play_mailed(2, everyone => {
+    set_peer("smtp", :down)
+    since = checkpoint()
+    secretary().send(Server.ballots.withdraw(1, "Frost"))
+    open_ballot(secretary(), Terms { ..autumn(), closes_at: Clock.now() + 240h })
+    wait(outage)
+    set_peer("smtp", :ok)
+    wait(1h)
+    secretary().send(Server.ballots.withdraw(2, "Frost"))
+    open_ballot(secretary(), Terms { ..autumn(), closes_at: Clock.now() + 240h })
+    wait(1m)
+    for name in everyone {
+      expect subjects(name, since) == expected + [withdrawn, opened]
     }
   })
 }

@@ -289,7 +289,7 @@ fn play_relay(day: Int, time: Duration, scene: fn()) {
 }
 
 // Answers the server's commands, and returns all that it then sends of the letter.
-fn take_letter() -> Text {
+pub fn take_letter() -> Text {
   for (answer, command) in [("220", "EHLO"), ("250", "MAIL"), ("250", "RCPT"), ("250", "DATA")] {
     expect write_bytes("relay", "{answer} ok\r\n", 2m).body.starts_with(command)
   }
@@ -298,7 +298,7 @@ fn take_letter() -> Text {
 }
 
 // A relay discards a letter that lacks its last line.
-fn is_complete(letter: Str) -> Bool { letter.ends_with("\r\n.\r\n") }
+pub fn is_complete(letter: Str) -> Bool { letter.ends_with("\r\n.\r\n") }
 
 test "a reminder that's refused after its last line is sent again" {
   refusal = each("421 closing", "451 try later", "554 not today")
@@ -310,7 +310,7 @@ test "a reminder that's refused after its last line is sent again" {
   })
 }
 
-type Meanwhile = nothing | withdrawal | closing
+pub type Meanwhile = nothing | withdrawal | closing
 
 test "a reminder isn't completed if its ballot ends while the relay is slow to start" {
   meanwhile = each(Meanwhile.nothing, :withdrawal, :closing)
