@@ -36,6 +36,9 @@
 - An amendment changes no paper and no count, and tells nobody anything about another's paper.
 - Nobody is shown or sent a total for an amended period.
 
+### Letters
+- However long letters wait, none calls a member to a vote that's over, and none about an earlier ballot's withdrawal follows a later one's opening.
+
 ### Reminders
 - Nobody gets more than one reminder for a ballot.
 - No reminder is sent once its ballot has been withdrawn, or its closing time has come.
@@ -63,6 +66,7 @@
 - An open ballot may be withdrawn, in public and with a reason, until its closing time. It's then never counted, and neither uses up a credit nor adds to one.
 - Someone who is admitted during a ballot can vote in it. A saved paper still counts if its member is then disabled or given another role, so the secretary can't strike out votes.
 - Everyone who has been admitted or invited, and isn't disabled, is mailed when a real ballot opens, is counted, is withdrawn or is amended.
+- A withdrawal that's waiting for the relay isn't dropped when another ballot opens. That person's other letters about ballots wait behind it, even a reminder, and nobody else's do.
 - 24 hours before a real ballot closes, everyone who then has a vote is mailed a reminder, whether or not they've used it. That's the members and the secretary, even if they're only invited, unless they're disabled. It gives the title, the closing time and the link, and warns that carried points are lost unless they're used.
 - A reminder that's held up by the server or the relay goes once they're back, if voting is still open and its member still has a vote. A ballot that's already in its last 24 hours when this release starts has its reminders sent at once.
 - If the server or the relay fails just as a reminder is handed over, so that nobody can tell whether it went, it isn't sent again. That's logged.

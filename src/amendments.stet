@@ -87,7 +87,7 @@ export mutation post(
     db.amendments.differs_only_at(old db.amendments, (amended, position))
   }
 
-  claim if succeeds { announcements.was_announced(db, amended, false) }
+  claim if succeeds { announcements.was_announced(db, amended, :outcome) }
 
   number = seen.value.number
   current = standing(user, db, number)

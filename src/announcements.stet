@@ -9,6 +9,7 @@ import server/backend
 import server/jobs
 import server/mail
 import server/members { Member }
+import server/rules
 import server/saved_state { Tx }
 import ../share/period { Period }
 import ../share/plan { effect_on_credits }
@@ -30,30 +31,65 @@ Letters is jobs.Queue {
   Value = Letter
 }
 
+// `outcome` is a result or an amendment.
+pub type Occasion = opening | withdrawal | outcome
+
+fn occasion_of(db: State, number: Int) -> Occasion {
+  match db.ballots.get(number)?.stage {
+    some(:open) => :opening
+    some(:withdrawn(_)) => :withdrawal
+    else => :outcome
+  }
+}
+
 // Call this in the change that moves the ballot to a new stage, or amends it.
 pub fn announce(db: State, edit tx: Tx, number: Int) {
   claim never uses jobs.Queue.add except [queue_letters]
 
   if db.is_sample { return }
 
-  is_opening = db.ballots.get(number)?.stage == :open
-  queue_letters(edit tx, number, is_opening, db.amendments.count_under(number))
+  queue_letters(edit tx, number, occasion_of(db, number), db.amendments.count_under(number))
 }
 
 // Each caller of `announce` claims this, so that the papers can't decide whether mail goes out.
-pub spec fn was_announced(db: State, number: Int, is_opening: Bool) -> Bool {
+pub spec fn was_announced(db: State, number: Int, occasion: Occasion) -> Bool {
   if db.is_sample {
     queue_letters never called
   } else {
     queue_letters.calls.size == 1
-      and queue_letters(_, number, is_opening, db.amendments.count_under(number)) called
+      and queue_letters(_, number, occasion, db.amendments.count_under(number)) called
   }
 }
 
 // This isn't given the State, so that the papers can't decide who is mailed.
-fn queue_letters(edit tx: Tx, number: Int, is_opening: Bool, amendments: Int) {
+fn queue_letters(edit tx: Tx, number: Int, occasion: Occasion, amendments: Int) {
   for member in tx.members.list().items.filter(is_on_the_mailing_list) {
-    Letters {}.add(edit tx, "club", Letter { number, member_id: member.id, is_opening, amendments })
+    letter = Letter { number, member_id: member.id, is_opening: occasion is :opening, amendments }
+    queue(edit tx, letter, occasion)
+  }
+}
+
+// A withdrawal is filed under its member, so that their other letters can wait for it.
+fn queue(edit tx: Tx, letter: Letter, occasion: Occasion) {
+  owner: Text = if occasion is :withdrawal { letter.member_id } else { "everyone" }
+  Letters {}.add(edit tx, owner, letter)
+}
+
+// An earlier release filed every letter under "club", and some may still be waiting.
+pub fn refile_earlier_letters(edit db: State, edit tx: Tx) {
+  while Letters {}.first_for(tx, "club") is some(job) {
+    Letters {}.cancel(edit tx, job)
+    queue(edit tx, job.value, occasion_of(db, job.value.number))
+  }
+}
+
+// Call this before sending anything else about a ballot, or the member might take a late withdrawal
+// to be about that one. It fails as the relay would, so the wait counts toward giving up.
+pub fn check_withdrawals_have_gone(member_id: Str) {
+  is_waiting =
+    database.change(rules.no_caller(), (_, tx) => Letters {}.count_for(tx, member_id) > 0)
+  if is_waiting {
+    fail error.other("a withdrawal has to reach this member first")
   }
 }
 
@@ -66,6 +102,7 @@ pub fn add_job(edit router: backend.Router) {
   // roll and a Bulletin, which secrecy.stet proves to tell just the winner.
   claim never uses saved_state.Store except [
     current_bulletin,
+    check_withdrawals_have_gone,
     saved_state.Database.members,
     jobs.Queue.run_calls,
   ]
@@ -74,17 +111,26 @@ pub fn add_job(edit router: backend.Router) {
 }
 
 fn send(job: jobs.Job<Letter>) fails error.Error {
-  Letter { number, member_id, is_opening, amendments } = job.value
-  member = database.members().get(member_id) else return
-  news = current_bulletin(number) else return
-
-  // A letter may have waited days for the relay.
-  is_overtaken = is_opening != news.is_opening or amendments != news.amendments
-  if not is_on_the_mailing_list(member) or is_overtaken { return }
+  (member, news) = still_wanted(job.value) else return
+  if news.occasion is not :withdrawal { check_withdrawals_have_gone(member.id) }
 
   mailer = mail_settings.mailer()
-  message = write_to(member, mailer.sender, number, news)
-  jobs.require_sent(mail.try_send_smtp(mailer.relay, job.idempotency_key, message))
+  message = write_to(member, mailer.sender, job.value.number, news)
+  verdict = mail.try_send_smtp_if(mailer.relay, job.idempotency_key, message, confirm: () => {
+    still_wanted(job.value) is not none
+  })
+
+  jobs.require_sent(verdict)
+}
+
+// A letter may have waited days for the relay, which may then be slow to take it.
+fn still_wanted(letter: Letter) -> (Member, Bulletin)? {
+  member = try database.members().get(letter.member_id)
+  news = try current_bulletin(letter.number, Clock.now())
+  is_overtaken =
+    letter.is_opening != (news.occasion is :opening) or letter.amendments != news.amendments
+  if not is_on_the_mailing_list(member) or is_overtaken { return none }
+  (member, news)
 }
 
 pub fn write_to(member: Member, sender: smtp.Address, number: Int, news: Bulletin) -> smtp.Mail {
@@ -101,7 +147,7 @@ pub fn write_to(member: Member, sender: smtp.Address, number: Int, news: Bulleti
 
 // All that a letter says about a ballot.
 pub data Bulletin {
-  is_opening: Bool,
+  occasion: Occasion,
   amendments: Int,
   heading: Text,
   title: Text,
@@ -109,15 +155,18 @@ pub data Bulletin {
   club_name: Text,
 }
 
-fn current_bulletin(number: Int) -> Bulletin? {
+fn current_bulletin(number: Int, now: Moment) -> Bulletin? {
   // This function is let off the claim above, so it mustn't add anything.
-  claim any saved_state.Database<State>.state(_) returned db { result == bulletin(db, number) }
+  claim any saved_state.Database<State>.state(_) returned db { result == bulletin(db, number, now) }
 
-  bulletin(database.state(), number)
+  bulletin(database.state(), number, now)
 }
 
-pub fn bulletin(db: State, number: Int) -> Bulletin? {
+// Returns none for a ballot that has closed, until it's counted.
+pub fn bulletin(db: State, number: Int, now: Moment) -> Bulletin? {
   ballot = try db.ballots.get(number)
+  if ballot.stage is :open and now >= ballot.terms.closes_at { return none }
+
   amendments = db.amendments_to(number)
   (heading, text) = if amendments.last() is some((_, latest)) {
     amended_wording(latest)
@@ -126,7 +175,7 @@ pub fn bulletin(db: State, number: Int) -> Bulletin? {
   }
 
   Bulletin {
-    is_opening: ballot.stage is :open,
+    occasion: occasion_of(db, number),
     amendments: amendments.size,
     heading,
     title: ballot.terms.title,

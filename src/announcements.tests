@@ -270,7 +270,15 @@ test "nobody is called to a vote that closed while the server and the relay were
 }
 
 // `next_step` opens a ballot, or withdraws the one that's open.
-type Event = next_step | relay_fails | relay_is_flaky | relay_recovers | restart | day_passes
+type Event =
+  | next_step
+  | relay_fails
+  | relay_defers
+  | relay_loses_answers
+  | relay_recovers
+  | restart
+  | day_passes
+
 type Pause = Int where 0 <= it <= 90
 type Events = List<(Event, Pause)> where it.size <= 10
 
@@ -278,7 +286,7 @@ type Events = List<(Event, Pause)> where it.size <= 10
 data Ending { at: Moment, is_withdrawal: Bool = false }
 
 // No outage lasts three days, after which a letter would be given up.
-fn play_out(events: Events) -> List<Ending> {
+fn play_out(events: [(Event, Pause)]) -> List<Ending> {
   var endings = List<Ending>(), days = 0
   for (event, seconds) in events {
     match event {
@@ -291,7 +299,8 @@ fn play_out(events: Events) -> List<Ending> {
         endings.push(Ending { at: closes_at })
       }
       :relay_fails => set_peer("smtp", :down, optional: true)
-      :relay_is_flaky => set_peer("smtp", :flaky(50), optional: true)
+      :relay_defers => set_peer("smtp", :status(451), optional: true)
+      :relay_loses_answers => set_peer("smtp", :drop, optional: true)
       :relay_recovers => set_peer("smtp", :ok, optional: true)
       :restart => {
         kill()
@@ -396,4 +405,17 @@ test "a letter is given up after three days of relay failure, and then holds up 
       expect subjects(name, since) == expected + [withdrawn, opened]
     }
   })
+}
+
+test "of the letters that an earlier release left waiting, just the withdrawals hold up others" {
+  var db = State {}, tx = saved_state.fake_tx("", fixtures.closing(), 0)
+  db.ballots.insert(1, Ballot { terms: autumn(), stage: :withdrawn("Frost") })
+  db.ballots.insert(2, Ballot { terms: autumn(), stage: :open })
+  for (number, member_id) in [(1, "ann"), (2, "ann"), (2, "bo")] {
+    Letters {}.add(edit tx, "club", Letter { number, member_id, is_opening: number == 2 })
+  }
+
+  refile_earlier_letters(edit db, edit tx)
+  expect ["club", "everyone", "ann", "bo"].map(owner => Letters {}.count_for(tx, owner))
+    == [0, 2, 1, 0]
 }

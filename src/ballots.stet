@@ -78,7 +78,7 @@ export query list(user: User, db: State) -> List<PostedBallot> {
 
 // Calls off an open ballot. Its papers are never counted.
 export mutation withdraw(user: User, edit db: State, edit tx: Tx, number: Int, reason: Reason) {
-  claim if succeeds { announcements.was_announced(db, number, false) }
+  claim if succeeds { announcements.was_announced(db, number, :withdrawal) }
 
   ballot = access.ballot_still_open(db, user, number, :run_ballots, tx.now)
   db.ballots.put(number, Ballot { ..ballot, stage: :withdrawn(reason) })

@@ -19,7 +19,7 @@ fn count_if_due(edit db: State, edit tx: Tx, number: Int) {
   claim if (old db).ballots.row(number) is some(due) {
     if due.stage is :open and (old tx).now >= due.terms.closes_at {
       db.ballots.row(number)?.stage is some(:counted(_))
-        and announcements.was_announced(old db, number, false)
+        and announcements.was_announced(old db, number, :outcome)
     }
   }
 

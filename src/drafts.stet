@@ -49,7 +49,7 @@ export mutation open_voting(
       and opened.terms.obstacle_to_opening((old tx).now, utc_offset) is none
   }
 
-  claim if succeeds { announcements.was_announced(db, result, true) }
+  claim if succeeds { announcements.was_announced(db, result, :opening) }
 
   terms = terms_as_seen(db, user, seen)
   if db.has_open_ballot() {

@@ -92,6 +92,7 @@ pub fn add_job(edit router: backend.Router) {
     was_sent,
     save_mark,
     remove_mark,
+    announcements.check_withdrawals_have_gone,
     saved_state.Database.members,
     jobs.Queue.run_calls,
   ]
@@ -124,6 +125,7 @@ fn send(job: jobs.Job<Reminder>) fails error.Error {
     return
   }
 
+  announcements.check_withdrawals_have_gone(member.id)
   mailer = mail_settings.mailer()
   message = announcements.write_to(member, mailer.sender, reminder.number, news)
   var is_marked = false
@@ -226,7 +228,7 @@ pub fn bulletin(db: State, number: Int, now: Moment) -> Bulletin? {
 
   closing = announcements.closing_time(try db.ballots.get(number))
   Bulletin {
-    ..try announcements.bulletin(db, number),
+    ..try announcements.bulletin(db, number, now),
     heading: "voting closes soon",
     text: "Voting closes on {closing}. {warning}\n\n{reassurance}",
   }

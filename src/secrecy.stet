@@ -340,12 +340,17 @@ fn with_recount(take db: State, recount: Recount) -> State {
   db
 }
 
-pub fn bulletin_tells_only_the_winner(db: State, vote: Vote, recount: Recount, number: Int) -> Bool
-    fails nothing {
+pub fn bulletin_tells_only_the_winner(
+  db: State,
+  vote: Vote,
+  recount: Recount,
+  number: Int,
+  now: Moment,
+) -> Bool fails nothing {
   claim result
 
   other = with_recount(with_vote(db, vote), recount)
-  announcements.bulletin(db, number) == announcements.bulletin(other, number)
+  announcements.bulletin(db, number, now) == announcements.bulletin(other, number, now)
 }
 
 pub fn reminder_tells_nothing(
