@@ -3,7 +3,7 @@ import test_tabs { BrowserTab, css, open_blank_tab }
 import time
 import server/scenarios { TestClient, checkpoint, wait }
 import ./account { sign_in_by_form, wait_signed_in }
-import ./fixtures { april, closing, march, may, spring, voting_time }
+import ./fixtures { april, autumn, closing, march, may, spring, voting_time }
 import ./main { play }
 import ./people { greenkeeper, member, secretary }
 import ./ballots
@@ -303,5 +303,59 @@ test "the greenkeeper discards a draft and withdraws a ballot, and members are t
     anns = member("ann").open_tab("/")
     expect anns.is_visible("This ballot was withdrawn: The corer has broken.")
     expect not anns.is_visible("Desk")
+  })
+}
+
+// ## Real or practice
+
+fn load_and_count_sample() {
+  secretary().send(Server.club.load_sample())
+  secretary().send(Server.club.count_sample_now(3))
+}
+
+test "a practice ballot doesn't open as a real one, if the sample is cleared before it's confirmed"
+    with test_tabs {
+  has_heard = each(true, false)
+  play(() => {
+    (keeper, _) = (greenkeeper(), member("ann"))
+    load_and_count_sample()
+    draft = drafted(keeper, Terms { ..autumn(), title: "Just a test" })
+    (tab, since) = (keeper.open_tab("/desk"), checkpoint())
+    tab.click("Open voting on Just a test")
+    if not has_heard { tab.set_network(:offline) }
+    secretary().send(Server.club.clear_sample())
+    wait(2s)
+    tab.click("Open voting")
+    tab.set_network(:ok)
+    wait(20s)
+    expect keeper.send(Server.ballots.list()).is_empty() and since.outgoing_calls("MAIL").is_empty()
+    expect tab.screen().contains("would now be real")
+    expect keeper.send(Server.drafts.list()) == [draft.value]
+
+    tab.click("Open voting on Just a test")
+    tab.click("Open voting")
+    wait(20s)
+    expect tab.has_text(css("hgroup .eyebrow"), "Ballot No. 1")
+    expect since.outgoing_calls("MAIL").size == 3
+  })
+}
+
+test "a real ballot doesn't open as practice, if the sample is loaded before it's confirmed"
+    with test_tabs {
+  play(() => {
+    keeper = greenkeeper()
+    draft = drafted(keeper, autumn())
+    tab = keeper.open_tab("/desk")
+    tab.click("Open voting on Autumn aeration")
+    load_and_count_sample()
+    wait(2s)
+    tab.click("Open voting")
+    expect keeper.send(Server.drafts.list()) == [draft.value]
+    expect tab.screen().contains("would now be only practice")
+
+    wait(1s)
+    tab.click("Open voting on Autumn aeration")
+    tab.click("Open voting")
+    expect tab.has_text(css("hgroup .eyebrow"), "Ballot No. 4")
   })
 }
