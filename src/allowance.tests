@@ -95,7 +95,7 @@ test "a ballot that would close in three seconds can't wipe out a credit" {
     (ann, _) = ann_and_bo_vote()
     wait_signed_in(voting_time, [ann])
     brief = drafted(secretary(), Terms { ..spring(), closes_at: Clock.now() + 3s })
-    _ = secretary().post_call(Server.drafts.open_voting(brief, 0s))
+    _ = secretary().post_call(Server.drafts.open_voting(brief, 0s, :real))
     wait(10s)
     expect ann.send(Server.points.statement()).carried == 25
   })
@@ -174,7 +174,7 @@ test "a ballot settles the credits even if it's withdrawn" {
 test "an amendment that races the next ballot's opening moves every credit or none" {
   play_counted((keeper, voters) => {
     (office, next) = (secretary(), Terms { ..spring(), closes_at: Clock.now() + voting_time })
-    opening = Server.drafts.open_voting(drafted(office, next), 0s)
+    opening = Server.drafts.open_voting(drafted(office, next), 0s, :real)
     calling_off = Proposal { plan: :called_off, reason: "Rain" }
     amending = Server.amendments.post(as_it_stands(keeper), calling_off)
     lead = each(-1ms, 0ms, 1ms)

@@ -125,7 +125,7 @@ test "the work can start on any day after closing, by the club's clock, even one
   (utc_offset, closing_day): (Duration, Int) = each((0s, 3), (14h, 4), (-11h, 2))
   play(() => {
     var keeper = greenkeeper()
-    _ = keeper.send(Server.drafts.open_voting(drafted(keeper, autumn()), utc_offset))
+    _ = keeper.send(Server.drafts.open_voting(drafted(keeper, autumn()), utc_offset, :real))
     wait(240h)
     keeper = signed_in("greenkeeper")
     expect amend(keeper, starting(march(closing_day))) fails e

@@ -26,7 +26,7 @@ test "a member is told when voting closes, by the club's clock, and then the res
   play(() => {
     (ann, office) = (member("ann"), secretary())
     since = checkpoint()
-    _ = office.send(Server.drafts.open_voting(drafted(office, spring()), 2h))
+    _ = office.send(Server.drafts.open_voting(drafted(office, spring()), 2h, :real))
     vote(ann, 1, [(6, 10)])
     wait(voting_time)
     [opening, reminder, result] = letters_to("ann", since) else panic("there should be three")

@@ -32,6 +32,9 @@ export mutation discard(user: User, edit db: State, seen: Seen<DraftBallot>) {
   db.drafts.remove(seen.value.id)
 }
 
+// A ballot is practice while the sample club is loaded.
+pub type BallotKind = real | practice
+
 // Turns a draft into the club's next ballot, and returns its number. `utc_offset` is that of the
 // greenkeeper's clock at closing, which says what day that is at the club.
 export mutation open_voting(
@@ -40,6 +43,7 @@ export mutation open_voting(
   edit tx: Tx,
   seen: Seen<DraftBallot>,
   utc_offset: UtcOffset,
+  confirmed: BallotKind,
 ) -> Int {
   // The terms are fixed from here on, so they have to be the ones that were on the screen.
   claim if succeeds {
@@ -47,6 +51,17 @@ export mutation open_voting(
       and opened.stage is :open
       and opened.terms == seen.value.terms
       and opened.terms.obstacle_to_opening((old tx).now, utc_offset) is none
+  }
+
+  // Nobody's trial run is mailed to the club, and no real ballot goes unannounced.
+  claim if succeeds { db.is_sample == (confirmed is :practice) }
+  claim if succeeds {
+    (announcements.queue_letters never called) == (confirmed is :practice)
+  }
+
+  // A refusal leaves the draft as a draft.
+  claim if fails {
+    identical(db, old db) and announcements.queue_letters never called
   }
 
   claim if succeeds { announcements.was_announced(db, result, :opening) }

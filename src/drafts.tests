@@ -17,7 +17,11 @@ pub fn drafted(keeper: TestClient, terms: Terms) -> Seen<DraftBallot> {
 }
 
 pub fn open_ballot(keeper: TestClient, terms: Terms) {
-  _ = keeper.send(Server.drafts.open_voting(drafted(keeper, terms), 0s))
+  _ = keeper.send(Server.drafts.open_voting(drafted(keeper, terms), 0s, kind_shown(keeper)))
+}
+
+fn kind_shown(keeper: TestClient) -> BallotKind {
+  if keeper.send(Server.club.about()).is_sample { :practice } else { :real }
 }
 
 test "members see a ballot once it's open, and from then on it can't be edited" {
@@ -25,7 +29,7 @@ test "members see a ballot once it's open, and from then on it can't be edited" 
     (keeper, ann) = (greenkeeper(), member("ann"))
     draft = drafted(keeper, spring())
     expect ann.send(Server.ballots.list()).is_empty()
-    expect keeper.send(Server.drafts.open_voting(draft, 0s)) == 1
+    expect keeper.send(Server.drafts.open_voting(draft, 0s, :real)) == 1
 
     late_edit = Edit.of(spring(), Terms { ..spring(), tie_rule: :latest })
     expect keeper.send(Server.drafts.change(draft.value.id, late_edit)) fails e
@@ -45,7 +49,7 @@ test "a member can't read, write, open or withdraw anything of the greenkeeper's
     expect ann.send(Server.drafts.change(id, Edit.of(spring(), spring()))) fails e
       and e.kind is :forbidden
     expect ann.send(Server.drafts.discard(draft)) fails e and e.kind is :forbidden
-    expect ann.send(Server.drafts.open_voting(draft, 0s)) fails e and e.kind is :forbidden
+    expect ann.send(Server.drafts.open_voting(draft, 0s, :real)) fails e and e.kind is :forbidden
     open_ballot(keeper, spring())
     expect ann.send(Server.ballots.withdraw(1, "Frost")) fails e and e.kind is :forbidden
   })
@@ -57,7 +61,7 @@ test "a draft that was edited meanwhile isn't opened or discarded unread" {
     draft = drafted(keeper, spring())
     longer = Edit.of(spring(), Terms { ..spring(), recovery_days: 20 })
     _ = secretary().send(Server.drafts.change(draft.value.id, longer))
-    expect keeper.send(Server.drafts.open_voting(draft, 0s)) fails e
+    expect keeper.send(Server.drafts.open_voting(draft, 0s, :real)) fails e
       and e.code == "changed_elsewhere"
     expect keeper.send(Server.drafts.discard(draft)) fails e and e.code == "changed_elsewhere"
   })
@@ -68,7 +72,7 @@ test "a draft whose closing time has passed can't be opened" {
     keeper = greenkeeper()
     draft = drafted(keeper, spring())
     wait_signed_in(voting_time, [keeper])
-    expect keeper.send(Server.drafts.open_voting(draft, 0s)) fails e
+    expect keeper.send(Server.drafts.open_voting(draft, 0s, :real)) fails e
       and e.message.contains("at least 48 hours away")
   })
 }
@@ -83,7 +87,7 @@ test "a draft that closes a minute too soon stays a draft, and nothing else happ
 
     draft = drafted(keeper, Terms { ..spring(), closes_at: march(3).start_of_day() + 8h + 59m })
     (since, statement) = (checkpoint(), ann.send(Server.points.statement()))
-    expect keeper.send(Server.drafts.open_voting(draft, 0s)) fails e
+    expect keeper.send(Server.drafts.open_voting(draft, 0s, kind_shown(keeper))) fails e
       and e.message.contains("at least 48 hours away")
     wait_signed_in(voting_time, [keeper, ann])
     expect keeper.send(Server.drafts.list()) == [draft.value]
@@ -103,7 +107,7 @@ test "a draft can be opened until 48 hours before it closes" {
     draft = drafted(keeper, spring())
     (to_spare, status) = each((50ms, 200), (-1ms, 400))
     wait_signed_in(closing() - 48h - to_spare - Clock.now(), [keeper])
-    expect keeper.post_call(Server.drafts.open_voting(draft, 0s)).status() == status
+    expect keeper.post_call(Server.drafts.open_voting(draft, 0s, :real)).status() == status
   })
 }
 
@@ -111,9 +115,9 @@ test "voting has to close before the first start date, by the club's clock" {
   play(() => {
     keeper = greenkeeper()
     draft = drafted(keeper, Terms { ..spring(), closes_at: april(5).start_of_day() })
-    expect keeper.send(Server.drafts.open_voting(draft, 0s)) fails e
+    expect keeper.send(Server.drafts.open_voting(draft, 0s, :real)) fails e
       and e.message.contains("before the first start date")
-    expect keeper.send(Server.drafts.open_voting(draft, -5h)) == 1
+    expect keeper.send(Server.drafts.open_voting(draft, -5h, :real)) == 1
   })
 }
 
@@ -122,7 +126,7 @@ test "a closing time at the end of the calendar is refused like any other that's
     keeper = greenkeeper()
     closes_at = time.parse("9999-12-31T23:59:00Z") else panic("that's a time")
     draft = drafted(keeper, Terms { ..spring(), closes_at })
-    expect keeper.send(Server.drafts.open_voting(draft, 14h)) fails e
+    expect keeper.send(Server.drafts.open_voting(draft, 14h, :real)) fails e
       and e.message.contains("before the first start date")
   })
 }
@@ -132,8 +136,10 @@ test "of two ballots that are opened at the same moment, one has to wait" {
     officers = [greenkeeper(), secretary()]
     drafts = officers.map(officer => drafted(officer, spring()))
     simulate(only: [], () => {
-      replies =
-        tasks.map_index(2, i => officers[i].post_call(Server.drafts.open_voting(drafts[i], 0s)))
+      replies = tasks.map_index(
+        2,
+        i => officers[i].post_call(Server.drafts.open_voting(drafts[i], 0s, :real)),
+      )
       expect replies.count(reply => reply.status() == 200) == 1
       expect replies.count(reply => reply.contains("Another ballot is still open")) == 1
     })

@@ -25,7 +25,7 @@ fn wait_until(day: Int, time: Duration) { wait(march(day).start_of_day() + time 
 fn play_open(utc_offset: UtcOffset = 0s, scene: fn(Checkpoint)) {
   play(() => {
     (_, _, keeper) = (member("ann"), member("bo"), greenkeeper())
-    _ = keeper.send(Server.drafts.open_voting(drafted(keeper, autumn()), utc_offset))
+    _ = keeper.send(Server.drafts.open_voting(drafted(keeper, autumn()), utc_offset, :real))
     wait(1m)
     scene(checkpoint())
   })

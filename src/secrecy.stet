@@ -12,7 +12,7 @@ import ./announcements
 import ./ballots
 import ./club
 import ./count { Count }
-import ./drafts { DraftBallot }
+import ./drafts { BallotKind, DraftBallot }
 import ./points
 import ./reminders
 import ./state { Amendment, Ballot, ClubName, Reason, SavedPaper, State }
@@ -294,6 +294,7 @@ pub fn open_voting_tells_nothing(
   user: User,
   seen: Seen<DraftBallot>,
   utc_offset: UtcOffset,
+  confirmed: BallotKind,
 ) -> ProofOnly<Bool> fails nothing {
   claim result
 
@@ -302,7 +303,7 @@ pub fn open_voting_tells_nothing(
     tx,
     vote,
     user,
-    (it, its_tx) => drafts.open_voting(user, edit it, edit its_tx, seen, utc_offset),
+    (it, its_tx) => drafts.open_voting(user, edit it, edit its_tx, seen, utc_offset, confirmed),
   )
 }
 

@@ -6,7 +6,8 @@ import router
 import widgets/dialog
 import ../../share/terms { Terms, UtcOffset }
 import ../../src/ballots { PostedBallot }
-import ../../src/drafts { DraftBallot }
+import ../../src/club
+import ../../src/drafts { BallotKind, DraftBallot }
 import ./layout { Shell }
 import ./terms_summary { DatesOnOffer, TermsSummary }
 import ./words
@@ -14,6 +15,8 @@ import ./words
 view Desk() at "/desk" in Shell {
   live saved_drafts = await Server.drafts.list()
   live posted = await Server.ballots.list()
+  live about = await Server.club.about()
+  live kind: BallotKind = if @about.is_sample { :practice } else { :real }
   live open_ballot = @posted.first_where(ballot => ballot.stage is :open)
 
   <title>"Greenkeeper's desk"</title>
@@ -26,7 +29,7 @@ view Desk() at "/desk" in Shell {
   </header>
   if @open_ballot is some(ballot) { <OpenBallotCard ballot={ballot} key={ballot.number}/> }
   for draft in @saved_drafts {
-    <DraftCard draft={draft} must_wait={@open_ballot is not none}/>
+    <DraftCard draft={draft} kind={@kind} must_wait={@open_ballot is not none}/>
   }
   if @saved_drafts.is_empty() and @open_ballot is none {
     <div class="empty">
@@ -47,20 +50,25 @@ view TermsCard(label: Str, terms: Terms, children: view()) {
   </article>
 }
 
-view DraftCard(draft: DraftBallot, must_wait: Bool) {
+table consequence(kind: BallotKind) -> Str {
+  :real     => "This is a real ballot, and the whole club will be mailed."
+  :practice => "This is only practice, and nobody will be mailed."
+}
+
+view DraftCard(draft: DraftBallot, kind: BallotKind, must_wait: Bool) {
   live decision = calls.deciding_on(draft)
   live title = draft.terms.title
 
   fn open_voting() {
-    closes_at = draft.terms.closes_at
-    detail =
-      "It will close on {words.moment(closes_at)}. Nothing in it can be changed once it's open."
+    // The sample may be loaded or cleared while the question is on the screen.
+    (closes_at, confirmed) = (draft.terms.closes_at, kind)
+    detail = "{consequence(confirmed)} It will close on {words.moment(closes_at)}. Nothing in it can be changed once it's open."
     if not await dialog.confirm("Open “{@title}”?", detail: detail, accept: "Open voting") {
       return
     }
 
     utc_offset = UtcOffset.of(locale.utc_offset(closes_at) else 0s) else 0s
-    _ = await Server.drafts.open_voting(@decision.seen, utc_offset)
+    _ = await Server.drafts.open_voting(@decision.seen, utc_offset, confirmed)
     router.push("/")
   }
 
