@@ -25,6 +25,7 @@
 - No paper is accepted with points on a day that every date spoils.
 - Once voting opens, the dates, the recovery time, the closing time and the tie rule are fixed.
 - Only one ballot is open at a time.
+- A ballot opens as real, or as practice, only if that's what its opener confirmed.
 - Each date is charged all the points in its recovery period, and the cheapest wins. The ballot's tie rule chooses between equals.
 - No ballot is counted before it closes, and a result never changes.
 - Spoiled points are credited exactly once, in the next ballot. However often a ballot is amended, it gives each member one credit: their points in the period that stood when the next ballot opened.
@@ -53,6 +54,7 @@
 - The greenkeeper chooses the tie rule for each ballot: the earliest date wins, or the latest. It also decides a ballot in which nobody votes.
 - A ballot can only open if its closing time is before the day of its first start date, by the clock of whoever opens it. Mail gives the closing time by that clock, and the page by the reader's.
 - A draft can be saved with any closing time, and its form gives the 48-hour rule. If it can't open, it's refused with the reason, and stays a draft.
+- The question before a ballot opens says whether it's real or practice. If the sample is loaded or cleared before that's confirmed, the opener is stopped once and told which it would now be, and the draft stays a draft.
 - With fewer than five papers, even none, the notice names the winning date and says why the costs are withheld. The sample's made-up papers count toward the five.
 - Points can only go on a day that at least one date spoils and at least one spares. A paper with points on any other day is refused whole, with the reason.
 - Every calendar shows a day that every date spoils as bumpy whichever wins. It can't be pressed, and the weekday buttons skip it.

@@ -67,6 +67,7 @@ export mutation open_voting(
   claim if succeeds { announcements.was_announced(db, result, :opening) }
 
   terms = terms_as_seen(db, user, seen)
+  check_kind(confirmed, db.is_sample)
   if db.has_open_ballot() {
     fail calls.invalid("Another ballot is still open. Wait for its result, or withdraw it.")
   }
@@ -80,6 +81,18 @@ export mutation open_voting(
   db.drafts.remove(seen.value.id)
   announcements.announce(db, edit tx, number)
   number
+}
+
+fn check_kind(confirmed: BallotKind, is_sample: Bool) {
+  match confirmed {
+    :practice if not is_sample => fail calls.invalid(
+      "The sample has been cleared, so this ballot would now be real, and the whole club would be mailed. It's still a draft."
+    )
+    :real if is_sample => fail calls.invalid(
+      "The sample has been loaded, so this ballot would now be only practice, and nobody would be mailed. It's still a draft."
+    )
+    else => {}
+  }
 }
 
 // Refuses if the draft has been edited since the person read it.

@@ -365,3 +365,25 @@ test "a real ballot doesn't open as practice, if the sample is loaded before it'
     expect tab.has_text(css("hgroup .eyebrow"), "Ballot No. 4")
   })
 }
+
+test "an opening that races the clearing of the sample is practice, or is refused" {
+  play(() => {
+    (keeper, office) = (greenkeeper(), secretary())
+    load_and_count_sample()
+    opening = Server.drafts.open_voting(drafted(keeper, autumn()), 0s, :practice)
+    since = checkpoint()
+    simulate(only: [], () => {
+      _ = tasks.map_index(2, i => {
+        if i == 0 {
+          keeper.post_call(opening)
+        } else {
+          office.post_call(Server.club.clear_sample())
+        }
+      })
+
+      wait(20s)
+      expect keeper.send(Server.ballots.list()).is_empty()
+        and since.outgoing_calls("MAIL").is_empty()
+    })
+  })
+}
