@@ -111,6 +111,13 @@ pub fn add_job(edit router: backend.Router) {
 }
 
 fn send(job: jobs.Job<Letter>) fails error.Error {
+  claim never uses Net.connect except [mail.try_send_smtp_if]
+  claim before mail.try_send_smtp_if(_, _, _) {
+    any still_wanted(_) returned some((to, about)) {
+      about.occasion is :withdrawal or check_withdrawals_have_gone(to.id) returned _
+    }
+  }
+
   (member, news) = still_wanted(job.value) else return
   if news.occasion is not :withdrawal { check_withdrawals_have_gone(member.id) }
 
@@ -164,6 +171,11 @@ fn current_bulletin(number: Int, now: Moment) -> Bulletin? {
 
 // Returns none for a ballot that has closed, until it's counted.
 pub fn bulletin(db: State, number: Int, now: Moment) -> Bulletin? {
+  // Nobody is called to a vote that's over, and a withdrawal is never overtaken by a later ballot.
+  claim (result?.occasion == :opening)
+    == (db.ballots.row(number) is some(it) and it.stage is :open and now < it.terms.closes_at)
+  claim (result?.occasion == :withdrawal) == (db.ballots.row(number)?.stage is some(:withdrawn(_)))
+
   ballot = try db.ballots.get(number)
   if ballot.stage is :open and now >= ballot.terms.closes_at { return none }
 

@@ -111,6 +111,12 @@ pub fn add_job(edit router: backend.Router) {
 fn send(job: jobs.Job<Reminder>) fails error.Error {
   claim never uses Net.connect except [mail.try_send_smtp_if]
 
+  claim before mail.try_send_smtp_if(_, _, _) {
+    any still_wanted(_) returned some((to, _)) {
+      announcements.check_withdrawals_have_gone(to.id) returned _
+    }
+  }
+
   // A mark is only taken back by the try that made it, and never if the relay may have the letter.
   claim before remove_mark(unsent) {
     save_mark(unsent) returned true
