@@ -267,3 +267,39 @@ test "a page that can't hear from the server hides itself too, and keeps her uns
     expect saved_paper(signed_in("ann"), 1) == in_september([(6, 5), (7, 37)])
   })
 }
+
+test "Back and Forward open a screen too" with scenarios, test_tabs {
+  set_time_limit(2m)
+  play_autumn(() => {
+    tab = member("ann").open_tab("/")
+    tab.click(role(:link, "Notices"))
+    wait(20m)
+    tab.back()
+    wait(20m)
+    tab.forward()
+    wait(29m)
+    expect tab.is_visible("Sign out") and not tab.is_visible("Sign in")
+    wait(2m)
+    expect tab.is_visible("Sign in")
+  })
+}
+
+test "pressing days without saving doesn't prolong a sign-in" with scenarios, test_tabs {
+  set_time_limit(2m)
+  play_autumn(() => {
+    tab = member("ann").open_tab("/")
+    wait(10m)
+    tab.click("Add points to Tuesday 7 September")
+    tab.click("Save my paper")
+    wait(25m)
+    for _ in 0..15 {
+      tab.click("Add points to Tuesday 7 September")
+      wait(2s)
+    }
+
+    wait(4m)
+    expect shows_paper(tab)
+    wait(90s)
+    expect not shows_paper(tab)
+  })
+}
