@@ -2,6 +2,7 @@
 import calls
 import icons { Icon }
 import router
+import web
 import ../../share/joining { anyone_may_join }
 import ../../share/signing_in { idle_limit }
 import ../../src/account
@@ -115,7 +116,7 @@ pub view SignInAgain() {
 }
 
 // A tab that's covered, or cut off from the server, isn't told when its sign-in ends. So once a
-// screen has been open for long enough, this keeps asking, which doesn't prolong the sign-in.
+// screen has been open for long enough, this keeps asking.
 pub helper sign_in_check() {
   var had_no_answer = false
   pub live is_unanswered = @had_no_answer
@@ -135,9 +136,31 @@ pub helper sign_in_check() {
         @had_no_answer = not await is_still_signed_in()
       }
 
-      await sleep(15s)
+      await wait_until_untouched()
     }
   }
+
+  // Stet doesn't count Back or Forward as use of the sign-in, but it does count fetching a screen.
+  task count_going_back {
+    run while router.arrival is :back_forward and not Server.session_ended
+    restart on router.url
+
+    _ = await web.send("/account")
+  }
+}
+
+// A request that came just after a press would prolong the sign-in.
+fn wait_until_untouched() {
+  while await race(
+    () => {
+      _ = await Window.wait_for_input(false)
+      true
+    },
+    () => {
+      await sleep(15s)
+      false
+    },
+  ) {}
 }
 
 fn is_still_signed_in() -> Bool {
