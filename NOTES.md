@@ -1,7 +1,7 @@
 # Notes
 
 ## Open questions
-- **Should a member who has already voted be spared the reminder?** The ticket asks for it to go to those who haven't. But no letter may depend on the papers: whoever can see the club's outgoing mail, or only count it, would learn who has voted, and how many, before closing. So everyone with a vote gets the same reminder, and it tells those who have voted that their paper counts. Sparing them means giving up that rule, which is for the owner to decide.
+None.
 
 ## Rules that must always hold
 
@@ -11,6 +11,7 @@
 - A **member** reads ballots and notices, votes, and sees their own papers and points.
 - The **greenkeeper** reads ballots and notices, and drafts, opens, withdraws and amends ballots. He doesn't vote.
 - The **secretary** is a member who also admits people, gives out roles, names the club, loads and clears the sample club, and can stand in for the greenkeeper. They're trusted with the roll, even during voting.
+- **Whoever runs the server** is trusted with its log, which shows who has saved a paper.
 - A sign-in ends 30 minutes after its person last opened a screen or saved anything, on every computer. Nothing that anyone else does prolongs it.
 
 ### The ballot
@@ -19,7 +20,7 @@
 - A paper is called saved only while everything on it is what the server holds.
 - Nobody sees a total before closing, not even how many have voted.
 - Nobody ever sees another person's choices, not even the greenkeeper or the secretary.
-- From a ballot with fewer than five papers, others learn only that there were so few, and which date won. Nobody is shown or sent any cost, the exact turnout, or whether there was a tie. That goes for a practice ballot too, and however long ago it was counted.
+- From a ballot with fewer than five papers, others learn only that there were so few, and which date won. Nobody is shown or sent any cost, the exact turnout, or whether there was a tie. That goes for a practice ballot too, and however long ago it was counted. Five stays the least for showing costs, though four voters together could learn about the fifth.
 - No letter depends on the papers, beyond naming the winner.
 - Every ballot that opens, practice or real, has its closing time at least 48 hours later.
 - No paper is accepted with points on a day that every date spoils.
@@ -41,7 +42,8 @@
 - However long letters wait, none calls a member to a vote that's over, and none about an earlier ballot's withdrawal follows a later one's opening.
 
 ### Reminders
-- Nobody gets more than one reminder for a ballot.
+- Everyone with a vote gets the reminder, whether or not they've voted, since no letter may depend on the papers.
+- Nobody gets more than one reminder for a ballot. That matters more than reaching everyone. Restoring a backup may repeat one.
 - No reminder is sent once its ballot has been withdrawn, or its closing time has come.
 - A reminder changes no paper, no allowance and no closing time.
 
@@ -49,6 +51,7 @@
 - When a sign-in ends, a page that was left open hides itself and asks for another. It keeps any unsaved points for the same member, and for nobody else. The sign-in form says to sign out on a shared computer.
 - A page that can't reach the server hides itself once its screen has been open for 30 minutes, until it can.
 - Anyone who's on the roll as invited, and isn't disabled, gets a new link from "Forgot your password?", however old the invitation. It lasts a week, and ends their earlier link, as disabling them does. They're sent at most one every ten minutes, unless the last has been ended by disabling.
+- A disabled secretary's invitations stand until they're withdrawn.
 - "Forgot your password?" says the same for every address. It sends nothing to someone who is disabled, or whose invitation was withdrawn. "Create an account" sends an invitee there.
 - A ballot offers 2 to 6 dates and 1 to 42 days of recovery. The day of the work is the first of those days.
 - The greenkeeper chooses the tie rule for each ballot: the earliest date wins, or the latest. It also decides a ballot in which nobody votes.
@@ -65,11 +68,11 @@
 - Points that aren't spent aren't carried.
 - Carried points have no cap. They lapse when the next ballot is counted, whether or not their member voted.
 - The sample's made-up papers are different each time that it's loaded, so that nobody can take them from its notice and be left with a real member's.
-- An open ballot may be withdrawn, in public and with a reason, until its closing time. It's then never counted, and neither uses up a credit nor adds to one.
+- An open ballot may be withdrawn, in public and with a reason, until its closing time. It's then never counted, and neither uses up a credit nor adds to one. It still settles the last ballot's credits, even if it was opened by mistake.
 - Someone who is admitted during a ballot can vote in it. A saved paper still counts if its member is then disabled or given another role, so the secretary can't strike out votes.
-- Everyone who has been admitted or invited, and isn't disabled, is mailed when a real ballot opens, is counted, is withdrawn or is amended.
+- Everyone who has been admitted or invited, and isn't disabled, is mailed when a real ballot opens, is counted, is withdrawn or is amended. Such a letter is given up after three days of relay failure.
 - A withdrawal that's waiting for the relay isn't dropped when another ballot opens. That person's other letters about ballots wait behind it, even a reminder, and nobody else's do.
-- 24 hours before a real ballot closes, everyone who then has a vote is mailed a reminder, whether or not they've used it. That's the members and the secretary, even if they're only invited, unless they're disabled. It gives the title, the closing time and the link, and warns that carried points are lost unless they're used.
+- 24 hours before a real ballot closes, everyone who then has a vote is mailed a reminder. That's the members and the secretary, even if they're only invited, unless they're disabled. It gives the title, the closing time and the link, and warns that carried points are lost unless they're used.
 - A reminder that's held up by the server or the relay goes once they're back, if voting is still open and its member still has a vote. A ballot that's already in its last 24 hours when this release starts has its reminders sent at once.
 - If the server or the relay fails just as a reminder is handed over, so that nobody can tell whether it went, it isn't sent again. That's logged.
 - Every letter that gives the date of the work also says when the greens will be smooth again. A result or an amendment isn't sent if its ballot is amended while the letter waits for the relay.

@@ -4,6 +4,8 @@ A golf club's web app for choosing when to aerate its greens. The head greenkeep
 
 A day before closing, everyone with a vote is mailed a reminder. Those who have voted get it too, so that the mail doesn't show who they are.
 
+The club is also mailed when a ballot opens, is counted, is withdrawn or is amended. Such a letter is given up after three days of relay failure, which is logged.
+
 If rain or a broken machine moves the work, the greenkeeper or the secretary presses **Amend the notice**, and gives a new date or calls it off. The club is mailed, and the credits follow the amendment until the next ballot opens. An amended period can cover days that couldn't take points in the ballot, and those earn none.
 
 A sign-in ends 30 minutes after its person last opened a screen or saved anything. Until then, the next person at that computer can read and change their paper, so sign out on a shared one.
@@ -21,10 +23,11 @@ Less is proved about those two. Only the secretary can do either. The sample onl
 |-|-|-|
 | Nobody spends more than they hold | It holds for every change | |
 | Only you can change your paper, and never after closing | It holds for every change, so disabling you or changing your role can't touch it | |
-| You may revise until closing | A member's paper is accepted exactly when the ballot is open, its closing time is still to come, the points are within their allowance and on days that one date spoils and another spares, and the paper that it replaces is the one they saw. The paper that's saved is the one that was sent | That the page sends what it shows, by Save or by Enter, that it warns of unsaved points, and that a paper outlasts a restart |
+| You may revise until closing | A member's paper is accepted exactly when the ballot is open, its closing time is still to come, the points are within their allowance and on days that one date spoils and another spares, and the paper that it replaces is the one they saw. The paper that's saved is the one that was sent | That the page sends what it shows, by Save or by Enter, that it only calls a paper saved while all of it is what the server last sent, that it warns of unsaved points, and that a paper outlasts a restart |
 | Points can't be banked on a day that's sure to be spoiled | No change saves a paper with points on a day that every date spoils. For any paper that's accepted, some date would spoil at most half of it. A member who guesses the winner can still get all their points back | How the calendar shows such days, and what a member sees whose earlier paper has points on one |
 | Marking the calendar keeps to your allowance | A day gets as near to the points wanted as the allowance permits, and no other day changes. Spreading places all that's left, evenly, on just the days given | Which days and numbers each button passes, that several weekdays are passed in date order, and that the paper stays in date order, which is also checked at run time |
 | A ballot's dates, recovery time, closing time and tie rule are fixed once it opens | It holds for every change. It opens on the terms that its opener saw, and closes before its first date by the time zone that the opener's browser sends | |
+| A ballot opens as real, or as practice, only if that's what its opener confirmed | It only opens as the kind that the page sent, and its letters are queued just if that's real. A refusal changes nothing | That the page sends the kind that its question gave, and that the refusal says which it would now be |
 | A ballot opens at least 48 hours before it closes | It holds for every change | That exactly 48 hours is enough, and that the draft form gives the rule |
 | Only the greenkeeper or the secretary opens or withdraws a ballot, and none opens while another is open | It holds for every change | That they can |
 | No real ballot is counted early, and a result never changes | It holds for every change. When the closing job is given a ballot that's due, it counts it | That the job runs at closing, even after a crash |
@@ -35,13 +38,15 @@ Less is proved about those two. Only the secretary can do either. The sample onl
 | What you hold in a ballot never changes once it has opened | It holds for every change. This relies on the rule that no ballot opens while another is open | |
 | Only the greenkeeper or the secretary amends, and only a counted ballot | It holds for every change. Their amendment is accepted exactly when it changes what stands, any date in it is after the closing day, and their form is up to date. The one that's saved is the one that was sent | The limits on its reason and its days, which their types check on every call. That a repeated request posts once, and that the page stops a press after someone else's amendment has come in |
 | An amendment changes no paper and no count, and is never edited or removed | Posting adds one amendment, after all the others, and changes no other row. Only clearing the sample removes one, and no change edits one. The server sends each notice all of its amendments, in order | That the notice, the noticeboard and the letter give the latest as what stands, and that an overtaken letter isn't sent |
+| No letter calls anyone to a vote that's over | The letter that says voting is open can only be written while the ballot is open and its closing time is still to come. Reminders have their own row below | That this uses the present time, and is checked again before the letter's last line goes |
+| A withdrawal reaches each person before a later ballot's letters | No other letter about a ballot is handed to the relay until a check for that person's waiting withdrawals has passed. | That the check finds them, through outages, crashes and an upgrade, that the withdrawal is then sent, and that one address holds up no other. Restoring a backup can repeat a withdrawal |
 | A real ballot's reminders go 24 hours before it closes | For every change, a ballot's reminders come due only once, and no sooner than that. When the reminder job runs, it starts the mailing exactly if they're due and the ballot is real and still taking votes | That the job runs on time, after an outage and on an earlier release's data. That everyone with a vote is in the mailing, what the letter says, and that it's tried again until the relay takes it |
 | Nobody gets more than one reminder for a ballot | A reminder is recorded as sent before the relay gets its last line, and can't be recorded twice. The code that sends it only erases that record if Stet's mail library says that the relay didn't take the letter. No proof stops other code from erasing one, though none does | That the letter goes to the member in the record, and that the rule holds through crashes and lost answers. Those can lose a reminder, which is logged. Restoring a backup can repeat one |
 | No reminder is sent after a withdrawal, or once the closing time has come | For every change, a reminder is only recorded as sent while its ballot is real and still taking votes. The ballot is looked at once more before the letter's last line goes | That this last look uses the present time. A letter that the relay already has can't be called back |
 | A reminder changes no paper, allowance or closing time | Queueing one, recording it as sent and erasing that record leave alone every paper, amendment, result and closing time, and so every allowance | |
 | Nobody sees another's choices, or a total before closing | See Secrecy, below | See Secrecy, below |
 
-That only the secretary names the club, or sets someone else's name, is proved for every change. Apart from their secrecy and the rows on reminders, the mail and the accounts are only tested, as is the rest of the page. The proofs are about calls that return, so they don't rule out a panic, and they trust Stet's store and its sign-in.
+That only the secretary names the club, or sets someone else's name, is proved for every change. Apart from their secrecy and the rows on letters and reminders, the mail and the accounts are only tested, as is the rest of the page. That includes when a sign-in ends, and an invitee's new link. The proofs are about calls that return, so they don't rule out a panic, and they trust Stet's store and its sign-in.
 
 ### Secrecy
 The compiler checks that only a paper's owner, the count and the rules can open one. That check doesn't hide who has voted, or stop code from running the count early. src/secrecy.stet proves that casting, revising or taking back any paper makes no difference to what anyone else is told or refused, at any stage of a ballot, by these calls:
@@ -58,7 +63,7 @@ For mail, this is proved:
 - What a letter says about a ballot depends on no paper and no total, beyond naming the winner.
 - Opening, withdrawing, counting or amending a real ballot always starts just one mailing, and nothing else starts such a mailing. Voting starts or cancels none.
 - The papers don't decide whether the reminders are queued, or recorded as sent.
-- The code that addresses and sends mail has no other way to the papers, apart from two small functions that save and erase a reminder's record.
+- The code that addresses and sends mail has no other way to the papers, apart from three small functions, which save and erase a reminder's record and look for a waiting withdrawal.
 
 That members get the same letters whether or not they've voted is tested. No proof covers when an account's mail is queued, and a new way to queue letters would need a claim of its own.
 

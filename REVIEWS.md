@@ -1,5 +1,11 @@
 # Reviews
 
+## What's still open
+The reviews below are as they were written. Their other bugs have been fixed, and NOTES.md has what the owner decided.
+- On a phone, a badge on the roll covers the end of the role (the second review's bug 3).
+- An invitation names neither the club nor the ballot (its point 4).
+- In a wide window that's scrolled to the foot of a long "Your days", typing 0 and clicking Save removes the row and moves Save, so the click can miss. The page then says that the changes aren't saved, and a second click saves them.
+
 ## 2027-01-08, at fa865b4
 A second review of the same code, which looked where the one below didn't. That one's bugs and points are all still open. This found three more small bugs, and again nothing wrong in the count, the allowances or the credits.
 
