@@ -4,16 +4,17 @@ import server/request_search
 import server/scenarios { TestClient, anonymous, move_clock, wait }
 import server/two_worlds
 import ../share/terms { Terms }
-import ./account { joined }
 import ./allowance { open_another }
 import ./amendments { amend, starting }
-import ./drafts { DraftBallot, drafted, open_ballot }
-import ./fixtures { in_september, light_tining, paper_of, september, spring, voting_time }
-import ./main { play }
-import ./people { greenkeeper, invited, member, secretary }
-import ./voting { cast, first_vote, play_autumn, play_spring, vote }
 import ./ballots
 import ./club
+import ./drafts { DraftBallot, drafted, open_ballot }
+import ./helpers/clients { greenkeeper, invited, joined, member, secretary }
+import ./helpers/fixtures { in_september, light_tining, paper_of, september, spring, voting_time }
+import ./main { play }
+import ./voting { cast, first_vote, play_autumn, play_spring, vote }
+import ./account
+import ./people
 
 with scenarios
 

@@ -1,15 +1,14 @@
 import tasks
 import server/scenarios { TestClient, kill, start, wait }
-import ./account { signed_in, wait_signed_in }
+import ../share/terms { Terms }
 import ./amendments { Proposal, amend, as_it_stands, play_counted, starting }
+import ./ballots { Notice }
 import ./closing { saved_costs }
 import ./drafts { drafted, open_ballot }
-import ./fixtures { in_september, march, september, spring, voting_time }
-import ./people { member, secretary }
+import ./helpers/clients { member, secretary, signed_in, wait_signed_in }
+import ./helpers/fixtures { in_september, march, september, spring, voting_time }
 import ./points
 import ./voting { cast, own, play_autumn, play_spring, vote }
-import ../share/terms { Terms }
-import ./ballots { Notice }
 
 with scenarios
 

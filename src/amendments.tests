@@ -2,17 +2,18 @@ import tasks
 import test_tabs { BrowserTab, css }
 import server/scenarios { TestClient, anonymous, checkpoint, kill, start, stored_rows, wait }
 import ../share/period { Period, RecoveryDays }
-import ./account { joined, signed_in, wait_signed_in }
 import ./allowance { open_another }
 import ./announcements { only_letter }
 import ./closing { saved_costs }
-import ./drafts { drafted }
-import ./fixtures { autumn, in_september, march, september, voting_time }
-import ./main { play }
-import ./people { greenkeeper, member, secretary }
-import ./points { rows }
-import ./voting { cast, own, play_autumn, saved_paper }
 import ./club
+import ./drafts { drafted }
+import ./helpers/clients {
+  five_members, five_names, greenkeeper, joined, member, secretary, signed_in, wait_signed_in,
+}
+import ./helpers/fixtures { autumn, in_september, march, september, voting_time }
+import ./helpers/tabs { rows }
+import ./main { play }
+import ./voting { cast, own, play_autumn, saved_paper }
 
 with scenarios, test_tabs
 
@@ -34,8 +35,6 @@ const five_papers: [[(Int, Int)]] = [
   [(8, 50), (22, 50)],
   [(6, 20), (17, 10)],
 ]
-
-pub const five_names: [Str] = ["ann", "bo", "cy", "di", "ed"]
 
 // Plays a scene that begins once the autumn ballot has been counted. It's given the greenkeeper and
 // the five members.
@@ -293,7 +292,7 @@ test "once it's settled, a member is shown the credit that was given, and their 
 // ## The form
 
 // Opens the form, and fills it in with a move to this day in September.
-pub fn form_for(officer: TestClient, day: Int, reason: Str) -> BrowserTab {
+fn form_for(officer: TestClient, day: Int, reason: Str) -> BrowserTab {
   tab = officer.open_tab("/ballots/1")
   tab.click("Amend the notice")
   tab.type("Start date", "{september(day)}")
@@ -439,7 +438,7 @@ test "whoever cast the only paper, the others are shown and mailed the same" {
   var worlds = List<List<Text>>()
   for (voter, held) in [(2, 200), (1, 130)] {
     play_autumn(() => {
-      (keeper, voters) = (greenkeeper(), five_names.map(name => member(name)))
+      (keeper, voters) = (greenkeeper(), five_members())
       cast(voters[voter], 1, in_september(five_papers[voter]))
       wait_signed_in(voting_time + 1m, voters + [keeper])
       (tab, since) = (form_for(keeper, 8, "Waterlogged greens"), checkpoint())

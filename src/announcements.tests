@@ -4,16 +4,18 @@ import server/scenarios {
 }
 import ../share/plan { Plan }
 import ../share/terms { Terms }
-import ./account { joined, wait_signed_in }
 import ./allowance { open_another }
-import ./amendments { amend, five_names, play_counted, starting }
+import ./amendments { amend, play_counted, starting }
 import ./ballots
 import ./drafts { drafted, open_ballot }
-import ./fixtures { autumn, in_september, light_tining, september, spring, voting_time }
+import ./helpers/clients {
+  five_names, greenkeeper, invited, joined, member, secretary, wait_signed_in,
+}
+import ./helpers/fixtures { autumn, in_september, light_tining, september, spring, voting_time }
 import ./main { play }
-import ./people { greenkeeper, invited, member, secretary }
 import ./reminders { Meanwhile, expect_reminded, is_complete, is_reminder, take_letter }
 import ./voting { cast, play_autumn, play_spring, vote }
+import ./people
 
 with scenarios
 

@@ -1,9 +1,9 @@
 import test_tabs { css }
 import server/scenarios { anonymous, wait }
 import ./drafts { open_ballot }
-import ./fixtures { april, september, spring }
+import ./helpers/clients { greenkeeper, member }
+import ./helpers/fixtures { april, september, spring }
 import ./main { play }
-import ./people { greenkeeper, member }
 
 with scenarios, test_tabs
 

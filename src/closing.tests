@@ -3,18 +3,20 @@ import test_tabs { css }
 import server/private_rows { Private }
 import server/scenarios { Reply, TestClient, kill, start, stored_rows, wait }
 import ../share/terms { Terms }
-import ./account { wait_signed_in }
 import ./allowance { ann_and_bo_vote, open_another }
 import ./ballots { Notice }
+import ./club
 import ./count { Totals }
 import ./drafts { open_ballot }
-import ./fixtures { april, in_september, light_tining, paper_of, september, spring, voting_time }
+import ./helpers/clients { five_members, greenkeeper, invited, member, secretary, wait_signed_in }
+import ./helpers/fixtures {
+  april, in_september, light_tining, paper_of, september, spring, voting_time,
+}
+import ./helpers/tabs { rows }
 import ./main { play }
-import ./people { greenkeeper, invited, member, secretary }
-import ./points { rows }
 import ./state { SavedPaper }
 import ./voting { cast, first_vote, own, play_spring, vote }
-import ./club
+import ./people
 
 with scenarios
 
@@ -32,8 +34,6 @@ pub fn saved_costs(number: Int = 1) -> List<Int> {
   charges = "stage.counted.charges"
   List.filled_by(saved.int_at("{charges}.size"), i => saved.int_at("{charges}.{i}.cost"))
 }
-
-fn five_members() -> List<TestClient> { ["ann", "bo", "cy", "di", "ed"].map(name => member(name)) }
 
 test "at closing, each member's last paper is counted" {
   play_spring(() => {

@@ -1,14 +1,13 @@
 import test_tabs { css }
 import server/scenarios { TestClient, kill, start, wait }
 import ../share/paper { Mark, Paper }
-import ./account { joined }
 import ./ballots
-import ./count { Totals }
 import ./closing { saved_costs }
+import ./count { Totals }
 import ./drafts { open_ballot }
-import ./fixtures { paper_of, spring, voting_time }
+import ./helpers/clients { greenkeeper, joined, member, secretary }
+import ./helpers/fixtures { paper_of, spring, voting_time }
 import ./main { play }
-import ./people { greenkeeper, member, secretary }
 import ./voting { own, play_spring }
 
 with scenarios, test_tabs

@@ -1,4 +1,4 @@
-import ./fixtures { april, paper_of, spring }
+import ./helpers/fixtures { april, paper_of, spring }
 
 fn costs(count: Count) -> List<Int> { count.charges.map(charge => charge.cost) }
 

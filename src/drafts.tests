@@ -2,12 +2,12 @@ import tasks
 import test_tabs { BrowserTab, css, open_blank_tab }
 import time
 import server/scenarios { TestClient, checkpoint, wait }
-import ./account { sign_in_by_form, wait_signed_in }
-import ./fixtures { april, autumn, closing, march, may, spring, voting_time }
-import ./main { play }
-import ./people { greenkeeper, member, secretary }
 import ./ballots
 import ./club
+import ./helpers/clients { greenkeeper, member, secretary, wait_signed_in }
+import ./helpers/fixtures { april, autumn, closing, march, may, spring, voting_time }
+import ./helpers/tabs { Press, press, sign_in_by_form }
+import ./main { play }
 import ./points
 
 with scenarios
@@ -225,23 +225,6 @@ test "a double click on Remove takes away just that start date" with test_tabs {
     tab.double_click("Remove start date 2")
     expect dates_entered(tab) == ["2027-05-01", "2027-05-03", "2027-05-04", "2027-05-05"]
   })
-}
-
-pub type Press = click | double_click | double_tap | enter
-
-// Presses a button, and then pauses as someone would before they meant to press another.
-pub fn press(tab: BrowserTab, button: Str, how: Press) {
-  match how {
-    :click => tab.click(button)
-    :double_click => tab.double_click(button)
-    :double_tap => {
-      tab.tap(button)
-      if tab.is_visible(button) { tab.tap(button) }
-    }
-    :enter => tab.press_in(button, "enter")
-  }
-
-  wait(1s)
 }
 
 test "each press of Remove takes away its own start date, and no other" with test_tabs {

@@ -1,27 +1,11 @@
 import test_tabs { css, open_tab }
 import server/scenarios { TestClient, anonymous, becomes_true, checkpoint, wait }
-import ./account { join_by_form, mailed_code, signed_in }
+import ./helpers/clients { id_of, invited, member, secretary, signed_in }
+import ./helpers/inbox { mailed_code }
+import ./helpers/tabs { join_by_form }
 import ./main { play }
 import ./people
 import ./reset
-import ./roles { Role }
-
-// Returns someone whom the secretary has invited, and their account's id.
-pub fn invited(name: Str, role: Role = :member) -> (TestClient, Text) {
-  (office, since) = (secretary(), checkpoint())
-  office.send(Server.people.invite(name, "{name}@example.com", role))
-  anonymous().send(Server.reset.set_password(mailed_code(name, since), "a-password"))
-  (signed_in(name), id_of(office, name))
-}
-
-pub fn secretary() -> TestClient { signed_in("secretary") }
-pub fn greenkeeper() -> TestClient { invited("greenkeeper", :greenkeeper).0 }
-pub fn member(name: Str) -> TestClient { invited(name).0 }
-
-pub fn id_of(staff: TestClient, name: Str) -> Text {
-  everyone = staff.send(Server.people.list())
-  copy (everyone.first_where(it => it.email == "{name}@example.com") else panic("not listed")).id
-}
 
 test "the secretary invites a greenkeeper, makes him a member, and disables him"
     with scenarios, test_tabs {

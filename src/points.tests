@@ -1,15 +1,15 @@
 import test_tabs { BrowserTab, css }
 import server/private_rows { Private }
 import server/scenarios { TestClient, wait }
-import ./account { wait_signed_in }
 import ./allowance { ann_and_bo_vote, open_another }
 import ./ballots
 import ./closing
-import ./fixtures { paper_of, spring, voting_time }
+import ./helpers/clients { greenkeeper, member, secretary, wait_signed_in }
+import ./helpers/fixtures { paper_of, spring, voting_time }
+import ./helpers/tabs { rows, spread }
 import ./main { play }
-import ./people { greenkeeper, member, secretary }
 import ./state { SavedPaper }
-import ./voting { play_spring, spread, vote }
+import ./voting { play_spring, vote }
 
 with scenarios, test_tabs
 
@@ -23,10 +23,6 @@ fn three_ballots() -> TestClient {
   open_another()
   vote(ann, 3, [(13, 110)])
   ann
-}
-
-pub fn rows(tab: BrowserTab, columns: Int) -> List<Text> {
-  tab.texts(css("tbody td")).chunks(columns).map(row => row.join(" | "))
 }
 
 test "a member's statement follows their credit from ballot to ballot" {

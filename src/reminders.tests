@@ -3,14 +3,14 @@ import server/scenarios {
   start, wait, write_bytes, write_bytes_until,
 }
 import ../share/terms { Terms, UtcOffset }
-import ./account { joined, signed_in }
-import ./drafts { drafted, open_ballot }
-import ./fixtures { autumn, in_september, march }
-import ./main { play }
-import ./people { greenkeeper, id_of, member, secretary }
-import ./voting { cast, play_autumn }
 import ./ballots
 import ./club
+import ./drafts { drafted, open_ballot }
+import ./helpers/clients { greenkeeper, id_of, joined, member, secretary, signed_in }
+import ./helpers/fixtures { autumn, closing, in_september, march }
+import ./main { play }
+import ./voting { cast, play_autumn }
+import ./people
 
 with scenarios
 

@@ -2,15 +2,16 @@ import calls { Edit }
 import test_tabs { css }
 import server/scenarios { anonymous, checkpoint, wait }
 import ../share/terms { Terms }
-import ./account { mailed_code, signed_in, wait_signed_in }
 import ./amendments { amend, starting }
 import ./ballots
 import ./club
 import ./drafts { drafted, open_ballot }
-import ./fixtures { september, spring, voting_time }
+import ./helpers/clients { invited, secretary, signed_in, wait_signed_in }
+import ./helpers/fixtures { september, spring, voting_time }
+import ./helpers/inbox { mailed_code }
 import ./main { play }
-import ./people { invited, secretary }
 import ./reset
+import ./people
 
 with scenarios, test_tabs
 

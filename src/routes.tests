@@ -4,13 +4,12 @@
 import server/scenarios { TestClient, checkpoint, kill, start, wait }
 import ../share/plan { Plan }
 import ../share/terms { Terms, TieRule }
-import ./account { signed_in }
 import ./amendments { amend, starting }
 import ./closing { saved_costs }
 import ./drafts { open_ballot }
-import ./fixtures { april, spring, voting_time }
+import ./helpers/clients { member, secretary, signed_in }
+import ./helpers/fixtures { april, spring, voting_time }
 import ./main { play }
-import ./people { member, secretary }
 import ./reminders { expect_reminded }
 import ./voting { vote }
 

@@ -4,13 +4,12 @@
 // 2. `autumn`, which closes in an hour. She has 20 on the 7th, and 80 on the 14th, a bumpy day.
 import test_tabs { css }
 import server/scenarios { Checkpoint, start, wait }
-import ./account { signed_in, wait_signed_in }
 import ./amendments { amend, as_it_stands, starting }
 import ./ballots { Notice }
 import ./closing { saved_costs }
-import ./fixtures { in_september, september }
+import ./helpers/clients { secretary, signed_in, wait_signed_in }
+import ./helpers/fixtures { in_september, september }
 import ./main { play_on }
-import ./people { secretary }
 import ./points
 import ./reminders { expect_reminded }
 import ./voting { cast, saved_paper }

@@ -1,7 +1,7 @@
 // These tests break each rule in `State.rules` on purpose. The mutations never do, so nothing else
 // would notice if a rule were weakened or removed.
 import ../share/period { Period }
-import ./fixtures { april, autumn, closing, in_september, march, paper_of, spring }
+import ./helpers/fixtures { april, autumn, closing, in_september, march, paper_of, spring }
 
 fn club(stage: Stage = :open) -> State {
   var club = State {}

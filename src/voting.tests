@@ -2,11 +2,12 @@ import calls { ExportCall }
 import tasks
 import test_tabs { BrowserTab, css, role }
 import server/scenarios { TestClient, anonymous, becomes_true, kill, start, wait }
-import ./account { joined, wait_signed_in }
-import ./drafts { Press, open_ballot, press }
-import ./fixtures { autumn, in_september, may, paper_of, september, spring, voting_time }
+import ./drafts { open_ballot }
+import ./helpers/clients { greenkeeper, invited, joined, member, secretary, wait_signed_in }
+import ./helpers/fixtures { autumn, in_september, may, paper_of, september, spring, voting_time }
+import ./helpers/tabs { Press, press, spread }
 import ./main { play }
-import ./people { greenkeeper, invited, member, secretary }
+import ./people
 
 with scenarios
 
@@ -183,11 +184,6 @@ test "a member marks days, sees what each date would cost them, and saves" with 
     expect tab.is_visible("Saved. You can revise it until closing.")
     expect saved_paper(ann, 1) == paper_of([(6, 23), (13, 10)])
   })
-}
-
-pub fn spread(tab: BrowserTab, weekdays: [Str]) {
-  for weekday in weekdays { tab.click("Every {weekday}") }
-  tab.click("Spread")
 }
 
 test "several weekdays share what's left, and the earliest days get the odd points" with test_tabs {

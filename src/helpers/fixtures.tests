@@ -1,7 +1,7 @@
 // The ballots that the tests use. A scene starts on Monday 1 March 2027, just after 09:00 UTC.
 import time { Date }
-import ../share/paper { Mark, Paper }
-import ../share/terms { Terms }
+import ../../share/paper { Mark, Paper }
+import ../../share/terms { Terms }
 
 pub fn march(day: Int) -> Date { Date.of(2027, 3, day) else panic("not a day in March") }
 pub fn april(day: Int) -> Date { Date.of(2027, 4, day) else panic("not a day in April") }
