@@ -4,17 +4,20 @@ import server/request_search
 import server/scenarios { TestClient, anonymous, move_clock, wait }
 import server/two_worlds
 import ../share/terms { Terms }
-import ./allowance { open_another }
-import ./amendments { amend, starting }
+import ./account
 import ./ballots
 import ./club
-import ./drafts { DraftBallot, drafted, open_ballot }
+import ./drafts { DraftBallot }
 import ./helpers/clients { greenkeeper, invited, joined, member, secretary }
 import ./helpers/fixtures { in_september, light_tining, paper_of, september, spring, voting_time }
+import ./helpers/scenes { play_autumn, play_spring }
+import ./helpers/steps {
+  amend, cast, drafted, first_vote, load_and_count_sample, open_another, open_ballot, starting,
+  vote,
+}
 import ./main { play }
-import ./voting { cast, first_vote, play_autumn, play_spring, vote }
-import ./account
 import ./people
+import ./voting
 
 with scenarios
 
@@ -221,8 +224,7 @@ test "counting a practice ballot early, and clearing it, don't tell which days A
   set_time_limit(5m)
   two_worlds.run(play, worlds => {
     (ann, keeper, office) = (member("ann"), greenkeeper(), secretary())
-    office.send(Server.club.load_sample())
-    keeper.send(Server.club.count_sample_now(3))
+    load_and_count_sample()
     open_ballot(keeper, spring())
     _ = worlds.secretly_either(
       owner: ann,

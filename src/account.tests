@@ -4,14 +4,15 @@ import server/scenarios {
   Checkpoint, Reply, TestClient, anonymous, as_user, becomes_true, checkpoint, consistently, kill,
   last_as_reply, start, wait,
 }
-import ./closing { saved_costs }
 import ./club
 import ./helpers/clients { joined, member, post_join, secretary, signed_in }
 import ./helpers/fixtures { in_september, voting_time }
 import ./helpers/inbox { mailed_code }
+import ./helpers/scenes { play_autumn }
+import ./helpers/steps { cast, saved_costs, saved_paper }
 import ./helpers/tabs { sign_in_by_form }
 import ./main { play }
-import ./voting { cast, play_autumn, saved_paper }
+import ./voting
 
 test "signing in takes the right password, which its owner can change" with scenarios, test_tabs {
   play(() => {

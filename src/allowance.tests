@@ -1,31 +1,21 @@
 import tasks
 import server/scenarios { TestClient, kill, start, wait }
 import ../share/terms { Terms }
-import ./amendments { Proposal, amend, as_it_stands, play_counted, starting }
+import ./amendments { Proposal }
 import ./ballots { Notice }
-import ./closing { saved_costs }
-import ./drafts { drafted, open_ballot }
 import ./helpers/clients { member, secretary, signed_in, wait_signed_in }
 import ./helpers/fixtures { in_september, march, september, spring, voting_time }
+import ./helpers/scenes { play_autumn, play_counted, play_spring }
+import ./helpers/steps {
+  amend, ann_and_bo_vote, as_it_stands, cast, drafted, open_another, own, saved_costs, starting,
+  vote,
+}
 import ./points
-import ./voting { cast, own, play_autumn, play_spring, vote }
+import ./drafts
 
 with scenarios
 
-// Opens a ballot on the same dates, which closes in an hour.
-pub fn open_another() {
-  open_ballot(secretary(), Terms { ..spring(), closes_at: Clock.now() + voting_time })
-}
-
 fn held(voter: TestClient, number: Int) -> Int { own(voter, number).allowance }
-
-// Returns Ann and Bo. 12 April will win, which spoils 25 of her points and none of his.
-pub fn ann_and_bo_vote() -> (TestClient, TestClient) {
-  (ann, bo) = (member("ann"), member("bo"))
-  vote(ann, 1, [(6, 30), (13, 25), (27, 35)])
-  vote(bo, 1, [(28, 15)])
-  (ann, bo)
-}
 
 test "spoiled points can be spent in the next ballot, but unspent ones can't" {
   play_spring(() => {

@@ -1,51 +1,20 @@
 import tasks
 import test_tabs { BrowserTab, css }
 import server/scenarios { TestClient, anonymous, checkpoint, kill, start, stored_rows, wait }
-import ../share/period { Period, RecoveryDays }
-import ./allowance { open_another }
 import ./announcements { only_letter }
-import ./closing { saved_costs }
 import ./club
-import ./drafts { drafted }
-import ./helpers/clients {
-  five_members, five_names, greenkeeper, joined, member, secretary, signed_in, wait_signed_in,
-}
+import ./helpers/clients { five_members, greenkeeper, joined, secretary, signed_in, wait_signed_in }
 import ./helpers/fixtures { autumn, in_september, march, september, voting_time }
+import ./helpers/scenes { five_papers, play_autumn, play_counted }
+import ./helpers/steps {
+  amend, as_it_stands, cast, drafted, open_another, own, saved_costs, saved_paper, starting,
+}
 import ./helpers/tabs { rows }
 import ./main { play }
-import ./voting { cast, own, play_autumn, saved_paper }
+import ./voting
+import ./drafts
 
 with scenarios, test_tabs
-
-pub fn starting(day: Date, days: RecoveryDays = 10) -> Plan { :aerate(Period { start: day, days }) }
-
-pub fn as_it_stands(keeper: TestClient, number: Int = 1) -> Seen<Standing> {
-  Seen.of(keeper.send(Server.amendments.standing(number)))
-}
-
-pub fn amend(keeper: TestClient, plan: Plan, reason: Reason = "Rain", number: Int = 1) {
-  keeper.send(Server.amendments.post(as_it_stands(keeper, number), Proposal { plan, reason }))
-}
-
-// The costs are 160 and 270, so 6 September wins, and the credits are 60, 30, 0, 50 and 20.
-const five_papers: [[(Int, Int)]] = [
-  [(7, 60), (21, 40)],
-  [(11, 30), (18, 70)],
-  [(16, 100)],
-  [(8, 50), (22, 50)],
-  [(6, 20), (17, 10)],
-]
-
-// Plays a scene that begins once the autumn ballot has been counted. It's given the greenkeeper and
-// the five members.
-pub fn play_counted(scene: fn(TestClient, [TestClient])) {
-  play_autumn(() => {
-    _ = greenkeeper()
-    for i, name in five_names { cast(member(name), 1, in_september(five_papers[i])) }
-    wait(voting_time + 1m)
-    scene(signed_in("greenkeeper"), five_names.map(name => signed_in(name)))
-  })
-}
 
 fn listed(reader: TestClient, number: Int = 1) -> List<(Plan, Text)> {
   :counted(notice) = reader.send(Server.voting.numbered(number)).ballot.stage else return []

@@ -4,18 +4,17 @@ import server/scenarios {
 }
 import ../share/plan { Plan }
 import ../share/terms { Terms }
-import ./allowance { open_another }
-import ./amendments { amend, play_counted, starting }
 import ./ballots
-import ./drafts { drafted, open_ballot }
 import ./helpers/clients {
   five_names, greenkeeper, invited, joined, member, secretary, wait_signed_in,
 }
 import ./helpers/fixtures { autumn, in_september, light_tining, september, spring, voting_time }
+import ./helpers/scenes { play_autumn, play_counted, play_spring }
+import ./helpers/steps { amend, cast, drafted, open_another, open_ballot, starting, vote }
 import ./main { play }
-import ./reminders { Meanwhile, expect_reminded, is_complete, is_reminder, take_letter }
-import ./voting { cast, play_autumn, play_spring, vote }
 import ./people
+import ./reminders { Meanwhile, expect_reminded, is_complete, is_reminder, take_letter }
+import ./drafts
 
 with scenarios
 

@@ -1,8 +1,8 @@
 import test_tabs { css }
 import server/scenarios { anonymous, wait }
-import ./drafts { open_ballot }
 import ./helpers/clients { greenkeeper, member }
 import ./helpers/fixtures { april, september, spring }
+import ./helpers/steps { open_ballot }
 import ./main { play }
 
 with scenarios, test_tabs

@@ -3,20 +3,23 @@ import test_tabs { css }
 import server/private_rows { Private }
 import server/scenarios { Reply, TestClient, kill, start, stored_rows, wait }
 import ../share/terms { Terms }
-import ./allowance { ann_and_bo_vote, open_another }
 import ./ballots { Notice }
 import ./club
 import ./count { Totals }
-import ./drafts { open_ballot }
 import ./helpers/clients { five_members, greenkeeper, invited, member, secretary, wait_signed_in }
 import ./helpers/fixtures {
   april, in_september, light_tining, paper_of, september, spring, voting_time,
 }
+import ./helpers/scenes { play_spring }
+import ./helpers/steps {
+  ann_and_bo_vote, cast, first_vote, load_and_count_sample, open_another, open_ballot, own,
+  saved_costs, vote,
+}
 import ./helpers/tabs { rows }
 import ./main { play }
-import ./state { SavedPaper }
-import ./voting { cast, first_vote, own, play_spring, vote }
 import ./people
+import ./state { SavedPaper }
+import ./voting
 
 with scenarios
 
@@ -26,14 +29,6 @@ fn notice(reader: TestClient, number: Int = 1) -> Notice? {
 }
 
 fn totals(reader: TestClient) -> Totals { notice(reader)?.totals else panic("none are shown") }
-
-// Reads each date's cost from the server's disk, since a small ballot's are never sent.
-pub fn saved_costs(number: Int = 1) -> List<Int> {
-  row = stored_rows("ballots").first_where(it => it.key == "{number}") else panic("it isn't saved")
-  saved = Reply { end: :status(200), body: row.value }
-  charges = "stage.counted.charges"
-  List.filled_by(saved.int_at("{charges}.size"), i => saved.int_at("{charges}.{i}.cost"))
-}
 
 test "at closing, each member's last paper is counted" {
   play_spring(() => {
@@ -205,10 +200,7 @@ test "a small ballot's notice has only its winner, whether it's real or practice
   is_practice = each(false, true)
   play(() => {
     (keeper, office, voters) = (greenkeeper(), secretary(), five_members())
-    if is_practice {
-      office.send(Server.club.load_sample())
-      office.send(Server.club.count_sample_now(3))
-    }
+    if is_practice { load_and_count_sample() }
 
     open_ballot(keeper, light_tining())
     number = if is_practice { 4 } else { 1 }

@@ -2,13 +2,13 @@ import test_tabs { css }
 import server/scenarios { TestClient, kill, start, wait }
 import ../share/paper { Mark, Paper }
 import ./ballots
-import ./closing { saved_costs }
 import ./count { Totals }
-import ./drafts { open_ballot }
 import ./helpers/clients { greenkeeper, joined, member, secretary }
 import ./helpers/fixtures { paper_of, spring, voting_time }
+import ./helpers/scenes { play_spring }
+import ./helpers/steps { open_ballot, own, saved_costs }
 import ./main { play }
-import ./voting { own, play_spring }
+import ./voting
 
 with scenarios, test_tabs
 

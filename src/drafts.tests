@@ -6,23 +6,12 @@ import ./ballots
 import ./club
 import ./helpers/clients { greenkeeper, member, secretary, wait_signed_in }
 import ./helpers/fixtures { april, autumn, closing, march, may, spring, voting_time }
+import ./helpers/steps { drafted, kind_shown, load_and_count_sample, open_ballot }
 import ./helpers/tabs { Press, press, sign_in_by_form }
 import ./main { play }
 import ./points
 
 with scenarios
-
-pub fn drafted(keeper: TestClient, terms: Terms) -> Seen<DraftBallot> {
-  Seen.of(DraftBallot { id: keeper.send(Server.drafts.add(terms)), terms })
-}
-
-pub fn open_ballot(keeper: TestClient, terms: Terms) {
-  _ = keeper.send(Server.drafts.open_voting(drafted(keeper, terms), 0s, kind_shown(keeper)))
-}
-
-fn kind_shown(keeper: TestClient) -> BallotKind {
-  if keeper.send(Server.club.about()).is_sample { :practice } else { :real }
-}
 
 test "members see a ballot once it's open, and from then on it can't be edited" {
   play(() => {
@@ -80,10 +69,7 @@ test "a draft whose closing time has passed can't be opened" {
 test "a draft that closes a minute too soon stays a draft, and nothing else happens" {
   play(() => {
     (keeper, ann) = (greenkeeper(), member("ann"))
-    if each(false, true) {
-      secretary().send(Server.club.load_sample())
-      keeper.send(Server.club.count_sample_now(3))
-    }
+    if each(false, true) { load_and_count_sample() }
 
     draft = drafted(keeper, Terms { ..spring(), closes_at: march(3).start_of_day() + 8h + 59m })
     (since, statement) = (checkpoint(), ann.send(Server.points.statement()))
@@ -296,11 +282,6 @@ test "the greenkeeper discards a draft and withdraws a ballot, and members are t
 }
 
 // ## Real or practice
-
-fn load_and_count_sample() {
-  secretary().send(Server.club.load_sample())
-  secretary().send(Server.club.count_sample_now(3))
-}
 
 test "a practice ballot doesn't open as a real one, if the sample is cleared before it's confirmed"
     with test_tabs {

@@ -1,15 +1,15 @@
 import test_tabs { BrowserTab, css }
 import server/private_rows { Private }
 import server/scenarios { TestClient, wait }
-import ./allowance { ann_and_bo_vote, open_another }
 import ./ballots
 import ./closing
 import ./helpers/clients { greenkeeper, member, secretary, wait_signed_in }
 import ./helpers/fixtures { paper_of, spring, voting_time }
+import ./helpers/scenes { play_spring }
+import ./helpers/steps { ann_and_bo_vote, open_another, vote }
 import ./helpers/tabs { rows, spread }
 import ./main { play }
 import ./state { SavedPaper }
-import ./voting { play_spring, vote }
 
 with scenarios, test_tabs
 

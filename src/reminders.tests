@@ -5,12 +5,14 @@ import server/scenarios {
 import ../share/terms { Terms, UtcOffset }
 import ./ballots
 import ./club
-import ./drafts { drafted, open_ballot }
 import ./helpers/clients { greenkeeper, id_of, joined, member, secretary, signed_in }
 import ./helpers/fixtures { autumn, closing, in_september, march }
+import ./helpers/scenes { play_autumn }
+import ./helpers/steps { cast, drafted, open_ballot }
 import ./main { play }
-import ./voting { cast, play_autumn }
 import ./people
+import ./drafts
+import ./voting
 
 with scenarios
 

@@ -2,14 +2,13 @@ import tasks
 import test_tabs { css, open_tab }
 import server/scenarios { anonymous, checkpoint, start, wait }
 import ../share/terms { Terms }
-import ./drafts { open_ballot }
+import ./account
 import ./helpers/clients { id_of, joined, secretary, signed_in }
 import ./helpers/fixtures { autumn, in_september, march }
 import ./helpers/inbox { mailed_code }
+import ./helpers/steps { cast, open_ballot }
 import ./helpers/tabs { join_by_form, sign_in_by_form }
 import ./main { play }
-import ./voting { cast }
-import ./account
 import ./people
 
 test "a mailed link replaces a forgotten password, and works once" with scenarios, test_tabs {

@@ -2,16 +2,15 @@ import calls { Edit }
 import test_tabs { css }
 import server/scenarios { anonymous, checkpoint, wait }
 import ../share/terms { Terms }
-import ./amendments { amend, starting }
 import ./ballots
 import ./club
-import ./drafts { drafted, open_ballot }
 import ./helpers/clients { invited, secretary, signed_in, wait_signed_in }
 import ./helpers/fixtures { september, spring, voting_time }
 import ./helpers/inbox { mailed_code }
+import ./helpers/steps { amend, drafted, open_ballot, starting }
 import ./main { play }
-import ./reset
 import ./people
+import ./reset
 
 with scenarios, test_tabs
 

@@ -4,14 +4,11 @@
 import server/scenarios { TestClient, checkpoint, kill, start, wait }
 import ../share/plan { Plan }
 import ../share/terms { Terms, TieRule }
-import ./amendments { amend, starting }
-import ./closing { saved_costs }
-import ./drafts { open_ballot }
 import ./helpers/clients { member, secretary, signed_in }
 import ./helpers/fixtures { april, spring, voting_time }
+import ./helpers/steps { amend, open_ballot, saved_costs, starting, vote }
 import ./main { play }
 import ./reminders { expect_reminded }
-import ./voting { vote }
 
 with scenarios
 

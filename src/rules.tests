@@ -4,15 +4,14 @@
 // 2. `autumn`, which closes in an hour. She has 20 on the 7th, and 80 on the 14th, a bumpy day.
 import test_tabs { css }
 import server/scenarios { Checkpoint, start, wait }
-import ./amendments { amend, as_it_stands, starting }
 import ./ballots { Notice }
-import ./closing { saved_costs }
 import ./helpers/clients { secretary, signed_in, wait_signed_in }
 import ./helpers/fixtures { in_september, september }
+import ./helpers/steps { amend, as_it_stands, cast, saved_costs, saved_paper, starting }
 import ./main { play_on }
 import ./points
 import ./reminders { expect_reminded }
-import ./voting { cast, saved_paper }
+import ./voting
 
 with scenarios, test_tabs
 

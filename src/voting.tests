@@ -2,48 +2,15 @@ import calls { ExportCall }
 import tasks
 import test_tabs { BrowserTab, css, role }
 import server/scenarios { TestClient, anonymous, becomes_true, kill, start, wait }
-import ./drafts { open_ballot }
 import ./helpers/clients { greenkeeper, invited, joined, member, secretary, wait_signed_in }
-import ./helpers/fixtures { autumn, in_september, may, paper_of, september, spring, voting_time }
+import ./helpers/fixtures { autumn, in_september, may, paper_of, september, voting_time }
+import ./helpers/scenes { play_autumn, play_spring }
+import ./helpers/steps { cast, first_vote, open_ballot, saved_paper, vote }
 import ./helpers/tabs { Press, press, spread }
 import ./main { play }
 import ./people
 
 with scenarios
-
-pub fn own(voter: TestClient, number: Int) -> OwnPaper {
-  voter.send(Server.voting.numbered(number)).own else panic("they have no vote")
-}
-
-pub fn saved_paper(voter: TestClient, number: Int) -> Paper { own(voter, number).paper }
-
-pub fn cast(voter: TestClient, number: Int, paper: Paper) {
-  _ = voter.send(Server.voting.save(number, Edit.of(saved_paper(voter, number), paper)))
-}
-
-// Each pair is a day in April and its points.
-pub fn vote(voter: TestClient, number: Int, marks: [(Int, Int)]) {
-  cast(voter, number, paper_of(marks))
-}
-
-pub fn first_vote(marks: [(Int, Int)]) -> ExportCall<Paper> {
-  Server.voting.save(1, Edit.of(paper_of([]), paper_of(marks)))
-}
-
-// Plays a scene in which the spring ballot is open, as number 1.
-pub fn play_spring(scene: fn()) {
-  play(() => {
-    open_ballot(secretary(), spring())
-    scene()
-  })
-}
-
-pub fn play_autumn(scene: fn()) {
-  play(() => {
-    open_ballot(secretary(), autumn())
-    scene()
-  })
-}
 
 test "a member may revise their paper, and spend all that they hold but no more" {
   play_spring(() => {
