@@ -11,10 +11,7 @@ import ./drafts { DraftBallot }
 import ./helpers/clients { greenkeeper, invited, joined, member, secretary }
 import ./helpers/fixtures { in_september, light_tining, paper_of, september, spring, voting_time }
 import ./helpers/scenes { play_autumn, play_spring }
-import ./helpers/steps {
-  amend, cast, drafted, first_vote, load_and_count_sample, open_another, open_ballot, starting,
-  vote,
-}
+import ./helpers/steps { amend, cast, drafted, first_vote, load_and_count_sample, open_another, open_ballot, starting, vote }
 import ./main { play }
 import ./people
 import ./voting

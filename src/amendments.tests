@@ -1,10 +1,13 @@
 import tasks
 import test_tabs { BrowserTab, css }
 import server/scenarios { TestClient, anonymous, checkpoint, kill, start, stored_rows, wait }
-import ./announcements { only_letter }
 import ./club
-import ./helpers/clients { five_members, greenkeeper, joined, secretary, signed_in, wait_signed_in }
+import ./drafts
+import ./helpers/clients {
+  five_members, five_names, greenkeeper, joined, secretary, signed_in, wait_signed_in,
+}
 import ./helpers/fixtures { autumn, in_september, march, september, voting_time }
+import ./helpers/inbox { all_letters, only_letter, paragraphs, subject }
 import ./helpers/scenes { five_papers, play_autumn, play_counted }
 import ./helpers/steps {
   amend, as_it_stands, cast, drafted, open_another, own, saved_costs, saved_paper, starting,
@@ -12,7 +15,6 @@ import ./helpers/steps {
 import ./helpers/tabs { rows }
 import ./main { play }
 import ./voting
-import ./drafts
 
 with scenarios, test_tabs
 
@@ -321,7 +323,7 @@ test "the form says why it's refused, and nothing is posted or mailed" {
     tab.click("Post the amendment")
     expect tab.has_text(css(".field-error, .form-error"), why)
     wait(20s)
-    expect listed(keeper).is_empty() and since.outgoing_calls("MAIL").is_empty()
+    expect listed(keeper).is_empty() and all_letters(since).is_empty()
   })
 }
 
@@ -365,7 +367,9 @@ test "a lost reply posts only once, and the secretary's older form is refused an
     expect hers.count(css(".form-error")) == 1
     expect hers.has_text(css(".standing"), "Wednesday 8 September 2027")
       and hers.has_text(css(".standing"), "Waterlogged greens")
-    expect listed(keeper).size == 1 and only_letter(since)[3] == "Reason: Waterlogged greens"
+    wait(20s)
+    expect listed(keeper).size == 1
+    expect paragraphs(only_letter(since, five_names))[2] == "Reason: Waterlogged greens"
 
     // Having seen his, she can still overrule it.
     hers.click("Post the amendment")
@@ -418,7 +422,9 @@ test "whoever cast the only paper, the others are shown and mailed the same" {
         shown.push(other.open_tab("/").screen())
       }
 
-      worlds.push(shown + only_letter(since))
+      wait(20s)
+      letter = only_letter(since, five_names)
+      worlds.push(shown + [subject(letter)] + paragraphs(letter))
       open_another()
       expect own(voters[voter], 2).allowance == held
     })

@@ -5,23 +5,21 @@ import server/scenarios {
 import ../share/plan { Plan }
 import ../share/terms { Terms }
 import ./ballots
+import ./drafts
 import ./helpers/clients {
   five_names, greenkeeper, invited, joined, member, secretary, wait_signed_in,
 }
 import ./helpers/fixtures { autumn, in_september, light_tining, september, spring, voting_time }
+import ./helpers/inbox {
+  all_letters, expect_reminded, is_reminder, letters_to, only_letter, paragraphs, subject,
+}
+import ./helpers/relay { Meanwhile, is_complete, take_letter }
 import ./helpers/scenes { play_autumn, play_counted, play_spring }
 import ./helpers/steps { amend, cast, drafted, open_another, open_ballot, starting, vote }
 import ./main { play }
 import ./people
-import ./reminders { Meanwhile, expect_reminded, is_complete, is_reminder, take_letter }
-import ./drafts
 
 with scenarios
-
-fn letters_to(name: Str, since: Checkpoint) -> List<Text> {
-  wait(20s)
-  since.outgoing_calls("MAIL {name}@example.com").map(call => call.body)
-}
 
 test "a member is told when voting closes, by the club's clock, and then the result" {
   play(() => {
@@ -29,8 +27,9 @@ test "a member is told when voting closes, by the club's clock, and then the res
     since = checkpoint()
     _ = office.send(Server.drafts.open_voting(drafted(office, spring()), 2h, :real))
     vote(ann, 1, [(6, 10)])
-    wait(voting_time)
-    [opening, reminder, result] = letters_to("ann", since) else panic("there should be three")
+    wait(voting_time + 20s)
+    [opening, reminder, result] =
+      letters_to("ann", since).map(letter => letter.body) else panic("there should be three")
     expect opening.contains("Wednesday 3 March at 12:00")
       and opening.contains("https://app.example/ballots/1")
     expect reminder.contains("Wednesday 3 March at 12:00")
@@ -46,7 +45,7 @@ test "everyone gets the same letter, whether or not they voted or were credited"
     wait(26h)  // until the reminders have gone, which reminders.tests compares
     (since, is_withdrawn) = (checkpoint(), each(false, true))
     if is_withdrawn { secretary().send(Server.ballots.withdraw(1, "Frost")) }
-    wait(voting_time)
+    wait(voting_time + 1m)
     news = if is_withdrawn {
       "This ballot has been withdrawn: Frost"
     } else {
@@ -55,7 +54,7 @@ test "everyone gets the same letter, whether or not they voted or were credited"
 
     for name in ["ann", "bo", "greenkeeper"] {
       [letter] = letters_to(name, since) else panic("there should be one")
-      expect letter.lines().filter(line => not line.is_blank()).join(" | ")
+      expect paragraphs(letter).join(" | ")
         == "Spring aeration | {news} | https://app.example/ballots/1 | The Golf Club"
     }
   })
@@ -70,17 +69,17 @@ test "a letter that waits for the relay is the same, however many have voted mea
     open_ballot(keeper, light_tining())
     for voter in voters[..turnout] { cast(voter, 1, in_september([(6, 70), (20, 30)])) }
     wait(24h)
-    expect since.outgoing_calls("MAIL").is_empty()
+    expect all_letters(since).is_empty()
 
     set_peer("smtp", :ok)
     wait(1h)
-    expect since.outgoing_calls("MAIL").size == 5 + 4
+    expect all_letters(since).size == 5 + 4
     expect_reminded(since, ["ann", "bo", "cy", "secretary"])
     for name in ["ann", "bo", "cy", "greenkeeper", "secretary"] {
-      others = since.outgoing_calls("MAIL {name}@example.com").filter(it => not is_reminder(it))
+      others = letters_to(name, since).filter(it => not is_reminder(it))
       [letter] = others else panic("there should be one")
-      expect letter.header("subject") == "Greens aeration: voting is open"
-      expect letter.body.lines().filter(line => not line.is_blank()) == [
+      expect subject(letter) == "Greens aeration: voting is open"
+      expect paragraphs(letter) == [
         "Light tining",
         "Put your points on the days that you most want smooth greens. Voting closes on Wednesday 3 March at 10:00.",
         "https://app.example/ballots/1",
@@ -96,7 +95,8 @@ test "members hear of a withdrawal, but not applicants or those who have left" {
     secretary().send(Server.people.set_disabled(leaver_id, true))
     since = checkpoint()
     secretary().send(Server.ballots.withdraw(1, "Frost"))
-    expect letters_to("ann", since) is [letter] and letter.contains("withdrawn: Frost")
+    wait(1m)
+    expect letters_to("ann", since) is [letter] and letter.body.contains("withdrawn: Frost")
     expect letters_to("mal", since).is_empty() and letters_to("bo", since).is_empty()
   })
 }
@@ -107,22 +107,9 @@ test "nobody is mailed about a practice ballot" {
     secretary().send(Server.club.load_sample())
     amend(secretary(), :called_off, number: 2)
     secretary().send(Server.ballots.withdraw(3, "Frost"))
+    wait(20s)
     expect letters_to("secretary", since).is_empty()
   })
-}
-
-// Checks that the club got one letter each, all alike, and returns its subject and its paragraphs.
-pub fn only_letter(since: Checkpoint, members: [Str] = five_names) -> List<Text> {
-  wait(20s)
-  letters = (members + ["greenkeeper", "secretary"]).map(name => {
-    [letter] = since.outgoing_calls("MAIL {name}@example.com") else panic("there should be one")
-    paragraphs = letter.body.lines().filter(line => not line.is_blank())
-    [letter.header("subject")] + paragraphs.map(line => Text(line))
-  })
-
-  expect since.outgoing_calls("MAIL").size == letters.size
-  expect letters.all(letter => letter == letters[0])
-  letters[0]
 }
 
 test "an amendment is mailed to the same people as a result, with what stands and the reason" {
@@ -132,8 +119,10 @@ test "an amendment is mailed to the same people as a result, with what stands an
     since = checkpoint()
     expect amend(keeper, starting(september(6))) fails _
     amend(keeper, starting(september(8)), reason: "Waterlogged greens")
-    expect only_letter(since) == [
-      "Greens aeration: notice amended",
+    wait(20s)
+    letter = only_letter(since, five_names)
+    expect subject(letter) == "Greens aeration: notice amended"
+    expect paragraphs(letter) == [
       "Autumn aeration",
       "The date of the work now stands as Wednesday 8 September 2027, with smooth greens again on Saturday 18 September 2027.",
       "Reason: Waterlogged greens",
@@ -154,7 +143,9 @@ test "a letter that calls the work off says whether the credits have moved" {
     wait(1m)
     since = checkpoint()
     amend(keeper, :called_off)
-    expect only_letter(since)[2..5] == ["The work has been called off.", "Reason: Rain", credits]
+    wait(20s)
+    expect paragraphs(only_letter(since, five_names))[1..4]
+      == ["The work has been called off.", "Reason: Rain", credits]
   })
 }
 
@@ -180,7 +171,7 @@ test "of the letters that wait for the relay, only the one that still stands is 
     wait(24h)
     set_peer("smtp", :ok)
     wait(1h)
-    expect only_letter(since, members: ["ann"])[2] == news
+    expect paragraphs(only_letter(since, ["ann"]))[1] == news
   })
 }
 
@@ -188,10 +179,6 @@ test "of the letters that wait for the relay, only the one that still stands is 
 
 const withdrawn = "Greens aeration: ballot withdrawn"
 const opened = "Greens aeration: voting is open"
-
-fn subjects(name: Str, since: Checkpoint) -> List<Text> {
-  since.outgoing_calls("MAIL {name}@example.com").map(letter => letter.header("subject"))
-}
 
 // The autumn ballot is open and its letters have gone. The scene is given everyone on the roll.
 fn play_mailed(people: Int, scene: fn([Text])) {
@@ -229,7 +216,9 @@ test "after an outage, everyone hears of a withdrawal before the opening that fo
     wait(back_after)
     set_peer("smtp", :ok)
     wait(10m)
-    for name in everyone { expect subjects(name, since) == [withdrawn, opened] }
+    for name in everyone {
+      expect letters_to(name, since).map(subject) == [withdrawn, opened]
+    }
   })
 }
 
@@ -244,8 +233,10 @@ test "an address that the relay keeps refusing holds up nobody else's letters" {
     set_peer("smtp", :ok)
     set_peer_behavior("smtp", Behavior { response: :status(status), path: "golfer0@example.com" })
     wait(10m)
-    expect subjects("golfer0", since).is_empty()
-    for name in everyone[1..] { expect subjects(name, since) == [withdrawn, opened] }
+    expect letters_to("golfer0", since).is_empty()
+    for name in everyone[1..] {
+      expect letters_to(name, since).map(subject) == [withdrawn, opened]
+    }
   })
 }
 
@@ -265,7 +256,7 @@ test "nobody is called to a vote that closed while the server and the relay were
     })
 
     for name in ["ann", "bo", "secretary"] {
-      expect subjects(name, since) == ["Greens aeration: the result"]
+      expect letters_to(name, since).map(subject) == ["Greens aeration: the result"]
     }
   })
 }
@@ -322,7 +313,7 @@ fn play_out(events: [(Event, Pause)]) -> List<Ending> {
 }
 
 fn ballot_of(letter: OutgoingCall) -> Int {
-  link = letter.body.lines().first_where(line => line.contains("/ballots/")) else panic("no link")
+  link = paragraphs(letter).first_where(line => line.contains("/ballots/")) else panic("no link")
   link.cut_last('/').1?.to_int() else panic("no number")
 }
 
@@ -335,24 +326,23 @@ test "however letters are held up, none calls to a vote that's over, and no with
     since = checkpoint()
     endings = play_out([(Event.next_step, 5), (:relay_fails, 0)] + events)
     for name in ["ann", "bo", "secretary"] {
-      letters = since.outgoing_calls("MAIL {name}@example.com")
+      letters = letters_to(name, since)
       for i, letter in letters {
-        (subject, number) = (letter.header("subject"), ballot_of(letter))
-        if subject == opened or is_reminder(letter) {
+        number = ballot_of(letter)
+        if subject(letter) == opened or is_reminder(letter) {
           expect letter.at <= endings[number - 1].at.ms()
         }
 
-        if subject == withdrawn {
+        if subject(letter) == withdrawn {
           expect letters[..i].all(
-            earlier => ballot_of(earlier) <= number or earlier.header("subject") == withdrawn
+            earlier => ballot_of(earlier) <= number or subject(earlier) == withdrawn
           )
         }
       }
 
       for i, ending in endings {
-        expect ending.is_withdrawal == letters.any(
-          letter => ballot_of(letter) == i + 1 and letter.header("subject") == withdrawn
-        )
+        expect ending.is_withdrawal
+          == letters.any(letter => ballot_of(letter) == i + 1 and subject(letter) == withdrawn)
       }
     }
   })
@@ -368,7 +358,7 @@ test "whatever fails as a withdrawal and an opening go, the opening comes last" 
     simulate(() => wait(5s))
     wait(1h)
     for name in everyone {
-      got = subjects(name, since)
+      got = letters_to(name, since).map(subject)
       expect got.first() == withdrawn and got.last() == opened and got == got.sorted()
     }
   })
@@ -403,7 +393,7 @@ test "a letter is given up after three days of relay failure, and then holds up 
     open_ballot(secretary(), Terms { ..autumn(), closes_at: Clock.now() + 240h })
     wait(1m)
     for name in everyone {
-      expect subjects(name, since) == expected + [withdrawn, opened]
+      expect letters_to(name, since).map(subject) == expected + [withdrawn, opened]
     }
   })
 }

@@ -7,14 +7,9 @@ import ./ballots { Notice }
 import ./club
 import ./count { Totals }
 import ./helpers/clients { five_members, greenkeeper, invited, member, secretary, wait_signed_in }
-import ./helpers/fixtures {
-  april, in_september, light_tining, paper_of, september, spring, voting_time,
-}
+import ./helpers/fixtures { april, in_september, light_tining, paper_of, september, spring, voting_time }
 import ./helpers/scenes { play_spring }
-import ./helpers/steps {
-  ann_and_bo_vote, cast, first_vote, load_and_count_sample, open_another, open_ballot, own,
-  saved_costs, vote,
-}
+import ./helpers/steps { ann_and_bo_vote, cast, first_vote, load_and_count_sample, open_another, open_ballot, own, saved_costs, vote }
 import ./helpers/tabs { rows }
 import ./main { play }
 import ./people

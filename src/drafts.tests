@@ -6,6 +6,7 @@ import ./ballots
 import ./club
 import ./helpers/clients { greenkeeper, member, secretary, wait_signed_in }
 import ./helpers/fixtures { april, autumn, closing, march, may, spring, voting_time }
+import ./helpers/inbox { all_letters }
 import ./helpers/steps { drafted, kind_shown, load_and_count_sample, open_ballot }
 import ./helpers/tabs { Press, press, sign_in_by_form }
 import ./main { play }
@@ -77,7 +78,7 @@ test "a draft that closes a minute too soon stays a draft, and nothing else happ
       and e.message.contains("at least 48 hours away")
     wait_signed_in(voting_time, [keeper, ann])
     expect keeper.send(Server.drafts.list()) == [draft.value]
-    expect since.outgoing_calls("MAIL").is_empty()
+    expect all_letters(since).is_empty()
     expect ann.send(Server.points.statement()) == statement
   })
 }
@@ -298,7 +299,7 @@ test "a practice ballot doesn't open as a real one, if the sample is cleared bef
     tab.click("Open voting")
     tab.set_network(:ok)
     wait(20s)
-    expect keeper.send(Server.ballots.list()).is_empty() and since.outgoing_calls("MAIL").is_empty()
+    expect keeper.send(Server.ballots.list()).is_empty() and all_letters(since).is_empty()
     expect tab.screen().contains("would now be real")
     expect keeper.send(Server.drafts.list()) == [draft.value]
 
@@ -306,7 +307,7 @@ test "a practice ballot doesn't open as a real one, if the sample is cleared bef
     tab.click("Open voting")
     wait(20s)
     expect tab.has_text(css("hgroup .eyebrow"), "Ballot No. 1")
-    expect since.outgoing_calls("MAIL").size == 3
+    expect all_letters(since).size == 3
   })
 }
 
@@ -347,7 +348,7 @@ test "an opening that races the clearing of the sample is practice, or is refuse
 
       wait(20s)
       expect keeper.send(Server.ballots.list()).is_empty()
-        and since.outgoing_calls("MAIL").is_empty()
+        and all_letters(since).is_empty()
     })
   })
 }

@@ -5,19 +5,22 @@ import server/scenarios {
 import ../share/terms { Terms, UtcOffset }
 import ./ballots
 import ./club
+import ./drafts
 import ./helpers/clients { greenkeeper, id_of, joined, member, secretary, signed_in }
 import ./helpers/fixtures { autumn, closing, in_september, march }
+import ./helpers/inbox {
+  all_letters, expect_reminded, is_reminder, letters_to, only_letter, paragraphs, subject,
+}
+import ./helpers/relay { Meanwhile, is_complete, take_letter }
 import ./helpers/scenes { play_autumn }
 import ./helpers/steps { cast, drafted, open_ballot }
 import ./main { play }
 import ./people
-import ./drafts
 import ./voting
 
 with scenarios
 
 const voters: List<Text> = ["ann", "bo", "secretary"]
-const everyone: List<Text> = ["ann", "bo", "greenkeeper", "secretary"]
 
 // Waits for this time in March, by UTC.
 fn wait_until(day: Int, time: Duration) { wait(march(day).start_of_day() + time - Clock.now()) }
@@ -31,33 +34,6 @@ fn play_open(utc_offset: UtcOffset = 0s, scene: fn(Checkpoint)) {
     wait(1m)
     scene(checkpoint())
   })
-}
-
-pub fn is_reminder(letter: OutgoingCall) -> Bool {
-  letter.header("subject") == "Greens aeration: voting closes soon"
-}
-
-// Checks that the only reminders since then were one to each of these people.
-pub fn expect_reminded(since: Checkpoint, names: [Text]) {
-  for name in names {
-    expect since.outgoing_calls("MAIL {name}@example.com").count(is_reminder) == 1
-  }
-
-  expect since.outgoing_calls("MAIL").count(is_reminder) == names.size
-}
-
-// Checks that the only mail since then was one letter to each person, with this subject.
-fn expect_only(since: Checkpoint, subject: Str) {
-  for name in everyone {
-    expect since.outgoing_calls("MAIL {name}@example.com").map(it => it.header("subject"))
-      == ["Greens aeration: {subject}"]
-  }
-
-  expect since.outgoing_calls("MAIL").size == everyone.size
-}
-
-fn paragraphs(letter: OutgoingCall) -> List<Text> {
-  letter.body.lines().filter(line => not line.is_blank()).map(line => Text(line))
 }
 
 fn wording(closing: Str, number: Int = 1) -> List<Text> {
@@ -75,14 +51,14 @@ test "those with a vote are reminded 24 hours before closing, and given that by 
     each((0s, "Wednesday 3 March at 10:00"), (2h, "Wednesday 3 March at 12:00"))
   play_open(utc_offset: utc_offset, since => {
     wait_until(2, 9h + 59m + 59s)
-    expect since.outgoing_calls("MAIL").is_empty()
+    expect all_letters(since).is_empty()
     wait_until(2, 10h + 1m)
     expect_reminded(since, voters)
-    for letter in since.outgoing_calls("MAIL") { expect paragraphs(letter) == wording(closing) }
+    for letter in all_letters(since) { expect paragraphs(letter) == wording(closing) }
 
     reminded = checkpoint()
     wait_until(3, 10h + 5m)
-    expect_only(reminded, "the result")
+    expect subject(only_letter(reminded, ["ann", "bo"])) == "Greens aeration: the result"
   })
 }
 
@@ -93,7 +69,7 @@ test "the same reminders go to the same people, whoever has voted" {
     for name in voters[..turnout] { cast(signed_in(name), 1, in_september([(7, 20)])) }
     wait_until(2, 10h + 5m)
     expect_reminded(since, voters)
-    for letter in since.outgoing_calls("MAIL") {
+    for letter in all_letters(since) {
       expect paragraphs(letter) == wording("Wednesday 3 March at 10:00")
     }
   })
@@ -163,7 +139,7 @@ test "if the server is down until after closing, there's just the result" {
       wait(20s)
     })
 
-    expect_only(since, "the result")
+    expect subject(only_letter(since, ["ann", "bo"])) == "Greens aeration: the result"
   })
 }
 
@@ -173,7 +149,7 @@ test "reminders go when the relay is back, even in the last minutes" {
     wait_until(2, 9h)
     set_peer("smtp", :down)
     wait_until(day, back_at)
-    expect since.outgoing_calls("MAIL").is_empty()
+    expect all_letters(since).is_empty()
     set_peer("smtp", :ok)
     wait(2m)
     expect_reminded(since, voters)
@@ -190,7 +166,8 @@ test "if the ballot ends while the relay is down, there's just the letter that s
     wait_until(if is_withdrawn { 2 } else { 3 }, 12h)
     set_peer("smtp", :ok)
     wait_until(4, 12h)
-    expect_only(since, if is_withdrawn { "ballot withdrawn" } else { "the result" })
+    news = if is_withdrawn { "ballot withdrawn" } else { "the result" }
+    expect subject(only_letter(since, ["ann", "bo"])) == "Greens aeration: {news}"
   })
 }
 
@@ -203,7 +180,7 @@ test "a withdrawn ballot has no reminder, and the next has its own" {
     expect_reminded(since, [])
     wait_until(4, 18h + 1m)
     expect_reminded(since, voters)
-    for letter in since.outgoing_calls("MAIL").filter(is_reminder) {
+    for letter in all_letters(since).filter(is_reminder) {
       expect paragraphs(letter) == wording("Friday 5 March at 18:00", number: 2)
     }
   })
@@ -216,7 +193,7 @@ test "a practice ballot's last day passes with no mail" {
     office.send(Server.club.load_sample())
     wait(office.send(Server.voting.numbered(3)).ballot.terms.closes_at + 1h - Clock.now())
     expect secretary().send(Server.voting.numbered(3)).ballot.stage is :counted(_)
-    expect since.outgoing_calls("MAIL").is_empty()
+    expect all_letters(since).is_empty()
   })
 }
 
@@ -256,11 +233,9 @@ test "whatever fails as the reminders go, nobody gets two, or loses one unless t
     wait_until(2, 10h - 1s)
     simulate(() => wait(3s))
     wait(1h)
-    for name in voters {
-      expect since.outgoing_calls("MAIL {name}@example.com").count(is_reminder) <= 1
-    }
+    for name in voters { expect letters_to(name, since).count(is_reminder) <= 1 }
 
-    sent = since.outgoing_calls("MAIL").count(is_reminder)
+    sent = all_letters(since).count(is_reminder)
     expect sent == voters.size or since.was_logged("may have been lost")
   })
 }
@@ -290,18 +265,6 @@ fn play_relay(day: Int, time: Duration, scene: fn()) {
   })
 }
 
-// Answers the server's commands, and returns all that it then sends of the letter.
-pub fn take_letter() -> Text {
-  for (answer, command) in [("220", "EHLO"), ("250", "MAIL"), ("250", "RCPT"), ("250", "DATA")] {
-    expect write_bytes("relay", "{answer} ok\r\n", 2m).body.starts_with(command)
-  }
-
-  write_bytes_until("relay", "354 go on\r\n", 1m, reply => is_complete(reply.body)).body
-}
-
-// A relay discards a letter that lacks its last line.
-pub fn is_complete(letter: Str) -> Bool { letter.ends_with("\r\n.\r\n") }
-
 test "a reminder that's refused after its last line is sent again" {
   refusal = each("421 closing", "451 try later", "554 not today")
   play_relay(2, 11h, () => {
@@ -311,8 +274,6 @@ test "a reminder that's refused after its last line is sent again" {
     expect is_complete(take_letter())
   })
 }
-
-pub type Meanwhile = nothing | withdrawal | closing
 
 test "a reminder isn't completed if its ballot ends while the relay is slow to start" {
   meanwhile = each(Meanwhile.nothing, :withdrawal, :closing)

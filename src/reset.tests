@@ -5,7 +5,7 @@ import ../share/terms { Terms }
 import ./account
 import ./helpers/clients { id_of, joined, secretary, signed_in }
 import ./helpers/fixtures { autumn, in_september, march }
-import ./helpers/inbox { mailed_code }
+import ./helpers/inbox { all_letters, mailed_code }
 import ./helpers/steps { cast, open_ballot }
 import ./helpers/tabs { join_by_form, sign_in_by_form }
 import ./main { play }
@@ -73,8 +73,7 @@ test "someone whose invitation has lapsed gets a new link, and votes" with scena
     since = checkpoint()
     _ = ask_for_link("bo@example.com")
     tab = open_tab("/reset#{mailed_code("bo", since)}")
-    expect since.outgoing_calls("MAIL")[0]
-      .contains("another at https://app.example/forgot-password")
+    expect all_letters(since)[0].contains("another at https://app.example/forgot-password")
     tab.type("Password", "a-password")
     tab.click("Set password")
     tab.click("Sign in with it")
@@ -105,7 +104,7 @@ test "someone who is disabled, or no longer invited, is treated as an unknown ad
     since = checkpoint()
     expect ask_for_link("bo@example.com") == ask_for_link("nobody@example.com")
     wait(1m)
-    expect since.outgoing_calls("MAIL").is_empty()
+    expect all_letters(since).is_empty()
   })
 }
 
@@ -142,7 +141,7 @@ test "whatever has become of her invitation, asking leaves her a link that works
           asked = checkpoint()
           anonymous().send(Server.reset.send_link(" Bo@Example.com "))
           wait(20s)
-          expect asked.outgoing_calls("MAIL").size == if is_too_soon { 0 } else { 1 }
+          expect all_letters(asked).size == if is_too_soon { 0 } else { 1 }
         }
         :minutes_pass => wait(6m + 5s)
         :days_pass => wait(100h)
@@ -172,7 +171,7 @@ test "of several requests at once, an invitee is sent one link" with scenarios {
     simulate(only: [], () => {
       _ = tasks.map_index(3, _ => anonymous().post_call(Server.reset.send_link("bo@example.com")))
       wait(20s)
-      expect since.outgoing_calls("MAIL").size == 1
+      expect all_letters(since).size == 1
     })
   })
 }

@@ -6,9 +6,9 @@ import ../share/plan { Plan }
 import ../share/terms { Terms, TieRule }
 import ./helpers/clients { member, secretary, signed_in }
 import ./helpers/fixtures { april, spring, voting_time }
+import ./helpers/inbox { expect_reminded }
 import ./helpers/steps { amend, open_ballot, saved_costs, starting, vote }
 import ./main { play }
-import ./reminders { expect_reminded }
 
 with scenarios
 

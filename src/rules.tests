@@ -7,10 +7,10 @@ import server/scenarios { Checkpoint, start, wait }
 import ./ballots { Notice }
 import ./helpers/clients { secretary, signed_in, wait_signed_in }
 import ./helpers/fixtures { in_september, september }
+import ./helpers/inbox { expect_reminded }
 import ./helpers/steps { amend, as_it_stands, cast, saved_costs, saved_paper, starting }
 import ./main { play_on }
 import ./points
-import ./reminders { expect_reminded }
 import ./voting
 
 with scenarios, test_tabs
