@@ -9,9 +9,13 @@ import ./ballots
 import ./club
 import ./drafts { DraftBallot }
 import ./helpers/clients { greenkeeper, invited, joined, member, secretary }
-import ./helpers/fixtures { in_september, light_tining, paper_of, september, spring, voting_time }
+import ./helpers/fixtures {
+  blank_paper, in_april, in_september, light_tining, september, spring, voting_time,
+}
 import ./helpers/scenes { play_autumn, play_spring }
-import ./helpers/steps { amend, cast, drafted, first_vote, load_and_count_sample, open_another, open_ballot, starting, vote }
+import ./helpers/steps {
+  amend, cast, drafted, first_vote, load_and_count_sample, open_another, open_ballot, starting,
+}
 import ./main { play }
 import ./people
 import ./voting
@@ -50,19 +54,19 @@ test "before closing, nobody else can tell that Ann has voted" {
     _ = worlds.secretly(
       owner: ann,
       outsiders: [bo, keeper, office, anonymous()],
-      () => ann.post_call(first_vote([(6, 60), (27, 40)])),
+      () => ann.post_call(first_vote(in_april([(6, 60), (27, 40)]))),
     )
-    for outsider in [bo, keeper, office] { _ = outsider.post_call(first_vote([(6, 10)])) }
+    for outsider in [bo, keeper, office] { _ = outsider.post_call(first_vote(in_april([(6, 10)]))) }
     try_the_desk([bo, keeper, office])
   })
 }
 
 test "before closing, nobody else can tell that Ann has revised her paper or taken it back" {
   set_time_limit(5m)
-  (first, second) = (paper_of([(6, 60), (27, 40)]), each(paper_of([(20, 5)]), paper_of([])))
+  (first, second) = (in_april([(6, 60), (27, 40)]), each(in_april([(20, 5)]), blank_paper))
   two_worlds.run(play_spring, worlds => {
     (ann, outsiders) = (member("ann"), [member("bo"), greenkeeper(), secretary()])
-    _ = ann.send(Server.voting.save(1, Edit.of(paper_of([]), first)))
+    _ = ann.send(first_vote(first))
     _ = worlds.secretly(
       owner: ann,
       outsiders,
@@ -80,9 +84,9 @@ test "nobody else can ever tell that Ann voted in a ballot that was withdrawn" {
     _ = worlds.secretly(
       owner: ann,
       outsiders: [bo, keeper, office],
-      () => ann.post_call(first_vote([(6, 50), (20, 10), (27, 40)])),
+      () => ann.post_call(first_vote(in_april([(6, 50), (20, 10), (27, 40)]))),
     )
-    vote(bo, 1, [(6, 10)])
+    cast(bo, 1, in_april([(6, 10)]))
     keeper.send(Server.ballots.withdraw(1, "Frost"))
     if is_followed { open_another() }
     skip_the_voting([ann, bo, keeper, office])
@@ -101,10 +105,10 @@ test "a ballot with fewer than five papers tells others only which date won" {
     _ = worlds.secretly_either(
       owner: ann,
       outsiders,
-      () => ann.post_call(Server.voting.save(1, Edit.of(paper_of([]), alone))),
+      () => ann.post_call(first_vote(alone)),
       () => {
         for other in others { cast(other, 1, tying) }
-        ann.post_call(Server.voting.save(1, Edit.of(paper_of([]), tying)))
+        ann.post_call(first_vote(tying))
       },
     )
     skip_the_voting(outsiders + [ann])
@@ -123,8 +127,8 @@ test "amending a small ballot tells nobody whose paper it credits, or by how muc
     _ = worlds.secretly_either(
       owner: cy,
       outsiders,
-      () => cy.post_call(Server.voting.save(1, Edit.of(paper_of([]), cys))),
-      () => bo.post_call(Server.voting.save(1, Edit.of(paper_of([]), bos))),
+      () => cy.post_call(first_vote(cys)),
+      () => bo.post_call(first_vote(bos)),
     )
     skip_the_voting(outsiders + [cy])
     amend(keeper, starting(september(8)), reason: "Waterlogged greens")
@@ -148,8 +152,8 @@ test "with five papers, an amendment tells nobody the total for its period" {
     _ = worlds.secretly_either(
       owner: ann,
       outsiders: [others[0], keeper, office],
-      () => ann.post_call(Server.voting.save(1, Edit.of(paper_of([]), eighth))),
-      () => ann.post_call(Server.voting.save(1, Edit.of(paper_of([]), seventh))),
+      () => ann.post_call(first_vote(eighth)),
+      () => ann.post_call(first_vote(seventh)),
     )
     skip_the_voting([ann, others[0], keeper, office])
     amend(keeper, starting(september(8)))
@@ -166,10 +170,10 @@ test "after closing, nobody else can tell which days Ann chose" {
     _ = worlds.secretly_either(
       owner: ann,
       outsiders,
-      () => ann.post_call(first_vote([(6, 50), (20, 10), (27, 40)])),
-      () => ann.post_call(first_vote([(7, 25), (8, 25), (17, 10), (30, 40)])),
+      () => ann.post_call(first_vote(in_april([(6, 50), (20, 10), (27, 40)]))),
+      () => ann.post_call(first_vote(in_april([(7, 25), (8, 25), (17, 10), (30, 40)]))),
     )
-    vote(bo, 1, [(6, 10)])
+    cast(bo, 1, in_april([(6, 10)]))
     skip_the_voting(outsiders + [ann])
     open_another()
     try_the_desk(outsiders)
@@ -179,7 +183,8 @@ test "after closing, nobody else can tell which days Ann chose" {
 test "after closing, nobody can tell whether it was Ann or Bo who voted and was credited" {
   set_time_limit(5m)
   two_worlds.run(play_spring, worlds => {
-    (ann, bo, voting) = (member("ann"), member("bo"), first_vote([(6, 50), (20, 10), (27, 40)]))
+    (ann, bo, voting) =
+      (member("ann"), member("bo"), first_vote(in_april([(6, 50), (20, 10), (27, 40)])))
     outsiders = [member("cy"), greenkeeper(), secretary()]
     _ = worlds.secretly_either(
       owner: ann,
@@ -199,18 +204,18 @@ test "after closing, there's no trace of a paper that was revised or taken back"
   two_worlds.run(play_spring, worlds => {
     (ann, bo) = (member("ann"), member("bo"))
     others = ["cy", "di", "ed", "flo"].map(name => member(name))
-    for other in others { vote(other, 1, [(13, 10)]) }
+    for other in others { cast(other, 1, in_april([(13, 10)])) }
     outsiders = [others[0], greenkeeper(), secretary()]
     _ = worlds.secretly_either(
       owner: ann,
       outsiders,
       () => {
-        vote(bo, 1, [(20, 100)])
-        vote(bo, 1, [])
-        vote(ann, 1, [(27, 100)])
-        ann.post_call(Server.voting.save(1, Edit.of(paper_of([(27, 100)]), paper_of([(6, 30)]))))
+        cast(bo, 1, in_april([(20, 100)]))
+        cast(bo, 1, blank_paper)
+        cast(ann, 1, in_april([(27, 100)]))
+        ann.post_call(Server.voting.save(1, Edit.of(in_april([(27, 100)]), in_april([(6, 30)]))))
       },
-      () => ann.post_call(first_vote([(7, 30)])),
+      () => ann.post_call(first_vote(in_april([(7, 30)]))),
     )
     skip_the_voting(outsiders + [ann])
     try_the_desk(outsiders)
@@ -226,8 +231,8 @@ test "counting a practice ballot early, and clearing it, don't tell which days A
     _ = worlds.secretly_either(
       owner: ann,
       outsiders: [keeper, office],
-      () => ann.post_call(Server.voting.save(4, Edit.of(paper_of([]), paper_of([(6, 30)])))),
-      () => ann.post_call(Server.voting.save(4, Edit.of(paper_of([]), paper_of([(7, 30)])))),
+      () => ann.post_call(Server.voting.save(4, Edit.of(blank_paper, in_april([(6, 30)])))),
+      () => ann.post_call(Server.voting.save(4, Edit.of(blank_paper, in_april([(7, 30)])))),
     )
     keeper.send(Server.club.count_sample_now(4))
     for reader in [ann, keeper, office] { _ = reader.send(Server.voting.numbered(4)) }
@@ -306,7 +311,7 @@ fn set_up_users(name: Str) -> Customer {
   _ = drafted(keeper, Terms { ..terms, tie_rule: :latest })
   keeper.send(Server.ballots.withdraw(number, "Frost"))
   open_ballot(keeper, terms)
-  vote(voter, number + 1, [(6, 10)])
+  cast(voter, number + 1, in_april([(6, 10)]))
 
   Customer {
     people: [voter],

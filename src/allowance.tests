@@ -5,9 +5,11 @@ import ./amendments { Proposal }
 import ./ballots { Notice }
 import ./drafts
 import ./helpers/clients { member, secretary, signed_in, wait_signed_in }
-import ./helpers/fixtures { in_september, march, september, spring, voting_time }
+import ./helpers/fixtures { in_april, in_september, march, september, spring, voting_time }
 import ./helpers/scenes { play_autumn, play_counted, play_spring }
-import ./helpers/steps { amend, ann_and_bo_vote, as_it_stands, cast, drafted, open_another, own, saved_costs, starting, vote }
+import ./helpers/steps {
+  amend, ann_and_bo_vote, as_it_stands, cast, drafted, open_another, own, saved_costs, starting,
+}
 import ./points
 
 with scenarios
@@ -20,9 +22,9 @@ test "spoiled points can be spent in the next ballot, but unspent ones can't" {
     wait_signed_in(voting_time, [ann, bo])
     open_another()
     expect held(ann, 1) == 100 and held(ann, 2) == 125 and held(bo, 2) == 100
-    vote(ann, 2, [(6, 125)])
-    expect vote(ann, 2, [(6, 126)]) fails e and e.message.contains("you hold 125")
-    expect vote(bo, 2, [(6, 101)]) fails e and e.message.contains("you hold 100")
+    cast(ann, 2, in_april([(6, 125)]))
+    expect cast(ann, 2, in_april([(6, 126)])) fails e and e.message.contains("you hold 125")
+    expect cast(bo, 2, in_april([(6, 101)])) fails e and e.message.contains("you hold 100")
   })
 }
 
@@ -31,7 +33,7 @@ test "a credit lasts for one ballot, whether or not it's spent" {
     (ann, _) = ann_and_bo_vote()
     wait_signed_in(voting_time, [ann])
     open_another()
-    if each(true, false) { vote(ann, 2, [(6, 125)]) }
+    if each(true, false) { cast(ann, 2, in_april([(6, 125)])) }
     wait_signed_in(voting_time + 1m, [ann])
     open_another()
     expect held(ann, 3) == 100
@@ -43,8 +45,8 @@ test "carried points that are spoiled again are carried again" {
     (ann, bo) = ann_and_bo_vote()
     wait_signed_in(voting_time, [ann, bo])
     open_another()
-    vote(ann, 2, [(13, 125)])
-    for rival in [bo, member("cy")] { vote(rival, 2, [(27, 100)]) }
+    cast(ann, 2, in_april([(13, 125)]))
+    for rival in [bo, member("cy")] { cast(rival, 2, in_april([(27, 100)])) }
     wait_signed_in(voting_time + 1m, [ann])
     open_another()
     expect held(ann, 3) == 225
@@ -69,7 +71,7 @@ test "a withdrawn ballot neither uses up a credit nor adds to it" {
     (ann, _) = ann_and_bo_vote()
     wait_signed_in(voting_time, [ann])
     open_another()
-    vote(ann, 2, [(13, 125)])
+    cast(ann, 2, in_april([(13, 125)]))
     secretary().send(Server.ballots.withdraw(2, "Frost"))
     open_another()
     expect held(ann, 3) == 125
@@ -135,7 +137,7 @@ test "once the next ballot has opened, an amendment moves no credit, and a paper
   play_counted((keeper, voters) => {
     amend(keeper, starting(september(8)))
     open_another()
-    vote(voters[2], 2, [(6, 200)])
+    cast(voters[2], 2, in_april([(6, 200)]))
     amend(keeper, each(Plan.called_off, starting(september(20))))
     expect credits(voters) == [0, 30, 100, 50, 10]
     expect voters.map(voter => held(voter, 2)) == [100, 130, 200, 150, 110]

@@ -9,13 +9,15 @@ import ./drafts
 import ./helpers/clients {
   five_names, greenkeeper, invited, joined, member, secretary, wait_signed_in,
 }
-import ./helpers/fixtures { autumn, in_september, light_tining, september, spring, voting_time }
+import ./helpers/fixtures {
+  autumn, in_april, in_september, light_tining, september, spring, voting_time,
+}
 import ./helpers/inbox {
   all_letters, expect_reminded, is_reminder, letters_to, only_letter, paragraphs, subject,
 }
 import ./helpers/relay { Meanwhile, is_complete, take_letter }
 import ./helpers/scenes { play_autumn, play_counted, play_spring }
-import ./helpers/steps { amend, cast, drafted, open_another, open_ballot, starting, vote }
+import ./helpers/steps { amend, cast, drafted, open_another, open_ballot, starting }
 import ./main { play }
 import ./people
 
@@ -26,7 +28,7 @@ test "a member is told when voting closes, by the club's clock, and then the res
     (ann, office) = (member("ann"), secretary())
     since = checkpoint()
     _ = office.send(Server.drafts.open_voting(drafted(office, spring()), 2h, :real))
-    vote(ann, 1, [(6, 10)])
+    cast(ann, 1, in_april([(6, 10)]))
     wait(voting_time + 20s)
     [opening, reminder, result] =
       letters_to("ann", since).map(letter => letter.body) else panic("there should be three")
@@ -41,7 +43,7 @@ test "a member is told when voting closes, by the club's clock, and then the res
 test "everyone gets the same letter, whether or not they voted or were credited" {
   play_spring(() => {
     (ann, _, _) = (member("ann"), member("bo"), greenkeeper())
-    vote(ann, 1, [(6, 50), (20, 10), (27, 40)])
+    cast(ann, 1, in_april([(6, 50), (20, 10), (27, 40)]))
     wait(26h)  // until the reminders have gone, which reminders.tests compares
     (since, is_withdrawn) = (checkpoint(), each(false, true))
     if is_withdrawn { secretary().send(Server.ballots.withdraw(1, "Frost")) }

@@ -7,9 +7,14 @@ import ./ballots { Notice }
 import ./club
 import ./count { Totals }
 import ./helpers/clients { five_members, greenkeeper, invited, member, secretary, wait_signed_in }
-import ./helpers/fixtures { april, in_september, light_tining, paper_of, september, spring, voting_time }
+import ./helpers/fixtures {
+  april, blank_paper, in_april, in_september, light_tining, september, spring, voting_time,
+}
 import ./helpers/scenes { play_spring }
-import ./helpers/steps { ann_and_bo_vote, cast, first_vote, load_and_count_sample, open_another, open_ballot, own, saved_costs, vote }
+import ./helpers/steps {
+  ann_and_bo_vote, cast, first_vote, load_and_count_sample, open_another, open_ballot, own,
+  saved_costs,
+}
 import ./helpers/tabs { rows }
 import ./main { play }
 import ./people
@@ -28,9 +33,9 @@ fn totals(reader: TestClient) -> Totals { notice(reader)?.totals else panic("non
 test "at closing, each member's last paper is counted" {
   play_spring(() => {
     (ann, bo) = (member("ann"), member("bo"))
-    vote(ann, 1, [(20, 100)])
-    vote(ann, 1, [(6, 40), (13, 25), (27, 35)])
-    vote(bo, 1, [(20, 10), (28, 15)])
+    cast(ann, 1, in_april([(20, 100)]))
+    cast(ann, 1, in_april([(6, 40), (13, 25), (27, 35)]))
+    cast(bo, 1, in_april([(20, 10), (28, 15)]))
     wait_signed_in(voting_time - 1m, [bo])
     expect notice(secretary()) is none
     wait(1m)
@@ -43,7 +48,7 @@ test "each of forty members' papers is counted once" {
   play_spring(() => {
     // No two papers are alike, so one that's lost can't be made up for by one that's repeated.
     for n in 1..=40 {
-      vote(member("golfer{n}"), 1, [(6, n), (13, 1), (20, 50 - n), (27, 25)])
+      cast(member("golfer{n}"), 1, in_april([(6, n), (13, 1), (20, 50 - n), (27, 25)]))
     }
 
     wait(voting_time)
@@ -59,7 +64,7 @@ test "a count finds thousands of papers, and none from the ballots on either sid
   for number in [1, 2, 3, 20] {
     db.ballots.insert(number, Ballot { terms: spring(), stage: :open })
     for n in 0..2500 {
-      marks = paper_of([(6, number), (27, 1 + n % 50)])
+      marks = in_april([(6, number), (27, 1 + n % 50)])
       db.papers.insert((number, "golfer {n}"), Private("golfer {n}", SavedPaper { marks }))
     }
   }
@@ -74,7 +79,7 @@ test "a count finds thousands of papers, and none from the ballots on either sid
 test "a ballot that closes while the server is down is counted when it starts" {
   play_spring(() => {
     ann = member("ann")
-    vote(ann, 1, [(6, 40)])
+    cast(ann, 1, in_april([(6, 40)]))
     kill()
     wait(voting_time + 2h)
     start([])
@@ -91,7 +96,11 @@ test "of the papers that race the closing time, just those that were accepted ar
     simulate(only: [], () => {
       accepted = tasks.map_index(voters.size, i => {
         wait(1ms * i)
-        if voters[i].post_call(first_vote([(6, 1 << i)])).status() == 200 { 1 << i } else { 0 }
+        if voters[i].post_call(first_vote(in_april([(6, 1 << i)]))).status() == 200 {
+          1 << i
+        } else {
+          0
+        }
       })
 
       wait(5s)
@@ -103,7 +112,7 @@ test "of the papers that race the closing time, just those that were accepted ar
 test "disabling a member doesn't take their paper out of the count" {
   play_spring(() => {
     (ann, ann_id) = invited("ann")
-    vote(ann, 1, [(6, 40)])
+    cast(ann, 1, in_april([(6, 40)]))
     secretary().send(Server.people.set_disabled(ann_id, true))
     wait(voting_time)
     expect saved_costs() == [40, 0, 0]
@@ -113,7 +122,7 @@ test "disabling a member doesn't take their paper out of the count" {
 test "giving a member another role costs them neither their paper nor their credit" {
   play_spring(() => {
     ((ann, ann_id), office) = (invited("ann"), secretary())
-    vote(ann, 1, [(6, 40), (20, 15), (27, 30)])
+    cast(ann, 1, in_april([(6, 40), (20, 15), (27, 30)]))
     office.send(Server.people.set_role(ann_id, each(:applicant, :greenkeeper, :secretary)))
     wait_signed_in(voting_time, [ann, office])
     expect saved_costs() == [40, 15, 30]
@@ -129,7 +138,7 @@ test "an earlier ballot's papers aren't counted again" {
     (ann, _) = ann_and_bo_vote()
     wait_signed_in(voting_time, [ann])
     open_another()
-    vote(ann, 2, [(20, 7)])
+    cast(ann, 2, in_april([(20, 7)]))
     wait(voting_time + 1m)
     expect saved_costs(2) == [0, 7, 0]
   })
@@ -144,7 +153,7 @@ test "a notice lists the dates in order, each with its own cost, however they we
       tie_rule: :latest,
     })
 
-    for voter in five_members() { vote(voter, 1, [(6, 2), (20, 2), (27, 6)]) }
+    for voter in five_members() { cast(voter, 1, in_april([(6, 2), (20, 2), (27, 6)])) }
     wait_signed_in(voting_time, [office])
     expect totals(office).charges.map(charge => (charge.start.day, charge.cost))
       == [(5, 10), (12, 10), (26, 30)]
@@ -190,7 +199,7 @@ test "a small ballot's notice has only its winner, whether it's real or practice
     (1, in_september([(6, 70), (20, 30)]), 13),
     (1, in_september([(6, 10)]), 13),
     (4, in_september([(6, 70), (20, 30)]), 13),
-    (0, in_september([]), 6),
+    (0, blank_paper, 6),
   )
   is_practice = each(false, true)
   play(() => {
@@ -217,7 +226,7 @@ test "a small ballot's notice has only its winner, whether it's real or practice
 test "at closing, the paper on a member's screen gives way to the notice" with test_tabs {
   play_spring(() => {
     voters = five_members()
-    for voter in voters { vote(voter, 1, [(6, 6), (13, 5), (27, 10)]) }
+    for voter in voters { cast(voter, 1, in_april([(6, 6), (13, 5), (27, 10)])) }
     wait_signed_in(voting_time - 1m, voters[..1])
     tab = voters[0].open_tab("/")
     expect tab.is_visible("Save my paper")
@@ -256,7 +265,7 @@ test "beside the notice, each member sees what became of their own days" with te
 
 test "the notice gives the turnout, and says when the tie rule has decided" with test_tabs {
   play_spring(() => {
-    for voter in five_members() { vote(voter, 1, [(6, 9), (20, 2), (27, 2)]) }
+    for voter in five_members() { cast(voter, 1, in_april([(6, 9), (20, 2), (27, 2)])) }
     wait(voting_time)
     tab = secretary().open_tab("/")
     expect tab.has_text(css(".closing"), "5 papers having been returned")

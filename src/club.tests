@@ -4,7 +4,7 @@ import ../share/paper { Mark, Paper }
 import ./ballots
 import ./count { Totals }
 import ./helpers/clients { greenkeeper, joined, member, secretary }
-import ./helpers/fixtures { paper_of, spring, voting_time }
+import ./helpers/fixtures { blank_paper, spring, voting_time }
 import ./helpers/scenes { play_spring }
 import ./helpers/steps { open_ballot, own, saved_costs }
 import ./main { play }
@@ -111,7 +111,7 @@ test "the secretary can't work out a practice paper by taking away the sample's 
     with_ann = practice_notice(office, () => {
       starts = ann.send(Server.ballots.list())[0].terms.starts
       paper: Paper = [Mark { day: starts[0], points: 37 }, Mark { day: starts[2], points: 11 }]
-      _ = ann.send(Server.voting.save(3, Edit.of(paper_of([]), paper)))
+      _ = ann.send(Server.voting.save(3, Edit.of(blank_paper, paper)))
     })
 
     expect List.filled_by(4, i => with_ann.charges[i].cost - rehearsal.charges[i].cost)

@@ -1,15 +1,15 @@
-import ./helpers/fixtures { april, paper_of, spring }
+import ./helpers/fixtures { april, in_april, spring }
 
 fn costs(count: Count) -> List<Int> { count.charges.map(charge => charge.cost) }
 
 test "a day in two recovery periods is charged to both, and the cheapest date wins" {
-  count = of(spring(), [paper_of([(6, 40), (13, 25), (27, 35)]), paper_of([(20, 10), (28, 15)])])
+  count = of(spring(), [in_april([(6, 40), (13, 25), (27, 35)]), in_april([(20, 10), (28, 15)])])
   expect costs(count) == [65, 35, 50]
   expect count.winner == Charge { start: april(12), cost: 35 } and count.papers == 2
 }
 
 test "a recovery period has its first and last days, and not the days beside them" {
-  edges = paper_of([(4, 1), (5, 2), (14, 4), (15, 8), (21, 16), (22, 32)])
+  edges = in_april([(4, 1), (5, 2), (14, 4), (15, 8), (21, 16), (22, 32)])
   expect costs(of(spring(), [edges])) == [2 + 4, 4 + 8 + 16, 0]
 }
 
@@ -20,7 +20,7 @@ test "the tie rule chooses only among the cheapest, in whatever order they were 
     recovery_days: 2,
   }
 
-  papers = [paper_of([(5, 9), (12, 3), (19, 3), (26, 9)])]
+  papers = [in_april([(5, 9), (12, 3), (19, 3), (26, 9)])]
   expect of(terms, papers).winner.start == april(12)
   expect of(Terms { ..terms, tie_rule: :latest }, papers).winner.start == april(19)
 }

@@ -347,8 +347,7 @@ test "an opening that races the clearing of the sample is practice, or is refuse
       })
 
       wait(20s)
-      expect keeper.send(Server.ballots.list()).is_empty()
-        and all_letters(since).is_empty()
+      expect keeper.send(Server.ballots.list()).is_empty() and all_letters(since).is_empty()
     })
   })
 }

@@ -4,9 +4,9 @@ import server/scenarios { TestClient, wait }
 import ./ballots
 import ./closing
 import ./helpers/clients { greenkeeper, member, secretary, wait_signed_in }
-import ./helpers/fixtures { paper_of, spring, voting_time }
+import ./helpers/fixtures { in_april, spring, voting_time }
 import ./helpers/scenes { play_spring }
-import ./helpers/steps { ann_and_bo_vote, open_another, vote }
+import ./helpers/steps { ann_and_bo_vote, cast, open_another }
 import ./helpers/tabs { rows, spread }
 import ./main { play }
 import ./state { SavedPaper }
@@ -18,10 +18,10 @@ fn three_ballots() -> TestClient {
   (ann, _) = ann_and_bo_vote()
   wait_signed_in(voting_time, [ann])
   open_another()
-  vote(ann, 2, [(13, 7)])
+  cast(ann, 2, in_april([(13, 7)]))
   secretary().send(Server.ballots.withdraw(2, "Frost"))
   open_another()
-  vote(ann, 3, [(13, 110)])
+  cast(ann, 3, in_april([(13, 110)]))
   ann
 }
 
@@ -106,7 +106,7 @@ test "a long history's statement is right and soon ready, however seldom ballots
   for number in 1..=50_000 {
     // Every date would spoil `points` of Ann's.
     points = 1 + number % 47
-    marks = paper_of([(13, points), (27, points)])
+    marks = in_april([(13, points), (27, points)])
     db.papers.insert((number, "ann"), Private("ann", SavedPaper { marks }))
     if number % counted_one_in == 0 {
       db.ballots.insert(number, Ballot { terms: spring(), stage: :open })

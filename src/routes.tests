@@ -5,9 +5,9 @@ import server/scenarios { TestClient, checkpoint, kill, start, wait }
 import ../share/plan { Plan }
 import ../share/terms { Terms, TieRule }
 import ./helpers/clients { member, secretary, signed_in }
-import ./helpers/fixtures { april, spring, voting_time }
+import ./helpers/fixtures { april, blank_paper, in_april, spring, voting_time }
 import ./helpers/inbox { expect_reminded }
-import ./helpers/steps { amend, open_ballot, saved_costs, starting, vote }
+import ./helpers/steps { amend, cast, open_ballot, saved_costs, starting }
 import ./main { play }
 
 with scenarios
@@ -120,7 +120,7 @@ test "season after season, the server agrees with a plain model" (seasons: Seaso
 
       var papers = List.filled(3, List<(Int, Int)>())
       for name in other_names[..season.others] {
-        vote(signed_in(name), number, [(14, 1), (27, 1)])
+        cast(signed_in(name), number, in_april([(14, 1), (27, 1)]))
         papers.push([(14, 1), (27, 1)])
       }
 
@@ -135,18 +135,18 @@ test "season after season, the server agrees with a plain model" (seasons: Seaso
             banks_points =
               marks.any(mark => start_days.all(day => cost([mark], day, recovery_days) > 0))
             if marks.sum(mark => mark.1) > 100 + carried[who] {
-              expect vote(golfers[who], number, marks) fails e
+              expect cast(golfers[who], number, in_april(marks)) fails e
                 and e.message.ends_with("you hold {100 + carried[who]}.")
             } else if banks_points {
-              expect vote(golfers[who], number, marks) fails e
+              expect cast(golfers[who], number, in_april(marks)) fails e
                 and e.message.contains("bumpy whichever date wins")
             } else {
-              vote(golfers[who], number, marks)
+              cast(golfers[who], number, in_april(marks))
               papers[who] = marks
             }
           }
           :take_back(golfer) => {
-            vote(golfers[Int(golfer)], number, [])
+            cast(golfers[Int(golfer)], number, blank_paper)
             papers[Int(golfer)].clear()
           }
           :restart => {

@@ -1,7 +1,7 @@
 // These tests break each rule in `State.rules` on purpose. The mutations never do, so nothing else
 // would notice if a rule were weakened or removed.
 import ../share/period { Period }
-import ./helpers/fixtures { april, autumn, closing, in_september, march, paper_of, spring }
+import ./helpers/fixtures { april, autumn, closing, in_april, in_september, march, spring }
 
 fn club(stage: Stage = :open) -> State {
   var club = State {}
@@ -101,7 +101,7 @@ test "a ballot that has ended never changes" {
 // Puts these points on 6 April, without any of the mutation's checks.
 fn mark(edit db: State, number: Int, member_id: Str, points: Int) {
   db.papers.put((number, member_id), Private(member_id, SavedPaper {
-    marks: paper_of([(6, points)]),
+    marks: in_april([(6, points)]),
   }))
 }
 
@@ -124,7 +124,7 @@ test "only a member has a paper, and only they can change it" {
 test "a paper is filed under its owner, since the count couldn't open it otherwise" {
   before = club()
   var after = copy before
-  after.papers.put((1, "ann"), Private("bo", SavedPaper { marks: paper_of([(6, 5)]) }))
+  after.papers.put((1, "ann"), Private("bo", SavedPaper { marks: in_april([(6, 5)]) }))
   expect not rules.only_own_papers(before, after, "ann", :member)
 }
 
@@ -152,7 +152,7 @@ test "no points go on a day that every date spoils" {
 }
 
 fn true_count() -> Stage {
-  :counted(count.of(spring(), [paper_of([(6, 30)]), paper_of([(6, 20)])]))
+  :counted(count.of(spring(), [in_april([(6, 30)]), in_april([(6, 20)])]))
 }
 
 test "no real ballot is counted before it closes, or withdrawn after" {
@@ -168,7 +168,7 @@ test "no real ballot is counted before it closes, or withdrawn after" {
 }
 
 test "a result is the count of the ballot's papers" {
-  without_bo = Stage.counted(count.of(spring(), [paper_of([(6, 30)])]))
+  without_bo = Stage.counted(count.of(spring(), [in_april([(6, 30)])]))
   expect not is_allowed(
     club_with_papers(),
     :secretary,

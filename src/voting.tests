@@ -3,9 +3,11 @@ import tasks
 import test_tabs { BrowserTab, css, role }
 import server/scenarios { TestClient, anonymous, becomes_true, kill, start, wait }
 import ./helpers/clients { greenkeeper, invited, joined, member, secretary, wait_signed_in }
-import ./helpers/fixtures { autumn, in_september, may, paper_of, september, voting_time }
+import ./helpers/fixtures {
+  autumn, blank_paper, in_april, in_september, may, september, voting_time,
+}
 import ./helpers/scenes { play_autumn, play_spring }
-import ./helpers/steps { cast, first_vote, open_ballot, saved_paper, vote }
+import ./helpers/steps { cast, first_vote, open_ballot, saved_paper }
 import ./helpers/tabs { Press, press, spread }
 import ./main { play }
 import ./people
@@ -15,11 +17,11 @@ with scenarios
 test "a member may revise their paper, and spend all that they hold but no more" {
   play_spring(() => {
     ann = member("ann")
-    vote(ann, 1, [(6, 60), (13, 40)])
-    vote(ann, 1, [(27, 100)])
-    expect vote(ann, 1, [(6, 1), (27, 100)]) fails e
+    cast(ann, 1, in_april([(6, 60), (13, 40)]))
+    cast(ann, 1, in_april([(27, 100)]))
+    expect cast(ann, 1, in_april([(6, 1), (27, 100)])) fails e
       and e.message == "That comes to 101 points, and you hold 100."
-    expect saved_paper(ann, 1) == paper_of([(27, 100)])
+    expect saved_paper(ann, 1) == in_april([(27, 100)])
   })
 }
 
@@ -27,7 +29,7 @@ test "points can't go on a day that no date would spoil" {
   play_spring(() => {
     ann = member("ann")
     for day in [4, 22, 25] {
-      expect vote(ann, 1, [(day, 5)]) fails e and e.message.contains("only go on days")
+      expect cast(ann, 1, in_april([(day, 5)])) fails e and e.message.contains("only go on days")
     }
   })
 }
@@ -47,8 +49,8 @@ test "points can go on the first and last days of each recovery period" {
   play_spring(() => {
     ann = member("ann")
     edges: Paper =
-      paper_of([(5, 1), (12, 2), (14, 3), (21, 4), (26, 5)]) + [Mark { day: may(5), points: 85 }]
-    expect ann.send(Server.voting.save(1, Edit.of(paper_of([]), edges))) == edges
+      in_april([(5, 1), (12, 2), (14, 3), (21, 4), (26, 5)]) + [Mark { day: may(5), points: 85 }]
+    expect ann.send(first_vote(edges)) == edges
 
     beyond: Paper = [Mark { day: may(6), points: 1 }]
     expect ann.send(Server.voting.save(1, Edit.of(edges, beyond))) fails e
@@ -74,7 +76,7 @@ test "a forged paper with negative points, or with a day twice, is refused" {
 
 test "the greenkeeper, an applicant and a visitor have no vote" {
   play_spring(() => {
-    voting = first_vote([(6, 10)])
+    voting = first_vote(in_april([(6, 10)]))
     expect greenkeeper().send(voting) fails e and e.message == "Only members have a vote."
     expect joined("mal").send(voting) fails e and e.kind is :forbidden
     expect anonymous().send(voting) fails e and e.kind is :signed_out
@@ -84,13 +86,13 @@ test "the greenkeeper, an applicant and a visitor have no vote" {
 test "someone who loses their vote can't change their paper until they're admitted again" {
   play_spring(() => {
     ((ann, ann_id), office) = (invited("ann"), secretary())
-    vote(ann, 1, [(6, 40)])
-    revising = Server.voting.save(1, Edit.of(paper_of([(6, 40)]), paper_of([(27, 100)])))
+    cast(ann, 1, in_april([(6, 40)]))
+    revising = Server.voting.save(1, Edit.of(in_april([(6, 40)]), in_april([(27, 100)])))
     office.send(Server.people.set_role(ann_id, each(:applicant, :greenkeeper)))
     expect ann.send(revising) fails e and e.kind is :forbidden
 
     office.send(Server.people.set_role(ann_id, :member))
-    expect ann.send(revising) == paper_of([(27, 100)])
+    expect ann.send(revising) == in_april([(27, 100)])
   })
 }
 
@@ -98,11 +100,11 @@ test "a paper can be revised until closing, and not after" {
   play_spring(() => {
     ann = member("ann")
     wait_signed_in(voting_time - 1m, [ann])
-    vote(ann, 1, [(6, 10)])
+    cast(ann, 1, in_april([(6, 10)]))
     wait(1m)
-    expect vote(ann, 1, [(6, 20)]) fails e and e.message.contains("Voting has closed")
-    expect vote(ann, 1, []) fails e and e.message.contains("Voting has closed")
-    expect saved_paper(ann, 1) == paper_of([(6, 10)])
+    expect cast(ann, 1, in_april([(6, 20)])) fails e and e.message.contains("Voting has closed")
+    expect cast(ann, 1, blank_paper) fails e and e.message.contains("Voting has closed")
+    expect saved_paper(ann, 1) == in_april([(6, 10)])
   })
 }
 
@@ -110,7 +112,7 @@ test "of several devices that spend the same allowance at once, only one succeed
   play_spring(() => {
     ann = member("ann")
     simulate(only: [], () => {
-      replies = tasks.map_index(3, i => ann.post_call(first_vote([(6 + i, 100)])))
+      replies = tasks.map_index(3, i => ann.post_call(first_vote(in_april([(6 + i, 100)]))))
       expect replies.count(reply => reply.status() == 200) == 1
       expect spent(saved_paper(ann, 1)) == 100
     })
@@ -121,12 +123,12 @@ test "a paper outlasts a restart, and a repeat of its save doesn't undo a later 
   play_spring(() => {
     ann = member("ann")
     same_call = ann.with_header("idempotency-key", "first")
-    _ = same_call.send(first_vote([(6, 10)]))
-    vote(ann, 1, [(7, 30)])
+    _ = same_call.send(first_vote(in_april([(6, 10)])))
+    cast(ann, 1, in_april([(7, 30)]))
     kill()
     start([])
-    _ = same_call.send(first_vote([(6, 10)]))
-    expect saved_paper(ann, 1) == paper_of([(7, 30)])
+    _ = same_call.send(first_vote(in_april([(6, 10)])))
+    expect saved_paper(ann, 1) == in_april([(7, 30)])
   })
 }
 
@@ -149,7 +151,7 @@ test "a member marks days, sees what each date would cost them, and saves" with 
     tab.click("Clear Friday 30 April")
     tab.click("Save my paper")
     expect tab.is_visible("Saved. You can revise it until closing.")
-    expect saved_paper(ann, 1) == paper_of([(6, 23), (13, 10)])
+    expect saved_paper(ann, 1) == in_april([(6, 23), (13, 10)])
   })
 }
 
@@ -186,7 +188,7 @@ test "choosing a weekday places no points, and it can be unchosen" with test_tab
 test "a Tuesday regular spreads what's left, to the last point" with test_tabs {
   play_spring(() => {
     ann = member("ann")
-    vote(ann, 1, [(10, 3), (20, 5)])
+    cast(ann, 1, in_april([(10, 3), (20, 5)]))
     tab = ann.open_tab("/")
     spread(tab, ["Tuesday"])
     expect tab.is_visible("0 of 100 points left")
@@ -236,12 +238,12 @@ test "on a phone, Save works when the number just typed brings up that warning" 
   set_time_limit(2m)
   play_spring(() => {
     ann = member("ann")
-    vote(ann, 1, [(13, 20), (27, 30)])
+    cast(ann, 1, in_april([(13, 20), (27, 30)]))
     tab = ann.open_tab("/")
     tab.resize(390, 800)
     tab.type("Points on Tuesday 13 April", "30")
     tab.tap("Save my paper")
-    expect saved_paper(ann, 1) == paper_of([(13, 30), (27, 30)])
+    expect saved_paper(ann, 1) == in_april([(13, 30), (27, 30)])
   })
 }
 
@@ -252,12 +254,12 @@ test "one tap saves a typed number, whatever that changes on the screen" with te
   ((was, typed), width) = (each((20, 30), (30, 20), (20, 0), (30, 0), (20, 25)), each(390, 1280))
   play_spring(() => {
     ann = member("ann")
-    vote(ann, 1, [(13, was), (27, 30)])
+    cast(ann, 1, in_april([(13, was), (27, 30)]))
     tab = ann.open_tab("/")
     tab.resize(width, 800)
     tab.type("Points on Tuesday 13 April", "{typed}")
     tab.tap("Save my paper")
-    expect saved_paper(ann, 1) == paper_of([(13, typed), (27, 30)].filter(mark => mark.1 > 0))
+    expect saved_paper(ann, 1) == in_april([(13, typed), (27, 30)].filter(mark => mark.1 > 0))
   })
 }
 
@@ -267,7 +269,7 @@ test "Save stays still when a row goes, however near its end a narrow page is sc
   width = each(390, 700, 850)
   play_spring(() => {
     ann = member("ann")
-    vote(ann, 1, [(5, 1), (6, 1), (13, 1), (20, 1), (27, 1)])
+    cast(ann, 1, in_april([(5, 1), (6, 1), (13, 1), (20, 1), (27, 1)]))
     tab = ann.open_tab("/")
     tab.resize(width, 800)
     for (day, short_by) in [(6, 0.0), (13, 16.0), (20, 32.0), (27, 60.0)] {
@@ -284,25 +286,25 @@ test "Save stays still when a row goes, however near its end a narrow page is sc
 test "typing more than is left gives a day just what's left" with test_tabs {
   play_spring(() => {
     ann = member("ann")
-    vote(ann, 1, [(6, 30), (7, 5)])
+    cast(ann, 1, in_april([(6, 30), (7, 5)]))
     tab = ann.open_tab("/")
     tab.type("Points on Wednesday 7 April", "500")
     tab.click("Save my paper")
     expect tab.value("Points on Wednesday 7 April") == "70"
-    expect saved_paper(ann, 1) == paper_of([(6, 30), (7, 70)])
+    expect saved_paper(ann, 1) == in_april([(6, 30), (7, 70)])
   })
 }
 
 test "deleting a day's number takes its points off the paper" with test_tabs {
   play_spring(() => {
     ann = member("ann")
-    vote(ann, 1, [(6, 20), (7, 30)])
+    cast(ann, 1, in_april([(6, 20), (7, 30)]))
     tab = ann.open_tab("/")
     tab.type("Points on Tuesday 6 April", "")
     tab.click("Add points to Monday 5 April")
     tab.click("Save my paper")
     expect tab.is_visible("Saved. You can revise it until closing.")
-    expect saved_paper(ann, 1) == paper_of([(5, 5), (7, 30)])
+    expect saved_paper(ann, 1) == in_april([(5, 5), (7, 30)])
   })
 }
 
@@ -324,20 +326,20 @@ test "whatever is typed for a day is saved, refused with a reason, or visibly pu
   marks_another = each(false, true)
   play_spring(() => {
     ann = member("ann")
-    vote(ann, 1, [(6, 20), (7, 30)])
+    cast(ann, 1, in_april([(6, 20), (7, 30)]))
     tab = ann.open_tab("/")
     tab.type("Points on Tuesday 6 April", typed)
     if marks_another { tab.click("Add points to Wednesday 7 April") }
     tab.click("Save my paper")
     if meant is some(points) {
       marks = [(6, points), (7, if marks_another { 35 } else { 30 })]
-      expect saved_paper(ann, 1) == paper_of(marks.filter(mark => mark.1 > 0))
+      expect saved_paper(ann, 1) == in_april(marks.filter(mark => mark.1 > 0))
     } else if marks_another {
       expect tab.value("Points on Tuesday 6 April") == "20"
-      expect saved_paper(ann, 1) == paper_of([(6, 20), (7, 35)])
+      expect saved_paper(ann, 1) == in_april([(6, 20), (7, 35)])
     } else {
       expect tab.count(css(".field-error")) == 1
-      expect saved_paper(ann, 1) == paper_of([(6, 20), (7, 30)])
+      expect saved_paper(ann, 1) == in_april([(6, 20), (7, 30)])
     }
   })
 }
@@ -368,7 +370,7 @@ test "whatever is typed for a day, Enter does just what Save would" with test_ta
   play_spring(() => {
     outcomes = ["ann", "bo"].map(name => {
       voter = member(name)
-      vote(voter, 1, marks)
+      cast(voter, 1, in_april(marks))
       tab = voter.open_tab("/")
       if marks.size > 1 { tab.click("Add points to Wednesday 7 April") }
       tab.type("Points on Tuesday 6 April", typed)
@@ -386,7 +388,7 @@ test "each press of Clear takes away its own day, and no other" with test_tabs {
   play_spring(() => {
     ann = member("ann")
     var kept: List<Int> = [6, 13, 20, 27]
-    vote(ann, 1, kept.map(day => (day, day)))
+    cast(ann, 1, in_april(kept.map(day => (day, day))))
     tab = ann.open_tab("/")
     for row in [1, 2, 0, 0] {
       press(tab, "Clear Tuesday {kept.remove(row)} April", how)
@@ -404,7 +406,7 @@ test "a paper is saved whatever the network does" with test_tabs {
     tab.click("Save my paper")
     wait(45s)
     expect tab.is_visible("Saved. You can revise it until closing.")
-    expect saved_paper(ann, 1) == paper_of([(6, 5)])
+    expect saved_paper(ann, 1) == in_april([(6, 5)])
   })
 }
 
@@ -437,13 +439,13 @@ test "a paper from another device isn't overwritten until the member says so" wi
     ann = member("ann")
     tab = ann.open_tab("/")
     tab.click("Add points to Tuesday 6 April")
-    vote(ann, 1, [(27, 100)])
+    cast(ann, 1, in_april([(27, 100)]))
     wait(2s)
     tab.click("Save my paper")
-    expect saved_paper(ann, 1) == paper_of([(27, 100)])
+    expect saved_paper(ann, 1) == in_april([(27, 100)])
     tab.click("Keep mine")
     tab.click("Save my paper")
-    expect saved_paper(ann, 1) == paper_of([(6, 5)])
+    expect saved_paper(ann, 1) == in_april([(6, 5)])
   })
 }
 
@@ -452,11 +454,11 @@ test "Enter doesn't overwrite a paper from another device either" with test_tabs
     ann = member("ann")
     tab = ann.open_tab("/")
     for day in [6, 13] { tab.click("Add points to Tuesday {day} April") }
-    vote(ann, 1, [(27, 100)])
+    cast(ann, 1, in_april([(27, 100)]))
     wait(2s)
     tab.type("Points on Tuesday 6 April", each("0", "7"))
     tab.press("enter")
-    expect saved_paper(ann, 1) == paper_of([(27, 100)]) and tab.is_visible("Keep mine")
+    expect saved_paper(ann, 1) == in_april([(27, 100)]) and tab.is_visible("Keep mine")
   })
 }
 

@@ -41,8 +41,10 @@ pub fn autumn() -> Terms {
   Terms { ..spring(), title: "Autumn aeration", starts: [september(6), september(13)] }
 }
 
-// Each pair is a day in April and its points.
-pub fn paper_of(marks: [(Int, Int)]) -> Paper {
+pub const blank_paper: Paper = []
+
+// Each pair is a day of the month and its points.
+pub fn in_april(marks: [(Int, Int)]) -> Paper {
   marks.map(((day, points)) => Mark { day: april(day), points })
 }
 

@@ -15,4 +15,3 @@ pub fn take_letter() -> Text {
 
 // A relay discards a letter that lacks its last line.
 pub fn is_complete(letter: Str) -> Bool { letter.ends_with("\r\n.\r\n") }
-

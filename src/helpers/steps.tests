@@ -12,7 +12,7 @@ import ../drafts { BallotKind, DraftBallot }
 import ../state { Reason }
 import ../voting { OwnPaper }
 import ./clients { member, secretary }
-import ./fixtures { paper_of, spring, voting_time }
+import ./fixtures { blank_paper, in_april, spring, voting_time }
 
 // ## Opening
 
@@ -52,20 +52,16 @@ pub fn cast(voter: TestClient, number: Int, paper: Paper) {
   _ = voter.send(Server.voting.save(number, Edit.of(saved_paper(voter, number), paper)))
 }
 
-// Each pair is a day in April and its points.
-pub fn vote(voter: TestClient, number: Int, marks: [(Int, Int)]) {
-  cast(voter, number, paper_of(marks))
-}
-
-pub fn first_vote(marks: [(Int, Int)]) -> ExportCall<Paper> {
-  Server.voting.save(1, Edit.of(paper_of([]), paper_of(marks)))
+// The call that saves someone's first paper in ballot 1.
+pub fn first_vote(paper: Paper) -> ExportCall<Paper> {
+  Server.voting.save(1, Edit.of(blank_paper, paper))
 }
 
 // Returns Ann and Bo. 12 April will win, which spoils 25 of her points and none of his.
 pub fn ann_and_bo_vote() -> (TestClient, TestClient) {
   (ann, bo) = (member("ann"), member("bo"))
-  vote(ann, 1, [(6, 30), (13, 25), (27, 35)])
-  vote(bo, 1, [(28, 15)])
+  cast(ann, 1, in_april([(6, 30), (13, 25), (27, 35)]))
+  cast(bo, 1, in_april([(28, 15)]))
   (ann, bo)
 }
 
