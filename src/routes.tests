@@ -1,9 +1,10 @@
 // Plays generated seasons on the real server, beside a plain model of the brief. The claims each
 // cover one call, so this is what checks that the routes, the closing job and restarts fit
 // together.
-import server/scenarios { TestClient, checkpoint, kill, start, wait }
+import server/scenarios { Checkpoint, TestClient, checkpoint, kill, start, wait }
 import ../share/plan { Plan }
 import ../share/terms { Terms, TieRule }
+import ./ballots { PostedStage }
 import ./helpers/clients { member, secretary, signed_in }
 import ./helpers/fixtures { april, blank_paper, in_april, spring, voting_time }
 import ./helpers/inbox { expect_reminded }
@@ -51,6 +52,57 @@ data Season {
 
 type Seasons = List<Season> where 2 <= it.size <= 4
 
+test "season after season, the server agrees with a plain model" (seasons: Seasons) {
+  set_time_limit(2m)
+  play(() => {
+    for golfer in Golfer.all { _ = member(golfer.name) }
+    for name in other_names { _ = member(name) }
+    var model = Model {}
+    for season in seasons { play_season(edit model, season) }
+  })
+}
+
+fn play_season(edit model: Model, season: Season) {
+  since = checkpoint()
+  var voting = open_season(model.history.size + 1, season)
+  try_amendments(edit model, voting.number, season.amended_while_open)
+  let_others_vote(edit voting, season.others)
+  if season.steps_are_on_last_day { wait(voting_time - 23h) }
+  take_steps(edit voting, season.steps, model.carried)
+
+  if season.is_withdrawn {
+    secretary().send(Server.ballots.withdraw(voting.number, "Frost"))
+  }
+
+  wait(voting_time + 1m)
+  check_reminders(since, season)
+  ended = if season.is_withdrawn {
+    check_withdrawal(voting)
+  } else {
+    check_count(voting, season.tie_rule)
+  }
+
+  model.history.push(ended)
+  try_amendments(edit model, voting.number, season.amended_afterward)
+  if not season.is_withdrawn { model.carried = model.history[voting.number - 1].credits }
+  check_statements(model)
+}
+
+// ## The model
+
+// Each pair is a day in April and its points.
+type Marks = List<(Int, Int)>
+
+// The ballot that's open. The three golfers' papers come first, and are empty until they vote.
+data Voting { number: Int, recovery_days: Int, papers: List<Marks> }
+
+// A ballot that has ended. `credits` is saved, where the server works it out.
+data Ended { is_counted: Bool, papers: List<Marks>, work: (Int, Int)?, credits: List<Int> }
+
+// Points are followed for the three golfers and the first of the others, who often has the only
+// paper.
+data Model { history: List<Ended> = [], carried: List<Int> = [0, 0, 0, 0] }
+
 fn cost(marks: [(Int, Int)], start_day: Int, recovery_days: Int) -> Int {
   marks.sum(((day, points)) => if start_day <= day < start_day + recovery_days {
     points
@@ -59,22 +111,80 @@ fn cost(marks: [(Int, Int)], start_day: Int, recovery_days: Int) -> Int {
   })
 }
 
-// What the model keeps of a ballot that has ended. `credits` is saved, where the server works it
-// out.
-data Ended {
-  is_counted: Bool,
-  papers: List<List<(Int, Int)>>,
-  work: (Int, Int)?,
-  credits: List<Int>,
-}
-
-// These are for the three golfers and the first of the others, who often has the only paper.
-fn credits_for(papers: [List<(Int, Int)>], work: (Int, Int)?) -> List<Int> {
+fn credits_for(papers: [Marks], work: (Int, Int)?) -> List<Int> {
   (day, days) = work else return [0, 0, 0, 0]
   List.filled_by(4, who => if who < papers.size { cost(papers[who], day, days) } else { 0 })
 }
 
+// ## The steps of a season
+
+fn golfers() -> List<TestClient> { Golfer.all.map(golfer => signed_in(golfer.name)) }
+
+fn open_season(number: Int, season: Season) -> Voting {
+  recovery_days = if season.is_slow { 22 } else { 10 }
+  open_ballot(secretary(), Terms {
+    ..spring(),
+    recovery_days,
+    closes_at: Clock.now() + voting_time,
+    tie_rule: season.tie_rule,
+  })
+
+  Voting { number, recovery_days, papers: [[], [], []] }
+}
+
+fn let_others_vote(edit voting: Voting, others: Others) {
+  for name in other_names[..others] {
+    cast(signed_in(name), voting.number, in_april([(14, 1), (27, 1)]))
+    voting.papers.push([(14, 1), (27, 1)])
+  }
+}
+
+fn take_steps(edit voting: Voting, steps: [Step], carried: [Int]) {
+  voters = golfers()
+  for step in steps {
+    match step {
+      :send(golfer, lots) => {
+        who = Int(golfer)
+        marks = List.filled_by(4, i => (playing_days[i], 15 * lots[i])).filter(mark => mark.1 > 0)
+        if try_paper(voters[who], voting, marks, 100 + carried[who]) { voting.papers[who] = marks }
+      }
+      :take_back(golfer) => {
+        cast(voters[Int(golfer)], voting.number, blank_paper)
+        voting.papers[Int(golfer)].clear()
+      }
+      :restart => {
+        kill()
+        start([])
+      }
+    }
+  }
+}
+
+// Sends a paper, checks that it's refused just if the model says so, and returns whether it's
+// saved.
+fn try_paper(voter: TestClient, voting: Voting, marks: Marks, held: Int) -> Bool {
+  if marks.sum(mark => mark.1) > held {
+    expect cast(voter, voting.number, in_april(marks)) fails e
+      and e.message.ends_with("you hold {held}.")
+    return false
+  }
+
+  if marks.any(mark => start_days.all(day => cost([mark], day, voting.recovery_days) > 0)) {
+    expect cast(voter, voting.number, in_april(marks)) fails e
+      and e.message.contains("bumpy whichever date wins")
+    return false
+  }
+
+  cast(voter, voting.number, in_april(marks))
+  true
+}
+
 // `opened` is how many ballots have opened so far.
+fn try_amendments(edit model: Model, opened: Int, amendings: [Amending]) {
+  office = secretary()
+  for amending in amendings { try_amending(office, edit model.history, opened, amending) }
+}
+
 fn try_amending(office: TestClient, edit history: List<Ended>, opened: Int, amending: Amending) {
   (number, work) = (history.size - amending.lag, works[amending.work])
   if number < 1 { return }
@@ -98,109 +208,49 @@ fn try_amending(office: TestClient, edit history: List<Ended>, opened: Int, amen
   }
 }
 
-test "season after season, the server agrees with a plain model" (seasons: Seasons) {
-  set_time_limit(2m)
-  play(() => {
-    var office = secretary(), golfers = Golfer.all.map(golfer => member(golfer.name))
-    for name in other_names { _ = member(name) }
-    var carried: List<Int> = [0, 0, 0, 0], history = List<Ended>()
-    for index, season in seasons {
-      (number, recovery_days) = (index + 1, if season.is_slow { 22 } else { 10 })
-      since = checkpoint()
-      open_ballot(office, Terms {
-        ..spring(),
-        recovery_days,
-        closes_at: Clock.now() + voting_time,
-        tie_rule: season.tie_rule,
-      })
+fn check_reminders(since: Checkpoint, season: Season) {
+  is_reminded = season.steps_are_on_last_day or not season.is_withdrawn
+  expect_reminded(
+    since,
+    if is_reminded { other_names + ["ann", "bo", "cy", "secretary"] } else { [] },
+  )
+}
 
-      for amending in season.amended_while_open {
-        try_amending(office, edit history, number, amending)
-      }
+fn latest_stage() -> PostedStage {
+  secretary().send(Server.voting.latest())?.ballot.stage else panic("there's a ballot")
+}
 
-      var papers = List.filled(3, List<(Int, Int)>())
-      for name in other_names[..season.others] {
-        cast(signed_in(name), number, in_april([(14, 1), (27, 1)]))
-        papers.push([(14, 1), (27, 1)])
-      }
+fn check_withdrawal(voting: Voting) -> Ended {
+  expect latest_stage() == :withdrawn("Frost")
+  Ended { is_counted: false, papers: voting.papers, work: none, credits: [] }
+}
 
-      if season.steps_are_on_last_day { wait(voting_time - 23h) }
-      golfers = Golfer.all.map(golfer => signed_in(golfer.name))
-      for step in season.steps {
-        match step {
-          :send(golfer, lots) => {
-            who = Int(golfer)
-            marks =
-              List.filled_by(4, i => (playing_days[i], 15 * lots[i])).filter(mark => mark.1 > 0)
-            banks_points =
-              marks.any(mark => start_days.all(day => cost([mark], day, recovery_days) > 0))
-            if marks.sum(mark => mark.1) > 100 + carried[who] {
-              expect cast(golfers[who], number, in_april(marks)) fails e
-                and e.message.ends_with("you hold {100 + carried[who]}.")
-            } else if banks_points {
-              expect cast(golfers[who], number, in_april(marks)) fails e
-                and e.message.contains("bumpy whichever date wins")
-            } else {
-              cast(golfers[who], number, in_april(marks))
-              papers[who] = marks
-            }
-          }
-          :take_back(golfer) => {
-            cast(golfers[Int(golfer)], number, blank_paper)
-            papers[Int(golfer)].clear()
-          }
-          :restart => {
-            kill()
-            start([])
-          }
-        }
-      }
+fn check_count(voting: Voting, tie_rule: TieRule) -> Ended {
+  Voting { number, recovery_days, papers } = voting
+  costs = start_days.map(day => (day, papers.sum(marks => cost(marks, day, recovery_days))))
+  tied = costs.filter(one => costs.all(other => one.1 <= other.1))
+  (winner, _) = tied[if tie_rule is :earliest { 0 } else { tied.size - 1 }]
+  :counted(notice) = latest_stage() else panic("it isn't counted")
+  expect notice.winner.day == winner and saved_costs(number) == costs.map(it => it.1)
 
-      if season.is_withdrawn { secretary().send(Server.ballots.withdraw(number, "Frost")) }
-      wait(voting_time + 1m)
-      office = secretary()
-      golfers = Golfer.all.map(golfer => signed_in(golfer.name))
-      is_reminded = season.steps_are_on_last_day or not season.is_withdrawn
-      expect_reminded(
-        since,
-        if is_reminded { other_names + ["ann", "bo", "cy", "secretary"] } else { [] },
-      )
+  turnout = papers.count(marks => not marks.is_empty())
+  if turnout < 5 {
+    expect notice.totals is none
+  } else {
+    expect notice.totals is some(totals)
+      and totals.charges.map(charge => (Int(charge.start.day), charge.cost)) == costs
+      and totals.papers == turnout
+  }
 
-      shown = office.send(Server.voting.latest()) else panic("there's a ballot")
-      if season.is_withdrawn {
-        expect shown.ballot.stage == :withdrawn("Frost")
-        history.push(Ended { is_counted: false, papers, work: none, credits: [] })
-      } else {
-        costs = start_days.map(day => (day, papers.sum(marks => cost(marks, day, recovery_days))))
-        tied = costs.filter(one => costs.all(other => one.1 <= other.1))
-        (winner, _) = tied[if season.tie_rule is :earliest { 0 } else { tied.size - 1 }]
-        :counted(notice) = shown.ballot.stage else panic("it isn't counted")
-        expect notice.winner.day == winner and saved_costs(number) == costs.map(it => it.1)
-        turnout = papers.count(marks => not marks.is_empty())
-        if turnout < 5 {
-          expect notice.totals is none
-        } else {
-          expect notice.totals is some(totals)
-            and totals.charges.map(charge => (Int(charge.start.day), charge.cost)) == costs
-            and totals.papers == turnout
-        }
+  work = some((winner, recovery_days))
+  Ended { is_counted: true, papers, work, credits: credits_for(papers, work) }
+}
 
-        work = some((winner, recovery_days))
-        history.push(Ended { is_counted: true, papers, work, credits: credits_for(papers, work) })
-      }
-
-      for amending in season.amended_afterward {
-        try_amending(office, edit history, number, amending)
-      }
-
-      if not season.is_withdrawn { carried = history[index].credits }
-
-      for who, voter in golfers + [signed_in(other_names[0])] {
-        statement = voter.send(Server.points.statement())
-        expect statement.carried == carried[who]
-        expect statement.entries.reversed().map(entry => entry.credited)
-          == history.map(ended => if ended.is_counted { some(ended.credits[who]) } else { none })
-      }
-    }
-  })
+fn check_statements(model: Model) {
+  for who, voter in golfers() + [signed_in(other_names[0])] {
+    statement = voter.send(Server.points.statement())
+    expect statement.carried == model.carried[who]
+    expect statement.entries.reversed().map(entry => entry.credited)
+      == model.history.map(ended => if ended.is_counted { some(ended.credits[who]) } else { none })
+  }
 }
