@@ -43,6 +43,21 @@ test "nobody joins without the code that was mailed to their address" with scena
 
 fn shows_paper(tab: BrowserTab) -> Bool { tab.screen().contains("Points on Tuesday 7 September") }
 
+test "signing out hides her points, and ends the sign-in at once" with scenarios, test_tabs {
+  play_autumn(() => {
+    ann = member("ann")
+    cast(ann, 1, in_september([(7, 37)]))
+    tab = ann.open_tab("/")
+    expect tab.texts(css(".points")) == ["37"]
+    tab.click("Sign out")
+    expect not shows_paper(tab) and not tab.screen().contains("37")
+    expect tab.is_visible(
+      "On a shared computer, sign out when you've finished. Otherwise you stay signed in until 30 minutes after you last open a screen or save."
+    )
+    expect ann.send(Server.voting.latest()) fails e and e.kind is :signed_out
+  })
+}
+
 test "a page that's left open hides her paper after 30 minutes, and the paper still counts"
     with scenarios, test_tabs {
   set_time_limit(2m)
@@ -208,6 +223,34 @@ test "a page that can't hear from the server hides itself too, and keeps her uns
     sign_in_by_form(tab, "ann", "a-password")
     tab.click("Save my paper")
     expect saved_paper(signed_in("ann"), 1) == in_september([(6, 5), (7, 37)])
+  })
+}
+
+test "a page that was cut off comes back with no new sign-in, if that hasn't ended"
+    with scenarios, test_tabs {
+  set_time_limit(2m)
+  play_autumn(() => {
+    ann = member("ann")
+    tab = ann.open_tab("/")
+    wait(20m)
+    tab.click("Add points to Monday 6 September")
+    tab.click("Save my paper")
+    tab.click("Add points to Wednesday 8 September")
+    wait(5m)
+    tab.set_network(:offline)
+    wait(4m)
+    expect tab.is_visible("Save my paper")
+    wait(2m)
+    expect not tab.is_visible("Save my paper") and not tab.screen().contains("Points on")
+    expect tab.screen().contains("This page is hidden until it can reach the server")
+
+    wait(4m)
+    tab.set_network(:ok)
+    wait(1m)
+    expect tab.is_visible("Your changes aren't saved yet.") and not tab.is_visible("Sign in")
+    expect not tab.screen().contains("This page is hidden")
+    expect tab.value("Points on Wednesday 8 September") == "5"
+    expect saved_paper(ann, 1) == in_september([(6, 5)])
   })
 }
 

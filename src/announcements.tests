@@ -1,3 +1,4 @@
+import calls { Edit }
 import server/scenarios {
   Behavior, Checkpoint, OutgoingCall, checkpoint, kill, listen_at, move_clock, set_peer,
   set_peer_behavior, start, wait,
@@ -88,6 +89,22 @@ test "a letter that waits for the relay is the same, however many have voted mea
         "The Golf Club",
       ]
     }
+  })
+}
+
+test "a letter that waits for the relay goes by the club's name and its roll as they then are" {
+  play(() => {
+    (keeper, _, (_, bo_id)) = (greenkeeper(), member("ann"), invited("bo"))
+    set_peer("smtp", :down)
+    since = checkpoint()
+    open_ballot(keeper, autumn())
+    _ = secretary().send(Server.club.rename(Edit.of("The Golf Club", "Sandy Links")))
+    secretary().send(Server.people.set_disabled(bo_id, true))
+    wait(10m)
+    set_peer("smtp", :ok)
+    wait(1h)
+    letter = only_letter(since, ["ann"])
+    expect subject(letter) == opened and paragraphs(letter).last() == "Sandy Links"
   })
 }
 
@@ -220,6 +237,24 @@ test "after an outage, everyone hears of a withdrawal before the opening that fo
     wait(10m)
     for name in everyone {
       expect letters_to(name, since).map(subject) == [withdrawn, opened]
+    }
+  })
+}
+
+test "after an outage, two withdrawals come first, and nobody is called to the ballot between" {
+  play_mailed(3, everyone => {
+    set_peer("smtp", :down)
+    since = checkpoint()
+    withdraw_and_reopen(0s)
+    secretary().send(Server.ballots.withdraw(2, "Frost"))
+    open_ballot(secretary(), autumn())
+    wait(90s)
+    set_peer("smtp", :ok)
+    wait(1h)
+    for name in everyone {
+      letters = letters_to(name, since)
+      expect letters.map(subject) == [withdrawn, withdrawn, opened]
+      expect letters.map(ballot_of) is [1, 2, 3] | [2, 1, 3]
     }
   })
 }

@@ -1,14 +1,16 @@
 import tasks
 import test_tabs { css }
+import time { Date }
 import server/private_rows { Private }
 import server/scenarios { Reply, TestClient, kill, start, stored_rows, wait }
+import ../share/paper { Mark, Paper }
 import ../share/terms { Terms }
 import ./ballots { Notice }
 import ./club
 import ./count { Totals }
 import ./helpers/clients { five_members, greenkeeper, invited, member, secretary, wait_signed_in }
 import ./helpers/fixtures {
-  april, blank_paper, in_april, in_september, light_tining, september, spring, voting_time,
+  april, autumn, blank_paper, in_april, in_september, light_tining, september, spring, voting_time,
 }
 import ./helpers/scenes { play_spring }
 import ./helpers/steps {
@@ -18,6 +20,7 @@ import ./helpers/steps {
 import ./helpers/tabs { rows }
 import ./main { play }
 import ./people
+import ./points
 import ./state { SavedPaper }
 import ./voting
 
@@ -273,6 +276,43 @@ test "the notice gives the turnout, and says when the tie rule has decided" with
       css(".verdict"),
       "With 2 dates tied at 10 points, the earliest of them, Monday 12 April,",
     )
+  })
+}
+
+test "the notice says when the latest date has won a tie" with test_tabs {
+  play(() => {
+    open_ballot(greenkeeper(), Terms { ..autumn(), tie_rule: :latest })
+    for voter in five_members() { cast(voter, 1, in_september([(7, 10), (21, 10)])) }
+    wait(voting_time)
+    expect secretary().open_tab("/").texts(css(".verdict")) == [
+      "With 2 dates tied at 50 points, the latest of them, Monday 13 September, is duly chosen, under the rule that was fixed when voting opened.",
+    ]
+  })
+}
+
+fn on(day: Str) -> Date { Date.parse(day) else panic("not a date") }
+
+test "recovery runs over New Year and over a leap day" with test_tabs {
+  play(() => {
+    open_ballot(greenkeeper(), Terms { ..autumn(), starts: [on("2027-12-27"), on("2028-02-21")] })
+    voters = five_members()
+    for day in ["2028-01-06", "2028-03-02"] {
+      expect cast(voters[0], 1, [Mark { day: on(day), points: 1 }]) fails e
+        and e.message.contains("only go on days")
+    }
+
+    paper: Paper = [
+      Mark { day: on("2028-01-05"), points: 30 },
+      Mark { day: on("2028-02-29"), points: 20 },
+      Mark { day: on("2028-03-01"), points: 15 },
+    ]
+    for voter in voters { cast(voter, 1, paper) }
+    wait_signed_in(voting_time, voters)
+    tab = voters[0].open_tab("/")
+    expect tab.texts(css(".figure")) == ["150", "175"]
+    expect tab.texts(css(".chosen")) == ["Monday 27 December 2027"]
+    expect tab.has_text(css(".recovery"), "true again on Thursday 6 January")
+    expect voters.all(voter => voter.send(Server.points.statement()).carried == 30)
   })
 }
 

@@ -284,6 +284,25 @@ test "the greenkeeper discards a draft and withdraws a ballot, and members are t
 
 // ## Real or practice
 
+test "the question says whether the ballot is real or practice, and cancelling leaves a draft"
+    with test_tabs {
+  play(() => {
+    (keeper, _) = (greenkeeper(), member("ann"))
+    draft = drafted(keeper, autumn())
+    (tab, since) = (keeper.open_tab("/desk"), checkpoint())
+    tab.click("Open voting on Autumn aeration")
+    expect tab.screen().contains("This is a real ballot, and the whole club will be mailed.")
+    tab.click("Cancel")
+    wait(20s)
+    expect keeper.send(Server.drafts.list()) == [draft.value] and all_letters(since).is_empty()
+
+    load_and_count_sample()
+    wait(2s)
+    tab.click("Open voting on Autumn aeration")
+    expect tab.screen().contains("This is only practice, and nobody will be mailed.")
+  })
+}
+
 test "a practice ballot doesn't open as a real one, if the sample is cleared before it's confirmed"
     with test_tabs {
   has_heard = each(true, false)

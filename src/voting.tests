@@ -397,6 +397,21 @@ test "each press of Clear takes away its own day, and no other" with test_tabs {
   })
 }
 
+test "Clear all takes the vote back, once it's saved" with test_tabs {
+  play_autumn(() => {
+    (ann, paper) = (member("ann"), in_september([(7, 37), (21, 20)]))
+    cast(ann, 1, paper)
+    tab = ann.open_tab("/")
+    tab.click("Clear all")
+    expect tab.is_visible("100 of 100 points left") and tab.texts(css(".status")) == [unsaved_line]
+    expect saved_paper(ann, 1) == paper
+
+    tab.click("Save my paper")
+    expect tab.texts(css(".status")) == ["You haven't voted. Only you see your paper."]
+    expect saved_paper(ann, 1).is_empty()
+  })
+}
+
 test "a paper is saved whatever the network does" with test_tabs {
   play_spring(() => {
     ann = member("ann")
