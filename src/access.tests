@@ -9,9 +9,13 @@ import ./ballots
 import ./club
 import ./drafts { DraftBallot }
 import ./helpers/clients { greenkeeper, invited, joined, member, secretary }
-import ./helpers/fixtures { blank_paper, in_april, in_september, light_tining, september, spring, voting_time }
+import ./helpers/fixtures {
+  blank_paper, in_april, in_september, light_tining, september, spring, voting_time,
+}
 import ./helpers/scenes { play_autumn, play_spring }
-import ./helpers/steps { amend, cast, drafted, first_vote, load_and_count_sample, open_another, open_ballot, starting }
+import ./helpers/steps {
+  amend, cast, drafted, first_vote, load_and_count_sample, open_another, open_ballot, starting,
+}
 import ./main { play }
 import ./people
 import ./voting

@@ -7,7 +7,9 @@ import ./drafts
 import ./helpers/clients { member, secretary, signed_in, wait_signed_in }
 import ./helpers/fixtures { in_april, in_september, march, september, spring, voting_time }
 import ./helpers/scenes { play_autumn, play_counted, play_spring }
-import ./helpers/steps { amend, ann_and_bo_vote, as_it_stands, cast, drafted, open_another, own, saved_costs, starting }
+import ./helpers/steps {
+  amend, ann_and_bo_vote, as_it_stands, cast, drafted, open_another, own, saved_costs, starting,
+}
 import ./points
 
 with scenarios

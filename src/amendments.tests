@@ -3,11 +3,15 @@ import test_tabs { BrowserTab, css }
 import server/scenarios { TestClient, anonymous, checkpoint, kill, start, stored_rows, wait }
 import ./club
 import ./drafts
-import ./helpers/clients { five_members, five_names, greenkeeper, joined, secretary, signed_in, wait_signed_in }
+import ./helpers/clients {
+  five_members, five_names, greenkeeper, joined, secretary, signed_in, wait_signed_in,
+}
 import ./helpers/fixtures { autumn, in_september, march, september, voting_time }
 import ./helpers/inbox { all_letters, only_letter, paragraphs, subject }
 import ./helpers/scenes { five_papers, play_autumn, play_counted }
-import ./helpers/steps { amend, as_it_stands, cast, drafted, open_another, own, saved_costs, saved_paper, starting }
+import ./helpers/steps {
+  amend, as_it_stands, cast, drafted, open_another, own, saved_costs, saved_paper, starting,
+}
 import ./helpers/tabs { rows }
 import ./main { play }
 import ./voting

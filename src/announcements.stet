@@ -3,20 +3,16 @@
 import error
 import json { Json }
 import smtp
-import time { Date }
-import zone
 import server/backend
 import server/jobs
 import server/mail
 import server/members { Member }
 import server/rules
 import server/saved_state { Tx }
-import ../share/period { Period }
-import ../share/plan { effect_on_credits }
-import ./club
+import ./bulletins { Bulletin, Occasion, occasion_of }
 import ./mail_settings
 import ./roles
-import ./state { Amendment, Ballot, database, State }
+import ./state { database, State }
 
 // `is_opening` tells the call to vote from the news of how the ballot ended. `amendments` is how
 // many the ballot had when the letter was queued.
@@ -29,17 +25,6 @@ data Letters {}
 Letters is jobs.Queue {
   name = "announcements"
   Value = Letter
-}
-
-// `outcome` is a result or an amendment.
-pub type Occasion = opening | withdrawal | outcome
-
-fn occasion_of(db: State, number: Int) -> Occasion {
-  match db.ballots.get(number)?.stage {
-    some(:open) => :opening
-    some(:withdrawn(_)) => :withdrawal
-    else => :outcome
-  }
 }
 
 // Call this in the change that moves the ballot to a new stage, or amends it.
@@ -152,82 +137,11 @@ pub fn write_to(member: Member, sender: smtp.Address, number: Int, news: Bulleti
   }
 }
 
-// All that a letter says about a ballot.
-pub data Bulletin {
-  occasion: Occasion,
-  amendments: Int,
-  heading: Text,
-  title: Text,
-  text: Text,
-  club_name: Text,
-}
-
 fn current_bulletin(number: Int, now: Moment) -> Bulletin? {
   // This function is let off the claim above, so it mustn't add anything.
-  claim any saved_state.Database<State>.state(_) returned db { result == bulletin(db, number, now) }
-
-  bulletin(database.state(), number, now)
-}
-
-// Returns none for a ballot that has closed, until it's counted.
-pub fn bulletin(db: State, number: Int, now: Moment) -> Bulletin? {
-  // Nobody is called to a vote that's over, and a withdrawal is never overtaken by a later ballot.
-  claim (result?.occasion == :opening)
-    == (db.ballots.row(number) is some(it) and it.stage is :open and now < it.terms.closes_at)
-  claim (result?.occasion == :withdrawal) == (db.ballots.row(number)?.stage is some(:withdrawn(_)))
-
-  ballot = try db.ballots.get(number)
-  if ballot.stage is :open and now >= ballot.terms.closes_at { return none }
-
-  amendments = db.amendments_to(number)
-  (heading, text) = if amendments.last() is some((_, latest)) {
-    amended_wording(latest)
-  } else {
-    wording(ballot)
+  claim any saved_state.Database<State>.state(_) returned db {
+    result == bulletins.announcement(db, number, now)
   }
 
-  Bulletin {
-    occasion: occasion_of(db, number),
-    amendments: amendments.size,
-    heading,
-    title: ballot.terms.title,
-    text,
-    club_name: club.name_of(db),
-  }
+  bulletins.announcement(database.state(), number, now)
 }
-
-// By the club's clock.
-pub fn closing_time(ballot: Ballot) -> Text {
-  zone.format("%A %-d %B at %H:%M", ballot.terms.closes_at + ballot.utc_offset)
-}
-
-fn wording(ballot: Ballot) -> (Text, Text) {
-  match ballot.stage {
-    :open => (
-      "voting is open",
-      "Put your points on the days that you most want smooth greens. Voting closes on {closing_time(ballot)}.",
-    )
-    :counted(count) => (
-      "the result",
-      "By ballot of the members, the greens will be aerated on {dates_of(ballot.terms.period(count.winning_date()))}.",
-    )
-    :withdrawn(reason) => ("ballot withdrawn", "This ballot has been withdrawn: {reason}")
-  }
-}
-
-// The work may be in the past, so this doesn't say that it "will be" done.
-fn amended_wording(amendment: Amendment) -> (Text, Text) {
-  news: Text = match amendment.plan {
-    :aerate(period) => "The date of the work now stands as {dates_of(period)}."
-    :called_off => "The work has been called off."
-  }
-
-  credits = effect_on_credits(amendment.plan, amendment.moves_credit)
-  ("notice amended", "{news}\n\nReason: {amendment.reason}\n\n{credits}")
-}
-
-fn dates_of(period: Period) -> Text {
-  "{in_full(period.start)}, with smooth greens again on {in_full(period.first_smooth_day())}"
-}
-
-fn in_full(day: Date) -> Text { zone.format("%A %-d %B %Y", day.start_of_day()) }

@@ -21,6 +21,7 @@ import ./helpers/scenes { play_autumn, play_counted, play_spring }
 import ./helpers/steps { amend, cast, drafted, open_another, open_ballot, starting }
 import ./main { play }
 import ./people
+import ./club
 
 with scenarios
 
@@ -437,8 +438,8 @@ test "a letter is given up after three days of relay failure, and then holds up 
 
 test "of the letters that an earlier release left waiting, just the withdrawals hold up others" {
   var db = State {}, tx = saved_state.fake_tx("", fixtures.closing(), 0)
-  db.ballots.insert(1, Ballot { terms: autumn(), stage: :withdrawn("Frost") })
-  db.ballots.insert(2, Ballot { terms: autumn(), stage: :open })
+  db.ballots.insert(1, state.Ballot { terms: autumn(), stage: :withdrawn("Frost") })
+  db.ballots.insert(2, state.Ballot { terms: autumn(), stage: :open })
   for (number, member_id) in [(1, "ann"), (2, "ann"), (2, "bo")] {
     Letters {}.add(edit tx, "club", Letter { number, member_id, is_opening: number == 2 })
   }

@@ -9,7 +9,8 @@ import server/mail
 import server/members { Member }
 import server/rules
 import server/saved_state { Tx }
-import ./announcements { Bulletin }
+import ./announcements
+import ./bulletins { Bulletin, is_in_time }
 import ./mail_settings
 import ./roles
 import ./state { Ballot, database, State }
@@ -197,14 +198,6 @@ fn mark_as_sent(edit db: State, reminder: Reminder, now: Moment) -> Bool {
   true
 }
 
-// The rule in NOTES.md, written without the helper that the code and `State.rules` share.
-spec fn is_in_time(db: State, number: Int, now: Moment) -> Bool {
-  db.ballots.row(number) is some(ballot)
-    and ballot.stage is :open
-    and now < ballot.terms.closes_at
-    and not db.is_sample
-}
-
 fn remove_mark(reminder: Reminder) {
   database.change(rules.no_caller(), (db, _) => mark_as_unsent(edit db, reminder))
 }
@@ -221,25 +214,9 @@ fn mark_as_unsent(edit db: State, reminder: Reminder) {
 
 fn current_bulletin(number: Int, now: Moment) -> Bulletin? {
   // This function is let off the claim above, so it mustn't add anything.
-  claim any saved_state.Database<State>.state(_) returned db { result == bulletin(db, number, now) }
-
-  bulletin(database.state(), number, now)
-}
-
-// Returns none once it's too late for a reminder.
-pub fn bulletin(db: State, number: Int, now: Moment) -> Bulletin? {
-  claim (result is not none) == is_in_time(db, number, now)
-
-  if not db.is_taking_real_votes(number, now) { return none }
-
-  closing = announcements.closing_time(try db.ballots.get(number))
-  Bulletin {
-    ..try announcements.bulletin(db, number, now),
-    heading: "voting closes soon",
-    text: "Voting closes on {closing}. {warning}\n\n{reassurance}",
+  claim any saved_state.Database<State>.state(_) returned db {
+    result == bulletins.reminder(db, number, now)
   }
+
+  bulletins.reminder(database.state(), number, now)
 }
-
-const warning = "Any points carried from the last ballot are lost unless they're used in this one."
-
-const reassurance = "Who has voted is secret, so everyone with a vote gets this reminder. If you've already saved your paper, it counts, and you can change it until closing."

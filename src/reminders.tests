@@ -8,7 +8,9 @@ import ./club
 import ./drafts
 import ./helpers/clients { greenkeeper, id_of, joined, member, secretary, signed_in }
 import ./helpers/fixtures { autumn, closing, in_september, march }
-import ./helpers/inbox { all_letters, expect_reminded, is_reminder, letters_to, only_letter, paragraphs, subject }
+import ./helpers/inbox {
+  all_letters, expect_reminded, is_reminder, letters_to, only_letter, paragraphs, subject,
+}
 import ./helpers/relay { Meanwhile, is_complete, take_letter }
 import ./helpers/scenes { play_autumn }
 import ./helpers/steps { cast, drafted, open_ballot }

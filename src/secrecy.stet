@@ -8,13 +8,12 @@ import ../share/paper { Paper }
 import ../share/terms { Terms, UtcOffset }
 import ./account
 import ./amendments { Proposal, Standing }
-import ./announcements
 import ./ballots
+import ./bulletins
 import ./club
 import ./count { Count }
 import ./drafts { BallotKind, DraftBallot }
 import ./points
-import ./reminders
 import ./state { Amendment, Ballot, ClubName, Reason, SavedPaper, State }
 import ./voting
 
@@ -351,7 +350,7 @@ pub fn bulletin_tells_only_the_winner(
   claim result
 
   other = with_recount(with_vote(db, vote), recount)
-  announcements.bulletin(db, number, now) == announcements.bulletin(other, number, now)
+  bulletins.announcement(db, number, now) == bulletins.announcement(other, number, now)
 }
 
 pub fn reminder_tells_nothing(
@@ -364,7 +363,7 @@ pub fn reminder_tells_nothing(
   claim result
 
   other = with_recount(with_vote(db, vote), recount)
-  reminders.bulletin(db, number, now) == reminders.bulletin(other, number, now)
+  bulletins.reminder(db, number, now) == bulletins.reminder(other, number, now)
 }
 
 // The form is given the count's winner, and none of its figures.
