@@ -1,31 +1,17 @@
 // Mails the club when a ballot opens, is counted, is withdrawn or is amended. No letter depends on
 // the papers, beyond naming the winner.
 import error
-import json { Json }
 import smtp
 import server/backend
 import server/jobs
 import server/mail
 import server/members { Member }
-import server/rules
 import server/saved_state { Tx }
 import ./bulletins { Bulletin, Occasion, occasion_of }
 import ./mail_settings
+import ./outbox { Letter }
 import ./roles
 import ./state { database, State }
-
-// `is_opening` tells the call to vote from the news of how the ballot ended. `amendments` is how
-// many the ballot had when the letter was queued.
-data Letter { number: Int, member_id: Text, is_opening: Bool, amendments: Int = 0 }
-
-Letter is Json { is_saved = true }
-
-data Letters {}
-
-Letters is jobs.Queue {
-  name = "announcements"
-  Value = Letter
-}
 
 // Call this in the change that moves the ballot to a new stage, or amends it.
 pub fn announce(db: State, edit tx: Tx, number: Int) {
@@ -49,32 +35,7 @@ pub spec fn was_announced(db: State, number: Int, occasion: Occasion) -> Bool {
 // This isn't given the State, so that the papers can't decide who is mailed.
 fn queue_letters(edit tx: Tx, number: Int, occasion: Occasion, amendments: Int) {
   for member in tx.members.list().items.filter(is_on_the_mailing_list) {
-    letter = Letter { number, member_id: member.id, is_opening: occasion is :opening, amendments }
-    queue(edit tx, letter, occasion)
-  }
-}
-
-// A withdrawal is filed under its member, so that their other letters can wait for it.
-fn queue(edit tx: Tx, letter: Letter, occasion: Occasion) {
-  owner: Text = if occasion is :withdrawal { letter.member_id } else { "everyone" }
-  Letters {}.add(edit tx, owner, letter)
-}
-
-// An earlier release filed every letter under "club", and some may still be waiting.
-pub fn refile_earlier_letters(edit db: State, edit tx: Tx) {
-  while Letters {}.first_for(tx, "club") is some(job) {
-    Letters {}.cancel(edit tx, job)
-    queue(edit tx, job.value, occasion_of(db, job.value.number))
-  }
-}
-
-// Call this before sending anything else about a ballot, or the member might take a late withdrawal
-// to be about that one. It fails as the relay would, so the wait counts toward giving up.
-pub fn check_withdrawals_have_gone(member_id: Str) {
-  is_waiting =
-    database.change(rules.no_caller(), (_, tx) => Letters {}.count_for(tx, member_id) > 0)
-  if is_waiting {
-    fail error.other("a withdrawal has to reach this member first")
+    outbox.add(edit tx, number, member.id, occasion, amendments)
   }
 }
 
@@ -87,24 +48,24 @@ pub fn add_job(edit router: backend.Router) {
   // roll and a Bulletin, which secrecy.stet proves to tell just the winner.
   claim never uses saved_state.Store except [
     current_bulletin,
-    check_withdrawals_have_gone,
+    outbox.check_withdrawals_have_gone,
     saved_state.Database.members,
     jobs.Queue.run_calls,
   ]
 
-  router.background(() => Letters {}.run_calls(database, :one_peer, send))
+  router.background(() => outbox.run(send))
 }
 
 fn send(job: jobs.Job<Letter>) fails error.Error {
   claim never uses Net.connect except [mail.try_send_smtp_if]
   claim before mail.try_send_smtp_if(_, _, _) {
     any still_wanted(_) returned some((to, about)) {
-      about.occasion is :withdrawal or check_withdrawals_have_gone(to.id) returned _
+      about.occasion is :withdrawal or outbox.check_withdrawals_have_gone(to.id) returned _
     }
   }
 
   (member, news) = still_wanted(job.value) else return
-  if news.occasion is not :withdrawal { check_withdrawals_have_gone(member.id) }
+  if news.occasion is not :withdrawal { outbox.check_withdrawals_have_gone(member.id) }
 
   mailer = mail_settings.mailer()
   message = write_to(member, mailer.sender, job.value.number, news)
@@ -119,9 +80,7 @@ fn send(job: jobs.Job<Letter>) fails error.Error {
 fn still_wanted(letter: Letter) -> (Member, Bulletin)? {
   member = try database.members().get(letter.member_id)
   news = try current_bulletin(letter.number, Clock.now())
-  is_overtaken =
-    letter.is_opening != (news.occasion is :opening) or letter.amendments != news.amendments
-  if not is_on_the_mailing_list(member) or is_overtaken { return none }
+  if not is_on_the_mailing_list(member) or letter.is_overtaken_by(news) { return none }
   (member, news)
 }
 

@@ -20,6 +20,7 @@ import ./announcements
 import ./ballots
 import ./closing
 import ./drafts
+import ./outbox
 import ./people
 import ./reminders
 import ./routes
@@ -41,6 +42,7 @@ claim never uses announcements.queue_letters except [
   amendments.post,
 ]
 
+claim never uses outbox.add except [announcements.queue_letters]
 claim never uses reminders.queue_reminders except [reminders.remind_if_due]
 
 // Only these send mail, and a claim in each one's module keeps it from the papers.
@@ -61,7 +63,7 @@ fn main() {
     // After a deploy, a returning visitor then downloads only what has changed in the scripts.
     earlier_pages.remember(edit page, database.upload_folder().path)
     people.add_first_secretary()
-    database.change(rules.no_caller(), announcements.refile_earlier_letters)
+    database.change(rules.no_caller(), outbox.refile_earlier_letters)
 
     // Up to four cores serve requests. They share what's provided above, and each has its own
     // copy of anything that's created inside this call (stet doc SERVICE.cores).

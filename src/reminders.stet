@@ -12,6 +12,7 @@ import server/saved_state { Tx }
 import ./announcements
 import ./bulletins { Bulletin, is_in_time }
 import ./mail_settings
+import ./outbox
 import ./roles
 import ./state { Ballot, database, State }
 
@@ -73,7 +74,7 @@ spec fn leaves_the_voting_alone(before: State, after: State) -> Bool {
 // This isn't given the State, so that the papers can't decide who is mailed.
 fn queue_reminders(edit tx: Tx, number: Int) {
   for member in tx.members.list().items.filter(has_a_vote) {
-    Reminders {}.add(edit tx, "club", Reminder { number, member_id: member.id })
+    Reminders {}.add(edit tx, outbox.everyone, Reminder { number, member_id: member.id })
   }
 }
 
@@ -93,7 +94,7 @@ pub fn add_job(edit router: backend.Router) {
     was_sent,
     save_mark,
     remove_mark,
-    announcements.check_withdrawals_have_gone,
+    outbox.check_withdrawals_have_gone,
     saved_state.Database.members,
     jobs.Queue.run_calls,
   ]
@@ -114,7 +115,7 @@ fn send(job: jobs.Job<Reminder>) fails error.Error {
 
   claim before mail.try_send_smtp_if(_, _, _) {
     any still_wanted(_) returned some((to, _)) {
-      announcements.check_withdrawals_have_gone(to.id) returned _
+      outbox.check_withdrawals_have_gone(to.id) returned _
     }
   }
 
@@ -132,7 +133,7 @@ fn send(job: jobs.Job<Reminder>) fails error.Error {
     return
   }
 
-  announcements.check_withdrawals_have_gone(member.id)
+  outbox.check_withdrawals_have_gone(member.id)
   mailer = mail_settings.mailer()
   message = announcements.write_to(member, mailer.sender, reminder.number, news)
   var is_marked = false
