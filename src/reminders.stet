@@ -6,14 +6,11 @@ import logging
 import server/backend
 import server/jobs
 import server/mail
-import server/members { Member }
 import server/rules
 import server/saved_state { Tx }
-import ./announcements
-import ./bulletins { Bulletin, is_in_time }
-import ./mail_settings
+import ./bulletins { is_in_time }
+import ./delivery
 import ./outbox
-import ./roles
 import ./state { Ballot, database, State }
 
 data Reminder { number: Int, member_id: Text }
@@ -66,22 +63,16 @@ spec fn leaves_the_voting_alone(before: State, after: State) -> Bool {
   identical(after.papers, before.papers)
     and identical(after.amendments, before.amendments)
     and every number: Int {
-      (was, now) = (before.ballots.row(number), after.ballots.row(number))
-      now?.terms == was?.terms and now?.stage == was?.stage
+      (was, changed) = (before.ballots.row(number), after.ballots.row(number))
+      changed?.terms == was?.terms and changed?.stage == was?.stage
     }
 }
 
 // This isn't given the State, so that the papers can't decide who is mailed.
 fn queue_reminders(edit tx: Tx, number: Int) {
-  for member in tx.members.list().items.filter(has_a_vote) {
+  for member in delivery.recipients(tx, :reminder) {
     Reminders {}.add(edit tx, outbox.everyone, Reminder { number, member_id: member.id })
   }
-}
-
-fn has_a_vote(member: Member) -> Bool {
-  claim result == ((roles.with_rank(member.role) is :member | :secretary) and not member.disabled)
-
-  roles.may(roles.with_rank(member.role), :vote) and not member.disabled
 }
 
 // ## Sending
@@ -90,7 +81,7 @@ pub fn add_job(edit router: backend.Router) {
   // This job can only reach the roll, its own marks, and a Bulletin, which secrecy.stet proves not
   // to depend on the papers.
   claim never uses saved_state.Store except [
-    current_bulletin,
+    delivery.current_bulletin,
     was_sent,
     save_mark,
     remove_mark,
@@ -107,15 +98,15 @@ pub fn add_job(edit router: backend.Router) {
   })
 }
 
-// A queue tries a job again if it hears no answer, though the relay may have the letter. So each
-// reminder is marked as sent just before its last line goes, and one that's marked never goes
-// again.
+// A queue tries a job again if it hears no answer, though the relay may have the letter. Unlike an
+// announcement, a reminder mustn't come twice. So it's marked as sent just before its last line
+// goes, and one that's marked never goes again.
 fn send(job: jobs.Job<Reminder>) fails error.Error {
   claim never uses Net.connect except [mail.try_send_smtp_if]
 
   claim before mail.try_send_smtp_if(_, _, _) {
-    any still_wanted(_) returned some((to, _)) {
-      outbox.check_withdrawals_have_gone(to.id) returned _
+    any delivery.prepare(_, _, _) returned some(ready) {
+      outbox.check_withdrawals_have_gone(ready.to.id) returned _
     }
   }
 
@@ -127,40 +118,29 @@ fn send(job: jobs.Job<Reminder>) fails error.Error {
   }
 
   reminder = job.value
-  (member, news) = still_wanted(reminder) else return
+  Reminder { number, member_id } = reminder
+  envelope = delivery.prepare(:reminder, number, member_id) else return
   if was_sent(reminder) {
-    logging.warn("a reminder to {reminder.member_id} may have been lost, and won't be sent again")
+    logging.warn("a reminder to {member_id} may have been lost, and won't be sent again")
     return
   }
 
-  outbox.check_withdrawals_have_gone(member.id)
-  mailer = mail_settings.mailer()
-  message = announcements.write_to(member, mailer.sender, reminder.number, news)
   var is_marked = false
-  verdict = mail.try_send_smtp_if(mailer.relay, job.idempotency_key, message, confirm: () => {
+  verdict = delivery.hand_over(envelope, job.idempotency_key, () => {
     claim if succeeds and result {
-      save_mark(reminder) returned true and last still_wanted(reminder) returned some(_)
+      save_mark(reminder) returned true
+        and last delivery.prepare(:reminder, number, member_id) returned some(_)
     }
 
     is_marked = save_mark(reminder)
 
     // The relay or the disk may have been slow.
-    is_marked and still_wanted(reminder) is not none
+    is_marked and delivery.prepare(:reminder, number, member_id) is not none
   })
 
   // With one recipient, each of these means that the relay hasn't taken the letter.
   if is_marked and (verdict is :retry(_) | :busy(_) | :give_up(_, _)) { remove_mark(reminder) }
   jobs.require_sent(verdict)
-}
-
-fn still_wanted(reminder: Reminder) -> (Member, Bulletin)? {
-  claim if result is some((found, _)) {
-    has_a_vote(found) and current_bulletin(reminder.number, _) returned some(_)
-  }
-
-  member = try database.members().get(reminder.member_id)
-  if not has_a_vote(member) { return none }
-  (member, try current_bulletin(reminder.number, Clock.now()))
 }
 
 fn was_sent(reminder: Reminder) -> Bool {
@@ -211,13 +191,4 @@ fn mark_as_unsent(edit db: State, reminder: Reminder) {
   )
 
   db.sent_reminders.remove((reminder.number, reminder.member_id))
-}
-
-fn current_bulletin(number: Int, now: Moment) -> Bulletin? {
-  // This function is let off the claim above, so it mustn't add anything.
-  claim any saved_state.Database<State>.state(_) returned db {
-    result == bulletins.reminder(db, number, now)
-  }
-
-  bulletins.reminder(database.state(), number, now)
 }
