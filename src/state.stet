@@ -2,13 +2,12 @@
 // synced to a log on disk before the reply is sent.
 import server/members
 import server/private_rows { Private, Reader }
-import server/saved_state
+import server/saved_state { Tx }
 import server/store
-import ../share/paper { Mark, Paper, spent }
+import ../share/paper { Mark, Paper }
 import ../share/plan { Plan }
 import ../share/signing_in { idle_limit }
 import ../share/terms { Terms, UtcOffset }
-import ./allowance
 import ./count { Count }
 import ./roles { Role }
 import ./rules
@@ -185,152 +184,158 @@ pub State is saved_state.Stored {
   staff_role = Role.secretary.rank()  // The lowest rank for an export that takes `Staff`.
 
   // This runs after every change, whichever mutation, job or sign-up made it. If a rule is broken,
-  // nothing is saved. Each `proved require` is also proved for every mutation and job.
-  fn rules(before: State, after: State, edit tx: saved_state.Tx) {
-    // A new table won't compile until it's listed here. Give it a rule, or write `name: _`.
+  // nothing is saved. Each `proved require` here and below is also proved for every mutation and
+  // job. The rules' tests are in rules.stet.
+  fn rules(before: State, after: State, edit tx: Tx) {
+    // A new table won't compile until it's listed here, so decide then what rules it needs.
     State {
-      names,
+      names: _,
       drafts: _,
-      ballots,
-      papers,
-      amendments,
-      sent_reminders,
+      ballots: _,
+      papers: _,
+      amendments: _,
+      sent_reminders: _,
       invitations: _,
-      club_name,
+      club_name: _,
       is_sample,
     } = after
 
-    only_own_name = names.all_changes(before.names, (member_id, _, _) => member_id == tx.user_id)
-    kept_names = tx.keeps_rule(
-      "only the secretary can set someone else's name",
-      only_own_name or tx.role >= Role.secretary.rank(),
-    )
-    proved require kept_names
+    rules_for_every_change(before, after, edit tx)
 
-    kept_club_name = tx.keeps_rule(
-      "only the secretary names the club",
-      club_name == before.club_name or tx.role >= Role.secretary.rank(),
-    )
-    proved require kept_club_name
+    // The sample comes and goes with a whole history, so the other rules can't judge that change.
+    if is_sample != before.is_sample { return rule_for_the_sample(before, after, edit tx) }
 
-    kept_time_to_vote = tx.keeps_rule(
-      "a ballot opens at least 48 hours before it closes",
-      rules.openings_leave_48_hours(before, after, tx.now),
-    )
-    proved require kept_time_to_vote
-
-    kept_record = tx.keeps_rule(
-      "an amendment is never edited or removed, except by clearing the sample",
-      amendments.all_old_rows(before.amendments, _ => before.is_sample and not is_sample),
-    )
-    proved require kept_record
-
-    // The sample comes and goes with a whole history, so the rules below can't judge that change.
-    role = roles.with_rank(tx.role)
-    if is_sample != before.is_sample {
-      kept_apart = tx.keeps_rule(
-        "the secretary's sample never mixes with real ballots",
-        role is :secretary and rules.sample_is_apart(before, after),
-      )
-      proved require kept_apart
-      return
-    }
-
-    kept_posting = tx.keeps_rule(
-      "only the greenkeeper or the secretary drafts, opens, withdraws or amends a ballot",
-      roles.may(role, :run_ballots) or rules.posts_nothing(before, after),
-    )
-    proved require kept_posting
-
-    kept_terms = tx.keeps_rule(
-      "a ballot's terms are fixed once voting opens",
-      rules.terms_are_fixed(before, after),
-    )
-    proved require kept_terms
-
-    kept_turns =
-      tx.keeps_rule("one ballot is open at a time", rules.ballots_take_turns(before, after))
-    proved require kept_turns
-
-    kept_endings =
-      tx.keeps_rule("a ballot that has ended never changes", rules.endings_are_final(before, after))
-    proved require kept_endings
-
-    kept_owners = tx.keeps_rule(
-      "only a member has a paper, and only they can change it",
-      rules.only_own_papers(before, after, tx.user_id, role),
-    )
-    proved require kept_owners
-
-    kept_deadline = tx.keeps_rule(
-      "no paper changes after closing",
-      rules.papers_are_in_time(before, after, tx.now),
-    )
-    proved require kept_deadline
-
-    within_allowance = papers.all_changes(before.papers, ((number, member_id), _, _) => {
-      reader = private_rows.read_as(member_id)
-      spent(after.paper(number, reader)) <= allowance.held_in(before, number, reader)
-    })
-
-    kept_allowance = tx.keeps_rule("nobody spends more than they hold", within_allowance)
-    proved require kept_allowance
-
-    none_are_banked = papers.all_changes(before.papers, ((number, member_id), _, _) => {
-      terms = before.ballots.get(number)?.terms else return false
-      paper = after.paper(number, private_rows.read_as(member_id))
-      paper.all(mark => terms.starts.any(start => not terms.period(start).covers(mark.day)))
-    })
-
-    kept_stakes = tx.keeps_rule("no points go on a day that every date spoils", none_are_banked)
-    proved require kept_stakes
-
-    kept_wait = tx.keeps_rule(
-      "no real ballot is counted before it closes, or withdrawn after",
-      is_sample or rules.endings_are_timely(before, after, tx.now),
-    )
-    proved require kept_wait
-
-    counts_are_true = ballots.all_changes(before.ballots, (number, _, now) => {
-      ballot = now else return true
-      :counted(saved) = ballot.stage else return true
-      saved == count.of(ballot.terms, before.papers_in(number, private_rows.read_as))
-    })
-
-    kept_counts = tx.keeps_rule("a result is the count of the ballot's papers", counts_are_true)
-    proved require kept_counts
-
-    kept_order = tx.keeps_rule(
-      "an amendment comes after its ballot's count, its closing day and its other amendments",
-      rules.amendments_follow_on(before, after, tx.now),
-    )
-    proved require kept_order
-
-    kept_settlement = tx.keeps_rule(
-      "an amendment moves credit just until a later ballot opens",
-      rules.credits_settle_at_opening(before, after),
-    )
-    proved require kept_settlement
-
-    kept_reminding = tx.keeps_rule(
-      "a ballot's reminders come due once, and no sooner than 24 hours before it closes",
-      rules.reminders_come_due_once(before, after, tx.now),
-    )
-    proved require kept_reminding
-
-    are_in_time = sent_reminders.all_changes(before.sent_reminders, ((number, _), was, now) => {
-      now is none or (was is none and before.is_taking_real_votes(number, tx.now))
-    })
-
-    kept_reminders = tx.keeps_rule(
-      "a reminder isn't sent over an earlier one, or once its ballot has ended",
-      are_in_time,
-    )
-    proved require kept_reminders
+    rules_for_ballots(before, after, edit tx)
+    rules_for_papers(before, after, edit tx)
+    rules_for_results(before, after, edit tx)
+    rules_for_amendments(before, after, edit tx)
+    rules_for_reminders(before, after, edit tx)
 
     // Between them, the rules keep a member's points from changing once a ballot has opened.
     if not tx.skips_proof {
       proved require settlement.leaves_settled_ballots_alone(before, after)
     }
   }
+}
+
+fn rules_for_every_change(before: State, after: State, edit tx: Tx) {
+  kept_names = tx.keeps_rule(
+    "only the secretary can set someone else's name",
+    rules.only_own_name(before, after, tx.user_id) or tx.role >= Role.secretary.rank(),
+  )
+  proved require kept_names
+
+  kept_club_name = tx.keeps_rule(
+    "only the secretary names the club",
+    after.club_name == before.club_name or tx.role >= Role.secretary.rank(),
+  )
+  proved require kept_club_name
+
+  kept_time_to_vote = tx.keeps_rule(
+    "a ballot opens at least 48 hours before it closes",
+    rules.openings_leave_48_hours(before, after, tx.now),
+  )
+  proved require kept_time_to_vote
+
+  kept_record = tx.keeps_rule(
+    "an amendment is never edited or removed, except by clearing the sample",
+    rules.amendments_stay(before, after),
+  )
+  proved require kept_record
+}
+
+fn rule_for_the_sample(before: State, after: State, edit tx: Tx) {
+  kept_apart = tx.keeps_rule(
+    "the secretary's sample never mixes with real ballots",
+    roles.with_rank(tx.role) is :secretary and rules.sample_is_apart(before, after),
+  )
+  proved require kept_apart
+}
+
+fn rules_for_ballots(before: State, after: State, edit tx: Tx) {
+  kept_posting = tx.keeps_rule(
+    "only the greenkeeper or the secretary drafts, opens, withdraws or amends a ballot",
+    roles.may(roles.with_rank(tx.role), :run_ballots) or rules.posts_nothing(before, after),
+  )
+  proved require kept_posting
+
+  kept_terms = tx.keeps_rule(
+    "a ballot's terms are fixed once voting opens",
+    rules.terms_are_fixed(before, after),
+  )
+  proved require kept_terms
+
+  kept_turns =
+    tx.keeps_rule("one ballot is open at a time", rules.ballots_take_turns(before, after))
+  proved require kept_turns
+
+  kept_endings =
+    tx.keeps_rule("a ballot that has ended never changes", rules.endings_are_final(before, after))
+  proved require kept_endings
+}
+
+fn rules_for_papers(before: State, after: State, edit tx: Tx) {
+  kept_owners = tx.keeps_rule(
+    "only a member has a paper, and only they can change it",
+    rules.only_own_papers(before, after, tx.user_id, roles.with_rank(tx.role)),
+  )
+  proved require kept_owners
+
+  kept_deadline =
+    tx.keeps_rule("no paper changes after closing", rules.papers_are_in_time(before, after, tx.now))
+  proved require kept_deadline
+
+  kept_allowance = tx.keeps_rule(
+    "nobody spends more than they hold",
+    rules.papers_are_within_allowance(before, after),
+  )
+  proved require kept_allowance
+
+  kept_stakes = tx.keeps_rule(
+    "no points go on a day that every date spoils",
+    rules.no_points_are_banked(before, after),
+  )
+  proved require kept_stakes
+}
+
+fn rules_for_results(before: State, after: State, edit tx: Tx) {
+  kept_wait = tx.keeps_rule(
+    "no real ballot is counted before it closes, or withdrawn after",
+    after.is_sample or rules.endings_are_timely(before, after, tx.now),
+  )
+  proved require kept_wait
+
+  kept_counts = tx.keeps_rule(
+    "a result is the count of the ballot's papers",
+    rules.counts_are_true(before, after),
+  )
+  proved require kept_counts
+}
+
+fn rules_for_amendments(before: State, after: State, edit tx: Tx) {
+  kept_order = tx.keeps_rule(
+    "an amendment comes after its ballot's count, its closing day and its other amendments",
+    rules.amendments_follow_on(before, after, tx.now),
+  )
+  proved require kept_order
+
+  kept_settlement = tx.keeps_rule(
+    "an amendment moves credit just until a later ballot opens",
+    rules.credits_settle_at_opening(before, after),
+  )
+  proved require kept_settlement
+}
+
+fn rules_for_reminders(before: State, after: State, edit tx: Tx) {
+  kept_reminding = tx.keeps_rule(
+    "a ballot's reminders come due once, and no sooner than 24 hours before it closes",
+    rules.reminders_come_due_once(before, after, tx.now),
+  )
+  proved require kept_reminding
+
+  kept_reminders = tx.keeps_rule(
+    "a reminder isn't sent over an earlier one, or once its ballot has ended",
+    rules.reminders_are_in_time(before, after, tx.now),
+  )
+  proved require kept_reminders
 }
