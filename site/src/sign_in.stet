@@ -3,7 +3,6 @@ import calls
 import icons { Icon }
 import router
 import web
-import ../../share/joining { anyone_may_join }
 import ../../share/signing_in { idle_limit }
 import ../../src/account
 import ./layout { Field }
@@ -50,11 +49,9 @@ view SignInForm() {
         <a href="/forgot-password" rel="external">"Forgot your password?"</a>
       </form>
     }
-    if anyone_may_join {
-      <button on.click={@is_joining = not @is_joining}>
-        if @is_joining { "Back" } else { "Create an account" }
-      </button>
-    }
+    <button on.click={@is_joining = not @is_joining}>
+      if @is_joining { "Back" } else { "Create an account" }
+    </button>
     <small class="muted">
       "On a shared computer, sign out when you've finished. Otherwise you stay signed in until {idle_limit.ms() / 1m.ms()} minutes after you last open a screen or save."
     </small>

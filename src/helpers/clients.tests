@@ -2,7 +2,6 @@
 // that the page would, and a client's `send` returns its result, or fails as it would on the page.
 // `post_call` returns the whole reply.
 import server/scenarios { Reply, TestClient, anonymous, as_user, checkpoint, wait }
-import ../../share/joining { anyone_may_join }
 import ../account
 import ../people
 import ../reset
@@ -32,7 +31,6 @@ pub fn id_of(staff: TestClient, name: Str) -> Text {
 
 // Returns an applicant, who has joined without an invitation.
 pub fn joined(name: Str) -> TestClient {
-  if not anyone_may_join { return invited(name).0 }
   since = checkpoint()
   _ = post_join(name, none)
   as_user(name).with_login(post_join(name, mailed_code(name, since)))

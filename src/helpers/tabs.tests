@@ -1,8 +1,6 @@
 // Uses the page, and reads what it shows.
 import test_tabs { BrowserTab, css }
 import server/scenarios { checkpoint, wait }
-import ../../share/joining { anyone_may_join }
-import ./clients { invited }
 import ./inbox { mailed_code }
 
 pub fn sign_in_by_form(tab: BrowserTab, name: Str, password: Str) {
@@ -12,11 +10,6 @@ pub fn sign_in_by_form(tab: BrowserTab, name: Str, password: Str) {
 }
 
 pub fn join_by_form(tab: BrowserTab, name: Str) {
-  if not anyone_may_join {
-    _ = invited(name)
-    return sign_in_by_form(tab, name, "a-password")
-  }
-
   tab.click("Create an account")
   tab.type("Email", "{name}@example.com")
   tab.type("Name", name)
