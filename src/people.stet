@@ -6,10 +6,10 @@
 import fields
 import server/backend { After, Staff, Tx }
 import server/members
-import server/password_reset
 import ./account
 import ./account { UserName }
 import ./account_mail
+import ./invitations
 import ./roles
 import ./roles { Role }
 import ./state { database, State }
@@ -62,10 +62,9 @@ data Invitation { name: UserName, email: Text, role: Role }
 
 Invitation is backend.Change {
   fn save(self, staff: Staff, edit db: State, edit tx: Tx) {
-    member = password_reset.invite(edit tx, @email, members.as_staff(staff), database)
+    member = invitations.send(edit db, edit tx, staff, @email)
     members.set_role(edit tx, member.id, @role.rank(), members.as_staff(staff), database)
     db.names.put(member.id, @name)
-    db.invitations.put(member.id, tx.now)
   }
 }
 
@@ -73,7 +72,7 @@ Invitation is backend.Change {
 export mutation withdraw(staff: Staff, edit db: State, edit tx: Tx, id: Text) {
   members.withdraw_invitation(edit tx, id, members.as_staff(staff), database)
   db.names.remove(id)
-  db.invitations.remove(id)
+  invitations.forget_link(edit db, id)
 }
 
 export mutation set_role(staff: Staff, edit _db: State, edit tx: Tx, id: Text, role: Role) {
@@ -90,7 +89,7 @@ export mutation set_disabled(
 ) {
   if is_disabled {
     members.disable(edit tx, id, members.as_staff(staff), database)
-    db.invitations.remove(id)  // That has ended their link.
+    invitations.forget_link(edit db, id)  // Disabling them has ended it.
   } else {
     members.enable(edit tx, id, members.as_staff(staff), database)
   }

@@ -1,12 +1,10 @@
 // Choosing a password by a mailed link, for someone who has forgotten theirs or has been invited.
-import server/backend { Password, Session, Tx }
+import server/backend { Password, Session }
 import server/backend_password_reset
-import server/password_reset
 import server/rules
 import ./account_mail
-import ./state { database, State }
-
-const time_between_links = 10m
+import ./invitations { time_between_links }
+import ./state { database }
 
 // This succeeds whether or not the address has an account, so it can't be used to look for members.
 export mutation send_link(edit session: Session, email: Text) by anyone {
@@ -18,25 +16,13 @@ export mutation send_link(edit session: Session, email: Text) by anyone {
   address = if is_invited { "" } else { email }
   backend_password_reset.request(session, address, database, min_interval: time_between_links)
   if is_invited {
-    database.change(rules.no_caller(), (db, tx) => renew_invitation(edit db, edit tx, email))
+    database.change(rules.no_caller(), (db, tx) => invitations.renew(edit db, edit tx, email))
   }
-}
-
-// Mails a link that lasts a week, and ends the one before.
-fn renew_invitation(edit db: State, edit tx: Tx, email: Str) {
-  member = tx.members.by_name(email) else return
-  if not member.invited or member.disabled { return }
-  if db.invitations.get(member.id) is some(sent_at) and tx.now - sent_at < time_between_links {
-    return
-  }
-
-  password_reset.queue_code(edit tx, member.id, database)
-  db.invitations.put(member.id, tx.now)
 }
 
 // A link works once. This signs the member out everywhere, and doesn't sign them in.
 export mutation set_password(edit session: Session, code: Text, password: Password) by anyone {
   backend_password_reset.finish(session, code, password, database, (draft, member) => {
-    draft.state.invitations.remove(member.id)
+    invitations.forget_link(edit draft.state, member.id)
   })
 }

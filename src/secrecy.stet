@@ -174,7 +174,7 @@ spec fn differ_only_by(one: State, other: State, vote: Vote) -> Bool {
     papers,
     amendments: saved_amendments,
     sent_reminders,
-    invitations,
+    link_sent_at,
     club_name,
     is_sample,
   } = one
@@ -184,7 +184,7 @@ spec fn differ_only_by(one: State, other: State, vote: Vote) -> Bool {
     and identical(saved_ballots.contents(), other.ballots.contents())
     and identical(saved_amendments.contents(), other.amendments.contents())
     and identical(sent_reminders.contents(), other.sent_reminders.contents())
-    and identical(invitations.contents(), other.invitations.contents())
+    and identical(link_sent_at.contents(), other.link_sent_at.contents())
     and club_name == other.club_name
     and is_sample == other.is_sample
     and every key: (Int, Text) {

@@ -73,8 +73,8 @@ pub type State {
   // When each reminder was handed to the relay, by ballot and member. It may not have arrived.
   pub sent_reminders: store.Table<(Int, Text), Moment> = store.Table(),
 
-  // When each invitee was last sent a link, by user id, so that a stranger can't fill their inbox.
-  pub invitations: store.Table<Text, Moment> = store.Table(),
+  // When each invitee was last sent a link, by user id. invitations.stet keeps this up.
+  pub link_sent_at: store.Table<Text, Moment> = store.Table(),
 
   pub club_name: ClubName? = none,
 
@@ -82,7 +82,7 @@ pub type State {
   pub is_sample: Bool = false,
 }
 
-pub State is store.Tables
+pub State is store.Tables { link_sent_at as "invitations" }
 
 pub fn State.next_number(self) -> Int { @ballots.size() + 1 }
 
@@ -195,7 +195,7 @@ pub State is saved_state.Stored {
       papers: _,
       amendments: _,
       sent_reminders: _,
-      invitations: _,
+      link_sent_at: _,
       club_name: _,
       is_sample,
     } = after
