@@ -34,7 +34,7 @@ fn send_code(mailer: Mailer, address: smtp.Address, code: Str) {
     sender: smtp.Mailbox { name: "", address: mailer.sender },
     to: [smtp.Mailbox { name: "", address }],
     subject: "Your code to join",
-    text: "{code}\n\nEnter that code within an hour. {closing}",
+    text: "{code}\n\nEnter that code within an hour. {if_unexpected}",
   }
 
   with mail.Transport = mailer.relay { jobs.require_sent(mail.try_send("", message)) }
@@ -64,7 +64,7 @@ pub fn send_links<D: members.Database>(database: D) {
 // A browser doesn't send what follows the # to any server, so the code stays out of access logs.
 fn link_text(site_url: Href, code: Str, limit: Str) -> Text {
   link: Href = "{site_url}/reset#{code}"
-  "{link}\n\nTo choose a password, open that link within {limit}. {closing}"
+  "{link}\n\nTo choose a password, open that link within {limit}. {if_unexpected}"
 }
 
 fn invitation_text(site_url: Href, code: Str) -> Text {
@@ -73,4 +73,4 @@ fn invitation_text(site_url: Href, code: Str) -> Text {
     + "\nOnly your newest link works. You can ask for another at {renewal}\n"
 }
 
-const closing = "If you didn't expect this email, ignore it.\n"
+const if_unexpected = "If you didn't expect this email, ignore it.\n"

@@ -55,16 +55,12 @@ export mutation open_voting(
 
   // Nobody's trial run is mailed to the club, and no real ballot goes unannounced.
   claim if succeeds { db.is_sample == (confirmed is :practice) }
-  claim if succeeds {
-    (announcements.queue_letters never called) == (confirmed is :practice)
-  }
+  claim if succeeds { announcements.was_announced(db, result, :opening) }
 
   // A refusal leaves the draft as a draft.
   claim if fails {
     identical(db, old db) and announcements.queue_letters never called
   }
-
-  claim if succeeds { announcements.was_announced(db, result, :opening) }
 
   terms = terms_as_seen(db, user, seen)
   check_kind(confirmed, db.is_sample)

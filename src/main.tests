@@ -4,7 +4,7 @@ import server/scenarios
 // Starts the server on an empty disk, and runs a scene.
 pub fn play(scene: fn()) { play_on([], scene) }
 
-// Put any settings that the server needs here, as in "LIMIT=5".
+// Like `play`, but the disk starts with these files.
 pub fn play_on(files: [(Str, [u8])], scene: fn()) {
   settings: [Str] = [
     "ADMIN_EMAIL=secretary@example.com",
