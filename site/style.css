@@ -39,7 +39,7 @@ main.flow > h1 { margin-top: 0 }
 
 .sample-banner { padding: .4rem .5rem .4rem 1rem; border-radius: var(--radius); font-size: .9rem; background: var(--sand) }
 .sample-banner button { background: var(--card) }
-.signed-out { visibility: hidden }
+.concealed { visibility: hidden }
 
 /* Each date on offer keeps its color wherever it's drawn. */
 .date-0 { --date: light-dark(#1d5c96, #8fc1ee) }

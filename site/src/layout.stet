@@ -7,7 +7,7 @@ import widgets/toasts
 import ../../src/account
 import ../../src/club
 import ./sample_controls { SampleBanner }
-import ./sign_in { CutOff, SignInAgain, sign_in_check }
+import ./sign_in_watch { CutOff, SignInAgain, sign_in_watch }
 
 // Goes around every screen.
 pub view Layout(children: view()) {
@@ -17,7 +17,7 @@ pub view Layout(children: view()) {
   if Server.session_ended { <SignInAgain/> }
 
   // An invisible screen keeps its typing and its scroll position.
-  <div class.signed-out={Server.session_ended}>children()</div>
+  <div class.concealed={Server.session_ended}>children()</div>
   <dialog.ConfirmDialog/>
   <toasts.ToastList/>
 
@@ -32,10 +32,10 @@ pub view Porch(children: view()) in Layout { <main class="flow narrow">children(
 pub view Shell(children: view()) in Layout {
   live me = await Server.account.me()
   live about = await Server.club.about()
-  live check = sign_in_check()
+  live watch = sign_in_watch()
 
-  if @check.is_unanswered { <CutOff/> }
-  <div class="shell" class.signed-out={@check.is_unanswered}>
+  if @watch.is_in_doubt { <CutOff/> }
+  <div class="shell" class.concealed={@watch.is_in_doubt}>
     <header>
       <a class="brand" href="/"><Icon name={icons.land_plot}/><span>{@about.name}</span></a>
       <nav>

@@ -17,10 +17,6 @@
 .pitch ::marker { color: #dcbd72 }
 
 .sign-in { width: min(24rem, 100% - 2rem); margin: 1.5rem auto }
-.sign-in-again { width: 28rem; border: 0; background: none; box-shadow: none }
-.sign-in-again[open] { display: grid; gap: 1rem }
-.sign-in-again > .row { order: -1 }
-.sign-in-again::backdrop { background: var(--background) }
 fieldset[name=code] { display: contents }
 
 @media (width < 48rem) {

@@ -1,8 +1,6 @@
 // Signing in and joining. Either one loads the page afresh, at the same address.
 import calls
 import icons { Icon }
-import router
-import web
 import ../../share/signing_in { idle_limit }
 import ../../src/account
 import ./layout { Field }
@@ -25,7 +23,7 @@ pub view Welcome() {
   </main>
 }
 
-view SignInForm() {
+pub view SignInForm() {
   var is_joining = false
 
   <div class="card stack sign-in">
@@ -96,87 +94,4 @@ view JoinForm() {
     </fieldset>
     <button class="primary">"Join"</button>
   </form>
-}
-
-// For a session that ends while a screen is open. The same member signs in with no reload.
-pub view SignInAgain() {
-  // Escape does nothing, since there's no screen to go back to.
-  <dialog aria-label="Sign in again" class="sign-in-again" on.cancel={}>
-    <SignInForm/>
-
-    // This follows the form so that it doesn't get the focus, where a typed space would press it.
-    <div class="row">
-      <p>"Your session has ended."</p>
-      <button class="end" on.click={Nav.reload()}>"Continue as a visitor"</button>
-    </div>
-  </dialog>
-}
-
-// A tab that's covered, or cut off from the server, isn't told when its sign-in ends. So once a
-// screen has been open for long enough, this keeps asking.
-pub helper sign_in_check() {
-  var had_no_answer = false
-  pub live is_unanswered = @had_no_answer
-
-  task keep_asking {
-    restart on router.url, Server.session_ended
-
-    if Server.session_ended {
-      @had_no_answer = false
-      return
-    }
-
-    // This goes by the clock, since a sleep stops while the computer does.
-    may_end_at = Clock.now() + idle_limit
-    loop {
-      if @had_no_answer or Clock.now() >= may_end_at {
-        @had_no_answer = not await is_still_signed_in()
-      }
-
-      await wait_until_untouched()
-    }
-  }
-
-  // Stet doesn't count Back or Forward as use of the sign-in, but it does count fetching a screen.
-  task count_going_back {
-    run while router.arrival is :back_forward and not Server.session_ended
-    restart on router.url
-
-    _ = await web.send("/account")
-  }
-}
-
-// A request that came just after a press would prolong the sign-in.
-fn wait_until_untouched() {
-  while await race(
-    () => {
-      _ = await Window.wait_for_input(false)
-      true
-    },
-    () => {
-      await sleep(15s)
-      false
-    },
-  ) {}
-}
-
-fn is_still_signed_in() -> Bool {
-  await race(
-    () => {
-      _ = await Server.account.me() catch _ { return false }
-      true
-    },
-    () => {
-      await sleep(15s)
-      false
-    },
-  )
-}
-
-pub view CutOff() {
-  <dialog aria-label="No connection" class="sign-in-again" on.cancel={}>
-    <p>
-      "This page is hidden until it can reach the server, as your sign-in may have ended. Leave it open to keep anything that you haven't saved."
-    </p>
-  </dialog>
 }
