@@ -1,5 +1,4 @@
 // The member's ballot paper: a calendar to put points on, and a panel that adds them up.
-import browser
 import editing { Draft }
 import icons { Icon }
 import locale
@@ -11,6 +10,7 @@ import ../../share/terms { Terms }
 import ../../src/voting { OwnPaper }
 import ./calendar { Calendar }
 import ./marking
+import ./points_fields { PointsField, finish_typing, points_fields }
 import ./terms_summary { DatesOnOffer }
 import ./words
 
@@ -20,25 +20,8 @@ pub view PaperForm(number: Int, terms: Terms, own: OwnPaper) {
   var draft = Draft.of(own.paper)
   live paper: Paper = @draft.value() else own.paper
   live left = own.allowance - spent(@paper)
-  var keystrokes = 0
-  var is_typing = false
-  live is_saved = @paper == own.paper and not @is_typing
-
-  // A field's number only goes on the paper as the field is left, so that its row can't go from
-  // under the cursor. Until then, or if it isn't a whole number, the two differ.
-  task compare_fields {
-    run while @keystrokes > 0
-    restart on @keystrokes, @paper
-
-    loop {
-      await next_draw()
-      @is_typing = @paper.any(mark => number_in_field(mark.day) != mark.points)
-      if not @is_typing { return }
-
-      // No event says when a field is put back, as it is after a typo.
-      await sleep(200ms)
-    }
-  }
+  live fields = points_fields(@paper)
+  live is_saved = @paper == own.paper and not @fields.differ_from_paper
 
   task warn_of_unsaved_points {
     run while not @is_saved
@@ -56,14 +39,13 @@ pub view PaperForm(number: Int, terms: Terms, own: OwnPaper) {
     data-never-store=""
     edits={edit @draft}
     key={number}
-    on.input={@keystrokes += 1}
+    on.input={@fields.note_keystroke()}
     on.submit={await Server.voting.save(number, form)}
     on.keydown.enter={
-      // The field has just reported its number. At 0 its row goes, and the browser wouldn't then
-      // send the form.
+      // Enter saves. The browser can't be left to, since at 0 the field's row goes first.
       if event.in_text_field {
         event.prevent_default()
-        await next_draw()
+        await finish_typing()
         form.submit()
       }
     }
@@ -265,28 +247,10 @@ view SaveStatus(is_saved: Bool, has_voted: Bool) {
   </p>
 }
 
-fn field_id(day: Date) -> HtmlName { "points-{day}" }
-
-// This asks the browser, since a field's own handler isn't run for a typo, and undoes the typing.
-fn number_in_field(day: Date) -> Int? {
-  field = try document.get_element_by_id(field_id(day))
-  (try field.as<HTMLInputElement>()).value.to_int()
-}
-
 view MarkRow(mark: Mark, on.put: Int) {
-  live points: Int? = mark.points  // optional, so that emptying the field is a change too
-
   <li>
     <span>{words.short_date(mark.day)}</span>
-    <input
-      id={field_id(mark.day)}
-      type="number"
-      min="0"
-      aria-label="Points on {words.long_date(mark.day)}"
-      value={@points}
-      on.change={on.put(value else 0)}
-      on.keydown.enter={Window.report_change(field_id(mark.day))}
-    />
+    <PointsField mark={mark} on.put={on.put(value)}/>
     <button
       type="button"
       class="ghost icon small"
