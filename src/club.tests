@@ -1,4 +1,4 @@
-import test_tabs { css }
+import test_tabs { css, open_tab }
 import server/scenarios { TestClient, kill, start, wait }
 import ../share/paper { Mark, Paper }
 import ./ballots
@@ -7,6 +7,7 @@ import ./helpers/clients { greenkeeper, joined, member, secretary }
 import ./helpers/fixtures { blank_paper, spring, voting_time }
 import ./helpers/scenes { play_spring }
 import ./helpers/steps { open_ballot, own, saved_costs }
+import ./helpers/tabs { sign_in_by_form, spread }
 import ./main { play }
 import ./voting
 
@@ -34,6 +35,25 @@ test "the secretary loads the sample, sees it counted, and clears it without a t
     expect own(office, 1).allowance == 100 and own(office, 1).paper.is_empty()
     wait(voting_time)
     expect saved_costs() == [0, 0, 0]
+  })
+}
+
+test "the ballot that README.md has a newcomer try goes as it says" {
+  play(() => {
+    tab = open_tab("/")
+    sign_in_by_form(tab, "secretary", "a-password")
+    tab.click("Load the sample club")
+    spread(tab, ["Saturday"])
+    tab.click("Save my paper")
+    expect tab.is_visible("Saved. You can revise it until closing.")
+
+    tab.click("Skip to closing")
+    expect tab.count(css(".chosen")) == 1 and tab.count(css(".figure")) == 4
+    expect tab.has_text(css(".own-result"), "points credited")
+    expect tab.texts(css(".own-result .badge")).has("Spoiled")
+    tab.click("Clear the sample…")
+    tab.click("Clear it")
+    expect tab.is_visible("No ballot has been posted yet")
   })
 }
 
